@@ -1,0 +1,67 @@
+// The date on a cover, which may name a day, a month, a season or several of them.
+import time { Date }
+
+pub const month_names: List<Text> = [
+  "January", "February", "March", "April", "May", "June",
+  "July", "August", "September", "October", "November", "December",
+]
+
+// A season is shelved under the month in which it begins.
+pub table Season | title: Str | month: Int {
+  spring         | "Spring"   | 3
+  summer         | "Summer"   | 6
+  autumn         | "Autumn"   | 9
+  winter         | "Winter"   | 12
+}
+
+// A cover that says only "Winter 1961" is `either_winter`, since it may open or close that year.
+pub type Precision = day | month | season | either_winter
+
+// `first` and `last` are the first and last days that the cover could mean.
+pub data CoverDate { first: Date, last: Date, precision: Precision }
+
+// Months are counted from January of the year 0, so that they can be compared and subtracted.
+pub fn month_index(year: Int, month: Int) -> Int { year * 12 + month - 1 }
+
+pub fn month_name(index: Int) -> Text { month_names[index % 12] }
+
+pub fn CoverDate.on(day: Date) -> CoverDate { CoverDate { first: day, last: day, precision: :day } }
+
+// Returns the date that runs from one month's index through another's.
+pub fn CoverDate.over(from: Int, to: Int, precision: Precision) -> CoverDate? {
+  if to < from { return none }
+  first = try Date.of(from / 12, from % 12 + 1, 1)
+  last = (try Date.of(to / 12, to % 12 + 1, 1)).year_month().last_day()
+  CoverDate { first, last, precision }
+}
+
+pub fn CoverDate.month(self) -> Int { month_index(@first.year, @first.month) }
+
+pub fn CoverDate.last_month(self) -> Int { month_index(@last.year, @last.month) }
+
+pub fn CoverDate.days_until(self, later: CoverDate) -> Int {
+  time.days_between(@first, later.first)
+}
+
+pub fn CoverDate.overlaps(self, other: CoverDate) -> Bool {
+  @first <= other.last and other.first <= @last
+}
+
+pub fn CoverDate.describe(self) -> Text {
+  if @precision == :day { return "{@first.day} {month_name(@month())} {@first.year}" }
+  (from, to) = (@period_name(@month()), @period_name(@last_month()))
+  if @month() == @last_month() {
+    is_late_winter = @precision == :season and @first.month == 12
+    next_year = ((Int(@first.year) + 1) % 100).zero_pad(2)
+    if is_late_winter { "{from} {@first.year}–{next_year}" } else { "{from} {@first.year}" }
+  } else if @first.year == @last.year {
+    "{from}–{to} {@first.year}"
+  } else {
+    "{from} {@first.year}–{to} {@last.year}"
+  }
+}
+
+fn CoverDate.period_name(self, index: Int) -> Text {
+  if @precision == :month { return month_name(index) }
+  (Season.all.last_where(season => season.month <= index % 12 + 1) else Season.winter).title
+}
