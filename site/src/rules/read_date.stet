@@ -1,9 +1,11 @@
 // Reads a date as a volunteer would copy it from a cover.
+import json { Json }
 import time { Date }
 import ./dates { CoverDate, Precision, Season, month_index, month_names }
 
 // How to read a date such as 3/4/1923.
 pub type DateOrder = day_first | month_first
+pub DateOrder is Json
 
 // A year outside these is a slip of the finger, and would stretch the shelf by centuries.
 const earliest_year = 1700

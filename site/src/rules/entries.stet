@@ -1,0 +1,87 @@
+// What the volunteer entered for each copy, and what the page makes of it.
+import json { Json }
+import ./dates { CoverDate, month_index }
+import ./issues { Issue }
+import ./numbers { Number }
+import ./read_date { DateOrder, read_date }
+
+// One copy. Its texts are kept exactly as entered, and are read afresh whenever they're needed.
+pub data Entry {
+  date: Text,
+  volume: Text,
+  number: Text,
+  note: Text = "",
+  order: DateOrder = :day_first,
+}
+
+Entry is Json
+
+// A copy that could be read. `position` is its place in the list of entries.
+pub data Holding { key position: Size, entry: Entry, issue: Issue }
+
+pub table Problem | message: Str {
+  date            | "The date should look like 14 March 1923, March 1923 or Spring 1923."
+  volume          | "The volume should look like 12 or XII, or be left blank."
+  number          | "The issue number should look like 7, or 7-8 for a double issue."
+}
+
+pub fn Entry.has_volume(self) -> Bool { @volume is not ("" | "-" | "–") }
+
+// Both printed numbers, as entered.
+pub fn Entry.label(self) -> Text {
+  claim result.ends_with(@number)
+  claim if @has_volume() {
+    result.starts_with(@volume) or result.starts_with("Vol. {@volume}")
+  }
+
+  issue = numbers.labeled(@number, "No.", numbers.issue_words)
+  if not @has_volume() { return issue }
+  "{numbers.labeled(@volume, "Vol.", numbers.volume_words)}, {issue}"
+}
+
+pub fn Entry.issue(self) -> Issue fails Problem {
+  date = read_date(@date, order: @order) else fail Problem.date
+  var volume: Int? = none
+  if @has_volume() {
+    volume = Int(numbers.read_volume(@volume) else fail Problem.volume)
+  }
+
+  (first, last) = numbers.read_issue_numbers(@number) else fail Problem.number
+  Issue { date, number: Number { volume, first, last } }
+}
+
+pub fn Entry.problem(self) -> Problem? {
+  _ = @issue() catch problem { return problem }
+  none
+}
+
+pub fn holdings_of(entries: [Entry]) -> List<Holding> {
+  var holdings = List<Holding>()
+  for position, entry in entries {
+    issue = entry.issue() catch _ { continue }
+    holdings.push(Holding { position, entry, issue })
+  }
+
+  issues = holdings.map(it => it.issue)
+  for edit holding in holdings {
+    if holding.issue.date.precision == :either_winter {
+      holding.issue.date = settle_winter(holding.issue, issues)
+    }
+  }
+
+  holdings
+}
+
+// "Winter 1961" opens its year if it's numbered before that year's other issues. With none to go
+// by, it does so if it's No. 1.
+fn settle_winter(winter: Issue, issues: [Issue]) -> CoverDate {
+  year = winter.date.first.year
+  others = issues.filter(it => it.date.first.year == year and 2 <= it.date.first.month <= 11)
+  opens_year = match others.min_by(it => it.date.first) {
+    some(other) => (winter.cycle(), winter.number.first) < (other.cycle(), other.number.first)
+    none => winter.number.first == 1
+  }
+
+  month = month_index(year, if opens_year { 1 } else { 12 })
+  CoverDate.over(month, month, :season) else panic("the year came from a date")
+}

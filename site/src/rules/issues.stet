@@ -1,0 +1,45 @@
+// An issue is what was published, however many copies of it the society has.
+import ./dates { CoverDate }
+import ./numbers { Number }
+
+pub data Issue { date: CoverDate, number: Number }
+
+// Whether `other` adds nothing to a shelf that has this issue. Dates only have to overlap, since
+// one volunteer writes "March 1923" where another writes "14 March 1923".
+pub fn Issue.covers(self, other: Issue) -> Bool {
+  @number.fills(other.number) and (@date == other.date or @date.overlaps(other.date))
+}
+
+// The volume, or the year for a paper that has none, since its numbers may begin again each year.
+pub fn Issue.cycle(self) -> Int { @number.volume else @date.first.year }
+
+spec fn are_distinct(issues: [Issue]) -> Bool {
+  every later in 0..issues.size {
+    every earlier in 0..later {
+      not issues[earlier].covers(issues[later]) and not issues[later].covers(issues[earlier])
+    }
+  }
+}
+
+// Returns each issue once.
+pub fn distinct(copies: [Issue]) -> List<Issue> {
+  // Every copy is accounted for, with both numbers of a double, and no issue is made up.
+  claim every held in copies { result.any(issue => issue.covers(held)) }
+  claim every issue in result { copies.has(issue) }
+
+  // A duplicate fills nothing extra.
+  claim are_distinct(result)
+
+  // Of several copies, the one with the most numbers and the most exact date stands for the rest.
+  candidates = copies.sorted_by(it => (-it.number.width(), Int(it.date.precision), it.date.first))
+  var issues = List<Issue>()
+  for at, candidate in candidates {
+    invariant every done in candidates[..at] { issues.any(issue => issue.covers(done)) }
+    invariant every issue in issues { candidates[..at].has(issue) }
+    invariant are_distinct(issues)
+
+    if not issues.any(issue => issue.covers(candidate)) { issues.push(candidate) }
+  }
+
+  issues
+}
