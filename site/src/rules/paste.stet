@@ -1,0 +1,123 @@
+// Splits pasted text into entries, one to a line. It may come from a spreadsheet or be typed
+// freely.
+import csv
+import unicode
+import ./entries { Entry }
+import ./numbers { issue_words, volume_words }
+import ./read_date { DateOrder, read_date }
+
+pub data Line { key number: Int, text: Text, entry: Entry }
+
+// Blank lines and column headings are left out. Any other line is returned, readable or not.
+pub fn read_lines(pasted: Str, order: DateOrder = :day_first) -> List<Line> {
+  var lines = List<Line>()
+  for index, text in pasted.lines() {
+    cells = cells_of(text)
+    if cells.all(cell => cell.is_empty()) or is_heading(cells) { continue }
+    lines.push(Line { number: index + 1, text, entry: entry_of(cells, order) })
+  }
+
+  lines
+}
+
+// The order under which more of the dates can be read.
+pub fn likely_order(pasted: Str) -> DateOrder {
+  dates = read_lines(pasted).map(line => line.entry.date)
+  day_first = dates.count(date => read_date(date, order: :day_first) is not none)
+  month_first = dates.count(date => read_date(date, order: :month_first) is not none)
+  if month_first > day_first { :month_first } else { :day_first }
+}
+
+fn is_heading(cells: [Text]) -> Bool {
+  cells[0].lower_ascii().contains("date")
+    and not cells.any(cell => cell.bytes.any(it => it.is_digit()))
+}
+
+// A date and just one number is a copy of a paper that has no volumes.
+fn entry_of(cells: [Text], order: DateOrder) -> Entry {
+  match cells {
+    [date, volume, number, ..] => {
+      note = cells[3..].filter(cell => not cell.is_empty()).join(", ")
+      Entry { date, volume, number, note, order }
+    }
+    [date, number] => Entry { date, volume: "", number, order }
+    else => Entry { date: cells.join(""), volume: "", number: "", order }
+  }
+}
+
+fn cells_of(line: Str) -> List<Text> {
+  var cells = split_cells(line)
+
+  // The comma in "March 14, 1923" doesn't end a cell.
+  if cells is [first, second, ..] and not is_date(first) and is_date("{first}, {second}") {
+    cells = ["{first}, {second}"] + cells[2..]
+  }
+
+  match cells[..] {
+    [date, numbers] if is_date(date) => [date] + split_numbers(numbers)
+    [date, ..] if is_date(date) => cells
+    else => split_words(line) else cells
+  }
+}
+
+fn split_cells(line: Str) -> List<Text> {
+  // A semicolon may also turn up in a note, so it only separates if it ends the date.
+  has_semicolons = line.has(';') and is_date(line.cut(';').0)
+  separator: csv.Separator = if line.has('\t') { '\t' } else if has_semicolons { ';' } else { ',' }
+
+  // A stray quotation mark is just part of its cell.
+  rows = csv.rows(line, separator) catch _ {
+    [line.split(separator).list().map(cell => Text(cell))]
+  }
+
+  (rows.first() else return []).map(cell => csv.unescape_formula(unicode.trim(cell)))
+}
+
+// Splits a line such as "14 March 1923 Vol. 1 No. 9" after its date, and before its issue number.
+fn split_words(line: Str) -> List<Text>? {
+  words = unicode.trim(line).words().list().map(word => Text(word))
+  for count in 1..=min(words.size, 6) {
+    date = without_separator(words[..count].join(" "))
+    if is_date(date) and not is_date_range(words[count..]) {
+      return [date] + split_numbers(words[count..].join(" "))
+    }
+  }
+
+  none
+}
+
+// Whether these words go on to a second date, as those after "Dec 1950" do in "Dec 1950 - Jan
+// 1951".
+fn is_date_range(words: [Text]) -> Bool {
+  rest = if words is ["-" | "–" | "/" | "to", ..] { words[1..] } else { words }
+  rest is [month, year, ..] and not month[0].is_digit() and is_date("{month} {year}")
+}
+
+fn split_numbers(text: Str) -> List<Text> {
+  var cells = List<Text>(), is_open = false
+  for word in text.replace(",", " ").words() {
+    is_joiner = word is "-" | "–" | "/" | "&" | "and" and not cells.is_empty()
+
+    // All that follows the issue number is one note.
+    if is_open or is_joiner or cells.size == 3 {
+      cells[cells.size - 1] += " {word}"
+    } else {
+      cells.push(word)
+    }
+
+    is_open = is_joiner or is_label(word)
+  }
+
+  cells
+}
+
+fn is_label(word: Str) -> Bool {
+  bare = word.lower_ascii().replace(".", "")
+  (bare != "v" and volume_words.has(bare)) or word == "v." or issue_words.has(bare)
+}
+
+fn without_separator(text: Str) -> Text { text.strip_suffix(",") else text }
+
+fn is_date(text: Str) -> Bool {
+  DateOrder.all.any(order => read_date(text, order: order) is not none)
+}

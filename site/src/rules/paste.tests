@@ -1,0 +1,46 @@
+fn split(text: Str) -> List<Text> {
+  read_lines(text)
+    .map(line => [line.entry.date, line.entry.volume, line.entry.number, line.entry.note].join("|"))
+}
+
+test "cells are separated by tabs, semicolons or commas" {
+  expect split("March 1923\tI\t03\tBox 2, damp") == ["March 1923|I|03|Box 2, damp"]
+  expect split("March 14, 1923; 1; 3") == ["March 14, 1923|1|3|"]
+  expect split("March 14, 1923, 1, 3, torn; damp") == ["March 14, 1923|1|3|torn; damp"]
+  expect split(`"March 14, 1923",1,7-8`) == ["March 14, 1923|1|7-8|"]
+  expect split(`May 1923, 1, 5, a 2" tear`) == [`May 1923|1|5|a 2" tear`]
+}
+
+test "a line can be typed as it appears on the cover" {
+  expect split("14 March 1923 Vol. 1 No. 9") == ["14 March 1923|Vol. 1|No. 9|"]
+  expect split("March 14, 1923 Vol. 1, No. 9") == ["March 14, 1923|Vol. 1|No. 9|"]
+  expect split("July 1923, Vol V Nos. 7 & 8 top shelf") == ["July 1923|Vol V|Nos. 7 & 8|top shelf"]
+  expect split("Dec 1950 - Jan 1951 V 3-4") == ["Dec 1950 - Jan 1951|V|3-4|"]
+  expect split("1923-03 1 3") == ["1923-03|1|3|"]
+}
+
+test "the volume can be left out" {
+  expect split("May 1950, 41\nJune 1950\t\t42\nJuly 1950 #43")
+    == ["May 1950||41|", "June 1950||42|", "July 1950||#43|"]
+}
+
+test "headings and blank lines are skipped, and no other line is" {
+  lines =
+    read_lines("\u{feff}Date,Volume,Issue\r\n\r\n,,\r\nMay 1950,1,5\r\nundated, 1, 6\r\nnonsense")
+  expect lines.map(line => line.number) == [4, 5, 6]
+  expect lines.map(line => line.entry.problem() is none) == [true, false, false]
+}
+
+test "one date that only works month first decides the order" {
+  expect likely_order("3/7/1923, 1, 9\n3/14/1923, 1, 10") == :month_first
+  expect likely_order("3/7/1923, 1, 9") == :day_first
+}
+
+type Piece = Int where 0 <= it < 14
+
+test "no jumble of separators and words makes the reader panic" (picks: List<Piece>) {
+  pieces = ["May ", "1950", " ", ",", ";", "\t", "\"", "-", " & ", "Vol.", " No. ", "7", "\n", "é"]
+  for line in read_lines(picks.map(pick => Text(pieces[pick])).join("")) {
+    _ = line.entry.problem()
+  }
+}
