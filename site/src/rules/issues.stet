@@ -43,3 +43,8 @@ pub fn distinct(copies: [Issue]) -> List<Issue> {
 
   issues
 }
+
+// Puts issues in order of date, and those of one date in order of number.
+pub fn in_order(issues: [Issue]) -> List<Issue> {
+  issues.sorted_by(it => (it.date.first, it.cycle(), it.number.first))
+}

@@ -1,0 +1,96 @@
+// Works out how often the paper was coming out at each point in its life.
+import ./issues { Issue }
+
+// `months` is 0 for a rhythm that's counted in days. Some years have room for one more weekly or
+// fortnightly issue than `per_year`, which is what `slack` allows for.
+pub table Rhythm | title: Str         | days: Int | months: Int | per_year: Int | slack: Int {
+  weekly         | "Weekly"           | 7         | 0           | 52            | 1
+  fortnightly    | "Fortnightly"      | 14        | 0           | 26            | 1
+  monthly        | "Monthly"          | 30        | 1           | 12            | 0
+  bimonthly      | "Every two months" | 61        | 2           | 6             | 0
+  quarterly      | "Quarterly"        | 91        | 3           | 4             | 0
+}
+
+table rhythm_at(days_per_number: Int) -> Rhythm? {
+  0..=10   => :weekly
+  11..=20  => :fortnightly
+  21..=45  => :monthly
+  46..=75  => :bimonthly
+  76..=135 => :quarterly
+  else     => none
+}
+
+// A change of rhythm costs more than one odd pair of issues, so that a pause or a misprint is never
+// taken for one. In the middle of a run, where it has to change back too, it takes about four.
+const odd_pair_cost = 4
+const change_cost = 7
+
+// Returns each issue's rhythm, or none if no two issues are near enough to show one. The issues
+// are in order of date.
+pub fn infer_rhythms(issues: [Issue]) -> List<Rhythm>? {
+  if issues.size < 2 { return none }
+  pairs = List.filled_by(issues.size - 1, at => Pair(issues[at], issues[at + 1]))
+  if pairs.all(pair => pair.pace is none) { none } else { cheapest_rhythms(pairs) }
+}
+
+// What two neighboring issues say about the rhythm.
+type Pair { pace: Rhythm?, turns_volume: Bool }
+
+// The pace is measured per number and not per copy, so lost issues don't slow it down. Volumes are
+// taken to last a year. Where they don't, the pairs within a volume outvote this one.
+fn Pair.new(before: Issue, after: Issue) -> Pair {
+  turns = after.cycle() - before.cycle()
+  numbers = after.number.first - before.number.first
+  if numbers == 0 { return Pair { pace: none, turns_volume: turns != 0 } }
+  days = days_apart(before, after)
+  pace = rhythm_at((days - 365 * turns) / numbers)
+  is_plausible = turns == 0 or (pace is not none and (days - 365 * turns).abs() >= 5)
+  Pair {
+    pace: if is_plausible { pace } else { rhythm_at(days / numbers) },
+    turns_volume: turns != 0,
+  }
+}
+
+// A winter that opens its year is shelved under January, but is a whole season before spring.
+fn days_apart(before: Issue, after: Issue) -> Int {
+  before.date.days_until(after.date) + winter_lead(before) - winter_lead(after)
+}
+
+fn winter_lead(issue: Issue) -> Int {
+  if issue.date.precision == :season and issue.date.first.month == 1 { 31 } else { 0 }
+}
+
+// Editors tend to change rhythm with a new volume or after a pause, so that's a little cheaper.
+fn Pair.cost(self, from: Rhythm, to: Rhythm) -> Int {
+  if from != to {
+    return change_cost - (if @turns_volume or @pace is none { 1 } else { 0 })
+  }
+
+  if @pace is none or @pace == to { 0 } else { odd_pair_cost }
+}
+
+// This is the Viterbi algorithm. It keeps the cheapest way to reach each rhythm at each issue, and
+// then follows the cheapest of all back from the last.
+fn cheapest_rhythms(pairs: [Pair]) -> List<Rhythm> {
+  var costs = List.filled(Rhythm.all.size, 0), trail = List<List<Rhythm>>()
+  for pair in pairs {
+    sources = Rhythm.all.map(to => cheapest(from => costs[Int(from)] + pair.cost(from, to)))
+    costs = Rhythm.all.map(to => costs[Int(sources[Int(to)])] + pair.cost(sources[Int(to)], to))
+    trail.push(sources)
+  }
+
+  var rhythm = cheapest(last => costs[Int(last)])
+  var rhythms: List<Rhythm> = [rhythm]
+  for sources in reverse trail {
+    rhythm = sources[Int(rhythm)]
+    rhythms.push(rhythm)
+  }
+
+  rhythms.reversed()
+}
+
+// A tie goes to the more common rhythm.
+fn cheapest(cost: fn(Rhythm) -> Int) -> Rhythm {
+  [Rhythm.monthly, :weekly, :quarterly, :bimonthly, :fortnightly].min_by(it => cost(it))
+    else panic("there are five")
+}

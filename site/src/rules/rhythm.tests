@@ -1,0 +1,41 @@
+import ./fixtures { issues_in, monthly }
+
+// One letter for each issue's rhythm.
+fn letters(lines: [Str]) -> Text {
+  (infer_rhythms(issues_in(lines)) else return "unknown")
+    .map(it => Text(it.name.first_bytes(1)))
+    .join("")
+}
+
+test "a paper goes from weekly to monthly to quarterly" {
+  weekly = "1930-12-13, 1, 50\n1930-12-20, 1, 51\n1930-12-27, 1, 52"
+  quarterly = "Spring 1932, 3, 1\nSummer 1932, 3, 2\nAutumn 1932, 3, 3"
+  expect letters([weekly, monthly(1931, 2), quarterly]) == "wwwmmmmmmmmmmmmqqq"
+}
+
+test "a monthly with two issues in three lost is still a monthly" {
+  expect letters(["Jan 1950 1 1", "Apr 1950 1 4", "Jul 1950 1 7", "Oct 1950 1 10"]) == "mmmm"
+  expect letters(["Jan 1950 1 1", "Apr 1950 1 2", "Jul 1950 1 3", "Oct 1950 1 4"]) == "qqqq"
+}
+
+test "one copy a year is enough" {
+  expect letters(["Mar 1950 1 3", "Nov 1951 2 11", "Feb 1952 3 2"]) == "mmm"
+  expect letters(["Mar 1950, 3", "Nov 1951, 23", "Feb 1952, 26"]) == "mmm"
+}
+
+test "a month off and a misprint don't change the rhythm" {
+  lines = [monthly(1950, 1, to: 3), "May 1950 1 4", "Jun 1950 1 5", "Jul 1950 1 9", "Aug 1950 1 7"]
+  expect letters([lines.join("\n")]) == "mmmmmmm"
+}
+
+test "the rhythms in between are recognized too" {
+  expect letters(["1950-01-07 1 1", "1950-01-21 1 2", "1950-02-04 1 3"]) == "fff"
+  expect letters(["Jan/Feb 1950 1 1", "Mar/Apr 1950 1 2", "May/Jun 1950 1 3"]) == "bbb"
+  expect letters(["Winter 1950 1 1", "Spring 1950 1 2"]) == "qq"
+}
+
+test "no rhythm is made up from too little" {
+  expect letters([]) == "unknown"
+  expect letters(["May 1950 1 1"]) == "unknown"
+  expect letters(["May 1950 1 1", "May 1955 1 2"]) == "unknown"
+}
