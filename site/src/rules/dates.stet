@@ -43,6 +43,14 @@ pub fn CoverDate.days_until(self, later: CoverDate) -> Int {
   time.days_between(@first, later.first)
 }
 
+// A winter that opens its year is shelved under January. For measuring, it's moved back to
+// December, a whole season before spring.
+pub fn CoverDate.on_schedule(self) -> CoverDate {
+  if @precision != :season or @first.month != 1 { return self }
+  last = if @last.month == 1 { @month() - 1 } else { @last_month() }
+  CoverDate.over(@month() - 1, last, :season) else self
+}
+
 pub fn CoverDate.overlaps(self, other: CoverDate) -> Bool {
   @first <= other.last and other.first <= @last
 }

@@ -78,7 +78,7 @@ fn settle_winter(winter: Issue, issues: [Issue]) -> CoverDate {
   year = winter.date.first.year
   others = issues.filter(it => it.date.first.year == year and 2 <= it.date.first.month <= 11)
   opens_year = match others.min_by(it => it.date.first) {
-    some(other) => (winter.cycle(), winter.number.first) < (other.cycle(), other.number.first)
+    some(other) => winter.is_numbered_before(other)
     none => winter.number.first == 1
   }
 

@@ -43,6 +43,11 @@ test "a double that was also entered by one of its numbers is still one issue" {
   expect issues_of(copies) == ["Vol. 1, No. 7–8 of July–August 1950"]
 }
 
+test "a copy whose volume was left out is still a duplicate" {
+  expect issues_of([entry("May 1950", "", "5"), entry("May 1950", "1", "5")])
+    == ["Vol. 1, No. 5 of May 1950"]
+}
+
 test "the same number on another date is another issue" {
   expect issues_of([entry("May 1950", "1", "5"), entry("June 1950", "1", "5")]).size == 2
 }

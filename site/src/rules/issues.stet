@@ -10,8 +10,16 @@ pub fn Issue.covers(self, other: Issue) -> Bool {
   @number.fills(other.number) and (@date == other.date or @date.overlaps(other.date))
 }
 
-// The volume, or the year for a paper that has none, since its numbers may begin again each year.
-pub fn Issue.cycle(self) -> Int { @number.volume else @date.first.year }
+// Where there are no volumes, years stand in for them, since the numbers may begin again each year.
+pub fn Issue.volumes_until(self, other: Issue) -> Int {
+  if @number.volume is some(from) and other.number.volume is some(to) { return to - from }
+  Int(other.date.first.year) - @date.first.year
+}
+
+pub fn Issue.is_numbered_before(self, other: Issue) -> Bool {
+  turns = @volumes_until(other)
+  turns > 0 or (turns == 0 and @number.last < other.number.first)
+}
 
 spec fn are_distinct(issues: [Issue]) -> Bool {
   every later in 0..issues.size {
@@ -31,7 +39,9 @@ pub fn distinct(copies: [Issue]) -> List<Issue> {
   claim are_distinct(result)
 
   // Of several copies, the one with the most numbers and the most exact date stands for the rest.
-  candidates = copies.sorted_by(it => (-it.number.width(), Int(it.date.precision), it.date.first))
+  candidates = copies.sorted_by(
+    it => (-it.number.width(), it.number.volume is none, Int(it.date.precision), it.date.first)
+  )
   var issues = List<Issue>()
   for at, candidate in candidates {
     invariant every done in candidates[..at] { issues.any(issue => issue.covers(done)) }
@@ -46,5 +56,5 @@ pub fn distinct(copies: [Issue]) -> List<Issue> {
 
 // Puts issues in order of date, and those of one date in order of number.
 pub fn in_order(issues: [Issue]) -> List<Issue> {
-  issues.sorted_by(it => (it.date.first, it.cycle(), it.number.first))
+  issues.sorted_by(it => (it.date.first, it.number.volume else 0, it.number.first))
 }

@@ -11,8 +11,10 @@ pub fn Number.single(volume: Int?, number: Int) -> Number {
 
 pub fn Number.width(self) -> Int { @last - @first + 1 }
 
+// A volume that was left blank matches any.
 pub fn Number.fills(self, other: Number) -> Bool {
-  @volume == other.volume and @first <= other.first and other.last <= @last
+  shares_volume = @volume == other.volume or @volume is none or other.volume is none
+  shares_volume and @first <= other.first and other.last <= @last
 }
 
 pub fn Number.is_followed_by(self, next: Number) -> Bool {

@@ -39,25 +39,16 @@ type Pair { pace: Rhythm?, turns_volume: Bool }
 // The pace is measured per number and not per copy, so lost issues don't slow it down. Volumes are
 // taken to last a year. Where they don't, the pairs within a volume outvote this one.
 fn Pair.new(before: Issue, after: Issue) -> Pair {
-  turns = after.cycle() - before.cycle()
+  turns = before.volumes_until(after)
   numbers = after.number.first - before.number.first
   if numbers == 0 { return Pair { pace: none, turns_volume: turns != 0 } }
-  days = days_apart(before, after)
+  days = before.date.on_schedule().days_until(after.date.on_schedule())
   pace = rhythm_at((days - 365 * turns) / numbers)
   is_plausible = turns == 0 or (pace is not none and (days - 365 * turns).abs() >= 5)
   Pair {
     pace: if is_plausible { pace } else { rhythm_at(days / numbers) },
     turns_volume: turns != 0,
   }
-}
-
-// A winter that opens its year is shelved under January, but is a whole season before spring.
-fn days_apart(before: Issue, after: Issue) -> Int {
-  before.date.days_until(after.date) + winter_lead(before) - winter_lead(after)
-}
-
-fn winter_lead(issue: Issue) -> Int {
-  if issue.date.precision == :season and issue.date.first.month == 1 { 31 } else { 0 }
 }
 
 // Editors tend to change rhythm with a new volume or after a pause, so that's a little cheaper.

@@ -1,0 +1,91 @@
+// What the dates alone say about the space between two issues.
+import time
+import ./dates { CoverDate }
+import ./issues { Issue }
+import ./rhythm { Rhythm }
+
+// How many issues were due between two dates. It's a range because covers can be vague: a weekly
+// may give only its month, and a double issue only one of its dates.
+pub data Room { least: Int, most: Int } where 0 <= least <= most
+
+pub fn Room.between(before: Issue, after: Issue, rhythm: Rhythm) -> Room {
+  (from, to) = (before.date.on_schedule(), after.date.on_schedule())
+  (one_count, other_count) = if rhythm.months == 0 {
+    by_days(from, to, rhythm)
+  } else {
+    by_months(from, to, rhythm)
+  }
+
+  doubled = undated_numbers(before, rhythm) + undated_numbers(after, rhythm)
+  Room {
+    least: max(min(one_count, other_count) - doubled, 0),
+    most: max(max(one_count, other_count), 0),
+  }
+}
+
+// Where the rhythm changes, either one may have held in between.
+pub fn Room.widened(self, other: Room) -> Room {
+  Room { least: min(@least, other.least), most: max(@most, other.most) }
+}
+
+fn by_days(from: CoverDate, to: CoverDate, rhythm: Rhythm) -> (Int, Int) {
+  nearest = time.days_between(from.last, to.first)
+  farthest = time.days_between(from.first, to.last)
+  (rounded(nearest, rhythm.days) - 1, rounded(farthest, rhythm.days) - 1)
+}
+
+// A monthly that slips from 31 January to 1 March has skipped a month by the calendar, but not by
+// the days. So exact dates are counted both ways.
+fn by_months(from: CoverDate, to: CoverDate, rhythm: Rhythm) -> (Int, Int) {
+  by_calendar = rounded(to.month() - from.month(), rhythm.months) - periods_covered(from, rhythm)
+  if from.precision != :day or to.precision != :day { return (by_calendar, by_calendar) }
+  (by_calendar, rounded(from.days_until(to) * rhythm.per_year, 365) - 1)
+}
+
+fn periods_covered(date: CoverDate, rhythm: Rhythm) -> Int {
+  if rhythm.months == 0 {
+    1
+  } else {
+    (date.last_month() - date.month() + 1).ceil_div(rhythm.months)
+  }
+}
+
+fn undated_numbers(issue: Issue, rhythm: Rhythm) -> Int {
+  max(issue.number.width() - periods_covered(issue.date.on_schedule(), rhythm), 0)
+}
+
+fn rounded(amount: Int, unit: Int) -> Int { (2 * amount + unit).floor_div(2 * unit) }
+
+// The likely date of one of `count` issues lost between two dates, where `place` counts from 0.
+// They're counted back from the later date. If the paper also paused, nothing says when, so they're
+// spread evenly.
+pub fn expected_date(
+  before: CoverDate,
+  after: CoverDate,
+  rhythm: Rhythm,
+  place: Int,
+  count: Int,
+  is_spread: Bool,
+) -> CoverDate {
+  (from, to) = (before.on_schedule(), after.on_schedule())
+  if rhythm.months == 0 and from.precision == :day and to.precision == :day {
+    back = steps_back(from.days_until(to), rhythm.days, place, count, is_spread)
+    return CoverDate.on(to.first.plus_days(-back) else panic("it lies between two dates"))
+  }
+
+  is_even = is_spread or rhythm.months == 0
+  month = to.month() - steps_back(to.month() - from.month(), rhythm.months, place, count, is_even)
+  date = if from.precision == :season and to.precision == :season {
+    season = month - (month + 1) % 3
+    CoverDate.over(season, season, :season)
+  } else {
+    CoverDate.over(month, month, :month)
+  }
+
+  date else panic("it lies between two dates")
+}
+
+fn steps_back(distance: Int, period: Int, place: Int, count: Int, is_spread: Bool) -> Int {
+  evenly = rounded(distance * (count - place), count + 1)
+  if is_spread { evenly } else { min(evenly, period * (count - place)) }
+}
