@@ -1,0 +1,111 @@
+// What the numbers say about the space between two issues.
+import ./issues { Issue }
+import ./numbers { Number }
+import ./rhythm { Rhythm }
+import ./room { Room }
+import ./volumes { Habit }
+
+pub type Step = unbroken | skips | skips_volume | repeats | goes_back
+
+// `skipped` may stop once it has more numbers than the dates have room for.
+pub data Numbering { step: Step, skipped: List<Number> = [] }
+
+pub fn numbering_between(
+  before: Issue,
+  after: Issue,
+  room: Room,
+  rhythm: Rhythm,
+  habit: Habit,
+) -> Numbering {
+  (from, to) = (before.number, after.number)
+  turns = before.volumes_until(after)
+  if turns == 0 or from.is_followed_by(to) { return counting_on(from, to, room) }
+  if turns < 0 { return Numbering { step: :goes_back } }
+
+  // Years aren't printed numbers, so a paper without volumes can't skip one.
+  has_volumes = from.volume is not none and to.volume is not none
+  turn = Turn {
+    from,
+    to,
+    room,
+    rhythm,
+    habit,
+    volumes_between: if has_volumes { turns - 1 } else { 0 },
+  }
+
+  if turn.runs_on() { counting_on(from, to, room) } else { turn.numbering() }
+}
+
+fn counting_on(from: Number, to: Number, room: Room) -> Numbering {
+  if to.first == from.last + 1 { return Numbering { step: :unbroken } }
+  if to.last < from.first { return Numbering { step: :goes_back } }
+  if to.first <= from.last { return Numbering { step: :repeats } }
+
+  // If the numbers run on into a new volume, nothing says which volume the lost ones were in.
+  volume = if from.volume == to.volume { from.volume } else { none }
+  count = min(to.first - from.last - 1, room.most + 1)
+  Numbering { step: :skips, skipped: numbers_from(volume, from.last + 1, count) }
+}
+
+fn numbers_from(volume: Int?, first: Int, count: Int) -> List<Number> {
+  List.filled_by(count, at => Number.single(volume, first + at))
+}
+
+// The passage from one volume into a later one.
+type Turn {
+  from: Number,
+  to: Number,
+  room: Room,
+  rhythm: Rhythm,
+  habit: Habit,
+  volumes_between: Int,
+}
+
+// Whether the numbers carry on across volumes, as from Vol. 3, No. 36 to Vol. 4, No. 37.
+fn Turn.runs_on(self) -> Bool {
+  if @to.first > @rhythm.per_year + @rhythm.slack { return true }
+  if @to.first <= @from.last or @habit.restarts { return false }
+  @to.first == @from.last + 1 or @length_to_fill(@room.most) != @rhythm.per_year
+}
+
+// Lists the end of the old volume, any whole volumes, and the start of the new one.
+fn Turn.numbering(self) -> Numbering {
+  closing = max(@old_length() - @from.last, 0)
+  var skipped = numbers_from(@from.volume, @from.last + 1, closing)
+  whole = @whole_length(closing)
+  if whole > 0 and @from.volume is some(volume) {
+    for later in 1..=@volumes_between { skipped.append(numbers_from(volume + later, 1, whole)) }
+  }
+
+  skipped.append(numbers_from(@to.volume, 1, min(@opening(), @room.most + 1)))
+  if @volumes_between > 0 and whole == 0 { return Numbering { step: :skips_volume, skipped } }
+  Numbering { step: if skipped.is_empty() { :unbroken } else { :skips }, skipped }
+}
+
+// How many numbers the new volume is missing at its start.
+fn Turn.opening(self) -> Int { max(@to.first - 1, 0) }
+
+// How long the volumes would have to be for this many issues to be missing.
+fn Turn.length_to_fill(self, count: Int) -> Int {
+  (count - @opening() + @from.last) / (@volumes_between + 1)
+}
+
+// No cover says that it's the last of its volume, so a later number needs evidence. The new volume
+// has to have begun on time, or else the old one was cut short by a pause. And the volumes nearby
+// have to run longer, unless they say little and the numbering is broken here anyway.
+fn Turn.old_length(self) -> Int {
+  is_on_time = @length_to_fill(@room.least) <= max(@habit.length, @rhythm.per_year + @rhythm.slack)
+  is_broken = @opening() > 0 or @volumes_between > 0
+  if not is_on_time or (@room.least == 0 and not is_broken) { return @from.last }
+  by_dates = @length_to_fill(@room.most)
+  if is_broken and not @habit.is_settled { by_dates } else { min(by_dates, @habit.length) }
+}
+
+// The length of each volume that's missing altogether. It's 0 if there wasn't time for over half of
+// one, since then it was only the volume's number that was skipped.
+fn Turn.whole_length(self, closing: Int) -> Int {
+  if @volumes_between == 0 { return 0 }
+  usual = if @habit.is_settled { @habit.length } else { @rhythm.per_year }
+  length = min(usual, (@room.most - @opening() - closing) / @volumes_between)
+  if length * 2 > usual { length } else { 0 }
+}

@@ -1,0 +1,58 @@
+// Learns the paper's habits: how long its volumes ran, and whether each began again at No. 1.
+import ./rhythm { Rhythm }
+import ./spines { Spine }
+
+// The last issue that the shelf has of a volume. It `is_final` if the next volume follows too soon
+// for there to have been another.
+pub data VolumeEnd { year: Int, rhythm: Rhythm, number: Int, is_final: Bool, then_restarts: Bool }
+
+// `length` is 0 if nothing is known. Unless it `is_settled`, volumes may well have been longer.
+pub data Habit { length: Int, is_settled: Bool, restarts: Bool }
+
+// Habits change with editors, so only the volumes within this many years count.
+const nearby_years = 6
+
+pub fn volume_ends(spines: [Spine]) -> List<VolumeEnd> {
+  var ends = List<VolumeEnd>()
+  for at, spine in spines {
+    issue = spine.counted()
+    var is_final = false, then_restarts = false
+    if spines.get(at + 1) is some(next) {
+      turns = issue.volumes_until(next.counted())
+      if turns == 0 { continue }
+      next_number = next.counted().number.first
+      then_restarts = turns > 0 and next_number <= issue.number.last
+      is_final = turns == 1 and then_restarts and spine.room_until(next).most < next_number
+    }
+
+    ends.push(VolumeEnd {
+      year: issue.date.first.year,
+      rhythm: spine.rhythm,
+      number: issue.number.last,
+      is_final,
+      then_restarts,
+    })
+  }
+
+  ends
+}
+
+pub fn habit_near(spine: Spine, ends: [VolumeEnd]) -> Habit {
+  year = spine.printed.date.first.year
+  nearby =
+    ends.filter(end => end.rhythm == spine.rhythm and (end.year - year).abs() <= nearby_years)
+  restarts = nearby.any(end => end.then_restarts)
+  if most_common(nearby.filter(end => end.is_final).map(end => end.number)) is some(length) {
+    return Habit { length, is_settled: true, restarts }
+  }
+
+  highest = nearby.map(end => end.number)
+  length = most_common(highest) else 0
+  is_settled = highest.count(it => it == length) >= 2 and highest.max() == length
+  Habit { length, is_settled, restarts }
+}
+
+// A tie goes to the larger.
+fn most_common(numbers: [Int]) -> Int? {
+  numbers.max_by(number => (numbers.count(it => it == number), number))
+}
