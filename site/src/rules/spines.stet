@@ -11,14 +11,12 @@ pub type Standing = in_sequence | misprint(meant: Number) | stray
 // An issue on the shelf. `printed` is never corrected.
 pub data Spine { printed: Issue, rhythm: Rhythm, standing: Standing = :in_sequence }
 
-// The issue that this one is taken to be, when looking for gaps.
-pub fn Spine.counted(self) -> Issue {
-  if @standing is :misprint(meant) {
-    Issue { date: @printed.date, number: meant }
-  } else {
-    @printed
-  }
+// The number that this issue is taken to have, when looking for gaps.
+pub fn Spine.counted_number(self) -> Number {
+  if @standing is :misprint(meant) { meant } else { @printed.number }
 }
+
+pub fn Spine.counted(self) -> Issue { Issue { date: @printed.date, number: @counted_number() } }
 
 pub fn Spine.room_until(self, later: Spine) -> Room {
   Room.between(@printed, later.printed, @rhythm)

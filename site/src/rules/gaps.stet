@@ -1,0 +1,102 @@
+// Weighs the dates against the numbers. It takes both to make a loss: dates alone make a pause, and
+// numbers alone a mistake.
+import ./issues { Issue }
+import ./numbering { Numbering, Step, numbering_between }
+import ./numbers { Number }
+import ./rhythm { Rhythm }
+import ./room { Room, expected_date }
+import ./spines { Spine }
+import ./volumes { Habit }
+
+pub type Evidence = clear | volume_end | date_unsure | number_unsure
+
+// An issue that seems to have been published, and isn't on the shelf.
+pub data Ghost { issue: Issue, rhythm: Rhythm, evidence: Evidence }
+
+// What lies between two neighboring issues.
+pub type Gap {
+  pub readonly before: Spine,
+  pub readonly after: Spine,
+  pub readonly room: Room,
+  pub readonly numbering: Numbering,
+  pub readonly ghosts: List<Ghost>,
+}
+  // Unbroken numbering never adds to the wanted list, however long the silence.
+  claim if @numbering.step == :unbroken { @ghosts.is_empty() }
+  claim if @before.printed.number.is_followed_by(@after.printed.number) {
+    @numbering.step == :unbroken
+  }
+  // The dates have room for every ghost, and the numbering skips each one's number.
+  claim @ghosts.size <= @room.most
+  claim every ghost in @ghosts { @numbering.skipped.has(ghost.issue.number) }
+
+pub fn Gap.is_pause(self) -> Bool { @numbering.step == :unbroken and @room.least > 0 }
+
+pub fn Gap.is_mistake(self) -> Bool {
+  match @numbering.step {
+    :unbroken => false
+    :skips => @numbering.skipped.size > @room.most
+    :skips_volume | :repeats | :goes_back => true
+  }
+}
+
+// `strays` is how many stray issues stand between the two, and `shelf` has every issue.
+pub fn Gap.between(before: Spine, after: Spine, strays: Size, habit: Habit, shelf: [Spine]) -> Gap {
+  claim result.before == before and result.after == after
+
+  // Nobody is asked for an issue that the society already has.
+  claim every ghost in result.ghosts { not is_shelved(ghost.issue, shelf) }
+
+  by_dates = before.room_until(after)
+  room = Room { least: max(by_dates.least - strays, 0), most: by_dates.most }
+  numbering = if before.printed.number.is_followed_by(after.printed.number) {
+    Numbering { step: :unbroken }
+  } else {
+    numbering_between(before.counted(), after.counted(), room, before.rhythm, habit)
+  }
+
+  ghosts = ghosts_for(numbering.skipped, before, after, room)
+    .filter(ghost => not is_shelved(ghost.issue, shelf))
+  Gap { before, after, room, numbering, ghosts }
+}
+
+// A number can come round again in another year or a new series, so it only stands for the same
+// issue within this many days.
+const same_issue_days = 300
+
+// A stray's date can't be trusted, so its volume and number are enough.
+pub fn is_shelved(issue: Issue, shelf: [Spine]) -> Bool {
+  shelf.any(spine => {
+    number = spine.counted_number()
+    is_misdated =
+      spine.standing == :stray and number.volume is not none and issue.number.volume is not none
+    number.fills(issue.number)
+      and (is_misdated or spine.printed.date.days_until(issue.date).abs() <= same_issue_days)
+  })
+}
+
+fn ghosts_for(skipped: [Number], before: Spine, after: Spine, room: Room) -> List<Ghost> {
+  claim result.size == min(skipped.size, room.most)
+  claim every at in 0..result.size { result[at].issue.number == skipped[at] }
+
+  count = min(skipped.size, room.most)
+  has_paused = room.least > skipped.size
+  List.filled_by(count, place => {
+    number = skipped[place]
+    date = expected_date(
+      before.printed.date, after.printed.date, before.rhythm, place, count, has_paused,
+    )
+    next = after.counted_number()
+    is_before_next =
+      number.last < next.first and (number.volume == next.volume or number.volume is none)
+    evidence = evidence_of(skipped.size > room.most, has_paused, is_before_next)
+    Ghost { issue: Issue { date, number }, rhythm: before.rhythm, evidence }
+  })
+}
+
+table evidence_of(has_too_many_numbers: Bool, has_paused: Bool, is_before_next: Bool) -> Evidence {
+  true | _    | _     => :number_unsure
+  _    | _    | false => :volume_end
+  _    | true | _     => :date_unsure
+  _    | _    | _     => :clear
+}

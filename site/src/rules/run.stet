@@ -1,0 +1,68 @@
+// The whole run of the paper, as far as it can be worked out from the copies.
+import ./gaps { Gap, Ghost, is_shelved }
+import ./issues { Issue, distinct, in_order }
+import ./rhythm { Rhythm, infer_rhythms }
+import ./spines { Spine, line_up }
+import ./volumes { habit_near, volume_ends }
+
+// `gaps` has only those with something to report. Without `has_rhythm`, the spines' is a guess.
+pub data Run { spines: List<Spine>, gaps: List<Gap>, has_rhythm: Bool }
+
+// A stretch with one rhythm, from one month's index through another's.
+pub data Era { rhythm: Rhythm, from: Int, to: Int }
+
+pub fn survey(copies: [Issue]) -> Run {
+  // Every copy is on the shelf, and every spine has the date and numbers of a copy.
+  claim every held in copies { result.spines.any(spine => spine.printed.covers(held)) }
+  claim every spine in result.spines { copies.has(spine.printed) }
+  claim every gap in result.gaps {
+    every ghost in gap.ghosts { not is_shelved(ghost.issue, result.spines) }
+  }
+
+  issues = in_order(distinct(copies))
+  rhythms = infer_rhythms(issues)
+
+  // The slowest rhythm is the safest guess, since it leaves the least room for ghosts.
+  spines = line_up(issues, rhythms else List.filled(issues.size, Rhythm.quarterly))
+  Run { gaps: gaps_among(spines), spines, has_rhythm: rhythms is not none }
+}
+
+fn gaps_among(spines: [Spine]) -> List<Gap> {
+  claim every gap in result {
+    every ghost in gap.ghosts { not is_shelved(ghost.issue, spines) }
+  }
+
+  ends = volume_ends(spines.filter(spine => spine.standing != :stray))
+  var gaps = List<Gap>()
+  for at, spine in spines {
+    if spine.standing == :stray { continue }
+    previous = spines[..at].find_last_where(it => it.standing != :stray) else continue
+    gap = Gap.between(
+      spines[previous],
+      spine,
+      at - previous - 1,
+      habit_near(spines[previous], ends),
+      spines,
+    )
+    if gap.is_pause() or gap.is_mistake() or not gap.ghosts.is_empty() { gaps.push(gap) }
+  }
+
+  gaps
+}
+
+pub fn Run.ghosts(self) -> List<Ghost> { @gaps.flat_map(gap => gap.ghosts) }
+
+pub fn Run.eras(self) -> List<Era> {
+  var eras = List<Era>()
+  if not @has_rhythm { return eras }
+  for spine in @spines {
+    date = spine.printed.date
+    if eras.last()?.rhythm == spine.rhythm {
+      eras[eras.size - 1].to = date.month()
+    } else {
+      eras.push(Era { rhythm: spine.rhythm, from: date.month(), to: date.month() })
+    }
+  }
+
+  eras
+}

@@ -1,0 +1,84 @@
+import ./fixtures { issues_in, monthly }
+
+fn wanted(lines: [Str]) -> List<Text> {
+  survey(issues_in(lines))
+    .ghosts()
+    .map(it => "{it.issue.number.describe()}, {it.issue.date.describe()}, {it.evidence.name}")
+}
+
+// The numbers of ghosts, pauses and breaks in the numbering.
+fn findings(lines: [Str]) -> (Int, Int, Int) {
+  run = survey(issues_in(lines))
+  (
+    run.ghosts().size,
+    run.gaps.count(gap => gap.is_pause()),
+    run.gaps.count(gap => gap.is_mistake()),
+  )
+}
+
+test "a gap in both dates and numbers is a loss" {
+  expect wanted([monthly(1950, 1, to: 3), "Jun 1950 1 6"])
+    == ["Vol. 1, No. 4, April 1950, clear", "Vol. 1, No. 5, May 1950, clear"]
+}
+
+test "a gap in dates alone is a pause, and in numbers alone a mistake" {
+  expect findings([monthly(1950, 1, to: 3), "Sep 1956 1 4"]) == (0, 1, 0)
+  expect findings([monthly(1950, 1, to: 3), "Apr 1950 1 6"]) == (0, 0, 1)
+}
+
+test "a double issue fills both of its numbers, whichever of its months it's dated" {
+  for date in ["Jul-Aug 1950", "July 1950", "August 1950"] {
+    expect findings([monthly(1950, 1, to: 6), "{date}, 1, 7/8", monthly(1950, 1, from: 9)])
+      == (0, 0, 0)
+  }
+}
+
+test "a duplicate doesn't stand in for the issue after it" {
+  expect wanted([monthly(1950, 1, to: 3), "Mar 1950 1 3", "May 1950 1 5"])
+    == ["Vol. 1, No. 4, April 1950, clear"]
+}
+
+test "where dates and numbers disagree, only as many are wanted as both allow" {
+  expect wanted([monthly(1950, 1, to: 3), "Mar 1952 1 5"])
+    == ["Vol. 1, No. 4, March 1951, date_unsure"]
+  expect wanted([monthly(1950, 1, to: 3), "May 1950 1 9"])
+    == ["Vol. 1, No. 4, April 1950, number_unsure"]
+}
+
+test "the last issue of a volume is wanted on weaker evidence" {
+  expect wanted([monthly(1949, 1), monthly(1950, 2, to: 11), "Jan 1951 3 1"])
+    == ["Vol. 2, No. 12, December 1950, volume_end"]
+}
+
+test "a misprint neither makes a loss nor hides one" {
+  expect wanted([
+    monthly(1950, 1, to: 5),
+    "Jun 1950 1 9",
+    "Jul 1950 1 7",
+    "Aug 1950 1 8",
+    "Oct 1950 1 10",
+  ]) == ["Vol. 1, No. 9, September 1950, clear"]
+}
+
+test "two numbers that were swapped are no loss and no pause" {
+  expect findings([
+    monthly(1950, 1, to: 5),
+    "Jun 1950 1 7",
+    "Jul 1950 1 6",
+    monthly(1950, 1, from: 8),
+  ]) == (0, 0, 1)
+}
+
+test "a copy with a mistyped year isn't asked for" {
+  expect wanted([monthly(1923, 1, to: 4), "May 1932 1 5", monthly(1923, 1, from: 6)]).is_empty()
+}
+
+test "a new series can lose a number that the old one has" {
+  expect wanted([monthly(1950, 1), monthly(1980, 1, to: 2), "Apr 1980 1 4"])
+    == ["Vol. 1, No. 3, March 1980, clear"]
+}
+
+test "an empty box, or a single copy, has nothing to report" {
+  expect findings([]) == (0, 0, 0)
+  expect findings(["May 1950 7 5"]) == (0, 0, 0)
+}
