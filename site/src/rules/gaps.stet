@@ -47,6 +47,24 @@ pub fn Gap.between(before: Spine, after: Spine, strays: Size, habit: Habit, shel
   // Nobody is asked for an issue that the society already has.
   claim every ghost in result.ghosts { not is_shelved(ghost.issue, shelf) }
 
+  // Within a volume, only the numbers between the two are wanted. If the dates have room for them
+  // all, each one is, unless it's on the shelf somewhere else.
+  spec from = before.counted_number()
+  spec to = after.counted_number()
+  spec is_one_volume = from.volume is not none and from.volume == to.volume
+  spec is_broken = not before.printed.number.is_followed_by(after.printed.number)
+  claim result.room.most == before.room_until(after).most
+  claim if is_one_volume {
+    every ghost in result.ghosts { from.last < ghost.issue.number.first < to.first }
+  }
+
+  claim if is_one_volume and is_broken and to.first - from.last - 1 <= result.room.most {
+    every number in from.last + 1..to.first {
+      result.ghosts.any(ghost => ghost.issue.number.first == number)
+        or shelf.any(spine => spine.counted_number().fills(Number.single(from.volume, number)))
+    }
+  }
+
   by_dates = before.room_until(after)
   room = Room { least: max(by_dates.least - strays, 0), most: by_dates.most }
   numbering = if before.printed.number.is_followed_by(after.printed.number) {
@@ -55,9 +73,23 @@ pub fn Gap.between(before: Spine, after: Spine, strays: Size, habit: Habit, shel
     numbering_between(before.counted(), after.counted(), room, before.rhythm, habit)
   }
 
-  ghosts = ghosts_for(numbering.skipped, before, after, room)
-    .filter(ghost => not is_shelved(ghost.issue, shelf))
+  candidates = ghosts_for(numbering.skipped, before, after, room)
+  ghosts = without_shelved(candidates, shelf)
+  prove if is_one_volume and is_broken and to.first - from.last - 1 <= room.most {
+    every number in from.last + 1..to.first {
+      candidates[number - from.last - 1].issue.number == Number.single(from.volume, number)
+    }
+  }
+
   Gap { before, after, room, numbering, ghosts }
+}
+
+fn without_shelved(ghosts: [Ghost], shelf: [Spine]) -> List<Ghost> {
+  claim every ghost in ghosts {
+    result.has(ghost) or shelf.any(spine => spine.counted_number().fills(ghost.issue.number))
+  }
+
+  ghosts.filter(ghost => not is_shelved(ghost.issue, shelf))
 }
 
 // A number can come round again in another year or a new series, so it only stands for the same

@@ -17,6 +17,16 @@ pub fn numbering_between(
   rhythm: Rhythm,
   habit: Habit,
 ) -> Numbering {
+  spec count = after.number.first - before.number.last - 1
+  claim if result.step == :unbroken { result.skipped.is_empty() }
+  claim if before.number.volume is not none and before.number.volume == after.number.volume {
+    result.skipped.size == max(min(count, room.most + 1), 0)
+      and every at, number in result.skipped {
+        number.volume == before.number.volume
+          and number.first == number.last == before.number.last + 1 + at
+      }
+  }
+
   (from, to) = (before.number, after.number)
   turns = before.volumes_until(after)
   if turns == 0 or from.is_followed_by(to) { return counting_on(from, to, room) }
@@ -24,13 +34,14 @@ pub fn numbering_between(
 
   // Years aren't printed numbers, so a paper without volumes can't skip one.
   has_volumes = from.volume is not none and to.volume is not none
+  volumes_between = if has_volumes { turns - 1 } else { 0 }
   turn = Turn {
     from,
     to,
-    room,
+    room: Room.between(before, after, rhythm),
     rhythm,
     habit,
-    volumes_between: if has_volumes { turns - 1 } else { 0 },
+    volumes_between,
   }
 
   if turn.runs_on() { counting_on(from, to, room) } else { turn.numbering() }
@@ -51,7 +62,7 @@ fn numbers_from(volume: Int?, first: Int, count: Int) -> List<Number> {
   List.filled_by(count, at => Number.single(volume, first + at))
 }
 
-// The passage from one volume into a later one.
+// The passage from one volume into a later one. `room` and `rhythm` go by the old volume.
 type Turn {
   from: Number,
   to: Number,
@@ -77,7 +88,7 @@ fn Turn.numbering(self) -> Numbering {
     for later in 1..=@volumes_between { skipped.append(numbers_from(volume + later, 1, whole)) }
   }
 
-  skipped.append(numbers_from(@to.volume, 1, min(@opening(), @room.most + 1)))
+  skipped.append(numbers_from(@to.volume, 1, @opening()))
   if @volumes_between > 0 and whole == 0 { return Numbering { step: :skips_volume, skipped } }
   Numbering { step: if skipped.is_empty() { :unbroken } else { :skips }, skipped }
 }
@@ -94,11 +105,13 @@ fn Turn.length_to_fill(self, count: Int) -> Int {
 // has to have begun on time, or else the old one was cut short by a pause. And the volumes nearby
 // have to run longer, unless they say little and the numbering is broken here anyway.
 fn Turn.old_length(self) -> Int {
-  is_on_time = @length_to_fill(@room.least) <= max(@habit.length, @rhythm.per_year + @rhythm.slack)
-  is_broken = @opening() > 0 or @volumes_between > 0
-  if not is_on_time or (@room.least == 0 and not is_broken) { return @from.last }
+  longest = max(@habit.length, @rhythm.per_year + @rhythm.slack)
+  if @length_to_fill(@room.least) > longest { return @from.last }
   by_dates = @length_to_fill(@room.most)
-  if is_broken and not @habit.is_settled { by_dates } else { min(by_dates, @habit.length) }
+  is_broken = @opening() > 0 or @volumes_between > 0
+  if is_broken and not @habit.is_settled { return by_dates }
+  is_early = by_dates + @rhythm.slack < @habit.length
+  if is_early { @from.last } else { min(by_dates, @habit.length) }
 }
 
 // The length of each volume that's missing altogether. It's 0 if there wasn't time for over half of

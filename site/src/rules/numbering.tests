@@ -31,6 +31,10 @@ test "a volume's end is only missed if other volumes run longer" {
     == (:skips, "3.1")
 }
 
+test "the volume before counts as nearby, however long ago it was" {
+  expect last_step([monthly(1930, 1), monthly(1950, 2, to: 11), "Jan 1951 3 1"]) == (:skips, "2.12")
+}
+
 test "a volume that was cut short by a pause is unbroken" {
   expect last_step([monthly(1938, 1), monthly(1939, 2, to: 9), "Mar 1940 3 1"]) == (:unbroken, "")
   expect last_step([monthly(1938, 1), monthly(1939, 2, to: 9), "Jan 1946 3 1"]) == (:unbroken, "")

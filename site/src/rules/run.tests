@@ -50,6 +50,18 @@ test "the last issue of a volume is wanted on weaker evidence" {
     == ["Vol. 2, No. 12, December 1950, volume_end"]
 }
 
+test "a double issue that opens a volume doesn't hide the loss before it" {
+  expect findings([monthly(1949, 1), monthly(1950, 2, to: 11), "Jan 1951 3 1-2"]) == (1, 0, 0)
+}
+
+test "a volume that's closed early for a change of rhythm has lost nothing" {
+  weekly = "1950-10-07 3 1\n1950-10-14 3 2\n1950-10-21 3 3"
+  quarterly = "Dec 1950 3 1\nMar 1951 3 2\nJun 1951 3 3"
+  for later in [weekly, quarterly] {
+    expect findings([monthly(1949, 1), monthly(1950, 2, to: 9), later]) == (0, 0, 0)
+  }
+}
+
 test "a misprint neither makes a loss nor hides one" {
   expect wanted([
     monthly(1950, 1, to: 5),

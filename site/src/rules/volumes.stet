@@ -9,8 +9,8 @@ pub data VolumeEnd { year: Int, rhythm: Rhythm, number: Int, is_final: Bool, the
 // `length` is 0 if nothing is known. Unless it `is_settled`, volumes may well have been longer.
 pub data Habit { length: Int, is_settled: Bool, restarts: Bool }
 
-// Habits change with editors, so only the volumes within this many years count.
-const nearby_years = 6
+// Habits change with editors, so only this many volumes on each side count.
+const nearby_volumes = 6
 
 pub fn volume_ends(spines: [Spine]) -> List<VolumeEnd> {
   var ends = List<VolumeEnd>()
@@ -39,8 +39,9 @@ pub fn volume_ends(spines: [Spine]) -> List<VolumeEnd> {
 
 pub fn habit_near(spine: Spine, ends: [VolumeEnd]) -> Habit {
   year = spine.printed.date.first.year
-  nearby =
-    ends.filter(end => end.rhythm == spine.rhythm and (end.year - year).abs() <= nearby_years)
+  alike = ends.filter(end => end.rhythm == spine.rhythm)
+  here = alike.count(end => end.year < year)
+  nearby = alike[max(here - nearby_volumes, 0)..min(here + nearby_volumes + 1, alike.size)]
   restarts = nearby.any(end => end.then_restarts)
   if most_common(nearby.filter(end => end.is_final).map(end => end.number)) is some(length) {
     return Habit { length, is_settled: true, restarts }

@@ -1,0 +1,116 @@
+// Plays out the life of an imaginary paper, so that the truth is known, and checks that the survey
+// recovers it from the copies alone.
+import random
+import time { Date }
+import ./dates { CoverDate }
+import ./issues { Issue }
+import ./numbers { Number }
+import ./rhythm { Rhythm }
+import ./run { survey }
+
+type Fate = kept | lost | doubled | duplicated | paused
+type Scheme = yearly_volumes | running_numbers | no_volumes
+
+type Paper {
+  rhythm: Rhythm,
+  scheme: Scheme,
+  periods: Int = 0,
+  published: Int = 0,
+  copies: List<Issue> = [],
+  lost: List<Issue> = [],
+  pauses: Int = 0,
+}
+
+fn Paper.publish(edit self, width: Int = 1) -> Issue {
+  start = Date.of(1920, 1, 10) else panic("that's a date")
+  day = if @rhythm.months == 0 {
+    start.plus_days(@periods * @rhythm.days)
+  } else {
+    start.plus_months(@periods * @rhythm.months)
+  }
+
+  volume = if @scheme == :no_volumes { none } else { some(@published / @rhythm.per_year + 1) }
+  first = 1 + if @scheme == :yearly_volumes { @published % @rhythm.per_year } else { @published }
+  @periods += width
+  @published += width
+  Issue {
+    date: CoverDate.on(day else panic("it's in range")),
+    number: Number { volume, first, last: first + width - 1 },
+  }
+}
+
+fn Paper.keep(edit self, count: Int, width: Int = 1) {
+  for _ in 0..count {
+    issue = @publish(width: width)
+    @copies.push(issue)
+  }
+}
+
+fn Paper.meet(edit self, fate: Fate) {
+  match fate {
+    :kept => @keep(1)
+    :lost => {
+      issue = @publish()
+      @lost.push(issue)
+    }
+    :doubled => @keep(1, width: if (@published + 1) % @rhythm.per_year == 0 { 1 } else { 2 })
+    :duplicated => {
+      issue = @publish()
+      @copies.extend([issue, issue])
+    }
+    // Issues survive on both sides of a pause, or else no copy could say when a lost one was due.
+    :paused => {
+      @keep(2)
+      @periods += 2 * @rhythm.per_year
+      @pauses += 1
+      @keep(2)
+    }
+  }
+}
+
+// It opens with a whole volume and closes with a kept issue, since no loss beyond the ends can
+// show.
+fn life(rhythm: Rhythm, scheme: Scheme, fates: [Fate]) -> Paper {
+  var paper = Paper { rhythm, scheme }
+  paper.keep(rhythm.per_year + 1)
+  for fate in fates { paper.meet(fate) }
+  paper.keep(1)
+  paper
+}
+
+test "just the lost issues are wanted, and just the pauses are reported" (
+  rhythm: Rhythm,
+  scheme: Scheme,
+  fates: List<Fate>,
+) {
+  paper = life(rhythm, scheme, fates)
+  run = survey(paper.copies)
+  found = run.ghosts().map(ghost => (ghost.issue.date.month(), ghost.issue.number.first))
+  expect found == paper.lost.map(issue => (issue.date.month(), issue.number.first))
+  expect run.gaps.count(gap => gap.is_pause()) == paper.pauses
+  expect not run.gaps.any(gap => gap.is_mistake())
+  expect run.spines.all(spine => spine.rhythm == rhythm and spine.standing == :in_sequence)
+}
+
+type Few = Int where 0 <= it <= 3
+type Several = Int where 0 <= it <= 40
+type Cover { month: Several, volume: Few?, number: Several, is_double: Bool, has_day: Bool }
+
+fn Cover.issue(self) -> Issue {
+  month =
+    CoverDate.over(1950 * 12 + @month, 1950 * 12 + @month, :month) else panic("that's a month")
+  date = if @has_day { CoverDate.on(month.last) } else { month }
+  last = Int(@number) + (if @is_double { 1 } else { 0 })
+  Issue { date, number: Number { volume: @volume.map(it => Int(it)), first: @number, last } }
+}
+
+test "in any jumble, neither duplicates nor the order of entry change anything" (
+  covers: List<Cover>,
+  seed: u8,
+) {
+  copies = covers.map(cover => cover.issue())
+  var more = copies + copies[..copies.size / 2]
+  var rng = random.new(seed)
+  rng.shuffle(edit more)
+  expect survey(more) == survey(copies)
+}
