@@ -1,0 +1,77 @@
+// A stretch of the shelf, how complete it is, and what's wanted for it.
+import ./dates { CoverDate, month_index, month_name }
+import ./gaps { Gap, Ghost }
+import ./run { Run }
+
+// From one month's index through another's.
+pub data Span { from: Int, to: Int } where from <= to
+
+// The years may come in either order, as they do in a drag.
+pub fn Span.of_years(one: Int, other: Int) -> Span {
+  Span { from: month_index(min(one, other), 1), to: month_index(max(one, other), 12) }
+}
+
+pub fn Span.first_year(self) -> Int { @from / 12 }
+
+pub fn Span.last_year(self) -> Int { @to / 12 }
+
+// Moving one end past the other takes that along.
+pub fn Span.starting(self, month: Int) -> Span { Span { from: month, to: max(@to, month) } }
+
+pub fn Span.ending(self, month: Int) -> Span { Span { from: min(@from, month), to: month } }
+
+pub fn Span.within(self, outer: Span) -> Span? {
+  (from, to) = (max(@from, outer.from), min(@to, outer.to))
+  if from <= to { Span { from, to } } else { none }
+}
+
+pub fn Span.has_month(self, month: Int) -> Bool { @from <= month <= @to }
+
+// An issue belongs to the first month on its cover.
+pub fn Span.has(self, date: CoverDate) -> Bool { @has_month(date.month()) }
+
+pub fn Span.describe(self) -> Text {
+  is_whole_years = @from % 12 == 0 and @to % 12 == 11
+  first = if is_whole_years { "{@first_year()}" } else { "{month_name(@from)} {@first_year()}" }
+  last = if is_whole_years { "{@last_year()}" } else { "{month_name(@to)} {@last_year()}" }
+  if first == last { first } else { "{first}–{last}" }
+}
+
+pub fn wanted(run: Run, span: Span) -> List<Ghost> {
+  // Every ghost in the span is listed.
+  claim every gap in run.gaps {
+    every ghost in gap.ghosts { result.has(ghost) == span.has(ghost.issue.date) }
+  }
+
+  // Whatever is listed comes from a gap in both the dates and the printed numbers.
+  claim every ghost in result {
+    any gap in run.gaps {
+      gap.ghosts.has(ghost)
+        and gap.room.most > 0
+        and not gap.is_pause()
+        and not gap.before.printed.number.is_followed_by(gap.after.printed.number)
+    }
+  }
+
+  run.ghosts().filter(ghost => span.has(ghost.issue.date))
+}
+
+// These count issue numbers, so a double issue counts twice.
+pub data Tally { held: Size, missing: Size }
+
+pub fn Tally.new(run: Run, span: Span) -> Tally {
+  held = run.spines
+    .filter(spine => span.has(spine.printed.date))
+    .sum(spine => spine.printed.number.width())
+  Tally { held, missing: wanted(run, span).size }
+}
+
+pub fn Tally.expected(self) -> Int { Int(@held) + @missing }
+
+// It's rounded down, so that a span is never called complete while an issue is missing.
+pub fn Tally.percent(self) -> Int? {
+  claim (result is none) == (@held + @missing == 0)
+  claim if result is some(percent) { 0 <= percent <= 100 and (percent == 100) == (@missing == 0) }
+
+  if @expected() == 0 { none } else { Int(@held) * 100 / @expected() }
+}
