@@ -1,4 +1,5 @@
 // Works out how often the paper was coming out at each point in its life.
+import ./dates { CoverDate }
 import ./issues { Issue }
 
 // `months` is 0 for a rhythm that's counted in days. Some years have room for one more weekly or
@@ -36,19 +37,34 @@ pub fn infer_rhythms(issues: [Issue]) -> List<Rhythm>? {
 // What two neighboring issues say about the rhythm.
 type Pair { pace: Rhythm?, turns_volume: Bool }
 
-// The pace is measured per number and not per copy, so lost issues don't slow it down. Volumes are
-// taken to last a year. Where they don't, the pairs within a volume outvote this one.
 fn Pair.new(before: Issue, after: Issue) -> Pair {
-  turns = before.volumes_until(after)
-  numbers = after.number.first - before.number.first
-  if numbers == 0 { return Pair { pace: none, turns_volume: turns != 0 } }
-  days = before.date.on_schedule().days_until(after.date.on_schedule())
-  pace = rhythm_at((days - 365 * turns) / numbers)
-  is_plausible = turns == 0 or (pace is not none and (days - 365 * turns).abs() >= 5)
+  pace = pace_between(before, after)
+  is_believed = pace is some(rhythm) and covers_can_show(before.date, after.date, rhythm)
   Pair {
-    pace: if is_plausible { pace } else { rhythm_at(days / numbers) },
-    turns_volume: turns != 0,
+    pace: if is_believed { pace } else { none },
+    turns_volume: before.volumes_until(after) != 0,
   }
+}
+
+// The pace is measured per number and not per copy, so lost issues don't slow it down. Between
+// volumes, the numbers are taken to begin again each year if that makes sense, and else to run on.
+fn pace_between(before: Issue, after: Issue) -> Rhythm? {
+  numbers = after.number.first - before.number.first
+  if numbers == 0 { return none }
+  days = before.date.on_schedule().days_until(after.date.on_schedule())
+  within_year = (days - 365 * before.volumes_until(after)) / numbers
+  if within_year >= 5 and rhythm_at(within_year) is some(rhythm) {
+    rhythm
+  } else {
+    rhythm_at(days / numbers)
+  }
+}
+
+// Between "May" and "June", a jump of four numbers is a mistake, and not the sign of a weekly.
+fn covers_can_show(before: CoverDate, after: CoverDate, rhythm: Rhythm) -> Bool {
+  precisions = [before.precision, after.precision]
+  least_months = if precisions.has(:season) { 3 } else if precisions.has(:month) { 1 } else { 0 }
+  rhythm.months >= least_months or before.month() == after.month()
 }
 
 // Editors tend to change rhythm with a new volume or after a pause, so that's a little cheaper.

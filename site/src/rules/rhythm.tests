@@ -34,6 +34,11 @@ test "the rhythms in between are recognized too" {
   expect letters(["Winter 1950 1 1", "Spring 1950 1 2"]) == "qq"
 }
 
+test "covers that give only a month show a weekly only if they share one" {
+  expect letters(["Apr 1950 1 4", "May 1950 1 5", "Jun 1950 1 9", "Jul 1950 1 13"]) == "mmmm"
+  expect letters(["May 1950 1 5", "May 1950 1 6", "May 1950 1 7", "Jun 1950 1 9"]) == "wwww"
+}
+
 test "no rhythm is made up from too little" {
   expect letters([]) == "unknown"
   expect letters(["May 1950 1 1"]) == "unknown"

@@ -1,0 +1,121 @@
+// Lays a run out along one shelf, by decade, year and month. Widths are in pixels. They're worked
+// out here so that the page can scroll to a year without measuring anything.
+import ./entries { Entry, Holding }
+import ./gaps { Gap, Ghost }
+import ./rhythm { Rhythm }
+import ./run { Run }
+import ./spines { Spine }
+
+// An issue with all of its copies. `cover` is the copy whose numbers are on the spine.
+pub data Book { spine: Spine, cover: Entry, copies: List<Holding> }
+
+pub type Thing =
+  | book(Book)
+  | ghost(Ghost, between: (Entry, Entry))
+  | pause(Gap, between: (Entry, Entry))
+  | mistake(Gap, between: (Entry, Entry))
+
+pub data Item { month: Int, thing: Thing }
+
+// `places` are positions in the layout's items.
+pub data Month { key index: Int, places: List<Size>, width: Int }
+pub data Year { key number: Int, months: List<Month>, left: Int, width: Int }
+pub data Decade { key start: Int, years: List<Year> }
+pub data Layout { items: List<Item>, decades: List<Decade> }
+
+pub const bookend_width = 44
+const least_month_width = 28
+const least_year_width = 60
+const year_padding = 14
+
+table spine_width(rhythm: Rhythm) -> Int {
+  :weekly      => 18
+  :fortnightly => 22
+  :monthly     => 28
+  :bimonthly   => 32
+  :quarterly   => 38
+}
+
+pub fn Thing.width(self) -> Int {
+  match self {
+    :book(book) => spine_width(book.spine.rhythm) * book.spine.printed.number.width()
+    :ghost(ghost, _) => spine_width(ghost.rhythm)
+    :pause(_, _) => 84
+    :mistake(_, _) => 18
+  }
+}
+
+pub fn lay_out(run: Run, holdings: [Holding]) -> Layout {
+  items = items_of(run, holdings)
+  if items.is_empty() { return Layout { items, decades: [] } }
+
+  months = months_of(items)
+  var decades = List<Decade>(), left = 0
+  for number in items[0].month / 12..=items[items.size - 1].month / 12 {
+    if decades.is_empty() or number % 10 == 0 {
+      decades.push(Decade { start: number / 10 * 10, years: [] })
+      left += bookend_width
+    }
+
+    own = months.filter(month => month.index / 12 == number)
+    width = max(own.sum(month => month.width) + year_padding, least_year_width)
+    decades[decades.size - 1].years.push(Year { number, months: own, left, width })
+    left += width
+  }
+
+  Layout { items, decades }
+}
+
+pub fn Layout.years(self) -> List<Year> { @decades.flat_map(decade => decade.years) }
+
+fn items_of(run: Run, holdings: [Holding]) -> List<Item> {
+  var items = List<Item>(), next_gap = 0
+  for spine in run.spines {
+    if run.gaps.get(next_gap) is some(gap) and gap.after == spine {
+      items.append(items_in_gap(gap, (cover_of(gap.before, holdings), cover_of(spine, holdings))))
+      next_gap += 1
+    }
+
+    copies = holdings.filter(holding => spine.printed.covers(holding.issue))
+    book = Book { spine, cover: cover_of(spine, copies), copies }
+    items.push(Item { month: spine.printed.date.month(), thing: :book(book) })
+  }
+
+  // A stray can stand in the middle of a gap.
+  items.sorted_by(item => item.month)
+}
+
+fn cover_of(spine: Spine, holdings: [Holding]) -> Entry {
+  (holdings.first_where(it => it.issue == spine.printed)
+    else panic("a spine comes from a copy")).entry
+}
+
+fn items_in_gap(gap: Gap, between: (Entry, Entry)) -> List<Item> {
+  var items =
+    gap.ghosts.map(ghost => Item { month: ghost.issue.date.month(), thing: :ghost(ghost, between) })
+  resumed = gap.after.printed.date.month()
+  if gap.is_pause() {
+    items.push(Item {
+      month: min(gap.before.printed.date.last_month() + 1, resumed),
+      thing: :pause(gap, between),
+    })
+  }
+
+  if gap.is_mistake() {
+    items.push(Item { month: resumed, thing: :mistake(gap, between) })
+  }
+
+  items
+}
+
+fn months_of(items: [Item]) -> List<Month> {
+  var places = Map<Int, List<Size>>()
+  for place, item in items { places.get_or_insert(item.month, []).push(place) }
+  places.map((index, own) => {
+    Month {
+      index,
+      places: own,
+      width: max(own.sum(place => items[place].thing.width()), least_month_width),
+    }
+  })
+}

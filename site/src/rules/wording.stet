@@ -1,0 +1,111 @@
+// Says in plain words what each thing on the shelf is, and why the page thinks so.
+import ./entries { Entry }
+import ./gaps { Evidence, Gap }
+import ./layout { Book, Thing }
+
+pub fn title(thing: Thing) -> Text {
+  match thing {
+    :book(book) => book.cover.label()
+    :ghost(ghost, _) => ghost.issue.number.describe()
+    :pause(gap, _) => "Paused for {pause_length(gap)}"
+    :mistake(gap, _) => mistake_title(gap)
+  }
+}
+
+pub fn date(thing: Thing) -> Text {
+  match thing {
+    :book(book) => book.cover.date
+    :ghost(ghost, (before, after)) => if ghost.evidence == :date_unsure {
+      "Between {before.date} and {after.date}"
+    } else {
+      ghost.issue.date.describe()
+    }
+    :pause(_, (before, after)) => "Between {before.date} and {after.date}"
+    :mistake(_, (_, after)) => after.date
+  }
+}
+
+// One line that tells this thing from every other.
+pub fn caption(thing: Thing) -> Text {
+  line = "{title(thing)} · {date(thing)}"
+  if thing is :ghost(_, _) { "Missing: {line}" } else { line }
+}
+
+pub fn explanation(thing: Thing) -> Text {
+  match thing {
+    :book(book) => explain_book(book)
+    :ghost(ghost, between) => "{passage(between)} {explain_evidence(ghost.evidence)}"
+    :pause(_, between) => "{passage(between)} The numbering is unbroken, so nothing is wanted."
+    :mistake(gap, between) => "{passage(between)} {explain_mistake(gap)}"
+  }
+}
+
+// The time in which issues were due and none came.
+pub fn pause_length(gap: Gap) -> Text {
+  per_year = min(gap.before.rhythm.per_year, gap.after.rhythm.per_year)
+  months = gap.room.least * 12 / per_year
+  if months >= 24 { return ((months + 6) / 12).with_noun("year", "years") }
+  if months >= 3 or per_year <= 12 { return months.with_noun("month", "months") }
+  (gap.room.least * 52 / per_year).with_noun("week", "weeks")
+}
+
+fn passage(between: (Entry, Entry)) -> Text {
+  (before, after) = between
+  "The shelf goes from {before.label()} ({before.date}) to {after.label()} ({after.date})."
+}
+
+table explain_evidence(evidence: Evidence) -> Str {
+  :clear         => "Both the dates and the numbers leave room for this issue."
+  :volume_end    => "The dates leave room, and the volume probably ran this far."
+  :date_unsure   => "This number is skipped. The paper also paused, so its date is unsure."
+  :number_unsure => "More numbers are skipped than the dates allow, so this one is a guess."
+}
+
+fn mistake_title(gap: Gap) -> Text {
+  match gap.numbering.step {
+    :repeats => "A number is used twice"
+    :skips_volume => "A volume is skipped"
+    :goes_back if gap.after.printed.number.first == 1 => "The numbering starts again"
+    :goes_back => "The numbering goes back"
+    :skips | :unbroken => "The numbering jumps"
+  }
+}
+
+fn explain_mistake(gap: Gap) -> Text {
+  if gap.numbering.step is :repeats | :goes_back {
+    return "No number is skipped, so nothing is wanted."
+  }
+
+  if gap.ghosts.is_empty() {
+    return "The dates leave no room for that, so nothing is wanted."
+  }
+
+  "The dates account for only {gap.ghosts.size.with_noun("lost issue", "lost issues")}."
+}
+
+fn explain_book(book: Book) -> Text {
+  width = book.spine.printed.number.width()
+  var sentences = List<Text>()
+  match book.spine.standing {
+    :in_sequence => {}
+    :misprint(meant) =>
+      sentences.push("Its place suggests that {meant.describe()} was meant, so it counts as that.")
+    :stray => sentences.push(
+      "Its number doesn't fit between its neighbors. Check the cover's date and number."
+    )
+  }
+
+  if width == 2 {
+    sentences.push("This double issue fills both of its numbers.")
+  }
+
+  if width > 2 {
+    sentences.push("This combined issue fills all {width} of its numbers.")
+  }
+
+  if book.copies.size > 1 {
+    sentences.push("Its {book.copies.size} copies count as one.")
+  }
+
+  sentences.join(" ")
+}
