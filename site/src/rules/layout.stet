@@ -2,6 +2,7 @@
 // out here so that the page can scroll to a year without measuring anything.
 import ./entries { Entry, Holding }
 import ./gaps { Gap, Ghost }
+import ./issues { Issue }
 import ./rhythm { Rhythm }
 import ./run { Run }
 import ./spines { Spine }
@@ -43,6 +44,19 @@ pub fn Thing.width(self) -> Int {
     :pause(_, _) => 84
     :mistake(_, _) => 18
   }
+}
+
+// Names a thing in a way that outlasts changes elsewhere on the shelf.
+pub data Bookmark { kind: Text, issue: Issue }
+
+pub fn Thing.bookmark(self) -> Bookmark {
+  issue = match self {
+    :book(book) => book.spine.printed
+    :ghost(ghost, _) => ghost.issue
+    :pause(gap, _) | :mistake(gap, _) => gap.after.printed
+  }
+
+  Bookmark { kind: @name, issue }
 }
 
 pub fn lay_out(run: Run, holdings: [Holding]) -> Layout {

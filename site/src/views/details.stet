@@ -1,0 +1,63 @@
+// The card under the shelf, which explains what's been pulled out, or else has the shelf's key.
+import icons { Icon }
+import ../browsing
+import ../collection
+import ../rules/layout { Book, Thing }
+import ../rules/wording
+
+pub view Details() {
+  <section class="details" aria-label="Details" aria-live="polite" tabindex="-1">
+    if browsing.picked is some(place) and collection.shelf.items.get(place) is some(item) {
+      <Card thing={item.thing}/>
+    } else {
+      <Key/>
+    }
+  </section>
+}
+
+view Key() {
+  <ul class="key">
+    <li>
+      <i class="swatch held"></i>
+      <div>"On the shelf"<small>"Pick any spine to see its copies."</small></div>
+    </li>
+    <li>
+      <i class="swatch lost"></i>
+      <div>"Missing"<small>"The dates and the numbers both skip."</small></div>
+    </li>
+    <li>
+      <i class="swatch paused"></i>
+      <div>"Pause"<small>"Only the dates skip. Nothing is lost."</small></div>
+    </li>
+    <li>
+      <i class="swatch mistaken">"!"</i>
+      <div>"Numbering mistake"<small>"The numbers don't suit the dates."</small></div>
+    </li>
+  </ul>
+}
+
+view Card(thing: Thing) {
+  <article class="picked">
+    <header>
+      <h2>{wording.title(thing)}</h2>
+      <span class="muted">{wording.date(thing)}</span>
+      if thing is :ghost(_, _) { <span class="badge danger">"Missing"</span> }
+      <button class="ghost icon small end" aria-label="Put it back" on.click={browsing.put_back()}>
+        <Icon name={icons.x}/>
+      </button>
+    </header>
+    <p>{wording.explanation(thing)}</p>
+    if thing is :book(book) { <Copies book={book}/> }
+  </article>
+}
+
+view Copies(book: Book) {
+  <ul class="book-copies">
+    for holding in book.copies {
+      <li>
+        <span>"{holding.entry.label()} · {holding.entry.date}"</span>
+        <span class="muted">{holding.entry.note}</span>
+      </li>
+    }
+  </ul>
+}

@@ -1,0 +1,94 @@
+// The shelf itself, which scrolls sideways.
+import widgets/list_keys
+import ../browsing
+import ../collection
+import ../rules/dates { month_name }
+import ../rules/layout { Book, Thing, Year, bookend_width }
+import ../rules/wording
+
+pub view Shelf() {
+  <section id="shelf" class="shelf" aria-label="The shelf">
+    for decade in collection.shelf.decades {
+      <div class="decade">
+        <h2 class="bookend" style.width="{bookend_width}px"><span>"{decade.start}s"</span></h2>
+        for year in decade.years { <Bay year={year}/> }
+      </div>
+    }
+  </section>
+}
+
+view Bay(year: Year) {
+  <div class="bay" style.width="{year.width}px" role="group" aria-label="{year.number}">
+    <div class="months">
+      for month in year.months {
+        <div class="month" style.width="{month.width}px">
+          <div class="things">
+            for place in month.places {
+              item = collection.shelf.items.get(place) else continue
+              <Slot place={place} thing={item.thing}/>
+            }
+          </div>
+          <span class="month-name" aria-hidden="true">
+            {month_name(month.index).first_bytes(3)}
+          </span>
+        </div>
+      }
+    </div>
+    <span class="plate">"{year.number}"</span>
+  </div>
+}
+
+// The Tab key stops once on the whole shelf, and the arrow keys walk along it.
+fn walk(from: Size, event: KeyEvent) {
+  move = list_keys.move_for(event.key, :row) else return
+  place =
+    list_keys.item_after(move, from, collection.shelf.items.size, :stop, _ => true) else return
+  event.prevent_default()
+  browsing.pick(place)
+  Window.focus("slot-{place}")
+}
+
+view Slot(place: Size, thing: Thing) {
+  live caption = wording.caption(thing)
+  live is_picked = browsing.picked == place
+  live is_tab_stop = (browsing.picked else 0) == place
+
+  <button
+    id="slot-{place}"
+    class="plain slot slot-{thing.name}"
+    style.width="{thing.width()}px"
+    aria-label={@caption}
+    aria-pressed={@is_picked}
+    data-tip={@caption}
+    tabindex={if @is_tab_stop { "0" } else { "-1" }}
+    on.click={if @is_picked { browsing.put_back() } else { browsing.pick(place) }}
+    on.keydown={walk(place, event)}
+  >
+    match thing {
+      :book(book) => <Spine book={book}/>
+      :ghost(ghost, _) => <span class="spine lost {ghost.rhythm.name}">
+        <b>"{ghost.issue.number.first}"</b>
+      </span>
+      :pause(gap, _) => <span class="pause-card"><i>"Paused"</i>{wording.pause_length(gap)}</span>
+      :mistake(_, _) => <span class="slip">"!"</span>
+    }
+  </button>
+}
+
+view Spine(book: Book) {
+  printed = book.spine.printed
+
+  if book.spine.standing != :in_sequence { <span class="flag">"!"</span> }
+  <span
+    class="spine held {book.spine.rhythm.name}"
+    class.odd={(printed.number.volume else printed.date.first.year) % 2 == 1}
+    class.duplicated={book.copies.size > 1}
+    style.--wear={printed.number.first * 7 % 5}
+  >
+    <b class.long={book.cover.number.char_count() > 2 * printed.number.width()}>
+      {book.cover.number}
+    </b>
+    if book.copies.size > 1 { <em>"×{book.copies.size}"</em> }
+    if book.cover.has_volume() { <small>{book.cover.volume}</small> }
+  </span>
+}
