@@ -20,7 +20,7 @@
   --mistaken: #f2bb3c;
 }
 
-body { background: var(--paper) }
+html, body { background: var(--paper) }
 main { padding-bottom: 4rem }
 main > :is(section, header, aside) { padding-inline: var(--gutter) }
 

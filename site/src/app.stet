@@ -1,12 +1,30 @@
+import icons { Icon }
+import widgets/toasts
 import widgets/tooltips
+import ./collection
 import ./views/details { Details }
+import ./views/masthead { Masthead }
+import ./views/paste_dialog { PasteDialog }
 import ./views/shelf { Shelf }
 
 view Page() {
+  var is_pasting = false
+
   <main>
-    <h1>"Newsletter Run Shelf"</h1>
-    <Shelf/>
-    <Details/>
+    <Masthead on.add={@is_pasting = true}/>
+    if collection.holdings.is_empty() {
+      <section class="empty">
+        <Icon name={icons.library}/>
+        <h2>"The shelf is empty"</h2>
+        <p>"Open a box, and enter each copy's date, volume and issue number."</p>
+        <button on.click={@is_pasting = true}>"Paste the first copies"</button>
+      </section>
+    } else {
+      <Shelf/>
+      <Details/>
+    }
+    if @is_pasting { <PasteDialog on.close={@is_pasting = false}/> }
+    <toasts.ToastList/>
     <tooltips.Tooltips/>
   </main>
 }

@@ -1,10 +1,64 @@
 // The copies that the page is showing, and all that follows from them.
-import ./rules/entries { holdings_of }
+import json { Json }
+import storage
+import extra/undo
+import ./rules/entries { Entry, holdings_of }
 import ./rules/example
 import ./rules/layout { lay_out }
 import ./rules/run { survey }
 
-pub live holdings = holdings_of(example.surviving_copies())
+pub data Catalog { title: Text = "", entries: List<Entry> = [] }
+Catalog is Json
+
+var history = undo.History<List<Entry>>.new(max_steps: 50)
+
+// Undo would erase another tab's work, so it's forgotten when that tab saves.
+live saved = storage.slot("catalog", Catalog {}, area: :unsent, on.outside_change: @history.clear())
+
+// The example shows until something has been saved. It can be changed too, but only until a reload.
+var sample = Catalog { title: example.title, entries: example.surviving_copies() }
+
+pub live is_example = @saved.found is none
+pub live is_unreadable = @saved.is_unreadable
+pub live title = if @is_example { @sample.title } else { @saved.value.title }
+pub live copies = if @is_example { @sample.entries } else { @saved.value.entries }
+
+pub live holdings = holdings_of(@copies)
 pub live whole_run = survey(@holdings.map(holding => holding.issue))
 pub live shelf = lay_out(@whole_run, @holdings)
 pub live years = @shelf.years()
+
+// Puts the example away, so that real copies are never mixed with it.
+pub fn start_own() {
+  if not @is_example { return }
+  @history.clear()
+  @saved.set(Catalog {})
+}
+
+pub fn rename(name: Str) {
+  if @is_example { @sample.title = name } else { @saved.change(it => it.title = name) }
+}
+
+pub fn add(added: [Entry]) { change_to(@copies + added) }
+
+fn change_to(changed: List<Entry>) {
+  @history.record(@copies)
+  store(changed)
+}
+
+fn store(changed: List<Entry>) {
+  if @is_example { @sample.entries = changed } else { @saved.change(it => it.entries = changed) }
+}
+
+pub live can_undo = @history.can_undo()
+pub live can_redo = @history.can_redo()
+
+pub fn step_back() {
+  var earlier = copy @copies
+  if @history.undo(edit earlier) { store(earlier) }
+}
+
+pub fn step_forward() {
+  var later = copy @copies
+  if @history.redo(edit later) { store(later) }
+}

@@ -39,6 +39,8 @@ pub fn Entry.label(self) -> Text {
   "{numbers.labeled(@volume, "Vol.", numbers.volume_words)}, {issue}"
 }
 
+pub fn Entry.date_in_words(self) -> Text { read_date(@date, order: @order)?.describe() else @date }
+
 pub fn Entry.issue(self) -> Issue fails Problem {
   date = read_date(@date, order: @order) else fail Problem.date
   var volume: Int? = none

@@ -1,0 +1,72 @@
+import test_tabs { css, open_tab }
+import ./steps { box, ghost_numbers, held_numbers, open_with, shelve }
+
+with test_tabs
+
+test "pasted copies replace the example, keep their printed numbers, and outlast a reload" {
+  tab = open_tab("/")
+  expect tab.is_visible("Example")
+  shelve(tab, box)
+  tab.type("The newsletter's name", "Parish Pump")
+  tab.reload()
+  expect not tab.is_visible("Example") and tab.value("The newsletter's name") == "Parish Pump"
+  expect held_numbers(tab) == ["01", "3", "4/5", "6", "7", "8", "11", "2", "13"]
+  expect ghost_numbers(tab) == ["2", "9", "10"]
+  expect tab.texts(css(".bookend")) == ["1940s", "1950s"]
+  expect tab.texts(css(".plate")) == ["1949", "1950", "1951"]
+}
+
+test "a line that can't be read is explained, and stays behind to be corrected" {
+  tab = open_with("May 1950, 1, 5\nJoon 1950, 1, 6")
+  expect tab.value("One copy to a line") == "Joon 1950, 1, 6"
+  expect tab.has_text(css(".preview"), "The date should look like")
+    and tab.is_disabled("Shelve 0 copies")
+  tab.type("One copy to a line", "June 1950, 1, 6")
+  tab.click("Shelve 1 copy")
+  expect held_numbers(tab) == ["5", "6"] and tab.count(css("dialog")) == 0
+}
+
+test "closing the dialog by accident loses nothing" {
+  tab = open_tab("/")
+  tab.click("Paste copies")
+  tab.type("One copy to a line", "May 1950, 1")
+  tab.press("escape")
+  expect tab.is_visible("Example")
+  tab.click("Paste copies")
+  expect tab.value("One copy to a line") == "May 1950, 1"
+}
+
+test "the volunteer says which way round a date in figures is" {
+  tab = open_tab("/")
+  tab.click("Paste copies")
+  tab.type("One copy to a line", "1/2/1950, 1, 1\n3/2/1950, 1, 3")
+  expect tab.texts(css(".preview span:nth-child(2)")) == ["1 February 1950", "3 February 1950"]
+  tab.type("3/4/1923 means", "March 4")
+  expect tab.texts(css(".preview span:nth-child(2)")) == ["2 January 1950", "2 March 1950"]
+  tab.click("Shelve 2 copies")
+  tab.reload()
+  expect tab.is_visible("Missing: Vol. 1, No. 2 · February 1950")
+}
+
+test "a box that's pasted twice fills nothing extra, and can be undone" {
+  tab = open_with(box)
+  shelve(tab, box)
+  expect held_numbers(tab).size == 9 and ghost_numbers(tab) == ["2", "9", "10"]
+  expect tab.count(css(".spine em")) == 9
+  tab.click("Undo")
+  expect tab.texts(css(".spine em")) == ["×2"]
+  tab.click("Undo")
+  expect tab.is_visible("The shelf is empty") and tab.is_disabled("Undo")
+  tab.click("Redo")
+  expect held_numbers(tab).size == 9
+}
+
+test "two tabs add to one shelf, and neither can undo the other's work" {
+  first = open_with("May 1950, 1, 5")
+  first.click("Paste copies")
+  first.type("One copy to a line", "July 1950, 1, 7")
+  second = open_with("June 1950, 1, 6")
+  first.click("Shelve 1 copy")
+  expect held_numbers(first) == ["5", "6", "7"] and held_numbers(second) == ["5", "6", "7"]
+  expect second.is_disabled("Undo")
+}

@@ -1,0 +1,32 @@
+// What the page tests share.
+import test_tabs { BrowserTab, css, open_tab }
+
+// A monthly with a duplicate, a loss, a double, a pause, two more losses and a misprint.
+pub const box = """
+  September 1949, IV, 01
+  September 1949, 4, 1, Attic
+  November 1949, IV, 3
+  Dec 1949-Jan 1950, IV, 4/5
+  February 1950, IV, 6
+  October 1950, IV, 7
+  November 1950, IV, 8
+  February 1951, IV, 11
+  March 1951, IV, 2
+  April 1951, IV, 13
+  """
+
+pub fn shelve(tab: BrowserTab, lines: Str) {
+  tab.click("Paste copies")
+  tab.type("One copy to a line", lines)
+  tab.click(css("dialog .primary"))
+}
+
+pub fn open_with(lines: Str) -> BrowserTab {
+  tab = open_tab("/")
+  shelve(tab, lines)
+  tab
+}
+
+pub fn held_numbers(tab: BrowserTab) -> List<Text> { tab.texts(css(".spine.held b")) }
+
+pub fn ghost_numbers(tab: BrowserTab) -> List<Text> { tab.texts(css(".spine.lost b")) }

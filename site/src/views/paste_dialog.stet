@@ -1,0 +1,112 @@
+// Takes a list of copies, and shows how each line will be read before it's added.
+import uploads
+import widgets/dialog
+import widgets/toasts
+import ../collection
+import ../rules/paste { Line, likely_order, read_lines }
+import ../rules/read_date { DateOrder, depends_on_order }
+
+const sample_lines =
+  "14 March 1928, 8, 11\nMay 1951, XXV, 5, Box 4\nJul-Aug 1956, 30, 7-8\nSpring 1984 Vol. 59 No. 1"
+
+const most_previewed = 60
+
+// These outlive the dialog, so that a stray click outside it doesn't lose an evening's typing.
+var draft = ""
+var chosen_order: DateOrder? = none
+
+action open_file(file: File) {
+  queue if running
+
+  if await Files.read_text(file) is some(text) {
+    @draft = if @draft.is_blank() { text } else { "{@draft}\n{text}" }
+  } else {
+    toasts.show(
+      "That file isn't plain text. Save it as CSV UTF-8, or paste its rows.",
+      kind: :error,
+    )
+  }
+}
+
+pub view PasteDialog(on.close) {
+  live order = @chosen_order else likely_order(@draft)
+  live lines = read_lines(@draft, order: @order)
+  live readable = @lines.filter(line => line.entry.problem() is none)
+  live unreadable = @lines.filter(line => line.entry.problem() is not none)
+  live count = @readable.size.with_noun("copy", "copies")
+
+  fn add() {
+    (added, left_over) = (@readable.map(line => line.entry), @unreadable.map(line => line.text))
+    toasts.show("Shelved {@count}.", kind: :success)
+    collection.start_own()
+    collection.add(added)
+    @draft = left_over.join("\n")
+    if left_over.is_empty() { on.close() } else { Window.focus("pasted") }
+  }
+
+  <dialog.Dialog class="paste" aria-labelledby="paste-title" on.close={on.close()}>
+    <form on.submit={add()}>
+      <h2 id="paste-title">"What's in the box?"</h2>
+      <label>
+        "One copy to a line: date, volume, issue number, and any note"
+        <textarea
+          id="pasted"
+          aria-label="One copy to a line"
+          autofocus
+          spellcheck="false"
+          placeholder={sample_lines}
+          value={edit @draft}
+        ></textarea>
+        <small>
+          "Type them in any order, or paste rows from a spreadsheet. Leave out the volume if there's none."
+        </small>
+      </label>
+      if @lines.any(line => depends_on_order(line.entry.date)) {
+        <label>
+          "3/4/1923 means"
+          <select value={@order} on.change={@chosen_order = value}>
+            <option value="day_first">"3 April"</option>
+            <option value="month_first">"March 4"</option>
+          </select>
+        </label>
+      }
+      if not @lines.is_empty() { <Preview lines={@unreadable + @readable}/> }
+      if not @unreadable.is_empty() {
+        <p class="danger" role="status">
+          "{@unreadable.size.with_noun("line", "lines")} can't be read, and will stay here for you to correct."
+        </p>
+      }
+      <footer>
+        <uploads.FileButton
+          class="ghost open"
+          accept=".csv,.tsv,.txt"
+          on.files={for file in value { open_file(file) }}
+        >
+          "Open a file"
+        </uploads.FileButton>
+        <button type="button" on.click={on.close()}>"Close"</button>
+        <button class="primary" disabled={@readable.is_empty()}>"Shelve {@count}"</button>
+      </footer>
+    </form>
+  </dialog.Dialog>
+}
+
+view Preview(lines: List<Line>) {
+  <ul class="preview" aria-label="How the lines are read" tabindex="0">
+    for line in lines[..min(lines.size, most_previewed)] {
+      <li>
+        <span class="muted">"Line {line.number} "</span>
+        if line.entry.problem() is some(problem) {
+          <span>"{line.text} "</span>
+          <span class="danger">{problem.message}</span>
+        } else {
+          <span>"{line.entry.date_in_words()} "</span>
+          <span>{line.entry.label()}</span>
+        }
+      </li>
+    }
+    if lines.size > most_previewed {
+      <li class="muted more">"and {(lines.size - most_previewed).with_commas()} more"</li>
+    }
+  </ul>
+}
