@@ -5,6 +5,7 @@ import ./collection
 import ./views/details { Details }
 import ./views/masthead { Masthead }
 import ./views/paste_dialog { PasteDialog }
+import ./views/report { Report }
 import ./views/shelf { Shelf }
 
 view Page() {
@@ -22,6 +23,7 @@ view Page() {
     } else {
       <Shelf/>
       <Details/>
+      <Report/>
     }
     if @is_pasting { <PasteDialog on.close={@is_pasting = false}/> }
     <toasts.ToastList/>

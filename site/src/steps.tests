@@ -17,7 +17,7 @@ pub const box = """
 
 pub fn shelve(tab: BrowserTab, lines: Str) {
   tab.click("Paste copies")
-  tab.type("One copy to a line", lines)
+  tab.paste("One copy to a line", lines)
   tab.click(css("dialog .primary"))
 }
 
@@ -30,3 +30,10 @@ pub fn open_with(lines: Str) -> BrowserTab {
 pub fn held_numbers(tab: BrowserTab) -> List<Text> { tab.texts(css(".spine.held b")) }
 
 pub fn ghost_numbers(tab: BrowserTab) -> List<Text> { tab.texts(css(".spine.lost b")) }
+
+// The selected span, its percentage and its counts.
+pub fn summary(tab: BrowserTab) -> List<Text> { tab.texts(css(".summary > :is(h2, p)")) }
+
+pub fn column(tab: BrowserTab, number: Int) -> List<Text> {
+  tab.texts(css("tbody td:nth-child({number})"))
+}

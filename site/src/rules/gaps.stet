@@ -1,5 +1,6 @@
 // Weighs the dates against the numbers. It takes both to make a loss: dates alone make a pause, and
 // numbers alone a mistake.
+import ./dates { CoverDate }
 import ./issues { Issue }
 import ./numbering { Numbering, Step, numbering_between }
 import ./numbers { Number }
@@ -8,10 +9,21 @@ import ./room { Room, expected_date }
 import ./spines { Spine }
 import ./volumes { Habit }
 
-pub type Evidence = clear | volume_end | date_unsure | number_unsure
+pub table Evidence | summary: Str {
+  clear            | "Dates and numbers agree"
+  volume_end       | "Likely, by the volume's length"
+  date_unsure      | "Date unsure"
+  number_unsure    | "Number unsure"
+}
 
 // An issue that seems to have been published, and isn't on the shelf.
-pub data Ghost { issue: Issue, rhythm: Rhythm, evidence: Evidence }
+// `window` has the dates of the issues on either side.
+pub data Ghost { issue: Issue, rhythm: Rhythm, evidence: Evidence, window: (CoverDate, CoverDate) }
+
+pub fn Ghost.due(self) -> Text {
+  if @evidence != :date_unsure { return @issue.date.describe() }
+  "Between {@window.0.describe()} and {@window.1.describe()}"
+}
 
 // What lies between two neighboring issues.
 pub type Gap {
@@ -122,7 +134,8 @@ fn ghosts_for(skipped: [Number], before: Spine, after: Spine, room: Room) -> Lis
     is_before_next =
       number.last < next.first and (number.volume == next.volume or number.volume is none)
     evidence = evidence_of(skipped.size > room.most, has_paused, is_before_next)
-    Ghost { issue: Issue { date, number }, rhythm: before.rhythm, evidence }
+    window = (before.printed.date, after.printed.date)
+    Ghost { issue: Issue { date, number }, rhythm: before.rhythm, evidence, window }
   })
 }
 

@@ -47,16 +47,15 @@ pub fn Thing.width(self) -> Int {
 }
 
 // Names a thing in a way that outlasts changes elsewhere on the shelf.
-pub data Bookmark { kind: Text, issue: Issue }
+pub type Bookmark = book(Issue) | ghost(Issue) | pause_before(Issue) | mistake_before(Issue)
 
 pub fn Thing.bookmark(self) -> Bookmark {
-  issue = match self {
-    :book(book) => book.spine.printed
-    :ghost(ghost, _) => ghost.issue
-    :pause(gap, _) | :mistake(gap, _) => gap.after.printed
+  match self {
+    :book(book) => :book(book.spine.printed)
+    :ghost(ghost, _) => :ghost(ghost.issue)
+    :pause(gap, _) => :pause_before(gap.after.printed)
+    :mistake(gap, _) => :mistake_before(gap.after.printed)
   }
-
-  Bookmark { kind: @name, issue }
 }
 
 pub fn lay_out(run: Run, holdings: [Holding]) -> Layout {

@@ -15,11 +15,7 @@ pub fn title(thing: Thing) -> Text {
 pub fn date(thing: Thing) -> Text {
   match thing {
     :book(book) => book.cover.date
-    :ghost(ghost, (before, after)) => if ghost.evidence == :date_unsure {
-      "Between {before.date} and {after.date}"
-    } else {
-      ghost.issue.date.describe()
-    }
+    :ghost(ghost, _) => ghost.due()
     :pause(_, (before, after)) => "Between {before.date} and {after.date}"
     :mistake(_, (_, after)) => after.date
   }

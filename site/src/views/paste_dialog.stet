@@ -2,6 +2,7 @@
 import uploads
 import widgets/dialog
 import widgets/toasts
+import ../browsing
 import ../collection
 import ../rules/paste { Line, likely_order, read_lines }
 import ../rules/read_date { DateOrder, depends_on_order }
@@ -40,6 +41,7 @@ pub view PasteDialog(on.close) {
     toasts.show("Shelved {@count}.", kind: :success)
     collection.start_own()
     collection.add(added)
+    browsing.select_all()
     @draft = left_over.join("\n")
     if left_over.is_empty() { on.close() } else { Window.focus("pasted") }
   }

@@ -40,6 +40,7 @@
 .bay { flex: none; height: calc(var(--opening) + var(--board)); content-visibility: auto }
 .months { display: flex; height: calc(var(--opening) + 25px); padding-inline: 7px }
 .month { flex: none }
+.month.outside { opacity: 0.45 }
 .things { display: flex; align-items: end; justify-content: center; height: var(--opening) }
 
 .month-name {

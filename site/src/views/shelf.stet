@@ -4,6 +4,7 @@ import ../browsing
 import ../collection
 import ../rules/dates { month_name }
 import ../rules/layout { Book, Thing, Year, bookend_width }
+import ../rules/span { Span }
 import ../rules/wording
 
 pub view Shelf() {
@@ -21,7 +22,11 @@ view Bay(year: Year) {
   <div class="bay" style.width="{year.width}px" role="group" aria-label="{year.number}">
     <div class="months">
       for month in year.months {
-        <div class="month" style.width="{month.width}px">
+        <div
+          class="month"
+          class.outside={not browsing.selected.has_month(month.index)}
+          style.width="{month.width}px"
+        >
           <div class="things">
             for place in month.places {
               item = collection.shelf.items.get(place) else continue
@@ -34,7 +39,13 @@ view Bay(year: Year) {
         </div>
       }
     </div>
-    <span class="plate">"{year.number}"</span>
+    <button
+      class="plain plate"
+      aria-label="Select {year.number}"
+      on.click={browsing.select(Span.of_years(year.number, year.number))}
+    >
+      "{year.number}"
+    </button>
   </div>
 }
 

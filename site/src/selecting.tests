@@ -1,0 +1,41 @@
+import test_tabs { css }
+import ./steps { box, column, open_with, shelve, summary }
+
+with test_tabs
+
+test "the whole run is selected at first, and a year's plate narrows it" {
+  tab = open_with(box)
+  expect summary(tab) == ["1949–1951", "76% complete", "10 of 13 on the shelf, 3 missing"]
+  expect column(tab, 1) == ["Vol. 4, No. 2", "Vol. 4, No. 9", "Vol. 4, No. 10"]
+  expect column(tab, 2) == ["October 1949", "December 1950", "January 1951"]
+
+  tab.click("Select 1950")
+  expect summary(tab) == ["1950", "75% complete", "3 of 4 on the shelf, 1 missing"]
+  expect column(tab, 1) == ["Vol. 4, No. 9"]
+  expect tab.texts(css(".month:not(.outside) .spine b")) == ["6", "7", "8", "9"]
+
+  tab.click("Select the whole run")
+  tab.click("Vol. 4, No. 10")
+  expect tab.texts(css(".picked h2")) == ["Vol. 4, No. 10"]
+}
+
+test "a span with only a pause in it is complete, and wants nothing" {
+  tab = open_with(box)
+  tab.click("Select 1950")
+  tab.type("To month", "November")
+  expect summary(tab)
+    == ["January 1950–November 1950", "100% complete", "3 of 3 on the shelf, 0 missing"]
+  expect tab.is_visible("Nothing is missing from this span.")
+
+  tab.type("From month", "June")
+  tab.type("To month", "April")
+  expect summary(tab) == ["April 1950", "No issue is known to have come out in this span."]
+}
+
+test "a span whose copies have gone gives way to the whole run" {
+  tab = open_with(box)
+  shelve(tab, "May 1960, 4, 14")
+  tab.click("Select 1960")
+  tab.click("Undo")
+  expect summary(tab)[0] == "1949–1951" and tab.value("To year") == "1951"
+}
