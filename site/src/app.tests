@@ -13,6 +13,8 @@ test "the example fills a century, and a ghost spine explains itself" {
   tab.press("right")
   expect tab.texts(css(".picked h2")) == ["Vol. I, No. 6"]
   expect tab.is_focused(role(:button, "Vol. I, No. 6 · June 1921"))
+  tab.press("end")
+  expect tab.is_focused(role(:button, "Vol. 93, No. 4 · Winter 2020"))
   tab.click("Put it back")
   expect tab.count(css(".picked")) == 0
 }

@@ -1,6 +1,6 @@
 // Where on the shelf the volunteer is looking.
 import ./collection
-import ./rules/layout { Bookmark, bookend_width }
+import ./rules/layout { Bookmark, Year, bookend_width }
 import ./rules/span { Span }
 
 var bookmark: Bookmark? = none
@@ -43,3 +43,27 @@ pub fn show_year(number: Int) {
   year = collection.years.first_where(it => it.number == number) else return
   Window.scroll("shelf", year.left - bookend_width, 0)
 }
+
+var scrolled = 0
+var window_width = Window.size().0
+
+task follow_window {
+  loop {
+    await Window.wait_for(["resize"])
+    @window_width = Window.size().0
+  }
+}
+
+pub fn note_scroll(left: F64) { @scrolled = left.to_int_clamped(0, Int.max_value()) }
+
+fn is_in_window(year: Year, margin: Int) -> Bool {
+  year.left + year.width > @scrolled - margin and year.left < @scrolled + @window_width + margin
+}
+
+pub fn is_near_window(year: Year) -> Bool { is_in_window(year, @window_width) }
+
+pub live years_in_view = collection.years.filter(year => is_in_window(year, -bookend_width))
+
+// The one place on the shelf at which the Tab key stops.
+pub live tab_stop = @picked
+  else (@years_in_view.flat_map(year => year.months).flat_map(month => month.places).first() else 0)

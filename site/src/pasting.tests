@@ -13,6 +13,8 @@ test "pasted copies replace the example, keep their printed numbers, and outlast
   expect held_numbers(tab) == ["01", "3", "4/5", "6", "7", "8", "11", "2", "13"]
   expect ghost_numbers(tab) == ["2", "9", "10"]
   expect tab.texts(css(".bookend")) == ["1940s", "1950s"]
+  expect tab.texts(css(".month-name"))[..7]
+    == ["Sep", "Oct", "Nov", "Dec–Jan", "Feb", "Mar–Sep", "Oct"]
   expect tab.texts(css(".plate")) == ["1949", "1950", "1951"]
 }
 

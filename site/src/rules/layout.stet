@@ -1,5 +1,6 @@
 // Lays a run out along one shelf, by decade, year and month. Widths are in pixels. They're worked
 // out here so that the page can scroll to a year without measuring anything.
+import ./dates { CoverDate, month_name }
 import ./entries { Entry, Holding }
 import ./gaps { Gap, Ghost }
 import ./issues { Issue }
@@ -19,7 +20,7 @@ pub type Thing =
 pub data Item { month: Int, thing: Thing }
 
 // `places` are positions in the layout's items.
-pub data Month { key index: Int, places: List<Size>, width: Int }
+pub data Month { key index: Int, label: Text, places: List<Size>, width: Int }
 pub data Year { key number: Int, months: List<Month>, left: Int, width: Int }
 pub data Decade { key start: Int, years: List<Year> }
 pub data Layout { items: List<Item>, decades: List<Decade> }
@@ -125,10 +126,25 @@ fn months_of(items: [Item]) -> List<Month> {
   var places = Map<Int, List<Size>>()
   for place, item in items { places.get_or_insert(item.month, []).push(place) }
   places.map((index, own) => {
-    Month {
-      index,
-      places: own,
-      width: max(own.sum(place => items[place].thing.width()), least_month_width),
-    }
+    width = max(own.sum(place => items[place].thing.width()), least_month_width)
+    last = items[own[own.size - 1]]
+    Month { index, label: label_under(last, width), places: own, width }
   })
+}
+
+// Names a season, or the last month too if there's more than one and there's room to say so.
+fn label_under(item: Item, width: Int) -> Text {
+  date: CoverDate? = match item.thing {
+    :book(book) => book.spine.printed.date
+    :ghost(ghost, _) => ghost.issue.date
+    :pause(gap, _) => CoverDate.over(item.month, gap.after.printed.date.month() - 1, :month)
+    :mistake(_, _) => none
+  }
+
+  first = month_name(item.month).first_bytes(3)
+  covered = date else return first
+  if covered.precision == :season { return covered.describe().first_bytes(3) }
+  if covered.last_month() == item.month or width < 2 * least_month_width { return first }
+  if covered.last_month() - item.month >= 12 { return "From {first}" }
+  "{first}–{month_name(covered.last_month()).first_bytes(3)}"
 }

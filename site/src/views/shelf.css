@@ -5,6 +5,7 @@
   display: flex;
   padding: 0;
   overflow: auto hidden;
+  overflow-anchor: none;
   scroll-padding-inline: min(30vw, 20rem);
   scrollbar-color: #b08a55 #2a1c12;
   border-top: 10px solid #6b4728;
@@ -27,17 +28,15 @@
 
 .bookend span {
   height: 116px;
-  border-radius: 17px 17px 2px 2px;
+  border-radius: 14px 3px 1px 1px;
   color: #3a280c;
   background: linear-gradient(90deg, #a98436, #ecd28a 40%, #b58f3e);
-  font-size: 21px;
-  line-height: 34px;
+  font: bold 22px/34px var(--font-heading);
   text-align: center;
   writing-mode: vertical-rl;
 }
 
-/* A century has thousands of spines, so the browser is told to skip the years that are out of view. */
-.bay { flex: none; height: calc(var(--opening) + var(--board)); content-visibility: auto }
+.bay { flex: none; height: calc(var(--opening) + var(--board)) }
 .months { display: flex; height: calc(var(--opening) + 25px); padding-inline: 7px }
 .month { flex: none }
 .month.outside { opacity: 0.45 }
@@ -104,8 +103,8 @@
 .spine.weekly { --tall: 158px; font-size: 12px }
 .spine.fortnightly { --tall: 150px; font-size: 13px }
 .spine.quarterly { --tall: 128px }
-.spine small, .spine .long { font-size: 12px; writing-mode: vertical-rl }
-.spine small { margin-top: auto; color: inherit; opacity: 0.9 }
+.spine .long { font-size: 12px; writing-mode: vertical-rl }
+.spine small { margin-top: auto; color: inherit; font-size: 11px; opacity: 0.9 }
 .spine em { padding: 2px; border-radius: 2px; color: #33230a; background: #f4ecd6; font: 10px/1 var(--font-sans) }
 
 .held {

@@ -2,13 +2,20 @@
 import widgets/list_keys
 import ../browsing
 import ../collection
-import ../rules/dates { month_name }
-import ../rules/layout { Book, Thing, Year, bookend_width }
+import ../rules/layout { Book, Month, Thing, Year, bookend_width }
 import ../rules/span { Span }
 import ../rules/wording
 
 pub view Shelf() {
-  <section id="shelf" class="shelf" aria-label="The shelf">
+  // A shelf that's drawn afresh starts at its left end, wherever the last one was.
+  task start_at_left { browsing.note_scroll(0.0) }
+
+  <section
+    id="shelf"
+    class="shelf"
+    aria-label="The shelf"
+    on.scroll={browsing.note_scroll(event.left)}
+  >
     for decade in collection.shelf.decades {
       <div class="decade">
         <h2 class="bookend" style.width="{bookend_width}px"><span>"{decade.start}s"</span></h2>
@@ -18,25 +25,16 @@ pub view Shelf() {
   </section>
 }
 
+// A century has thousands of spines, so a year's are only drawn while it's near the window, or has
+// the one that's been picked.
 view Bay(year: Year) {
+  live has_picked = browsing.picked is some(place) and year.months.any(it => it.places.has(place))
+  live is_drawn = browsing.is_near_window(year) or @has_picked
+
   <div class="bay" style.width="{year.width}px" role="group" aria-label="{year.number}">
     <div class="months">
-      for month in year.months {
-        <div
-          class="month"
-          class.outside={not browsing.selected.has_month(month.index)}
-          style.width="{month.width}px"
-        >
-          <div class="things">
-            for place in month.places {
-              item = collection.shelf.items.get(place) else continue
-              <Slot place={place} thing={item.thing}/>
-            }
-          </div>
-          <span class="month-name" aria-hidden="true">
-            {month_name(month.index).first_bytes(3)}
-          </span>
-        </div>
+      if @is_drawn {
+        for month in year.months { <Pigeonhole month={month}/> }
       }
     </div>
     <button
@@ -46,6 +44,22 @@ view Bay(year: Year) {
     >
       "{year.number}"
     </button>
+  </div>
+}
+
+view Pigeonhole(month: Month) {
+  <div
+    class="month"
+    class.outside={not browsing.selected.has_month(month.index)}
+    style.width="{month.width}px"
+  >
+    <div class="things">
+      for place in month.places {
+        item = collection.shelf.items.get(place) else continue
+        <Slot place={place} thing={item.thing}/>
+      }
+    </div>
+    <span class="month-name" aria-hidden="true">{month.label}</span>
   </div>
 }
 
@@ -62,7 +76,7 @@ fn walk(from: Size, event: KeyEvent) {
 view Slot(place: Size, thing: Thing) {
   live caption = wording.caption(thing)
   live is_picked = browsing.picked == place
-  live is_tab_stop = (browsing.picked else 0) == place
+  live is_tab_stop = browsing.tab_stop == place
 
   <button
     id="slot-{place}"
@@ -100,6 +114,8 @@ view Spine(book: Book) {
       {book.cover.number}
     </b>
     if book.copies.size > 1 { <em>"×{book.copies.size}"</em> }
-    if book.cover.has_volume() { <small>{book.cover.volume}</small> }
+    if book.cover.has_volume() {
+      <small class.long={book.cover.volume.char_count() > 3}>{book.cover.volume}</small>
+    }
   </span>
 }
