@@ -4,6 +4,7 @@ import widgets/tooltips
 import ./collection
 import ./views/details { Details }
 import ./views/masthead { Masthead }
+import ./views/overview { Overview }
 import ./views/paste_dialog { PasteDialog }
 import ./views/report { Report }
 import ./views/shelf { Shelf }
@@ -23,6 +24,7 @@ view Page() {
     } else {
       <Shelf/>
       <Details/>
+      <Overview/>
       <Report/>
     }
     if @is_pasting { <PasteDialog on.close={@is_pasting = false}/> }

@@ -17,7 +17,7 @@ ul { margin: 0; padding: 0; list-style: none }
 .swatch { flex: none; width: 16px; height: 40px; border-radius: 2px }
 .swatch.held { background: var(--monthly) }
 .swatch.lost { border: 1.5px dashed var(--lost) }
-.swatch.paused { background: repeating-linear-gradient(135deg, var(--paused) 0 2px, #0000 2px 5px) }
+.swatch.paused { background: var(--paused); opacity: 0.5 }
 .swatch.mistaken { color: #33230a; background: var(--mistaken); font-style: normal; text-align: center }
 
 .picked { display: grid; gap: 0.35rem; justify-items: start; overflow-wrap: anywhere }

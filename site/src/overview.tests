@@ -1,0 +1,64 @@
+import test_tabs { BrowserTab, becomes_true, css, open_tab, role }
+import ./steps { box, open_with, summary }
+
+with test_tabs
+
+// Each stripe of a kind, as its year, its first month from 0, and its length.
+fn stripes(tab: BrowserTab, kind: Str) -> List<Text> {
+  List.filled_by(tab.count(css("rect.{kind}")), at => {
+    stripe = css("rect:nth-child({at + 1} of .{kind})")
+    ["x", "y", "height"].map(name => tab.attribute(stripe, name) else "").join(" ")
+  })
+}
+
+test "the calendar marks each month for what it was" {
+  tab = open_with(box)
+  expect stripes(tab, "missing") == ["1949 9 1", "1950 11 1", "1951 0 1"]
+  expect stripes(tab, "paused") == ["1950 2 7"]
+  expect stripes(tab, "mistake") == ["1951 2 1"]
+  expect stripes(tab, "monthly")
+    == ["1949 8 1", "1949 10 2", "1950 0 2", "1950 9 2", "1951 1 1", "1951 3 1"]
+}
+
+test "a weekly's month can be partly missing" {
+  tab = open_with("1950-01-21 1 3\n1950-01-28 1 4\n1950-03-11 1 10")
+  expect stripes(tab, "missing") == ["1950 1 1"] and stripes(tab, "partly_missing") == ["1950 2 1"]
+}
+
+test "a drag selects years in either direction, and ends when it's let go" {
+  tab = open_with(box)
+  tab.point_at(css(".calendar"), 1951.5, 6.0)
+  tab.pointer_down()
+  tab.point_at(css(".calendar"), 1950.2, 6.0)
+  tab.pointer_up()
+  tab.point_at(css(".calendar"), 1949.5, 6.0)
+  expect summary(tab) == ["1950–1951", "75% complete", "6 of 8 on the shelf, 2 missing"]
+  expect tab.value("First year") == "1950" and stripes(tab, "veil") == ["1949 0 12"]
+}
+
+test "a drag that's interrupted leaves the span as it was" {
+  tab = open_with(box)
+  tab.click("Select 1949")
+  tab.point_at(css(".calendar"), 1951.5, 6.0)
+  tab.pointer_down()
+  expect summary(tab)[0] == "1951"
+  tab.fire_event(css(".calendar"), "pointercancel")
+  expect summary(tab)[0] == "1949"
+}
+
+test "the slider selects years from the keyboard" {
+  tab = open_with(box)
+  tab.press_in("Last year", "left")
+  expect summary(tab) == ["1949–1950", "77% complete", "7 of 9 on the shelf, 2 missing"]
+}
+
+test "an era or a decade can be selected, and the shelf scrolls to it" {
+  tab = open_tab("/")
+  expect tab.texts(css(".eras button"))
+    == ["Monthly 1921–1925", "Weekly 1926–1931", "Monthly 1932–1979", "Quarterly 1980–2020"]
+  tab.click("Weekly 1926–1931")
+  expect summary(tab)[0] == "1926–1931" and summary(tab)[2].contains(" of 313 ")
+  tab.click(role(:button, "2010s"))
+  expect summary(tab) == ["2010–2019", "100% complete", "40 of 40 on the shelf, 0 missing"]
+  expect becomes_true(1s, () => tab.is_visible("Vol. 83, No. 1 · Spring 2010"))
+}

@@ -1,0 +1,68 @@
+// Sums the shelf up as one mark for each month, so that a century fits on a screen.
+import ./layout { Item }
+import ./rhythm { Rhythm }
+
+pub type Mark = paused | held(Rhythm) | mistake | partly_missing | missing
+
+// Months of one year that follow each other and have the same mark. `from` is a month's index.
+pub data Stripe { key from: Int, months: Int, mark: Mark }
+
+pub fn stripes_of(items: [Item]) -> List<Stripe> {
+  var stripes = List<Stripe>()
+  for (month, mark) in marks_of(items).map((month, mark) => (month, mark)).sorted_by(it => it.0) {
+    if month % 12 != 0
+        and stripes.last() is some(last)
+        and last.mark == mark
+        and last.from + last.months == month {
+      stripes[stripes.size - 1].months += 1
+    } else {
+      stripes.push(Stripe { from: month, months: 1, mark })
+    }
+  }
+
+  stripes
+}
+
+fn marks_of(items: [Item]) -> Map<Int, Mark> {
+  var marks = Map<Int, Mark>()
+  for at, item in items {
+    (mark, months) = mark_of(item)
+    next = items.get(at + 1)?.month else (item.month + months)
+    for month in item.month..max(min(item.month + months, next), item.month + 1) {
+      marks[month] = combined(marks.get(month) else mark, mark)
+    }
+  }
+
+  marks
+}
+
+// Returns the item's mark, and how many months that lasts if nothing comes sooner.
+fn mark_of(item: Item) -> (Mark, Int) {
+  match item.thing {
+    :book(book) => {
+      spine = book.spine
+      mark: Mark = if spine.standing == :in_sequence { :held(spine.rhythm) } else { :mistake }
+      (
+        mark,
+        max(
+          spine.rhythm.months * spine.printed.number.width(),
+          spine.printed.date.last_month() - item.month + 1,
+        ),
+      )
+    }
+    :ghost(ghost, _) => (:missing, ghost.rhythm.months)
+    :pause(gap, _) => (:paused, gap.after.printed.date.month() - item.month)
+    :mistake(gap, _) => (:mistake, gap.after.rhythm.months)
+  }
+}
+
+// Where a month has several things in it, a loss matters most, and then a mistake.
+table combined(earlier: Mark, later: Mark) -> Mark {
+  :paused                     | _        => later
+  _                           | :paused  => earlier
+  :missing                    | :missing => :missing
+  :missing or :partly_missing | _        => :partly_missing
+  _                           | :missing => :partly_missing
+  :mistake                    | _        => :mistake
+  _                           | _        => later
+}
