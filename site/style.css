@@ -4,9 +4,11 @@
 
 :root {
   --font-heading: "Iowan Old Style", "Palatino Linotype", Palatino, Georgia, "Liberation Serif", serif;
+  --list-height: min(27rem, 75vh);
   --radius: 6px;
   --gutter: max(1rem, 3vw, (100vw - 84rem) / 2);
   --paper: light-dark(#faf6ec, #1b1815);
+  --background: var(--paper);
 
   /* Each rhythm is bound in its own color of cloth. */
   --weekly: #41699b;
@@ -20,9 +22,9 @@
   --mistaken: #f2bb3c;
 }
 
-html, body { background: var(--paper) }
 main { padding-bottom: 4rem }
 main > :is(section, header, aside) { padding-inline: var(--gutter) }
+.long-list { max-height: var(--list-height) }
 
 .weekly { --cloth: var(--weekly) }
 .fortnightly { --cloth: var(--fortnightly) }

@@ -1,4 +1,4 @@
-import test_tabs { css }
+import test_tabs { css, role }
 import ./steps { box, column, open_with, shelve, summary }
 
 with test_tabs
@@ -38,4 +38,32 @@ test "a span whose copies have gone gives way to the whole run" {
   tab.click("Select 1960")
   tab.click("Undo")
   expect summary(tab)[0] == "1949–1951" and tab.value("To year") == "1951"
+}
+
+test "pauses and numbering mistakes are listed with their reasons" {
+  tab = open_with(box)
+  expect tab.texts(role(:tab)) == ["Wanted 3", "Pauses 1", "Numbering 1", "Copies 10"]
+  tab.click("Pauses 1")
+  expect tab.texts(css(".findings div > *")) == [
+    "Paused for 7 months · Between February 1950 and October 1950",
+    "The shelf goes from Vol. IV, No. 6 (February 1950) to Vol. IV, No. 7 (October 1950). The numbering is unbroken, so nothing is wanted.",
+  ]
+
+  tab.click("Numbering 1")
+  expect tab.texts(css(".findings div > *")) == [
+    "Vol. IV, No. 2 · March 1951",
+    "Its place suggests that Vol. 4, No. 12 was meant, so it counts as that.",
+  ]
+}
+
+test "every list follows the span, and the copies are as entered" {
+  tab = open_with(box)
+  tab.click("Select 1949")
+  expect tab.texts(role(:tab)) == ["Wanted 1", "Pauses 0", "Numbering 0", "Copies 4"]
+  tab.click("Copies 4")
+  expect column(tab, 2) == ["IV", "4", "IV", "IV"] and column(tab, 3) == ["01", "1", "3", "4/5"]
+
+  tab.click("Select 1950")
+  tab.type("From month", "September")
+  expect tab.texts(role(:tab)) == ["Wanted 1", "Pauses 1", "Numbering 0", "Copies 2"]
 }

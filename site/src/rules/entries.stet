@@ -1,4 +1,5 @@
 // What the volunteer entered for each copy, and what the page makes of it.
+import fields
 import json { Json }
 import ./dates { CoverDate, month_index }
 import ./issues { Issue }
@@ -15,6 +16,7 @@ pub data Entry {
 }
 
 Entry is Json
+pub Entry is fields.Fields
 
 // A copy that could be read. `position` is its place in the list of entries.
 pub data Holding { key position: Size, entry: Entry, issue: Issue }

@@ -6,6 +6,7 @@ import ./gaps { Gap, Ghost }
 import ./issues { Issue }
 import ./rhythm { Rhythm }
 import ./run { Run }
+import ./span { Span }
 import ./spines { Spine }
 
 // An issue with all of its copies. `cover` is the copy whose numbers are on the spine.
@@ -81,6 +82,25 @@ pub fn lay_out(run: Run, holdings: [Holding]) -> Layout {
 }
 
 pub fn Layout.years(self) -> List<Year> { @decades.flat_map(decade => decade.years) }
+
+// A pause is in any span that it reaches into.
+pub fn Layout.pauses_in(self, span: Span) -> List<Thing> {
+  @items.filter_map(item => {
+    :pause(gap, _) = item.thing else return none
+    last = max(gap.after.printed.date.month() - 1, item.month)
+    if item.month <= span.to and span.from <= last { some(item.thing) } else { none }
+  })
+}
+
+pub fn Layout.mistakes_in(self, span: Span) -> List<Thing> {
+  @items
+    .filter(item => span.has_month(item.month) and item.thing.is_mistake())
+    .map(item => item.thing)
+}
+
+fn Thing.is_mistake(self) -> Bool {
+  self is :mistake(_, _) or (self is :book(book) and book.spine.standing != :in_sequence)
+}
 
 fn items_of(run: Run, holdings: [Holding]) -> List<Item> {
   var items = List<Item>(), next_gap = 0

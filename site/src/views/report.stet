@@ -3,12 +3,12 @@ import ../browsing
 import ../collection
 import ../rules/dates { month_index, month_names }
 import ../rules/span { Tally }
-import ./wanted_list { WantedList }
+import ./lists { Lists }
 
 pub view Report() {
   <section class="report" aria-label="The selected span">
     <Summary/>
-    <div class="lists"><WantedList/></div>
+    <div class="lists"><Lists/></div>
   </section>
 }
 

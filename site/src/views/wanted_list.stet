@@ -2,26 +2,29 @@
 import fields
 import extra/data_table
 import ../browsing
-import ../collection
-import ../rules/span { wanted }
+import ../rules/gaps { Ghost }
 
 // A row is a position among the ghosts, which are in order of date.
 pub data Row { position: Int }
 pub Row is fields.Fields
 
-pub view WantedList() {
-  live ghosts = wanted(collection.whole_run, browsing.selected)
-  live rows = List.filled_by(@ghosts.size, position => Row { position })
+pub view WantedList(ghosts: List<Ghost>) {
+  live rows = List.filled_by(ghosts.size, position => Row { position })
   live columns = [
     data_table.column("issue", "Issue", has_data: false),
     data_table.column("due", "Expected", cell_class: "wrap", has_data: false),
     data_table.column("evidence", "Evidence", has_data: false),
   ]
-  live table = data_table.table(@rows, row => "{row.position}", @columns)
+  live table = data_table.table(@rows, row => "{row.position}", @columns, is_paged: false)
 
-  <data_table.Table table={@table} label="Wanted issues" empty="Nothing is missing from this span.">
+  <data_table.Table
+    class="long-list"
+    table={@table}
+    label="Wanted issues"
+    empty="Nothing is missing from this span."
+  >
     view cell(row, field) {
-      ghost = @ghosts.get(row.position) else return
+      ghost = ghosts.get(row.position) else return
       match field {
         "issue" => <button class="link" on.click={browsing.go_to(:ghost(ghost.issue))}>
           {ghost.issue.number.describe()}
@@ -31,5 +34,4 @@ pub view WantedList() {
       }
     }
   </data_table.Table>
-  <data_table.Footer table={@table}/>
 }
