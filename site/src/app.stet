@@ -2,6 +2,7 @@ import icons { Icon }
 import widgets/toasts
 import widgets/tooltips
 import ./collection
+import ./views/copy_dialog { CopyDialog }
 import ./views/details { Details }
 import ./views/masthead { Masthead }
 import ./views/overview { Overview }
@@ -28,6 +29,7 @@ view Page() {
       <Report/>
     }
     if @is_pasting { <PasteDialog on.close={@is_pasting = false}/> }
+    <CopyDialog/>
     <toasts.ToastList/>
     <tooltips.Tooltips/>
   </main>

@@ -2,6 +2,7 @@
 import ./collection
 import ./rules/layout { Bookmark, Year, bookend_width }
 import ./rules/span { Span }
+import ./rules/entries { Entry }
 
 var bookmark: Bookmark? = none
 
@@ -20,6 +21,14 @@ pub fn go_to(target: Bookmark) {
   Window.focus("slot-{place}")
 }
 
+// Pulls out the issue that a copy belongs to, without taking the focus from a list.
+pub fn show_copy(entry: Entry) {
+  place = collection.shelf.place_of(entry) else return
+  pick(place)
+  year = collection.shelf.items[place].month / 12
+  if not @years_in_view.any(it => it.number == year) { show_year(year) }
+}
+
 var chosen: Span? = none
 
 pub live whole =
@@ -33,6 +42,13 @@ pub fn select(months: Span) {
 }
 
 pub fn select_all() { @chosen = none }
+
+// The old span might hide some of them, or belong to the example.
+pub fn show_new_copies(added: [Entry]) {
+  select_all()
+  show_copy(added.first() else return)
+  put_back()
+}
 
 pub fn select_and_show(months: Span) {
   select(months)

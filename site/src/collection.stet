@@ -41,7 +41,21 @@ pub fn rename(name: Str) {
 
 pub fn add(added: [Entry]) { change_to(@copies + added) }
 
+// A copy is found by what it says and not by its position, which another tab may have changed. If
+// that tab has removed it, the correction puts it back.
+pub fn correct(original: Entry, corrected: Entry) {
+  var changed = copy @copies
+  if changed.find(original) is some(at) { changed[at] = corrected } else { changed.push(corrected) }
+  change_to(changed)
+}
+
+pub fn remove(entry: Entry) {
+  at = @copies.find(entry) else return
+  change_to(@copies[..at] + @copies[at + 1..])
+}
+
 fn change_to(changed: List<Entry>) {
+  if changed == @copies { return }
   @history.record(@copies)
   store(changed)
 }

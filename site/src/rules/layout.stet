@@ -83,6 +83,10 @@ pub fn lay_out(run: Run, holdings: [Holding]) -> Layout {
 
 pub fn Layout.years(self) -> List<Year> { @decades.flat_map(decade => decade.years) }
 
+pub fn Layout.place_of(self, entry: Entry) -> Size? {
+  @items.find_where(item => item.thing is :book(book) and book.copies.any(it => it.entry == entry))
+}
+
 // A pause is in any span that it reaches into.
 pub fn Layout.pauses_in(self, span: Span) -> List<Thing> {
   @items.filter_map(item => {

@@ -2,6 +2,7 @@
 import fields
 import extra/data_table
 import ../rules/entries { Entry, Holding }
+import ./copy_dialog { CorrectButton }
 
 pub data Row { position: Size, entry: Entry }
 pub Row is fields.Fields
@@ -17,6 +18,7 @@ pub view CopyList(holdings: List<Holding>) {
     data_table.column("entry.volume", "Volume", sortable: false),
     data_table.column("entry.number", "Issue", sortable: false),
     data_table.column("entry.note", "Note", cell_class: "wrap"),
+    data_table.actions_column("Actions", width: 100),
   ]
   live table = data_table.table(@rows, row => "{row.position}", @columns, is_paged: false)
 
@@ -26,5 +28,13 @@ pub view CopyList(holdings: List<Holding>) {
     table={@table}
     label="Copies"
     empty="There are no copies in this span."
-  />
+  >
+    view cell(row, field) {
+      if field == "actions" {
+        <CorrectButton entry={row.entry}/>
+      } else {
+        "{@table.cell_text(row, field)}"
+      }
+    }
+  </data_table.Table>
 }

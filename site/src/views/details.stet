@@ -4,6 +4,7 @@ import ../browsing
 import ../collection
 import ../rules/layout { Book, Thing }
 import ../rules/wording
+import ./copy_dialog { CorrectButton, FoundButton }
 
 pub view Details() {
   <section class="details" aria-label="Details" aria-live="polite" tabindex="-1">
@@ -41,7 +42,10 @@ view Card(thing: Thing) {
     <header>
       <h2>{wording.title(thing)}</h2>
       <span class="muted">{wording.date(thing)}</span>
-      if thing is :ghost(_, _) { <span class="badge danger">"Missing"</span> }
+      if thing is :ghost(ghost, _) {
+        <span class="badge danger">"Missing"</span>
+        <FoundButton ghost={ghost}/>
+      }
       <button class="ghost icon small end" aria-label="Put it back" on.click={browsing.put_back()}>
         <Icon name={icons.x}/>
       </button>
@@ -57,6 +61,7 @@ view Copies(book: Book) {
       <li>
         <span>"{holding.entry.label()} · {holding.entry.date}"</span>
         <span class="muted">{holding.entry.note}</span>
+        <CorrectButton entry={holding.entry}/>
       </li>
     }
   </ul>

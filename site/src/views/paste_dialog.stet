@@ -41,7 +41,7 @@ pub view PasteDialog(on.close) {
     toasts.show("Shelved {@count}.", kind: :success)
     collection.start_own()
     collection.add(added)
-    browsing.select_all()
+    browsing.show_new_copies(added)
     @draft = left_over.join("\n")
     if left_over.is_empty() { on.close() } else { Window.focus("pasted") }
   }

@@ -3,6 +3,7 @@ import fields
 import extra/data_table
 import ../browsing
 import ../rules/gaps { Ghost }
+import ./copy_dialog { FoundButton }
 
 // A row is a position among the ghosts, which are in order of date.
 pub data Row { position: Int }
@@ -14,6 +15,7 @@ pub view WantedList(ghosts: List<Ghost>) {
     data_table.column("issue", "Issue", has_data: false),
     data_table.column("due", "Expected", cell_class: "wrap", has_data: false),
     data_table.column("evidence", "Evidence", has_data: false),
+    data_table.actions_column("Actions", width: 100),
   ]
   live table = data_table.table(@rows, row => "{row.position}", @columns, is_paged: false)
 
@@ -30,6 +32,7 @@ pub view WantedList(ghosts: List<Ghost>) {
           {ghost.issue.number.describe()}
         </button>
         "due" => "{ghost.due()}"
+        "actions" => <FoundButton ghost={ghost}/>
         else => <span class="muted">{ghost.evidence.summary}</span>
       }
     }

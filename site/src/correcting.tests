@@ -1,0 +1,58 @@
+import test_tabs { css, open_tab, role }
+import ./steps { box, column, ghost_numbers, held_numbers, open_with, summary }
+
+with test_tabs
+
+test "an issue that turns up leaves the wanted list" {
+  tab = open_with(box)
+  tab.click("Found it: Vol. 4, No. 9")
+  expect tab.value(role(:field, "Date")) == "December 1950"
+  tab.type("Volume", " iv ")
+  tab.click("Shelve it")
+  expect column(tab, 1) == ["Vol. 4, No. 2", "Vol. 4, No. 10"]
+  expect summary(tab) == ["1949–1951", "84% complete", "11 of 13 on the shelf, 2 missing"]
+  expect tab.texts(css(".picked h2")) == ["Vol. iv, No. 9"]
+}
+
+test "a form that's left half filled changes nothing, and isn't carried over" {
+  tab = open_with(box)
+  tab.click("Found it: Vol. 4, No. 9")
+  tab.type("Issue number", "9-")
+  expect tab.is_disabled("Shelve it")
+  tab.press("enter")
+  tab.click("Cancel")
+  expect ghost_numbers(tab) == ["2", "9", "10"]
+  tab.click("Found it: Vol. 4, No. 2")
+  expect tab.value("Issue number") == "2"
+}
+
+test "correcting a copy to a double fills both of its numbers" {
+  tab = open_with(box)
+  tab.click("Vol. IV, No. 8 · November 1950")
+  tab.click("Correct Vol. IV, No. 8")
+  tab.type("Issue number", "8 & 9")
+  tab.click("Save")
+  expect ghost_numbers(tab) == ["2", "10"] and tab.is_visible("Copies 10")
+  expect tab.texts(css(".picked p")) == ["This double issue fills both of its numbers."]
+}
+
+test "removing one of two identical copies leaves the issue on the shelf" {
+  tab = open_with("Apr 1950 1 4\nMay 1950 1 5\nMay 1950 1 5\nJun 1950 1 6")
+  tab.click("Vol. 1, No. 5 · May 1950")
+  for left in ["4 5 6", "4 6"] {
+    tab.click(css(".book-copies li:first-child button"))
+    tab.click("Remove this copy")
+    expect held_numbers(tab).join(" ") == left
+  }
+
+  expect ghost_numbers(tab) == ["5"] and tab.count(css(".picked")) == 0
+}
+
+test "changes to the example aren't saved" {
+  tab = open_tab("/")
+  tab.click("Found it: Vol. 1, No. 5")
+  tab.click("Shelve it")
+  expect ghost_numbers(tab)[0] == "10"
+  tab.reload()
+  expect tab.is_visible("Example") and ghost_numbers(tab)[0] == "5"
+}

@@ -1,0 +1,103 @@
+// The form for one copy, whether it's being corrected or has just turned up.
+import unicode
+import widgets/dialog
+import widgets/toasts
+import ../browsing
+import ../collection
+import ../rules/entries { Entry }
+import ../rules/gaps { Ghost }
+
+type Errand = correct(Entry) | record_find(Entry)
+
+var errand: Errand? = none
+
+pub view CorrectButton(entry: Entry) {
+  <button
+    class="small ghost"
+    aria-label="Correct {entry.label()}"
+    on.click={@errand = :correct(entry)}
+  >
+    "Correct"
+  </button>
+}
+
+pub view FoundButton(ghost: Ghost) {
+  <button
+    class="small"
+    aria-label="Found it: {ghost.issue.number.describe()}"
+    on.click={@errand = :record_find(expected_cover(ghost))}
+  >
+    "Found it"
+  </button>
+}
+
+// What's only a guess is left blank, so that it has to be read from the cover.
+fn expected_cover(ghost: Ghost) -> Entry {
+  Entry {
+    date: if ghost.evidence == :date_unsure { "" } else { ghost.issue.date.describe() },
+    volume: ghost.issue.number.volume.map(it => "{it}") else "",
+    number: if ghost.evidence == :number_unsure { "" } else { "{ghost.issue.number.first}" },
+  }
+}
+
+pub view CopyDialog() {
+  match @errand {
+    some(:correct(entry)) => <Form original={entry} is_new={false}/>
+    some(:record_find(entry)) => <Form original={entry} is_new={true}/>
+    none => {}
+  }
+}
+
+view Form(original: Entry, is_new: Bool) {
+  var draft = original
+  live entry = Entry {
+    date: unicode.trim(@draft.date),
+    volume: unicode.trim(@draft.volume),
+    number: unicode.trim(@draft.number),
+    note: unicode.trim(@draft.note),
+    order: @draft.order,
+  }
+
+  fn save() {
+    if is_new { collection.add([@entry]) } else { collection.correct(original, @entry) }
+    browsing.show_copy(@entry)
+    @errand = none
+  }
+
+  fn remove() {
+    collection.remove(original)
+    toasts.show("Removed one copy of {original.label()}.")
+    @errand = none
+  }
+
+  <dialog.Dialog aria-labelledby="copy-title" on.close={@errand = none}>
+    <form on.submit={save()}>
+      <h2 id="copy-title">
+        if is_new { "A lost issue turns up" } else { "Correct this copy" }
+      </h2>
+      <p class="muted">"Enter what its cover says, even if the printer got it wrong."</p>
+      <label>"Date" <input value={edit @draft.date}/></label>
+      <div class="columns" style.--column-width="8rem">
+        <label>"Volume" <input value={edit @draft.volume}/></label>
+        <label>"Issue number" <input value={edit @draft.number}/></label>
+      </div>
+      <label>
+        "Note" <input placeholder="Which box it's in, or who gave it" value={edit @draft.note}/>
+      </label>
+      if @entry.problem() is some(problem) {
+        <p class="danger" role="status">{problem.message}</p>
+      } else {
+        <p role="status">"{@entry.label()} · {@entry.date_in_words()}"</p>
+      }
+      <footer>
+        if not is_new {
+          <button type="button" class="danger ghost" on.click={remove()}>"Remove this copy"</button>
+        }
+        <button type="button" on.click={@errand = none}>"Cancel"</button>
+        <button class="primary" disabled={@entry.problem() is not none}>
+          if is_new { "Shelve it" } else { "Save" }
+        </button>
+      </footer>
+    </form>
+  </dialog.Dialog>
+}
