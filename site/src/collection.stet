@@ -7,7 +7,7 @@ import ./rules/example
 import ./rules/layout { lay_out }
 import ./rules/run { survey }
 
-pub data Catalog { title: Text = "", entries: List<Entry> = [] }
+pub data Catalog { title: Text = "", contact: Text = "", entries: List<Entry> = [] }
 Catalog is Json
 
 var history = undo.History<List<Entry>>.new(max_steps: 50)
@@ -21,6 +21,7 @@ var sample = Catalog { title: example.title, entries: example.surviving_copies()
 pub live is_example = @saved.found is none
 pub live is_unreadable = @saved.is_unreadable
 pub live title = if @is_example { @sample.title } else { @saved.value.title }
+pub live contact = if @is_example { @sample.contact } else { @saved.value.contact }
 pub live copies = if @is_example { @sample.entries } else { @saved.value.entries }
 
 pub live holdings = holdings_of(@copies)
@@ -37,6 +38,10 @@ pub fn start_own() {
 
 pub fn rename(name: Str) {
   if @is_example { @sample.title = name } else { @saved.change(it => it.title = name) }
+}
+
+pub fn set_contact(line: Str) {
+  if @is_example { @sample.contact = line } else { @saved.change(it => it.contact = line) }
 }
 
 pub fn add(added: [Entry]) { change_to(@copies + added) }

@@ -67,3 +67,22 @@ test "every list follows the span, and the copies are as entered" {
   tab.type("From month", "September")
   expect tab.texts(role(:tab)) == ["Wanted 1", "Pauses 1", "Numbering 0", "Copies 2"]
 }
+
+test "the notice asks for just the span's missing issues" {
+  tab = open_with(box)
+  tab.type("The newsletter's name", "Parish Pump")
+  tab.type("From year", "1950")
+  tab.click("Ask the neighbors")
+  tab.type("Whom to contact", "Ask for Ada.")
+  expect tab.texts(css(".poster li"))
+    == ["Vol. 4, No. 9 December 1950", "Vol. 4, No. 10 January 1951"]
+  tab.click("Copy as text")
+  expect tab.copied() == """
+    We're missing 2 issues of Parish Pump from 1950–1951. Is one in your attic? We'd be glad to borrow it.
+
+    - Vol. 4, No. 9: December 1950
+    - Vol. 4, No. 10: January 1951
+
+    Ask for Ada.
+    """
+}

@@ -1,15 +1,18 @@
 // The issues to ask the neighbors for.
 import fields
+import icons { Icon }
 import extra/data_table
 import ../browsing
 import ../rules/gaps { Ghost }
 import ./copy_dialog { FoundButton }
+import ./notice { Notice }
 
 // A row is a position among the ghosts, which are in order of date.
 pub data Row { position: Int }
 pub Row is fields.Fields
 
 pub view WantedList(ghosts: List<Ghost>) {
+  var shows_notice = false
   live rows = List.filled_by(ghosts.size, position => Row { position })
   live columns = [
     data_table.column("issue", "Issue", has_data: false),
@@ -19,6 +22,16 @@ pub view WantedList(ghosts: List<Ghost>) {
   ]
   live table = data_table.table(@rows, row => "{row.position}", @columns, is_paged: false)
 
+  <div class="row">
+    <span class="muted">"Issues that seem to have been printed, and aren't in the boxes"</span>
+    <button class="end" disabled={ghosts.is_empty()} on.click={@shows_notice = true}>
+      <Icon name={icons.megaphone}/>
+      "Ask the neighbors"
+    </button>
+  </div>
+  if @shows_notice {
+    <Notice ghosts={ghosts} on.close={@shows_notice = false}/>
+  }
   <data_table.Table
     class="long-list"
     table={@table}

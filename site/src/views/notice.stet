@@ -1,0 +1,61 @@
+// The wanted list as a notice, to pin up in the village shop or paste into a message.
+import icons { Icon }
+import widgets/dialog
+import widgets/toasts
+import ../browsing
+import ../collection
+import ../rules/gaps { Ghost }
+
+const plea = "Is one in your attic? We'd be glad to borrow it."
+
+fn appeal(count: Size) -> Text {
+  name = if collection.title.is_blank() { "our newsletter" } else { collection.title }
+  "We're missing {count.with_noun("issue", "issues")} of {name} from {browsing.selected.describe()}."
+}
+
+fn number_of(ghost: Ghost) -> Text {
+  number = ghost.issue.number.describe()
+  if ghost.evidence == :number_unsure { "{number} (or thereabouts)" } else { number }
+}
+
+pub view Notice(ghosts: List<Ghost>, on.close) {
+  action copy_text() {
+    skip if running
+
+    lines = ghosts.map(ghost => "- {number_of(ghost)}: {ghost.due()}").join("\n")
+    if await Clipboard.write(
+      "{appeal(ghosts.size)} {plea}\n\n{lines}\n\n{collection.contact}".trim()
+    ) {
+      toasts.show("Copied.", kind: :success)
+    } else {
+      toasts.show("This browser wouldn't copy it.", kind: :error)
+    }
+  }
+
+  <dialog.Dialog class="notice" aria-label="A notice for the neighbors" on.close={on.close()}>
+    <div class="tools">
+      <input
+        aria-label="Whom to contact"
+        placeholder="Whom should they contact?"
+        value={collection.contact}
+        on.input={collection.set_contact(value)}
+      />
+      <button on.click={copy_text()}><Icon name={icons.clipboard}/>"Copy as text"</button>
+      <button class="primary" on.click={Window.print()}><Icon name={icons.printer}/>"Print"</button>
+      <button class="ghost icon" aria-label="Close" on.click={on.close()}>
+        <Icon name={icons.x}/>
+      </button>
+    </div>
+    <article class="poster">
+      <h2>"Wanted"</h2>
+      <p>{appeal(ghosts.size)}</p>
+      <p><i>{plea}</i></p>
+      <p><b>{collection.contact}</b></p>
+      <ul>
+        for at, ghost in ghosts key at {
+          <li><b>"{number_of(ghost)} "</b><span>{ghost.due()}</span></li>
+        }
+      </ul>
+    </article>
+  </dialog.Dialog>
+}
