@@ -1,4 +1,5 @@
 import icons { Icon }
+import widgets/dialog
 import widgets/toasts
 import widgets/tooltips
 import ./collection
@@ -30,6 +31,7 @@ view Page() {
     }
     if @is_pasting { <PasteDialog on.close={@is_pasting = false}/> }
     <CopyDialog/>
+    <dialog.ConfirmDialog/>
     <toasts.ToastList/>
     <tooltips.Tooltips/>
   </main>

@@ -59,6 +59,8 @@ pub fn remove(entry: Entry) {
   change_to(@copies[..at] + @copies[at + 1..])
 }
 
+pub fn clear() { change_to([]) }
+
 fn change_to(changed: List<Entry>) {
   if changed == @copies { return }
   @history.record(@copies)

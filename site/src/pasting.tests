@@ -72,3 +72,19 @@ test "two tabs add to one shelf, and neither can undo the other's work" {
   expect held_numbers(first) == ["5", "6", "7"] and held_numbers(second) == ["5", "6", "7"]
   expect second.is_disabled("Undo")
 }
+
+test "a download brings back a shelf that was emptied" {
+  tab = open_with(box)
+  tab.click("More")
+  tab.click("Download all copies")
+  tab.click("More")
+  tab.click("Empty the shelf")
+  tab.click("Empty it")
+  expect tab.is_visible("The shelf is empty")
+
+  tab.add_file("copies.csv", "text/csv", tab.downloads()[0].body)
+  tab.click("Paste the first copies")
+  tab.type(css("input[type=file]"), "copies.csv")
+  tab.click("Shelve 10 copies")
+  expect held_numbers(tab) == ["01", "3", "4/5", "6", "7", "8", "11", "2", "13"]
+}

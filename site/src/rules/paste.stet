@@ -61,9 +61,7 @@ fn cells_of(line: Str) -> List<Text> {
 }
 
 fn split_cells(line: Str) -> List<Text> {
-  // A semicolon may also turn up in a note, so it only separates if it ends the date.
-  has_semicolons = line.has(';') and is_date(line.cut(';').0)
-  separator: csv.Separator = if line.has('\t') { '\t' } else if has_semicolons { ';' } else { ',' }
+  separator = separator_in(line)
 
   // A stray quotation mark is just part of its cell.
   rows = csv.rows(line, separator) catch _ {
@@ -71,6 +69,16 @@ fn split_cells(line: Str) -> List<Text> {
   }
 
   (rows.first() else return []).map(cell => csv.unescape_formula(unicode.trim(cell)))
+}
+
+// A note may hold any of the separators, so the real one is whichever ends the date.
+fn separator_in(line: Str) -> csv.Separator {
+  for separator in [csv.Separator('\t'), ';', ','] {
+    (before, some(_)) = line.cut(separator) else continue
+    if is_date(before.replace("\"", "")) { return separator }
+  }
+
+  if line.has('\t') { '\t' } else { ',' }
 }
 
 // Splits a line such as "14 March 1923 Vol. 1 No. 9" after its date, and before its issue number.

@@ -1,6 +1,10 @@
 // The paper's name, and the buttons that act on the whole collection.
+import browser
 import icons { Icon }
+import widgets/dialog
+import widgets/menus
 import ../collection
+import ../rules/spreadsheet { to_csv }
 
 pub view Masthead(on.add) {
   <header class="masthead">
@@ -32,6 +36,7 @@ pub view Masthead(on.add) {
       >
         <Icon name={icons.redo_2}/>
       </button>
+      <MoreMenu/>
       <button class="primary" on.click={on.add()}>
         <Icon name={icons.clipboard_paste}/>"Paste copies"
       </button>
@@ -48,4 +53,32 @@ pub view Masthead(on.add) {
       </p>
     }
   </header>
+}
+
+action empty_shelf() {
+  skip if running
+
+  if collection.is_example { return collection.start_own() }
+  count = collection.copies.size.with_noun("copy", "copies")
+  detail = "This removes {count}. Undo works only until you leave the page."
+  if await dialog.confirm(
+    "Empty the shelf?",
+    detail: detail,
+    accept: "Empty it",
+    is_destructive: true,
+  ) {
+    collection.clear()
+  }
+}
+
+view MoreMenu() {
+  <menus.Menu class="ghost icon" aria-label="More" disabled={collection.copies.is_empty()}>
+    view label() { <Icon name={icons.ellipsis}/> }
+    <menus.MenuItem
+      on.click={Files.download(File([to_csv(collection.copies)], "newsletter-copies.csv"))}
+    >
+      "Download all copies"
+    </menus.MenuItem>
+    <menus.MenuItem on.click={empty_shelf()}>"Empty the shelf"</menus.MenuItem>
+  </menus.Menu>
 }
