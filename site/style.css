@@ -7,7 +7,7 @@
   --list-height: min(27rem, 75vh);
   --radius: 6px;
   --gutter: max(1rem, 3vw, (100vw - 84rem) / 2);
-  --paper: light-dark(#faf6ec, #1b1815);
+  --paper: light-dark(#faf6ec, #141210);
   --background: var(--paper);
 
   /* Each rhythm is bound in its own color of cloth. */
@@ -22,8 +22,10 @@
   --mistaken: #f2bb3c;
 }
 
+h2, dialog h2 { font: bold 1.3rem/1.3 var(--font-heading) }
 main { padding-bottom: 4rem }
 main > :is(section, header, aside) { padding-inline: var(--gutter) }
+[role="tabpanel"] { --gap: 0.5rem; padding-top: 0.75rem }
 .long-list { max-height: var(--list-height) }
 
 .weekly { --cloth: var(--weekly) }

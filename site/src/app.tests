@@ -18,3 +18,9 @@ test "the example fills a century, and a ghost spine explains itself" {
   tab.click("Put it back")
   expect tab.count(css(".picked")) == 0
 }
+
+test "the page fits a phone" {
+  tab = open_tab("/")
+  tab.resize(360, 740)
+  expect not tab.overflows_horizontally(css("html"))
+}

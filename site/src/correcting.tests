@@ -29,7 +29,7 @@ test "a form that's left half filled changes nothing, and isn't carried over" {
 test "correcting a copy to a double fills both of its numbers" {
   tab = open_with(box)
   tab.click("Vol. IV, No. 8 · November 1950")
-  tab.click("Correct Vol. IV, No. 8")
+  tab.click("Edit Vol. IV, No. 8")
   tab.type("Issue number", "8 & 9")
   tab.click("Save")
   expect ghost_numbers(tab) == ["2", "10"] and tab.is_visible("Copies 10")

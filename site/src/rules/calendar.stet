@@ -27,7 +27,9 @@ fn marks_of(items: [Item]) -> Map<Int, Mark> {
   var marks = Map<Int, Mark>()
   for at, item in items {
     (mark, months) = mark_of(item)
-    next = items.get(at + 1)?.month else (item.month + months)
+
+    // The last mark stops at the end of its year, as the shelf does.
+    next = items.get(at + 1)?.month else ((item.month / 12 + 1) * 12)
     for month in item.month..max(min(item.month + months, next), item.month + 1) {
       marks[month] = combined(marks.get(month) else mark, mark)
     }

@@ -72,6 +72,14 @@ pub fn labeled(text: Str, label: Str, words: [Text]) -> Text {
   if has_word { text } else { "{label} {text}" }
 }
 
+// A printed number as entered, but for any word before it, for which a spine has no room.
+pub fn unlabeled(text: Str, words: [Text]) -> Text {
+  lower = text.lower_ascii().trim()
+  if read_figure(lower) is not none { return text }
+  rest = without_word(lower, words) else return text
+  text.strip_prefix(text.first_bytes(text.size - rest.size)) else text
+}
+
 fn without_word(text: Str, words: [Text]) -> Text? {
   word = try words.first_where(it => text.starts_with(it))
   rest = try text.strip_prefix(word)

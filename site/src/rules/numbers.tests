@@ -22,6 +22,12 @@ test "numbers that make no sense together are refused" {
   }
 }
 
+test "a spine leaves off the word, and keeps the figures as entered" {
+  expect unlabeled("Volume xXviii", volume_words) == "xXviii"
+    and unlabeled("VI", volume_words) == "VI"
+  expect unlabeled("Nos. 07 & 08", issue_words) == "07 & 08"
+}
+
 test "a label never repeats the word that was entered" {
   expect labeled("vi", "Vol.", volume_words) == "Vol. vi"
   expect labeled("Volume 6", "Vol.", volume_words) == "Volume 6"

@@ -12,12 +12,8 @@ type Errand = correct(Entry) | record_find(Entry)
 var errand: Errand? = none
 
 pub view CorrectButton(entry: Entry) {
-  <button
-    class="small ghost"
-    aria-label="Correct {entry.label()}"
-    on.click={@errand = :correct(entry)}
-  >
-    "Correct"
+  <button class="small" aria-label="Edit {entry.label()}" on.click={@errand = :correct(entry)}>
+    "Edit"
   </button>
 }
 
@@ -73,7 +69,7 @@ view Form(original: Entry, is_new: Bool) {
   <dialog.Dialog aria-labelledby="copy-title" on.close={@errand = none}>
     <form on.submit={save()}>
       <h2 id="copy-title">
-        if is_new { "A lost issue turns up" } else { "Correct this copy" }
+        if is_new { "A lost issue turns up" } else { "Edit this copy" }
       </h2>
       <p class="muted">"Enter what its cover says, even if the printer got it wrong."</p>
       <label>"Date" <input value={edit @draft.date}/></label>

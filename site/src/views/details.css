@@ -16,13 +16,13 @@ ul { margin: 0; padding: 0; list-style: none }
 
 .swatch { flex: none; width: 16px; height: 40px; border-radius: 2px }
 .swatch.held { background: var(--monthly) }
-.swatch.lost { border: 1.5px dashed var(--lost) }
+.swatch.lost { border: 1.5px dashed var(--lost); background: color-mix(in srgb, var(--lost) 35%, #0000) }
 .swatch.paused { background: var(--paused); opacity: 0.5 }
 .swatch.mistaken { color: #33230a; background: var(--mistaken); font-style: normal; text-align: center }
 
 .picked { display: grid; gap: 0.35rem; justify-items: start; overflow-wrap: anywhere }
 .picked header { display: flex; flex-wrap: wrap; align-items: center; gap: 0 0.75rem; width: 100% }
-.picked h2 { margin: 0; font-size: 1.35rem }
+.picked h2 { margin: 0 }
 .picked p { margin: 0 }
 .picked p:empty { display: none }
-.book-copies li { display: flex; flex-wrap: wrap; align-items: center; gap: 0 0.75rem; margin: 0 }
+.book-copies li { display: flex; flex-wrap: wrap; align-items: center; gap: 0 0.75rem; margin: 0.15rem 0 }

@@ -1,4 +1,4 @@
-.masthead { display: flex; flex-wrap: wrap; align-items: center; gap: 0.25rem 1rem; padding-block: 0.9rem 0.7rem }
+.masthead { display: flex; flex-wrap: wrap; align-items: center; gap: 0.45rem 1rem; padding-block: 0.9rem 0.7rem }
 .masthead > p { flex-basis: 100%; margin: 0 }
 .names { flex: 1 1 18rem; min-width: 0 }
 

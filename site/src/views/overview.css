@@ -1,6 +1,6 @@
 .overview { padding-top: 1rem }
 header { display: flex; flex-wrap: wrap; align-items: center; gap: 0.1rem 0.75rem }
-h2 { margin: 0; font: bold 1.3rem var(--font-heading) }
+h2 { margin: 0 }
 
 .eras { display: flex; flex-wrap: wrap; margin-inline-start: auto }
 .eras i { width: 0.7rem; height: 0.7rem; border-radius: 2px; background: var(--cloth) }
@@ -50,5 +50,8 @@ h2 { margin: 0; font: bold 1.3rem var(--font-heading) }
 
 /* A decade that the run only just reaches has no room for its label. */
 @container (width < 1.7rem) { .axis span { display: none } }
+
+/* On a phone, a century's rules would hide the months between them. */
+@media (width < 40rem) { .calendar line { stroke-opacity: 0.15 } .calendar .decade { stroke-width: 1 } }
 
 .slider { width: 100% }

@@ -32,7 +32,7 @@ pub view Overview() {
 
 view Eras() {
   <div class="eras">
-    for era in collection.whole_run.eras() key (era.from, era.to, era.rhythm.name) {
+    for at, era in collection.whole_run.eras() key at {
       <button
         class="small ghost"
         on.click={browsing.select_and_show(Span { from: era.from, to: era.to })}

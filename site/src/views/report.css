@@ -12,7 +12,6 @@
 }
 
 .summary > * { margin: 0 }
-.summary h2 { font: bold 1.3rem var(--font-heading) }
 .percent strong { color: var(--primary-text); font: bold 3.2rem/1 var(--font-heading) }
 .tally { padding-bottom: 0.5rem }
 

@@ -42,6 +42,8 @@
 .month.outside { opacity: 0.45 }
 .things { display: flex; align-items: end; justify-content: center; height: var(--opening) }
 
+.silent { margin: auto; font: italic 14px var(--font-heading); opacity: 0.6; writing-mode: vertical-rl }
+
 .month-name {
   display: block;
   margin-top: 6px;
@@ -103,7 +105,7 @@
 .spine.weekly { --tall: 158px; font-size: 12px }
 .spine.fortnightly { --tall: 150px; font-size: 13px }
 .spine.quarterly { --tall: 128px }
-.spine .long { font-size: 12px; writing-mode: vertical-rl }
+.spine .long { overflow: hidden; text-overflow: ellipsis; font-size: 12px; writing-mode: vertical-rl }
 .spine small { margin-top: auto; color: inherit; font-size: 11px; opacity: 0.9 }
 .spine em { padding: 2px; border-radius: 2px; color: #33230a; background: #f4ecd6; font: 10px/1 var(--font-sans) }
 

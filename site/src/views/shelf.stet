@@ -3,6 +3,7 @@ import widgets/list_keys
 import ../browsing
 import ../collection
 import ../rules/layout { Book, Month, Thing, Year, bookend_width }
+import ../rules/numbers { issue_words, unlabeled, volume_words }
 import ../rules/span { Span }
 import ../rules/wording
 
@@ -33,6 +34,7 @@ view Bay(year: Year) {
 
   <div class="bay" style.width="{year.width}px" role="group" aria-label="{year.number}">
     <div class="months">
+      if year.months.is_empty() { <i class="silent">"No issues known"</i> }
       if @is_drawn {
         for month in year.months { <Pigeonhole month={month}/> }
       }
@@ -102,6 +104,8 @@ view Slot(place: Size, thing: Thing) {
 
 view Spine(book: Book) {
   printed = book.spine.printed
+  number = unlabeled(book.cover.number, issue_words)
+  volume = unlabeled(book.cover.volume, volume_words)
 
   if book.spine.standing != :in_sequence { <span class="flag">"!"</span> }
   <span
@@ -110,12 +114,10 @@ view Spine(book: Book) {
     class.duplicated={book.copies.size > 1}
     style.--wear={printed.number.first * 7 % 5}
   >
-    <b class.long={book.cover.number.char_count() > 2 * printed.number.width()}>
-      {book.cover.number}
-    </b>
+    <b class.long={number.char_count() > 2 * printed.number.width()}>{number}</b>
     if book.copies.size > 1 { <em>"×{book.copies.size}"</em> }
     if book.cover.has_volume() {
-      <small class.long={book.cover.volume.char_count() > 3}>{book.cover.volume}</small>
+      <small class.long={volume.char_count() > 3}>{volume}</small>
     }
   </span>
 }
