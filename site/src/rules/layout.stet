@@ -107,15 +107,15 @@ fn Thing.is_mistake(self) -> Bool {
 }
 
 fn items_of(run: Run, holdings: [Holding]) -> List<Item> {
+  nearby = by_nearby_year(holdings)
   var items = List<Item>(), next_gap = 0
   for spine in run.spines {
+    book = book_of(spine, nearby)
     if run.gaps.get(next_gap) is some(gap) and gap.after == spine {
-      items.append(items_in_gap(gap, (cover_of(gap.before, holdings), cover_of(spine, holdings))))
+      items.append(items_in_gap(gap, (book_of(gap.before, nearby).cover, book.cover)))
       next_gap += 1
     }
 
-    copies = holdings.filter(holding => spine.printed.covers(holding.issue))
-    book = Book { spine, cover: cover_of(spine, copies), copies }
     items.push(Item { month: spine.printed.date.month(), thing: :book(book) })
   }
 
@@ -123,9 +123,23 @@ fn items_of(run: Run, holdings: [Holding]) -> List<Item> {
   items.sorted_by(item => item.month)
 }
 
-fn cover_of(spine: Spine, holdings: [Holding]) -> Entry {
-  (holdings.first_where(it => it.issue == spine.printed)
-    else panic("a spine comes from a copy")).entry
+// Files each copy under its year and those on either side, so that a spine needn't search them all.
+fn by_nearby_year(holdings: [Holding]) -> Map<Int, List<Holding>> {
+  var filed = Map<Int, List<Holding>>()
+  for holding in holdings {
+    year = Int(holding.issue.date.first.year)
+    for near in year - 1..=year + 1 { filed.get_or_insert(near, []).push(holding) }
+  }
+
+  filed
+}
+
+fn book_of(spine: Spine, nearby: Map<Int, List<Holding>>) -> Book {
+  candidates = nearby.get(spine.printed.date.first.year) else panic("a spine comes from a copy")
+  copies = candidates.filter(holding => spine.printed.covers(holding.issue))
+  cover =
+    copies.first_where(it => it.issue == spine.printed) else panic("a spine comes from a copy")
+  Book { spine, cover: cover.entry, copies }
 }
 
 fn items_in_gap(gap: Gap, between: (Entry, Entry)) -> List<Item> {
@@ -134,7 +148,7 @@ fn items_in_gap(gap: Gap, between: (Entry, Entry)) -> List<Item> {
   resumed = gap.after.printed.date.month()
   if gap.is_pause() {
     items.push(Item {
-      month: min(gap.before.printed.date.last_month() + 1, resumed),
+      month: min(month_next_due(gap.before), resumed),
       thing: :pause(gap, between),
     })
   }
@@ -144,6 +158,15 @@ fn items_in_gap(gap: Gap, between: (Entry, Entry)) -> List<Item> {
   }
 
   items
+}
+
+fn month_next_due(spine: Spine) -> Int {
+  date = spine.printed.date
+  if spine.rhythm.months > 0 {
+    return max(date.month() + spine.rhythm.months, date.last_month() + 1)
+  }
+
+  CoverDate.on(date.last.plus_days(spine.rhythm.days) else date.last).month()
 }
 
 fn months_of(items: [Item]) -> List<Month> {

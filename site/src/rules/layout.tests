@@ -1,3 +1,4 @@
+import time
 import ./entries { holdings_of }
 import ./paste { read_lines }
 import ./run { survey }
@@ -26,6 +27,47 @@ test "a silent year keeps its place, and each decade has a bookend" {
   expect layout.decades.map(decade => decade.start) == [1930, 1940]
   expect layout.years().map(year => (year.number, year.left))
     == [(1938, 44), (1939, 198), (1940, 302), (1941, 362)]
+}
+
+test "a pause stands where the next issue was due" {
+  weekly = layout_of("1950-12-09 1 1\n1950-12-16 1 2\n1951-01-06 1 3")
+  expect weekly.pauses_in(Span.of_years(1950, 1950)).map(wording.title) == ["Paused for 2 weeks"]
+  quarterly = layout_of("Spring 1950 1 1\nSummer 1950 1 2\nSpring 1951 1 3")
+  expect quarterly.years()[0].months.map(month => month.label) == ["Spr", "Sum", "Sep–Feb"]
+}
+
+type Choice = Int where 0 <= it < 8
+
+test "any jumble of covers is laid out with every copy and every ghost" (
+  picks: List<(Choice, Choice, Choice, Choice)>,
+) {
+  dates = ["Winter", "Spring", "Winter/Spring", "Dec/Jan", "March", "7 March", "28 March", "31 Dec"]
+  volumes = ["", "1", "I", "2", "3", "4", "0", "99999"]
+  numbers = ["0", "1", "2", "2-3", "4", "12", "53", "99999"]
+  lines = picks.map(it => "{dates[it.0]} {1950 + it.1}, {volumes[it.2]}, {numbers[it.3]}")
+  holdings = holdings_of(read_lines(lines.join("\n")).map(line => line.entry))
+  run = survey(holdings.map(it => it.issue))
+  layout = lay_out(run, holdings)
+  expect holdings.size == picks.size and holdings.all(it => layout.place_of(it.entry) is not none)
+  expect layout.items.count(item => item.thing is :ghost(_, _)) == run.ghosts().size
+  expect layout.items.all(item => not wording.caption(item.thing).starts_with("Paused for 0"))
+}
+
+test "a century of weeklies is laid out with just its lost issues as ghosts" {
+  set_time_limit(120s)
+
+  start = time.Date.of(1921, 1, 1) else panic("that's a date")
+  weeks = List.filled_by(5218, week => week).filter(week => week % 10 != 5)
+  layout =
+    layout_of(weeks.map(week => "{start.plus_days(7 * week) else start}, {week + 1}").join("\n"))
+  ghosts = layout.items.filter_map(item => if item.thing is :ghost(ghost, _) {
+    some(ghost.issue.number.first)
+  } else {
+    none
+  })
+
+  expect ghosts == List.filled_by(522, at => 10 * at + 6)
+  expect layout.years().size == 100
 }
 
 expect layout_of("").decades.is_empty()

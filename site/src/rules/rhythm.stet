@@ -35,7 +35,7 @@ pub fn infer_rhythms(issues: [Issue]) -> List<Rhythm>? {
 }
 
 // What two neighboring issues say about the rhythm.
-type Pair { pace: Rhythm?, turns_volume: Bool }
+type Pair { pace: Rhythm?, turns_volume: Bool, is_consecutive: Bool }
 
 fn Pair.new(before: Issue, after: Issue) -> Pair {
   pace = pace_between(before, after)
@@ -43,6 +43,7 @@ fn Pair.new(before: Issue, after: Issue) -> Pair {
   Pair {
     pace: if is_believed { pace } else { none },
     turns_volume: before.volumes_until(after) != 0,
+    is_consecutive: before.number.is_followed_by(after.number),
   }
 }
 
@@ -73,7 +74,11 @@ fn Pair.cost(self, from: Rhythm, to: Rhythm) -> Int {
     return change_cost - (if @turns_volume or @pace is none { 1 } else { 0 })
   }
 
-  if @pace is none or @pace == to { 0 } else { odd_pair_cost }
+  pace = @pace else return 0
+  if pace == to { return 0 }
+
+  // A pause can explain why the next number came late, but not why it came early.
+  if @is_consecutive and pace.days < to.days { odd_pair_cost + 1 } else { odd_pair_cost }
 }
 
 // This is the Viterbi algorithm. It keeps the cheapest way to reach each rhythm at each issue, and
