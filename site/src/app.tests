@@ -1,4 +1,5 @@
 import test_tabs { css, open_tab, role }
+import ./steps { box, open_with }
 
 with test_tabs
 
@@ -23,4 +24,17 @@ test "the page fits a phone" {
   tab = open_tab("/")
   tab.resize(360, 740)
   expect not tab.overflows_horizontally(css("html"))
+}
+
+test "saved text that can't be read is reported" {
+  tab = open_tab("/")
+  tab.store(:unsent, "catalog", `{"entries": 7}`)
+  tab.reload()
+  expect tab.is_visible("The shelf that was saved in this browser couldn't be read.")
+}
+
+test "random clicks and keys break nothing" {
+  set_time_limit(120s)
+
+  open_with(box).run_random_steps(60)
 }
