@@ -44,7 +44,7 @@ pub fn set_contact(line: Str) {
   if @is_example { @sample.contact = line } else { @saved.change(it => it.contact = line) }
 }
 
-pub fn add(added: [Entry]) { change_to(@copies + added) }
+pub fn add(added: [Entry]) { change_to(@copies + copy added) }
 
 // A copy is found by what it says and not by its position, which another tab may have changed. If
 // that tab has removed it, the correction puts it back.

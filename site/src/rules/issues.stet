@@ -7,6 +7,17 @@ pub data Issue { date: CoverDate, number: Number }
 // Whether `other` adds nothing to a shelf that has this issue. Dates only have to overlap, since
 // one volunteer writes "March 1923" where another writes "14 March 1923".
 pub fn Issue.covers(self, other: Issue) -> Bool {
+  claim if self == other { result }
+  claim if result {
+    every number in other.number.first..=other.number.last {
+      @number.first <= number <= @number.last
+    }
+  }
+
+  claim if result and @number.volume is some(one) and other.number.volume is some(another) {
+    one == another
+  }
+
   @number.fills(other.number) and (@date == other.date or @date.overlaps(other.date))
 }
 

@@ -60,6 +60,15 @@ pub fn wanted(run: Run, span: Span) -> List<Ghost> {
 pub data Tally { held: Size, missing: Size }
 
 pub fn Tally.new(run: Run, span: Span) -> Tally {
+  // Each spine counts once for each of its numbers.
+  claim result.held == run.spines.sum(spine => {
+    if span.has(spine.printed.date) {
+      spine.printed.number.last - spine.printed.number.first + 1
+    } else {
+      0
+    }
+  })
+
   held = run.spines
     .filter(spine => span.has(spine.printed.date))
     .sum(spine => spine.printed.number.width())

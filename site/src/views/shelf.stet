@@ -29,7 +29,8 @@ pub view Shelf() {
 // A century has thousands of spines, so a year's are only drawn while it's near the window, or has
 // the one that's been picked.
 view Bay(year: Year) {
-  live has_picked = browsing.picked is some(place) and year.months.any(it => it.places.has(place))
+  live has_picked =
+    browsing.picked is some(place) and year.months.any(it => it.places.has(Size(place)))
   live is_drawn = browsing.is_near_window(year) or @has_picked
 
   <div class="bay" style.width="{year.width}px" role="group" aria-label="{year.number}">
