@@ -5,7 +5,7 @@ import ./issues { Issue }
 import ./numbering { Numbering, Step, numbering_between }
 import ./numbers { Number }
 import ./rhythm { Rhythm }
-import ./room { Room, expected_date }
+import ./room { Room, expected_date, undated_numbers }
 import ./spines { Spine }
 import ./volumes { Habit }
 
@@ -125,10 +125,15 @@ fn ghosts_for(skipped: [Number], before: Spine, after: Spine, room: Room) -> Lis
 
   count = min(skipped.size, room.most)
   has_paused = room.least > skipped.size
+
+  // If there's room to spare, a double issue after the gap is dated by its second month, and has
+  // taken up the one before as well.
+  spare = max(room.most - count - undated_numbers(before.printed, before.rhythm), 0)
+  places = count + min(undated_numbers(after.printed, before.rhythm), spare)
   List.filled_by(count, place => {
     number = skipped[place]
     date = expected_date(
-      before.printed.date, after.printed.date, before.rhythm, place, count, has_paused,
+      before.printed.date, after.printed.date, before.rhythm, place, places, has_paused,
     )
     next = after.counted_number()
     is_before_next =

@@ -50,7 +50,8 @@ fn periods_covered(date: CoverDate, rhythm: Rhythm) -> Int {
   }
 }
 
-fn undated_numbers(issue: Issue, rhythm: Rhythm) -> Int {
+// How many of a double issue's numbers have no month or week of their own on its cover.
+pub fn undated_numbers(issue: Issue, rhythm: Rhythm) -> Int {
   max(issue.number.width() - periods_covered(issue.date.on_schedule(), rhythm), 0)
 }
 

@@ -33,6 +33,12 @@ test "a double issue fills both of its numbers, whichever of its months it's dat
   }
 }
 
+test "a ghost isn't dated in a month that a double issue covers" {
+  expect wanted([monthly(1950, 1, to: 5), "Aug 1950 1 7-8"]) == ["Vol. 1, No. 6, June 1950, clear"]
+  expect wanted([monthly(1950, 1, to: 3), "Apr 1950 1 4-5", "Jul 1950 1 7-8"])
+    == ["Vol. 1, No. 6, June 1950, clear"]
+}
+
 test "a duplicate doesn't stand in for the issue after it" {
   expect wanted([monthly(1950, 1, to: 3), "Mar 1950 1 3", "May 1950 1 5"])
     == ["Vol. 1, No. 4, April 1950, clear"]
