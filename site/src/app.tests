@@ -1,4 +1,4 @@
-import test_tabs { css, open_tab, role }
+import test_tabs { becomes_true, css, open_tab, role }
 import ./steps { box, open_with }
 
 with test_tabs
@@ -37,4 +37,12 @@ test "random clicks and keys break nothing" {
   set_time_limit(120s)
 
   open_with(box).run_random_steps(60)
+}
+
+test "the shelf scrolls to a finding that's picked from a list" {
+  tab = open_tab("/")
+  tab.click("Numbering 4")
+  tab.click("A volume is skipped · January 1966")
+  expect tab.is_focused(css(".slot-mistake"))
+  expect becomes_true(1s, () => tab.is_visible("Vol. 39, No. 12 · December 1965"))
 }

@@ -56,3 +56,11 @@ test "changes to the example aren't saved" {
   tab.reload()
   expect tab.is_visible("Example") and ghost_numbers(tab)[0] == "5"
 }
+
+test "a date that's only a guess has to be read from the cover" {
+  tab = open_with("Jan 1950 1 1\nFeb 1950 1 2\nFeb 1953 1 4")
+  expect column(tab, 2) == ["Between February 1950 and February 1953"]
+  expect column(tab, 3) == ["Date unsure"]
+  tab.press_in("Found it: Vol. 1, No. 3", "enter")
+  expect tab.value(role(:field, "Date")) == "" and tab.is_disabled("Shelve it")
+}

@@ -58,6 +58,7 @@ test "an era or a decade can be selected, and the shelf scrolls to it" {
     == ["Monthly 1921–1925", "Weekly 1926–1931", "Monthly 1932–1979", "Quarterly 1980–2020"]
   tab.click("Weekly 1926–1931")
   expect summary(tab)[0] == "1926–1931" and summary(tab)[2].contains(" of 313 ")
+  expect becomes_true(1s, () => tab.count(css(`.track [style*="margin-left: 5%"]`)) == 1)
   tab.click(role(:button, "2010s"))
   expect summary(tab) == ["2010–2019", "100% complete", "40 of 40 on the shelf, 0 missing"]
   expect becomes_true(1s, () => tab.is_visible("Vol. 83, No. 1 · Spring 2010"))

@@ -12,6 +12,7 @@ test "pasted copies replace the example, keep their printed numbers, and outlast
   expect not tab.is_visible("Example") and tab.value("The newsletter's name") == "Parish Pump"
   expect held_numbers(tab) == ["01", "3", "4/5", "6", "7", "8", "11", "2", "13"]
   expect ghost_numbers(tab) == ["2", "9", "10"]
+  expect tab.texts(css(".flag + .spine b")) == ["2"]
   expect tab.texts(css(".bookend")) == ["1940s", "1950s"]
   expect tab.texts(css(".month-name"))[..7]
     == ["Sep", "Oct", "Nov", "Dec–Jan", "Feb", "Mar–Sep", "Oct"]

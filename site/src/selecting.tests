@@ -86,3 +86,11 @@ test "the notice asks for just the span's missing issues" {
     Ask for Ada.
     """
 }
+
+test "an old span doesn't hide copies that have just been pasted" {
+  tab = open_with(box)
+  tab.click("Select 1949")
+  shelve(tab, "May 1951, 4, 14")
+  expect summary(tab) == ["1949–1951", "78% complete", "11 of 14 on the shelf, 3 missing"]
+  expect tab.attribute(css(".bar div"), "style") == "width: 78%;"
+}
