@@ -57,6 +57,8 @@ pub fn distinct(copies: [Issue]) -> List<Issue> {
   for at, candidate in candidates {
     invariant every done in candidates[..at] { issues.any(issue => issue.covers(done)) }
     invariant every issue in issues { candidates[..at].has(issue) }
+
+    // The widest come first, so a newcomer never covers an issue that's already been kept.
     invariant are_distinct(issues)
 
     if not issues.any(issue => issue.covers(candidate)) { issues.push(candidate) }
