@@ -68,6 +68,21 @@ fn Paper.meet(edit self, fate: Fate) {
   }
 }
 
+fn Paper.is_at_end_of_volume(self, issue: Issue) -> Bool {
+  not @copies.any(
+    it => it.number.volume == issue.number.volume and it.number.first > issue.number.first
+  )
+}
+
+// If three volumes in a row lose their ends, the copies may be just those of a paper that paused
+// each year, for which nothing may be wanted.
+fn Paper.seems_to_break_yearly(self) -> Bool {
+  cut_short =
+    @lost.filter(it => it.number.first == @rhythm.per_year).map(it => it.number.volume else 0)
+  @scheme == :yearly_volumes
+    and cut_short.any(volume => cut_short.has(volume + 1) and cut_short.has(volume + 2))
+}
+
 // It opens with a whole volume and closes with a kept issue, since no loss beyond the ends can
 // show.
 fn life(rhythm: Rhythm, scheme: Scheme, fates: [Fate]) -> Paper {
@@ -78,18 +93,35 @@ fn life(rhythm: Rhythm, scheme: Scheme, fates: [Fate]) -> Paper {
   paper
 }
 
+fn check_survey(rhythm: Rhythm, scheme: Scheme, fates: [Fate]) {
+  paper = life(rhythm, scheme, fates)
+  run = survey(paper.copies)
+  expect not run.gaps.any(gap => gap.is_mistake())
+  expect run.spines.all(spine => spine.rhythm == rhythm and spine.standing == :in_sequence)
+
+  if paper.seems_to_break_yearly() {
+    wanted = run.ghosts().map(ghost => ghost.issue.number)
+    expect wanted.all(number => paper.lost.any(issue => issue.number == number))
+    expect paper.lost.all(issue => wanted.has(issue.number) or paper.is_at_end_of_volume(issue))
+    return
+  }
+
+  found = run.ghosts().map(ghost => (ghost.issue.date.month(), ghost.issue.number.first))
+  expect found == paper.lost.map(issue => (issue.date.month(), issue.number.first))
+  expect run.gaps.count(gap => gap.is_pause()) == paper.pauses
+}
+
 test "just the lost issues are wanted, and just the pauses are reported" (
   rhythm: Rhythm,
   scheme: Scheme,
   fates: List<Fate>,
 ) {
-  paper = life(rhythm, scheme, fates)
-  run = survey(paper.copies)
-  found = run.ghosts().map(ghost => (ghost.issue.date.month(), ghost.issue.number.first))
-  expect found == paper.lost.map(issue => (issue.date.month(), issue.number.first))
-  expect run.gaps.count(gap => gap.is_pause()) == paper.pauses
-  expect not run.gaps.any(gap => gap.is_mistake())
-  expect run.spines.all(spine => spine.rhythm == rhythm and spine.standing == :in_sequence)
+  check_survey(rhythm, scheme, fates)
+}
+
+test "losses that could pass for a yearly pause don't hide the others" {
+  year: List<Fate> = [:lost, :kept, :lost, :kept]
+  check_survey(:quarterly, :yearly_volumes, year + year + year)
 }
 
 type Few = Int where 0 <= it <= 3

@@ -56,6 +56,15 @@ test "the last issue of a volume is wanted on weaker evidence" {
     == ["Vol. 2, No. 12, December 1950, volume_end"]
 }
 
+test "a paper that takes to stopping every October is pausing" {
+  full = [monthly(1948, 1), monthly(1949, 2)].join("\n")
+  short = [monthly(1950, 3, to: 10), monthly(1951, 4, to: 10), monthly(1952, 5, to: 10)].join("\n")
+  expect findings([full, short, "Jan 1953 6 1"]) == (0, 3, 0)
+
+  // The newest volume may not have ended, so it doesn't count as one of the three.
+  expect findings([full, short]) == (4, 0, 0)
+}
+
 test "a double issue that opens a volume doesn't hide the loss before it" {
   expect findings([monthly(1949, 1), monthly(1950, 2, to: 11), "Jan 1951 3 1-2"]) == (1, 0, 0)
 }

@@ -43,6 +43,10 @@ pub fn habit_near(spine: Spine, ends: [VolumeEnd]) -> Habit {
   here = alike.count(end => end.year < year)
   nearby = alike[max(here - nearby_volumes, 0)..min(here + nearby_volumes + 1, alike.size)]
   restarts = nearby.any(end => end.then_restarts)
+  if repeated_length(alike, here) is some(length) {
+    return Habit { length, is_settled: true, restarts }
+  }
+
   if most_common(nearby.filter(end => end.is_final).map(end => end.number)) is some(length) {
     return Habit { length, is_settled: true, restarts }
   }
@@ -51,6 +55,18 @@ pub fn habit_near(spine: Spine, ends: [VolumeEnd]) -> Habit {
   length = most_common(highest) else 0
   is_settled = highest.count(it => it == length) >= 2 and highest.max() == length
   Habit { length, is_settled, restarts }
+}
+
+// Three volumes in a row that stop at one number show a yearly break, and not three like losses.
+fn repeated_length(ends: [VolumeEnd], here: Int) -> Int? {
+  for first in max(here - 2, 0)..min(here + 1, ends.size - 2) {
+    length = ends[first].number
+    if ends[first..first + 3].all(end => end.number == length and end.then_restarts) {
+      return length
+    }
+  }
+
+  none
 }
 
 // A tie goes to the larger.
