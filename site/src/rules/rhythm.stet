@@ -31,34 +31,30 @@ const change_cost = 7
 pub fn infer_rhythms(issues: [Issue]) -> List<Rhythm>? {
   if issues.size < 2 { return none }
   pairs = List.filled_by(issues.size - 1, at => Pair(issues[at], issues[at + 1]))
-  if pairs.all(pair => pair.pace is none) { none } else { cheapest_rhythms(pairs) }
+  if pairs.all(pair => pair.paces.is_empty()) { none } else { cheapest_rhythms(pairs) }
 }
 
 // What two neighboring issues say about the rhythm.
-type Pair { pace: Rhythm?, turns_volume: Bool, is_consecutive: Bool }
+type Pair { paces: List<Rhythm>, turns_volume: Bool, is_consecutive: Bool }
 
 fn Pair.new(before: Issue, after: Issue) -> Pair {
-  pace = pace_between(before, after)
-  is_believed = pace is some(rhythm) and covers_can_show(before.date, after.date, rhythm)
   Pair {
-    pace: if is_believed { pace } else { none },
+    paces: paces_between(before, after).filter(it => covers_can_show(before.date, after.date, it)),
     turns_volume: before.volumes_until(after) != 0,
     is_consecutive: before.number.is_followed_by(after.number),
   }
 }
 
 // The pace is measured per number and not per copy, so lost issues don't slow it down. Between
-// volumes, the numbers are taken to begin again each year if that makes sense, and else to run on.
-fn pace_between(before: Issue, after: Issue) -> Rhythm? {
+// volumes there can be two, since the numbers may run on or may begin again each year.
+fn paces_between(before: Issue, after: Issue) -> List<Rhythm> {
   numbers = after.number.first - before.number.first
-  if numbers == 0 { return none }
+  if numbers == 0 { return [] }
   days = before.date.on_schedule().days_until(after.date.on_schedule())
   within_year = (days - 365 * before.volumes_until(after)) / numbers
-  if within_year >= 5 and rhythm_at(within_year) is some(rhythm) {
-    rhythm
-  } else {
-    rhythm_at(days / numbers)
-  }
+  running_on = if numbers > 0 { rhythm_at(days / numbers) } else { none }
+  restarting = if within_year >= 5 { rhythm_at(within_year) } else { none }
+  [running_on, restarting].filter_map(pace => pace)
 }
 
 // Between "May" and "June", a jump of four numbers is a mistake, and not the sign of a weekly.
@@ -71,14 +67,13 @@ fn covers_can_show(before: CoverDate, after: CoverDate, rhythm: Rhythm) -> Bool 
 // Editors tend to change rhythm with a new volume or after a pause, so that's a little cheaper.
 fn Pair.cost(self, from: Rhythm, to: Rhythm) -> Int {
   if from != to {
-    return change_cost - (if @turns_volume or @pace is none { 1 } else { 0 })
+    return change_cost - (if @turns_volume or @paces.is_empty() { 1 } else { 0 })
   }
 
-  pace = @pace else return 0
-  if pace == to { return 0 }
+  if @paces.is_empty() or @paces.has(to) { return 0 }
 
   // A pause can explain why the next number came late, but not why it came early.
-  if @is_consecutive and pace.days < to.days { odd_pair_cost + 1 } else { odd_pair_cost }
+  if @is_consecutive and @paces[0].days < to.days { odd_pair_cost + 1 } else { odd_pair_cost }
 }
 
 // This is the Viterbi algorithm. It keeps the cheapest way to reach each rhythm at each issue, and

@@ -19,6 +19,8 @@ test "a monthly with two issues in three lost is still a monthly" {
 }
 
 test "one copy a year is enough" {
+  expect letters(["1950-11-10 1 6", "1951-01-10 2 7", "1952-03-10 3 14", "1953-05-10 4 21"])
+    == "bbbb"
   expect letters(["Mar 1950 1 3", "Nov 1951 2 11", "Feb 1952 3 2"]) == "mmm"
   expect letters(["Mar 1950, 3", "Nov 1951, 23", "Feb 1952, 26"]) == "mmm"
 }
