@@ -109,7 +109,7 @@ fn Turn.old_length(self) -> Int {
   if @length_to_fill(@room.least) > longest { return @from.last }
   by_dates = @length_to_fill(@room.most)
   is_broken = @opening() > 0 or @volumes_between > 0
-  if is_broken and not @habit.is_settled { return by_dates }
+  if is_broken and not @habit.is_settled { return min(by_dates, longest) }
   is_early = by_dates + @rhythm.slack < @habit.length
   if is_early { @from.last } else { min(by_dates, @habit.length) }
 }

@@ -46,6 +46,10 @@ test "a gap can straddle the turn of a volume, or take in a whole one" {
     == (:skips, "1.12 2.1 2.2 2.3 2.4 2.5 2.6 2.7 2.8 2.9 2.10 2.11 2.12 3.1")
 }
 
+test "a double issue's second month doesn't lengthen its volume" {
+  expect last_step(["Oct 1950 1 10-11", "Feb 1951 2 2"]) == (:skips, "1.12 2.1")
+}
+
 test "a volume's number can be skipped with nothing lost" {
   expect last_step(["Dec 1950 12 12", "Jan 1951 14 1"]) == (:skips_volume, "")
   expect last_step(["Dec 1950 12 12", "Feb 1951 14 2"]) == (:skips_volume, "14.1")
