@@ -106,10 +106,11 @@ fn Turn.length_to_fill(self, count: Int) -> Int {
 // have to run longer, unless they say little and the numbering is broken here anyway.
 fn Turn.old_length(self) -> Int {
   longest = max(@habit.length, @rhythm.per_year + @rhythm.slack)
-  if @length_to_fill(@room.least) > longest { return @from.last }
+  at_least = @length_to_fill(@room.least)
+  if at_least > longest { return @from.last }
   by_dates = @length_to_fill(@room.most)
   is_broken = @opening() > 0 or @volumes_between > 0
-  if is_broken and not @habit.is_settled { return min(by_dates, longest) }
+  if is_broken and not @habit.is_settled { return min(by_dates, max(at_least, @rhythm.per_year)) }
   is_early = by_dates + @rhythm.slack < @habit.length
   if is_early { @from.last } else { min(by_dates, @habit.length) }
 }

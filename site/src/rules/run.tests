@@ -39,6 +39,11 @@ test "a ghost isn't dated in a month that a double issue covers" {
     == ["Vol. 1, No. 6, June 1950, clear"]
 }
 
+test "a weekly's double issue doesn't call for a No. 53" {
+  lines = "1950-12-02 1 48\n1950-12-09 1 49\n1950-12-16 1 50-51\n1951-01-13 2 2"
+  expect survey(issues_in([lines])).ghosts().map(it => it.issue.number.first) == [52, 1]
+}
+
 test "a duplicate doesn't stand in for the issue after it" {
   expect wanted([monthly(1950, 1, to: 3), "Mar 1950 1 3", "May 1950 1 5"])
     == ["Vol. 1, No. 4, April 1950, clear"]
