@@ -31,6 +31,11 @@ test "a volume's end is only missed if other volumes run longer" {
     == (:skips, "3.1")
 }
 
+test "volumes that have lost their ends don't outvote a whole one" {
+  earlier = [monthly(1948, 1, to: 11), monthly(1949, 2, to: 10), "Nov 1949 2 11-12"].join("\n")
+  expect last_step([earlier, monthly(1950, 3, to: 11), "Jan 1951 4 1"]) == (:skips, "3.12")
+}
+
 test "the volume before counts as nearby, however long ago it was" {
   expect last_step([monthly(1930, 1), monthly(1950, 2, to: 11), "Jan 1951 3 1"]) == (:skips, "2.12")
 }

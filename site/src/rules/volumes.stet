@@ -51,8 +51,12 @@ pub fn habit_near(spine: Spine, ends: [VolumeEnd]) -> Habit {
     return Habit { length, is_settled: true, restarts }
   }
 
+  // Losses make a volume look short, so the longest is believed, unless it's likely a misprint.
   highest = nearby.map(end => end.number)
-  length = most_common(highest) else 0
+  believable = highest.filter(
+    number => number <= spine.rhythm.per_year or highest.count(it => it == number) >= 2
+  )
+  length = believable.max() else 0
   is_settled = highest.count(it => it == length) >= 2 and highest.max() == length
   Habit { length, is_settled, restarts }
 }
