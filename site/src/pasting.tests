@@ -89,3 +89,14 @@ test "a download brings back a shelf that was emptied" {
   tab.click("Shelve 10 copies")
   expect held_numbers(tab) == ["01", "3", "4/5", "6", "7", "8", "11", "2", "13"]
 }
+
+test "a line that's dated only by a year stays behind, and asks for a month or a season" {
+  refused = "1984, 5, 2\n1984\t5\t2\n1984, 5, 2, Box 4\n1984\t5\t2\tBox 4\n1992, 13, 1"
+  dated = "March 14, 1923, 1, 9\n1923-04, 1, 10\n5/1923, 1, 11\nJune, 1923, 1, 12"
+  tab = open_with("{refused}\n{dated}")
+  expect tab.value("One copy to a line") == refused
+  expect tab.texts(css(".preview .danger"))
+    == List.filled(5, Text("The date needs a month or a season, as in March 1923 or Spring 1923."))
+  expect held_numbers(tab) == ["9", "10", "11", "12"]
+  expect tab.texts(css(".spine.held small")) == ["1", "1", "1", "1"]
+}
