@@ -44,3 +44,36 @@ test "no jumble of separators and words makes the reader panic" (picks: List<Pie
     _ = line.entry.problem()
   }
 }
+
+type Small = Int where 1 <= it <= 32
+type Choice = Int where 0 <= it < 60
+
+fn chosen(choices: [Str], choice: Choice) -> Text { choices[choice % choices.size] }
+
+test "the date takes nothing from the other columns, and is refused if it's only a year" (
+  volume: Small,
+  number: Small,
+  forms: (Choice, Choice, Choice),
+) {
+  years = ["1984", "1984.", `"1984"`, " 1984 "]
+  dates = [
+    "May 1984", "1984 May", "1984, May", "1984 - May", "May, 1984", "1984-05", "5/1984",
+    "1984, Spring", "May 14, 1984", "14 May 1984", "1984-05-14",
+  ]
+  entered = (
+    chosen(["{volume}", "{volume}", "Vol. {volume}", "XII"], forms.0),
+    chosen(["{number}", "{number}-{number + 1}", "No. {number}"], forms.1),
+  )
+  for separator in [", ", ",", "\t", "; ", " "] {
+    note = chosen(["", "{separator}4", "{separator}Box 4", "{separator}May be torn"], forms.2)
+    rest = "{separator}{entered.0}{separator}{entered.1}{note}"
+    for year in years {
+      expect read_lines("{year}{rest}")[0].entry.problem() is not none
+    }
+
+    for date in dates {
+      entry = read_lines("{date}{rest}")[0].entry
+      expect (entry.date, (entry.volume, entry.number)) == (Text(date), entered)
+    }
+  }
+}
