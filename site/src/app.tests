@@ -33,6 +33,13 @@ test "saved text that can't be read is reported" {
   expect tab.is_visible("The shelf that was saved in this browser couldn't be read.")
 }
 
+test "a saved copy still opens, though its line would now be refused" {
+  tab = open_tab("/")
+  tab.store(:unsent, "catalog", `{"entries": [{"date": "1984, 5", "volume": "", "number": "2"}]}`)
+  tab.reload()
+  expect tab.is_visible("No. 2 · 1984, 5")
+}
+
 test "random clicks and keys break nothing" {
   set_time_limit(120s)
 

@@ -4,7 +4,7 @@ import json { Json }
 import ./dates { CoverDate, month_index }
 import ./issues { Issue }
 import ./numbers { Number }
-import ./read_date { DateOrder, read_date }
+import ./read_date { DateOrder, is_only_year, read_date }
 
 // One copy. Its texts are kept exactly as entered, and are read afresh whenever they're needed.
 pub data Entry {
@@ -23,6 +23,7 @@ pub data Holding { key position: Size, entry: Entry, issue: Issue }
 
 pub table Problem | message: Str {
   date            | "The date should look like 14 March 1923, March 1923 or Spring 1923."
+  only_year       | "The date needs a month or a season, as in March 1923 or Spring 1923."
   volume          | "The volume should look like 12 or XII, or be left blank."
   number          | "The issue number should look like 7, or 7-8 for a double issue."
 }
@@ -44,7 +45,10 @@ pub fn Entry.label(self) -> Text {
 pub fn Entry.date_in_words(self) -> Text { read_date(@date, order: @order)?.describe() else @date }
 
 pub fn Entry.issue(self) -> Issue fails Problem {
-  date = read_date(@date, order: @order) else fail Problem.date
+  date = read_date(@date, order: @order) else {
+    fail if is_only_year(@date) { Problem.only_year } else { Problem.date }
+  }
+
   var volume: Int? = none
   if @has_volume() {
     volume = Int(numbers.read_volume(@volume) else fail Problem.volume)

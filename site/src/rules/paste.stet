@@ -4,7 +4,7 @@ import csv
 import unicode
 import ./entries { Entry }
 import ./numbers { issue_words, volume_words }
-import ./read_date { DateOrder, read_date }
+import ./read_date { DateOrder, read_date, stops_at_year }
 
 pub data Line { key number: Int, text: Text, entry: Entry }
 
@@ -48,6 +48,11 @@ fn entry_of(cells: [Text], order: DateOrder) -> Entry {
 fn cells_of(line: Str) -> List<Text> {
   var cells = split_cells(line)
 
+  // A year by itself is left as the date, so that the volume is never taken for its month.
+  has_date_cell = cells is [date, _, ..] and is_date(date)
+  parts = if has_date_cell { cells } else { words_in(cells.join(" ").replace("\"", "")) }
+  if parts is [start, ..] and stops_at_year(start, parts[1..].join(" ")) { return parts }
+
   // The comma in "March 14, 1923" doesn't end a cell.
   if cells is [first, second, ..] and not is_date(first) and is_date("{first}, {second}") {
     cells = ["{first}, {second}"] + cells[2..]
@@ -73,9 +78,16 @@ fn split_cells(line: Str) -> List<Text> {
 
 // A note may hold any of the separators, so the real one is whichever ends the date.
 fn separator_in(line: Str) -> csv.Separator {
-  for separator in [csv.Separator('\t'), ';', ','] {
-    (before, some(_)) = line.cut(separator) else continue
-    if is_date(before.replace("\"", "")) { return separator }
+  unquoted = line.replace("\"", "")
+  separators = [csv.Separator('\t'), ';', ',']
+  for separator in separators {
+    (before, some(after)) = unquoted.cut(separator) else continue
+    if stops_at_year(before, after) { return separator }
+  }
+
+  for separator in separators {
+    (before, some(_)) = unquoted.cut(separator) else continue
+    if is_date(before) { return separator }
   }
 
   if line.has('\t') { '\t' } else { ',' }
@@ -83,7 +95,7 @@ fn separator_in(line: Str) -> csv.Separator {
 
 // Splits a line such as "14 March 1923 Vol. 1 No. 9" after its date, and before its issue number.
 fn split_words(line: Str) -> List<Text>? {
-  words = unicode.trim(line).words().list().map(word => Text(word))
+  words = words_in(line)
   for count in 1..=min(words.size, 6) {
     date = without_separator(words[..count].join(" "))
     if is_date(date) and not is_date_range(words[count..]) {
@@ -93,6 +105,8 @@ fn split_words(line: Str) -> List<Text>? {
 
   none
 }
+
+fn words_in(text: Str) -> List<Text> { unicode.trim(text).words().list().map(word => Text(word)) }
 
 // Whether these words go on to a second date, as those after "Dec 1950" do in "Dec 1950 - Jan
 // 1951".

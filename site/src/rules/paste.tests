@@ -36,6 +36,11 @@ test "one date that only works month first decides the order" {
   expect likely_order("3/7/1923, 1, 9") == :day_first
 }
 
+test "a year stays alone, whatever else is on its line" {
+  lines = read_lines("1984\n1984, 5\n1984,,2\n1984 - 5 - 2\n1984, 5, 2; 3\n1984\t5\t2, 3\n1984 V 2")
+  expect lines.map(line => line.entry.problem()) == List.filled(7, some(entries.Problem.only_year))
+}
+
 type Piece = Int where 0 <= it < 14
 
 test "no jumble of separators and words makes the reader panic" (picks: List<Piece>) {
@@ -68,7 +73,7 @@ test "the date takes nothing from the other columns, and is refused if it's only
     note = chosen(["", "{separator}4", "{separator}Box 4", "{separator}May be torn"], forms.2)
     rest = "{separator}{entered.0}{separator}{entered.1}{note}"
     for year in years {
-      expect read_lines("{year}{rest}")[0].entry.problem() is not none
+      expect read_lines("{year}{rest}")[0].entry.problem() == :only_year
     }
 
     for date in dates {

@@ -43,6 +43,16 @@ pub fn depends_on_order(text: Str) -> Bool {
   read_date(text, :day_first) != read_date(text, :month_first)
 }
 
+pub fn is_only_year(text: Str) -> Bool { tokens_of(text) is some([:year(_)]) }
+
+// Whether a date that begins with `start` stops at its year. Only the name of a month or a season
+// carries it on, since a figure that stands apart from the year may be the volume.
+pub fn stops_at_year(start: Str, rest: Str) -> Bool {
+  if not is_only_year(start) { return false }
+  next = words_of(rest.replace(";", " ")).first() else return true
+  token_of(next) is not some(:period(_, _))
+}
+
 fn one_day(year: Int, month: Int, day: Int) -> CoverDate? {
   CoverDate.on(try Date.of(year, month, day))
 }
@@ -68,14 +78,16 @@ fn is_year_after(token: Token, year: Int) -> Bool {
   token == :year(year + 1) or token == :figure((year + 1) % 100)
 }
 
-fn tokens_of(text: Str) -> List<Token>? {
+fn words_of(text: Str) -> List<Text> {
   var spaced = text.lower_ascii()
   for mark in ["-", "–", "—", "/", ".", ",", "&", "\u{a0}"] { spaced = spaced.replace(mark, " ") }
 
+  spaced.words().list().filter(word => word is not ("of" | "and" | "to")).map(word => Text(word))
+}
+
+fn tokens_of(text: Str) -> List<Token>? {
   var tokens = List<Token>()
-  for word in spaced.words() {
-    if word is not ("of" | "and" | "to") { tokens.push(try token_of(word)) }
-  }
+  for word in words_of(text) { tokens.push(try token_of(word)) }
 
   tokens
 }

@@ -18,3 +18,8 @@ test "a date in figures keeps its meaning" {
   entry = Entry { date: "3/4/1923", volume: "1", number: "9", order: :month_first }
   expect read_back([entry])[0].date == "4 March 1923"
 }
+
+test "a date with a comma after its year reads back" {
+  entry = Entry { date: "1984, 5", volume: "", number: "2" }
+  expect read_back([entry]) == [entry]
+}
