@@ -94,3 +94,21 @@ test "an old span doesn't hide copies that have just been pasted" {
   expect summary(tab) == ["1949–1951", "78% complete", "11 of 14 on the shelf, 3 missing"]
   expect tab.attribute(css(".bar div"), "style") == "width: 78%;"
 }
+
+test "a second copy of a double issue, dated by its other month, fills nothing extra" {
+  tab = open_with("""
+    Apr 1950, 1, 4
+    May 1950, 1, 5
+    Jun 1950, 1, 6
+    Aug 1950, 1, 7-8
+    Jul 1950, 1, 7-8
+    Nov 1950, 1, 11
+    Dec 1950, 1, 12
+    """)
+  expect summary(tab) == ["1950", "77% complete", "7 of 9 on the shelf, 2 missing"]
+  expect tab.texts(role(:tab)) == ["Wanted 2", "Pauses 0", "Numbering 0", "Copies 7"]
+  expect column(tab, 1) == ["Vol. 1, No. 9", "Vol. 1, No. 10"]
+  tab.click("Vol. 1, No. 7-8 · Jul 1950")
+  expect tab.texts(css(".book-copies span:first-child"))
+    == ["Vol. 1, No. 7-8 · Aug 1950", "Vol. 1, No. 7-8 · Jul 1950"]
+}
