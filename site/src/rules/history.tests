@@ -7,6 +7,7 @@ import ./issues { Issue }
 import ./numbers { Number }
 import ./rhythm { Rhythm }
 import ./run { survey }
+import ./span { Span, Tally }
 
 type Fate = kept | lost | doubled | duplicated | paused
 type Scheme = yearly_volumes | running_numbers | no_volumes
@@ -145,4 +146,23 @@ test "in any jumble, neither duplicates nor the order of entry change anything" 
   var rng = random.new(seed)
   rng.shuffle(edit more)
   expect survey(more) == survey(copies)
+}
+
+type Shift = Int where -3 <= it <= 3
+
+fn numbers_held(covers: [Cover]) -> Int {
+  Tally(survey(covers.map(cover => cover.issue())), Span.of_years(1950, 1959)).held
+}
+
+test "no second copy of a double issue adds to the numbers held" (
+  crowd: List<Cover>,
+  shift: Shift,
+  has_day: Bool,
+) {
+  // With few months and numbers, copies often have to do with each other.
+  covers = crowd.map(it => Cover { ..it, month: 3 + it.month % 10, number: it.number % 2 })
+  for double in covers.filter(cover => cover.is_double) {
+    second = Cover { ..double, month: Int(double.month) + shift, has_day }
+    expect numbers_held(covers + [second]) <= numbers_held(covers)
+  }
 }

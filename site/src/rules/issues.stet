@@ -40,6 +40,12 @@ spec fn are_distinct(issues: [Issue]) -> Bool {
   }
 }
 
+spec fn count_one_double_twice(one: Issue, other: Issue) -> Bool {
+  one.number == other.number
+    and one.number.first < one.number.last
+    and -3 <= one.date.month() - other.date.month() <= 3
+}
+
 // Returns each issue once.
 pub fn distinct(copies: [Issue]) -> List<Issue> {
   // Every copy is accounted for, with both numbers of a double, and no issue is made up.
@@ -48,6 +54,9 @@ pub fn distinct(copies: [Issue]) -> List<Issue> {
 
   // A duplicate fills nothing extra.
   claim are_distinct(result)
+  claim every later in 0..result.size {
+    every earlier in 0..later { not count_one_double_twice(result[earlier], result[later]) }
+  }
 
   // Of several copies, the one with the most numbers and the most exact date stands for the rest.
   candidates = copies.sorted_by(
