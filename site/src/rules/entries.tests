@@ -51,3 +51,31 @@ test "a copy whose volume was left out is still a duplicate" {
 test "the same number on another date is another issue" {
   expect issues_of([entry("May 1950", "1", "5"), entry("June 1950", "1", "5")]).size == 2
 }
+
+fn doubles_dated(dates: [Str]) -> List<Text> {
+  distinct(holdings_of(dates.map(date => entry(date, "1", "7-8"))).map(it => it.issue))
+    .map(it => it.date.describe())
+}
+
+test "copies of a double within three months are one issue, which stands at the earlier date" {
+  expect doubles_dated(["Oct 1950", "Jul 1950"]) == ["July 1950"]
+  expect doubles_dated(["Nov 1950", "Jul 1950"]) == ["July 1950", "November 1950"]
+  expect doubles_dated(["Feb 1951", "Dec 1950"]) == ["December 1950"]
+  expect doubles_dated(["14 Aug 1950", "Jul 1950"]) == ["July 1950"]
+  expect doubles_dated(["Jul-Aug 1950", "14 Aug 1950"]) == ["14 August 1950"]
+  expect doubles_dated(["Nov 1950", "Jul 1950", "Sep 1950"]) == ["July 1950"]
+  expect issues_of([entry("Jul 1950", "1", "7-8"), entry("Aug 1950", "2", "7-8")]).size == 2
+}
+
+test "a double with no volume doesn't join two volumes into one issue" {
+  copies = [
+    entry("May 1950", "", "1-2"), entry("Jun 1950", "1", "1-2"), entry("Jul 1950", "2", "1-2"),
+  ]
+  expect issues_of(copies) == ["Vol. 1, No. 1–2 of June 1950", "Vol. 2, No. 1–2 of July 1950"]
+}
+
+test "a single number is a duplicate of a double only in a month that a copy of it gives" {
+  july: List<Entry> = [entry("Jul 1950", "1", "7-8"), entry("Aug 1950", "1", "8")]
+  expect issues_of(july).size == 2
+  expect issues_of(july + [entry("Aug 1950", "1", "7-8")]) == ["Vol. 1, No. 7–8 of July 1950"]
+}

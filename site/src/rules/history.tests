@@ -150,8 +150,13 @@ test "in any jumble, neither duplicates nor the order of entry change anything" 
 
 type Shift = Int where -3 <= it <= 3
 
-fn numbers_held(covers: [Cover]) -> Int {
-  Tally(survey(covers.map(cover => cover.issue())), Span.of_years(1950, 1959)).held
+// How many numbers are held, and how many double issues.
+fn held(covers: [Cover]) -> (Int, Int) {
+  run = survey(covers.map(cover => cover.issue()))
+  (
+    Tally(run, Span.of_years(1950, 1959)).held,
+    run.spines.count(it => it.printed.number.width() == 2),
+  )
 }
 
 test "no second copy of a double issue adds to the numbers held" (
@@ -161,8 +166,15 @@ test "no second copy of a double issue adds to the numbers held" (
 ) {
   // With few months and numbers, copies often have to do with each other.
   covers = crowd.map(it => Cover { ..it, month: 3 + it.month % 10, number: it.number % 2 })
+  (numbers, doubles) = held(covers)
+
+  // A blank volume matches any. Once a second copy ties it to one, it stops hiding another's
+  // issues.
+  volumes = Set.of(covers.filter_map(it => it.volume))
+  can_unhide = volumes.size > 1 and covers.any(it => it.is_double and it.volume is none)
   for double in covers.filter(cover => cover.is_double) {
     second = Cover { ..double, month: Int(double.month) + shift, has_day }
-    expect numbers_held(covers + [second]) <= numbers_held(covers)
+    (new_numbers, new_doubles) = held(covers + [second])
+    expect new_doubles <= doubles and (new_numbers <= numbers or can_unhide)
   }
 }

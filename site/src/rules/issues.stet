@@ -4,8 +4,11 @@ import ./numbers { Number }
 
 pub data Issue { date: CoverDate, number: Number }
 
+const double_months = 3
+
 // Whether `other` adds nothing to a shelf that has this issue. Dates only have to overlap, since
-// one volunteer writes "March 1923" where another writes "14 March 1923".
+// one volunteer writes "March 1923" where another writes "14 March 1923". Those of a double only
+// have to be near, since each may write a different one of its months.
 pub fn Issue.covers(self, other: Issue) -> Bool {
   claim if self == other { result }
   claim if result {
@@ -18,7 +21,42 @@ pub fn Issue.covers(self, other: Issue) -> Bool {
     one == another
   }
 
-  @number.fills(other.number) and (@date == other.date or @date.overlaps(other.date))
+  @number.fills(other.number)
+    and (@date == other.date
+      or @date.overlaps(other.date)
+      or (@has_double_of(other) and @months_from(other) <= double_months))
+}
+
+fn Issue.months_from(self, other: Issue) -> Int { (@date.month() - other.date.month()).abs() }
+
+fn Issue.has_double_of(self, other: Issue) -> Bool {
+  @number.first == other.number.first < other.number.last == @number.last
+}
+
+// An issue with its duplicates. A double has `twins`, its other copies, and a duplicate of one of
+// those is the same issue too.
+pub type Pile { pub readonly issue: Issue, twins: List<Issue> }
+  claim every twin in @twins { @issue.has_double_of(twin) }
+
+pub fn Pile.new(issue: Issue, copies: [Issue]) -> Pile {
+  var pile = Pile { issue, twins: [] }
+  if issue.number.width() == 1 { return pile }
+  alike = copies.filter(it => issue.has_double_of(it))
+  for twin in alike.sorted_by(it => issue.months_from(it)) {
+    if pile.has(twin) { pile.twins.push(twin) }
+  }
+
+  pile
+}
+
+pub fn Pile.has(self, other: Issue) -> Bool {
+  claim if @issue.covers(other) { result }
+  claim if result and not @issue.covers(other) {
+    @issue.number.first < @issue.number.last and @issue.number.fills(other.number)
+  }
+
+  @issue.number.fills(other.number)
+    and (@issue.covers(other) or @twins.any(twin => twin.covers(other)))
 }
 
 // Where there are no volumes, years stand in for them, since the numbers may begin again each year.
@@ -49,7 +87,7 @@ spec fn count_one_double_twice(one: Issue, other: Issue) -> Bool {
 // Returns each issue once.
 pub fn distinct(copies: [Issue]) -> List<Issue> {
   // Every copy is accounted for, with both numbers of a double, and no issue is made up.
-  claim every held in copies { result.any(issue => issue.covers(held)) }
+  claim every held in copies { result.any(issue => Pile(issue, copies).has(held)) }
   claim every issue in result { copies.has(issue) }
 
   // A duplicate fills nothing extra.
@@ -58,22 +96,50 @@ pub fn distinct(copies: [Issue]) -> List<Issue> {
     every earlier in 0..later { not count_one_double_twice(result[earlier], result[later]) }
   }
 
-  // Of several copies, the one with the most numbers and the most exact date stands for the rest.
-  candidates = copies.sorted_by(
-    it => (-it.number.width(), it.number.volume is none, Int(it.date.precision), it.date.first)
-  )
-  var issues = List<Issue>()
+  candidates = by_precedence(copies)
+  var piles = List<Pile>()
   for at, candidate in candidates {
-    invariant every done in candidates[..at] { issues.any(issue => issue.covers(done)) }
-    invariant every issue in issues { candidates[..at].has(issue) }
+    invariant every done in candidates[..at] { piles.any(pile => pile.has(done)) }
+    invariant every pile in piles {
+      candidates[..at].has(pile.issue) and pile == Pile(pile.issue, copies)
+    }
 
     // The widest come first, so a newcomer never covers an issue that's already been kept.
-    invariant are_distinct(issues)
+    invariant are_distinct(piles.map(pile => pile.issue))
 
-    if not issues.any(issue => issue.covers(candidate)) { issues.push(candidate) }
+    if not piles.any(pile => pile.has(candidate)) { piles.push(Pile(candidate, copies)) }
   }
 
-  issues
+  piles.map(pile => pile.issue)
+}
+
+// Of several copies, the one with the most numbers and a volume stands for the rest. A double goes
+// by its earliest date, and among dates that overlap, the most exact is taken.
+fn by_precedence(copies: [Issue]) -> List<Issue> {
+  claim is_permutation(result, copies)
+  claim every later in 0..result.size {
+    every earlier in 0..later {
+      result[earlier].number.width() >= result[later].number.width()
+    }
+  }
+
+  copies
+    .map(it => (it, earlier_doubles(it, copies)))
+    .sorted_by(
+      ((it, earlier)) => (
+        -it.number.width(),
+        it.number.volume is none,
+        earlier,
+        Int(it.date.precision),
+        it.date.first,
+      )
+    )
+    .map(((it, _)) => it)
+}
+
+fn earlier_doubles(issue: Issue, copies: [Issue]) -> Int {
+  if issue.number.width() == 1 { return 0 }
+  copies.count(it => issue.has_double_of(it) and it.date.last < issue.date.first)
 }
 
 // Puts issues in order of date, and those of one date in order of number.

@@ -3,7 +3,7 @@
 import ./dates { CoverDate, month_name }
 import ./entries { Entry, Holding }
 import ./gaps { Gap, Ghost }
-import ./issues { Issue }
+import ./issues { Issue, Pile }
 import ./rhythm { Rhythm }
 import ./run { Run }
 import ./span { Span }
@@ -136,7 +136,9 @@ fn by_nearby_year(holdings: [Holding]) -> Map<Int, List<Holding>> {
 
 fn book_of(spine: Spine, nearby: Map<Int, List<Holding>>) -> Book {
   candidates = nearby.get(spine.printed.date.first.year) else panic("a spine comes from a copy")
-  copies = candidates.filter(holding => spine.printed.covers(holding.issue))
+  pile =
+    Pile(spine.printed, candidates.filter(it => it.issue.number.width() > 1).map(it => it.issue))
+  copies = candidates.filter(holding => pile.has(holding.issue))
   cover =
     copies.first_where(it => it.issue == spine.printed) else panic("a spine comes from a copy")
   Book { spine, cover: cover.entry, copies }

@@ -1,6 +1,6 @@
 // The whole run of the paper, as far as it can be worked out from the copies.
 import ./gaps { Gap, Ghost, is_shelved }
-import ./issues { Issue, distinct, in_order }
+import ./issues { Issue, Pile, distinct, in_order }
 import ./rhythm { Rhythm, infer_rhythms }
 import ./spines { Spine, line_up }
 import ./volumes { habit_near, volume_ends }
@@ -13,7 +13,10 @@ pub data Era { rhythm: Rhythm, from: Int, to: Int }
 
 pub fn survey(copies: [Issue]) -> Run {
   // Every copy is on the shelf, and every spine has the date and numbers of a copy.
-  claim every held in copies { result.spines.any(spine => spine.printed.covers(held)) }
+  claim every held in copies {
+    result.spines.any(spine => Pile(spine.printed, copies).has(held))
+  }
+
   claim every spine in result.spines { copies.has(spine.printed) }
   claim every gap in result.gaps {
     every ghost in gap.ghosts { not is_shelved(ghost.issue, result.spines) }

@@ -20,3 +20,9 @@ test "a span takes in both of its ends, and can cut through a gap" {
 expect Tally { held: 999, missing: 1 }.percent() == 99
 expect Span.of_years(1959, 1950).describe() == "1950–1959"
 expect Span.of_years(1950, 1950).starting(month_index(1952, 6)).describe() == "June 1952"
+
+test "a single number that's repeated the next month is a misprint, and counts" {
+  run = survey(issues_in([monthly(1950, 1, to: 3), "Apr 1950, 1, 3", monthly(1950, 1, from: 5)]))
+  expect (run.spines[3].printed.number.first, run.spines[3].counted_number().first) == (3, 4)
+  expect Tally(run, Span.of_years(1950, 1950)) == Tally { held: 12, missing: 0 }
+}
