@@ -1,5 +1,6 @@
 import test_tabs { BrowserTab, becomes_true, css, open_tab, role }
-import ./steps { box, open_with, summary }
+import ./rules/fixtures { monthly }
+import ./steps { box, column, open_with, summary }
 
 with test_tabs
 
@@ -62,4 +63,17 @@ test "an era or a decade can be selected, and the shelf scrolls to it" {
   tab.click(role(:button, "2010s"))
   expect summary(tab) == ["2010–2019", "100% complete", "40 of 40 on the shelf, 0 missing"]
   expect becomes_true(1s, () => tab.is_visible("Vol. 83, No. 1 · Spring 2010"))
+}
+
+test "a paper that's dated by seasons is a quarterly, however few copies there are" {
+  seasons = ["Spring", "Summer", "Autumn", "Winter"]
+  whole = List.filled_by(8, at => "{seasons[at % 4]} {1953 + at / 4}, {5 + at / 4}, {at % 4 + 1}")
+  springs = "Spring 1951, 3, 1\nSpring 1952, 4, 1"
+  tab = open_with([monthly(1949, 1), monthly(1950, 2), springs, whole.join("\n")].join("\n"))
+  expect summary(tab) == ["1949–1954", "85% complete", "34 of 40 on the shelf, 6 missing"]
+  expect tab.texts(css(".eras button")) == ["Monthly 1949–1950", "Quarterly 1951–1954"]
+  expect column(tab, 1) == List.filled_by(6, at => "Vol. {3 + at / 3}, No. {2 + at % 3}")
+  expect column(tab, 2) == [
+    "Summer 1951", "Autumn 1951", "Winter 1951–52", "Summer 1952", "Autumn 1952", "Winter 1952–53",
+  ]
 }
