@@ -178,3 +178,44 @@ test "no second copy of a double issue adds to the numbers held" (
     expect new_doubles <= doubles and (new_numbers <= numbers or can_unhide)
   }
 }
+
+// `wait` is how many seasons go by before it.
+type SeasonCover {
+  wait: Several,
+  has_two_seasons: Bool,
+  turns: Few,
+  number: Several,
+  is_double: Bool,
+}
+
+test "between two covers that name seasons, no season is wanted twice or if it's on a cover" (
+  earlier_rhythm: Rhythm,
+  covers: List<SeasonCover>,
+) {
+  var copies = life(earlier_rhythm, :yearly_volumes, []).copies
+  var month = 1922 * 12 + 2, volume = 2
+  for cover in covers {
+    from = month + 3 * (cover.wait % 8)
+    to = from + (if cover.has_two_seasons { 3 } else { 0 })
+    first = cover.number % 14 + 1
+    volume += cover.turns
+    copies.push(Issue {
+      date: CoverDate.over(from, to, :season) else panic("those are seasons"),
+      number: Number { volume, first, last: first + (if cover.is_double { 1 } else { 0 }) },
+    })
+
+    month = to + 3
+  }
+
+  run = survey(copies)
+  for gap in run.gaps.filter(it => it.before.printed.date.precision == :season) {
+    var taken = gap.before.printed.date.last_month()
+    for ghost in gap.ghosts {
+      expect ghost.issue.date.precision == :season
+      expect taken + 3 <= ghost.issue.date.month() <= gap.after.printed.date.month() - 3
+      taken = ghost.issue.date.month()
+    }
+  }
+
+  expect run.spines.all(it => it.printed.date.precision != :season or it.rhythm == :quarterly)
+}
