@@ -39,6 +39,8 @@ pub fn CoverDate.month(self) -> Int { month_index(@first.year, @first.month) }
 
 pub fn CoverDate.last_month(self) -> Int { month_index(@last.year, @last.month) }
 
+pub fn CoverDate.is_season(self) -> Bool { @precision is :season | :either_winter }
+
 pub fn CoverDate.days_until(self, later: CoverDate) -> Int {
   time.days_between(@first, later.first)
 }

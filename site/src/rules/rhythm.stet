@@ -26,22 +26,28 @@ table rhythm_at(days_per_number: Int) -> Rhythm? {
 const odd_pair_cost = 4
 const change_cost = 7
 
-// Returns each issue's rhythm, or none if no two issues are near enough to show one. The issues
-// are in order of date.
+// A cover that names a season is a quarterly's, so any other rhythm costs more than changing to
+// quarterly and back.
+const out_of_season_cost = 2 * change_cost + 1
+
+// Returns each issue's rhythm, or none if the covers don't show one. The issues are in order of
+// date.
 pub fn infer_rhythms(issues: [Issue]) -> List<Rhythm>? {
-  if issues.size < 2 { return none }
+  if issues.is_empty() { return none }
   pairs = List.filled_by(issues.size - 1, at => Pair(issues[at], issues[at + 1]))
-  if pairs.all(pair => pair.paces.is_empty()) { none } else { cheapest_rhythms(pairs) }
+  is_shown = pairs.any(pair => not pair.paces.is_empty()) or issues.all(it => it.date.is_season())
+  if is_shown { cheapest_rhythms(issues, pairs) } else { none }
 }
 
 // What two neighboring issues say about the rhythm.
-type Pair { paces: List<Rhythm>, turns_volume: Bool, is_consecutive: Bool }
+type Pair { paces: List<Rhythm>, turns_volume: Bool, is_consecutive: Bool, has_season: Bool }
 
 fn Pair.new(before: Issue, after: Issue) -> Pair {
   Pair {
     paces: paces_between(before, after).filter(it => covers_can_show(before.date, after.date, it)),
     turns_volume: before.volumes_until(after) != 0,
     is_consecutive: before.number.is_followed_by(after.number),
+    has_season: before.date.is_season() or after.date.is_season(),
   }
 }
 
@@ -67,6 +73,8 @@ fn covers_can_show(before: CoverDate, after: CoverDate, rhythm: Rhythm) -> Bool 
 // Editors tend to change rhythm with a new volume or after a pause, so that's a little cheaper.
 fn Pair.cost(self, from: Rhythm, to: Rhythm) -> Int {
   if from != to {
+    // A monthly's summer issue mustn't make quarterlies of the issues around it.
+    if @has_season and @paces.is_empty() { return 1 }
     return change_cost - (if @turns_volume or @paces.is_empty() { 1 } else { 0 })
   }
 
@@ -76,13 +84,21 @@ fn Pair.cost(self, from: Rhythm, to: Rhythm) -> Int {
   if @is_consecutive and @paces[0].days < to.days { odd_pair_cost + 1 } else { odd_pair_cost }
 }
 
+fn cover_cost(issue: Issue, rhythm: Rhythm) -> Int {
+  if issue.date.is_season() and rhythm != :quarterly { out_of_season_cost } else { 0 }
+}
+
 // This is the Viterbi algorithm. It keeps the cheapest way to reach each rhythm at each issue, and
 // then follows the cheapest of all back from the last.
-fn cheapest_rhythms(pairs: [Pair]) -> List<Rhythm> {
-  var costs = List.filled(Rhythm.all.size, 0), trail = List<List<Rhythm>>()
-  for pair in pairs {
+fn cheapest_rhythms(issues: [Issue], pairs: [Pair]) -> List<Rhythm> {
+  var costs = Rhythm.all.map(first => cover_cost(issues[0], first)), trail = List<List<Rhythm>>()
+  for at, pair in pairs {
     sources = Rhythm.all.map(to => cheapest(from => costs[Int(from)] + pair.cost(from, to)))
-    costs = Rhythm.all.map(to => costs[Int(sources[Int(to)])] + pair.cost(sources[Int(to)], to))
+    costs = Rhythm.all.map(
+      to => costs[Int(sources[Int(to)])]
+        + pair.cost(sources[Int(to)], to)
+        + cover_cost(issues[at + 1], to)
+    )
     trail.push(sources)
   }
 

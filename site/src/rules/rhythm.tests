@@ -46,3 +46,14 @@ test "no rhythm is made up from too little" {
   expect letters(["May 1950 1 1"]) == "unknown"
   expect letters(["May 1950 1 1", "May 1955 1 2"]) == "unknown"
 }
+
+test "a cover that names a season is a quarterly's" {
+  expect letters(["Spring 1951 3 1"]) == "q"
+  expect letters([monthly(1950, 2, from: 10), "Spring 1951 3 1", "March 1952 4 1"]) == "mmmqq"
+  expect letters([
+    monthly(1950, 1, from: 4, to: 5),
+    "Summer 1950 1 6-8",
+    "Sep 1950 1 9",
+    "Nov 1950 1 11",
+  ]) == "mmqmm"
+}

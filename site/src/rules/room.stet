@@ -75,8 +75,10 @@ pub fn expected_date(
   }
 
   is_even = is_spread or rhythm.months == 0
-  month = to.month() - steps_back(to.month() - from.month(), rhythm.months, place, count, is_even)
-  date = if from.precision == :season and to.precision == :season {
+  is_seasonal = from.is_season() and to.is_season()
+  start = if is_seasonal { from.last_month() } else { from.month() }
+  month = to.month() - steps_back(to.month() - start, rhythm.months, place, count, is_even)
+  date = if is_seasonal {
     season = month - (month + 1) % 3
     CoverDate.over(season, season, :season)
   } else {

@@ -45,5 +45,7 @@ test "a lost issue is dated as its neighbors are" {
     == ["September 1950", "October 1950"]
   expect expected("Summer 1950 1 2", "Spring 1951 2 1", :quarterly, 2)
     == ["Autumn 1950", "Winter 1950–51"]
+  expect expected("Spring-Summer 1950 1 1", "Summer 1951 1 4", :quarterly, 2, is_spread: true)
+    == ["Autumn 1950", "Winter 1950–51"]
   expect expected("Jan 1950 1 1", "Jan 1951 1 3", :monthly, 1, is_spread: true) == ["July 1950"]
 }

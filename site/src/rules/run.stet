@@ -40,13 +40,8 @@ fn gaps_among(spines: [Spine]) -> List<Gap> {
   for at, spine in spines {
     if spine.standing == :stray { continue }
     previous = spines[..at].find_last_where(it => it.standing != :stray) else continue
-    gap = Gap.between(
-      spines[previous],
-      spine,
-      at - previous - 1,
-      habit_near(spines[previous], ends),
-      spines,
-    )
+    before = Spine { ..spines[previous], rhythm: spines[previous].rhythm_until(spine) }
+    gap = Gap.between(before, spine, at - previous - 1, habit_near(before, ends), spines)
     if gap.is_pause() or gap.is_mistake() or not gap.ghosts.is_empty() { gaps.push(gap) }
   }
 

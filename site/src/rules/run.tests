@@ -114,3 +114,32 @@ test "an empty box, or a single copy, has nothing to report" {
   expect findings([]) == (0, 0, 0)
   expect findings(["May 1950 7 5"]) == (0, 0, 0)
 }
+
+test "season covers after a weekly volume aren't a weekly's" {
+  lines = "1950-12-16 1 50\n1950-12-23 1 51\n1950-12-30 1 52\nSpring 1951 2 1\nSpring 1952 3 1"
+  expect findings([lines]) == (0, 1, 0)
+  expect wanted([lines, "Summer 1952 3 2\nAutumn 1952 3 3\nWinter 1952 3 4"]) == [
+    "Vol. 2, No. 2, Summer 1951, volume_end",
+    "Vol. 2, No. 3, Autumn 1951, volume_end",
+    "Vol. 2, No. 4, Winter 1951–52, volume_end",
+  ]
+}
+
+test "a monthly's losses still show beside its summer and winter issues" {
+  expect wanted([monthly(1950, 1, to: 5), "Summer 1950 1 6-8", monthly(1950, 1, from: 11)])
+    == ["Vol. 1, No. 9, September 1950, clear", "Vol. 1, No. 10, October 1950, clear"]
+  expect findings([
+    monthly(1949, 1),
+    monthly(1950, 2, to: 5),
+    "Summer 1950 2 6-8",
+    monthly(1951, 3),
+  ]) == (4, 0, 0)
+  expect findings([monthly(1950, 1, to: 11), "Winter 1950 1 12", monthly(1951, 2, from: 6)])
+    == (5, 0, 0)
+  expect wanted([
+    monthly(1950, 1, to: 11),
+    "Winter 1950 1 12",
+    monthly(1951, 2, to: 11),
+    "Jan 1952 3 1",
+  ]) == ["Vol. 2, No. 12, December 1951, volume_end"]
+}

@@ -23,6 +23,15 @@ pub fn Spine.room_until(self, later: Spine) -> Room {
     .widened(Room.between(@printed, later.printed, later.rhythm))
 }
 
+// The rhythm by which to judge what's missing after this issue. A monthly's summer or winter issue
+// is shelved as a quarterly's, but its volume is still a monthly one.
+pub fn Spine.rhythm_until(self, later: Spine) -> Rhythm {
+  last = @counted_number().last
+  is_of_later_kind = @counted().volumes_until(later.counted()) == 0
+    or (last > @rhythm.per_year and later.counted_number().first <= last)
+  if @printed.date.is_season() and is_of_later_kind { later.rhythm } else { @rhythm }
+}
+
 pub fn line_up(issues: [Issue], rhythms: [Rhythm]) -> List<Spine> {
   claim result.map(spine => spine.printed) == issues
 

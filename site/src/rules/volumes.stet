@@ -16,10 +16,11 @@ pub fn volume_ends(spines: [Spine]) -> List<VolumeEnd> {
   var ends = List<VolumeEnd>()
   for at, spine in spines {
     issue = spine.counted()
-    var is_final = false, then_restarts = false
+    var is_final = false, then_restarts = false, rhythm = spine.rhythm
     if spines.get(at + 1) is some(next) {
       turns = issue.volumes_until(next.counted())
       if turns == 0 { continue }
+      rhythm = spine.rhythm_until(next)
       next_number = next.counted().number.first
       then_restarts = turns > 0 and next_number <= issue.number.last
       is_final = turns == 1 and then_restarts and spine.room_until(next).most < next_number
@@ -27,7 +28,7 @@ pub fn volume_ends(spines: [Spine]) -> List<VolumeEnd> {
 
     ends.push(VolumeEnd {
       year: issue.date.first.year,
-      rhythm: spine.rhythm,
+      rhythm,
       number: issue.number.last,
       is_final,
       then_restarts,
