@@ -112,3 +112,18 @@ test "a second copy of a double issue, dated by its other month, fills nothing e
   expect tab.texts(css(".book-copies span:first-child"))
     == ["Vol. 1, No. 7-8 · Aug 1950", "Vol. 1, No. 7-8 · Jul 1950"]
 }
+
+test "a No. 1 that carries the old year is flagged, and isn't wanted" {
+  tab = open_with("""
+    Oct 1950, 2, 10
+    Nov 1950, 2, 11
+    Dec 1950, 2, 12
+    Jan 1950, 3, 1
+    Feb 1951, 3, 2
+    Mar 1951, 3, 3
+    """)
+  expect summary(tab) == ["1950–1951", "100% complete", "6 of 6 on the shelf, 0 missing"]
+  expect tab.texts(role(:tab)) == ["Wanted 0", "Pauses 0", "Numbering 1", "Copies 6"]
+  tab.click("Numbering 1")
+  expect tab.texts(css(".findings button")) == ["Vol. 3, No. 1 · Jan 1950"]
+}
