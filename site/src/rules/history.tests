@@ -79,7 +79,7 @@ fn Paper.is_at_end_of_volume(self, issue: Issue) -> Bool {
 // each year, for which nothing may be wanted.
 fn Paper.seems_to_break_yearly(self) -> Bool {
   cut_short =
-    @lost.filter(it => it.number.first == @rhythm.per_year).map(it => it.number.volume else 0)
+    @lost.filter(it => it.number.last == @rhythm.per_year).map(it => it.number.volume else 0)
   @scheme == :yearly_volumes
     and cut_short.any(volume => cut_short.has(volume + 1) and cut_short.has(volume + 2))
 }
@@ -123,6 +123,59 @@ test "just the lost issues are wanted, and just the pauses are reported" (
 test "losses that could pass for a yearly pause don't hide the others" {
   year: List<Fate> = [:lost, :kept, :lost, :kept]
   check_survey(:quarterly, :yearly_volumes, year + year + year)
+}
+
+type Slip = Int where -40 <= it <= 40
+
+// Gives one copy the wrong year. The paper has no pauses, since across one the copy could really
+// have had that date.
+fn check_wrong_year(rhythm: Rhythm, scheme: Scheme, fates: [Fate], choice: u8, years: Int) {
+  var paper = life(rhythm, scheme, fates.filter(fate => fate is not (:paused | :duplicated)))
+  paper.keep(rhythm.per_year)
+  at = 1 + Int(choice) % (paper.copies.size - 2)
+  day = paper.copies[at].date.first.plus_months(12 * years) else panic("it's in range")
+
+  // Nothing gives away a copy that still stands in order.
+  if paper.copies[at - 1].date.first <= day <= paper.copies[at + 1].date.first { return }
+  paper.copies[at].date = CoverDate.on(day)
+
+  run = survey(paper.copies)
+  expect run.ghosts().all(ghost => paper.lost.any(it => it.number.fills(ghost.issue.number)))
+  expect run.spines.filter(it => it.standing != :in_sequence).map(it => it.printed)
+    == [paper.copies[at]]
+  expect not run.gaps.any(gap => gap.is_mistake())
+
+  // A flagged copy is no evidence of its volume's length.
+  as_if_lost = Paper { ..paper, lost: paper.lost + [paper.copies[at]] }
+  expect run.ghosts().size == paper.lost.size or as_if_lost.seems_to_break_yearly()
+}
+
+test "a copy with the wrong year is the one finding, and just the lost issues are wanted" (
+  rhythm: Rhythm,
+  scheme: Scheme,
+  fates: List<Fate>,
+  choice: u8,
+  slip: Slip,
+) {
+  for years in [-1, 1, Int(slip)] { check_wrong_year(rhythm, scheme, fates, choice, years) }
+}
+
+test "a new series fills none of the old one's holes" (
+  rhythm: Rhythm,
+  scheme: Scheme,
+  fates: List<Fate>,
+  count: u8,
+) {
+  paper = life(rhythm, scheme, fates + List.filled(rhythm.per_year, Fate.kept))
+  var revival = Paper { rhythm, scheme, periods: paper.periods + 5 * rhythm.per_year }
+  revival.keep(2 + Int(count))
+
+  run = survey(paper.copies + revival.copies)
+  expect run.spines.all(spine => spine.standing == :in_sequence)
+  expect paper.lost.all(
+    issue => paper.is_at_end_of_volume(issue)
+      or run.ghosts().any(it => issue.number.fills(it.issue.number))
+  )
 }
 
 type Few = Int where 0 <= it <= 3
