@@ -2,7 +2,7 @@
 import fields
 import json { Json }
 import ./dates { CoverDate, month_index }
-import ./issues { Issue }
+import ./issues { Issue, distinct }
 import ./numbers { Number }
 import ./read_date { DateOrder, is_only_year, read_date }
 
@@ -80,16 +80,19 @@ pub fn holdings_of(entries: [Entry]) -> List<Holding> {
   holdings
 }
 
-// "Winter 1961" opens its year if it's numbered before that year's other issues. With none to go
-// by, it does so if it's No. 1.
+// "Winter 1961" opens its year if it's numbered before most of that year's other issues, one of
+// which may have the wrong year. If they don't decide it, it does so if it's No. 1.
 fn settle_winter(winter: Issue, issues: [Issue]) -> CoverDate {
   year = winter.date.first.year
-  others = issues.filter(it => it.date.first.year == year and 2 <= it.date.first.month <= 11)
-  opens_year = match others.min_by(it => it.date.first) {
-    some(other) => winter.is_numbered_before(other)
-    none => winter.number.first == 1
-  }
-
+  others = distinct(
+    issues.filter(
+      it => it.date.first.year == year
+        and 2 <= it.date.first.month <= 11
+        and winter.volumes_until(it).abs() <= 1
+    )
+  )
+  lead = others.sum(other => if winter.is_numbered_before(other) { 1 } else { -1 })
+  opens_year = lead > 0 or (lead == 0 and winter.number.first == 1)
   month = month_index(year, if opens_year { 1 } else { 12 })
   CoverDate.over(month, month, :season) else panic("the year came from a date")
 }

@@ -108,12 +108,17 @@ fn without_shelved(ghosts: [Ghost], shelf: [Spine]) -> List<Ghost> {
 // issue within this many days.
 const same_issue_days = 300
 
-// A stray's date can't be trusted, so its volume and number are enough.
+// A stray's date can't be trusted, so its volume and number are enough. A misdated issue is
+// known to be from one gap, and fills no other series' hole.
 pub fn is_shelved(issue: Issue, shelf: [Spine]) -> Bool {
   shelf.any(spine => {
     number = spine.counted_number()
-    is_misdated =
-      spine.standing == :stray and number.volume is not none and issue.number.volume is not none
+    is_misdated = match spine.standing {
+      :stray => number.volume is not none and issue.number.volume is not none
+      :misdated(home) => home.has(issue.date)
+      :in_sequence | :misprint(_) => false
+    }
+
     number.fills(issue.number)
       and (is_misdated or spine.printed.date.days_until(issue.date).abs() <= same_issue_days)
   })

@@ -27,7 +27,7 @@ pub fn Issue.covers(self, other: Issue) -> Bool {
       or (@has_double_of(other) and @months_from(other) <= double_months))
 }
 
-fn Issue.months_from(self, other: Issue) -> Int { (@date.month() - other.date.month()).abs() }
+pub fn Issue.months_from(self, other: Issue) -> Int { (@date.month() - other.date.month()).abs() }
 
 fn Issue.has_double_of(self, other: Issue) -> Bool {
   @number.first == other.number.first < other.number.last == @number.last

@@ -35,11 +35,11 @@ fn gaps_among(spines: [Spine]) -> List<Gap> {
     every ghost in gap.ghosts { not is_shelved(ghost.issue, spines) }
   }
 
-  ends = volume_ends(spines.filter(spine => spine.standing != :stray))
+  ends = volume_ends(spines.filter(spine => spine.is_in_place()))
   var gaps = List<Gap>()
   for at, spine in spines {
-    if spine.standing == :stray { continue }
-    previous = spines[..at].find_last_where(it => it.standing != :stray) else continue
+    if not spine.is_in_place() { continue }
+    previous = spines[..at].find_last_where(it => it.is_in_place()) else continue
     before = Spine { ..spines[previous], rhythm: spines[previous].rhythm_until(spine) }
     gap = Gap.between(before, spine, at - previous - 1, habit_near(before, ends), spines)
     if gap.is_pause() or gap.is_mistake() or not gap.ghosts.is_empty() { gaps.push(gap) }

@@ -1,12 +1,15 @@
 // Stands the issues in order of date, and picks out any whose number doesn't suit its place.
 import ./issues { Issue }
+import ./misdated { find_misdated }
 import ./numbers { Number }
 import ./rhythm { Rhythm }
 import ./room { Room }
+import ./span { Span }
 
 // A misprint's neighbors leave a number free for it, which is the one that was `meant`. A stray's
-// don't, so it may be the date that's wrong.
-pub type Standing = in_sequence | misprint(meant: Number) | stray
+// don't, so it may be the date that's wrong. A misdated issue has the wrong year, and fills a hole
+// in the months of its `home`.
+pub type Standing = in_sequence | misprint(meant: Number) | stray | misdated(home: Span)
 
 // An issue on the shelf. `printed` is never corrected.
 pub data Spine { printed: Issue, rhythm: Rhythm, standing: Standing = :in_sequence }
@@ -17,6 +20,9 @@ pub fn Spine.counted_number(self) -> Number {
 }
 
 pub fn Spine.counted(self) -> Issue { Issue { date: @printed.date, number: @counted_number() } }
+
+// Gaps are only measured between issues that belong where they stand.
+pub fn Spine.is_in_place(self) -> Bool { @standing is :in_sequence | :misprint(_) }
 
 pub fn Spine.room_until(self, later: Spine) -> Room {
   Room.between(@printed, later.printed, @rhythm)
@@ -36,14 +42,19 @@ pub fn line_up(issues: [Issue], rhythms: [Rhythm]) -> List<Spine> {
   claim result.map(spine => spine.printed) == issues
 
   plain = List.filled_by(issues.size, at => Spine { printed: issues[at], rhythm: rhythms[at] })
+  misdated = find_misdated(plain)
   var spines = List<Spine>()
   for at, issue in issues {
-    previous = spines.last_where(spine => spine.standing != :stray)
-    standing: Standing = match (previous, plain.get(at + 1)) {
+    previous = spines.last_where(spine => spine.is_in_place())
+    var next = at + 1
+    while misdated.has(next) { next += 1 }
+    standing: Standing = match (previous, plain.get(next)) {
+      _ if misdated.get(at) is some(home) => :misdated(home)
       (some(before), some(after)) => standing_between(before, plain[at], after)
-      (some(before), none) if at >= 2 and is_far_adrift(issue, before.counted(), issue) => :stray
-      (none, some(after)) if issues.size > 2 and is_far_adrift(issue, issue, after.printed) =>
-        :stray
+      _ if issues.size <= 2 or may_begin_series(issue, issues[0]) => :in_sequence
+      (some(before), none) if is_far_adrift(before.counted(), issue) => :stray
+      (none, some(after))
+        if is_far_adrift(issue, after.printed) or opens_next_volume(issue, after.printed) => :stray
       else => :in_sequence
     }
 
@@ -53,12 +64,22 @@ pub fn line_up(issues: [Issue], rhythms: [Rhythm]) -> List<Spine> {
   spines
 }
 
-// An issue at either end has one neighbor, so it's only doubted if it's both out of order and over
-// a year away, as a mistyped year would leave it. A No. 1 may begin a new series.
-fn is_far_adrift(issue: Issue, earlier: Issue, later: Issue) -> Bool {
-  issue.number.first != 1
-    and not earlier.is_numbered_before(later)
-    and earlier.date.days_until(later.date) > 366
+// A series begins with Vol. 1, No. 1, unless that's the very issue that the oldest one follows.
+fn may_begin_series(issue: Issue, oldest: Issue) -> Bool {
+  issue.number.first == 1
+    and (issue.number.volume else 1) == 1
+    and not issue.number.is_followed_by(oldest.number)
+}
+
+// An issue at either end has one neighbor, so being out of order isn't enough to doubt it. It also
+// has to be over a year away, as a mistyped year would leave it.
+fn is_far_adrift(earlier: Issue, later: Issue) -> Bool {
+  not earlier.is_numbered_before(later) and earlier.date.days_until(later.date) > 366
+}
+
+// Whether the issue is No. 1 of the volume that comes after the other's.
+fn opens_next_volume(issue: Issue, other: Issue) -> Bool {
+  other.volumes_until(issue) == 1 and issue.number.first == 1
 }
 
 fn standing_between(before: Spine, spine: Spine, after: Spine) -> Standing {
@@ -66,7 +87,8 @@ fn standing_between(before: Spine, spine: Spine, after: Spine) -> Standing {
     and not lies_between(before, spine.printed, after)
     and not could_lead_to(before, spine)
     and not could_lead_to(spine, after)
-    and not (before.counted().volumes_until(spine.printed) == 1 and spine.printed.number.first == 1)
+    and not (opens_next_volume(spine.printed, before.counted())
+      and before.counted().volumes_until(after.printed) > 0)
   if not is_doubted { return :in_sequence }
   if meant_number(before, spine, after) is some(meant) { :misprint(meant) } else { :stray }
 }
@@ -76,7 +98,7 @@ fn lies_between(before: Spine, issue: Issue, after: Spine) -> Bool {
 }
 
 // Whether the dates allow for every number between two issues of a volume.
-fn could_lead_to(earlier: Spine, later: Spine) -> Bool {
+pub fn could_lead_to(earlier: Spine, later: Spine) -> Bool {
   (from, to) = (earlier.counted(), later.counted())
   skipped = to.number.first - from.number.last - 1
   from.volumes_until(to) == 0 and 0 <= skipped <= earlier.room_until(later).most

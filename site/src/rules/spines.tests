@@ -9,6 +9,7 @@ fn doubts(lines: [Str]) -> List<Text> {
       :in_sequence => none
       :misprint(meant) => some("{spine.printed.date.describe()}: {meant.describe()}")
       :stray => some("{spine.printed.date.describe()}: stray")
+      :misdated(home) => some("{spine.printed.date.describe()}: {home.describe()}")
     })
 }
 

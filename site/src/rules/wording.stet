@@ -86,7 +86,7 @@ fn explain_book(book: Book) -> Text {
     :in_sequence => {}
     :misprint(meant) =>
       sentences.push("Its place suggests that {meant.describe()} was meant, so it counts as that.")
-    :stray => sentences.push(
+    :stray | :misdated(_) => sentences.push(
       "Its number doesn't fit between its neighbors. Check the cover's date and number."
     )
   }

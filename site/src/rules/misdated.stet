@@ -1,0 +1,143 @@
+// Finds the copies that have the wrong year. Such a copy is alone out of order where it stands, and
+// its numbers are missing at that time of another year.
+import ./gaps { Gap, Ghost }
+import ./issues { Issue }
+import ./numbers { Number }
+import ./span { Span }
+import ./spines { Spine, could_lead_to }
+import ./volumes { Habit }
+
+// The spine at this place seems to be the issue that the ghost stands for.
+type Match { at: Size, ghost: Ghost }
+
+// Returns the place of each spine that has the wrong year, with the months of its real gap.
+pub fn find_misdated(spines: [Spine]) -> Map<Size, Span> {
+  runs_on = numbers_run_on(spines)
+  var trusted = List<Spine>(), doubted = List<Size>()
+  for at, spine in spines {
+    if is_alone_out_of_order(spines, at, runs_on) { doubted.push(at) } else { trusted.push(spine) }
+  }
+
+  var matches = List<Match>(), staying = List<Size>()
+  for at in doubted {
+    issue = spines[at].printed
+    if is_named_by_numbers(issue, spines, runs_on)
+        and ghost_of(issue, spines, trusted) is some(ghost) {
+      matches.push(Match { at, ghost })
+    } else {
+      staying.push(at)
+    }
+  }
+
+  // A doubted copy that stays where it is fills that hole, as a misprint, so no other moves there.
+  while staying.pop() is some(at) {
+    taken = spines[at].printed.date
+    staying.append(matches.filter(it => it.ghost.issue.date.overlaps(taken)).map(it => it.at))
+    matches.retain(it => not it.ghost.issue.date.overlaps(taken))
+  }
+
+  Map.of(matches, it => (it.at, months_of_gap(it.ghost)))
+}
+
+fn months_of_gap(ghost: Ghost) -> Span {
+  Span { from: ghost.window.0.month(), to: ghost.window.1.month() }
+}
+
+// Whether two copies in a row have no volume, and numbers too high to have begun again that year.
+fn numbers_run_on(spines: [Spine]) -> Bool {
+  are_high = spines.map(it => {
+    number = it.printed.number
+    number.volume is none and number.first > it.rhythm.per_year + it.rhythm.slack
+  })
+
+  for at in 1..spines.size {
+    if are_high[at - 1] and are_high[at] { return true }
+  }
+
+  false
+}
+
+// A copy that's in order with one neighbor may belong to a new series. So it's only doubted if
+// leaving it out puts both in order, and then not if that neighbor could be of its own volume.
+fn is_alone_out_of_order(spines: [Spine], at: Int, runs_on: Bool) -> Bool {
+  spine = spines[at]
+  match (spines.get(at - 1), spines.get(at + 1)) {
+    (some(before), some(after)) => match (
+      precedes(before, spine, runs_on),
+      precedes(spine, after, runs_on),
+    ) {
+      (true, true) => false
+      (false, false) => true
+      else => precedes(before, after, runs_on)
+        and not could_lead_to(before, spine)
+        and not could_lead_to(spine, after)
+    }
+    (some(before), none) => not precedes(before, spine, runs_on)
+    (none, some(after)) => not precedes(spine, after, runs_on)
+    (none, none) => false
+  }
+}
+
+// Where the numbers run on, years needn't stand in for volumes.
+fn precedes(earlier: Spine, later: Spine, runs_on: Bool) -> Bool {
+  (from, to) = (earlier.printed.number, later.printed.number)
+  if runs_on and from.volume is none and to.volume is none { return from.last < to.first }
+  earlier.printed.is_numbered_before(later.printed)
+}
+
+// With no volume and a number that comes round again, only the year says which issue a copy is.
+fn is_named_by_numbers(issue: Issue, spines: [Spine], runs_on: Bool) -> Bool {
+  issue.number.volume is not none
+    or (runs_on and spines.count(spine => spine.printed.number == issue.number) == 1)
+}
+
+// The issue that this would be in another year. Another doubted copy may stand in its hole, or may
+// be a good one at the edge, so it's sought both with and without them. Of two series, it's from
+// the nearer.
+fn ghost_of(issue: Issue, spines: [Spine], trusted: [Spine]) -> Ghost? {
+  ghosts = ghosts_like(issue.number, trusted) + ghosts_like(issue.number, spines)
+  ghost = try ghosts.min_by(it => issue.months_from(it.issue))
+  if is_of_another_year(ghost, issue) { ghost } else { none }
+}
+
+fn ghosts_like(number: Number, spines: [Spine]) -> List<Ghost> {
+  var ghosts = List<Ghost>()
+  for at in 1..spines.size {
+    if ghost_between(spines[at - 1], number, spines[at]) is some(ghost) { ghosts.push(ghost) }
+  }
+
+  ghosts
+}
+
+// The ghost that would have this first number, if volumes ran all year or the numbers ran on.
+fn ghost_between(before: Spine, number: Number, after: Spine) -> Ghost? {
+  if not is_between(before.printed.number, number, after.printed.number) { return none }
+  first = Number.single(number.volume, number.first)
+  length = before.rhythm.per_year + before.rhythm.slack
+  [true, false]
+    .map(restarts => Habit { length, is_settled: false, restarts })
+    .flat_map(habit => Gap.between(before, after, 0, habit, []).ghosts)
+    .first_where(ghost => first.fills(ghost.issue.number))
+}
+
+// This goes by the numbers alone, since the year is in doubt.
+fn is_between(before: Number, number: Number, after: Number) -> Bool {
+  volume = number.volume else return before.last < number.first and number.last < after.first
+  from = before.volume else (after.volume else return false)
+  (from, before.last) < (volume, number.first)
+    and (volume, number.last) < (after.volume else from, after.first)
+}
+
+// A ghost's date may be anywhere in its gap if the paper also paused. Otherwise it's good to a
+// month, and a monthly's is exact, though a double may be dated by any of its months.
+fn is_of_another_year(ghost: Ghost, issue: Issue) -> Bool {
+  if ghost.evidence == :date_unsure {
+    (gap, month) = (months_of_gap(ghost), issue.date.month())
+    return not gap.has_month(month) and gap.has_month(gap.from + (month - gap.from).floor_mod(12))
+  }
+
+  months = issue.months_from(ghost.issue)
+  leeway = (issue.number.width() - 1) * ghost.rhythm.months
+    + (if ghost.rhythm == :monthly { 0 } else { 1 })
+  months > 6 and min(months % 12, 12 - months % 12) <= leeway
+}
