@@ -18,11 +18,14 @@ pub fn find_misdated(spines: [Spine]) -> Map<Size, Span> {
     if is_alone_out_of_order(spines, at, runs_on) { doubted.push(at) } else { trusted.push(spine) }
   }
 
+  if doubted.is_empty() { return Map() }
+
+  // Another doubted copy may stand in a hole, or may be a good one at its edge.
+  openings = openings_among(trusted) + openings_among(spines)
   var matches = List<Match>(), staying = List<Size>()
   for at in doubted {
     issue = spines[at].printed
-    if is_named_by_numbers(issue, spines, runs_on)
-        and ghost_of(issue, spines, trusted) is some(ghost) {
+    if is_named_by_numbers(issue, spines, runs_on) and ghost_of(issue, openings) is some(ghost) {
       matches.push(Match { at, ghost })
     } else {
       staying.push(at)
@@ -91,22 +94,23 @@ fn is_named_by_numbers(issue: Issue, spines: [Spine], runs_on: Bool) -> Bool {
     or (runs_on and spines.count(spine => spine.printed.number == issue.number) == 1)
 }
 
-// The issue that this would be in another year. Another doubted copy may stand in its hole, or may
-// be a good one at the edge, so it's sought both with and without them. Of two series, it's from
-// the nearer.
-fn ghost_of(issue: Issue, spines: [Spine], trusted: [Spine]) -> Ghost? {
-  ghosts = ghosts_like(issue.number, trusted) + ghosts_like(issue.number, spines)
-  ghost = try ghosts.min_by(it => issue.months_from(it.issue))
-  if is_of_another_year(ghost, issue) { ghost } else { none }
-}
-
-fn ghosts_like(number: Number, spines: [Spine]) -> List<Ghost> {
-  var ghosts = List<Ghost>()
+// The neighbors whose dates leave room for another issue.
+fn openings_among(spines: [Spine]) -> List<(Spine, Spine)> {
+  var openings = List<(Spine, Spine)>()
   for at in 1..spines.size {
-    if ghost_between(spines[at - 1], number, spines[at]) is some(ghost) { ghosts.push(ghost) }
+    if spines[at - 1].room_until(spines[at]).most > 0 {
+      openings.push((spines[at - 1], spines[at]))
+    }
   }
 
-  ghosts
+  openings
+}
+
+// The issue that this would be in another year. If two series lack it, it's from the nearer.
+fn ghost_of(issue: Issue, openings: [(Spine, Spine)]) -> Ghost? {
+  ghosts = openings.filter_map(it => ghost_between(it.0, issue.number, it.1))
+  ghost = try ghosts.min_by(it => issue.months_from(it.issue))
+  if is_of_another_year(ghost, issue) { ghost } else { none }
 }
 
 // The ghost that would have this first number, if volumes ran all year or the numbers ran on.
