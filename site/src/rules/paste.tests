@@ -41,6 +41,10 @@ test "a year stays alone, whatever else is on its line" {
   expect lines.map(line => line.entry.problem()) == List.filled(7, some(entries.Problem.only_year))
 }
 
+test "what's left over in the date's column isn't taken for the numbers" {
+  expect read_lines("Spring 1984 - 85\t5\t2")[0].entry.problem() == :date
+}
+
 type Piece = Int where 0 <= it < 14
 
 test "no jumble of separators and words makes the reader panic" (picks: List<Piece>) {
