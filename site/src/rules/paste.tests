@@ -83,6 +83,13 @@ test "the date takes nothing from the other columns, and is refused if it's only
     for date in dates {
       entry = read_lines("{date}{rest}")[0].entry
       expect (entry.date, (entry.volume, entry.number)) == (Text(date), entered)
+
+      // Words alone don't put the volume in a column of its own.
+      if separator == " " { continue }
+      for tail in [" - 85", " II", " 40", " (reprint)"] {
+        spoiled = read_lines("{date}{tail}{rest}")[0].entry
+        expect spoiled.volume == entered.0 or spoiled.problem() is not none
+      }
     }
   }
 }
