@@ -3,7 +3,7 @@
 import csv
 import unicode
 import ./entries { Entry }
-import ./numbers { issue_words, volume_words }
+import ./numbers { issue_words, read_issue_numbers, read_volume, volume_words }
 import ./read_date { DateOrder, read_date, stops_at_year }
 
 pub data Line { key number: Int, text: Text, entry: Entry }
@@ -61,8 +61,21 @@ fn cells_of(line: Str) -> List<Text> {
   match cells[..] {
     [date, numbers] if is_date(date) => [date] + split_numbers(numbers)
     [date, ..] if is_date(date) => cells
+    _ if has_spoiled_date(cells) => cells
     else => split_words(line) else cells
   }
+}
+
+// Whether the numbers have columns of their own, and the date's has something more in it. Splitting
+// by words would take that for the volume.
+fn has_spoiled_date(cells: [Text]) -> Bool {
+  for count in 1..=min(cells.size - 2, 2) {
+    if split_words(cells[..count].join(", ")) is none { continue }
+    return read_volume(cells[count]) is not none
+      and read_issue_numbers(cells[count + 1]) is not none
+  }
+
+  false
 }
 
 fn split_cells(line: Str) -> List<Text> {

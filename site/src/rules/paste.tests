@@ -16,6 +16,7 @@ test "a line can be typed as it appears on the cover" {
   expect split("March 14, 1923 Vol. 1, No. 9") == ["March 14, 1923|Vol. 1|No. 9|"]
   expect split("July 1923, Vol V Nos. 7 & 8 top shelf") == ["July 1923|Vol V|Nos. 7 & 8|top shelf"]
   expect split("Dec 1950 - Jan 1951 V 3-4") == ["Dec 1950 - Jan 1951|V|3-4|"]
+  expect split("May 1950 Vol. 1, No. 5, Box 4") == ["May 1950|Vol. 1|No. 5|Box 4"]
   expect split("1923-03 1 3") == ["1923-03|1|3|"]
 }
 
