@@ -16,3 +16,27 @@ pub fn monthly(year: Int, volume: Int, from: Int = 1, to: Int = 12) -> Text {
     .filled_by(to - from + 1, at => "{month_name(from + at - 1)} {year}, {volume}, {from + at}")
     .join("\n")
 }
+
+// Lines for Vols. 1 to 5, in 1950 to 1954. Every year has the same covers, written as in
+// "June 6, Summer 7-8". The dates in `without` are left out.
+pub fn five_years(covers: Str, without: [Str] = []) -> Text {
+  var lines = List<Text>()
+  for volume in 1..=5 {
+    for cover in covers.split_text(", ") {
+      (period, some(number)) = cover.cut_last(' ') else panic("a cover needs a number")
+      date = "{period} {1949 + volume}"
+      if not without.has(date) { lines.push("{date}, {volume}, {number}") }
+    }
+  }
+
+  lines.join("\n")
+}
+
+pub const with_summer: Text =
+  "Jan 1, Feb 2, Mar 3, Apr 4, May 5, June 6, Summer 7-8, Sep 9, Oct 10, Nov 11, Dec 12"
+
+pub const with_summer_and_winter: Text =
+  "Feb 1, Mar 2, Apr 3, May 4, June 5, Summer 6, Sep 7, Oct 8, Nov 9, Winter 10"
+
+pub const with_long_summer: Text =
+  "Jan 1, Feb 2, Mar 3, Apr 4, May 5, Summer 6, Sep 7, Oct 8, Nov 9, Dec 10"
