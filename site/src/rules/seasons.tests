@@ -1,0 +1,96 @@
+// Plays out the life of a monthly that names a season on some of its covers, so that the truth is
+// known, and checks what the survey makes of it.
+import ./dates { CoverDate, Season, month_index }
+import ./issues { Issue }
+import ./numbers { Number }
+import ./run { survey }
+import ./span { Span }
+
+type Scheme = yearly_volumes | running_numbers | no_volumes
+type MonthOfYear = Int where 0 <= it < 12
+
+// Which of its season's three months a cover stands for.
+table Share   | skipped: Int | months: Int {
+  all_three   | 0            | 3
+  first_two   | 0            | 2
+  last_two    | 1            | 2
+  first_month | 0            | 1
+  middle      | 1            | 1
+}
+
+// A season cover that `is_combined` has a number for each of its months.
+type Paper {
+  season: Season,
+  is_twice_a_year: Bool,
+  share: Share,
+  is_combined: Bool,
+  scheme: Scheme,
+  volume_start: MonthOfYear,
+}
+
+type Published { issue: Issue, months: Span }
+
+// The months of the season cover that stands for this month, if one does.
+fn Paper.season_cover_at(self, month: Int) -> Span? {
+  into_season = (month + 1 - @season.month) % (if @is_twice_a_year { 6 } else { 12 })
+  from = month - into_season + @share.skipped
+  months = Span { from, to: from + @share.months - 1 }
+  if months.has_month(month) { months } else { none }
+}
+
+// Five whole volumes.
+fn Paper.published(self) -> List<Published> {
+  var all = List<Published>(), first = 1
+  start = month_index(1950, 1) + @volume_start
+  for month in start..start + 60 {
+    season = @season_cover_at(month)
+    months = season else Span { from: month, to: month }
+    if (month - start) % 12 == 0 and @scheme == :yearly_volumes { first = 1 }
+    if months.from != month { continue }
+
+    volume = if @scheme == :no_volumes { none } else { some((month - start) / 12 + 1) }
+    last = if @is_combined { first + months.to - months.from } else { first }
+    date = if season is none {
+      CoverDate.over(month, month, :month)
+    } else {
+      // A winter issue that comes out in the new year is shelved under January.
+      shelved = max(month - @share.skipped, month / 12 * 12)
+      CoverDate.over(shelved, shelved, :season)
+    }
+
+    number = Number { volume, first, last }
+    all.push(Published { issue: Issue { date: date else panic("it's in range"), number }, months })
+    first = last + 1
+  }
+
+  all
+}
+
+// The first volume, the issue after it and the newest are spared, and so are the season covers. Two
+// of those side by side would be a quarterly's, so an issue is always left between them.
+fn lost_from(all: [Published], picks: [u8]) -> List<Published> {
+  exposed = all[..all.size - 1].filter(
+    it => not it.issue.date.is_season() and it.months.from > all[0].months.from + 12
+  )
+  var lost = List<Published>()
+  for pick in picks {
+    more = lost + [exposed[Int(pick) % exposed.size]]
+    kept = copies_left(all, more)
+    is_lone = List
+      .filled_by(kept.size - 1, at => kept[at].date.is_season() and kept[at + 1].date.is_season())
+      .all(are_seasons => not are_seasons)
+    if is_lone { lost = more }
+  }
+
+  all.filter(it => lost.has(it))
+}
+
+fn copies_left(all: [Published], lost: [Published]) -> List<Issue> {
+  all.filter(it => not lost.has(it)).map(it => it.issue)
+}
+
+test "a lone season cover never changes a monthly's rhythm" (paper: Paper, picks: List<u8>) {
+  all = paper.published()
+  run = survey(copies_left(all, lost_from(all, picks)))
+  expect run.eras().map(era => era.rhythm) == [:monthly]
+}
