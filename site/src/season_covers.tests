@@ -8,5 +8,5 @@ with test_tabs
 test "a monthly's season covers have its color, and start no new rhythm" {
   tab = open_with(five_years(each(with_summer, with_summer_and_winter, with_long_summer)))
   expect tab.texts(css(".eras button")) == ["Monthly 1950–1954"]
-  expect tab.count(css(".held.monthly")) == tab.count(css(".held")) > 0
+  expect tab.count(css(".shelf .held.monthly")) == tab.count(css(".shelf .held")) > 0
 }

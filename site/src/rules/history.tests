@@ -270,5 +270,12 @@ test "between two covers that name seasons, no season is wanted twice or if it's
     }
   }
 
-  expect run.spines.all(it => it.printed.date.precision != :season or it.rhythm == :quarterly)
+  // One cover alone is the newest copy, which goes by its neighbor.
+  rhythm: Rhythm = if covers.size == 1 and earlier_rhythm == :monthly {
+    :monthly
+  } else {
+    :quarterly
+  }
+
+  expect run.spines.all(it => it.printed.date.precision != :season or it.rhythm == rhythm)
 }

@@ -26,25 +26,74 @@ table rhythm_at(days_per_number: Int) -> Rhythm? {
 const odd_pair_cost = 4
 const change_cost = 7
 
-// A cover that names a season is a quarterly's, so any other rhythm costs more than changing to
-// quarterly and back.
+// Season covers that stand side by side are a quarterly's, so any other rhythm costs more than
+// changing to quarterly and back.
 const out_of_season_cost = 2 * change_cost + 1
 
 // Returns each issue's rhythm, or none if the covers don't show one. The issues are in order of
 // date.
 pub fn infer_rhythms(issues: [Issue]) -> List<Rhythm>? {
   if issues.is_empty() { return none }
-  pairs = List.filled_by(issues.size - 1, at => Pair(issues[at], issues[at + 1]))
+  places = List.filled_by(issues.size, at => at).filter(at => not is_passed_over(issues, at))
+  pairs = List.filled_by(places.size - 1, at => Pair(issues, places[at], places[at + 1]))
   is_shown = pairs.any(pair => not pair.paces.is_empty()) or issues.all(it => it.date.is_season())
-  if is_shown { cheapest_rhythms(issues, pairs) } else { none }
+  if not is_shown { return none }
+
+  are_quarterly = places.map(at => issues[at].date.is_season() and not is_lone_season(issues, at))
+  var rhythms = List.filled(issues.size, Rhythm.quarterly)
+  for at, rhythm in cheapest_rhythms(are_quarterly, pairs) { rhythms[places[at]] = rhythm }
+  for at in 0..issues.size {
+    if not is_lone_season(issues, at) { continue }
+    is_monthly = places_beside(issues, at).all(it => rhythms[it] == :monthly)
+    rhythms[at] = if is_monthly { :monthly } else { :quarterly }
+  }
+
+  rhythms
 }
 
-// What two neighboring issues say about the rhythm.
+fn places_beside(issues: [Issue], at: Int) -> List<Int> {
+  [at - 1, at + 1].filter(it => 0 <= it < issues.size)
+}
+
+// Whether this is a season cover whose neighbors are dated by the month or the day.
+fn is_lone_season(issues: [Issue], at: Int) -> Bool {
+  issues[at].date.is_season()
+    and issues.size > 1
+    and not places_beside(issues, at).any(it => issues[it].date.is_season())
+}
+
+// A lone season cover has no say in the rhythm if its neighbors show a pace without it.
+fn is_passed_over(issues: [Issue], at: Int) -> Bool {
+  is_lone_season(issues, at)
+    and 0 < at < issues.size - 1
+    and not Pair(issues, at - 1, at + 1).paces.is_empty()
+}
+
+// What two issues in a row say about the rhythm.
 type Pair { paces: List<Rhythm>, turns_volume: Bool, is_consecutive: Bool, has_season: Bool }
 
-fn Pair.new(before: Issue, after: Issue) -> Pair {
+fn Pair.new(issues: [Issue], from: Int, to: Int) -> Pair {
+  (before, after) = (issues[from], issues[to])
+  days = before.date.on_schedule().days_until(after.date.on_schedule())
+  var paces =
+    paces_between(before, after, days).filter(it => covers_can_show(before.date, after.date, it))
+
+  // A monthly's season cover may come up to two months into its season, or last two months longer
+  // than its numbers would. Where those begin again, the year's other season counts the other way.
+  extra_months: List<Int> = if is_lone_season(issues, to) {
+    [0, -1, -2]
+  } else if is_lone_season(issues, to - 1) {
+    if after.number.first > before.number.first { [0, 1, 2] } else { [0, 1, 2, -1, -2] }
+  } else {
+    []
+  }
+
+  if extra_months.any(it => paces_between(before, after, days - 30 * it).has(:monthly)) {
+    paces.push(:monthly)
+  }
+
   Pair {
-    paces: paces_between(before, after).filter(it => covers_can_show(before.date, after.date, it)),
+    paces,
     turns_volume: before.volumes_until(after) != 0,
     is_consecutive: before.number.is_followed_by(after.number),
     has_season: before.date.is_season() or after.date.is_season(),
@@ -53,10 +102,9 @@ fn Pair.new(before: Issue, after: Issue) -> Pair {
 
 // The pace is measured per number and not per copy, so lost issues don't slow it down. Between
 // volumes there can be two, since the numbers may run on or may begin again each year.
-fn paces_between(before: Issue, after: Issue) -> List<Rhythm> {
+fn paces_between(before: Issue, after: Issue, days: Int) -> List<Rhythm> {
   numbers = after.number.first - before.number.first
   if numbers == 0 { return [] }
-  days = before.date.on_schedule().days_until(after.date.on_schedule())
   within_year = (days - 365 * before.volumes_until(after)) / numbers
   running_on = if numbers > 0 { rhythm_at(days / numbers) } else { none }
   restarting = if within_year >= 5 { rhythm_at(within_year) } else { none }
@@ -73,7 +121,7 @@ fn covers_can_show(before: CoverDate, after: CoverDate, rhythm: Rhythm) -> Bool 
 // Editors tend to change rhythm with a new volume or after a pause, so that's a little cheaper.
 fn Pair.cost(self, from: Rhythm, to: Rhythm) -> Int {
   if from != to {
-    // A monthly's summer issue mustn't make quarterlies of the issues around it.
+    // Season covers mustn't make quarterlies of the issues around them.
     if @has_season and @paces.is_empty() { return 1 }
     return change_cost - (if @turns_volume or @paces.is_empty() { 1 } else { 0 })
   }
@@ -84,20 +132,21 @@ fn Pair.cost(self, from: Rhythm, to: Rhythm) -> Int {
   if @is_consecutive and @paces[0].days < to.days { odd_pair_cost + 1 } else { odd_pair_cost }
 }
 
-fn cover_cost(issue: Issue, rhythm: Rhythm) -> Int {
-  if issue.date.is_season() and rhythm != :quarterly { out_of_season_cost } else { 0 }
+fn cover_cost(is_quarterly: Bool, rhythm: Rhythm) -> Int {
+  if is_quarterly and rhythm != :quarterly { out_of_season_cost } else { 0 }
 }
 
 // This is the Viterbi algorithm. It keeps the cheapest way to reach each rhythm at each issue, and
 // then follows the cheapest of all back from the last.
-fn cheapest_rhythms(issues: [Issue], pairs: [Pair]) -> List<Rhythm> {
-  var costs = Rhythm.all.map(first => cover_cost(issues[0], first)), trail = List<List<Rhythm>>()
+fn cheapest_rhythms(are_quarterly: [Bool], pairs: [Pair]) -> List<Rhythm> {
+  var costs = Rhythm.all.map(first => cover_cost(are_quarterly[0], first))
+  var trail = List<List<Rhythm>>()
   for at, pair in pairs {
     sources = Rhythm.all.map(to => cheapest(from => costs[Int(from)] + pair.cost(from, to)))
     costs = Rhythm.all.map(
       to => costs[Int(sources[Int(to)])]
         + pair.cost(sources[Int(to)], to)
-        + cover_cost(issues[at + 1], to)
+        + cover_cost(are_quarterly[at + 1], to)
     )
     trail.push(sources)
   }

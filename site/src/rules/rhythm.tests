@@ -47,13 +47,40 @@ test "no rhythm is made up from too little" {
   expect letters(["May 1950 1 1", "May 1955 1 2"]) == "unknown"
 }
 
-test "a cover that names a season is a quarterly's" {
-  expect letters(["Spring 1951 3 1"]) == "q"
-  expect letters([monthly(1950, 2, from: 10), "Spring 1951 3 1", "March 1952 4 1"]) == "mmmqq"
+test "a season cover between a monthly's issues is one of them" {
+  expect letters([monthly(1950, 2, from: 10), "Spring 1951 3 1", "March 1952 4 1"]) == "mmmmm"
   expect letters([
     monthly(1950, 1, from: 4, to: 5),
     "Summer 1950 1 6-8",
     "Sep 1950 1 9",
     "Nov 1950 1 11",
-  ]) == "mmqmm"
+  ]) == "mmmmm"
+  expect letters(["June 1950 1 5", "Summer 1950 1 6", "Sep 1950 1 7"]) == "mmm"
+  expect letters([monthly(1950, 1, to: 4), "Summer 1950 1 5", "Oct 1950 1 6"]) == "mmmmmm"
+  expect letters([
+    "May 1950 1 3", "Summer 1950 1 4", "Sep 1950 1 5", "Winter 1950 1 8", "May 1951 2 3",
+  ]) == "mmmmm"
+}
+
+test "the oldest or newest season cover goes by its one neighbor" {
+  expect letters(["Summer 1950 1 6", "Sep 1950 1 7", "Oct 1950 1 8"]) == "mmm"
+  expect letters(["May 1950 1 5", "Summer 1950 1 7-8"]) == "mm"
+  expect letters([monthly(1950, 2, from: 10), "Spring 1951 3 1"]) == "mmmm"
+  expect letters(["March 1950 1 1", "Summer 1950 1 2"]) == "qq"
+}
+
+test "any other season cover is a quarterly's" {
+  autumn = monthly(1950, 2, from: 10)
+  expect letters(["Spring 1951 3 1"]) == "q"
+  expect letters([autumn, "Spring 1951 3 1\nSummer 1951 3 2", monthly(1952, 4, to: 3)])
+    == "mmmqqmmm"
+  expect letters([autumn, "Spring 1951 3 1\nJune 1951 3 2\nSep 1951 3 3\nDec 1951 3 4"])
+    == "mmmqqqq"
+  expect letters(["March 1950 1 1", "Summer 1950 1 2", "Sep 1950 1 3"]) == "qqq"
+  expect letters(["March 1950 1 1", "Summer 1950 1 2", "March 1951 2 1"]) == "qqq"
+  expect letters([
+    "1950-05-13 1 1\n1950-05-20 1 2\n1950-05-27 1 3",
+    "Summer 1950 1 4",
+    "1950-09-02 1 5\n1950-09-09 1 6\n1950-09-16 1 7",
+  ]) == "wwwqwww"
 }

@@ -30,6 +30,8 @@ type Paper {
 
 type Published { issue: Issue, months: Span }
 
+fn Published.is_season(self) -> Bool { @issue.date.is_season() }
+
 // The months of the season cover that stands for this month, if one does.
 fn Paper.season_cover_at(self, month: Int) -> Span? {
   into_season = (month + 1 - @season.month) % (if @is_twice_a_year { 6 } else { 12 })
@@ -68,29 +70,20 @@ fn Paper.published(self) -> List<Published> {
 
 // The first volume, the issue after it and the newest are spared, and so are the season covers. Two
 // of those side by side would be a quarterly's, so an issue is always left between them.
-fn lost_from(all: [Published], picks: [u8]) -> List<Published> {
-  exposed = all[..all.size - 1].filter(
-    it => not it.issue.date.is_season() and it.months.from > all[0].months.from + 12
-  )
-  var lost = List<Published>()
-  for pick in picks {
-    more = lost + [exposed[Int(pick) % exposed.size]]
-    kept = copies_left(all, more)
-    is_lone = List
-      .filled_by(kept.size - 1, at => kept[at].date.is_season() and kept[at + 1].date.is_season())
-      .all(are_seasons => not are_seasons)
-    if is_lone { lost = more }
+fn survivors(all: [Published], losses: [u8]) -> List<Published> {
+  var kept = all.list()
+  for loss in losses {
+    at = 1 + Int(loss) % (kept.size - 2)
+    is_spared = kept[at - 1].months.from < all[0].months.from + 12
+      or kept[at].is_season()
+      or (kept[at - 1].is_season() and kept[at + 1].is_season())
+    if not is_spared { _ = kept.remove(at) }
   }
 
-  all.filter(it => lost.has(it))
+  kept
 }
 
-fn copies_left(all: [Published], lost: [Published]) -> List<Issue> {
-  all.filter(it => not lost.has(it)).map(it => it.issue)
-}
-
-test "a lone season cover never changes a monthly's rhythm" (paper: Paper, picks: List<u8>) {
-  all = paper.published()
-  run = survey(copies_left(all, lost_from(all, picks)))
+test "a lone season cover never changes a monthly's rhythm" (paper: Paper, losses: List<u8>) {
+  run = survey(survivors(paper.published(), losses).map(it => it.issue))
   expect run.eras().map(era => era.rhythm) == [:monthly]
 }

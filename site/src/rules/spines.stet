@@ -29,8 +29,8 @@ pub fn Spine.room_until(self, later: Spine) -> Room {
     .widened(Room.between(@printed, later.printed, later.rhythm))
 }
 
-// The rhythm by which to judge what's missing after this issue. A monthly's summer or winter issue
-// is shelved as a quarterly's, but its volume is still a monthly one.
+// The rhythm by which to judge what's missing after this issue. A season cover may be shelved as
+// a quarterly's though its volume is of another kind.
 pub fn Spine.rhythm_until(self, later: Spine) -> Rhythm {
   last = @counted_number().last
   is_of_later_kind = @counted().volumes_until(later.counted()) == 0
