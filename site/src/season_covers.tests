@@ -1,7 +1,7 @@
 // What the page shows of a monthly that names a season on some of its covers.
 import test_tabs { css }
 import ./rules/fixtures { five_years, with_long_summer, with_summer, with_summer_and_winter }
-import ./steps { open_with }
+import ./steps { open_with, summary }
 
 with test_tabs
 
@@ -9,4 +9,22 @@ test "a monthly's season covers have its color, and start no new rhythm" {
   tab = open_with(five_years(each(with_summer, with_summer_and_winter, with_long_summer)))
   expect tab.texts(css(".eras button")) == ["Monthly 1950–1954"]
   expect tab.count(css(".shelf .held.monthly")) == tab.count(css(".shelf .held")) > 0
+}
+
+test "a whole run with season covers has no pause and no finding" {
+  (covers, count) = each((with_summer, 60), (with_summer_and_winter, 50), (with_long_summer, 50))
+  tab = open_with(five_years(covers))
+  expect summary(tab)
+    == ["1950–1954", "100% complete", "{count} of {count} on the shelf, 0 missing"]
+  expect tab.is_visible("Pauses 0") and tab.is_visible("Numbering 0")
+}
+
+test "a pause after a Summer issue begins in September" {
+  rest = five_years(with_summer, without: ["Sep 1952", "Oct 1952", "Nov 1952", "Dec 1952"])
+  tab = open_with("{rest}\nNov 1952, 3, 9\nDec 1952, 3, 10")
+  expect summary(tab) == ["1950–1954", "100% complete", "58 of 58 on the shelf, 0 missing"]
+  tab.click("Pauses 1")
+  expect tab.texts(css(".findings button"))
+    == ["Paused for 2 months · Between Summer 1952 and Nov 1952"]
+  expect tab.texts(css(".month:has(.slot-pause) .month-name")) == ["Sep–Oct"]
 }
