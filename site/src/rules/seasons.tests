@@ -1,7 +1,10 @@
 // Plays out the life of a monthly that names a season on some of its covers, so that the truth is
 // known, and checks what the survey makes of it.
+import ./calendar { Mark, stripes_of }
 import ./dates { CoverDate, Season, month_index }
+import ./entries { Entry, Holding }
 import ./issues { Issue }
+import ./layout { Layout, lay_out }
 import ./numbers { Number }
 import ./run { survey }
 import ./span { Span }
@@ -28,6 +31,11 @@ type Paper {
   volume_start: MonthOfYear,
 }
 
+type Few = Int where 0 <= it <= 4
+
+// Months early in the third volume, in which nothing but a season cover came out.
+type Rest { from: Few, months: Few }
+
 type Published { issue: Issue, months: Span }
 
 fn Published.is_season(self) -> Bool { @issue.date.is_season() }
@@ -40,15 +48,16 @@ fn Paper.season_cover_at(self, month: Int) -> Span? {
   if months.has_month(month) { months } else { none }
 }
 
-// Five whole volumes.
-fn Paper.published(self) -> List<Published> {
+// Five volumes. The numbering carries on across any `rest`.
+fn Paper.published(self, rest: Rest = Rest { from: 0, months: 0 }) -> List<Published> {
   var all = List<Published>(), first = 1
   start = month_index(1950, 1) + @volume_start
   for month in start..start + 60 {
     season = @season_cover_at(month)
     months = season else Span { from: month, to: month }
     if (month - start) % 12 == 0 and @scheme == :yearly_volumes { first = 1 }
-    if months.from != month { continue }
+    is_resting = season is none and 0 <= month - (start + 24 + rest.from) < rest.months
+    if months.from != month or is_resting { continue }
 
     volume = if @scheme == :no_volumes { none } else { some((month - start) / 12 + 1) }
     last = if @is_combined { first + months.to - months.from } else { first }
@@ -86,4 +95,36 @@ fn survivors(all: [Published], losses: [u8]) -> List<Published> {
 test "a lone season cover never changes a monthly's rhythm" (paper: Paper, losses: List<u8>) {
   run = survey(survivors(paper.published(), losses).map(it => it.issue))
   expect run.eras().map(era => era.rhythm) == [:monthly]
+}
+
+fn layout_of(kept: [Published]) -> Layout {
+  entry = Entry { date: "", volume: "", number: "" }
+  holdings = List.filled_by(kept.size, at => Holding { position: at, entry, issue: kept[at].issue })
+  lay_out(survey(kept.map(it => it.issue)), holdings)
+}
+
+// The months that have this mark in the overview.
+fn months_marked(layout: Layout, mark: Mark) -> List<Int> {
+  stripes_of(layout.items)
+    .filter(stripe => stripe.mark == mark)
+    .flat_map(stripe => List.filled_by(stripe.months, at => stripe.from + at))
+}
+
+// Whether its cover names this month, or this month's season.
+fn Published.names(self, month: Int) -> Bool {
+  if @is_season() { (month + 1) / 3 == (@months.from + 1) / 3 } else { month == @months.from }
+}
+
+fn months_of_run(kept: [Published]) -> List<Int> {
+  (from, to) = (kept[0].months.from, kept[kept.size - 1].months.from)
+  List.filled_by(to - from + 1, at => from + at)
+}
+
+test "a month is paused just if no cover names it or its season" (paper: Paper, rest: Rest) {
+  all = paper.published(rest: rest)
+  layout = layout_of(all)
+  months = months_of_run(all)
+  silent = months.filter(month => not all.any(it => it.names(month)))
+  expect months_marked(layout, :paused) == silent
+  expect months.filter(it => not layout.pauses_in(Span { from: it, to: it }).is_empty()) == silent
 }
