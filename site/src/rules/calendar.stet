@@ -1,6 +1,7 @@
 // Sums the shelf up as one mark for each month, so that a century fits on a screen.
 import ./layout { Item }
 import ./rhythm { Rhythm }
+import ./span { Span }
 
 pub type Mark = paused | held(Rhythm) | mistake | partly_missing | missing
 
@@ -35,6 +36,14 @@ fn marks_of(items: [Item]) -> Map<Int, Mark> {
     }
   }
 
+  // A monthly's season cover has whichever of its months nothing else has.
+  for item in items {
+    :book(book) = item.thing else continue
+    years = Span.of_years(items[0].month / 12, items[items.size - 1].month / 12)
+    season = book.spine.season()?.within(years) else continue
+    for month in season.from..=season.to { _ = marks.get_or_insert(month, mark_of(item).0) }
+  }
+
   marks
 }
 
@@ -53,7 +62,7 @@ fn mark_of(item: Item) -> (Mark, Int) {
       )
     }
     :ghost(ghost, _) => (:missing, ghost.rhythm.months)
-    :pause(gap, _) => (:paused, gap.after.printed.date.month() - item.month)
+    :pause(gap, _) => (:paused, gap.resumed() - item.month)
     :mistake(gap, _) => (:mistake, gap.after.rhythm.months)
   }
 }

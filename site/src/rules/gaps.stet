@@ -44,6 +44,9 @@ pub type Gap {
 
 pub fn Gap.is_pause(self) -> Bool { @numbering.step == :unbroken and @room.least > 0 }
 
+// The month by which a pause is over.
+pub fn Gap.resumed(self) -> Int { @after.widest().date.month() }
+
 pub fn Gap.is_mistake(self) -> Bool {
   match @numbering.step {
     :unbroken => false

@@ -91,7 +91,7 @@ pub fn Layout.place_of(self, entry: Entry) -> Size? {
 pub fn Layout.pauses_in(self, span: Span) -> List<Thing> {
   @items.filter_map(item => {
     :pause(gap, _) = item.thing else return none
-    last = max(gap.after.printed.date.month() - 1, item.month)
+    last = max(gap.resumed() - 1, item.month)
     if item.month <= span.to and span.from <= last { some(item.thing) } else { none }
   })
 }
@@ -147,23 +147,22 @@ fn book_of(spine: Spine, nearby: Map<Int, List<Holding>>) -> Book {
 fn items_in_gap(gap: Gap, between: (Entry, Entry)) -> List<Item> {
   var items =
     gap.ghosts.map(ghost => Item { month: ghost.issue.date.month(), thing: :ghost(ghost, between) })
-  resumed = gap.after.printed.date.month()
   if gap.is_pause() {
     items.push(Item {
-      month: min(month_next_due(gap.before), resumed),
+      month: min(month_next_due(gap.before), gap.resumed()),
       thing: :pause(gap, between),
     })
   }
 
   if gap.is_mistake() {
-    items.push(Item { month: resumed, thing: :mistake(gap, between) })
+    items.push(Item { month: gap.after.printed.date.month(), thing: :mistake(gap, between) })
   }
 
   items
 }
 
 fn month_next_due(spine: Spine) -> Int {
-  date = spine.printed.date
+  date = spine.widest().date
   if spine.rhythm.months > 0 {
     return max(date.month() + spine.rhythm.months, date.last_month() + 1)
   }
@@ -186,7 +185,7 @@ fn label_under(item: Item, width: Int) -> Text {
   date: CoverDate? = match item.thing {
     :book(book) => book.spine.printed.date
     :ghost(ghost, _) => ghost.issue.date
-    :pause(gap, _) => CoverDate.over(item.month, gap.after.printed.date.month() - 1, :month)
+    :pause(gap, _) => CoverDate.over(item.month, gap.resumed() - 1, :month)
     :mistake(_, _) => none
   }
 

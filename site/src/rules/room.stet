@@ -1,6 +1,6 @@
 // What the dates alone say about the space between two issues.
 import time
-import ./dates { CoverDate }
+import ./dates { CoverDate, season_start }
 import ./issues { Issue }
 import ./rhythm { Rhythm }
 
@@ -79,7 +79,7 @@ pub fn expected_date(
   start = if is_seasonal { from.last_month() } else { from.month() }
   month = to.month() - steps_back(to.month() - start, rhythm.months, place, count, is_even)
   date = if is_seasonal {
-    season = month - (month + 1) % 3
+    season = season_start(month)
     CoverDate.over(season, season, :season)
   } else {
     CoverDate.over(month, month, :month)

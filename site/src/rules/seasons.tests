@@ -56,7 +56,11 @@ fn Paper.published(self, rest: Rest = Rest { from: 0, months: 0 }) -> List<Publi
     season = @season_cover_at(month)
     months = season else Span { from: month, to: month }
     if (month - start) % 12 == 0 and @scheme == :yearly_volumes { first = 1 }
-    is_resting = season is none and 0 <= month - (start + 24 + rest.from) < rest.months
+
+    // Two season covers side by side would be a quarterly's.
+    parts_seasons = all.last()?.is_season() == true and @season_cover_at(month + 1) is not none
+    is_resting =
+      season is none and not parts_seasons and 0 <= month - (start + 24 + rest.from) < rest.months
     if months.from != month or is_resting { continue }
 
     volume = if @scheme == :no_volumes { none } else { some((month - start) / 12 + 1) }
@@ -120,11 +124,22 @@ fn months_of_run(kept: [Published]) -> List<Int> {
   List.filled_by(to - from + 1, at => from + at)
 }
 
-test "a month is paused just if no cover names it or its season" (paper: Paper, rest: Rest) {
+test "a month is paused just if no cover beside it names it or its season" (
+  paper: Paper,
+  rest: Rest,
+) {
   all = paper.published(rest: rest)
   layout = layout_of(all)
   months = months_of_run(all)
-  silent = months.filter(month => not all.any(it => it.names(month)))
+  silent = months.filter(month => {
+    next = all.count(it => it.months.from < month)
+    not all[max(next - 1, 0)..next + 1].any(it => it.names(month))
+  })
+
   expect months_marked(layout, :paused) == silent
   expect months.filter(it => not layout.pauses_in(Span { from: it, to: it }).is_empty()) == silent
+
+  // Nor does the overview leave any month blank.
+  stripes = stripes_of(layout.items)
+  expect months.all(month => stripes.any(it => 0 <= month - it.from < it.months))
 }

@@ -1,4 +1,5 @@
 // Stands the issues in order of date, and picks out any whose number doesn't suit its place.
+import ./dates { CoverDate, season_start }
 import ./issues { Issue }
 import ./misdated { find_misdated }
 import ./numbers { Number }
@@ -24,9 +25,29 @@ pub fn Spine.counted(self) -> Issue { Issue { date: @printed.date, number: @coun
 // Gaps are only measured between issues that belong where they stand.
 pub fn Spine.is_in_place(self) -> Bool { @standing is :in_sequence | :misprint(_) }
 
+// The months that a monthly's season cover may stand for. Any other issue has none.
+pub fn Spine.season(self) -> Span? {
+  if @rhythm != :monthly or not @printed.date.is_season() { return none }
+  Span {
+    from: season_start(@printed.date.month()),
+    to: season_start(@printed.date.last_month()) + 2,
+  }
+}
+
+// The issue with all of its season, no month of which is a pause.
+pub fn Spine.widest(self) -> Issue {
+  season = @season() else return @printed
+  date = CoverDate.over(season.from, season.to, :month) else panic("those are a cover's months")
+  Issue { date, number: @printed.number }
+}
+
 pub fn Spine.room_until(self, later: Spine) -> Room {
-  Room.between(@printed, later.printed, @rhythm)
-    .widened(Room.between(@printed, later.printed, later.rhythm))
+  @room_by(@rhythm, later).widened(@room_by(later.rhythm, later))
+}
+
+fn Spine.room_by(self, rhythm: Rhythm, later: Spine) -> Room {
+  least = Room.between(@widest(), later.widest(), rhythm).least
+  Room { least, most: max(Room.between(@printed, later.printed, rhythm).most, least) }
 }
 
 // The rhythm by which to judge what's missing after this issue. A season cover may be shelved as
