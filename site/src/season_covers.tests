@@ -1,7 +1,7 @@
 // What the page shows of a monthly that names a season on some of its covers.
 import test_tabs { css }
 import ./rules/fixtures { five_years, with_long_summer, with_summer, with_summer_and_winter }
-import ./steps { open_with, summary }
+import ./steps { column, open_with, summary }
 
 with test_tabs
 
@@ -27,4 +27,24 @@ test "a pause after a Summer issue begins in September" {
   expect tab.texts(css(".findings button"))
     == ["Paused for 2 months · Between Summer 1952 and Nov 1952"]
   expect tab.texts(css(".month:has(.slot-pause) .month-name")) == ["Sep–Oct"]
+}
+
+test "an issue that's lost beside a season cover is wanted" {
+  (covers, lost, count, wanted) = each(
+    (with_summer, "June 1952", 60, "Vol. 3, No. 6 · June 1952"),
+    (with_summer, "Sep 1952", 60, "Vol. 3, No. 9 · September 1952"),
+    (with_summer_and_winter, "Oct 1952", 50, "Vol. 3, No. 8 · October 1952"),
+    (with_summer_and_winter, "Nov 1952", 50, "Vol. 3, No. 9 · November 1952"),
+  )
+  tab = open_with(five_years(covers, without: [lost]))
+  expect summary(tab)
+    == ["1950–1954", "98% complete", "{count - 1} of {count} on the shelf, 1 missing"]
+  expect (column(tab, 1) + column(tab, 2)).join(" · ") == wanted
+  expect tab.is_visible("Pauses 0") and tab.is_visible("Numbering 0")
+}
+
+test "a lost Summer issue is wanted by both of its numbers" {
+  tab = open_with(five_years(with_summer, without: ["Summer 1952"]))
+  expect summary(tab) == ["1950–1954", "96% complete", "58 of 60 on the shelf, 2 missing"]
+  expect column(tab, 1) == ["Vol. 3, No. 7", "Vol. 3, No. 8"]
 }
