@@ -143,3 +143,27 @@ test "a month is paused just if no cover beside it names it or its season" (
   stripes = stripes_of(layout.items)
   expect months.all(month => stripes.any(it => 0 <= month - it.from < it.months))
 }
+
+test "within a volume, just the lost issues are wanted, each for a month of its own" (
+  paper: Paper,
+  losses: List<u8>,
+) {
+  all = paper.published()
+  kept = survivors(all, losses)
+  run = survey(kept.map(it => it.issue))
+  expect run.spines.all(it => it.standing == :in_sequence)
+    and not run.gaps.any(it => it.is_mistake())
+
+  for at in 1..kept.size {
+    (before, after) = (kept[at - 1], kept[at])
+    if before.issue.number.volume != after.issue.number.volume { continue }
+    lost = all.filter(it => before.months.from < it.months.from < after.months.from)
+    ghosts = run.gaps.filter(gap => gap.after.printed == after.issue).flat_map(gap => gap.ghosts)
+    expect ghosts.map(it => it.issue.number) == lost.map(it => it.issue.number)
+  }
+
+  dates = kept.map(it => it.issue.date) + run.ghosts().map(it => it.issue.date)
+  taken = dates.filter(it => not it.is_season()).map(it => it.month())
+  expect Set.of(taken).size == taken.size
+  expect kept.all(it => taken.count(month => it.names(month)) < 3)
+}
