@@ -26,6 +26,12 @@ test "a weekly's month can be partly missing" {
   expect stripes(tab, "missing") == ["1950 1 1"] and stripes(tab, "partly_missing") == ["1950 2 1"]
 }
 
+test "a month that's lost from a season is missing, and the cover has the rest" {
+  tab = open_with("{monthly(1950, 1, to: 5)}\nSummer 1950, 1, 7-8\n{monthly(1950, 1, from: 9)}")
+  expect stripes(tab, "missing") == ["1950 5 1"]
+  expect stripes(tab, "monthly") == ["1950 0 5", "1950 6 6"]
+}
+
 test "a drag selects years in either direction, and ends when it's let go" {
   tab = open_with(box)
   tab.point_at(css(".calendar"), 1951.5, 6.0)

@@ -31,7 +31,12 @@ fn marks_of(items: [Item]) -> Map<Int, Mark> {
 
     // The last mark stops at the end of its year, as the shelf does.
     next = items.get(at + 1)?.month else ((item.month / 12 + 1) * 12)
-    for month in item.month..max(min(item.month + months, next), item.month + 1) {
+
+    // A monthly's season cover leaves its first month to whatever is already there.
+    has_season = item.thing is :book(book) and book.spine.season() is not none
+    moves_on = has_season and marks.has(item.month) and item.month + 1 < next
+    start = if moves_on { item.month + 1 } else { item.month }
+    for month in start..max(min(start + months, next), start + 1) {
       marks[month] = combined(marks.get(month) else mark, mark)
     }
   }

@@ -81,11 +81,11 @@ pub fn Gap.between(before: Spine, after: Spine, strays: Size, habit: Habit, shel
   }
 
   by_dates = before.room_until(after)
-  room = Room { least: max(by_dates.least - strays, 0), most: by_dates.most }
+  room = Room { ..by_dates, least: max(by_dates.least - strays, 0) }
   numbering = if before.printed.number.is_followed_by(after.printed.number) {
     Numbering { step: :unbroken }
   } else {
-    numbering_between(before.counted(), after.counted(), room, before.rhythm, habit)
+    numbering_between(before, after, room, habit)
   }
 
   candidates = ghosts_for(numbering.skipped, before, after, room)
@@ -136,13 +136,16 @@ fn ghosts_for(skipped: [Number], before: Spine, after: Spine, room: Room) -> Lis
 
   // If there's room to spare, a double issue after the gap is dated by its second month, and has
   // taken up the one before as well.
-  spare = max(room.most - count - undated_numbers(before.printed, before.rhythm), 0)
-  places = count + min(undated_numbers(after.printed, before.rhythm), spare)
+  doubled = undated_numbers(before.widest(), before.rhythm)
+  spare = max(room.out_of_season() - count - doubled, 0)
+  places = count + min(undated_numbers(after.widest(), before.rhythm), spare)
+
+  // A season cover gives up no more of its months than the ghosts need.
+  from = before.nearest(after.widest().date.month() - places - 1).date
+  to = after.nearest(from.last_month() + doubled + places + 1).date
   List.filled_by(count, place => {
     number = skipped[place]
-    date = expected_date(
-      before.printed.date, after.printed.date, before.rhythm, place, places, has_paused,
-    )
+    date = expected_date(from, to, before.rhythm, place, places, has_paused)
     next = after.counted_number()
     is_before_next =
       number.last < next.first and (number.volume == next.volume or number.volume is none)

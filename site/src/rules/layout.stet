@@ -111,12 +111,15 @@ fn items_of(run: Run, holdings: [Holding]) -> List<Item> {
   var items = List<Item>(), next_gap = 0
   for spine in run.spines {
     book = book_of(spine, nearby)
-    if run.gaps.get(next_gap) is some(gap) and gap.after == spine {
-      items.append(items_in_gap(gap, (book_of(gap.before, nearby).cover, book.cover)))
+    var month = spine.printed.date.month()
+    if run.gaps.get(next_gap) is some(gap) and gap.after.printed == spine.printed {
+      // A season cover may come after an issue of its second month.
+      month = max(month, gap.ghosts.last()?.issue.date.month() else month)
+      items.append(items_in_gap(gap, (book_of(gap.before, nearby).cover, book.cover), month))
       next_gap += 1
     }
 
-    items.push(Item { month: spine.printed.date.month(), thing: :book(book) })
+    items.push(Item { month, thing: :book(book) })
   }
 
   // A stray can stand in the middle of a gap.
@@ -144,7 +147,7 @@ fn book_of(spine: Spine, nearby: Map<Int, List<Holding>>) -> Book {
   Book { spine, cover: cover.entry, copies }
 }
 
-fn items_in_gap(gap: Gap, between: (Entry, Entry)) -> List<Item> {
+fn items_in_gap(gap: Gap, between: (Entry, Entry), next_month: Int) -> List<Item> {
   var items =
     gap.ghosts.map(ghost => Item { month: ghost.issue.date.month(), thing: :ghost(ghost, between) })
   if gap.is_pause() {
@@ -155,7 +158,7 @@ fn items_in_gap(gap: Gap, between: (Entry, Entry)) -> List<Item> {
   }
 
   if gap.is_mistake() {
-    items.push(Item { month: gap.after.printed.date.month(), thing: :mistake(gap, between) })
+    items.push(Item { month: next_month, thing: :mistake(gap, between) })
   }
 
   items

@@ -42,8 +42,9 @@ pub fn find_misdated(spines: [Spine]) -> Map<Size, Span> {
   Map.of(matches, it => (it.at, months_of_gap(it.ghost)))
 }
 
+// A ghost may be dated later than the first month of a season cover that follows it.
 fn months_of_gap(ghost: Ghost) -> Span {
-  Span { from: ghost.window.0.month(), to: ghost.window.1.month() }
+  Span { from: ghost.window.0.month(), to: max(ghost.window.1.month(), ghost.issue.date.month()) }
 }
 
 // Whether two copies in a row have no volume, and numbers too high to have begun again that year.

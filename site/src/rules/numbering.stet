@@ -1,8 +1,8 @@
 // What the numbers say about the space between two issues.
-import ./issues { Issue }
 import ./numbers { Number }
 import ./rhythm { Rhythm }
 import ./room { Room }
+import ./spines { Spine }
 import ./volumes { Habit }
 
 pub type Step = unbroken | skips | skips_volume | repeats | goes_back
@@ -10,25 +10,19 @@ pub type Step = unbroken | skips | skips_volume | repeats | goes_back
 // `skipped` may stop once it has more numbers than the dates have room for.
 pub data Numbering { step: Step, skipped: List<Number> = [] }
 
-pub fn numbering_between(
-  before: Issue,
-  after: Issue,
-  room: Room,
-  rhythm: Rhythm,
-  habit: Habit,
-) -> Numbering {
-  spec count = after.number.first - before.number.last - 1
+pub fn numbering_between(before: Spine, after: Spine, room: Room, habit: Habit) -> Numbering {
+  spec earlier = before.counted_number()
+  spec later = after.counted_number()
   claim if result.step == :unbroken { result.skipped.is_empty() }
-  claim if before.number.volume is not none and before.number.volume == after.number.volume {
-    result.skipped.size == max(min(count, room.most + 1), 0)
+  claim if earlier.volume is not none and earlier.volume == later.volume {
+    result.skipped.size == max(min(later.first - earlier.last - 1, room.most + 1), 0)
       and every at, number in result.skipped {
-        number.volume == before.number.volume
-          and number.first == number.last == before.number.last + 1 + at
+        number.volume == earlier.volume and number.first == number.last == earlier.last + 1 + at
       }
   }
 
-  (from, to) = (before.number, after.number)
-  turns = before.volumes_until(after)
+  (from, to) = (before.counted_number(), after.counted_number())
+  turns = before.counted().volumes_until(after.counted())
   if turns == 0 or from.is_followed_by(to) { return counting_on(from, to, room) }
   if turns < 0 { return Numbering { step: :goes_back } }
 
@@ -38,8 +32,8 @@ pub fn numbering_between(
   turn = Turn {
     from,
     to,
-    room: Room.between(before, after, rhythm),
-    rhythm,
+    room: before.room_by(before.rhythm, after),
+    rhythm: before.rhythm,
     habit,
     volumes_between,
   }

@@ -9,8 +9,7 @@ fn last_step(lines: [Str]) -> (Step, Text) {
   spines = line_up(issues, List.filled(issues.size, Rhythm.monthly))
   (before, after) = (spines[spines.size - 2], spines[spines.size - 1])
   habit = habit_near(before, volume_ends(spines))
-  found =
-    numbering_between(before.printed, after.printed, before.room_until(after), :monthly, habit)
+  found = numbering_between(before, after, before.room_until(after), habit)
   (found.step, found.skipped.map(it => "{it.volume else 0}.{it.first}").join(" "))
 }
 

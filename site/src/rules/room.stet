@@ -5,8 +5,11 @@ import ./issues { Issue }
 import ./rhythm { Rhythm }
 
 // How many issues were due between two dates. It's a range because covers can be vague: a weekly
-// may give only its month, and a double issue only one of its dates.
-pub data Room { least: Int, most: Int } where 0 <= least <= most
+// may give only its month, and a double issue only one of its dates. `in_season` is how many of the
+// most are months that a monthly's season cover would have to leave free.
+pub data Room { least: Int, most: Int, in_season: Int = 0 } where 0 <= least <= most
+
+pub fn Room.out_of_season(self) -> Int { @most - @in_season }
 
 pub fn Room.between(before: Issue, after: Issue, rhythm: Rhythm) -> Room {
   (from, to) = (before.date.on_schedule(), after.date.on_schedule())
@@ -25,7 +28,9 @@ pub fn Room.between(before: Issue, after: Issue, rhythm: Rhythm) -> Room {
 
 // Where the rhythm changes, either one may have held in between.
 pub fn Room.widened(self, other: Room) -> Room {
-  Room { least: min(@least, other.least), most: max(@most, other.most) }
+  most = max(@most, other.most)
+  in_season = most - max(@out_of_season(), other.out_of_season())
+  Room { least: min(@least, other.least), most, in_season }
 }
 
 fn by_days(from: CoverDate, to: CoverDate, rhythm: Rhythm) -> (Int, Int) {

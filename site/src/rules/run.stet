@@ -36,12 +36,15 @@ fn gaps_among(spines: [Spine]) -> List<Gap> {
   }
 
   ends = volume_ends(spines.filter(spine => spine.is_in_place()))
-  var gaps = List<Gap>()
+  var gaps = List<Gap>(), follows: Int? = none
   for at, spine in spines {
     if not spine.is_in_place() { continue }
     previous = spines[..at].find_last_where(it => it.is_in_place()) else continue
-    before = Spine { ..spines[previous], rhythm: spines[previous].rhythm_until(spine) }
-    gap = Gap.between(before, spine, at - previous - 1, habit_near(before, ends), spines)
+    before = Spine { ..spines[previous], rhythm: spines[previous].rhythm_until(spine), follows }
+    precedes = spines[at + 1..].first_where(it => it.is_in_place())?.printed.date.month()
+    after = Spine { ..spine, precedes }
+    gap = Gap.between(before, after, at - previous - 1, habit_near(before, ends), spines)
+    follows = (gap.ghosts.last()?.issue else before.printed).date.last_month()
     if gap.is_pause() or gap.is_mistake() or not gap.ghosts.is_empty() { gaps.push(gap) }
   }
 

@@ -143,3 +143,30 @@ test "a monthly's losses still show beside its summer and winter issues" {
     "Jan 1952 3 1",
   ]) == ["Vol. 2, No. 12, December 1951, volume_end"]
 }
+
+test "a season cover keeps one of its months, and spares each of the others once" {
+  spring = monthly(1950, 1, to: 5)
+  expect wanted([spring, "Summer 1950 1 7", "Sep 1950 1 9"])
+    == ["Vol. 1, No. 6, June 1950, clear", "Vol. 1, No. 8, August 1950, clear"]
+  expect wanted([spring, "Summer 1950 1 8", "Sep 1950 1 11"])
+    == ["Vol. 1, No. 6, June 1950, clear", "Vol. 1, No. 7, July 1950, clear"]
+  expect findings([spring, "Summer 1950 1 8", "Sep 1950 1 11"]) == (2, 0, 1)
+  expect wanted([spring, "June 1950 1 6", "Summer 1950 1 7", "Sep 1950 1 10"])
+    == ["Vol. 1, No. 8, August 1950, number_unsure"]
+  expect wanted([spring, "Summer 1950 1 8", "Aug 1950 1 9"])
+    == ["Vol. 1, No. 6, June 1950, number_unsure"]
+}
+
+test "a misprint on or beside a season cover is no loss" {
+  rest = each("Summer 1950 1 8\nSep 1950 1 8", "Summer 1950 1 7\nSep 1950 1 9")
+  expect findings([monthly(1950, 1, to: 6), rest, "Oct 1950 1 9"]) == (0, 0, 0)
+}
+
+test "a copy with the wrong year fills its hole within a season" {
+  expect findings([
+    monthly(1950, 1, to: 6),
+    "July 1960 1 7",
+    "Summer 1950 1 8",
+    monthly(1950, 1, from: 9),
+  ]) == (0, 0, 0)
+}

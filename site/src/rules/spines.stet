@@ -12,8 +12,15 @@ import ./span { Span }
 // in the months of its `home`.
 pub type Standing = in_sequence | misprint(meant: Number) | stray | misdated(home: Span)
 
-// An issue on the shelf. `printed` is never corrected.
-pub data Spine { printed: Issue, rhythm: Rhythm, standing: Standing = :in_sequence }
+// An issue on the shelf. `printed` is never corrected. `follows` and `precedes` are the nearest
+// months that other issues are known to take, which a season cover can't have too.
+pub data Spine {
+  printed: Issue,
+  rhythm: Rhythm,
+  standing: Standing = :in_sequence,
+  follows: Int? = none,
+  precedes: Int? = none,
+}
 
 // The number that this issue is taken to have, when looking for gaps.
 pub fn Spine.counted_number(self) -> Number {
@@ -28,16 +35,25 @@ pub fn Spine.is_in_place(self) -> Bool { @standing is :in_sequence | :misprint(_
 // The months that a monthly's season cover may stand for. Any other issue has none.
 pub fn Spine.season(self) -> Span? {
   if @rhythm != :monthly or not @printed.date.is_season() { return none }
-  Span {
-    from: season_start(@printed.date.month()),
-    to: season_start(@printed.date.last_month()) + 2,
-  }
+  (first, last) =
+    (season_start(@printed.date.month()), season_start(@printed.date.last_month()) + 2)
+  from = @follows.map(month => (month + 1).clamp(first, last)) else first
+  to = @precedes.map(month => (month - 1).clamp(from, last)) else last
+  Span { from, to }
 }
 
 // The issue with all of its season, no month of which is a pause.
-pub fn Spine.widest(self) -> Issue {
+pub fn Spine.widest(self) -> Issue { @dated(@season() else return @printed) }
+
+// The issue with just one month of its season, the nearest to this one.
+pub fn Spine.nearest(self, month: Int) -> Issue {
   season = @season() else return @printed
-  date = CoverDate.over(season.from, season.to, :month) else panic("those are a cover's months")
+  own = month.clamp(season.from, season.to)
+  @dated(Span { from: own, to: own })
+}
+
+fn Spine.dated(self, months: Span) -> Issue {
+  date = CoverDate.over(months.from, months.to, :month) else panic("those are a cover's months")
   Issue { date, number: @printed.number }
 }
 
@@ -45,9 +61,12 @@ pub fn Spine.room_until(self, later: Spine) -> Room {
   @room_by(@rhythm, later).widened(@room_by(later.rhythm, later))
 }
 
-fn Spine.room_by(self, rhythm: Rhythm, later: Spine) -> Room {
-  least = Room.between(@widest(), later.widest(), rhythm).least
-  Room { least, most: max(Room.between(@printed, later.printed, rhythm).most, least) }
+// A season cover leaves the least room if it takes all of its months, and the most if it takes one.
+pub fn Spine.room_by(self, rhythm: Rhythm, later: Spine) -> Room {
+  outside = Room.between(@widest(), later.widest(), rhythm)
+  if @season() is none and later.season() is none { return outside }
+  room = outside.widened(Room.between(@nearest(0), later.nearest(Int.max_value()), rhythm))
+  Room { least: outside.least, most: room.most, in_season: room.most - outside.most }
 }
 
 // The rhythm by which to judge what's missing after this issue. A season cover may be shelved as
@@ -118,11 +137,12 @@ fn lies_between(before: Spine, issue: Issue, after: Spine) -> Bool {
   before.counted().is_numbered_before(issue) and issue.is_numbered_before(after.printed)
 }
 
-// Whether the dates allow for every number between two issues of a volume.
+// Whether the dates allow for every number between two issues of a volume. A month that a season
+// cover could spare is too little to excuse a number that's out of order.
 pub fn could_lead_to(earlier: Spine, later: Spine) -> Bool {
   (from, to) = (earlier.counted(), later.counted())
   skipped = to.number.first - from.number.last - 1
-  from.volumes_until(to) == 0 and 0 <= skipped <= earlier.room_until(later).most
+  from.volumes_until(to) == 0 and 0 <= skipped <= earlier.room_until(later).out_of_season()
 }
 
 // Counts on from one neighbor and back from the other, first by the dates, and then as if the paper
