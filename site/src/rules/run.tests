@@ -170,3 +170,24 @@ test "a copy with the wrong year fills its hole within a season" {
     monthly(1950, 1, from: 9),
   ]) == (0, 0, 0)
 }
+
+test "a volume that ends or begins with a winter issue isn't lengthened into its season" {
+  longer = "{monthly(1949, 1, from: 7, to: 10)}\nWinter 1949 1 11\nFeb 1950 2 1"
+  shorter = "Sep 1950 2 7\nOct 1950 2 8\nNov 1950 2 9\nWinter 1950 2 10"
+  spring = "Mar 1950 2 2\nApr 1950 2 3\nMay 1950 2 4\nJune 1950 2 5\nSummer 1950 2 6"
+  expect wanted([longer, spring, shorter, "Feb 1951 3 1"]).is_empty()
+  expect wanted([shorter, "Mar 1951 3 2"]) == ["Vol. 3, No. 1, February 1951, clear"]
+  expect wanted([
+    monthly(1949, 1),
+    monthly(1950, 2, to: 6),
+    "Summer 1950 2 7\nSep 1950 2 8\nOct 1950 2 9\nNov 1950 2 10\nDec 1950 2 11",
+    "Winter 1951 3 1\nMar 1951 3 2",
+  ]).is_empty()
+}
+
+test "a gap that runs into the next volume's season cover wants the ends of both" {
+  summer = each("Summer 1951 2 6-8", "Summer 1951 2 7-8", "Summer 1951 2 8")
+  found = wanted([monthly(1950, 1, to: 3), summer, "Sep 1951 2 9"])
+  expect found[8] == "Vol. 1, No. 12, December 1950, volume_end"
+  expect found[9] == "Vol. 2, No. 1, January 1951, clear"
+}
