@@ -144,7 +144,17 @@ test "a month is paused just if no cover beside it names it or its season" (
   expect months.all(month => stripes.any(it => 0 <= month - it.from < it.months))
 }
 
-test "within a volume, just the lost issues are wanted, each for a month of its own" (
+fn is_at_end_of_volume(number: Number, kept: [Published]) -> Bool {
+  not kept.any(
+    it => it.issue.number.volume == number.volume and it.issue.number.first > number.first
+  )
+}
+
+test "unbroken numbering beside a season cover wants nothing" (paper: Paper, rest: Rest) {
+  expect survey(paper.published(rest: rest).map(it => it.issue)).ghosts().is_empty()
+}
+
+test "just the lost issues are wanted, each for a month of its own" (
   paper: Paper,
   losses: List<u8>,
 ) {
@@ -154,12 +164,15 @@ test "within a volume, just the lost issues are wanted, each for a month of its 
   expect run.spines.all(it => it.standing == :in_sequence)
     and not run.gaps.any(it => it.is_mistake())
 
-  for at in 1..kept.size {
-    (before, after) = (kept[at - 1], kept[at])
-    if before.issue.number.volume != after.issue.number.volume { continue }
-    lost = all.filter(it => before.months.from < it.months.from < after.months.from)
-    ghosts = run.gaps.filter(gap => gap.after.printed == after.issue).flat_map(gap => gap.ghosts)
-    expect ghosts.map(it => it.issue.number) == lost.map(it => it.issue.number)
+  // Three volumes that lose their ends may pass for a yearly pause.
+  lost = all.filter(it => not kept.has(it)).map(it => it.issue.number)
+  length = all[all.size - 1].issue.number.last
+  if paper.scheme == :yearly_volumes and lost.count(it => it.last == length) >= 3 {
+    wanted = run.ghosts().map(it => it.issue.number)
+    expect wanted.all(number => lost.has(number))
+    expect lost.all(number => wanted.has(number) or is_at_end_of_volume(number, kept))
+  } else {
+    expect run.ghosts().map(it => it.issue.number.first) == lost.map(number => number.first)
   }
 
   dates = kept.map(it => it.issue.date) + run.ghosts().map(it => it.issue.date)
