@@ -119,8 +119,9 @@ fn ghost_between(before: Spine, number: Number, after: Spine) -> Ghost? {
   if not is_between(before.printed.number, number, after.printed.number) { return none }
   first = Number.single(number.volume, number.first)
   length = before.rhythm.per_year + before.rhythm.slack
+  last_months = List.filled_by(12, month => month)
   [true, false]
-    .map(restarts => Habit { length, is_settled: false, restarts })
+    .map(restarts => Habit { length, is_settled: false, restarts, last_months })
     .flat_map(habit => Gap.between(before, after, 0, habit, []).ghosts)
     .first_where(ghost => first.fills(ghost.issue.number))
 }

@@ -32,6 +32,7 @@ pub fn numbering_between(before: Spine, after: Spine, room: Room, habit: Habit) 
   turn = Turn {
     from,
     to,
+    month: before.nearest(0).date.last_month(),
     room: before.room_by(before.rhythm, after),
     rhythm: before.rhythm,
     habit,
@@ -56,10 +57,12 @@ fn numbers_from(volume: Int?, first: Int, count: Int) -> List<Number> {
   List.filled_by(count, at => Number.single(volume, first + at))
 }
 
-// The passage from one volume into a later one. `room` and `rhythm` go by the old volume.
+// The passage from one volume into a later one. `month` is that of `from`, and `room` and `rhythm`
+// go by its volume.
 type Turn {
   from: Number,
   to: Number,
+  month: Int,
   room: Room,
   rhythm: Rhythm,
   habit: Habit,
@@ -70,7 +73,9 @@ type Turn {
 fn Turn.runs_on(self) -> Bool {
   if @to.first > @rhythm.per_year + @rhythm.slack { return true }
   if @to.first <= @from.last or @habit.restarts { return false }
-  @to.first == @from.last + 1 or @length_to_fill(@room.most) != @rhythm.per_year
+  fills_year =
+    @length_to_fill(@room.out_of_season()) <= @rhythm.per_year <= @length_to_fill(@room.most)
+  @to.first == @from.last + 1 or not fills_year
 }
 
 // Lists the end of the old volume, any whole volumes, and the start of the new one.
@@ -95,6 +100,15 @@ fn Turn.length_to_fill(self, count: Int) -> Int {
   (count - @opening() + @from.last) / (@volumes_between + 1)
 }
 
+// The longest that the dates let the old volume be. No number is seen to be skipped at its end, so
+// it only takes months from a season cover to reach one in which other volumes have ended.
+fn Turn.length_by_dates(self) -> Int {
+  reachable = @habit.last_months
+    .map(month => @from.last + (month - @month).floor_mod(12))
+    .filter(length => length <= @length_to_fill(@room.most))
+  max(@length_to_fill(@room.out_of_season()), reachable.max() else 0)
+}
+
 // No cover says that it's the last of its volume, so a later number needs evidence. The new volume
 // has to have begun on time, or else the old one was cut short by a pause. And the volumes nearby
 // have to run longer, unless they say little and the numbering is broken here anyway.
@@ -102,7 +116,7 @@ fn Turn.old_length(self) -> Int {
   longest = max(@habit.length, @rhythm.per_year + @rhythm.slack)
   at_least = @length_to_fill(@room.least)
   if at_least > longest { return @from.last }
-  by_dates = @length_to_fill(@room.most)
+  by_dates = @length_by_dates()
   is_broken = @opening() > 0 or @volumes_between > 0
   if is_broken and not @habit.is_settled { return min(by_dates, max(at_least, @rhythm.per_year)) }
   is_early = by_dates + @rhythm.slack < @habit.length

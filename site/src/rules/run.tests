@@ -186,8 +186,13 @@ test "a volume that ends or begins with a winter issue isn't lengthened into its
 }
 
 test "a gap that runs into the next volume's season cover wants the ends of both" {
-  summer = each("Summer 1951 2 6-8", "Summer 1951 2 7-8", "Summer 1951 2 8")
-  found = wanted([monthly(1950, 1, to: 3), summer, "Sep 1951 2 9"])
-  expect found[8] == "Vol. 1, No. 12, December 1950, volume_end"
-  expect found[9] == "Vol. 2, No. 1, January 1951, clear"
+  (numbers, length) = each(("6-8", 12), ("7-8", 11), ("8", 10))
+  found = wanted([monthly(1950, 1, to: 3), "Summer 1951 2 {numbers}", "Sep 1951 2 9"])
+  expect found.size == 14 and found.count(it => it.starts_with("Vol. 1,")) == length - 3
+}
+
+test "a volume's last numbers take months from a season if other volumes end there" {
+  lines = [monthly(1949, 1), monthly(1950, 2, to: 9), "Autumn 1950 2 10\nJan 1951 3 1"].join("\n")
+  expect wanted([lines])
+    == ["Vol. 2, No. 11, November 1950, volume_end", "Vol. 2, No. 12, December 1950, volume_end"]
 }

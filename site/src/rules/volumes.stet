@@ -1,13 +1,21 @@
 // Learns the paper's habits: how long its volumes ran, and whether each began again at No. 1.
+import ./dates { CoverDate }
 import ./rhythm { Rhythm }
 import ./spines { Spine }
 
 // The last issue that the shelf has of a volume. It `is_final` if the next volume follows too soon
 // for there to have been another.
-pub data VolumeEnd { year: Int, rhythm: Rhythm, number: Int, is_final: Bool, then_restarts: Bool }
+pub data VolumeEnd {
+  date: CoverDate,
+  rhythm: Rhythm,
+  number: Int,
+  is_final: Bool,
+  then_restarts: Bool,
+}
 
 // `length` is 0 if nothing is known. Unless it `is_settled`, volumes may well have been longer.
-pub data Habit { length: Int, is_settled: Bool, restarts: Bool }
+// Volumes of that length were seen to end in the `last_months`.
+pub data Habit { length: Int, is_settled: Bool, restarts: Bool, last_months: List<Int> }
 
 // Habits change with editors, so only this many volumes on each side count.
 const nearby_volumes = 6
@@ -27,7 +35,7 @@ pub fn volume_ends(spines: [Spine]) -> List<VolumeEnd> {
     }
 
     ends.push(VolumeEnd {
-      year: issue.date.first.year,
+      date: issue.date,
       rhythm,
       number: issue.number.last,
       is_final,
@@ -41,25 +49,31 @@ pub fn volume_ends(spines: [Spine]) -> List<VolumeEnd> {
 pub fn habit_near(spine: Spine, ends: [VolumeEnd]) -> Habit {
   year = spine.printed.date.first.year
   alike = ends.filter(end => end.rhythm == spine.rhythm)
-  here = alike.count(end => end.year < year)
+  here = alike.count(end => end.date.first.year < year)
   nearby = alike[max(here - nearby_volumes, 0)..min(here + nearby_volumes + 1, alike.size)]
-  restarts = nearby.any(end => end.then_restarts)
-  if repeated_length(alike, here) is some(length) {
-    return Habit { length, is_settled: true, restarts }
+  (length, is_settled) = match repeated_length(alike, here) {
+    some(repeated) => (repeated, true)
+    none => usual_length(nearby, spine.rhythm)
   }
 
+  last_months =
+    nearby.filter(end => end.number == length).map(end => end.date.on_schedule().last_month())
+  Habit { length, is_settled, restarts: nearby.any(end => end.then_restarts), last_months }
+}
+
+// Returns the length, and whether it's settled.
+fn usual_length(nearby: [VolumeEnd], rhythm: Rhythm) -> (Int, Bool) {
   if most_common(nearby.filter(end => end.is_final).map(end => end.number)) is some(length) {
-    return Habit { length, is_settled: true, restarts }
+    return (length, true)
   }
 
   // Losses make a volume look short, so the longest is believed, unless it's likely a misprint.
   highest = nearby.map(end => end.number)
-  believable = highest.filter(
-    number => number <= spine.rhythm.per_year or highest.count(it => it == number) >= 2
-  )
+  believable =
+    highest.filter(number => number <= rhythm.per_year or highest.count(it => it == number) >= 2)
   length = believable.max() else 0
   is_settled = highest.count(it => it == length) >= 2 and highest.max() == length
-  Habit { length, is_settled, restarts }
+  (length, is_settled)
 }
 
 // Three volumes in a row that stop at one number show a yearly break, and not three like losses.
