@@ -196,3 +196,21 @@ test "a volume's last numbers take months from a season if other volumes end the
   expect wanted([lines])
     == ["Vol. 2, No. 11, November 1950, volume_end", "Vol. 2, No. 12, December 1950, volume_end"]
 }
+
+test "a season cover stands after the issues of its season that are numbered before it" {
+  lines = each(
+    "15 May 1950 1 5\n15 June 1950 1 6\nSummer 1950 1 7-8\n15 Sep 1950 1 9\n15 Oct 1950 1 10",
+    "May 1950 1 5\nJune 1950 1 6\nJuly 1950 1 7\nSummer 1950 1 8\nSep 1950 1 9",
+    "July 1950 1 7\nSummer 1950 1 8",
+  )
+  run = survey(issues_in([lines]))
+  expect run.spines.map(it => it.printed) == issues_in([lines])
+  expect run.gaps.is_empty() and run.spines.all(it => it.standing == :in_sequence)
+  [era] = run.eras()[..] else panic("there should be one rhythm")
+  expect run.spines.all(it => era.from <= it.printed.date.month() <= era.to)
+}
+
+test "a misprint doesn't move a season cover" {
+  summer = each("Summer 1950 1 60\nJuly 1950 1 7", "Summer 1950 1 6\nJuly 1950 1 3")
+  expect findings([monthly(1950, 1, to: 5), summer, monthly(1950, 1, from: 8)]) == (0, 0, 0)
+}
