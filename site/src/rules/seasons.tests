@@ -19,6 +19,7 @@ table Share   | skipped: Int | months: Int {
   last_two    | 1            | 2
   first_month | 0            | 1
   middle      | 1            | 1
+  last_month  | 2            | 1
 }
 
 // A season cover that `is_combined` has a number for each of its months.
@@ -27,6 +28,7 @@ type Paper {
   is_twice_a_year: Bool,
   share: Share,
   is_combined: Bool,
+  has_days: Bool,
   scheme: Scheme,
   volume_start: MonthOfYear,
 }
@@ -67,6 +69,7 @@ fn Paper.published(self, rest: Rest = Rest { from: 0, months: 0 }) -> List<Publi
     last = if @is_combined { first + months.to - months.from } else { first }
     date = if season is none {
       CoverDate.over(month, month, :month)
+        .map(it => if @has_days { CoverDate.on(it.last) } else { it })
     } else {
       // A winter issue that comes out in the new year is shelved under January.
       shelved = max(month - @share.skipped, month / 12 * 12)
@@ -94,6 +97,11 @@ fn survivors(all: [Published], losses: [u8]) -> List<Published> {
   }
 
   kept
+}
+
+test "the issues stand in the order in which they came out" (paper: Paper, losses: List<u8>) {
+  copies = survivors(paper.published(), losses).map(it => it.issue)
+  expect survey(copies.reversed()).spines.map(it => it.printed) == copies
 }
 
 test "a lone season cover never changes a monthly's rhythm" (paper: Paper, losses: List<u8>) {
