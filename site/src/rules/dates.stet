@@ -28,6 +28,8 @@ pub fn month_name(index: Int) -> Text { month_names[index % 12] }
 // The first month of the season that has this one.
 pub fn season_start(index: Int) -> Int { index - (index + 1) % 3 }
 
+pub fn season_end(index: Int) -> Int { season_start(index) + 2 }
+
 pub fn CoverDate.on(day: Date) -> CoverDate { CoverDate { first: day, last: day, precision: :day } }
 
 // Returns the date that runs from one month's index through another's.

@@ -1,5 +1,5 @@
 // An issue is what was published, however many copies of it the society has.
-import ./dates { CoverDate }
+import ./dates { CoverDate, season_end }
 import ./numbers { Number }
 
 pub data Issue { date: CoverDate, number: Number }
@@ -142,7 +142,41 @@ fn earlier_doubles(issue: Issue, copies: [Issue]) -> Int {
   copies.count(it => issue.has_double_of(it) and it.date.last < issue.date.first)
 }
 
-// Puts issues in order of date, and those of one date in order of number.
+// Puts issues in order of date, and those of one date in order of number. Within its season, a
+// season cover goes by its number too.
 pub fn in_order(issues: [Issue]) -> List<Issue> {
-  issues.sorted_by(it => (it.date.first, it.number.volume else 0, it.number.first))
+  claim is_permutation(result, issues)
+
+  var shelf = issues.sorted_by(it => (it.date.first, it.number.volume else 0, it.number.first))
+  for at in reverse 0..shelf.size {
+    for passed in at..place_in_season(shelf, at) { shelf.swap(passed, passed + 1) }
+  }
+
+  shelf
+}
+
+// A season cover only moves along to where its number fits, so that a misprint doesn't carry it
+// off.
+fn place_in_season(shelf: [Issue], at: Int) -> Int {
+  cover = shelf[at]
+  if not cover.date.is_season() { return at }
+
+  var place = at, previous: Issue? = shelf.get(at - 1)
+  for later in at + 1..shelf.size {
+    other = shelf[later]
+    if other.date.is_season() or other.date.month() > season_end(cover.date.month()) { break }
+
+    // Two issues in one month aren't a monthly's.
+    if previous is some(it) and it.months_from(other) == 0 and it.volumes_until(other) == 0 {
+      break
+    }
+
+    fits = other.is_numbered_before(cover)
+      and (previous?.is_numbered_before(other) else true)
+      and (shelf.get(later + 1).map(next => cover.is_numbered_before(next)) else true)
+    if fits or other.number.is_followed_by(cover.number) { place = later }
+    previous = other
+  }
+
+  place
 }

@@ -112,8 +112,13 @@ fn items_of(run: Run, holdings: [Holding]) -> List<Item> {
   for spine in run.spines {
     book = book_of(spine, nearby)
     var month = spine.printed.date.month()
+
+    // A season cover may stand after an issue or a ghost of a later month.
+    if spine.printed.date.is_season() and items.last() is some(last) {
+      month = max(month, last.month)
+    }
+
     if run.gaps.get(next_gap) is some(gap) and gap.after.printed == spine.printed {
-      // A season cover may come after an issue of its second month.
       month = max(month, gap.ghosts.last()?.issue.date.month() else month)
       items.append(items_in_gap(gap, (book_of(gap.before, nearby).cover, book.cover), month))
       next_gap += 1

@@ -30,8 +30,7 @@ const change_cost = 7
 // changing to quarterly and back.
 const out_of_season_cost = 2 * change_cost + 1
 
-// Returns each issue's rhythm, or none if the covers don't show one. The issues are in order of
-// date.
+// Returns each issue's rhythm, or none if the covers don't show one. The issues are in order.
 pub fn infer_rhythms(issues: [Issue]) -> List<Rhythm>? {
   if issues.is_empty() { return none }
   places = List.filled_by(issues.size, at => at).filter(at => not is_passed_over(issues, at))

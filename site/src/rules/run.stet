@@ -57,11 +57,13 @@ pub fn Run.eras(self) -> List<Era> {
   var eras = List<Era>()
   if not @has_rhythm { return eras }
   for spine in @spines {
-    date = spine.printed.date
-    if eras.last()?.rhythm == spine.rhythm {
-      eras[eras.size - 1].to = date.month()
+    month = spine.printed.date.month()
+    if edit eras.last() is some(era) and era.rhythm == spine.rhythm {
+      // A season cover may stand after an issue of a later month.
+      era.from = min(era.from, month)
+      era.to = max(era.to, month)
     } else {
-      eras.push(Era { rhythm: spine.rhythm, from: date.month(), to: date.month() })
+      eras.push(Era { rhythm: spine.rhythm, from: month, to: month })
     }
   }
 

@@ -1,5 +1,5 @@
 // Stands the issues in order of date, and picks out any whose number doesn't suit its place.
-import ./dates { CoverDate, season_start }
+import ./dates { CoverDate, season_end, season_start }
 import ./issues { Issue }
 import ./misdated { find_misdated }
 import ./numbers { Number }
@@ -35,8 +35,7 @@ pub fn Spine.is_in_place(self) -> Bool { @standing is :in_sequence | :misprint(_
 // The months that a monthly's season cover may stand for. Any other issue has none.
 pub fn Spine.season(self) -> Span? {
   if @rhythm != :monthly or not @printed.date.is_season() { return none }
-  (first, last) =
-    (season_start(@printed.date.month()), season_start(@printed.date.last_month()) + 2)
+  (first, last) = (season_start(@printed.date.month()), season_end(@printed.date.last_month()))
   from = @follows.map(month => (month + 1).clamp(first, last)) else first
   to = @precedes.map(month => (month - 1).clamp(from, last)) else last
   Span { from, to }
