@@ -48,3 +48,11 @@ test "a lost Summer issue is wanted by both of its numbers" {
   expect summary(tab) == ["1950–1954", "96% complete", "58 of 60 on the shelf, 2 missing"]
   expect column(tab, 1) == ["Vol. 3, No. 7", "Vol. 3, No. 8"]
 }
+
+test "June and Summer each have their own label, whether June is held or lost" {
+  tab = open_with(five_years(with_summer, without: ["June 1952"]))
+  year: List<Text> = ["Jan", "Feb", "Mar", "Apr", "May", "Jun", "Sum", "Sep", "Oct", "Nov", "Dec"]
+  expect tab.texts(css(".month-name")) == year.repeat(5)
+  expect tab.texts(css(`.month:has([aria-label*="No. 6 "]) .month-name`)) == year[5..6].repeat(5)
+  expect tab.texts(css(`.month:has([aria-label*="No. 7-8"]) .month-name`)) == year[6..7].repeat(5)
+}
