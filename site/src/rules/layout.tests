@@ -38,14 +38,35 @@ test "a pause stands where the next issue was due" {
 
 type Choice = Int where 0 <= it < 8
 
-test "any jumble of covers is laid out with every copy and every ghost" (
-  picks: List<(Choice, Choice, Choice, Choice)>,
-) {
+fn jumble(picks: [(Choice, Choice, Choice, Choice)]) -> Text {
   dates = ["Winter", "Spring", "Winter/Spring", "Dec/Jan", "March", "7 March", "28 March", "31 Dec"]
   volumes = ["", "1", "I", "2", "3", "4", "0", "99999"]
   numbers = ["0", "1", "2", "2-3", "4", "12", "53", "99999"]
-  lines = picks.map(it => "{dates[it.0]} {1950 + it.1}, {volumes[it.2]}, {numbers[it.3]}")
-  holdings = holdings_of(read_lines(lines.join("\n")).map(line => line.entry))
+  picks.map(it => "{dates[it.0]} {1950 + it.1}, {volumes[it.2]}, {numbers[it.3]}").join("\n")
+}
+
+test "every spine is labeled with its own month or season" (
+  picks: List<(Choice, Choice, Choice, Choice)>,
+) {
+  layout = layout_of(jumble(picks))
+  for month in layout.years().flat_map(year => year.months) {
+    for place in month.places {
+      date = match layout.items[place].thing {
+        :book(book) => book.spine.printed.date
+        :ghost(ghost, _) => ghost.issue.date
+        else => continue
+      }
+
+      name = if date.is_season() { date.describe() } else { month_name(date.month()) }
+      expect month.label.contains(name.first_bytes(3))
+    }
+  }
+}
+
+test "any jumble of covers is laid out with every copy and every ghost" (
+  picks: List<(Choice, Choice, Choice, Choice)>,
+) {
+  holdings = holdings_of(read_lines(jumble(picks)).map(line => line.entry))
   run = survey(holdings.map(it => it.issue))
   layout = lay_out(run, holdings)
   expect holdings.size == picks.size and holdings.all(it => layout.place_of(it.entry) is not none)
