@@ -20,8 +20,9 @@ pub type Thing =
 
 pub data Item { month: Int, thing: Thing }
 
+// Things that share a label. A season has one of its own, so a month's `index` can come twice.
 // `places` are positions in the layout's items.
-pub data Month { key index: Int, label: Text, places: List<Size>, width: Int }
+pub data Month { index: Int, label: Text, places: List<Size>, width: Int }
 pub data Year { key number: Int, months: List<Month>, left: Int, width: Int }
 pub data Decade { key start: Int, years: List<Year> }
 pub data Layout { items: List<Item>, decades: List<Decade> }
@@ -179,13 +180,23 @@ fn month_next_due(spine: Spine) -> Int {
 }
 
 fn months_of(items: [Item]) -> List<Month> {
-  var places = Map<Int, List<Size>>()
-  for place, item in items { places.get_or_insert(item.month, []).push(place) }
-  places.map((index, own) => {
-    width = max(own.sum(place => items[place].thing.width()), least_month_width)
-    last = items[own[own.size - 1]]
-    Month { index, label: label_under(last, width), places: own, width }
-  })
+  List
+    .filled_by(items.size, place => Size(place))
+    .chunks_by(place => (items[place].month, items[place].thing.is_of_season()))
+    .map(own => {
+      width = max(own.sum(place => items[place].thing.width()), least_month_width)
+      last = items[own[own.size - 1]]
+      Month { index: last.month, label: label_under(last, width), places: own, width }
+    })
+}
+
+fn Thing.is_of_season(self) -> Bool {
+  match self {
+    :book(book) => book.spine.printed.date.is_season()
+    :ghost(ghost, _) => ghost.issue.date.is_season()
+    :pause(_, _) => false
+    :mistake(gap, _) => gap.after.printed.date.is_season()
+  }
 }
 
 // Names a season, or the last month too if there's more than one and there's room to say so.

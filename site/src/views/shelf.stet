@@ -37,7 +37,7 @@ view Bay(year: Year) {
     <div class="months">
       if year.months.is_empty() { <i class="silent">"No issues known"</i> }
       if @is_drawn {
-        for month in year.months { <Pigeonhole month={month}/> }
+        for month in year.months key month.places[0] { <Pigeonhole month={month}/> }
       }
     </div>
     <button
