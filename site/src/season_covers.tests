@@ -1,6 +1,8 @@
 // What the page shows of a monthly that names a season on some of its covers.
 import test_tabs { css }
-import ./rules/fixtures { five_years, with_long_summer, with_summer, with_summer_and_winter }
+import ./rules/fixtures {
+  five_years, monthly, with_long_summer, with_summer, with_summer_and_winter,
+}
 import ./steps { column, open_with, summary }
 
 with test_tabs
@@ -55,4 +57,15 @@ test "June and Summer each have their own label, whether June is held or lost" {
   expect tab.texts(css(".month-name")) == year.repeat(5)
   expect tab.texts(css(`.month:has([aria-label*="No. 6 "]) .month-name`)) == year[5..6].repeat(5)
   expect tab.texts(css(`.month:has([aria-label*="No. 7-8"]) .month-name`)) == year[6..7].repeat(5)
+}
+
+test "a monthly that turns to seasons for good becomes a quarterly" {
+  seasons = ["Spring", "Summer", "Autumn", "Winter"]
+  later = List
+    .filled_by(12, at => "{seasons[at % 4]} {1951 + at / 4}, {3 + at / 4}, {at % 4 + 1}")
+    .filter(line => not line.starts_with("Summer 1952"))
+  tab = open_with([monthly(1949, 1), monthly(1950, 2), later.join("\n")].join("\n"))
+  expect summary(tab) == ["1949–1953", "97% complete", "35 of 36 on the shelf, 1 missing"]
+  expect tab.texts(css(".eras button")) == ["Monthly 1949–1950", "Quarterly 1951–1953"]
+  expect column(tab, 1) + column(tab, 2) == ["Vol. 4, No. 2", "Summer 1952"]
 }

@@ -270,12 +270,8 @@ test "between two covers that name seasons, no season is wanted twice or if it's
     }
   }
 
-  // One cover alone is the newest copy, which goes by its neighbor.
-  rhythm: Rhythm = if covers.size == 1 and earlier_rhythm == :monthly {
-    :monthly
-  } else {
-    :quarterly
-  }
-
+  // One season alone is the newest issue, which goes by its neighbor.
+  is_alone = run.spines.count(it => it.printed.date.precision == :season) == 1
+  rhythm: Rhythm = if is_alone and earlier_rhythm == :monthly { :monthly } else { :quarterly }
   expect run.spines.all(it => it.printed.date.precision != :season or it.rhythm == rhythm)
 }
