@@ -87,9 +87,11 @@ fn Pair.new(issues: [Issue], from: Int, to: Int) -> Pair {
     []
   }
 
-  if extra_months.any(it => paces_between(before, after, days - 30 * it).has(:monthly)) {
-    paces.push(:monthly)
-  }
+  possible = extra_months.flat_map(it => paces_between(before, after, days - 30 * it))
+  if possible.has(:monthly) { paces.push(:monthly) }
+
+  // A quarterly's may come late in its season too.
+  if possible.has(:quarterly) and after.date.is_season() { paces.push(:quarterly) }
 
   Pair {
     paces,

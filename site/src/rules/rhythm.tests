@@ -67,6 +67,7 @@ test "the oldest or newest season cover goes by its one neighbor" {
   expect letters(["May 1950 1 5", "Summer 1950 1 7-8"]) == "mm"
   expect letters([monthly(1950, 2, from: 10), "Spring 1951 3 1"]) == "mmmm"
   expect letters(["March 1950 1 1", "Summer 1950 1 2"]) == "qq"
+  expect letters(["Spring 1950 1 1\nSummer 1950 1 2\nNov 1950 1 3\nWinter 1950 1 4"]) == "qqqq"
 }
 
 test "any other season cover is a quarterly's" {
