@@ -61,7 +61,7 @@ fn is_lone_season(issues: [Issue], at: Int) -> Bool {
     and not places_beside(issues, at).any(it => issues[it].date.is_season())
 }
 
-// A lone season cover has no say in the rhythm if its neighbors show a pace without it.
+// The pace is measured across a lone season cover, if its neighbors show one.
 fn is_passed_over(issues: [Issue], at: Int) -> Bool {
   is_lone_season(issues, at)
     and 0 < at < issues.size - 1
@@ -87,8 +87,9 @@ fn Pair.new(issues: [Issue], from: Int, to: Int) -> Pair {
     []
   }
 
-  possible = extra_months.flat_map(it => paces_between(before, after, days - 30 * it))
-  if possible.has(:monthly) { paces.push(:monthly) }
+  months = after.date.on_schedule().month() - before.date.on_schedule().month()
+  possible = extra_months.flat_map(it => paces_between(before, after, (months - it) * 365 / 12))
+  if possible.has(:monthly) { paces = paces.filter(it => it != :bimonthly) + [:monthly] }
 
   // A quarterly's may come late in its season too.
   if possible.has(:quarterly) and after.date.is_season() { paces.push(:quarterly) }

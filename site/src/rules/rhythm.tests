@@ -1,4 +1,4 @@
-import ./fixtures { issues_in, monthly }
+import ./fixtures { five_years, issues_in, monthly }
 
 // One letter for each issue's rhythm.
 fn letters(lines: [Str]) -> Text {
@@ -60,6 +60,16 @@ test "a season cover between a monthly's issues is one of them" {
   expect letters([
     "May 1950 1 3", "Summer 1950 1 4", "Sep 1950 1 5", "Winter 1950 1 8", "May 1951 2 3",
   ]) == "mmmmm"
+}
+
+test "a monthly with two season covers a year isn't taken for a two-monthly" {
+  expect letters([five_years("Jan 1, Spring 2, Aug 5, Autumn 6, Dec 7")]) == "m".repeat(25)
+  expect letters([five_years("Jan 1, Feb 2, Spring 3, Aug 6, Autumn 7, Dec 8")]) == "m".repeat(30)
+  expect letters([five_years("Jan 1, Mar 2, May 3, Summer 4, Sep 5, Nov 6")]) == "bbbqbb".repeat(5)
+}
+
+test "a monthly that's dated late in the month keeps its season covers" {
+  expect letters([five_years("Autumn 10, 31 Dec 11")]) == "m".repeat(10)
 }
 
 test "the oldest or newest season cover goes by its one neighbor" {
