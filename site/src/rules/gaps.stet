@@ -3,7 +3,7 @@
 import ./dates { CoverDate }
 import ./issues { Issue }
 import ./numbering { Numbering, Step, numbering_between }
-import ./numbers { Number }
+import ./numbers { Number, are_of_two_volumes }
 import ./rhythm { Rhythm }
 import ./room { Room, expected_date, undated_numbers }
 import ./spines { Spine }
@@ -55,9 +55,32 @@ pub fn Gap.is_mistake(self) -> Bool {
   }
 }
 
+// Whether the printed numbers follow each other, and no cover puts them in different volumes.
+pub spec fn is_unbroken_in_print(before: Issue, after: Issue, shelf: [Spine]) -> Bool {
+  (from, to) = (before.number, after.number)
+  to.first == from.last + 1 and match (from.volume, to.volume) {
+    (some(volume), none) => every at in 1..shelf.size {
+      if shelf[at - 1].printed == after and shelf[at].printed.number.volume is some(next) {
+        next <= volume or (next == volume + 1 and shelf[at].printed.number.first <= to.last)
+      }
+    }
+    (none, some(volume)) => every at in 1..shelf.size {
+      if shelf[at].printed == before and shelf[at - 1].printed.number.volume is some(previous) {
+        previous >= volume
+          or (previous == volume - 1 and shelf[at - 1].printed.number.last >= from.first)
+      }
+    }
+    else => from.volume == to.volume
+  }
+}
+
 // `strays` is how many stray issues stand between the two, and `shelf` has every issue.
 pub fn Gap.between(before: Spine, after: Spine, strays: Size, habit: Habit, shelf: [Spine]) -> Gap {
   claim result.before == before and result.after == after
+
+  claim if is_unbroken_in_print(before.printed, after.printed, shelf) {
+    result.numbering.step == :unbroken
+  }
 
   // Nobody is asked for an issue that the society already has.
   claim every ghost in result.ghosts { not is_shelved(ghost.issue, shelf) }
@@ -67,7 +90,8 @@ pub fn Gap.between(before: Spine, after: Spine, strays: Size, habit: Habit, shel
   spec from = before.counted_number()
   spec to = after.counted_number()
   spec is_one_volume = from.volume is not none and from.volume == to.volume
-  spec is_broken = not before.printed.number.is_followed_by(after.printed.number)
+  spec is_broken = after.printed.number.first != before.printed.number.last + 1
+    or are_of_two_volumes(before.printed.number, after.printed.number)
   claim result.room.most == before.room_until(after).most
   claim if is_one_volume {
     every ghost in result.ghosts { from.last < ghost.issue.number.first < to.first }
@@ -82,7 +106,7 @@ pub fn Gap.between(before: Spine, after: Spine, strays: Size, habit: Habit, shel
 
   by_dates = before.room_until(after)
   room = Room { ..by_dates, least: max(by_dates.least - strays, 0) }
-  numbering = if before.printed.number.is_followed_by(after.printed.number) {
+  numbering = if follows_in_one_volume(before.printed, after.printed, shelf) {
     Numbering { step: :unbroken }
   } else {
     numbering_between(before, after, room, habit)
@@ -97,6 +121,28 @@ pub fn Gap.between(before: Spine, after: Spine, strays: Size, habit: Habit, shel
   }
 
   Gap { before, after, room, numbering, ghosts }
+}
+
+// A blank volume matches any, unless the issue on its other side shows that a volume has gone by.
+fn follows_in_one_volume(before: Issue, after: Issue, shelf: [Spine]) -> Bool {
+  (from, to) = (before.number, after.number)
+  if to.first != from.last + 1 { return false }
+  match (from.volume, to.volume) {
+    (some(volume), none) => {
+      next = number_beside(after, 1, shelf) else return true
+      not Number { ..to, volume }.is_a_volume_behind(next)
+    }
+    (none, some(volume)) => {
+      previous = number_beside(before, -1, shelf) else return true
+      not previous.is_a_volume_behind(Number { ..from, volume })
+    }
+    else => from.volume == to.volume
+  }
+}
+
+fn number_beside(issue: Issue, side: Int, shelf: [Spine]) -> Number? {
+  at = try shelf.find_where(spine => spine.printed == issue)
+  shelf.get(at + side)?.printed.number
 }
 
 fn without_shelved(ghosts: [Ghost], shelf: [Spine]) -> List<Ghost> {

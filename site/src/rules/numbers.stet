@@ -12,13 +12,28 @@ pub fn Number.single(volume: Int?, number: Int) -> Number {
 pub fn Number.width(self) -> Int { @last - @first + 1 }
 
 // A volume that was left blank matches any.
+pub spec fn are_of_two_volumes(one: Number, other: Number) -> Bool {
+  one.volume is some(first) and other.volume is some(second) and first != second
+}
+
 pub fn Number.fills(self, other: Number) -> Bool {
+  claim result
+    == (not are_of_two_volumes(self, other) and @first <= other.first <= other.last <= @last)
+
   shares_volume = @volume == other.volume or @volume is none or other.volume is none
   shares_volume and @first <= other.first and other.last <= @last
 }
 
 pub fn Number.is_followed_by(self, next: Number) -> Bool {
+  claim result == (@volume == next.volume and next.first - @last == 1)
+
   @volume == next.volume and next.first == @last + 1
+}
+
+// Whether it takes more than a whole volume to get from this number to the later one.
+pub fn Number.is_a_volume_behind(self, later: Number) -> Bool {
+  (some(from), some(to)) = (@volume, later.volume) else return false
+  to > from + 1 or (to == from + 1 and later.first > @last)
 }
 
 // This is for numbers that the page has worked out. Those on a copy are shown by `Entry.label`.

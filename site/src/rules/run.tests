@@ -26,6 +26,20 @@ test "a gap in dates alone is a pause, and in numbers alone a mistake" {
   expect findings([monthly(1950, 1, to: 3), "Apr 1950 1 6"]) == (0, 0, 1)
 }
 
+test "a pause over the new year wants nothing, though a copy beside it has no volume" {
+  earlier = [monthly(1949, 1), monthly(1950, 2, to: 9)].join("\n")
+  pause = each("Oct 1950, 2, 10\nFeb 1951, , 11", "Oct 1950, , 10\nFeb 1951, 2, 11")
+  expect findings([earlier, pause]) == (0, 1, 0)
+  expect findings([earlier, pause, "Mar 1951, 2, 12\nApr 1951, 3, 1"]) == (0, 1, 0)
+}
+
+test "beside a copy with no volume, its other neighbor tells a year's pause from a year's loss" {
+  earlier = [monthly(1949, 1), monthly(1950, 2, to: 4)].join("\n")
+  (volume, expected) = each((2, (0, 1, 0)), (3, (12, 0, 0)))
+  gap = each("May 1950, 2, 5\nJun 1951, , 6", "May 1950, , 5\nJun 1951, {volume}, 6")
+  expect findings([earlier, gap, monthly(1951, volume, from: 7)]) == expected
+}
+
 test "a double issue fills both of its numbers, whichever of its months it's dated" {
   for date in ["Jul-Aug 1950", "July 1950", "August 1950"] {
     expect findings([monthly(1950, 1, to: 6), "{date}, 1, 7/8", monthly(1950, 1, from: 9)])
