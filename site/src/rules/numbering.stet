@@ -10,6 +10,14 @@ pub type Step = unbroken | skips | skips_volume | repeats | goes_back
 // `skipped` may stop once it has more numbers than the dates have room for.
 pub data Numbering { step: Step, skipped: List<Number> = [] }
 
+// Vol. 3, No. 6 and Vol. 4, No. 7 may have a volume's worth of losses between them, but only if the
+// paper's numbers ever begin again, a year can reach No. 7, and there's room for Nos. 1 to 6.
+pub spec fn runs_into_next_volume(from: Number, to: Number, room: Room, restarts: Bool) -> Bool {
+  to.first == from.last + 1
+    and (if from.volume is some(earlier) and to.volume is some(later) { later == earlier + 1 })
+    and (not restarts or to.first > 53 or 0 < room.most < to.first - 1)
+}
+
 pub fn numbering_between(before: Spine, after: Spine, room: Room, habit: Habit) -> Numbering {
   spec earlier = before.counted_number()
   spec later = after.counted_number()
@@ -21,6 +29,8 @@ pub fn numbering_between(before: Spine, after: Spine, room: Room, habit: Habit) 
       }
   }
 
+  claim if runs_into_next_volume(earlier, later, room, habit.restarts) { result.skipped.is_empty() }
+
   (from, to) = (before.counted_number(), after.counted_number())
   turns = before.counted().volumes_until(after.counted())
   if turns == 0 or from.is_followed_by(to) { return counting_on(from, to, room) }
@@ -29,6 +39,12 @@ pub fn numbering_between(before: Spine, after: Spine, room: Room, habit: Habit) 
   // Years aren't printed numbers, so a paper without volumes can't skip one.
   has_volumes = from.volume is not none and to.volume is not none
   volumes_between = if has_volumes { turns - 1 } else { 0 }
+
+  // The silence is too short for a new volume to have counted up to the next number.
+  if to.first == from.last + 1 and volumes_between == 0 and 0 < room.most < from.last {
+    return Numbering { step: :unbroken }
+  }
+
   turn = Turn {
     from,
     to,

@@ -40,6 +40,19 @@ test "beside a copy with no volume, its other neighbor tells a year's pause from
   expect findings([earlier, gap, monthly(1951, volume, from: 7)]) == expected
 }
 
+test "numbers may run on across a pause, though the paper's other volumes begin at No. 1" {
+  earlier = [monthly(1949, 1), monthly(1950, 2, to: 10)].join("\n")
+  expect findings([earlier, "Jan 1951 3 11\nFeb 1951 3 12\nMar 1951 3 13"]) == (0, 1, 0)
+  expect findings([earlier, "Aug 1951 3 11\nSep 1951 3 12"]) == (0, 1, 0)
+
+  // From September on, Vol. 3 has had time to reach No. 11 by itself.
+  expect findings([earlier, "Sep 1951 3 11\nOct 1951 3 12"]) == (10, 0, 0)
+  expect findings([earlier, monthly(1951, 3, from: 11)]) == (12, 0, 0)
+
+  // With no silence at all, the new volume is likely a misprint.
+  expect findings([earlier, "Nov 1950 3 11"]) == (0, 0, 1)
+}
+
 test "a double issue fills both of its numbers, whichever of its months it's dated" {
   for date in ["Jul-Aug 1950", "July 1950", "August 1950"] {
     expect findings([monthly(1950, 1, to: 6), "{date}, 1, 7/8", monthly(1950, 1, from: 9)])
