@@ -55,6 +55,51 @@ pub fn Gap.is_mistake(self) -> Bool {
   }
 }
 
+pub fn Gap.is_finding(self) -> Bool { @is_pause() or @is_mistake() or not @ghosts.is_empty() }
+
+pub spec fn Gap.joins(self, earlier: Spine, later: Spine) -> Bool {
+  @before.printed == earlier.printed
+    and @before.standing == earlier.standing
+    and @after.printed == later.printed
+    and @after.standing == later.standing
+}
+
+pub spec fn are_of_one_volume(before: Spine, after: Spine) -> Bool {
+  before.counted_number().volume is some(volume) and after.counted_number().volume == volume
+}
+
+pub spec fn is_broken_in_print(before: Spine, after: Spine) -> Bool {
+  after.printed.number.first != before.printed.number.last + 1
+    or are_of_two_volumes(before.printed.number, after.printed.number)
+}
+
+// Each number between the two is wanted, unless it's on the shelf somewhere else.
+pub spec fn accounts_for_skipped(
+  before: Spine,
+  after: Spine,
+  ghosts: [Ghost],
+  shelf: [Spine],
+) -> Bool {
+  (from, to) = (before.counted_number(), after.counted_number())
+  every number in from.last + 1..to.first {
+    ghosts.any(ghost => ghost.issue.number == Number.single(from.volume, number))
+      or shelf.any(spine => spine.counted_number().fills(Number.single(from.volume, number)))
+  }
+}
+
+// Within a volume, only the numbers between the two are wanted. If the dates have room for them
+// all, none is left out, and otherwise it's a numbering mistake.
+pub spec fn Gap.wants_just_the_skipped(self, shelf: [Spine]) -> Bool {
+  (from, to) = (@before.counted_number(), @after.counted_number())
+  has_room = to.first - from.last - 1 <= @room.most
+  if are_of_one_volume(@before, @after) {
+    (every ghost in @ghosts { from.last < ghost.issue.number.first < to.first })
+      and if is_broken_in_print(@before, @after) {
+        if has_room { accounts_for_skipped(@before, @after, @ghosts, shelf) } else { @is_mistake() }
+      }
+  }
+}
+
 // Whether the printed numbers follow each other, and no cover puts them in different volumes.
 pub spec fn is_unbroken_in_print(before: Issue, after: Issue, shelf: [Spine]) -> Bool {
   (from, to) = (before.number, after.number)
@@ -85,24 +130,8 @@ pub fn Gap.between(before: Spine, after: Spine, strays: Size, habit: Habit, shel
   // Nobody is asked for an issue that the society already has.
   claim every ghost in result.ghosts { not is_shelved(ghost.issue, shelf) }
 
-  // Within a volume, only the numbers between the two are wanted. If the dates have room for them
-  // all, each one is, unless it's on the shelf somewhere else.
-  spec from = before.counted_number()
-  spec to = after.counted_number()
-  spec is_one_volume = from.volume is not none and from.volume == to.volume
-  spec is_broken = after.printed.number.first != before.printed.number.last + 1
-    or are_of_two_volumes(before.printed.number, after.printed.number)
   claim result.room.most == before.room_until(after).most
-  claim if is_one_volume {
-    every ghost in result.ghosts { from.last < ghost.issue.number.first < to.first }
-  }
-
-  claim if is_one_volume and is_broken and to.first - from.last - 1 <= result.room.most {
-    every number in from.last + 1..to.first {
-      result.ghosts.any(ghost => ghost.issue.number.first == number)
-        or shelf.any(spine => spine.counted_number().fills(Number.single(from.volume, number)))
-    }
-  }
+  claim result.wants_just_the_skipped(shelf)
 
   by_dates = before.room_until(after)
   room = Room { ..by_dates, least: max(by_dates.least - strays, 0) }
@@ -114,7 +143,11 @@ pub fn Gap.between(before: Spine, after: Spine, strays: Size, habit: Habit, shel
 
   candidates = ghosts_for(numbering.skipped, before, after, room)
   ghosts = without_shelved(candidates, shelf)
-  prove if is_one_volume and is_broken and to.first - from.last - 1 <= room.most {
+  spec from = before.counted_number()
+  spec to = after.counted_number()
+  prove if are_of_one_volume(before, after)
+      and is_broken_in_print(before, after)
+      and to.first - from.last - 1 <= room.most {
     every number in from.last + 1..to.first {
       candidates[number - from.last - 1].issue.number == Number.single(from.volume, number)
     }

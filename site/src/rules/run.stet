@@ -1,12 +1,19 @@
 // The whole run of the paper, as far as it can be worked out from the copies.
-import ./gaps { Gap, Ghost, is_shelved }
+import ./gaps {
+  Gap, Ghost, accounts_for_skipped, are_of_one_volume, is_broken_in_print, is_shelved,
+}
 import ./issues { Issue, Pile, distinct, in_order }
 import ./rhythm { Rhythm, infer_rhythms }
 import ./spines { Spine, line_up }
 import ./volumes { habit_near, volume_ends }
 
 // `gaps` has only those with something to report. Without `has_rhythm`, the spines' is a guess.
-pub data Run { spines: List<Spine>, gaps: List<Gap>, has_rhythm: Bool }
+// Only `survey` makes one, so its claims hold of every run.
+pub type Run {
+  pub readonly spines: List<Spine>,
+  pub readonly gaps: List<Gap>,
+  pub readonly has_rhythm: Bool,
+}
 
 // A stretch with one rhythm, from one month's index through another's.
 pub data Era { rhythm: Rhythm, from: Int, to: Int }
@@ -22,30 +29,74 @@ pub fn survey(copies: [Issue]) -> Run {
     every ghost in gap.ghosts { not is_shelved(ghost.issue, result.spines) }
   }
 
+  // A gap's two issues are neighbors, but for any between them whose date is in doubt.
+  spec neighbors = result.spines.filter(spine => spine.is_in_place())
+  claim every gap in result.gaps {
+    any at in 1..neighbors.size { gap.joins(neighbors[at - 1], neighbors[at]) }
+  }
+
+  // Every gap is looked at, and is reported once if it has a pause, a mistake or a ghost.
+  claim result.gaps == gaps_among(result.spines).filter(gap => gap.is_finding())
+  claim every gap in result.gaps { gap.wants_just_the_skipped(result.spines) }
+
+  // No number that's skipped within a volume is passed over in silence.
+  claim every at in 1..neighbors.size {
+    is_answered(neighbors[at - 1], neighbors[at], result.gaps, result.spines)
+  }
+
   issues = in_order(distinct(copies))
   rhythms = infer_rhythms(issues)
 
   // The slowest rhythm is the safest guess, since it leaves the least room for ghosts.
   spines = line_up(issues, rhythms else List.filled(issues.size, Rhythm.quarterly))
-  Run { gaps: gaps_among(spines), spines, has_rhythm: rhythms is not none }
+  all_gaps = gaps_among(spines)
+  gaps = all_gaps.filter(gap => gap.is_finding())
+  spec placed = spines.filter(spine => spine.is_in_place())
+  prove every at in 1..placed.size { is_answered(placed[at - 1], placed[at], gaps, spines) } by {
+    findings_answer(all_gaps, at - 1, placed[at - 1], placed[at], spines)
+  }
+
+  Run { gaps, spines, has_rhythm: rhythms is not none }
 }
 
+// What's skipped between two issues of a volume is wanted, on the shelf, or reported as a mistake.
+spec fn is_answered(before: Spine, after: Spine, findings: [Gap], shelf: [Spine]) -> Bool {
+  if are_of_one_volume(before, after) and is_broken_in_print(before, after) {
+    accounts_for_skipped(before, after, [], shelf) or any gap in findings {
+      gap.joins(before, after)
+        and (gap.is_mistake() or accounts_for_skipped(before, after, gap.ghosts, shelf))
+    }
+  }
+}
+
+// A gap that isn't reported has no ghosts, so whatever it skips is on the shelf.
+proof fn findings_answer(gaps: [Gap], at: Int, before: Spine, after: Spine, shelf: [Spine]) {
+  require 0 <= at < gaps.size
+  require gaps[at].joins(before, after) and gaps[at].wants_just_the_skipped(shelf)
+  claim is_answered(before, after, gaps.filter(gap => gap.is_finding()), shelf)
+}
+
+// Returns the gap between each two neighbors, in order, whether or not it has anything to report.
 fn gaps_among(spines: [Spine]) -> List<Gap> {
+  spec neighbors = spines.filter(spine => spine.is_in_place())
+  claim result.size == max(neighbors.size - 1, 0)
+  claim every at, gap in result { gap.joins(neighbors[at], neighbors[at + 1]) }
+  claim every gap in result { gap.wants_just_the_skipped(spines) }
   claim every gap in result {
     every ghost in gap.ghosts { not is_shelved(ghost.issue, spines) }
   }
 
-  ends = volume_ends(spines.filter(spine => spine.is_in_place()))
+  placed = spines.filter(spine => spine.is_in_place())
+  places = List.filled_by(spines.size, at => at).filter(at => spines[at].is_in_place())
+  ends = volume_ends(placed)
   var gaps = List<Gap>(), follows: Int? = none
-  for at, spine in spines {
-    if not spine.is_in_place() { continue }
-    previous = spines[..at].find_last_where(it => it.is_in_place()) else continue
-    before = Spine { ..spines[previous], rhythm: spines[previous].rhythm_until(spine), follows }
-    precedes = spines[at + 1..].first_where(it => it.is_in_place())?.printed.date.month()
-    after = Spine { ..spine, precedes }
-    gap = Gap.between(before, after, at - previous - 1, habit_near(before, ends), spines)
+  for at in 1..placed.size {
+    before = Spine { ..placed[at - 1], rhythm: placed[at - 1].rhythm_until(placed[at]), follows }
+    after = Spine { ..placed[at], precedes: placed.get(at + 1)?.printed.date.month() }
+    strays = places[at] - places[at - 1] - 1
+    gap = Gap.between(before, after, strays, habit_near(before, ends), spines)
     follows = (gap.ghosts.last()?.issue else before.printed).date.last_month()
-    if gap.is_pause() or gap.is_mistake() or not gap.ghosts.is_empty() { gaps.push(gap) }
+    gaps.push(gap)
   }
 
   gaps

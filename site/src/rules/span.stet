@@ -28,7 +28,11 @@ pub fn Span.within(self, outer: Span) -> Span? {
 pub fn Span.has_month(self, month: Int) -> Bool { @from <= month <= @to }
 
 // An issue belongs to the first month on its cover.
-pub fn Span.has(self, date: CoverDate) -> Bool { @has_month(date.month()) }
+pub fn Span.has(self, date: CoverDate) -> Bool {
+  claim result == (@from <= 12 * Int(date.first.year) + date.first.month - 1 <= @to)
+
+  @has_month(date.month())
+}
 
 pub fn Span.describe(self) -> Text {
   is_whole_years = @from % 12 == 0 and @to % 12 == 11
@@ -38,10 +42,12 @@ pub fn Span.describe(self) -> Text {
 }
 
 pub fn wanted(run: Run, span: Span) -> List<Ghost> {
-  // Every ghost in the span is listed.
+  // Every ghost in the span is listed, and just once.
   claim every gap in run.gaps {
     every ghost in gap.ghosts { result.has(ghost) == span.has(ghost.issue.date) }
   }
+
+  claim result.size == run.gaps.sum(gap => gap.ghosts.count(ghost => span.has(ghost.issue.date)))
 
   // Whatever is listed comes from a gap in both the dates and the printed numbers.
   claim every ghost in result {
@@ -69,6 +75,8 @@ pub fn Tally.new(run: Run, span: Span) -> Tally {
     }
   })
 
+  claim result.missing == wanted(run, span).size
+
   held = run.spines
     .filter(spine => span.has(spine.printed.date))
     .sum(spine => spine.printed.number.width())
@@ -81,6 +89,9 @@ pub fn Tally.expected(self) -> Int { Int(@held) + @missing }
 pub fn Tally.percent(self) -> Int? {
   claim (result is none) == (@held + @missing == 0)
   claim if result is some(percent) { 0 <= percent <= 100 and (percent == 100) == (@missing == 0) }
+  claim if result is some(percent) {
+    percent * (@held + @missing) <= 100 * @held < (percent + 1) * (@held + @missing)
+  }
 
   if @expected() == 0 { none } else { Int(@held) * 100 / @expected() }
 }
