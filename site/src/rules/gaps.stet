@@ -2,7 +2,7 @@
 // numbers alone a mistake.
 import ./dates { CoverDate }
 import ./issues { Issue }
-import ./numbering { Numbering, Step, numbering_between }
+import ./numbering { Numbering, Step, numbering_between, runs_into_next_volume }
 import ./numbers { Number, are_of_two_volumes }
 import ./rhythm { Rhythm }
 import ./room { Room, expected_date, undated_numbers }
@@ -125,6 +125,15 @@ pub fn Gap.between(before: Spine, after: Spine, strays: Size, habit: Habit, shel
 
   claim if is_unbroken_in_print(before.printed, after.printed, shelf) {
     result.numbering.step == :unbroken
+  }
+
+  claim if runs_into_next_volume(
+    before.counted_number(),
+    after.counted_number(),
+    result.room,
+    habit.restarts,
+  ) {
+    result.ghosts.is_empty()
   }
 
   // Nobody is asked for an issue that the society already has.

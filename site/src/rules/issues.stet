@@ -70,6 +70,13 @@ pub fn Issue.is_numbered_before(self, other: Issue) -> Bool {
   turns > 0 or (turns == 0 and @number.last < other.number.first)
 }
 
+// Whether the issue numbers never repeat or begin again, whatever the volumes do.
+pub spec fn only_rise(issues: [Issue]) -> Bool {
+  every later in 0..issues.size {
+    every earlier in 0..later { issues[earlier].number.last < issues[later].number.first }
+  }
+}
+
 spec fn are_distinct(issues: [Issue]) -> Bool {
   every later in 0..issues.size {
     every earlier in 0..later {

@@ -13,9 +13,9 @@ pub data Numbering { step: Step, skipped: List<Number> = [] }
 // Vol. 3, No. 6 and Vol. 4, No. 7 may have a volume's worth of losses between them, but only if the
 // paper's numbers ever begin again, a year can reach No. 7, and there's room for Nos. 1 to 6.
 pub spec fn runs_into_next_volume(from: Number, to: Number, room: Room, restarts: Bool) -> Bool {
+  is_next = if from.volume is some(earlier) and to.volume is some(later) { later == earlier + 1 }
   to.first == from.last + 1
-    and (if from.volume is some(earlier) and to.volume is some(later) { later == earlier + 1 })
-    and (not restarts or to.first > 53 or 0 < room.most < to.first - 1)
+    and (not restarts or to.first > 53 or (is_next and room.most < to.first - 1))
 }
 
 pub fn numbering_between(before: Spine, after: Spine, room: Room, habit: Habit) -> Numbering {
@@ -29,7 +29,9 @@ pub fn numbering_between(before: Spine, after: Spine, room: Room, habit: Habit) 
       }
   }
 
-  claim if runs_into_next_volume(earlier, later, room, habit.restarts) { result.skipped.is_empty() }
+  claim if runs_into_next_volume(earlier, later, room, habit.restarts) {
+    result.skipped.is_empty() or room.most == 0
+  }
 
   (from, to) = (before.counted_number(), after.counted_number())
   turns = before.counted().volumes_until(after.counted())

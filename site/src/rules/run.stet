@@ -1,8 +1,10 @@
 // The whole run of the paper, as far as it can be worked out from the copies.
 import ./gaps {
   Gap, Ghost, accounts_for_skipped, are_of_one_volume, is_broken_in_print, is_shelved,
+  is_unbroken_in_print,
 }
-import ./issues { Issue, Pile, distinct, in_order }
+import ./issues { Issue, Pile, distinct, in_order, only_rise }
+import ./numbering { runs_into_next_volume }
 import ./rhythm { Rhythm, infer_rhythms }
 import ./spines { Spine, line_up }
 import ./volumes { habit_near, volume_ends }
@@ -44,6 +46,11 @@ pub fn survey(copies: [Issue]) -> Run {
     is_answered(neighbors[at - 1], neighbors[at], result.gaps, result.spines)
   }
 
+  // Printed numbers that follow each other add nothing to the wanted list.
+  claim every gap in result.gaps {
+    if has_unbroken_numbers(gap, result.spines) { gap.ghosts.is_empty() }
+  }
+
   issues = in_order(distinct(copies))
   rhythms = infer_rhythms(issues)
 
@@ -51,12 +58,27 @@ pub fn survey(copies: [Issue]) -> Run {
   spines = line_up(issues, rhythms else List.filled(issues.size, Rhythm.quarterly))
   all_gaps = gaps_among(spines)
   gaps = all_gaps.filter(gap => gap.is_finding())
+  prove if only_rise(issues) { only_rise(spines.map(spine => spine.counted())) }
+  prove every gap in all_gaps {
+    if has_unbroken_numbers(gap, spines) { gap.ghosts.is_empty() }
+  }
+
   spec placed = spines.filter(spine => spine.is_in_place())
   prove every at in 1..placed.size { is_answered(placed[at - 1], placed[at], gaps, spines) } by {
     findings_answer(all_gaps, at - 1, placed[at - 1], placed[at], spines)
   }
 
   Run { gaps, spines, has_rhythm: rhythms is not none }
+}
+
+// This goes by the covers, and not by what the gap calls unbroken.
+spec fn has_unbroken_numbers(gap: Gap, shelf: [Spine]) -> Bool {
+  (before, after) = (gap.before.printed, gap.after.printed)
+  is_believed = gap.before.standing == :in_sequence and gap.after.standing == :in_sequence
+  is_unbroken_in_print(before, after, shelf)
+    or (after.number.first == before.number.last + 1
+      and only_rise(shelf.map(spine => spine.printed)))
+    or (is_believed and runs_into_next_volume(before.number, after.number, gap.room, true))
 }
 
 // What's skipped between two issues of a volume is wanted, on the shelf, or reported as a mistake.
@@ -86,9 +108,32 @@ fn gaps_among(spines: [Spine]) -> List<Gap> {
     every ghost in gap.ghosts { not is_shelved(ghost.issue, spines) }
   }
 
+  claim every gap in result {
+    if is_unbroken_in_print(gap.before.printed, gap.after.printed, spines) {
+      gap.numbering.step == :unbroken
+    }
+  }
+
+  spec restarts = not only_rise(spines.map(spine => spine.counted()))
+  claim every gap in result {
+    if runs_into_next_volume(
+      gap.before.counted_number(),
+      gap.after.counted_number(),
+      gap.room,
+      restarts,
+    ) {
+      gap.ghosts.is_empty()
+    }
+  }
+
   placed = spines.filter(spine => spine.is_in_place())
   places = List.filled_by(spines.size, at => at).filter(at => spines[at].is_in_place())
   ends = volume_ends(placed)
+  prove if not restarts { only_rise(placed.map(spine => spine.counted())) }
+  prove if not restarts {
+    every end in ends { not end.then_restarts }
+  }
+
   var gaps = List<Gap>(), follows: Int? = none
   for at in 1..placed.size {
     before = Spine { ..placed[at - 1], rhythm: placed[at - 1].rhythm_until(placed[at]), follows }

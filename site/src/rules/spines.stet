@@ -1,6 +1,6 @@
 // Stands the issues in order of date, and picks out any whose number doesn't suit its place.
 import ./dates { CoverDate, season_end, season_start }
-import ./issues { Issue }
+import ./issues { Issue, only_rise }
 import ./misdated { find_misdated }
 import ./numbers { Number }
 import ./rhythm { Rhythm }
@@ -28,6 +28,12 @@ pub fn Spine.counted_number(self) -> Number {
 }
 
 pub fn Spine.counted(self) -> Issue { Issue { date: @printed.date, number: @counted_number() } }
+
+// Only its volume may be a misprint.
+pub spec fn Spine.keeps_its_number(self) -> Bool {
+  @counted_number().first == @printed.number.first
+    and @counted_number().last == @printed.number.last
+}
 
 // Gaps are only measured between issues that belong where they stand.
 pub fn Spine.is_in_place(self) -> Bool { @standing is :in_sequence | :misprint(_) }
@@ -79,6 +85,9 @@ pub fn Spine.rhythm_until(self, later: Spine) -> Rhythm {
 
 pub fn line_up(issues: [Issue], rhythms: [Rhythm]) -> List<Spine> {
   claim result.map(spine => spine.printed) == issues
+  claim if only_rise(issues) {
+    every spine in result { spine.keeps_its_number() }
+  }
 
   plain = List.filled_by(issues.size, at => Spine { printed: issues[at], rhythm: rhythms[at] })
   misdated = find_misdated(plain)
@@ -122,6 +131,12 @@ fn opens_next_volume(issue: Issue, other: Issue) -> Bool {
 }
 
 fn standing_between(before: Spine, spine: Spine, after: Spine) -> Standing {
+  spec printed = spine.printed.number
+  claim if before.counted_number().last < printed.first
+      and printed.last < after.printed.number.first {
+    if result is :misprint(meant) { meant.first == printed.first and meant.last == printed.last }
+  }
+
   is_doubted = before.counted().is_numbered_before(after.printed)
     and not lies_between(before, spine.printed, after)
     and not could_lead_to(before, spine)
@@ -147,6 +162,12 @@ pub fn could_lead_to(earlier: Spine, later: Spine) -> Bool {
 // Counts on from one neighbor and back from the other, first by the dates, and then as if the paper
 // had paused. A printer gets the volume or the number wrong, but seldom both.
 fn meant_number(before: Spine, spine: Spine, after: Spine) -> Number? {
+  claim if result is some(meant) {
+    meant.last - meant.first == spine.printed.number.last - spine.printed.number.first
+      and (meant.first == spine.printed.number.first or meant.volume == spine.printed.number.volume)
+      and lies_between(before, Issue { date: spine.printed.date, number: meant }, after)
+  }
+
   (from, printed, to) = (before.counted().number, spine.printed.number, after.printed.number)
   guesses = [
     (from.volume, from.last + 1 + before.room_until(spine).least),
@@ -158,6 +179,10 @@ fn meant_number(before: Spine, spine: Spine, after: Spine) -> Number? {
     .map(((volume, first)) => Number { volume, first, last: first + printed.width() - 1 })
     .filter(number => number.first >= 1)
     .filter(number => lies_between(before, Issue { date: spine.printed.date, number }, after))
+  prove every number in fitting {
+    lies_between(before, Issue { date: spine.printed.date, number }, after)
+  }
+
   fitting.first_where(number => number.first == printed.first)
     else fitting.filter(number => number.volume == printed.volume).first()
 }

@@ -1,5 +1,6 @@
 // Learns the paper's habits: how long its volumes ran, and whether each began again at No. 1.
 import ./dates { CoverDate }
+import ./issues { only_rise }
 import ./rhythm { Rhythm }
 import ./spines { Spine }
 
@@ -21,6 +22,10 @@ pub data Habit { length: Int, is_settled: Bool, restarts: Bool, last_months: Lis
 const nearby_volumes = 6
 
 pub fn volume_ends(spines: [Spine]) -> List<VolumeEnd> {
+  claim if only_rise(spines.map(spine => spine.counted())) {
+    every end in result { not end.then_restarts }
+  }
+
   var ends = List<VolumeEnd>()
   for at, spine in spines {
     issue = spine.counted()
@@ -47,6 +52,8 @@ pub fn volume_ends(spines: [Spine]) -> List<VolumeEnd> {
 }
 
 pub fn habit_near(spine: Spine, ends: [VolumeEnd]) -> Habit {
+  claim if result.restarts { ends.any(end => end.then_restarts) }
+
   year = spine.printed.date.first.year
   alike = ends.filter(end => end.rhythm == spine.rhythm)
   here = alike.count(end => end.date.first.year < year)
