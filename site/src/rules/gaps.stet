@@ -202,6 +202,21 @@ const same_issue_days = 300
 // A stray's date can't be trusted, so its volume and number are enough. A misdated issue is
 // known to be from one gap, and fills no other series' hole.
 pub fn is_shelved(issue: Issue, shelf: [Spine]) -> Bool {
+  claim every spine in shelf {
+    if spine.counted_number().fills(issue.number)
+        and -300 <= spine.printed.date.days_until(issue.date) <= 300 {
+      result
+    }
+  }
+
+  // An issue that belongs where it stands fills no hole in another year.
+  claim if result {
+    any spine in shelf {
+      spine.counted_number().fills(issue.number)
+        and (not spine.is_in_place() or -365 < spine.printed.date.days_until(issue.date) < 365)
+    }
+  }
+
   shelf.any(spine => {
     number = spine.counted_number()
     is_misdated = match spine.standing {

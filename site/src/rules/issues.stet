@@ -77,6 +77,16 @@ pub spec fn only_rise(issues: [Issue]) -> Bool {
   }
 }
 
+// Whether every issue gives its volume, and is numbered after the one before it.
+pub spec fn are_numbered_in_order(issues: [Issue]) -> Bool {
+  every at in 1..issues.size {
+    (earlier, later) = (issues[at - 1].number, issues[at].number)
+    earlier.volume is some(from)
+      and later.volume is some(to)
+      and (from < to or (from == to and earlier.last < later.first))
+  }
+}
+
 spec fn are_distinct(issues: [Issue]) -> Bool {
   every later in 0..issues.size {
     every earlier in 0..later {

@@ -1,7 +1,7 @@
 // Finds the copies that have the wrong year. Such a copy is alone out of order where it stands, and
 // its numbers are missing at that time of another year.
 import ./gaps { Gap, Ghost }
-import ./issues { Issue }
+import ./issues { Issue, are_numbered_in_order }
 import ./numbers { Number }
 import ./span { Span }
 import ./spines { Spine, could_lead_to }
@@ -12,9 +12,13 @@ type Match { at: Size, ghost: Ghost }
 
 // Returns the place of each spine that has the wrong year, with the months of its real gap.
 pub fn find_misdated(spines: [Spine]) -> Map<Size, Span> {
+  claim if are_numbered_in_order(spines.map(spine => spine.printed)) { result.size == 0 }
+
   runs_on = numbers_run_on(spines)
   var trusted = List<Spine>(), doubted = List<Size>()
   for at, spine in spines {
+    invariant if are_numbered_in_order(spines.map(it => it.printed)) { doubted.is_empty() }
+
     if is_alone_out_of_order(spines, at, runs_on) { doubted.push(at) } else { trusted.push(spine) }
   }
 
@@ -64,6 +68,8 @@ fn numbers_run_on(spines: [Spine]) -> Bool {
 // A copy that's in order with one neighbor may belong to a new series. So it's only doubted if
 // leaving it out puts both in order, and then not if that neighbor could be of its own volume.
 fn is_alone_out_of_order(spines: [Spine], at: Int, runs_on: Bool) -> Bool {
+  claim if are_numbered_in_order(spines.map(it => it.printed)) { not result }
+
   spine = spines[at]
   match (spines.get(at - 1), spines.get(at + 1)) {
     (some(before), some(after)) => match (

@@ -3,7 +3,7 @@ import ./gaps {
   Gap, Ghost, accounts_for_skipped, are_of_one_volume, is_broken_in_print, is_shelved,
   is_unbroken_in_print,
 }
-import ./issues { Issue, Pile, distinct, in_order, only_rise }
+import ./issues { Issue, Pile, are_numbered_in_order, distinct, in_order, only_rise }
 import ./numbering { runs_into_next_volume }
 import ./rhythm { Rhythm, infer_rhythms }
 import ./spines { Spine, line_up }
@@ -35,6 +35,11 @@ pub fn survey(copies: [Issue]) -> Run {
   spec neighbors = result.spines.filter(spine => spine.is_in_place())
   claim every gap in result.gaps {
     any at in 1..neighbors.size { gap.joins(neighbors[at - 1], neighbors[at]) }
+  }
+
+  // Nothing is doubted on a shelf whose numbers are all in order.
+  claim if are_numbered_in_order(result.spines.map(spine => spine.printed)) {
+    every spine in result.spines { spine.standing == :in_sequence }
   }
 
   // Every gap is looked at, and is reported once if it has a pause, a mistake or a ghost.

@@ -1,6 +1,6 @@
 // Stands the issues in order of date, and picks out any whose number doesn't suit its place.
 import ./dates { CoverDate, season_end, season_start }
-import ./issues { Issue, only_rise }
+import ./issues { Issue, are_numbered_in_order, only_rise }
 import ./misdated { find_misdated }
 import ./numbers { Number }
 import ./rhythm { Rhythm }
@@ -36,7 +36,11 @@ pub spec fn Spine.keeps_its_number(self) -> Bool {
 }
 
 // Gaps are only measured between issues that belong where they stand.
-pub fn Spine.is_in_place(self) -> Bool { @standing is :in_sequence | :misprint(_) }
+pub fn Spine.is_in_place(self) -> Bool {
+  claim result == (@standing is not (:stray | :misdated(_)))
+
+  @standing is :in_sequence | :misprint(_)
+}
 
 // The months that a monthly's season cover may stand for. Any other issue has none.
 pub fn Spine.season(self) -> Span? {
@@ -89,13 +93,31 @@ pub fn line_up(issues: [Issue], rhythms: [Rhythm]) -> List<Spine> {
     every spine in result { spine.keeps_its_number() }
   }
 
+  claim if are_numbered_in_order(issues) {
+    every spine in result { spine.standing == :in_sequence }
+  }
+
   plain = List.filled_by(issues.size, at => Spine { printed: issues[at], rhythm: rhythms[at] })
   misdated = find_misdated(plain)
   var spines = List<Spine>()
   for at, issue in issues {
+    invariant spines.size == at and every done, spine in spines { spine.printed == issues[done] }
+    invariant if are_numbered_in_order(issues) {
+      every spine in spines { spine.standing == :in_sequence }
+    }
+
     previous = spines.last_where(spine => spine.is_in_place())
+    prove if are_numbered_in_order(issues) {
+      previous == spines.last() and every other: Size { not misdated.has(other) }
+    }
+
     var next = at + 1
-    while misdated.has(next) { next += 1 }
+    while misdated.has(next) {
+      invariant next > at and if are_numbered_in_order(issues) { next == at + 1 }
+
+      next += 1
+    }
+
     standing: Standing = match (previous, plain.get(next)) {
       _ if misdated.get(at) is some(home) => :misdated(home)
       (some(before), some(after)) => standing_between(before, plain[at], after)
@@ -131,6 +153,8 @@ fn opens_next_volume(issue: Issue, other: Issue) -> Bool {
 }
 
 fn standing_between(before: Spine, spine: Spine, after: Spine) -> Standing {
+  claim if lies_between(before, spine.printed, after) { result == :in_sequence }
+
   spec printed = spine.printed.number
   claim if before.counted_number().last < printed.first
       and printed.last < after.printed.number.first {
