@@ -18,7 +18,7 @@ pub table Season | title: Str | month: Int {
 pub type Precision = day | month | season | either_winter
 
 // `first` and `last` are the first and last days that the cover could mean.
-pub data CoverDate { first: Date, last: Date, precision: Precision }
+pub data CoverDate { first: Date, last: Date, precision: Precision } where first <= last
 
 // Months are counted from January of the year 0, so that they can be compared and subtracted.
 pub fn month_index(year: Int, month: Int) -> Int { year * 12 + month - 1 }
@@ -40,9 +40,17 @@ pub fn CoverDate.over(from: Int, to: Int, precision: Precision) -> CoverDate? {
   CoverDate { first, last, precision }
 }
 
-pub fn CoverDate.month(self) -> Int { month_index(@first.year, @first.month) }
+pub fn CoverDate.month(self) -> Int {
+  claim result == 12 * Int(@first.year) + @first.month - 1
 
-pub fn CoverDate.last_month(self) -> Int { month_index(@last.year, @last.month) }
+  month_index(@first.year, @first.month)
+}
+
+pub fn CoverDate.last_month(self) -> Int {
+  claim result == 12 * Int(@last.year) + @last.month - 1
+
+  month_index(@last.year, @last.month)
+}
 
 pub fn CoverDate.is_season(self) -> Bool { @precision is :season | :either_winter }
 

@@ -1,6 +1,6 @@
 // An issue is what was published, however many copies of it the society has.
 import ./dates { CoverDate, season_end }
-import ./numbers { Number }
+import ./numbers { Number, are_of_two_volumes }
 
 pub data Issue { date: CoverDate, number: Number }
 
@@ -10,6 +10,7 @@ const double_months = 3
 // one volunteer writes "March 1923" where another writes "14 March 1923". Those of a double only
 // have to be near, since each may write a different one of its months.
 pub fn Issue.covers(self, other: Issue) -> Bool {
+  claim result == is_duplicate(other, self)
   claim if self == other { result }
   claim if result {
     every number in other.number.first..=other.number.last {
@@ -21,10 +22,25 @@ pub fn Issue.covers(self, other: Issue) -> Bool {
     one == another
   }
 
+  // The same numbers in another series are another issue.
+  claim if result {
+    other.date.month() <= @date.last_month() + 3 and @date.month() <= other.date.last_month() + 3
+  }
+
   @number.fills(other.number)
-    and (@date == other.date
-      or @date.overlaps(other.date)
+    and (@date.overlaps(other.date)
       or (@has_double_of(other) and @months_from(other) <= double_months))
+}
+
+// The rule as README.md gives it.
+pub spec fn is_duplicate(held: Issue, issue: Issue) -> Bool {
+  (own, whole) = (held.number, issue.number)
+  share_a_day = not (held.date.last < issue.date.first or issue.date.last < held.date.first)
+  is_same_double = own.first == whole.first and own.last == whole.last and own.first < own.last
+  not are_of_two_volumes(own, whole)
+    and whole.first <= own.first
+    and own.last <= whole.last
+    and (share_a_day or (is_same_double and -3 <= held.date.month() - issue.date.month() <= 3))
 }
 
 pub fn Issue.months_from(self, other: Issue) -> Int { (@date.month() - other.date.month()).abs() }
@@ -39,6 +55,15 @@ pub type Pile { pub readonly issue: Issue, twins: List<Issue> }
   claim every twin in @twins { @issue.has_double_of(twin) }
 
 pub fn Pile.new(issue: Issue, copies: [Issue]) -> Pile {
+  claim result.issue == issue and every twin in result.twins { copies.has(twin) }
+  claim every month: Int {
+    if copies.has(issue) and break_off_after(month, issue.number, copies) {
+      every twin in result.twins {
+        (twin.date.month() <= month) == (issue.date.month() <= month)
+      }
+    }
+  }
+
   var pile = Pile { issue, twins: [] }
   if issue.number.width() == 1 { return pile }
   alike = copies.filter(it => issue.has_double_of(it))
@@ -51,12 +76,44 @@ pub fn Pile.new(issue: Issue, copies: [Issue]) -> Pile {
 
 pub fn Pile.has(self, other: Issue) -> Bool {
   claim if @issue.covers(other) { result }
+  claim result
+    == (not are_of_two_volumes(@issue.number, other.number)
+      and (is_duplicate(other, @issue) or any twin in @twins { is_duplicate(other, twin) }))
   claim if result and not @issue.covers(other) {
     @issue.number.first < @issue.number.last and @issue.number.fills(other.number)
   }
 
   @issue.number.fills(other.number)
     and (@issue.covers(other) or @twins.any(twin => twin.covers(other)))
+}
+
+// Whether no copy with these issue numbers is dated in the three months after this one.
+pub spec fn break_off_after(month: Int, number: Number, copies: [Issue]) -> Bool {
+  every held in copies {
+    if number.first <= held.number.first and held.number.last <= number.last {
+      held.date.last_month() <= month or held.date.month() > month + 3
+    }
+  }
+}
+
+// Whether a copy may be counted as this issue. A double's copies can chain together, but not across
+// a break of three months, so two series are never taken for one.
+pub spec fn stands_for(issue: Issue, held: Issue, copies: [Issue]) -> Bool {
+  issue.number.fills(held.number)
+    and (is_duplicate(held, issue) or any twin in copies {
+      twin.number.first == issue.number.first < issue.number.last == twin.number.last
+        and is_duplicate(held, twin)
+    })
+    and every month: Int {
+      if break_off_after(month, issue.number, copies) {
+        (held.date.month() <= month) == (issue.date.month() <= month)
+      }
+    }
+}
+
+proof fn pile_stands_for(issue: Issue, held: Issue, copies: [Issue]) {
+  require copies.has(issue) and copies.has(held)
+  claim if Pile(issue, copies) returns pile and pile.has(held) { stands_for(issue, held, copies) }
 }
 
 // Where there are no volumes, years stand in for them, since the numbers may begin again each year.
@@ -105,6 +162,10 @@ spec fn count_one_double_twice(one: Issue, other: Issue) -> Bool {
 pub fn distinct(copies: [Issue]) -> List<Issue> {
   // Every copy is accounted for, with both numbers of a double, and no issue is made up.
   claim every held in copies { result.any(issue => Pile(issue, copies).has(held)) }
+  claim every held in copies {
+    any issue in result { stands_for(issue, held, copies) }
+  }
+
   claim every issue in result { copies.has(issue) }
 
   // A duplicate fills nothing extra.
@@ -125,6 +186,14 @@ pub fn distinct(copies: [Issue]) -> List<Issue> {
     invariant are_distinct(piles.map(pile => pile.issue))
 
     if not piles.any(pile => pile.has(candidate)) { piles.push(Pile(candidate, copies)) }
+  }
+
+  prove every held in copies {
+    every pile in piles {
+      if pile.has(held) { stands_for(pile.issue, held, copies) }
+    }
+  } by {
+    pile_stands_for(pile.issue, held, copies)
   }
 
   piles.map(pile => pile.issue)
@@ -163,6 +232,7 @@ fn earlier_doubles(issue: Issue, copies: [Issue]) -> Int {
 // season cover goes by its number too.
 pub fn in_order(issues: [Issue]) -> List<Issue> {
   claim is_permutation(result, issues)
+  claim if are_distinct(issues) { are_distinct(result) }
 
   var shelf = issues.sorted_by(it => (it.date.first, it.number.volume else 0, it.number.first))
   for at in reverse 0..shelf.size {

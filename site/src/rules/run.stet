@@ -3,7 +3,9 @@ import ./gaps {
   Gap, Ghost, accounts_for_skipped, are_of_one_volume, is_broken_in_print, is_shelved,
   is_unbroken_in_print,
 }
-import ./issues { Issue, Pile, are_numbered_in_order, distinct, in_order, only_rise }
+import ./issues {
+  Issue, Pile, are_numbered_in_order, distinct, in_order, is_duplicate, only_rise, stands_for,
+}
 import ./numbering { runs_into_next_volume }
 import ./rhythm { Rhythm, infer_rhythms }
 import ./spines { Spine, line_up }
@@ -26,7 +28,20 @@ pub fn survey(copies: [Issue]) -> Run {
     result.spines.any(spine => Pile(spine.printed, copies).has(held))
   }
 
+  claim every held in copies {
+    any spine in result.spines { stands_for(spine.printed, held, copies) }
+  }
+
   claim every spine in result.spines { copies.has(spine.printed) }
+
+  // A duplicate fills nothing extra.
+  claim every at, spine in result.spines {
+    every elsewhere, other in result.spines {
+      at == elsewhere or not is_duplicate(spine.printed, other.printed)
+    }
+  }
+
+  // Nobody is asked for an issue that the society already has.
   claim every gap in result.gaps {
     every ghost in gap.ghosts { not is_shelved(ghost.issue, result.spines) }
   }
