@@ -67,7 +67,9 @@ pub fn Pile.new(issue: Issue, copies: [Issue]) -> Pile {
   var pile = Pile { issue, twins: [] }
   if issue.number.width() == 1 { return pile }
   alike = copies.filter(it => issue.has_double_of(it))
-  for twin in alike.sorted_by(it => issue.months_from(it)) {
+
+  // A copy that names many months may begin far off, and still be the link to a nearer one.
+  for twin in alike.sorted_by(it => (not issue.covers(it), issue.months_from(it))) {
     if pile.has(twin) { pile.twins.push(twin) }
   }
 
