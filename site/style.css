@@ -28,6 +28,12 @@ main > :is(section, header, aside) { padding-inline: var(--gutter) }
 [role="tabpanel"] { --gap: 0.5rem; padding-top: 0.75rem }
 .long-list { max-height: var(--list-height) }
 
+/* The page would run on below the notice, for sheet after sheet. */
+@media print {
+  main:has(.notice), main > :has(.notice) { padding: 0 }
+  main :not(:has(.notice), .notice, .notice *):where(main:has(.notice) *) { display: none }
+}
+
 .weekly { --cloth: var(--weekly) }
 .fortnightly { --cloth: var(--fortnightly) }
 .monthly { --cloth: var(--monthly) }

@@ -6,10 +6,13 @@ import ./collection
 import ./views/copy_dialog { CopyDialog }
 import ./views/details { Details }
 import ./views/masthead { Masthead }
+import ./views/notice { BrowserPrinter, Printer }
 import ./views/overview { Overview }
 import ./views/paste_dialog { PasteDialog }
 import ./views/report { Report }
 import ./views/shelf { Shelf }
+
+with Printer = BrowserPrinter {}
 
 view Page() {
   var is_pasting = false

@@ -8,6 +8,16 @@ import ../rules/gaps { Ghost }
 
 const plea = "Is one in your attic? We'd be glad to borrow it."
 
+// No test can see the browser's print dialog, so one puts its own printer here.
+pub port Printer {
+  print()
+}
+
+pub data BrowserPrinter {}
+pub BrowserPrinter is Printer {
+  fn print(self) { Window.print() }
+}
+
 fn appeal(count: Size) -> Text {
   name = if collection.title.is_blank() { "our newsletter" } else { collection.title }
   "We're missing {count.with_noun("issue", "issues")} of {name} from {browsing.selected.describe()}."
@@ -41,7 +51,7 @@ pub view Notice(ghosts: List<Ghost>, on.close) {
         on.input={collection.set_contact(value)}
       />
       <button on.click={copy_text()}><Icon name={icons.clipboard}/>"Copy as text"</button>
-      <button class="primary" on.click={Window.print()}><Icon name={icons.printer}/>"Print"</button>
+      <button class="primary" on.click={Printer.print()}><Icon name={icons.printer}/>"Print"</button>
       <button class="ghost icon" aria-label="Close" on.click={on.close()}>
         <Icon name={icons.x}/>
       </button>
