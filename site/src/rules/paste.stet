@@ -3,7 +3,7 @@
 import csv
 import unicode
 import ./entries { Entry }
-import ./numbers { issue_words, read_issue_numbers, read_volume, volume_words }
+import ./numbers { issue_words, read_issue_numbers, read_volume, unlabeled, volume_words }
 import ./read_date { DateOrder, read_date, stops_at_year }
 
 pub data Line { key number: Int, text: Text, entry: Entry }
@@ -129,21 +129,39 @@ fn is_date_range(words: [Text]) -> Bool {
 }
 
 fn split_numbers(text: Str) -> List<Text> {
+  words = text.replace(",", " ").words().list().map(word => Text(word))
   var cells = List<Text>(), is_open = false
-  for word in text.replace(",", " ").words() {
-    is_joiner = word is "-" | "–" | "/" | "&" | "and" and not cells.is_empty()
+  for at, word in words {
+    is_joiner = (word is "-" | "–" | "/" | "&" | "and" and not cells.is_empty())
+      or (words.get(at + 1) is some(next) and completes_double(cells, "{word} {next}"))
 
     // All that follows the issue number is one note.
-    if is_open or is_joiner or cells.size == 3 {
+    if is_open or is_joiner or completes_double(cells, word) or cells.size == 3 {
       cells[cells.size - 1] += " {word}"
     } else {
       cells.push(word)
     }
 
-    is_open = is_joiner or is_label(word)
+    is_open = is_joiner or is_label(word) or (at == 0 and has_initial_for_volume(words))
   }
 
   cells
+}
+
+// "7 + 8" is a double issue, while "7 + insert" has a note.
+fn completes_double(cells: [Text], more: Str) -> Bool {
+  cells.last() is some(start)
+    and read_issue_numbers("{start} {more}") is some((first, last))
+    and first < last
+}
+
+// "V." is five, except in a line such as "V. 3 No. 7".
+fn has_initial_for_volume(words: [Text]) -> Bool {
+  ["V.", volume, label, ..] = words else return false
+  issue = if is_label(label) { words[2..min(4, words.size)].join(" ") } else { label }
+  read_volume(volume) is not none
+    and read_issue_numbers(issue) is not none
+    and unlabeled(issue, issue_words) != issue
 }
 
 fn is_label(word: Str) -> Bool {

@@ -20,6 +20,20 @@ test "a line can be typed as it appears on the cover" {
   expect split("1923-03 1 3") == ["1923-03|1|3|"]
 }
 
+test "a double's second number isn't taken for a note, however it's spaced" {
+  double = each("7 + 8", "7 AND 8", "7 -8", "7- 8", "7 &8")
+  expect split("May 1950 3 {double} top shelf") == ["May 1950|3|{double}|top shelf"]
+  expect split("May 1950 3 7 + insert\nMay 1950 3 7 + 1 spare")
+    == ["May 1950|3|7|+ insert", "May 1950|3|7|+ 1 spare"]
+}
+
+test "V. is five, unless a volume and a labeled issue number follow it" {
+  expect split("May 1950 V. 3 No. 7\nMay 1950 V. 3 #7")
+    == ["May 1950|V. 3|No. 7|", "May 1950|V. 3|#7|"]
+  expect split("May 1950 V. 3 no cover\nMay 1950 V. 3 7\nMay 1950 V. No. 7")
+    == ["May 1950|V.|3|no cover", "May 1950|V.|3|7", "May 1950|V.|No. 7|"]
+}
+
 test "the volume can be left out" {
   expect split("May 1950, 41\nJune 1950\t\t42\nJuly 1950 #43")
     == ["May 1950||41|", "June 1950||42|", "July 1950||#43|"]
