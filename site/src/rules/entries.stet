@@ -32,9 +32,13 @@ pub fn Entry.has_volume(self) -> Bool { @volume is not ("" | "-" | "–") }
 
 // Both printed numbers, as entered.
 pub fn Entry.label(self) -> Text {
-  claim result.ends_with(@number)
-  claim if @has_volume() {
-    result.starts_with(@volume) or result.starts_with("Vol. {@volume}")
+  claim if @volume is "" | "-" | "–" {
+    result == @number or result == "No. {@number}"
+  } else {
+    result == "{@volume}, {@number}"
+      or result == "{@volume}, No. {@number}"
+      or result == "Vol. {@volume}, {@number}"
+      or result == "Vol. {@volume}, No. {@number}"
   }
 
   issue = numbers.labeled(@number, "No.", numbers.issue_words)
@@ -64,6 +68,8 @@ pub fn Entry.problem(self) -> Problem? {
 }
 
 pub fn holdings_of(entries: [Entry]) -> List<Holding> {
+  claim every holding in result { entries.get(holding.position) == holding.entry }
+
   var holdings = List<Holding>()
   for position, entry in entries {
     issue = entry.issue() catch _ { continue }

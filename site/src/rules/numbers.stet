@@ -89,6 +89,8 @@ pub fn labeled(text: Str, label: Str, words: [Text]) -> Text {
 
 // A printed number as entered, but for any word before it, for which a spine has no room.
 pub fn unlabeled(text: Str, words: [Text]) -> Text {
+  claim text.ends_with(result)
+
   lower = text.lower_ascii().trim()
   if read_figure(lower) is not none { return text }
   rest = without_word(lower, words) else return text

@@ -14,6 +14,7 @@ pub port Printer {
 }
 
 pub data BrowserPrinter {}
+
 pub BrowserPrinter is Printer {
   fn print(self) { Window.print() }
 }
@@ -51,7 +52,9 @@ pub view Notice(ghosts: List<Ghost>, on.close) {
         on.input={collection.set_contact(value)}
       />
       <button on.click={copy_text()}><Icon name={icons.clipboard}/>"Copy as text"</button>
-      <button class="primary" on.click={Printer.print()}><Icon name={icons.printer}/>"Print"</button>
+      <button class="primary" on.click={Printer.print()}>
+        <Icon name={icons.printer}/>"Print"
+      </button>
       <button class="ghost icon" aria-label="Close" on.click={on.close()}>
         <Icon name={icons.x}/>
       </button>
