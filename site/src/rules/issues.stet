@@ -1,6 +1,6 @@
 // An issue is what was published, however many copies of it the society has.
 import ./dates { CoverDate, season_end }
-import ./numbers { Number, are_of_two_volumes }
+import ./numbers { Number, are_of_two_volumes, comes_before }
 
 pub data Issue { date: CoverDate, number: Number }
 
@@ -138,12 +138,7 @@ pub spec fn only_rise(issues: [Issue]) -> Bool {
 
 // Whether every issue gives its volume, and is numbered after the one before it.
 pub spec fn are_numbered_in_order(issues: [Issue]) -> Bool {
-  every at in 1..issues.size {
-    (earlier, later) = (issues[at - 1].number, issues[at].number)
-    earlier.volume is some(from)
-      and later.volume is some(to)
-      and (from < to or (from == to and earlier.last < later.first))
-  }
+  every at in 1..issues.size { comes_before(issues[at - 1].number, issues[at].number) }
 }
 
 spec fn are_distinct(issues: [Issue]) -> Bool {

@@ -16,6 +16,12 @@ pub spec fn are_of_two_volumes(one: Number, other: Number) -> Bool {
   one.volume is some(first) and other.volume is some(second) and first != second
 }
 
+pub spec fn comes_before(earlier: Number, later: Number) -> Bool {
+  earlier.volume is some(from)
+    and later.volume is some(to)
+    and (from < to or (from == to and earlier.last < later.first))
+}
+
 pub fn Number.fills(self, other: Number) -> Bool {
   claim result
     == (not are_of_two_volumes(self, other) and @first <= other.first <= other.last <= @last)

@@ -52,9 +52,9 @@ pub fn survey(copies: [Issue]) -> Run {
     any at in 1..neighbors.size { gap.joins(neighbors[at - 1], neighbors[at]) }
   }
 
-  // Nothing is doubted on a shelf whose numbers are all in order.
+  // No issue is passed over on a shelf whose numbers are all in order.
   claim if are_numbered_in_order(result.spines.map(spine => spine.printed)) {
-    every spine in result.spines { spine.standing == :in_sequence }
+    every spine in result.spines { spine.is_in_place() }
   }
 
   // Every gap is looked at, and is reported once if it has a pause, a mistake or a ghost.

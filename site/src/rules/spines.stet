@@ -2,7 +2,7 @@
 import ./dates { CoverDate, season_end, season_start }
 import ./issues { Issue, are_numbered_in_order, only_rise }
 import ./misdated { find_misdated }
-import ./numbers { Number }
+import ./numbers { Number, comes_before }
 import ./rhythm { Rhythm }
 import ./room { Room }
 import ./span { Span }
@@ -94,7 +94,7 @@ pub fn line_up(issues: [Issue], rhythms: [Rhythm]) -> List<Spine> {
   }
 
   claim if are_numbered_in_order(issues) {
-    every spine in result { spine.standing == :in_sequence }
+    every spine in result { spine.is_in_place() }
   }
 
   plain = List.filled_by(issues.size, at => Spine { printed: issues[at], rhythm: rhythms[at] })
@@ -103,7 +103,11 @@ pub fn line_up(issues: [Issue], rhythms: [Rhythm]) -> List<Spine> {
   for at, issue in issues {
     invariant spines.size == at and every done, spine in spines { spine.printed == issues[done] }
     invariant if are_numbered_in_order(issues) {
-      every spine in spines { spine.standing == :in_sequence }
+      every spine in spines { spine.is_in_place() }
+    }
+
+    invariant if are_numbered_in_order(issues) and 0 < at < issues.size {
+      comes_before(spines[at - 1].counted_number(), issues[at].number)
     }
 
     previous = spines.last_where(spine => spine.is_in_place())
@@ -120,6 +124,9 @@ pub fn line_up(issues: [Issue], rhythms: [Rhythm]) -> List<Spine> {
 
     standing: Standing = match (previous, plain.get(next)) {
       _ if misdated.get(at) is some(home) => :misdated(home)
+      (some(before), some(_))
+        if plain.get(next + 1) is some(beyond) and runs_on_through(before, plain[at], beyond) =>
+          :in_sequence
       (some(before), some(after)) => standing_between(before, plain[at], after)
       _ if issues.size <= 2 or may_begin_series(issue, issues[0]) => :in_sequence
       (some(before), none) if is_far_adrift(before.counted(), issue) => :stray
@@ -153,7 +160,12 @@ fn opens_next_volume(issue: Issue, other: Issue) -> Bool {
 }
 
 fn standing_between(before: Spine, spine: Spine, after: Spine) -> Standing {
-  claim if lies_between(before, spine.printed, after) { result == :in_sequence }
+  claim if lies_between(before, spine.printed, after) {
+    result == :in_sequence
+      or (result is :misprint(meant)
+        and meant.volume == spine.printed.number.volume
+        and meant.last < after.printed.number.first)
+  }
 
   spec printed = spine.printed.number
   claim if before.counted_number().last < printed.first
@@ -161,6 +173,7 @@ fn standing_between(before: Spine, spine: Spine, after: Spine) -> Standing {
     if result is :misprint(meant) { meant.first == printed.first and meant.last == printed.last }
   }
 
+  if running_number(before, spine, after) is some(meant) { return :misprint(meant) }
   is_doubted = before.counted().is_numbered_before(after.printed)
     and not lies_between(before, spine.printed, after)
     and not could_lead_to(before, spine)
@@ -169,6 +182,33 @@ fn standing_between(before: Spine, spine: Spine, after: Spine) -> Standing {
       and before.counted().volumes_until(after.printed) > 0)
   if not is_doubted { return :in_sequence }
   if meant_number(before, spine, after) is some(meant) { :misprint(meant) } else { :stray }
+}
+
+// Whether the issue carries the numbers on into a new volume, and the one `beyond` its neighbor
+// bears it out. If they're out of order, it's then that neighbor that's wrong.
+fn runs_on_through(before: Spine, spine: Spine, beyond: Spine) -> Bool {
+  skipped = spine.printed.number.first - before.counted_number().last - 1
+  before.counted().volumes_until(spine.printed) == 1
+    and 0 <= skipped <= before.room_until(spine).out_of_season()
+    and could_lead_to(spine, beyond)
+}
+
+// At the turn of a volume, any number seems to be in order. But if those on either side run on in
+// step with the dates, one that isn't between them is a misprint of this.
+fn running_number(before: Spine, spine: Spine, after: Spine) -> Number? {
+  claim if result is some(meant) {
+    meant.volume == spine.printed.number.volume and meant.last < after.printed.number.first
+  }
+
+  (from, printed, to) = (before.counted_number(), spine.printed.number, after.printed.number)
+  if from.last < printed.first and printed.last < to.first { return none }
+  turns =
+    (before.counted().volumes_until(spine.printed), spine.printed.volumes_until(after.printed))
+  if turns is not ((0, 1) | (1, 0)) { return none }
+
+  first = from.last + 1 + before.room_until(spine).least
+  meant = Number { volume: printed.volume, first, last: first + printed.width() - 1 }
+  if to.first == meant.last + 1 + spine.room_until(after).least { meant } else { none }
 }
 
 fn lies_between(before: Spine, issue: Issue, after: Spine) -> Bool {
@@ -205,6 +245,11 @@ fn meant_number(before: Spine, spine: Spine, after: Spine) -> Number? {
     .filter(number => lies_between(before, Issue { date: spine.printed.date, number }, after))
   prove every number in fitting {
     lies_between(before, Issue { date: spine.printed.date, number }, after)
+  }
+
+  // A volume's No. 1 may have been numbered on from the old one.
+  if fitting.first_where(it => it.first == 1 and it.volume == printed.volume) is some(opening) {
+    return opening
   }
 
   fitting.first_where(number => number.first == printed.first)

@@ -25,6 +25,19 @@ test "so is a volume that the printer forgot to change" {
     == ["January 1951: Vol. 4, No. 1"]
 }
 
+test "where the numbers run on, a wrong one is read across the turn of a volume" {
+  expect doubts(["Nov 1950 3 35", "Dec 1950 3 63", "Jan 1951 4 37"])
+    == ["December 1950: Vol. 3, No. 36"]
+  expect doubts(["Dec 1950, 36", "Jan 1951, 27", "Mar 1951, 39"]) == ["January 1951: No. 37"]
+  expect doubts(["Dec 1950 3 36", "Jan 1951 4 37", "Feb 1951 4 28", "Mar 1951 4 39"])
+    == ["February 1951: Vol. 4, No. 38"]
+}
+
+test "where they begin again, it's the one that runs on that's wrong" {
+  expect doubts(["Dec 1950 3 12", "Jan 1951 4 13", "Feb 1951 4 2", "Mar 1951 4 3"])
+    == ["January 1951: Vol. 4, No. 1"]
+}
+
 test "of two issues with one number, the one that suits its date keeps it" {
   lines = "Apr 1950 1 4\nJun 1950 1 6\nJul 1950 1 6\nAug 1950 1 8"
   expect doubts([lines]) == ["July 1950: Vol. 1, No. 7"]
