@@ -1,7 +1,7 @@
 // What the numbers say about the space between two issues.
 import ./numbers { Number }
 import ./rhythm { Rhythm }
-import ./room { Room }
+import ./room { Room, rounded }
 import ./spines { Spine }
 import ./volumes { Habit }
 
@@ -53,11 +53,16 @@ pub fn numbering_between(before: Spine, after: Spine, room: Room, habit: Habit) 
     month: before.nearest(0).date.last_month(),
     room: before.room_by(before.rhythm, after),
     rhythm: before.rhythm,
+    opening_rhythm: before.rhythm,
     habit,
     volumes_between,
   }
 
-  if turn.runs_on() { counting_on(from, to, room) } else { turn.numbering() }
+  if turn.runs_on(after.rhythm) {
+    counting_on(from, to, room)
+  } else {
+    turn.numbering(after.rhythm)
+  }
 }
 
 fn counting_on(from: Number, to: Number, room: Room) -> Numbering {
@@ -76,19 +81,21 @@ fn numbers_from(volume: Int?, first: Int, count: Int) -> List<Number> {
 }
 
 // The passage from one volume into a later one. `month` is that of `from`, and `room` and `rhythm`
-// go by its volume.
+// go by its volume. The new volume's lost numbers are taken to have come out in `opening_rhythm`.
 type Turn {
   from: Number,
   to: Number,
   month: Int,
   room: Room,
   rhythm: Rhythm,
+  opening_rhythm: Rhythm,
   habit: Habit,
   volumes_between: Int,
 }
 
 // Whether the numbers carry on across volumes, as from Vol. 3, No. 36 to Vol. 4, No. 37.
-fn Turn.runs_on(self) -> Bool {
+fn Turn.runs_on(self, later_rhythm: Rhythm) -> Bool {
+  if @habit.restarts and @to.first <= later_rhythm.per_year + later_rhythm.slack { return false }
   if @to.first > @rhythm.per_year + @rhythm.slack { return true }
   if @to.first <= @from.last or @habit.restarts { return false }
   fills_year =
@@ -97,8 +104,10 @@ fn Turn.runs_on(self) -> Bool {
 }
 
 // Lists the end of the old volume, any whole volumes, and the start of the new one.
-fn Turn.numbering(self) -> Numbering {
-  closing = max(@old_length() - @from.last, 0)
+fn Turn.numbering(self, later_rhythm: Rhythm) -> Numbering {
+  // If the rhythm changes here, the new volume may have begun on time by either one.
+  changed = Turn { ..self, opening_rhythm: later_rhythm }
+  closing = max(max(@old_length(), changed.old_length()) - @from.last, 0)
   var skipped = numbers_from(@from.volume, @from.last + 1, closing)
   whole = @whole_length(closing)
   if whole > 0 and @from.volume is some(volume) {
@@ -115,7 +124,8 @@ fn Turn.opening(self) -> Int { max(@to.first - 1, 0) }
 
 // How long the volumes would have to be for this many issues to be missing.
 fn Turn.length_to_fill(self, count: Int) -> Int {
-  (count - @opening() + @from.last) / (@volumes_between + 1)
+  opening_room = rounded(@opening() * @rhythm.per_year, @opening_rhythm.per_year)
+  (count - opening_room + @from.last) / (@volumes_between + 1)
 }
 
 // The longest that the dates let the old volume be. No number is seen to be skipped at its end, so

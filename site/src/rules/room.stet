@@ -60,7 +60,7 @@ pub fn undated_numbers(issue: Issue, rhythm: Rhythm) -> Int {
   max(issue.number.width() - periods_covered(issue.date.on_schedule(), rhythm), 0)
 }
 
-fn rounded(amount: Int, unit: Int) -> Int { (2 * amount + unit).floor_div(2 * unit) }
+pub fn rounded(amount: Int, unit: Int) -> Int { (2 * amount + unit).floor_div(2 * unit) }
 
 // The likely date of one of `count` issues lost between two dates, where `place` counts from 0.
 // They're counted back from the later date. If the paper also paused, nothing says when, so they're

@@ -109,6 +109,16 @@ test "a volume that's closed early for a change of rhythm has lost nothing" {
   }
 }
 
+test "losses on both sides of a change of rhythm are wanted" {
+  slower = [monthly(1949, 1), monthly(1950, 2, to: 11), "Apr 1951 3 2\nJul 1951 3 3\nOct 1951 3 4"]
+  expect survey(issues_in([slower.join("\n")])).ghosts().map(it => it.issue.number.describe())
+    == ["Vol. 2, No. 12", "Vol. 3, No. 1"]
+
+  quarterly = "Jul 1949 1 3\nOct 1949 1 4\nJan 1950 2 1\nApr 1950 2 2\nJul 1950 2 3"
+  expect findings([quarterly, "Oct 1950 2 4", monthly(1951, 3, from: 5)]) == (4, 0, 0)
+  expect findings([quarterly, monthly(1951, 3, from: 5)]) == (5, 0, 0)
+}
+
 test "a misprint neither makes a loss nor hides one" {
   expect wanted([
     monthly(1950, 1, to: 5),
