@@ -38,6 +38,11 @@ test "where they begin again, it's the one that runs on that's wrong" {
     == ["January 1951: Vol. 4, No. 1"]
 }
 
+test "a good No. 1 isn't blamed for the misprint after it" {
+  expect doubts(["Dec 1950 3 12", "Jan 1951 4 1", "Feb 1951 4 14", "Mar 1951 4 3"])
+    == ["February 1951: Vol. 4, No. 2"]
+}
+
 test "of two issues with one number, the one that suits its date keeps it" {
   lines = "Apr 1950 1 4\nJun 1950 1 6\nJul 1950 1 6\nAug 1950 1 8"
   expect doubts([lines]) == ["July 1950: Vol. 1, No. 7"]
