@@ -95,7 +95,9 @@ type Turn {
 
 // Whether the numbers carry on across volumes, as from Vol. 3, No. 36 to Vol. 4, No. 37.
 fn Turn.runs_on(self, later_rhythm: Rhythm) -> Bool {
-  if @habit.restarts and @to.first <= later_rhythm.per_year + later_rhythm.slack { return false }
+  are_within_a_year = @from.last <= @rhythm.per_year + @rhythm.slack
+    and @to.first <= later_rhythm.per_year + later_rhythm.slack
+  if @habit.restarts and are_within_a_year { return false }
   if @to.first > @rhythm.per_year + @rhythm.slack { return true }
   if @to.first <= @from.last or @habit.restarts { return false }
   fills_year =

@@ -119,6 +119,11 @@ test "losses on both sides of a change of rhythm are wanted" {
   expect findings([quarterly, monthly(1951, 3, from: 5)]) == (5, 0, 0)
 }
 
+test "numbers that have run on for years don't begin again with a faster rhythm" {
+  quarterly = "Oct 1948 1 4\nJan 1949 2 1\nApr 1949 2 2\nJul 1949 2 3\nOct 1949 2 4\nJan 1950 3 5\nApr 1950 3 6"
+  expect findings([quarterly, "1950-07-01 4 7\n1950-07-08 4 8\n1950-07-15 4 9"]) == (0, 0, 0)
+}
+
 test "a misprint neither makes a loss nor hides one" {
   expect wanted([
     monthly(1950, 1, to: 5),

@@ -124,9 +124,9 @@ pub fn line_up(issues: [Issue], rhythms: [Rhythm]) -> List<Spine> {
 
     standing: Standing = match (previous, plain.get(next)) {
       _ if misdated.get(at) is some(home) => :misdated(home)
-      (some(before), some(_))
+      (some(before), some(after))
         if plain.get(next + 1) is some(beyond)
-          and opens_volume_soundly(before, plain[at], beyond) => :in_sequence
+          and opens_volume_soundly(before, plain[at], after, beyond) => :in_sequence
       (some(before), some(after)) => standing_between(before, plain[at], after)
       _ if issues.size <= 2 or may_begin_series(issue, issues[0]) => :in_sequence
       (some(before), none) if is_far_adrift(before.counted(), issue) => :stray
@@ -186,11 +186,12 @@ fn standing_between(before: Spine, spine: Spine, after: Spine) -> Standing {
 
 // Whether the issue opens a volume, as its No. 1 or by running on, and the one `beyond` its
 // neighbor bears it out. If they're out of order, it's then that neighbor that's wrong.
-fn opens_volume_soundly(before: Spine, spine: Spine, beyond: Spine) -> Bool {
+fn opens_volume_soundly(before: Spine, spine: Spine, after: Spine, beyond: Spine) -> Bool {
   skipped = spine.printed.number.first - before.counted_number().last - 1
   before.counted().volumes_until(spine.printed) == 1
     and (spine.printed.number.first == 1
       or 0 <= skipped <= before.room_until(spine).out_of_season())
+    and spine.printed.volumes_until(after.printed) == 0
     and could_lead_to(spine, beyond)
 }
 

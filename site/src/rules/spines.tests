@@ -43,6 +43,11 @@ test "a good No. 1 isn't blamed for the misprint after it" {
     == ["February 1951: Vol. 4, No. 2"]
 }
 
+test "a volume that's changed too soon doesn't get the next issue blamed" {
+  expect doubts(["Oct 1950 3 34", "Nov 1950 4 35", "Dec 1950 3 36", "Jan 1951 4 37"])
+    == ["November 1950: Vol. 3, No. 35"]
+}
+
 test "of two issues with one number, the one that suits its date keeps it" {
   lines = "Apr 1950 1 4\nJun 1950 1 6\nJul 1950 1 6\nAug 1950 1 8"
   expect doubts([lines]) == ["July 1950: Vol. 1, No. 7"]
