@@ -207,6 +207,7 @@ fn running_number(before: Spine, spine: Spine, after: Spine) -> Number? {
   turns =
     (before.counted().volumes_until(spine.printed), spine.printed.volumes_until(after.printed))
   if turns is not ((0, 1) | (1, 0)) { return none }
+  if could_lead_to(before, spine) or could_lead_to(spine, after) { return none }
 
   first = from.last + 1 + before.room_until(spine).least
   meant = Number { volume: printed.volume, first, last: first + printed.width() - 1 }
