@@ -113,11 +113,6 @@ pub spec fn stands_for(issue: Issue, held: Issue, copies: [Issue]) -> Bool {
     }
 }
 
-proof fn pile_stands_for(issue: Issue, held: Issue, copies: [Issue]) {
-  require copies.has(issue) and copies.has(held)
-  claim if Pile(issue, copies) returns pile and pile.has(held) { stands_for(issue, held, copies) }
-}
-
 // Where there are no volumes, years stand in for them, since the numbers may begin again each year.
 pub fn Issue.volumes_until(self, other: Issue) -> Int {
   if @number.volume is some(from) and other.number.volume is some(to) { return to - from }
@@ -189,8 +184,6 @@ pub fn distinct(copies: [Issue]) -> List<Issue> {
     every pile in piles {
       if pile.has(held) { stands_for(pile.issue, held, copies) }
     }
-  } by {
-    pile_stands_for(pile.issue, held, copies)
   }
 
   piles.map(pile => pile.issue)

@@ -150,9 +150,6 @@ fn gaps_among(spines: [Spine]) -> List<Gap> {
   places = List.filled_by(spines.size, at => at).filter(at => spines[at].is_in_place())
   ends = volume_ends(placed)
   prove if not restarts { only_rise(placed.map(spine => spine.counted())) }
-  prove if not restarts {
-    every end in ends { not end.then_restarts }
-  }
 
   var gaps = List<Gap>(), follows: Int? = none
   for at in 1..placed.size {

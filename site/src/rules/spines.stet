@@ -111,6 +111,8 @@ pub fn line_up(issues: [Issue], rhythms: [Rhythm]) -> List<Spine> {
     }
 
     previous = spines.last_where(spine => spine.is_in_place())
+
+    // On a shelf that's in order, an issue is judged by the two that stand next to it.
     prove if are_numbered_in_order(issues) {
       previous == spines.last() and every other: Size { not misdated.has(other) }
     }
