@@ -55,7 +55,17 @@ pub fn Gap.is_mistake(self) -> Bool {
   }
 }
 
-pub fn Gap.is_finding(self) -> Bool { @is_pause() or @is_mistake() or not @ghosts.is_empty() }
+pub fn Gap.is_finding(self) -> Bool {
+  // A gap only goes unreported if nothing skips, or if the dates allow for what does and none of it
+  // is wanted.
+  claim (not result)
+    == ((@numbering.step == :unbroken and @room.least == 0)
+      or (@numbering.step == :skips
+        and @numbering.skipped.size <= @room.most
+        and @ghosts.is_empty()))
+
+  @is_pause() or @is_mistake() or not @ghosts.is_empty()
+}
 
 pub spec fn Gap.joins(self, earlier: Spine, later: Spine) -> Bool {
   @before.printed == earlier.printed
