@@ -46,6 +46,10 @@ test "headings and blank lines are skipped, and no other line is" {
   expect lines.map(line => line.entry.problem() is none) == [true, false, false]
 }
 
+test "a copy with no date isn't taken for a heading" {
+  expect split("undated, XII, IV\nNo date, Vol. IV, Christmas special\ndate torn off").size == 3
+}
+
 test "one date that only works month first decides the order" {
   expect likely_order("3/7/1923, 1, 9\n3/14/1923, 1, 10") == :month_first
   expect likely_order("3/7/1923, 1, 9") == :day_first
