@@ -55,6 +55,21 @@ test "one date that only works month first decides the order" {
   expect likely_order("3/7/1923, 1, 9") == :day_first
 }
 
+test "a line is left out just if its date and its numbers are both the names of columns" {
+  dates = ["Date", "DATE", "Cover date", "Issue date", "Date of issue"]
+  numbers = ["Volume|Issue", "Vol.|No.|Note", "Volume no.|Issue number|Box|Condition", "Issue"]
+  for date in dates[..] + ["undated", "No date", "Date unknown", "Update", "?", ""] {
+    for rest in numbers[..] + ["XII|IV", "Vol. I|No. II", "12|4", "|IV", "||torn", "Special"] {
+      for separator in [",", ", ", "\t", ";"] {
+        lines = read_lines("{date}|{rest}".replace("|", separator))
+        expect lines.is_empty() == (dates.has(date) and numbers.has(rest))
+      }
+    }
+  }
+
+  expect read_lines("Date Volume Issue Note").is_empty()
+}
+
 test "a year stays alone, whatever else is on its line" {
   lines = read_lines("1984\n1984, 5\n1984,,2\n1984 - 5 - 2\n1984, 5, 2; 3\n1984\t5\t2, 3\n1984 V 2")
   expect lines.map(line => line.entry.problem()) == List.filled(7, some(entries.Problem.only_year))
