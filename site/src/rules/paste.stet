@@ -28,9 +28,23 @@ pub fn likely_order(pasted: Str) -> DateOrder {
   if month_first > day_first { :month_first } else { :day_first }
 }
 
+const date_headings: List<Text> = [
+  "date", "cover date", "issue date", "publication date", "date of issue",
+]
+
+// A heading that isn't recognized only shows as a line that can't be read. But a copy that was
+// taken for one would be lost, so this asks for the names of two columns.
 fn is_heading(cells: [Text]) -> Bool {
-  cells[0].lower_ascii().contains("date")
-    and not cells.any(cell => cell.bytes.any(it => it.is_digit()))
+  columns = match cells {
+    [line] if line.has(';') => line.split(';').list().map(cell => Text(cell))
+    [line] => words_in(line)
+    else => copy cells
+  }
+
+  [date, numbers, ..] = columns[..] else return false
+  date_headings.has(date.lower_ascii())
+    and not numbers.is_blank()
+    and words_in(numbers).all(word => is_label(word))
 }
 
 // A date and just one number is a copy of a paper that has no volumes.
