@@ -27,6 +27,12 @@ test "a double's second number isn't taken for a note, however it's spaced" {
     == ["May 1950|3|7|+ insert", "May 1950|3|7|+ 1 spare"]
 }
 
+test "a double that's typed with a comma, a long dash or \"to\" isn't shelved as its first number" {
+  expect split("May 1950 3 7 — 8\nMay 1950 Vol. 3 Nos. 7 to 9")
+    == ["May 1950|3|7 — 8|", "May 1950|Vol. 3|Nos. 7 to 9|"]
+  expect read_lines("May 1950, Vol. 3, Nos. 7, 8")[0].entry.problem() == :number
+}
+
 test "V. is five, unless a volume and a labeled issue number follow it" {
   expect split("May 1950 V. 3 No. 7\nMay 1950 V. 3 #7")
     == ["May 1950|V. 3|No. 7|", "May 1950|V. 3|#7|"]
