@@ -33,6 +33,20 @@ test "a double that's typed with a comma, a long dash or \"to\" isn't shelved as
   expect read_lines("May 1950, Vol. 3, Nos. 7, 8")[0].entry.problem() == :number
 }
 
+test "whatever joins the numbers after \"Nos.\", they're all shelved or the line is refused" {
+  for mark in ["-", "–", "—", "/", "&", "+", "and", "to", "thru", "through", ",", ";", "~", ""] {
+    for joint in ["{mark} ", " {mark}", " {mark} "] {
+      for separator in [", ", "; ", "\t", " "] {
+        for (rest, last) in [("8", 8), ("8{separator}Box 4", 8), ("8 and 9", 9)] {
+          line = ["May 1950", "Vol. 3", "Nos. 7{joint}{rest}"].join(separator)
+          issue = read_lines(line)[0].entry.issue() catch _ { continue }
+          expect (issue.number.first, issue.number.last) == (7, last)
+        }
+      }
+    }
+  }
+}
+
 test "V. is five, unless a volume and a labeled issue number follow it" {
   expect split("May 1950 V. 3 No. 7\nMay 1950 V. 3 #7")
     == ["May 1950|V. 3|No. 7|", "May 1950|V. 3|#7|"]
