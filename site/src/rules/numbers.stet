@@ -70,6 +70,8 @@ pub fn read_issue_numbers(text: Str) -> (Figure, Figure)? {
   for (mark, widest) in [
     ("-", widest_issue),
     ("–", widest_issue),
+    ("—", widest_issue),
+    (" to ", widest_issue),
     ("/", 2),
     ("&", 2),
     ("+", 2),

@@ -52,11 +52,31 @@ fn entry_of(cells: [Text], order: DateOrder) -> Entry {
   match cells {
     [date, volume, number, ..] => {
       note = cells[3..].filter(cell => not cell.is_empty()).join(", ")
+      if goes_on_into(number, note) {
+        return Entry { date, volume, number: "{number}, {note}", order }
+      }
+
       Entry { date, volume, number, note, order }
     }
     [date, number] => Entry { date, volume: "", number, order }
     else => Entry { date: cells.join(""), volume: "", number: "", order }
   }
+}
+
+// Whether the note has the rest of the numbers, as in "Nos. 7, 8". They're then left together, to
+// be refused and not shelved as No. 7.
+fn goes_on_into(number: Str, note: Str) -> Bool {
+  if not ["nos", "numbers", "issues"].any(word => number.lower_ascii().starts_with(word)) {
+    return false
+  }
+
+  (_, last) = read_issue_numbers(number) else return false
+  var spaced = note.lower_ascii()
+  for mark in [",", ";", "-", "–", "—", "~", "/", "&", "+", "and", "to", "thru", "through"] {
+    spaced = spaced.replace(mark, " ")
+  }
+
+  words_in(spaced).first() == "{last + 1}"
 }
 
 fn cells_of(line: Str) -> List<Text> {
