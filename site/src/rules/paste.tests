@@ -54,6 +54,12 @@ test "V. is five, unless a volume and a labeled issue number follow it" {
     == ["May 1950|V.|3|no cover", "May 1950|V.|3|7", "May 1950|V.|No. 7|"]
 }
 
+test "a dash after the date isn't a blank volume if a volume follows it" {
+  expect split("May 1950 - 1 - 5\nWinter 1961 - 62 5 4")
+    == ["May 1950|1|5|", "Winter 1961 - 62|5|4|"]
+  expect split("May 1950 - 41 Box 4") == ["May 1950|-|41|Box 4"]
+}
+
 test "the volume can be left out" {
   expect split("May 1950, 41\nJune 1950\t\t42\nJuly 1950 #43")
     == ["May 1950||41|", "June 1950||42|", "July 1950||#43|"]
