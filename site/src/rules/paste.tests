@@ -153,3 +153,29 @@ test "the date takes nothing from the other columns, and is refused if it's only
     }
   }
 }
+
+test "a typed line keeps its volume and its number, with or without dashes between its parts" (
+  volume: Small,
+  number: Small,
+) {
+  dates = [
+    "May 1984",
+    "14 May 1984",
+    "1984-05",
+    "Winter 1984",
+    "Winter 1984 - 85",
+    "Winter 1984 / 1985",
+    "Dec 1984 - Jan 1985",
+  ]
+  for date in dates {
+    for (first_gap, second_gap) in [(" ", " "), (" - ", " "), (" - ", " - "), (" – ", " – ")] {
+      for (volume_word, issue_word) in [("", ""), ("Vol. ", "No. ")] {
+        for ending in ["", "-{number + 1}", " - {number + 1}"] {
+          numbers = ("{volume_word}{volume}", "{issue_word}{number}{ending}")
+          entry = read_lines("{date}{first_gap}{numbers.0}{second_gap}{numbers.1}")[0].entry
+          expect (entry.date, (entry.volume, entry.number)) == (Text(date), numbers)
+        }
+      }
+    }
+  }
+}
