@@ -145,8 +145,8 @@ fn split_words(line: Str) -> List<Text>? {
   words = words_in(line)
   for count in 1..=min(words.size, 6) {
     date = without_separator(words[..count].join(" "))
-    if is_date(date) and not is_date_range(words[count..]) {
-      return [date] + split_numbers(words[count..].join(" "))
+    if is_date(date) and not is_date_range(words[count..]) and not splits_winter(words, count) {
+      return [date] + split_after_date(words[count..])
     }
   }
 
@@ -160,6 +160,34 @@ fn words_in(text: Str) -> List<Text> { unicode.trim(text).words().list().map(wor
 fn is_date_range(words: [Text]) -> Bool {
   rest = if words is ["-" | "–" | "/" | "to", ..] { words[1..] } else { words }
   rest is [month, year, ..] and not month[0].is_digit() and is_date("{month} {year}")
+}
+
+// Whether the first `count` words stop short of the second year in "Winter 1961 - 62".
+fn splits_winter(words: [Text], count: Int) -> Bool {
+  words is [_, _, "-" | "–" | "/", _, ..]
+    and count < 4
+    and read_date(words[..4].join(" "))?.precision == :season
+}
+
+// A dash after the date stands for a blank volume, unless a volume and a number follow it. Then it
+// only sets them off, as in "May 1950 - 1 - 5".
+fn split_after_date(words: [Text]) -> List<Text> {
+  if words is ["-" | "–", ..] {
+    var rest = List.filled_by(words.size - 1, at => words[at + 1])
+    if rest.find_where(word => word is "-" | "–") is some(dash)
+        and read_volume(rest[..dash].join(" ")) is not none {
+      _ = rest.remove(dash)
+    }
+
+    cells = split_numbers(rest.join(" "))
+    if cells is [volume, number, ..]
+        and read_volume(volume) is not none
+        and read_issue_numbers(number) is not none {
+      return cells
+    }
+  }
+
+  split_numbers(words.join(" "))
 }
 
 fn split_numbers(text: Str) -> List<Text> {
