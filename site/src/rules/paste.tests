@@ -72,6 +72,11 @@ test "headings and blank lines are skipped, and no other line is" {
   expect lines.map(line => line.entry.problem() is none) == [true, false, false]
 }
 
+test "a file from an old Mac has a line for each copy, though its lines end with a bare return" {
+  expect split("May 1950,1,5,Box 4\rJune 1950,1,6,Box 4\r")
+    == ["May 1950|1|5|Box 4", "June 1950|1|6|Box 4"]
+}
+
 test "a copy with no date isn't taken for a heading" {
   expect split("undated, XII, IV\nNo date, Vol. IV, Christmas special\ndate torn off").size == 3
 }
