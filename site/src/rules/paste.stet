@@ -11,7 +11,7 @@ pub data Line { key number: Int, text: Text, entry: Entry }
 // Blank lines and column headings are left out. Any other line is returned, readable or not.
 pub fn read_lines(pasted: Str, order: DateOrder = :day_first) -> List<Line> {
   var lines = List<Line>()
-  for index, text in pasted.lines() {
+  for index, text in pasted.replace("\r\n", "\n").replace("\r", "\n").lines() {
     cells = cells_of(text)
     if cells.all(cell => cell.is_empty()) or is_heading(cells) { continue }
     lines.push(Line { number: index + 1, text, entry: entry_of(cells, order) })
