@@ -51,6 +51,12 @@ test "the volunteer says which way round a date in figures is" {
   expect tab.is_visible("Missing: Vol. 1, No. 2 · February 1950")
 }
 
+test "a line that's corrected is read the same way round as the rest of its paste" {
+  tab = open_with("3/21/1923, 1, 11\n3/28/1923, 1, 12\n4/4/1923, 1, 13\n4/11/1923, 1, l4")
+  tab.type("One copy to a line", "4/11/1923, 1, 14")
+  expect tab.texts(css(".preview span:nth-child(2)")) == ["11 April 1923"]
+}
+
 test "a box that's pasted twice fills nothing extra, and can be undone" {
   tab = open_with(box)
   shelve(tab, box)
