@@ -1,4 +1,4 @@
-import test_tabs { css, open_tab }
+import test_tabs { css, open_tab, role }
 import ./steps { box, ghost_numbers, held_numbers, open_with, shelve }
 
 with test_tabs
@@ -55,6 +55,32 @@ test "a line that's corrected is read the same way round as the rest of its past
   tab = open_with("3/21/1923, 1, 11\n3/28/1923, 1, 12\n4/4/1923, 1, 13\n4/11/1923, 1, l4")
   tab.type("One copy to a line", "4/11/1923, 1, 14")
   expect tab.texts(css(".preview span:nth-child(2)")) == ["11 April 1923"]
+}
+
+test "wherever a date is entered, it's read the same way round as those on the shelf" {
+  (lines, expected) = each(
+    ("3/14/1923, 1, 10\n3/28/1923, 1, 12\n4 April 1923, 1, 13", "11 May 1923"),
+    ("14/3/1923, 1, 10\n28/3/1923, 1, 12\n4 April 1923, 1, 13", "5 November 1923"),
+  )
+  tab = open_with(lines)
+  tab.reload()
+  tab.click("Vol. 1, No. 13 · 4 April 1923")
+  for opener in ["Edit Vol. 1, No. 13", "Found it: Vol. 1, No. 11"] {
+    tab.click(opener)
+    tab.type(role(:field, "Date"), "5/11/1923")
+    expect tab.has_text(css("dialog form"), " · {expected}")
+    tab.click("Cancel")
+  }
+
+  tab.click("Paste copies")
+  tab.type("One copy to a line", "5/11/1923, 1, 18")
+  expect tab.texts(css(".preview span:nth-child(2)")) == [expected]
+
+  // A paste that only reads one way is still read that way.
+  for date in ["5/18/1923", "18/5/1923"] {
+    tab.type("One copy to a line", "{date}, 1, 19")
+    expect tab.texts(css(".preview span:nth-child(2)")) == ["18 May 1923"]
+  }
 }
 
 test "a box that's pasted twice fills nothing extra, and can be undone" {
