@@ -2,7 +2,7 @@
 import json { Json }
 import storage
 import extra/undo
-import ./rules/entries { Entry, holdings_of }
+import ./rules/entries { Entry, holdings_of, latest_order }
 import ./rules/example
 import ./rules/layout { lay_out }
 import ./rules/run { survey }
@@ -24,6 +24,7 @@ pub live title = if @is_example { @sample.title } else { @saved.value.title }
 pub live contact = if @is_example { @sample.contact } else { @saved.value.contact }
 pub live copies = if @is_example { @sample.entries } else { @saved.value.entries }
 
+pub live date_order = latest_order(@copies)
 pub live holdings = holdings_of(@copies)
 pub live whole_run = survey(@holdings.map(holding => holding.issue))
 pub live shelf = lay_out(@whole_run, @holdings)

@@ -4,7 +4,7 @@ import json { Json }
 import ./dates { CoverDate, month_index }
 import ./issues { Issue, distinct }
 import ./numbers { Number }
-import ./read_date { DateOrder, is_only_year, read_date }
+import ./read_date { DateOrder, depends_on_order, is_only_year, read_date }
 
 // One copy. Its texts are kept exactly as entered, and are read afresh whenever they're needed.
 pub data Entry {
@@ -65,6 +65,11 @@ pub fn Entry.issue(self) -> Issue fails Problem {
 pub fn Entry.problem(self) -> Problem? {
   _ = @issue() catch problem { return problem }
   none
+}
+
+// The way round that a date in figures was last entered.
+pub fn latest_order(entries: [Entry]) -> DateOrder {
+  entries.last_where(entry => depends_on_order(entry.date))?.order else :day_first
 }
 
 pub fn holdings_of(entries: [Entry]) -> List<Holding> {

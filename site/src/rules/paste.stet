@@ -20,11 +20,12 @@ pub fn read_lines(pasted: Str, order: DateOrder = :day_first) -> List<Line> {
   lines
 }
 
-// The order under which more of the dates can be read.
-pub fn likely_order(pasted: Str) -> DateOrder {
+// The order under which more of the dates can be read, or else the usual one.
+pub fn likely_order(pasted: Str, usual: DateOrder = :day_first) -> DateOrder {
   dates = read_lines(pasted).map(line => line.entry.date)
   day_first = dates.count(date => read_date(date, order: :day_first) is not none)
   month_first = dates.count(date => read_date(date, order: :month_first) is not none)
+  if month_first == day_first { return usual }
   if month_first > day_first { :month_first } else { :day_first }
 }
 

@@ -6,6 +6,7 @@ import ../browsing
 import ../collection
 import ../rules/entries { Entry }
 import ../rules/gaps { Ghost }
+import ../rules/read_date { depends_on_order }
 
 type Errand = correct(Entry) | record_find(Entry)
 
@@ -51,7 +52,7 @@ view Form(original: Entry, is_new: Bool) {
     volume: unicode.trim(@draft.volume),
     number: unicode.trim(@draft.number),
     note: unicode.trim(@draft.note),
-    order: @draft.order,
+    order: if depends_on_order(original.date) { original.order } else { collection.date_order },
   }
 
   fn save() {

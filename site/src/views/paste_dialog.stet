@@ -30,7 +30,7 @@ action open_file(file: File) {
 }
 
 pub view PasteDialog(on.close) {
-  live order = @chosen_order else likely_order(@draft)
+  live order = @chosen_order else likely_order(@draft, usual: collection.date_order)
   live lines = read_lines(@draft, order: @order)
   live readable = @lines.filter(line => line.entry.problem() is none)
   live unreadable = @lines.filter(line => line.entry.problem() is not none)
