@@ -39,6 +39,19 @@ test "closing the dialog by accident loses nothing" {
   expect tab.value("One copy to a line") == "May 1950, 1"
 }
 
+test "the browser asks before it throws away lines that aren't shelved yet" {
+  tab = open_with("May 1950, 1, 5\nJoon 1950, 1, 6")
+  tab.reload()
+  expect tab.browser_messages() == ["Leave site?"]
+}
+
+test "a name that's typed over the example's is kept by the first paste" {
+  tab = open_tab("/")
+  tab.type("The newsletter's name", "Parish Pump")
+  shelve(tab, "May 1950, 1, 5")
+  expect tab.value("The newsletter's name") == "Parish Pump"
+}
+
 test "the volunteer says which way round a date in figures is" {
   tab = open_tab("/")
   tab.click("Paste copies")
