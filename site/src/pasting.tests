@@ -52,6 +52,36 @@ test "a name that's typed over the example's is kept by the first paste" {
   expect tab.value("The newsletter's name") == "Parish Pump"
 }
 
+test "the browser asks before a reload just if the box has something in it, open or not" {
+  (lines, last_step, asks) = each(
+    ("May 1950, 1, 5", "Close", 1),
+    ("May 1950, 1, 5", "One copy to a line", 1),
+    ("May 1950, 1, 5", "Shelve 1 copy", 0),
+    (" \n", "Close", 0),
+  )
+  tab = open_with("April 1950, 1, 4")
+  tab.click("Paste copies")
+  tab.type("One copy to a line", lines)
+  tab.click(last_step)
+  tab.reload()
+  expect tab.browser_messages().size == asks
+}
+
+test "the first paste keeps a contact that was typed, and nothing of the example's" {
+  set_time_limit(120s)
+
+  tab = open_tab("/")
+  tab.click("Select 1921")
+  tab.click("Ask the neighbors")
+  tab.type("Whom to contact", "Mrs. Oake")
+  tab.click("Close")
+  shelve(tab, box)
+  tab.reload()
+  expect tab.value("The newsletter's name") == "" and tab.is_visible("Copies 10")
+  tab.click("Ask the neighbors")
+  expect tab.value("Whom to contact") == "Mrs. Oake"
+}
+
 test "the volunteer says which way round a date in figures is" {
   tab = open_tab("/")
   tab.click("Paste copies")
