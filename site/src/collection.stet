@@ -30,11 +30,13 @@ pub live whole_run = survey(@holdings.map(holding => holding.issue))
 pub live shelf = lay_out(@whole_run, @holdings)
 pub live years = @shelf.years()
 
-// Puts the example away, so that real copies are never mixed with it.
+// Puts the example away, so that real copies are never mixed with it. A name or a contact that was
+// typed over it is the society's own.
 pub fn start_own() {
   if not @is_example { return }
   @history.clear()
-  @saved.set(Catalog {})
+  name = if @sample.title == example.title { "" } else { @sample.title }
+  @saved.set(Catalog { title: name, contact: @sample.contact })
 }
 
 pub fn rename(name: Str) {

@@ -1,4 +1,5 @@
 // Takes a list of copies, and shows how each line will be read before it's added.
+import router
 import uploads
 import widgets/dialog
 import widgets/toasts
@@ -15,6 +16,12 @@ const most_previewed = 60
 // These outlive the dialog, so that a stray click outside it doesn't lose an evening's typing.
 var draft = ""
 var chosen_order: DateOrder? = none
+
+task guard_draft {
+  run while not @draft.is_blank()
+
+  await router.ask_before_leaving("Some lines aren't shelved yet. Leave anyway?")
+}
 
 action open_file(file: File) {
   queue if running
