@@ -256,3 +256,10 @@ test "a misprint doesn't move a season cover" {
   summer = each("Summer 1950 1 60\nJuly 1950 1 7", "Summer 1950 1 6\nJuly 1950 1 3")
   expect findings([monthly(1950, 1, to: 5), summer, monthly(1950, 1, from: 8)]) == (0, 0, 0)
 }
+
+test "a weekly's copy that's dated only by its month stands at its number" {
+  february = "21 Feb 1923 1 8\n28 Feb 1923 1 9"
+  rest = "14 Mar 1923 1 11\nMarch 1923 1 12\n28 Mar 1923 1 13\n4 Apr 1923 1 14"
+  expect findings([february, "7 Mar 1923 1 10", rest]) == (0, 0, 0)
+  expect wanted([february, rest]) == ["Vol. 1, No. 10, 7 March 1923, clear"]
+}
