@@ -1,0 +1,60 @@
+// Volunteers don't all copy the whole cover. What one of them leaves out mustn't change what the
+// rest of the shelf shows.
+import time { Date }
+import ./dates { month_name }
+import ./fixtures { issues_in }
+import ./rhythm { Rhythm }
+import ./run { survey }
+
+type Fate = kept | lost | vague
+type Fates = List<Fate> where it.size <= 70
+
+// The fates follow a whole volume, and a few sound copies follow them.
+fn with_sound_ends(fates: [Fate], rhythm: Rhythm) -> List<Fate> {
+  List.filled(rhythm.per_year + 1, Fate.kept) + fates + List.filled(3, Fate.kept)
+}
+
+fn day_of(at: Int, rhythm: Rhythm, start: Date) -> Date {
+  day = if rhythm.months == 0 {
+    start.plus_days(at * rhythm.days)
+  } else {
+    start.plus_months(at * rhythm.months)
+  }
+
+  day else panic("it's in range")
+}
+
+test "copies that leave out their day stand in order, and just the lost issues are wanted" (
+  rhythm: Rhythm,
+  runs_on: Bool,
+  fates: Fates,
+) {
+  start = Date.of(1920, 1, 10) else panic("that's a date")
+  var lines = List<Text>(), lost = List<(Int, Date)>()
+  for at, fate in with_sound_ends(fates[..min(fates.size, 2 * rhythm.per_year)], rhythm) {
+    (day, volume) = (day_of(at, rhythm, start), at / rhythm.per_year + 1)
+    number = 1 + if runs_on { at } else { at % rhythm.per_year }
+    match fate {
+      :kept => lines.push("{day}, {volume}, {number}")
+      :vague => lines.push("{month_name(day.month - 1)} {day.year}, {volume}, {number}")
+      :lost => lost.push((number, day))
+    }
+  }
+
+  copies = issues_in([lines.join("\n")])
+  run = survey(copies.reversed())
+  expect run.spines.map(it => it.printed) == copies
+  expect run.spines.all(it => it.standing == :in_sequence and it.rhythm == rhythm)
+  expect not run.gaps.any(gap => gap.is_mistake() or gap.is_pause())
+  expect run.ghosts().map(it => it.issue.number.first) == lost.map(it => it.0)
+
+  // A neighbor's day is enough to tell a lost issue's month.
+  var found = 0
+  for gap in run.gaps {
+    has_day = [gap.before, gap.after].any(it => it.printed.date.precision == :day)
+    for ghost in gap.ghosts {
+      expect not has_day or ghost.issue.date.first <= lost[found].1 <= ghost.issue.date.last
+      found += 1
+    }
+  }
+}
