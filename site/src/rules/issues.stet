@@ -218,26 +218,44 @@ fn earlier_doubles(issue: Issue, copies: [Issue]) -> Int {
   copies.count(it => issue.has_double_of(it) and it.date.last < issue.date.first)
 }
 
-// Puts issues in order of date, and those of one date in order of number. Within its season, a
-// season cover goes by its number too.
+// Puts issues in order of date, and those of one date in order of number. A cover that names only a
+// month or a season goes by its number within that.
 pub fn in_order(issues: [Issue]) -> List<Issue> {
   claim is_permutation(result, issues)
   claim if are_distinct(issues) { are_distinct(result) }
 
   var shelf = issues.sorted_by(it => (it.date.first, it.number.volume else 0, it.number.first))
   for at in reverse 0..shelf.size {
-    for passed in at..place_in_season(shelf, at) { shelf.swap(passed, passed + 1) }
+    place = if shelf[at].date.is_season() {
+      place_in_season(shelf, at)
+    } else {
+      place_in_month(shelf, at)
+    }
+
+    for passed in at..place { shelf.swap(passed, passed + 1) }
   }
 
   shelf
+}
+
+fn place_in_month(shelf: [Issue], at: Int) -> Int {
+  cover = shelf[at]
+  if cover.date.precision == :day { return at }
+
+  var place = at
+  while shelf.get(place + 1) is some(next)
+      and next.months_from(cover) == 0
+      and next.is_numbered_before(cover) {
+    place += 1
+  }
+
+  place
 }
 
 // A season cover only moves along to where its number fits, so that a misprint doesn't carry it
 // off.
 fn place_in_season(shelf: [Issue], at: Int) -> Int {
   cover = shelf[at]
-  if not cover.date.is_season() { return at }
-
   var place = at, previous: Issue? = shelf.get(at - 1)
   for later in at + 1..shelf.size {
     other = shelf[later]

@@ -77,6 +77,13 @@ fn Pair.new(issues: [Issue], from: Int, to: Int) -> Pair {
   var paces =
     paces_between(before, after, days).filter(it => covers_can_show(before.date, after.date, it))
 
+  // Within one month, a cover that leaves out its day doesn't tell a week from a fortnight.
+  if before.months_from(after) == 0
+      and [before.date.precision, after.date.precision].has(:month)
+      and 0 < after.number.first - before.number.first <= 2 {
+    paces = [:weekly, :fortnightly]
+  }
+
   // A monthly's season cover may come up to two months into its season, or last two months longer
   // than its numbers would. Where those begin again, the year's other season counts the other way.
   extra_months: List<Int> = if is_lone_season(issues, to) {

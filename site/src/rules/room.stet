@@ -75,8 +75,15 @@ pub fn expected_date(
 ) -> CoverDate {
   (from, to) = (before.on_schedule(), after.on_schedule())
   if rhythm.months == 0 and from.precision == :day and to.precision == :day {
-    back = steps_back(from.days_until(to), rhythm.days, place, count, is_spread)
-    return CoverDate.on(to.first.plus_days(-back) else panic("it lies between two dates"))
+    return days_after(to, -steps_back(from.days_until(to), rhythm.days, place, count, is_spread))
+  }
+
+  // If only one of the two gives its day, the weeks are counted from that.
+  fits = from.first.plus_days(rhythm.days * count) is some(last)
+    and CoverDate.on(last).month() <= to.month()
+  if rhythm.months == 0 and not is_spread and fits {
+    if from.precision == :day { return days_after(from, rhythm.days * (place + 1)) }
+    if to.precision == :day { return days_after(to, -rhythm.days * (count - place)) }
   }
 
   is_even = is_spread or rhythm.months == 0
@@ -91,6 +98,10 @@ pub fn expected_date(
   }
 
   date else panic("it lies between two dates")
+}
+
+fn days_after(date: CoverDate, days: Int) -> CoverDate {
+  CoverDate.on(date.first.plus_days(days) else panic("it lies between two dates"))
 }
 
 fn steps_back(distance: Int, period: Int, place: Int, count: Int, is_spread: Bool) -> Int {

@@ -44,6 +44,13 @@ test "copies that leave out their day stand in order, and just the lost issues a
   copies = issues_in([lines.join("\n")])
   run = survey(copies.reversed())
   expect run.spines.map(it => it.printed) == copies
+
+  // Months alone don't tell a fortnightly with losses from a monthly with misprints.
+  are_vague = copies.map(it => it.date.precision == :month)
+  are_side_by_side =
+    List.filled_by(copies.size - 1, at => are_vague[at] and are_vague[at + 1]).has(true)
+  if rhythm == :fortnightly and not lost.is_empty() and are_side_by_side { return }
+
   expect run.spines.all(it => it.standing == :in_sequence and it.rhythm == rhythm)
   expect not run.gaps.any(gap => gap.is_mistake() or gap.is_pause())
   expect run.ghosts().map(it => it.issue.number.first) == lost.map(it => it.0)
