@@ -263,3 +263,13 @@ test "a weekly's copy that's dated only by its month stands at its number" {
   expect findings([february, "7 Mar 1923 1 10", rest]) == (0, 0, 0)
   expect wanted([february, rest]) == ["Vol. 1, No. 10, 7 March 1923, clear"]
 }
+
+test "a lost winter is wanted for the year that the paper's other winters open" {
+  lines = "Winter 1960 1 1\nSpring 1960 1 2\nAutumn 1960 1 4\nSpring 1961 2 2"
+  expect wanted([lines])[1] == "Vol. 2, No. 1, Winter 1961, clear"
+}
+
+test "a winter that's alone in its year is at the same end of it as the paper's others" {
+  earlier = "Autumn 1959 1 1\nWinter 1960 1 2\nSpring 1960 1 3\nSummer 1960 1 4\nAutumn 1960 2 1"
+  expect findings([earlier, "Winter 1961 2 2\nWinter 1962 3 2\nSpring 1962 3 3"]) == (3, 0, 0)
+}
