@@ -1,0 +1,37 @@
+// "Winter 1961" opens its year in some papers, and closes it in others.
+import ./fixtures { issues_in }
+import ./run { survey }
+import ./span { Span, Tally }
+
+type Quarter = Int where 0 <= it < 4
+type Losses = List<Bool> where it.size <= 8
+
+// The first volume begins in `first_quarter`. Two whole years come before the losses, and one
+// after.
+test "each year of a quarterly counts its own four issues, held or wanted" (
+  opens_with_winter: Bool,
+  first_quarter: Quarter,
+  runs_on: Bool,
+  losses: Losses,
+) {
+  seasons = ["Winter", "Spring", "Summer", "Autumn", "Winter"]
+  var lines = List<Text>(), missing = List.filled(6, 0)
+  for quarter in first_quarter..24 {
+    if losses.get(quarter - 12) == true {
+      missing[quarter / 4] += 1
+      continue
+    }
+
+    count = quarter - first_quarter
+    season = seasons[quarter % 4 + (if opens_with_winter { 0 } else { 1 })]
+    number = 1 + if runs_on { count } else { count % 4 }
+    lines.push("{season} {1960 + quarter / 4}, {count / 4 + 1}, {number}")
+  }
+
+  run = survey(issues_in([lines.join("\n")]))
+  expect not run.gaps.any(gap => gap.is_pause() or gap.is_mistake())
+  for year in 1..6 {
+    tally = Tally(run, Span.of_years(1960 + year, 1960 + year))
+    expect (Int(tally.held), Int(tally.missing)) == (4 - missing[year], missing[year])
+  }
+}
