@@ -54,6 +54,8 @@ pub fn CoverDate.last_month(self) -> Int {
 
 pub fn CoverDate.is_season(self) -> Bool { @precision is :season | :either_winter }
 
+pub fn CoverDate.is_winter(self) -> Bool { @is_season() and @first.month is 12 | 1 }
+
 pub fn CoverDate.days_until(self, later: CoverDate) -> Int {
   time.days_between(@first, later.first)
 }

@@ -82,9 +82,11 @@ pub fn holdings_of(entries: [Entry]) -> List<Holding> {
   }
 
   issues = holdings.map(it => it.issue)
+  winters = issues.filter(it => it.date.precision == :either_winter)
+  known = winters.filter_map(winter => some((winter, try opens_its_year(winter, issues))))
   for edit holding in holdings {
     if holding.issue.date.precision == :either_winter {
-      holding.issue.date = settle_winter(holding.issue, issues)
+      holding.issue.date = settle_winter(holding.issue, known)
     }
   }
 
@@ -92,18 +94,23 @@ pub fn holdings_of(entries: [Entry]) -> List<Holding> {
 }
 
 // "Winter 1961" opens its year if it's numbered before most of that year's other issues, one of
-// which may have the wrong year. If they don't decide it, it does so if it's No. 1.
-fn settle_winter(winter: Issue, issues: [Issue]) -> CoverDate {
-  year = winter.date.first.year
+// which may have the wrong year. It's none if they don't decide it.
+fn opens_its_year(winter: Issue, issues: [Issue]) -> Bool? {
   others = distinct(
     issues.filter(
-      it => it.date.first.year == year
+      it => it.date.first.year == winter.date.first.year
         and 2 <= it.date.first.month <= 11
         and winter.volumes_until(it).abs() <= 1
     )
   )
   lead = others.sum(other => if winter.is_numbered_before(other) { 1 } else { -1 })
-  opens_year = lead > 0 or (lead == 0 and winter.number.first == 1)
-  month = month_index(year, if opens_year { 1 } else { 12 })
+  if lead == 0 { none } else { lead > 0 }
+}
+
+// A winter that isn't among the `known` goes by the nearest that is. With none, No. 1 opens a year.
+fn settle_winter(winter: Issue, known: [(Issue, Bool)]) -> CoverDate {
+  nearest = known.min_by(((it, opens)) => (it != winter, it.months_from(winter), opens))
+  opens_year = nearest.map(it => it.1) else (winter.number.first == 1)
+  month = month_index(winter.date.first.year, if opens_year { 1 } else { 12 })
   CoverDate.over(month, month, :season) else panic("the year came from a date")
 }

@@ -160,7 +160,7 @@ pub fn Gap.between(before: Spine, after: Spine, strays: Size, habit: Habit, shel
     numbering_between(before, after, room, habit)
   }
 
-  candidates = ghosts_for(numbering.skipped, before, after, room)
+  candidates = ghosts_for(numbering.skipped, before, after, room, shelf)
   ghosts = without_shelved(candidates, shelf)
   spec from = before.counted_number()
   spec to = after.counted_number()
@@ -240,7 +240,7 @@ pub fn is_shelved(issue: Issue, shelf: [Spine]) -> Bool {
   })
 }
 
-fn ghosts_for(skipped: [Number], before: Spine, after: Spine, room: Room) -> List<Ghost> {
+fn ghosts_for(skipped: [Number], before: Spine, after: Spine, room: Room, shelf: [Spine]) -> List<Ghost> {
   claim result.size == min(skipped.size, room.most)
   claim every at in 0..result.size { result[at].issue.number == skipped[at] }
 
@@ -258,7 +258,8 @@ fn ghosts_for(skipped: [Number], before: Spine, after: Spine, room: Room) -> Lis
   to = after.nearest(from.last_month() + doubled + places + 1).date
   List.filled_by(count, place => {
     number = skipped[place]
-    date = expected_date(from, to, before.rhythm, place, places, has_paused)
+    due = expected_date(from, to, before.rhythm, place, places, has_paused)
+    date = if due.is_winter() { like_nearest_winter(due, shelf) } else { due }
     next = after.counted_number()
     is_before_next =
       number.last < next.first and (number.volume == next.volume or number.volume is none)
@@ -266,6 +267,16 @@ fn ghosts_for(skipped: [Number], before: Spine, after: Spine, room: Room) -> Lis
     window = (before.printed.date, after.printed.date)
     Ghost { issue: Issue { date, number }, rhythm: before.rhythm, evidence, window }
   })
+}
+
+// A lost winter opens the next year if the nearest one on the shelf opens its own.
+fn like_nearest_winter(due: CoverDate, shelf: [Spine]) -> CoverDate {
+  nearest = shelf
+    .map(spine => spine.printed.date)
+    .filter(date => date.is_winter())
+    .min_by(date => (date.month() - due.month()).abs())
+  if nearest?.first.month != 1 { return due }
+  CoverDate.over(due.month() + 1, due.month() + 1, :season) else panic("it lies between two dates")
 }
 
 table evidence_of(has_too_many_numbers: Bool, has_paused: Bool, is_before_next: Bool) -> Evidence {
