@@ -273,3 +273,9 @@ test "a winter that's alone in its year is at the same end of it as the paper's 
   earlier = "Autumn 1959 1 1\nWinter 1960 1 2\nSpring 1960 1 3\nSummer 1960 1 4\nAutumn 1960 2 1"
   expect findings([earlier, "Winter 1961 2 2\nWinter 1962 3 2\nSpring 1962 3 3"]) == (3, 0, 0)
 }
+
+test "losses on both sides of a change of rhythm are each dated by their own volume's" {
+  slower = [monthly(1949, 1), monthly(1950, 2, to: 11), "Apr 1951 3 2\nJul 1951 3 3\nOct 1951 3 4"]
+  expect wanted([slower.join("\n")])
+    == ["Vol. 2, No. 12, December 1950, volume_end", "Vol. 3, No. 1, January 1951, clear"]
+}
