@@ -222,6 +222,12 @@ fn check_gap(gap: Gap?, issues: [Published], scheme: Scheme) {
   is_pause = gap?.is_pause() else false
   if before.rhythm != after.rhythm {
     expect not is_pause or has_paused or found != lost
+
+    // Only a new volume's No. 1 says where among the losses the rhythm changed.
+    if scheme == :yearly_volumes and not has_paused and after.year == before.year + 1 {
+      expect wanted.map(it => (it.issue.date.month(), it.rhythm))
+        == found.map(it => (it.issue.date.month(), it.rhythm))
+    }
   } else if has_paused {
     expect is_pause == ghosts.is_empty()
     expect wanted.size > ghosts.size or wanted.all(ghost => ghost.evidence != :clear)
@@ -294,5 +300,16 @@ test "a good copy isn't doubted because its neighbors happen to run on in step w
     has_days: false,
     losses: [Stretch { at: 12, issues: 3 }, Stretch { at: 16, issues: 2 }],
     pauses: [Stretch { at: 12, issues: 1 }, Stretch { at: 16, issues: 2 }],
+  })
+}
+
+test "issues that are lost at a change of rhythm have their own months, whatever the two rhythms" {
+  (first, second) = (Rhythm.all[each(0..5)], Rhythm.all[each(0..5)])
+  (closing, opening) = each((1, 0), (0, 1), (2, 2))
+  expect check_life(Life {
+    scheme: :yearly_volumes,
+    reigns: [Reign { rhythm: first, years: 3 }, Reign { rhythm: second, years: 3 }],
+    has_days: each(false, true),
+    losses: [Stretch { at: u16(3 * first.per_year - closing), issues: closing + opening }],
   })
 }
