@@ -100,6 +100,20 @@ pub fn expected_date(
   date else panic("it lies between two dates")
 }
 
+// The date of the issue that's this many after the cover's last, or before its first if negative.
+pub fn date_in_step(cover: CoverDate, rhythm: Rhythm, steps: Int) -> CoverDate? {
+  date = cover.on_schedule()
+  if rhythm.months == 0 {
+    if date.precision != :day { return none }
+    return CoverDate.on(try date.first.plus_days(steps * rhythm.days))
+  }
+
+  covered = if steps > 0 { periods_covered(date, rhythm) - 1 } else { 0 }
+  month = date.month() + (covered + steps) * rhythm.months
+  if not date.is_season() { return CoverDate.over(month, month, :month) }
+  CoverDate.over(season_start(month), season_start(month), :season)
+}
+
 fn days_after(date: CoverDate, days: Int) -> CoverDate {
   CoverDate.on(date.first.plus_days(days) else panic("it lies between two dates"))
 }
