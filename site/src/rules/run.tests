@@ -279,3 +279,10 @@ test "losses on both sides of a change of rhythm are each dated by their own vol
   expect wanted([slower.join("\n")])
     == ["Vol. 2, No. 12, December 1950, volume_end", "Vol. 3, No. 1, January 1951, clear"]
 }
+
+test "a paper with no volumes may begin its numbers again each autumn" {
+  first = "Sep 1950, 1\nDec 1950, 2\nMar 1951, 3\nJun 1951, 4"
+  second = "Sep 1951, 1\nDec 1951, 2\nMar 1952, 3\nJun 1952, 4"
+  expect findings([first, second]) == (0, 0, 0)
+  expect wanted([first, second, "Dec 1952, 2\nMar 1953, 3"]) == ["No. 1, September 1952, clear"]
+}
