@@ -65,3 +65,28 @@ test "copies that leave out their day stand in order, and just the lost issues a
     }
   }
 }
+
+type MonthOfYear = Int where 1 <= it <= 12
+
+test "copies that leave out their volume change no finding, whenever the paper's year begins" (
+  rhythm: Rhythm,
+  opening_month: MonthOfYear,
+  has_volumes: Bool,
+  fates: Fates,
+) {
+  fates_in_turn = List.filled(rhythm.per_year, Fate.kept)
+    + with_sound_ends(fates[..min(fates.size, 2 * rhythm.per_year - 1)], rhythm)
+  var lines = List<Text>(), lost = List<Int>()
+  for at, fate in fates_in_turn {
+    (year, place) = (at / rhythm.per_year, at % rhythm.per_year)
+    start = Date.of(1920 + year, opening_month, 2) else panic("that's a date")
+    day = day_of(place, rhythm, start)
+    volume = if has_volumes and fate != :vague { "{year + 1}" } else { "" }
+    if fate == :lost { lost.push(place + 1) } else { lines.push("{day}, {volume}, {place + 1}") }
+  }
+
+  run = survey(issues_in([lines.join("\n")]))
+  expect run.spines.all(it => it.standing == :in_sequence and it.rhythm == rhythm)
+  expect not run.gaps.any(gap => gap.is_mistake() or gap.is_pause())
+  expect run.ghosts().map(it => it.issue.number.first) == lost
+}
