@@ -90,7 +90,34 @@ pub fn holdings_of(entries: [Entry]) -> List<Holding> {
     }
   }
 
+  firsts =
+    Set.of(holdings.filter(it => it.issue.number.first == 1).map(it => it.issue.date.month()))
+  var openings = Map<Int, Int>()
+  for edit holding in holdings {
+    year = Int(holding.issue.date.first.year)
+    if not openings.has(year) { openings[year] = opening_month_near(year, firsts) }
+    holding.issue.opening_month = openings[year]
+  }
+
   holdings
+}
+
+// Habits change with editors, so only this many years on each side count.
+const nearby_years = 6
+
+// The month of the year that has the most No. 1s. It takes two to show that it isn't January.
+fn opening_month_near(year: Int, firsts: Set<Int>) -> Int {
+  var opening = 1, most = 1
+  for month in 1..=12 {
+    var count = 0
+    for near in year - nearby_years..=year + nearby_years {
+      if firsts.has(month_index(near, month)) { count += 1 }
+    }
+
+    if count > most { (opening, most) = (month, count) }
+  }
+
+  opening
 }
 
 // "Winter 1961" opens its year if it's numbered before most of that year's other issues, one of

@@ -2,7 +2,8 @@
 import ./dates { CoverDate, season_end }
 import ./numbers { Number, are_of_two_volumes, comes_before }
 
-pub data Issue { date: CoverDate, number: Number }
+// `opening_month` is the month of the year in which the paper's No. 1 came out at that time.
+pub data Issue { date: CoverDate, number: Number, opening_month: Int = 1 }
 
 const double_months = 3
 
@@ -116,7 +117,8 @@ pub spec fn stands_for(issue: Issue, held: Issue, copies: [Issue]) -> Bool {
 // Where there are no volumes, years stand in for them, since the numbers may begin again each year.
 pub fn Issue.volumes_until(self, other: Issue) -> Int {
   if @number.volume is some(from) and other.number.volume is some(to) { return to - from }
-  Int(other.date.first.year) - @date.first.year
+  shift = if @opening_month == other.opening_month { @opening_month - 1 } else { 0 }
+  (other.date.month() - shift).floor_div(12) - (@date.month() - shift).floor_div(12)
 }
 
 pub fn Issue.is_numbered_before(self, other: Issue) -> Bool {

@@ -27,7 +27,7 @@ pub fn Spine.counted_number(self) -> Number {
   if @standing is :misprint(meant) { meant } else { @printed.number }
 }
 
-pub fn Spine.counted(self) -> Issue { Issue { date: @printed.date, number: @counted_number() } }
+pub fn Spine.counted(self) -> Issue { Issue { ..@printed, number: @counted_number() } }
 
 // Only its volume may be a misprint.
 pub spec fn Spine.keeps_its_number(self) -> Bool {
@@ -63,7 +63,7 @@ pub fn Spine.nearest(self, month: Int) -> Issue {
 
 fn Spine.dated(self, months: Span) -> Issue {
   date = CoverDate.over(months.from, months.to, :month) else panic("those are a cover's months")
-  Issue { date, number: @printed.number }
+  Issue { ..@printed, date }
 }
 
 pub fn Spine.room_until(self, later: Spine) -> Room {
@@ -234,7 +234,7 @@ fn meant_number(before: Spine, spine: Spine, after: Spine) -> Number? {
   claim if result is some(meant) {
     meant.last - meant.first == spine.printed.number.last - spine.printed.number.first
       and (meant.first == spine.printed.number.first or meant.volume == spine.printed.number.volume)
-      and lies_between(before, Issue { date: spine.printed.date, number: meant }, after)
+      and lies_between(before, Issue { ..spine.printed, number: meant }, after)
   }
 
   (from, printed, to) = (before.counted().number, spine.printed.number, after.printed.number)
@@ -247,9 +247,9 @@ fn meant_number(before: Spine, spine: Spine, after: Spine) -> Number? {
   fitting = guesses
     .map(((volume, first)) => Number { volume, first, last: first + printed.width() - 1 })
     .filter(number => number.first >= 1)
-    .filter(number => lies_between(before, Issue { date: spine.printed.date, number }, after))
+    .filter(number => lies_between(before, Issue { ..spine.printed, number }, after))
   prove every number in fitting {
-    lies_between(before, Issue { date: spine.printed.date, number }, after)
+    lies_between(before, Issue { ..spine.printed, number }, after)
   }
 
   // A volume's No. 1 may have been numbered on from the old one.

@@ -76,6 +76,11 @@ test "copies that leave out their volume change no finding, whenever the paper's
 ) {
   fates_in_turn = List.filled(rhythm.per_year, Fate.kept)
     + with_sound_ends(fates[..min(fates.size, 2 * rhythm.per_year - 1)], rhythm)
+
+  // Without volumes, a whole year's loss skips no number, which makes it a pause.
+  stretches = fates_in_turn.chunks_by(fate => fate == :lost)
+  if stretches.any(it => it[0] == :lost and it.size >= rhythm.per_year) { return }
+
   var lines = List<Text>(), lost = List<Int>()
   for at, fate in fates_in_turn {
     (year, place) = (at / rhythm.per_year, at % rhythm.per_year)
