@@ -92,3 +92,12 @@ test "a century of weeklies is laid out with just its lost issues as ghosts" {
 }
 
 expect layout_of("").decades.is_empty()
+
+test "a double's card has all of its copies, though they chain through several years" {
+  months = List.filled_by(9, at => "{month_name(3 * at + 11)} {1950 + (3 * at + 11) / 12}, 1, 7-8")
+  [Item { thing: :book(book), .. }] = layout_of(months.join("\n")).items[..] else {
+    panic("they're one issue")
+  }
+
+  expect book.copies.size == 9
+}
