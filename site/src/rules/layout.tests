@@ -101,3 +101,22 @@ test "a double's card has all of its copies, though they chain through several y
 
   expect book.copies.size == 9
 }
+
+type Wait = Int where 0 <= it <= 4
+
+test "each copy of a double is on just one card, however its copies are spaced" (
+  waits: List<Wait>,
+) {
+  var lines = List<Text>(), month = 1950 * 12
+  for wait in waits {
+    month += wait
+    lines.push("{month_name(month)} {month / 12}, 1, 7-8")
+  }
+
+  shown = layout_of(lines.join("\n")).items.flat_map(item => match item.thing {
+    :book(book) => book.copies.map(it => Int(it.position))
+    else => []
+  })
+
+  expect shown == List.filled_by(waits.size, at => at)
+}
