@@ -111,7 +111,7 @@ fn items_of(run: Run, holdings: [Holding]) -> List<Item> {
   nearby = by_nearby_year(holdings)
   var items = List<Item>(), next_gap = 0
   for spine in run.spines {
-    book = book_of(spine, nearby)
+    book = book_of(spine, holdings, nearby)
     var month = spine.printed.date.month()
 
     // A season cover may stand after an issue or a ghost of a later month.
@@ -121,7 +121,9 @@ fn items_of(run: Run, holdings: [Holding]) -> List<Item> {
 
     if run.gaps.get(next_gap) is some(gap) and gap.after.printed == spine.printed {
       month = max(month, gap.ghosts.last()?.issue.date.month() else month)
-      items.append(items_in_gap(gap, (book_of(gap.before, nearby).cover, book.cover), month))
+      items.append(
+        items_in_gap(gap, (book_of(gap.before, holdings, nearby).cover, book.cover), month)
+      )
       next_gap += 1
     }
 
@@ -143,8 +145,11 @@ fn by_nearby_year(holdings: [Holding]) -> Map<Int, List<Holding>> {
   filed
 }
 
-fn book_of(spine: Spine, nearby: Map<Int, List<Holding>>) -> Book {
-  candidates = nearby.get(spine.printed.date.first.year) else panic("a spine comes from a copy")
+fn book_of(spine: Spine, holdings: [Holding], nearby: Map<Int, List<Holding>>) -> Book {
+  near = nearby.get(spine.printed.date.first.year) else panic("a spine comes from a copy")
+
+  // A double's copies can chain through any number of years.
+  candidates = if spine.printed.number.width() > 1 { holdings } else { near[..] }
   pile =
     Pile(spine.printed, candidates.filter(it => it.issue.number.width() > 1).map(it => it.issue))
   copies = candidates.filter(holding => pile.has(holding.issue))
