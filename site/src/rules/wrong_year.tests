@@ -1,5 +1,5 @@
 import ./entries { holdings_of }
-import ./fixtures { monthly }
+import ./fixtures { issues_in, monthly }
 import ./layout { lay_out }
 import ./paste { read_lines }
 import ./run { survey }
@@ -93,4 +93,13 @@ test "a spring with the old year doesn't move that year's winter" {
 test "the year is believed if there are no volumes and the numbers begin again each year" {
   expect report(["Mar 1940, 3\nJan 1950, 1\nFeb 1950, 2\nApr 1950, 4"]).wanted
     == ["No. 3 · March 1950"]
+}
+
+test "a copy may belong before a season cover that stands after one of its own months" {
+  run = survey(issues_in([
+    "1 Aug 1950, 3, 1-2",
+    "1 Feb 1952, 1, 0-1\n1 Feb 1952, 1, 1-2",
+    "1 Oct 1952, 2, 0-1\nAutumn/Spring 1952, 3, 3-4",
+  ]))
+  expect run.spines.size == 5
 }
