@@ -1,4 +1,5 @@
 import time
+import ./calendar { stripes_of }
 import ./entries { holdings_of }
 import ./paste { read_lines }
 import ./run { survey }
@@ -119,4 +120,49 @@ test "each copy of a double is on just one card, however its copies are spaced" 
   })
 
   expect shown == List.filled_by(waits.size, at => at)
+}
+
+type Month12 = Int where 0 <= it < 12
+type Few = Int where 0 <= it < 4
+type Dating = day(Choice) | month | months(to: Month12) | season | seasons(to: Few) | late_winter
+
+type Cover {
+  year: Few,
+  month: Month12,
+  dating: Dating,
+  volume: Few,
+  number: Month12,
+  is_double: Bool,
+}
+
+fn Cover.line(self) -> Text {
+  seasons = ["Spring", "Summer", "Autumn", "Winter"]
+  (month, season, year) = (month_name(@month), seasons[@month % 4], 1950 + @year)
+  date = match @dating {
+    :day(day) => "{1 + 3 * day} {month} {year}"
+    :month => "{month} {year}"
+    :months(to) => "{month}/{month_name(to)} {year}"
+    :season => "{season} {year}"
+    :seasons(to) => "{season}/{seasons[to]} {year}"
+    :late_winter => "Winter {year}-{year + 1}"
+  }
+
+  volume = if @volume == 0 { "" } else { "{@volume}" }
+  "{date}, {volume}, {@number}{if @is_double { "-{@number + 1}" } else { "" }}"
+}
+
+test "covers with dates of every kind are all shelved, summed up and explained" (
+  covers: List<Cover>,
+) {
+  layout = layout_of(covers.map(cover => cover.line()).join("\n"))
+  shown = layout.items.flat_map(item => match item.thing {
+    :book(book) => book.copies.map(it => Int(it.position))
+    else => []
+  })
+
+  expect Set.of(shown).size == covers.size
+  expect stripes_of(layout.items).is_empty() == covers.is_empty()
+  for item in layout.items {
+    expect item.thing is :book(_) or not wording.explanation(item.thing).is_empty()
+  }
 }

@@ -48,6 +48,9 @@ pub fn find_misdated(spines: [Spine]) -> Map<Size, Span> {
 
 // A ghost may be dated later than the first month of a season cover that follows it.
 fn months_of_gap(ghost: Ghost) -> Span {
+  // Whatever order its neighbors are dated in, the gap has the ghost's own month.
+  claim result.from <= ghost.issue.date.month() <= result.to
+
   Span { from: ghost.window.0.month(), to: max(ghost.window.1.month(), ghost.issue.date.month()) }
 }
 
