@@ -46,12 +46,13 @@ pub fn find_misdated(spines: [Spine]) -> Map<Size, Span> {
   Map.of(matches, it => (it.at, months_of_gap(it.ghost)))
 }
 
-// A ghost may be dated later than the first month of a season cover that follows it.
+// A season cover may stand after an issue of a later month, so a ghost beside it isn't always dated
+// between its neighbors' first months.
 fn months_of_gap(ghost: Ghost) -> Span {
-  // Whatever order its neighbors are dated in, the gap has the ghost's own month.
   claim result.from <= ghost.issue.date.month() <= result.to
 
-  Span { from: ghost.window.0.month(), to: max(ghost.window.1.month(), ghost.issue.date.month()) }
+  month = ghost.issue.date.month()
+  Span { from: min(ghost.window.0.month(), month), to: max(ghost.window.1.month(), month) }
 }
 
 // Whether two copies in a row have no volume, and numbers too high to have begun again that year.
