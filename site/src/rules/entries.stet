@@ -75,6 +75,11 @@ pub fn latest_order(entries: [Entry]) -> DateOrder {
 pub fn holdings_of(entries: [Entry]) -> List<Holding> {
   claim every holding in result { entries.get(holding.position) == holding.entry }
 
+  // No copy that can be read is left off the shelf.
+  claim every position, entry in entries {
+    entry.problem() is not none or result.any(holding => holding.position == position)
+  }
+
   var holdings = List<Holding>()
   for position, entry in entries {
     issue = entry.issue() catch _ { continue }
