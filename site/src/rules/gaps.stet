@@ -240,7 +240,13 @@ pub fn is_shelved(issue: Issue, shelf: [Spine]) -> Bool {
   })
 }
 
-fn ghosts_for(skipped: [Number], before: Spine, after: Spine, room: Room, shelf: [Spine]) -> List<Ghost> {
+fn ghosts_for(
+  skipped: [Number],
+  before: Spine,
+  after: Spine,
+  room: Room,
+  shelf: [Spine],
+) -> List<Ghost> {
   claim result.size == min(skipped.size, room.most)
   claim every at in 0..result.size { result[at].issue.number == skipped[at] }
 
