@@ -40,3 +40,8 @@ pub const with_summer_and_winter: Text =
 
 pub const with_long_summer: Text =
   "Jan 1, Feb 2, Mar 3, Apr 4, May 5, Summer 6, Sep 7, Oct 8, Nov 9, Dec 10"
+
+// The covers from February to November, numbered from `first`.
+pub fn february_to_november(first: Int) -> Text {
+  List.filled_by(10, at => "{month_name(at + 1).first_bytes(3)} {first + at}").join(", ")
+}
