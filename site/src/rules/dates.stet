@@ -80,10 +80,14 @@ pub fn CoverDate.describe(self) -> Text {
     next_year = ((Int(@first.year) + 1) % 100).zero_pad(2)
     if is_late_winter { "{from} {@first.year}–{next_year}" } else { "{from} {@first.year}" }
   } else if @first.year == @last.year {
-    "{from}–{to} {@first.year}"
+    @describe_with_one_year()
   } else {
     "{from} {@first.year}–{to} {@last.year}"
   }
+}
+
+pub fn CoverDate.describe_with_one_year(self) -> Text {
+  "{@period_name(@month())}–{@period_name(@last_month())} {@first.year}"
 }
 
 fn CoverDate.period_name(self, index: Int) -> Text {

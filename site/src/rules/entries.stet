@@ -3,8 +3,9 @@ import fields
 import json { Json }
 import ./dates { CoverDate, month_index }
 import ./issues { Issue, distinct }
+import ./new_year { settle_new_years }
 import ./numbers { Number }
-import ./read_date { DateOrder, depends_on_order, is_only_year, read_date }
+import ./read_date { DateOrder, depends_on_order, is_only_year, leaves_year_open, read_date }
 
 // One copy. Its texts are kept exactly as entered, and are read afresh whenever they're needed.
 pub data Entry {
@@ -46,7 +47,10 @@ pub fn Entry.label(self) -> Text {
   "{numbers.labeled(@volume, "Vol.", numbers.volume_words)}, {issue}"
 }
 
-pub fn Entry.date_in_words(self) -> Text { read_date(@date, order: @order)?.describe() else @date }
+pub fn Entry.date_in_words(self) -> Text {
+  date = read_date(@date, order: @order) else return @date
+  if leaves_year_open(@date) { date.describe_with_one_year() } else { date.describe() }
+}
 
 pub fn Entry.issue(self) -> Issue fails Problem {
   date = read_date(@date, order: @order) else {
@@ -86,6 +90,16 @@ pub fn holdings_of(entries: [Entry]) -> List<Holding> {
     holdings.push(Holding { position, entry, issue })
   }
 
+  new_years = settle_new_years(
+    holdings.filter(it => it.has_open_year()).map(it => it.issue),
+    holdings
+      .filter(it => not it.has_open_year() and it.issue.date.precision != :either_winter)
+      .map(it => it.issue),
+  )
+  for edit holding in holdings {
+    if holding.has_open_year() { holding.issue.date = new_years[holding.issue] }
+  }
+
   issues = holdings.map(it => it.issue)
   winters = issues.filter(it => it.date.precision == :either_winter)
   known = winters.filter_map(winter => some((winter, try opens_its_year(winter, issues))))
@@ -105,6 +119,10 @@ pub fn holdings_of(entries: [Entry]) -> List<Holding> {
   }
 
   holdings
+}
+
+fn Holding.has_open_year(self) -> Bool {
+  @issue.date.first.year != @issue.date.last.year and leaves_year_open(@entry.date)
 }
 
 // Habits change with editors, so only this many years on each side count.

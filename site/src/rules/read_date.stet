@@ -43,6 +43,13 @@ pub fn depends_on_order(text: Str) -> Bool {
   read_date(text, :day_first) != read_date(text, :month_first)
 }
 
+// Whether the date crosses New Year and gives just one of its years, as "Dec/Jan 1951" does.
+pub fn leaves_year_open(text: Str) -> Bool {
+  tokens_of(text) is some([:period(_, _), :period(_, _), :year(_)])
+    and read_date(text) is some(date)
+    and date.first.year != date.last.year
+}
+
 pub fn is_only_year(text: Str) -> Bool { tokens_of(text) is some([:year(_)]) }
 
 // Whether a date that begins with `start` stops at its year. Only the name of a month or a season
@@ -62,7 +69,8 @@ fn one_period(year: Int, month: Int, precision: Precision) -> CoverDate? {
   periods(month_index(year, month), month_index(year, month), precision)
 }
 
-// "Winter/Spring 1961" opens its year, while "Dec/Jan 1961" is taken to begin in that December.
+// "Winter/Spring 1961" opens its year, while "Dec/Jan 1961" begins in that December until its
+// numbers show otherwise.
 fn periods_within(year: Int, from: Int, to: Int, precision: Precision) -> CoverDate? {
   start = if precision == :season and from == 12 { 1 } else { from }
   last_year = if to < start { year + 1 } else { year }
