@@ -69,3 +69,42 @@ test "a monthly that turns to seasons for good becomes a quarterly" {
   expect tab.texts(css(".eras button")) == ["Monthly 1949–1950", "Quarterly 1951–1953"]
   expect column(tab, 1) + column(tab, 2) == ["Vol. 4, No. 2", "Summer 1952"]
 }
+
+test "the issues that are lost between two of a monthly's season covers are wanted" {
+  (covers, lost, counts, wanted) = each(
+    (
+      with_summer_and_winter,
+      "Feb 1952, Mar 1952, Apr 1952, May 1952, June 1952",
+      (45, 50, 90),
+      "3:1 3:2 3:3 3:4 3:5",
+    ),
+    (with_summer_and_winter, "Sep 1952, Oct 1952, Nov 1952", (47, 50, 94), "3:7 3:8 3:9"),
+    (
+      with_summer,
+      "Sep 1951, Oct 1951, Nov 1951, Dec 1951, Jan 1952, Feb 1952, Mar 1952, Apr 1952, May 1952, June 1952",
+      (50, 60, 83),
+      "2:9 2:10 2:11 2:12 3:1 3:2 3:3 3:4 3:5 3:6",
+    ),
+  )
+  (held, expected, percent) = counts
+  tab = open_with(five_years(covers, without: lost.split_text(", ")))
+  expect summary(tab)[1..]
+    == ["{percent}% complete", "{held} of {expected} on the shelf, {expected - held} missing"]
+  expect column(tab, 1).join(" ").replace("Vol. ", "").replace(", No. ", ":") == wanted
+  expect tab.texts(css(".eras button")) == ["Monthly 1950–1954"] and tab.is_visible("Numbering 0")
+}
+
+test "a quarterly spell between a monthly's season covers stays quarterly" {
+  monthlies = five_years(with_summer_and_winter)
+    .lines()
+    .filter(it => it.contains(" 1950") or it.contains(" 1951"))
+  later = monthlies.map(it => it.replace("1950, 1,", "1954, 5,").replace("1951, 2,", "1955, 6,"))
+  quarterlies = five_years("Spring 1, Summer 2, Autumn 3, Winter 4", without: ["Autumn 1952"])
+    .lines()
+    .filter(it => it.contains(" 1952") or it.contains(" 1953"))
+  tab = open_with([monthlies.join("\n"), quarterlies.join("\n"), later.join("\n")].join("\n"))
+  expect summary(tab) == ["1950–1955", "97% complete", "47 of 48 on the shelf, 1 missing"]
+  expect column(tab, 1) + column(tab, 2) == ["Vol. 3, No. 3", "Autumn 1952"]
+  expect tab.count(css(`.shelf :is([aria-label="1952"], [aria-label="1953"]) .held.quarterly`)) == 7
+  expect tab.is_visible("Numbering 0")
+}
