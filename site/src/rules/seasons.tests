@@ -6,6 +6,7 @@ import ./entries { Entry, Holding }
 import ./issues { Issue }
 import ./layout { Layout, lay_out }
 import ./numbers { Number }
+import ./rhythm { Rhythm }
 import ./run { survey }
 import ./span { Span }
 
@@ -84,8 +85,8 @@ fn Paper.published(self, rest: Rest = Rest { from: 0, months: 0 }) -> List<Publi
   all
 }
 
-// The first volume, the issue after it and the newest are spared, and so are the season covers. Two
-// of those side by side would be a quarterly's, so an issue is always left between them.
+// The first volume, the issue after it and the newest are spared, and so are the season covers. An
+// issue is always left between two of those.
 fn survivors(all: [Published], losses: [u8]) -> List<Published> {
   var kept = all.list()
   for loss in losses {
@@ -162,12 +163,8 @@ test "unbroken numbering beside a season cover wants nothing" (paper: Paper, res
   expect survey(paper.published(rest: rest).map(it => it.issue)).ghosts().is_empty()
 }
 
-test "just the lost issues are wanted, each for a month of its own" (
-  paper: Paper,
-  losses: List<u8>,
-) {
+fn check_wanted(paper: Paper, kept: [Published]) {
   all = paper.published()
-  kept = survivors(all, losses)
   run = survey(kept.map(it => it.issue))
   expect run.spines.all(it => it.standing == :in_sequence)
     and not run.gaps.any(it => it.is_mistake())
@@ -187,4 +184,58 @@ test "just the lost issues are wanted, each for a month of its own" (
   taken = dates.filter(it => not it.is_season()).map(it => it.month())
   expect Set.of(taken).size == taken.size
   expect kept.all(it => taken.count(month => it.names(month)) < 3)
+}
+
+test "just the lost issues are wanted, each for a month of its own" (
+  paper: Paper,
+  losses: List<u8>,
+) {
+  check_wanted(paper, survivors(paper.published(), losses))
+}
+
+type Stretch = Int where 0 <= it < 10
+
+// Loses all the issues between some season covers and the next, after the first volume.
+fn without_stretches(all: [Published], stretches: [Stretch]) -> List<Published> {
+  seasons = all.filter(it => it.is_season() and it.months.from >= all[0].months.from + 12)
+  all.filter(it => {
+    passed = seasons.count(season => season.months.from < it.months.from)
+    it.is_season() or not (0 < passed < seasons.size and stretches.has(passed % 10))
+  })
+}
+
+test "season covers are still the monthly's when every issue between them is lost" (
+  drawn: Paper,
+  stretches: List<Stretch>,
+  losses: List<u8>,
+) {
+  paper = Paper { ..drawn, scheme: :yearly_volumes }
+  kept = without_stretches(survivors(paper.published(), losses), stretches)
+  expect survey(kept.map(it => it.issue)).eras().map(era => era.rhythm) == [:monthly]
+  check_wanted(paper, kept)
+}
+
+type Quarter = Int where 0 <= it < 8
+type FewQuarters = List<Quarter> where it.size <= 5
+
+test "a quarterly spell stays quarterly, whatever the monthly's own season covers are" (
+  drawn: Paper,
+  opens_with_winter: Bool,
+  lost: FewQuarters,
+) {
+  paper = Paper { ..drawn, volume_start: 0 }
+  monthlies =
+    paper.published().map(it => it.issue).filter(it => it.date.first.year is not (1952 | 1953))
+  var spell = List<Issue>()
+  for quarter in 0..8 {
+    if lost.has(quarter) { continue }
+    (year, place) = (1952 + quarter / 4, quarter % 4)
+    month = month_index(year, if opens_with_winter { max(3 * place, 1) } else { 3 * place + 3 })
+    date = CoverDate.over(month, month, :season) else panic("it's in range")
+    spell.push(Issue { date, number: Number.single(year - 1949, place + 1) })
+  }
+
+  run = survey(monthlies + spell)
+  expect run.spines.filter(it => spell.has(it.printed)).map(it => it.rhythm)
+    == List.filled(spell.size, Rhythm.quarterly)
 }
