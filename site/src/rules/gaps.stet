@@ -260,7 +260,8 @@ fn ghosts_for(
   places = count + min(undated_numbers(after.widest(), before.rhythm), spare)
 
   // A season cover gives up no more of its months than the ghosts need.
-  from = before.nearest(after.widest().date.month() - places - 1).date
+  resumed = usual_resumption(skipped, before, after, shelf) else after.widest().date.month()
+  from = before.nearest(resumed - places - 1).date
   to = after.nearest(from.last_month() + doubled + places + 1).date
   changing = if skipped.size > count { none } else { across_change(skipped, before, after) }
   List.filled_by(count, place => {
@@ -275,6 +276,25 @@ fn ghosts_for(
     window = (before.printed.date, after.printed.date)
     Ghost { issue: Issue { date, number }, rhythm, evidence, window }
   })
+}
+
+// Between two season covers, either could give up its months. So the last ghost keeps the month
+// that its number has in the nearest volume, and this is the month after that.
+fn usual_resumption(skipped: [Number], before: Spine, after: Spine, shelf: [Spine]) -> Int? {
+  if before.season() is none { return none }
+  season = try after.season()
+  last = try skipped.last()
+  model = try shelf
+    .filter(
+      it => it.standing == :in_sequence
+        and it.rhythm == :monthly
+        and not it.printed.date.is_season()
+    )
+    .map(it => it.printed)
+    .filter(it => it.number.last == last.last)
+    .min_by(it => it.months_from(after.printed))
+  month = season.from + (model.date.last_month() + 1 - season.from).floor_mod(12)
+  if season.has_month(month) { month } else { none }
 }
 
 // Where the rhythm changes with a new volume, the old one's lost issues are counted on in its

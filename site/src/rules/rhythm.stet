@@ -1,5 +1,5 @@
 // Works out how often the paper was coming out at each point in its life.
-import ./dates { CoverDate }
+import ./dates { CoverDate, season_start }
 import ./issues { Issue }
 
 // `months` is 0 for a rhythm that's counted in days. Some years have room for one more weekly or
@@ -26,21 +26,72 @@ table rhythm_at(days_per_number: Int) -> Rhythm? {
 const odd_pair_cost = 4
 const change_cost = 7
 
-// Season covers that stand side by side are a quarterly's, so any other rhythm costs more than
-// changing to quarterly and back.
+// Season covers that stand side by side have their rhythm settled for them, so any other costs more
+// than changing to that one and back.
 const out_of_season_cost = 2 * change_cost + 1
+
+// Habits change with editors, so only this many years on each side count.
+const nearby_years = 6
 
 // Returns each issue's rhythm, or none if the covers don't show one. The issues are in order.
 pub fn infer_rhythms(issues: [Issue]) -> List<Rhythm>? {
+  at_first = try rhythms_by_pace(issues, [])
+  joined = joined_by_losses(issues, at_first)
+  if joined.is_empty() { at_first } else { rhythms_by_pace(issues, joined) }
+}
+
+// The places of a monthly's season covers that stand beside another only because the issues between
+// are lost. Each has the season and the number of one nearby that stands among a monthly's issues.
+fn joined_by_losses(issues: [Issue], rhythms: [Rhythm]) -> List<Int> {
+  places = List.filled_by(issues.size, at => at)
+  models = places
+    .filter(at => is_lone_season(issues, at) and rhythms[at] == :monthly)
+    .map(at => issues[at])
+  places
+    .chunks_by(at => is_among_seasons(issues, at))
+    .filter(row => is_among_seasons(issues, row[0]))
+    .flat_map(row => {
+      are_alike = row.map(at => models.any(model => recurs_as(model, issues[at])))
+      spell_from = are_alike.find(false) else return row.list()
+      spell_to = are_alike.find_last_where(it => not it) else spell_from
+
+      // The rest of the row is a quarterly spell, which could have any low number beside it too.
+      (row[..spell_from].list() + row[spell_to + 1..].list()).filter(
+        at => issues[at].number.first > Rhythm.quarterly.per_year
+      )
+    })
+}
+
+fn recurs_as(model: Issue, cover: Issue) -> Bool {
+  months = season_start(model.date.month()) - season_start(cover.date.month())
+  months % 12 == 0
+    and months.abs() <= 12 * nearby_years
+    and model.number.first == cover.number.first
+}
+
+// Season covers that stand side by side are a quarterly's, but for the `joined`.
+fn rhythms_by_pace(issues: [Issue], joined: [Int]) -> List<Rhythm>? {
   if issues.is_empty() { return none }
   places = List.filled_by(issues.size, at => at).filter(at => not is_passed_over(issues, at))
-  pairs = List.filled_by(places.size - 1, at => Pair(issues, places[at], places[at + 1]))
+  pairs = List.filled_by(places.size - 1, at => {
+    pair = Pair(issues, places[at], places[at + 1])
+    if joined.has(places[at]) or joined.has(places[at + 1]) {
+      Pair { ..pair, paces: [:monthly] }
+    } else {
+      pair
+    }
+  })
+
   is_shown = pairs.any(pair => not pair.paces.is_empty()) or issues.all(it => it.date.is_season())
   if not is_shown { return none }
 
-  are_quarterly = places.map(at => issues[at].date.is_season() and not is_lone_season(issues, at))
+  settled: List<Rhythm?> = places.map(at => {
+    if joined.has(at) { return some(Rhythm.monthly) }
+    if is_among_seasons(issues, at) { some(Rhythm.quarterly) } else { none }
+  })
+
   var rhythms = List.filled(issues.size, Rhythm.quarterly)
-  for at, rhythm in cheapest_rhythms(are_quarterly, pairs) { rhythms[places[at]] = rhythm }
+  for at, rhythm in cheapest_rhythms(settled, pairs) { rhythms[places[at]] = rhythm }
   for at in 0..issues.size {
     if not is_lone_season(issues, at) { continue }
     is_monthly = places_beside(issues, at).all(it => rhythms[it] == :monthly)
@@ -59,6 +110,11 @@ fn is_lone_season(issues: [Issue], at: Int) -> Bool {
   issues[at].date.is_season()
     and issues.size > 1
     and not places_beside(issues, at).any(it => issues[it].date.is_season())
+}
+
+// Whether this is a season cover that has another beside it, or nothing at all.
+fn is_among_seasons(issues: [Issue], at: Int) -> Bool {
+  issues[at].date.is_season() and not is_lone_season(issues, at)
 }
 
 // The pace is measured across a lone season cover, if its neighbors show one.
@@ -141,21 +197,21 @@ fn Pair.cost(self, from: Rhythm, to: Rhythm) -> Int {
   if @is_consecutive and @paces[0].days < to.days { odd_pair_cost + 1 } else { odd_pair_cost }
 }
 
-fn cover_cost(is_quarterly: Bool, rhythm: Rhythm) -> Int {
-  if is_quarterly and rhythm != :quarterly { out_of_season_cost } else { 0 }
+fn cover_cost(settled: Rhythm?, rhythm: Rhythm) -> Int {
+  if settled is some(own) and rhythm != own { out_of_season_cost } else { 0 }
 }
 
 // This is the Viterbi algorithm. It keeps the cheapest way to reach each rhythm at each issue, and
 // then follows the cheapest of all back from the last.
-fn cheapest_rhythms(are_quarterly: [Bool], pairs: [Pair]) -> List<Rhythm> {
-  var costs = Rhythm.all.map(first => cover_cost(are_quarterly[0], first))
+fn cheapest_rhythms(settled: [Rhythm?], pairs: [Pair]) -> List<Rhythm> {
+  var costs = Rhythm.all.map(first => cover_cost(settled[0], first))
   var trail = List<List<Rhythm>>()
   for at, pair in pairs {
     sources = Rhythm.all.map(to => cheapest(from => costs[Int(from)] + pair.cost(from, to)))
     costs = Rhythm.all.map(
       to => costs[Int(sources[Int(to)])]
         + pair.cost(sources[Int(to)], to)
-        + cover_cost(are_quarterly[at + 1], to)
+        + cover_cost(settled[at + 1], to)
     )
     trail.push(sources)
   }

@@ -1,4 +1,4 @@
-import ./fixtures { five_years, issues_in, monthly }
+import ./fixtures { five_years, issues_in, monthly, with_summer_and_winter }
 
 // One letter for each issue's rhythm.
 fn letters(lines: [Str]) -> Text {
@@ -94,4 +94,23 @@ test "any other season cover is a quarterly's" {
     "Summer 1950 1 4",
     "1950-09-02 1 5\n1950-09-09 1 6\n1950-09-16 1 7",
   ]) == "wwwqwww"
+}
+
+test "season covers side by side are a monthly's if they have the seasons and numbers of its others" {
+  year = five_years(with_summer_and_winter).lines()[..11].join("\n")
+  ends = "m".repeat(11)
+  expect letters([year, "Summer 1951 2 6\nWinter 1951 2 10\nFeb 1952 3 1"]) == "{ends}mmm"
+  expect letters([year, "Summer 1951 2 6\nWinter 1951 2 10\nSpring 1952 3 1\nSummer 1952 3 2"])
+    == "{ends}mmqq"
+  expect letters([year, "Summer 1951 2 5\nWinter 1951 2 9\nFeb 1952 3 1\nMar 1952 3 2"])
+    == "{ends}qqmm"
+  expect letters([year, "Summer 1961 2 6\nWinter 1961 2 10\nFeb 1962 3 1\nMar 1962 3 2"])
+    == "{ends}qqmm"
+  expect letters([year, "Spring 1952 2 5\nSummer 1952 2 6\nAutumn 1952 2 7"]).ends_with("qqq")
+}
+
+test "the issues beside a monthly's two season covers aren't taken for a two-monthly's" {
+  year = five_years("Jan 1, Feb 2, Spring 3, June 4, July 5, Aug 6, Autumn 7, Dec 8").lines()[..9]
+  expect letters([year.join("\n"), "Spring 1951 2 3\nAutumn 1951 2 7\nDec 1951 2 8"])
+    == "m".repeat(12)
 }

@@ -215,6 +215,31 @@ test "season covers are still the monthly's when every issue between them is los
   check_wanted(paper, kept)
 }
 
+test "an issue that's lost between two season covers is wanted for the month that it came out" (
+  drawn: Paper,
+  stretch: Stretch,
+) {
+  paper = Paper { ..drawn, scheme: :yearly_volumes }
+  all = paper.published()
+  kept = without_stretches(all, [stretch])
+  expect survey(kept.map(it => it.issue)).ghosts().map(it => it.issue.date.month())
+    == all.filter(it => not kept.has(it)).map(it => it.months.from)
+}
+
+test "two volumes in a row may be lost but for their Winter issues" {
+  paper = Paper {
+    season: :winter,
+    is_twice_a_year: false,
+    share: :last_two,
+    is_combined: false,
+    has_days: false,
+    scheme: :yearly_volumes,
+    volume_start: 0,
+  }
+
+  check_wanted(paper, without_stretches(paper.published(), [1, 2]))
+}
+
 type Quarter = Int where 0 <= it < 8
 type FewQuarters = List<Quarter> where it.size <= 5
 
