@@ -1,4 +1,5 @@
 // A stretch of the shelf, how complete it is, and what's wanted for it.
+import ./counting { is_spare }
 import ./dates { CoverDate, month_index, month_name }
 import ./gaps { Gap, Ghost }
 import ./run { Run }
@@ -70,6 +71,15 @@ pub fn Tally.new(run: Run, span: Span) -> Tally {
   claim result.held == run.spines.sum(spine => {
     if span.has(spine.printed.date) {
       spine.printed.number.last - spine.printed.number.first + 1
+    } else {
+      0
+    }
+  })
+
+  // A copy that's out of order never raises the count when its issue is already counted.
+  claim result.held <= run.spines.sum(spine => {
+    if span.has(spine.printed.date) and not is_spare(spine, run.spines) {
+      spine.printed.number.width()
     } else {
       0
     }
