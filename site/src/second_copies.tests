@@ -14,7 +14,8 @@ test "a second copy with the wrong year is flagged, and adds nothing" {
   tab.click("Vol. 1, No. 6 · Jun 1951")
   expect tab.has_text(css(".picked p"), "so this one adds nothing to the count.")
   tab.click("Vol. 1, No. 6 · June 1950")
-  expect tab.texts(css(".picked p")) == [""]
+  expect tab.texts(css(".picked h2")) == ["Vol. 1, No. 6"]
+    and tab.texts(css(".picked p")).is_empty()
 }
 
 test "a second copy doesn't make up for a lost issue" {

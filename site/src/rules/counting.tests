@@ -102,3 +102,15 @@ test "a new series counts its own issues" {
   expect held([monthly(1950, 1), monthly(1970, 1, from: 5, to: 6)]) == 14
   expect held([monthly(1950, 1), "Jan 1970, 1, 1"]) == 13
 }
+
+test "a double's second number isn't taken for a misprint of one more at the end of a volume" {
+  next = monthly(1951, 2)
+  expect held([monthly(1950, 1, to: 10), "Nov 1950, 1, 11-12\nDec 1950, 1, 12", next]) == 24
+  expect held([monthly(1950, 1, to: 10), "Nov-Dec 1950, 1, 11-12\nJan 1951, 1, 12", next]) == 24
+  expect held([monthly(1950, 1, to: 9), "Oct 1950, 1, 10-11\nNov 1950, 1, 11", next]) == 23
+  expect held([monthly(1950, 1, to: 11), "Dec 1950, 1, 11-12", next]) == 24
+
+  // Here December and No. 12 are both free.
+  expect held([monthly(1950, 1, to: 10), "Nov-Dec 1950, 1, 10-11", next]) == 24
+  expect held([monthly(1950, 1, to: 9), "Oct-Nov 1950, 1, 10-11\nDec 1950, 1, 11", next]) == 24
+}

@@ -46,6 +46,11 @@ pub spec fn is_duplicate(held: Issue, issue: Issue) -> Bool {
 
 pub fn Issue.months_from(self, other: Issue) -> Int { (@date.month() - other.date.month()).abs() }
 
+// Whether the two dates could be those of one double issue.
+pub fn Issue.is_near(self, other: Issue) -> Bool {
+  @date.overlaps(other.date) or @months_from(other) <= double_months
+}
+
 fn Issue.has_double_of(self, other: Issue) -> Bool {
   @number.first == other.number.first < other.number.last == @number.last
 }

@@ -9,8 +9,11 @@ import ./run { Run }
 import ./span { Span }
 import ./spines { Spine }
 
-// An issue with all of its copies. `cover` is the copy whose numbers are on the spine.
-pub data Book { spine: Spine, cover: Entry, copies: List<Holding> }
+// An issue with all of its copies. `cover` is the copy whose numbers are on the spine, and
+// `repeats` are those of its numbers that are counted with another book.
+pub data Book { spine: Spine, cover: Entry, copies: List<Holding>, repeats: List<Int> = [] }
+
+pub fn Book.is_flagged(self) -> Bool { @spine.standing != :in_sequence or not @repeats.is_empty() }
 
 pub type Thing =
   | book(Book)
@@ -110,8 +113,8 @@ fn Thing.is_mistake(self) -> Bool {
 fn items_of(run: Run, holdings: [Holding]) -> List<Item> {
   nearby = by_nearby_year(holdings)
   var items = List<Item>(), next_gap = 0
-  for spine in run.spines {
-    book = book_of(spine, holdings, nearby)
+  for at, spine in run.spines {
+    book = Book { ..book_of(spine, holdings, nearby), repeats: run.repeats[at] }
     var month = spine.printed.date.month()
 
     // A season cover may stand after an issue or a ghost of a later month.

@@ -3,6 +3,7 @@
 import ./gaps { Gap, Ghost }
 import ./issues { Issue, are_numbered_in_order }
 import ./numbers { Number }
+import ./rhythm { Rhythm }
 import ./span { Span }
 import ./spines { Spine, could_lead_to }
 import ./volumes { Habit }
@@ -44,6 +45,25 @@ pub fn find_misdated(spines: [Spine]) -> Map<Size, Span> {
   }
 
   Map.of(matches, it => (it.at, months_of_gap(it.ghost)))
+}
+
+// The places of the spines that are alone out of order, and whose numbers are in order at that time
+// of another year.
+pub fn find_second_copies(spines: [Spine]) -> List<Size> {
+  claim if are_numbered_in_order(spines.map(spine => spine.printed)) { result.is_empty() }
+
+  runs_on = numbers_run_on(spines)
+  places = List.filled_by(spines.size, at => Size(at))
+  places.filter(at => {
+    if not is_alone_out_of_order(spines, at, runs_on) { return false }
+    issue = spines[at].printed
+    twins = places.filter(other => other != at and spines[other].printed.number.fills(issue.number))
+    (issue.number.volume is not none or (runs_on and twins.size == 1))
+      and twins.any(
+        twin => are_years_apart(issue, spines[twin].printed, spines[twin].rhythm)
+          and not is_alone_out_of_order(spines, twin, runs_on)
+      )
+  })
 }
 
 // A season cover may stand after an issue of a later month, so a ghost beside it isn't always dated
@@ -144,16 +164,21 @@ fn is_between(before: Number, number: Number, after: Number) -> Bool {
     and (volume, number.last) < (after.volume else from, after.first)
 }
 
-// A ghost's date may be anywhere in its gap if the paper also paused. Otherwise it's good to a
-// month, and a monthly's is exact, though a double may be dated by any of its months.
+// A ghost's date may be anywhere in its gap if the paper also paused.
 fn is_of_another_year(ghost: Ghost, issue: Issue) -> Bool {
   if ghost.evidence == :date_unsure {
     (gap, month) = (months_of_gap(ghost), issue.date.month())
     return not gap.has_month(month) and gap.has_month(gap.from + (month - gap.from).floor_mod(12))
   }
 
-  months = issue.months_from(ghost.issue)
-  leeway = (issue.number.width() - 1) * ghost.rhythm.months
-    + (if ghost.rhythm == :monthly { 0 } else { 1 })
+  are_years_apart(issue, ghost.issue, ghost.rhythm)
+}
+
+// Dates are good to a month, and a monthly's are exact, though a double may be dated by any of its
+// months.
+fn are_years_apart(issue: Issue, other: Issue, rhythm: Rhythm) -> Bool {
+  months = issue.months_from(other)
+  width = max(issue.number.width(), other.number.width())
+  leeway = (width - 1) * rhythm.months + (if rhythm == :monthly { 0 } else { 1 })
   months > 6 and min(months % 12, 12 - months % 12) <= leeway
 }

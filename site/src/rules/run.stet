@@ -1,4 +1,5 @@
 // The whole run of the paper, as far as it can be worked out from the copies.
+import ./counting { are_its_repeats, find_repeats }
 import ./gaps {
   Gap, Ghost, accounts_for_skipped, are_of_one_volume, is_broken_in_print, is_shelved,
   is_unbroken_in_print,
@@ -12,12 +13,17 @@ import ./spines { Spine, line_up }
 import ./volumes { habit_near, volume_ends }
 
 // `gaps` has only those with something to report. Without `has_rhythm`, the spines' is a guess.
+// `repeats` has, for each spine, those of its numbers that are counted with another.
 // Only `survey` makes one, so its claims hold of every run.
 pub type Run {
   pub readonly spines: List<Spine>,
+  pub readonly repeats: List<List<Int>>,
   pub readonly gaps: List<Gap>,
   pub readonly has_rhythm: Bool,
 }
+  // A flagged second copy adds nothing, a double's number counts once, and every other is counted.
+  claim @repeats.size == @spines.size
+  claim every at, repeats in @repeats { are_its_repeats(repeats, @spines, at) }
 
 // A stretch with one rhythm, from one month's index through another's.
 pub data Era { rhythm: Rhythm, from: Int, to: Int }
@@ -88,7 +94,7 @@ pub fn survey(copies: [Issue]) -> Run {
     findings_answer(all_gaps, at - 1, placed[at - 1], placed[at], spines)
   }
 
-  Run { gaps, spines, has_rhythm: rhythms is not none }
+  Run { gaps, repeats: find_repeats(spines), spines, has_rhythm: rhythms is not none }
 }
 
 // This goes by the covers, and not by what the gap calls unbroken.

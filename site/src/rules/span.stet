@@ -67,17 +67,20 @@ pub fn wanted(run: Run, span: Span) -> List<Ghost> {
 pub data Tally { held: Size, missing: Size }
 
 pub fn Tally.new(run: Run, span: Span) -> Tally {
-  // Each spine counts once for each of its numbers.
-  claim result.held == run.spines.sum(spine => {
-    if span.has(spine.printed.date) {
-      spine.printed.number.last - spine.printed.number.first + 1
+  // Each spine counts once for each of its numbers that isn't counted with another.
+  spec places = range_list(0, run.spines.size)
+  claim result.held == places.sum(at => {
+    printed = run.spines[at].printed
+    if span.has(printed.date) {
+      printed.number.last - printed.number.first + 1 - run.repeats[at].size
     } else {
       0
     }
   })
 
   // A copy that's out of order never raises the count when its issue is already counted.
-  claim result.held <= run.spines.sum(spine => {
+  claim result.held <= places.sum(at => {
+    spine = run.spines[at]
     if span.has(spine.printed.date) and not is_spare(spine, run.spines) {
       spine.printed.number.width()
     } else {
@@ -87,9 +90,11 @@ pub fn Tally.new(run: Run, span: Span) -> Tally {
 
   claim result.missing == wanted(run, span).size
 
-  held = run.spines
-    .filter(spine => span.has(spine.printed.date))
-    .sum(spine => spine.printed.number.width())
+  var held = 0
+  for at, spine in run.spines {
+    if span.has(spine.printed.date) { held += spine.printed.number.width() - run.repeats[at].size }
+  }
+
   Tally { held, missing: wanted(run, span).size }
 }
 

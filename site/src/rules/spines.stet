@@ -1,10 +1,10 @@
 // Stands the issues in order of date, and picks out any whose number doesn't suit its place.
 import ./dates { CoverDate, season_end, season_start }
 import ./issues { Issue, are_numbered_in_order, only_rise }
-import ./misdated { find_misdated }
+import ./misdated { find_misdated, find_second_copies }
 import ./numbers { Number, comes_before }
 import ./rhythm { Rhythm }
-import ./room { Room }
+import ./room { Room, undated_numbers }
 import ./span { Span }
 
 // A misprint's neighbors leave a number free for it, which is the one that was `meant`. A stray's
@@ -99,6 +99,7 @@ pub fn line_up(issues: [Issue], rhythms: [Rhythm]) -> List<Spine> {
 
   plain = List.filled_by(issues.size, at => Spine { printed: issues[at], rhythm: rhythms[at] })
   misdated = find_misdated(plain)
+  second_copies = find_second_copies(plain)
   var spines = List<Spine>()
   for at, issue in issues {
     invariant spines.size == at and every done, spine in spines { spine.printed == issues[done] }
@@ -129,8 +130,14 @@ pub fn line_up(issues: [Issue], rhythms: [Rhythm]) -> List<Spine> {
       (some(before), some(after))
         if plain.get(next + 1) is some(beyond)
           and opens_volume_soundly(before, plain[at], after, beyond) => :in_sequence
-      (some(before), some(after)) => standing_between(before, plain[at], after)
+      (some(before), some(after)) => match standing_between(before, plain[at], after) {
+        :misprint(meant) if is_left_free(meant, before, issue, after) => :misprint(meant)
+        _ if second_copies.has(at) => :stray
+        :misprint(meant) if overlaps_by_double(before, plain[at], meant) => :in_sequence
+        other => other
+      }
       _ if issues.size <= 2 or may_begin_series(issue, issues[0]) => :in_sequence
+      _ if second_copies.has(at) => :stray
       (some(before), none) if is_far_adrift(before.counted(), issue) => :stray
       (none, some(after))
         if is_far_adrift(issue, after.printed) or opens_next_volume(issue, after.printed) => :stray
@@ -141,6 +148,24 @@ pub fn line_up(issues: [Issue], rhythms: [Rhythm]) -> List<Spine> {
   }
 
   spines
+}
+
+// Any number is in order at the turn of a volume, so that alone doesn't show that it's free.
+fn is_left_free(meant: Number, before: Spine, issue: Issue, after: Spine) -> Bool {
+  is_taken =
+    meant.first <= before.counted_number().last <= meant.last and before.printed.is_near(issue)
+  not is_taken and (meant.first == issue.number.first or meant.last < after.printed.number.first)
+}
+
+// Whether the two share a number because one is a double. To count the later as `meant` would then
+// take more numbers than their months have, or than a year has.
+fn overlaps_by_double(before: Spine, spine: Spine, meant: Number) -> Bool {
+  (earlier, later, rhythm) = (before.counted(), spine.printed, spine.rhythm)
+  undated = undated_numbers(earlier, rhythm) + undated_numbers(later, rhythm)
+  max(earlier.number.width(), later.number.width()) > 1
+    and earlier.number.fills(Number.single(later.number.volume, later.number.first))
+    and earlier.is_near(later)
+    and (undated > before.room_until(spine).most or meant.last > rhythm.per_year + rhythm.slack)
 }
 
 // A series begins with Vol. 1, No. 1, unless that's the very issue that the oldest one follows.

@@ -91,11 +91,11 @@ fn explain_book(book: Book) -> Text {
     )
   }
 
-  if width == 2 {
+  if not book.repeats.is_empty() {
+    sentences.push(explain_repeats(book.repeats, width))
+  } else if width == 2 {
     sentences.push("This double issue fills both of its numbers.")
-  }
-
-  if width > 2 {
+  } else if width > 2 {
     sentences.push("This combined issue fills all {width} of its numbers.")
   }
 
@@ -104,4 +104,11 @@ fn explain_book(book: Book) -> Text {
   }
 
   sentences.join(" ")
+}
+
+fn explain_repeats(repeats: [Int], width: Int) -> Text {
+  numbers = repeats.map(number => "No. {number}").join(" and ")
+  those = if repeats.size == 1 { "that number" } else { "those numbers" }
+  reach = if repeats.size == width { "to the count" } else { "for {those}" }
+  "Another copy is counted as {numbers}, so this one adds nothing {reach}."
 }

@@ -108,7 +108,7 @@ view Spine(book: Book) {
   number = unlabeled(book.cover.number, issue_words)
   volume = unlabeled(book.cover.volume, volume_words)
 
-  if book.spine.standing != :in_sequence { <span class="flag">"!"</span> }
+  if book.is_flagged() { <span class="flag">"!"</span> }
   <span
     class="spine held {book.spine.rhythm.name}"
     class.odd={(printed.number.volume else printed.date.first.year) % 2 == 1}
