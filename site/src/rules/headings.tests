@@ -3,7 +3,7 @@ import csv
 import random
 import ./entries { Entry }
 import ./forms { Form }
-import ./paste { read_lines }
+import ./paste { read_lines, text_of }
 
 fn split(text: Str) -> List<Text> {
   read_lines(text)
@@ -121,4 +121,17 @@ test "a line that doesn't suit its heading is refused, and isn't read some other
 
 test "a volume may be the number after a double's" {
   expect split("Date,Issue,Volume\nJan 1950,Nos. 6-7,8") == ["Jan 1950|8|Nos. 6-7|"]
+}
+
+test "any lines that are left in the box are read as they were" (
+  sheets: Sheets,
+  are_left: List<Bool>,
+) {
+  lines = read_lines("Apl 1950, 7, 4\n{sheets.map(sheet => sheet.written().0).join("")}")
+  left = lines.filter(line => are_left.get(line.number % 16) == true)
+  expect read_lines(text_of(left)).map(line => line.entry) == left.map(line => line.entry)
+}
+
+test "a copy whose notes say \"date\" and \"no\" isn't taken for a heading" {
+  expect split("Date,Issue,Lacks,Bound\nApl 1950,4,date,no") == ["Apl 1950||4|date, no"]
 }

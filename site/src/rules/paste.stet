@@ -3,21 +3,52 @@
 import csv
 import unicode
 import ./entries { Entry }
+import ./headings { Columns, begins_like_heading, columns_named, names_between_spaces }
 import ./numbers { issue_words, read_issue_numbers, read_volume, unlabeled, volume_words }
 import ./read_date { DateOrder, read_date, stops_at_year }
 
-pub data Line { key number: Int, text: Text, entry: Entry }
+// `heading` is the text of the one that it stands under.
+pub data Line { key number: Int, text: Text, heading: Text?, entry: Entry }
+
+// One with no `separator` has only spaces, and one with no `columns` doesn't name an issue number.
+type Heading { text: Text, separator: csv.Separator?, columns: Columns? }
+
+const separators: List<csv.Separator> = ['\t', ';', ',']
 
 // Blank lines and column headings are left out. Any other line is returned, readable or not.
 pub fn read_lines(pasted: Str, order: DateOrder = :day_first) -> List<Line> {
-  var lines = List<Line>()
+  var lines = List<Line>(), heading: Heading? = none
   for index, text in pasted.replace("\r\n", "\n").replace("\r", "\n").lines() {
-    cells = cells_of(text)
-    if cells.all(cell => cell.is_empty()) or is_heading(cells) { continue }
-    lines.push(Line { number: index + 1, text, entry: entry_of(cells, order) })
+    separator = separator_under(heading, text)
+    cells = split_cells(text, separator)
+    if cells.all(cell => cell.is_empty()) { continue }
+    if heading_of(text) is some(found) {
+      heading = found
+      continue
+    }
+
+    entry = if heading is some(above) and above.columns is some(columns) {
+      entry_under(above, columns, text, cells, order)
+    } else {
+      entry_of(cells_of(text), order)
+    }
+
+    lines.push(Line { number: index + 1, text, heading: heading?.text, entry })
   }
 
   lines
+}
+
+// The text of these lines, with their headings, so that they're read in the same way again.
+pub fn text_of(lines: [Line]) -> Text {
+  var texts = List<Text>(), heading: Text? = none
+  for line in lines {
+    if line.heading != heading and line.heading is some(text) { texts.push(text) }
+    heading = line.heading
+    texts.push(line.text)
+  }
+
+  texts.join("\n")
 }
 
 // The order under which more of the dates can be read, or else the usual one.
@@ -29,23 +60,86 @@ pub fn likely_order(pasted: Str, usual: DateOrder = :day_first) -> DateOrder {
   if month_first > day_first { :month_first } else { :day_first }
 }
 
-const date_headings: List<Text> = [
-  "date", "cover date", "issue date", "publication date", "date of issue",
-]
-
 // A heading that isn't recognized only shows as a line that can't be read. But a copy that was
-// taken for one would be lost, so this asks for the names of two columns.
-fn is_heading(cells: [Text]) -> Bool {
-  columns = match cells {
-    [line] if line.has(';') => line.split(';').list().map(cell => Text(cell))
-    [line] => words_in(line)
-    else => copy cells
+// taken for one would be lost, so this asks for the names of two columns, and no date or number.
+fn heading_of(text: Str) -> Heading? {
+  if not text.lower_ascii().contains("date") { return none }
+  for separator in separators {
+    cells = split_cells(text, separator)
+    columns = columns_named(cells)
+    if (columns is not none or begins_like_heading(cells)) and not cells.any(cell => is_value(cell)) {
+      return Heading { text, separator, columns }
+    }
   }
 
-  [date, numbers, ..] = columns[..] else return false
-  date_headings.has(date.lower_ascii())
-    and not numbers.is_blank()
-    and words_in(numbers).all(word => is_label(word))
+  // Words alone could be a remark, such as "No date".
+  names = names_between_spaces(text)
+  if not begins_like_heading(names) or separators.any(separator => text.has(separator)) {
+    return none
+  }
+
+  Heading { text, separator: none, columns: columns_named(names) }
+}
+
+// A column may be called "V" or "X", so a number only counts if it's in figures.
+fn is_value(cell: Str) -> Bool {
+  is_date(cell) or (read_issue_numbers(cell) is not none and cell.bytes.any(it => it.is_digit()))
+}
+
+// A line that begins with its date may have been typed under the heading, in a style of its own.
+fn separator_under(heading: Heading?, line: Str) -> csv.Separator {
+  (some(separator), some(columns)) =
+    (heading?.separator, heading?.columns) else return separator_in(line)
+  if columns.date > 0 or split_cells(line, separator).size >= columns.count { return separator }
+  separator_in(line, usual: separator)
+}
+
+fn entry_under(
+  heading: Heading,
+  columns: Columns,
+  line: Str,
+  split: [Text],
+  order: DateOrder,
+) -> Entry {
+  cells = cells_under(heading, columns, line, split)
+  (date, number) = (cells.get(columns.date) else "", cells.get(columns.number) else "")
+  volume = columns.volume.map(at => Text(cells.get(at) else "")) else ""
+  note = List
+    .filled_by(cells.size, at => Size(at))
+    .filter(at => at != columns.date and at != columns.number and at != columns.volume)
+    .map(at => cells[at])
+    .filter(cell => not cell.is_empty())
+    .join(if split.size == 1 { " " } else { ", " })
+
+  // In a line that suits its heading, "Nos. 7-8" is whole, and only "Nos. 7" can lack something.
+  may_go_on =
+    cells.size > columns.count or read_issue_numbers(number).map(it => it.0 == it.1) == true
+  if may_go_on
+      and cells.first_where(cell => cell != date and goes_on_into(number, cell)) is some(rest) {
+    return Entry { date, volume, number: "{number}, {rest}", order }
+  }
+
+  Entry { date, volume, number, note, order }
+}
+
+// A line with too few cells for its numbers may have them between spaces.
+fn cells_under(heading: Heading, columns: Columns, line: Str, split: [Text]) -> List<Text> {
+  date = split.get(columns.date) else ""
+  if date.is_empty() { return split }
+  is_short = split.size <= columns.number or (split.size == columns.volume and not is_date(date))
+  is_typed = columns.date == 0 and (heading.separator is none or is_short)
+  if is_typed { cells_of(line) } else { with_whole_date(split, columns.date) }
+}
+
+// The comma in "March 14, 1923" doesn't end a cell.
+fn with_whole_date(cells: [Text], at: Size) -> List<Text> {
+  (some(first), some(second)) = (cells.get(at), cells.get(at + 1)) else return cells
+  is_cut = not (is_date(first) or stops_at_year(first, second)) and is_date("{first}, {second}")
+  if is_cut {
+    cells[..at].list() + [Text("{first}, {second}")] + cells[at + 2..].list()
+  } else {
+    cells
+  }
 }
 
 // A date and just one number is a copy of a paper that has no volumes.
@@ -81,18 +175,14 @@ fn goes_on_into(number: Str, note: Str) -> Bool {
 }
 
 fn cells_of(line: Str) -> List<Text> {
-  var cells = split_cells(line)
+  var cells = split_cells(line, separator_in(line))
 
   // A year by itself is left as the date, so that the volume is never taken for its month.
   has_date_cell = cells is [date, _, ..] and is_date(date)
   parts = if has_date_cell { cells } else { words_in(cells.join(" ").replace("\"", "")) }
   if parts is [start, ..] and stops_at_year(start, parts[1..].join(" ")) { return parts }
 
-  // The comma in "March 14, 1923" doesn't end a cell.
-  if cells is [first, second, ..] and not is_date(first) and is_date("{first}, {second}") {
-    cells = ["{first}, {second}"] + cells[2..]
-  }
-
+  cells = with_whole_date(cells, 0)
   match cells[..] {
     [date, numbers] if is_date(date) => [date] + split_numbers(numbers)
     [date, ..] if is_date(date) => cells
@@ -113,9 +203,7 @@ fn has_spoiled_date(cells: [Text]) -> Bool {
   false
 }
 
-fn split_cells(line: Str) -> List<Text> {
-  separator = separator_in(line)
-
+fn split_cells(line: Str, separator: csv.Separator) -> List<Text> {
   // A stray quotation mark is just part of its cell.
   rows = csv.rows(line, separator) catch _ {
     [line.split(separator).list().map(cell => Text(cell))]
@@ -125,9 +213,8 @@ fn split_cells(line: Str) -> List<Text> {
 }
 
 // A note may hold any of the separators, so the real one is whichever ends the date.
-fn separator_in(line: Str) -> csv.Separator {
+fn separator_in(line: Str, usual: csv.Separator = ',') -> csv.Separator {
   unquoted = line.replace("\"", "")
-  separators = [csv.Separator('\t'), ';', ',']
   for separator in separators {
     (before, some(after)) = unquoted.cut(separator) else continue
     if stops_at_year(before, after) { return separator }
@@ -138,7 +225,7 @@ fn separator_in(line: Str) -> csv.Separator {
     if is_date(before) { return separator }
   }
 
-  if line.has('\t') { '\t' } else { ',' }
+  if line.has('\t') { '\t' } else { usual }
 }
 
 // Splits a line such as "14 March 1923 Vol. 1 No. 9" after its date, and before its issue number.

@@ -184,3 +184,7 @@ test "a typed line keeps its volume and its number, with or without dashes betwe
     }
   }
 }
+
+test "rows with no heading may begin with a blank column" {
+  expect read_lines(",Jan 1950,7,1")[0].entry.label() == "Vol. 7, No. 1"
+}

@@ -5,7 +5,7 @@ import widgets/dialog
 import widgets/toasts
 import ../browsing
 import ../collection
-import ../rules/paste { Line, likely_order, read_lines }
+import ../rules/paste { Line, likely_order, read_lines, text_of }
 import ../rules/read_date { DateOrder, depends_on_order }
 
 const sample_lines =
@@ -44,12 +44,12 @@ pub view PasteDialog(on.close) {
   live count = @readable.size.with_noun("copy", "copies")
 
   fn add() {
-    (added, left_over) = (@readable.map(line => line.entry), @unreadable.map(line => line.text))
+    (added, left_over) = (@readable.map(line => line.entry), text_of(@unreadable))
     toasts.show("Shelved {@count}.", kind: :success)
     collection.start_own()
     collection.add(added)
     browsing.show_new_copies(added)
-    @draft = left_over.join("\n")
+    @draft = left_over
     if left_over.is_empty() { on.close() } else { Window.focus("pasted") }
   }
 
@@ -67,7 +67,7 @@ pub view PasteDialog(on.close) {
           value={edit @draft}
         ></textarea>
         <small>
-          "Type them in any order, or paste rows from a spreadsheet. Leave out the volume if there's none."
+          "Type them in any order, or paste rows from a spreadsheet, with its heading if its columns differ. Leave out the volume if there's none."
         </small>
       </label>
       if @lines.any(line => depends_on_order(line.entry.date)) {
