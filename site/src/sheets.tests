@@ -1,5 +1,5 @@
 // Pasting rows from a spreadsheet.
-import test_tabs { BrowserTab, css }
+import test_tabs { BrowserTab, css, role }
 import ./steps { column, open_with }
 
 with test_tabs
@@ -42,4 +42,29 @@ test "a line that stays in the box is still read by its heading" {
   // The heading goes with the last of its lines.
   tab.click("Paste copies")
   expect tab.value("One copy to a line") == ""
+}
+
+const reprint = "Reprints the front page of\nMay 1920, 1, 5, in full"
+
+test "a note with a line break is one cell, also after a download" {
+  tab = open_with("Jan 1950,7,1,\"{reprint}\"\nFeb 1950,7,2,")
+  expect tab.is_visible("Copies 2") and tab.is_visible("Wanted 0") and tab.count(css("dialog")) == 0
+  tab.click("More")
+  tab.click("Download all copies")
+  download = tab.downloads()[0].body
+  expect download.contains("Jan 1950,7,1,\"{reprint}\"")
+
+  tab.click("Undo")
+  tab.add_file("copies.csv", "text/csv", download)
+  tab.click("Paste the first copies")
+  tab.type(css("input[type=file]"), "copies.csv")
+  tab.click("Shelve 2 copies")
+  tab.click("Vol. 7, No. 1 · Jan 1950")
+  tab.click("Edit Vol. 7, No. 1")
+  expect tab.value(role(:field, "Note")) == reprint
+}
+
+test "a ditto mark joins no lines" {
+  tab = open_with("Jan 1950,7,1,Box 4\nFeb 1950,7,2,\"\nMar 1950,7,3,\"")
+  expect copies(tab) == ["Jan 1950|7|1|Box 4", "Feb 1950|7|2|\"", "Mar 1950|7|3|\""]
 }
