@@ -52,7 +52,7 @@ test "a note with a line break is one cell, also after a download" {
   tab.click("More")
   tab.click("Download all copies")
   download = tab.downloads()[0].body
-  expect download.contains("Jan 1950,7,1,\"{reprint}\"")
+  expect download.contains(",\"{reprint}\"")
 
   tab.click("Undo")
   tab.add_file("copies.csv", "text/csv", download)

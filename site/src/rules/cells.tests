@@ -106,3 +106,7 @@ test "a row that can't be read stays in the box with all of its lines" {
 test "a heading's name may be wrapped" {
   expect entries_in("\"Issue\nnumber\",\"Cover\ndate\"\n101,Jan 1950")[0].label() == "No. 101"
 }
+
+test "a note that lists the names of columns isn't a heading" {
+  expect notes_in("Jan 1950;7;1;See ,Date,Issue,Volume too") == ["See ,Date,Issue,Volume too"]
+}

@@ -57,7 +57,7 @@ fn rank_among(first_words: [Text], name: [Text]) -> Size? {
 
 fn words_of_name(name: Str) -> List<Text> {
   var spaced = unicode.trim(name).lower_ascii().replace("#", " # ")
-  for mark in [".", ":", "\"", "\u{feff}"] { spaced = spaced.replace(mark, " ") }
+  for mark in [".", ":", "\""] { spaced = spaced.replace(mark, " ") }
 
   spaced.words().list().map(word => Text(word))
 }

@@ -1,7 +1,8 @@
 // Splits pasted text into entries, one to a line. It may come from a spreadsheet or be typed
-// freely.
+// freely. A row whose quoted cell has line breaks counts as one line.
 import csv
 import unicode
+import ./cells { first_row, split_cells }
 import ./entries { Entry }
 import ./headings { Columns, begins_like_heading, columns_named, names_between_spaces }
 import ./numbers { issue_words, read_issue_numbers, read_volume, unlabeled, volume_words }
@@ -17,23 +18,30 @@ const separators: List<csv.Separator> = ['\t', ';', ',']
 
 // Blank lines and column headings are left out. Any other line is returned, readable or not.
 pub fn read_lines(pasted: Str, order: DateOrder = :day_first) -> List<Line> {
-  var lines = List<Line>(), heading: Heading? = none
-  for index, text in pasted.replace("\r\n", "\n").replace("\r", "\n").lines() {
-    separator = separator_under(heading, text)
-    cells = split_cells(text, separator)
-    if cells.all(cell => cell.is_empty()) { continue }
-    if heading_of(text) is some(found) {
+  plain = pasted.replace("\r\n", "\n").replace("\r", "\n").replace("\u{feff}", "")
+  texts = plain.lines()
+  var lines = List<Line>(), heading: Heading? = none, next = 0
+  while next < texts.size {
+    start = next
+    separator = separator_under(heading, texts[start])
+    row = first_row(texts[start..], separator, line => looks_like_copy(line, separator))
+    next += row.lines
+    text = texts[start..next].join("\n")
+    if row.cells.all(cell => cell.is_empty()) { continue }
+
+    // A copy that was taken for a heading would be lost.
+    if heading_of(text) is some(found) and not row.cells.any(cell => is_value(cell)) {
       heading = found
       continue
     }
 
     entry = if heading is some(above) and above.columns is some(columns) {
-      entry_under(above, columns, text, cells, order)
+      entry_under(above, columns, text, row.cells, order)
     } else {
       entry_of(cells_of(text), order)
     }
 
-    lines.push(Line { number: index + 1, text, heading: heading?.text, entry })
+    lines.push(Line { number: start + 1, text, heading: heading?.text, entry })
   }
 
   lines
@@ -60,14 +68,14 @@ pub fn likely_order(pasted: Str, usual: DateOrder = :day_first) -> DateOrder {
   if month_first > day_first { :month_first } else { :day_first }
 }
 
-// A heading that isn't recognized only shows as a line that can't be read. But a copy that was
-// taken for one would be lost, so this asks for the names of two columns, and no date or number.
+// This asks for the names of two columns. A heading that isn't recognized shows as a line that
+// can't be read.
 fn heading_of(text: Str) -> Heading? {
   if not text.lower_ascii().contains("date") { return none }
   for separator in separators {
     cells = split_cells(text, separator)
     columns = columns_named(cells)
-    if (columns is not none or begins_like_heading(cells)) and not cells.any(cell => is_value(cell)) {
+    if columns is not none or begins_like_heading(cells) {
       return Heading { text, separator, columns }
     }
   }
@@ -84,6 +92,13 @@ fn heading_of(text: Str) -> Heading? {
 // A column may be called "V" or "X", so a number only counts if it's in figures.
 fn is_value(cell: Str) -> Bool {
   is_date(cell) or (read_issue_numbers(cell) is not none and cell.bytes.any(it => it.is_digit()))
+}
+
+// Two of a date, a volume and an issue number are enough, since the line may have a slip in it.
+fn looks_like_copy(line: Str, separator: csv.Separator) -> Bool {
+  [split_cells(line, separator), cells_of(line)].any(
+    cells => cells.count(cell => is_value(cell)) >= 2
+  )
 }
 
 // A line that begins with its date may have been typed under the heading, in a style of its own.
@@ -203,17 +218,9 @@ fn has_spoiled_date(cells: [Text]) -> Bool {
   false
 }
 
-fn split_cells(line: Str, separator: csv.Separator) -> List<Text> {
-  // A stray quotation mark is just part of its cell.
-  rows = csv.rows(line, separator) catch _ {
-    [line.split(separator).list().map(cell => Text(cell))]
-  }
-
-  (rows.first() else return []).map(cell => csv.unescape_formula(unicode.trim(cell)))
-}
-
 // A note may hold any of the separators, so the real one is whichever ends the date.
-fn separator_in(line: Str, usual: csv.Separator = ',') -> csv.Separator {
+fn separator_in(row: Str, usual: csv.Separator = ',') -> csv.Separator {
+  line = row.cut('\n').0
   unquoted = line.replace("\"", "")
   for separator in separators {
     (before, some(after)) = unquoted.cut(separator) else continue
@@ -225,7 +232,8 @@ fn separator_in(line: Str, usual: csv.Separator = ',') -> csv.Separator {
     if is_date(before) { return separator }
   }
 
-  if line.has('\t') { '\t' } else { usual }
+  ['\t', usual, ';'].first_where(separator => line.contains("{Char(separator)}\""))
+    else (if line.has('\t') { '\t' } else { usual })
 }
 
 // Splits a line such as "14 March 1923 Vol. 1 No. 9" after its date, and before its issue number.

@@ -10,8 +10,14 @@ pub fn to_csv(entries: [Entry]) -> Text {
   for entry in entries {
     // The file has no way to say which way round 3/4/1923 was meant.
     date = if depends_on_order(entry.date) { entry.date_in_words() } else { entry.date }
-    writer.write_row([date, entry.volume, entry.number, entry.note])
+    writer.write_row([date, entry.volume, entry.number, unlike_ditto(entry.note)])
   }
 
   "\u{feff}{writer.take_text()}"
+}
+
+// A quotation mark between two commas would be read as a ditto mark. A no-break space keeps the
+// note's own commas away from its marks, and is trimmed off when it's read.
+fn unlike_ditto(note: Str) -> Text {
+  if note.starts_with(",") or note.ends_with(",") { "\u{a0}{note}\u{a0}" } else { note }
 }

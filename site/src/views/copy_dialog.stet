@@ -79,7 +79,13 @@ view Form(original: Entry, is_new: Bool) {
         <label>"Issue number" <input value={edit @draft.number}/></label>
       </div>
       <label>
-        "Note" <input placeholder="Which box it's in, or who gave it" value={edit @draft.note}/>
+        "Note"
+        // An input would drop the line breaks of a note from a spreadsheet.
+        if original.note.has('\n') {
+          <textarea value={edit @draft.note}></textarea>
+        } else {
+          <input placeholder="Which box it's in, or who gave it" value={edit @draft.note}/>
+        }
       </label>
       if @entry.problem() is some(problem) {
         <p class="danger" role="status">{problem.message}</p>
