@@ -119,7 +119,8 @@ test "a line that doesn't suit its heading is refused, and isn't read some other
   expect read_lines(sheet).map(line => line.entry.problem() is none) == [false]
 }
 
-test "a volume may be the number after a double's" {
+test "a volume may be the number after the issue's" {
+  expect split("Date,Volume,Issue\nJan 1950,2,Nos. I") == ["Jan 1950|2|Nos. I|"]
   expect split("Date,Issue,Volume\nJan 1950,Nos. 6-7,8") == ["Jan 1950|8|Nos. 6-7|"]
 }
 

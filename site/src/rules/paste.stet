@@ -119,22 +119,22 @@ fn entry_under(
   cells = cells_under(heading, columns, line, split)
   (date, number) = (cells.get(columns.date) else "", cells.get(columns.number) else "")
   volume = columns.volume.map(at => Text(cells.get(at) else "")) else ""
-  note = List
+  notes = List
     .filled_by(cells.size, at => Size(at))
     .filter(at => at != columns.date and at != columns.number and at != columns.volume)
-    .map(at => cells[at])
+    .map(at => Text(cells[at]))
     .filter(cell => not cell.is_empty())
-    .join(if split.size == 1 { " " } else { ", " })
 
-  // In a line that suits its heading, "Nos. 7-8" is whole, and only "Nos. 7" can lack something.
-  may_go_on =
-    cells.size > columns.count or read_issue_numbers(number).map(it => it.0 == it.1) == true
-  if may_go_on
-      and cells.first_where(cell => cell != date and goes_on_into(number, cell)) is some(rest) {
+  // A comma among the numbers gives the line a cell too many, unless a note's column takes it up.
+  // "Nos. 7" then lacks something, while "Nos. 7-8" is whole.
+  is_single = read_issue_numbers(number) is some((first, last)) and first == last
+  spilled = (if cells.size > columns.count { cells[columns.number + 1..].list() } else { [] })
+    + (if is_single { copy notes } else { [] })
+  if spilled.first_where(cell => goes_on_into(number, cell)) is some(rest) {
     return Entry { date, volume, number: "{number}, {rest}", order }
   }
 
-  Entry { date, volume, number, note, order }
+  Entry { date, volume, number, note: notes.join(if split.size == 1 { " " } else { ", " }), order }
 }
 
 // A line with too few cells for its numbers may have them between spaces.
