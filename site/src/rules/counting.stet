@@ -1,4 +1,5 @@
 // Picks out the numbers that more than one spine has, so that each is counted once.
+import ./issues { Issue, Pile }
 import ./numbers { Number, are_of_two_volumes }
 import ./spines { Spine }
 import ./volumes { habit_near, volume_ends }
@@ -28,14 +29,16 @@ spec fn yields_to_double(shelf: [Spine], at: Int, other: Int) -> Bool {
 
 // Whether the spine at this place may leave a number to the other. No two may leave it to each
 // other.
-spec fn may_yield(shelf: [Spine], at: Int, other: Int) -> Bool {
+spec fn may_yield(shelf: [Spine], copies: [Issue], at: Int, other: Int) -> Bool {
   (own, others) = (shelf[at].counted_number(), shelf[other].counted_number())
   (is_double, other_is_double) = (own.first < own.last, others.first < others.last)
   match (shelf[at].is_in_place(), shelf[other].is_in_place()) {
-    (true, true) => other_is_double
-      and (not is_double or other < at)
-      and (shelf[at].printed.date.overlaps(shelf[other].printed.date)
-        or -3 <= shelf[at].printed.date.month() - shelf[other].printed.date.month() <= 3)
+    (true, true) => other_is_double and (not is_double or other < at) and any held in copies {
+      (number, date) = (shelf[other].printed.number, shelf[at].printed.date)
+      held.number.first == number.first
+        and held.number.last == number.last
+        and (held.date.overlaps(date) or -3 <= held.date.month() - date.month() <= 3)
+    }
     (true, false) => false
     (false, true) => true
     (false, false) => if is_double == other_is_double { other < at } else { other_is_double }
@@ -43,7 +46,7 @@ spec fn may_yield(shelf: [Spine], at: Int, other: Int) -> Bool {
 }
 
 // Whether `repeats` are the numbers that the spine at this place mustn't count.
-pub spec fn are_its_repeats(repeats: [Int], shelf: [Spine], at: Int) -> Bool {
+pub spec fn are_its_repeats(repeats: [Int], shelf: [Spine], copies: [Issue], at: Int) -> Bool {
   own = shelf[at].counted_number()
   (if is_spare(shelf[at], shelf) { repeats.size == own.last - own.first + 1 })
     and (every other, double in shelf {
@@ -59,29 +62,35 @@ pub spec fn are_its_repeats(repeats: [Int], shelf: [Spine], at: Int) -> Bool {
     and every number in repeats {
       own.first <= number <= own.last and any other, spine in shelf {
         spine.counted_number().fills(Number.single(own.volume, number))
-          and may_yield(shelf, at, other)
+          and may_yield(shelf, copies, at, other)
       }
     }
 }
 
 // Returns, for each spine, those of its numbers that are counted with another.
-pub fn find_repeats(spines: [Spine]) -> List<List<Int>> {
+pub fn find_repeats(spines: [Spine], copies: [Issue]) -> List<List<Int>> {
+  proved require every spine in spines { copies.has(spine.printed) }
   claim result.size == spines.size
-  claim every at, repeats in result { are_its_repeats(repeats, spines, at) }
+  claim every at, repeats in result { are_its_repeats(repeats, spines, copies, at) }
 
   ends = volume_ends(spines.filter(it => it.is_in_place()))
-  all = List.filled_by(spines.size, place => Rival { place, spine: spines[place] })
+  all = List.filled_by(spines.size, place => Rival {
+    place,
+    spine: spines[place],
+    pile: Pile(spines[place].printed, copies),
+  })
+
   doubles = all.filter(it => it.is_double())
   var found = List<List<Int>>()
   for at, own in all {
     invariant found.size == at
-    invariant every done, repeats in found { are_its_repeats(repeats, spines, done) }
+    invariant every done, repeats in found { are_its_repeats(repeats, spines, copies, done) }
 
     found.push(
       if own.spine.is_in_place() {
-        own.repeats_among(doubles, false, spines)
+        own.repeats_among(doubles, false, spines, copies)
       } else {
-        own.repeats_among(all, habit_near(own.spine, ends).restarts, spines)
+        own.repeats_among(all, habit_near(own.spine, ends).restarts, spines, copies)
       }
     )
   }
@@ -89,24 +98,35 @@ pub fn find_repeats(spines: [Spine]) -> List<List<Int>> {
   found
 }
 
-// A spine with its place on the shelf.
-type Rival { place: Int, spine: Spine }
+// A spine with its place on the shelf, and its copies.
+type Rival { place: Int, spine: Spine, pile: Pile }
 
 fn Rival.is_double(self) -> Bool { @spine.counted_number().first < @spine.counted_number().last }
 
 // A number goes to a spine that's in order, then to a double, and then to the earliest.
 fn Rival.rank(self) -> (Bool, Bool, Int) { (not @spine.is_in_place(), not @is_double(), @place) }
 
-fn Rival.repeats_among(self, rivals: [Rival], restarts: Bool, shelf: [Spine]) -> List<Int> {
+fn Rival.repeats_among(
+  self,
+  rivals: [Rival],
+  restarts: Bool,
+  shelf: [Spine],
+  copies: [Issue],
+) -> List<Int> {
   proved require shelf.get(@place) == @spine
-    and every other in rivals { shelf.get(other.place) == other.spine }
+  proved require every other in rivals {
+    shelf.get(other.place) == other.spine
+      and other.pile.issue == other.spine.printed
+      and other.pile.is_among(copies)
+  }
+
   proved require every place, spine in shelf {
-    if not @spine.is_in_place() or Rival { place, spine }.is_double() {
-      rivals.has(Rival { place, spine })
+    if not @spine.is_in_place() or spine.counted_number().first < spine.counted_number().last {
+      any other in rivals { other.place == place }
     }
   }
 
-  claim are_its_repeats(result, shelf, @place)
+  claim are_its_repeats(result, shelf, copies, @place)
 
   own = @spine.counted_number()
   var repeats = List<Int>()
@@ -117,7 +137,7 @@ fn Rival.repeats_among(self, rivals: [Rival], restarts: Bool, shelf: [Spine]) ->
     invariant every done in repeats {
       any other in rivals {
         other.spine.counted_number().fills(Number.single(own.volume, done))
-          and may_yield(shelf, @place, other.place)
+          and may_yield(shelf, copies, @place, other.place)
       }
     }
 
@@ -141,7 +161,7 @@ fn Rival.leaves_to(self, other: Rival, number: Int, restarts: Bool) -> Bool {
   has_it = other.spine.counted_number().fills(Number.single(@spine.counted_number().volume, number))
   if not has_it or @rank() <= other.rank() { return false }
   (own, taker) = (@spine.counted(), other.spine.counted())
-  if other.is_double() and taker.is_near(own) { return true }
+  if other.is_double() and other.pile.is_near(own) { return true }
 
   // The date of a copy that's out of order is no guide, unless only its year can tell its volume.
   has_volumes = own.number.volume is not none and taker.number.volume is not none

@@ -203,13 +203,17 @@ test "in any jumble, neither duplicates nor the order of entry change anything" 
 
 type Shift = Int where -3 <= it <= 3
 
-// How many numbers are held, and how many double issues.
-fn held(covers: [Cover]) -> (Int, Int) {
+// `printed` counts every number on every spine.
+type Count { held: Int, printed: Int, doubles: Int, has_flags: Bool }
+
+fn count_of(covers: [Cover]) -> Count {
   run = survey(covers.map(cover => cover.issue()))
-  (
-    Tally(run, Span.of_years(1950, 1959)).held,
-    run.spines.count(it => it.printed.number.width() == 2),
-  )
+  Count {
+    held: Tally(run, Span.of_years(1950, 1959)).held,
+    printed: run.spines.sum(it => it.printed.number.width()),
+    doubles: run.spines.count(it => it.printed.number.width() == 2),
+    has_flags: run.spines.any(it => it.standing != :in_sequence),
+  }
 }
 
 test "no second copy of a double issue adds to the numbers held" (
@@ -219,7 +223,7 @@ test "no second copy of a double issue adds to the numbers held" (
 ) {
   // With few months and numbers, copies often have to do with each other.
   covers = crowd.map(it => Cover { ..it, month: 3 + it.month % 10, number: it.number % 2 })
-  (numbers, doubles) = held(covers)
+  before = count_of(covers)
 
   // A blank volume matches any. Once a second copy ties it to one, it stops hiding another's
   // issues.
@@ -227,8 +231,11 @@ test "no second copy of a double issue adds to the numbers held" (
   can_unhide = volumes.size > 1 and covers.any(it => it.is_double and it.volume is none)
   for double in covers.filter(cover => cover.is_double) {
     second = Cover { ..double, month: Int(double.month) + shift, has_day }
-    (new_numbers, new_doubles) = held(covers + [second])
-    expect new_doubles <= doubles and (new_numbers <= numbers or can_unhide)
+    after = count_of(covers + [second])
+    expect after.doubles <= before.doubles and (after.printed <= before.printed or can_unhide)
+
+    // What a flagged copy adds depends on its neighbors, and a second copy can move the double.
+    expect after.held <= before.held or can_unhide or before.has_flags or after.has_flags
   }
 }
 

@@ -95,6 +95,15 @@ pub fn Pile.has(self, other: Issue) -> Bool {
     and (@issue.covers(other) or @twins.any(twin => twin.covers(other)))
 }
 
+pub spec fn Pile.is_among(self, copies: [Issue]) -> Bool {
+  copies.has(@issue) and every twin in @twins { copies.has(twin) }
+}
+
+// Whether any of its copies is near the other issue, and not just the one that it stands at.
+pub fn Pile.is_near(self, other: Issue) -> Bool {
+  @issue.is_near(other) or @twins.any(twin => twin.is_near(other))
+}
+
 // Whether no copy with these issue numbers is dated in the three months after this one.
 pub spec fn break_off_after(month: Int, number: Number, copies: [Issue]) -> Bool {
   every held in copies {

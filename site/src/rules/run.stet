@@ -1,5 +1,5 @@
 // The whole run of the paper, as far as it can be worked out from the copies.
-import ./counting { are_its_repeats, find_repeats }
+import ./counting { are_its_repeats, find_repeats, is_spare }
 import ./gaps {
   Gap, Ghost, accounts_for_skipped, are_of_one_volume, is_broken_in_print, is_shelved,
   is_unbroken_in_print,
@@ -21,9 +21,12 @@ pub type Run {
   pub readonly gaps: List<Gap>,
   pub readonly has_rhythm: Bool,
 }
-  // A flagged second copy adds nothing, a double's number counts once, and every other is counted.
+  // A flagged second copy adds nothing.
   claim @repeats.size == @spines.size
-  claim every at, repeats in @repeats { are_its_repeats(repeats, @spines, at) }
+  claim every at, spine in @spines {
+    number = spine.printed.number
+    if is_spare(spine, @spines) { @repeats[at].size == number.last - number.first + 1 }
+  }
 
 // A stretch with one rhythm, from one month's index through another's.
 pub data Era { rhythm: Rhythm, from: Int, to: Int }
@@ -46,6 +49,9 @@ pub fn survey(copies: [Issue]) -> Run {
       at == elsewhere or not is_duplicate(spine.printed, other.printed)
     }
   }
+
+  // A number that a double fills counts once, and none is left out unless another spine has it.
+  claim every at, repeats in result.repeats { are_its_repeats(repeats, result.spines, copies, at) }
 
   // Nobody is asked for an issue that the society already has.
   claim every gap in result.gaps {
@@ -94,7 +100,7 @@ pub fn survey(copies: [Issue]) -> Run {
     findings_answer(all_gaps, at - 1, placed[at - 1], placed[at], spines)
   }
 
-  Run { gaps, repeats: find_repeats(spines), spines, has_rhythm: rhythms is not none }
+  Run { gaps, repeats: find_repeats(spines, copies), spines, has_rhythm: rhythms is not none }
 }
 
 // This goes by the covers, and not by what the gap calls unbroken.
