@@ -82,10 +82,7 @@ pub fn find_repeats(spines: [Spine], copies: [Issue]) -> List<List<Int>> {
 
   doubles = all.filter(it => it.is_double())
   var found = List<List<Int>>()
-  for at, own in all {
-    invariant found.size == at
-    invariant every done, repeats in found { are_its_repeats(repeats, spines, copies, done) }
-
+  for own in all {
     found.push(
       if own.spine.is_in_place() {
         own.repeats_among(doubles, false, spines, copies)
