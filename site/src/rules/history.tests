@@ -204,7 +204,7 @@ test "in any jumble, neither duplicates nor the order of entry change anything" 
 type Shift = Int where -3 <= it <= 3
 
 // `printed` counts every number on every spine.
-type Count { held: Int, printed: Int, doubles: Int, has_flags: Bool }
+type Count { held: Int, printed: Int, doubles: Int, has_flags: Bool, spines: List<Issue> }
 
 fn count_of(covers: [Cover]) -> Count {
   run = survey(covers.map(cover => cover.issue()))
@@ -213,6 +213,7 @@ fn count_of(covers: [Cover]) -> Count {
     printed: run.spines.sum(it => it.printed.number.width()),
     doubles: run.spines.count(it => it.printed.number.width() == 2),
     has_flags: run.spines.any(it => it.standing != :in_sequence),
+    spines: run.spines.map(it => it.printed),
   }
 }
 
@@ -234,8 +235,10 @@ test "no second copy of a double issue adds to the numbers held" (
     after = count_of(covers + [second])
     expect after.doubles <= before.doubles and (after.printed <= before.printed or can_unhide)
 
-    // What a flagged copy adds depends on its neighbors, and a second copy can move the double.
-    expect after.held <= before.held or can_unhide or before.has_flags or after.has_flags
+    // What a flagged copy adds depends on its neighbors, which change if a spine moves or two join.
+    moves_or_joins = before.spines.any(spine => not after.spines.has(spine))
+    expect after.held <= before.held
+      or (moves_or_joins and (can_unhide or before.has_flags or after.has_flags))
   }
 }
 
