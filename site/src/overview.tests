@@ -1,6 +1,6 @@
 import test_tabs { BrowserTab, becomes_true, css, open_tab, role }
 import ./rules/fixtures { monthly }
-import ./steps { box, column, open_with, summary }
+import ./steps { box, column, open_with, shelve, summary }
 
 with test_tabs
 
@@ -82,4 +82,14 @@ test "a paper that's dated by seasons is a quarterly, however few copies there a
   expect column(tab, 2) == [
     "Summer 1951", "Autumn 1951", "Winter 1951–52", "Summer 1952", "Autumn 1952", "Winter 1952–53",
   ]
+}
+
+test "a short run's years are no wider than the cap, and a long run's fill the page" {
+  tab = open_tab("/")
+  expect tab.bounding_box(css(".calendar")).width > 0.85 * tab.bounding_box(css(".overview")).width
+  shelve(tab, monthly(1950, 1))
+  expect tab.bounding_box(css(".calendar")).width == 64.0
+  shelve(tab, monthly(1952, 3))
+  expect tab.bounding_box(css(".calendar")).width == 192.0
+  expect tab.bounding_box(css(".axis")).width == 192.0
 }

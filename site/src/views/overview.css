@@ -5,7 +5,13 @@ h2 { margin: 0 }
 .eras { display: flex; flex-wrap: wrap; margin-inline-start: auto }
 .eras i { width: 0.7rem; height: 0.7rem; border-radius: 2px; background: var(--cloth) }
 
-.chart { --height: 108px; display: grid; grid-template-columns: 1.75rem minmax(0, 1fr); margin-top: 0.3rem }
+.chart {
+  --height: 108px;
+  --widest-year: 4rem;
+  display: grid;
+  grid-template-columns: 1.75rem minmax(0, calc(var(--years) * var(--widest-year)));
+  margin-top: 0.3rem;
+}
 
 .month-axis {
   display: grid;

@@ -18,7 +18,7 @@ pub view Overview() {
       <span class="muted">"Drag across the years to select a span."</span>
       <Eras/>
     </header>
-    <div class="chart">
+    <div class="chart" style.--years={@year_count}>
       <div class="month-axis" aria-hidden="true"><span>"Jan"</span><span>"Dec"</span></div>
       <div>
         <div class="track"><WindowMarker/></div>
