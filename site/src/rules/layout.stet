@@ -1,19 +1,14 @@
 // Lays a run out along one shelf, by decade, year and month. Widths are in pixels. They're worked
 // out here so that the page can scroll to a year without measuring anything.
+import ./books { Book, book_of, by_nearby_year }
 import ./dates { CoverDate, month_name }
 import ./entries { Entry, Holding }
 import ./gaps { Gap, Ghost }
-import ./issues { Issue, Pile }
+import ./issues { Issue }
 import ./rhythm { Rhythm }
 import ./run { Run }
 import ./span { Span }
 import ./spines { Spine }
-
-// An issue with all of its copies. `cover` is the copy whose numbers are on the spine, and
-// `repeats` are those of its numbers that are counted with another book.
-pub data Book { spine: Spine, cover: Entry, copies: List<Holding>, repeats: List<Int> = [] }
-
-pub fn Book.is_flagged(self) -> Bool { @spine.standing != :in_sequence or not @repeats.is_empty() }
 
 pub type Thing =
   | book(Book)
@@ -135,30 +130,6 @@ fn items_of(run: Run, holdings: [Holding]) -> List<Item> {
 
   // A stray can stand in the middle of a gap.
   items.sorted_by(item => item.month)
-}
-
-// Files each copy under its year and those on either side, so that a spine needn't search them all.
-fn by_nearby_year(holdings: [Holding]) -> Map<Int, List<Holding>> {
-  var filed = Map<Int, List<Holding>>()
-  for holding in holdings {
-    year = Int(holding.issue.date.first.year)
-    for near in year - 1..=year + 1 { filed.get_or_insert(near, []).push(holding) }
-  }
-
-  filed
-}
-
-fn book_of(spine: Spine, holdings: [Holding], nearby: Map<Int, List<Holding>>) -> Book {
-  near = nearby.get(spine.printed.date.first.year) else panic("a spine comes from a copy")
-
-  // A double's copies can chain through any number of years.
-  candidates = if spine.printed.number.width() > 1 { holdings } else { near[..] }
-  pile =
-    Pile(spine.printed, candidates.filter(it => it.issue.number.width() > 1).map(it => it.issue))
-  copies = candidates.filter(holding => pile.has(holding.issue))
-  cover =
-    copies.first_where(it => it.issue == spine.printed) else panic("a spine comes from a copy")
-  Book { spine, cover: cover.entry, copies }
 }
 
 fn items_in_gap(gap: Gap, between: (Entry, Entry), next_month: Int) -> List<Item> {

@@ -1,7 +1,8 @@
 // Says in plain words what each thing on the shelf is, and why the page thinks so.
+import ./books { Book }
 import ./entries { Entry }
 import ./gaps { Evidence, Gap }
-import ./layout { Book, Thing }
+import ./layout { Thing }
 
 pub fn title(thing: Thing) -> Text {
   match thing {

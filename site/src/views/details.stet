@@ -2,7 +2,8 @@
 import icons { Icon }
 import ../browsing
 import ../collection
-import ../rules/layout { Book, Thing }
+import ../rules/books { Book }
+import ../rules/layout { Thing }
 import ../rules/wording
 import ./copy_dialog { CorrectButton, FoundButton }
 

@@ -2,7 +2,8 @@
 import widgets/list_keys
 import ../browsing
 import ../collection
-import ../rules/layout { Book, Month, Thing, Year, bookend_width }
+import ../rules/books { Book }
+import ../rules/layout { Month, Thing, Year, bookend_width }
 import ../rules/numbers { issue_words, unlabeled, volume_words }
 import ../rules/span { Span }
 import ../rules/wording
