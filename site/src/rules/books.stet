@@ -9,6 +9,9 @@ pub data Book { spine: Spine, cover: Entry, copies: List<Holding>, repeats: List
 
 pub fn Book.is_flagged(self) -> Bool { @spine.standing != :in_sequence or not @repeats.is_empty() }
 
+// How many issues it counts as.
+pub fn Book.count(self) -> Int { @spine.printed.number.width() - @repeats.size }
+
 // Files each copy under its year and those on either side, so that a spine needn't search them all.
 pub fn by_nearby_year(holdings: [Holding]) -> Map<Int, List<Holding>> {
   var filed = Map<Int, List<Holding>>()

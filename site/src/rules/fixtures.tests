@@ -1,13 +1,17 @@
 // Helpers that let a test write its copies as a volunteer would.
 import ./dates { month_name }
-import ./entries { holdings_of }
+import ./entries { Entry, holdings_of }
 import ./issues { Issue }
 import ./paste { read_lines }
 
-pub fn issues_in(lines: [Str]) -> List<Issue> {
+pub fn entries_in(lines: [Str]) -> List<Entry> {
   entries = read_lines(lines.join("\n")).map(line => line.entry)
   if entries.any(entry => entry.problem() is not none) { panic("a test's lines should all read") }
-  holdings_of(entries).map(holding => holding.issue)
+  entries
+}
+
+pub fn issues_in(lines: [Str]) -> List<Issue> {
+  holdings_of(entries_in(lines)).map(holding => holding.issue)
 }
 
 // Lines for a monthly whose issue numbers are those of its months.

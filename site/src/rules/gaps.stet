@@ -175,6 +175,14 @@ pub fn Gap.between(before: Spine, after: Spine, strays: Size, habit: Habit, shel
   Gap { before, after, room, numbering, ghosts }
 }
 
+// The same gap, where something else has shown that nothing is missing from it.
+pub fn Gap.closed(self) -> Gap {
+  if @ghosts.is_empty() { return self }
+  follows = @after.printed.number.first == @before.printed.number.last + 1
+  numbering = if follows { Numbering { step: :unbroken } } else { @numbering }
+  Gap { ..self, numbering, ghosts: [] }
+}
+
 // A blank volume matches any, unless the issue on its other side shows that a volume has gone by.
 fn follows_in_one_volume(before: Issue, after: Issue, shelf: [Spine]) -> Bool {
   (from, to) = (before.number, after.number)
@@ -238,6 +246,14 @@ pub fn is_shelved(issue: Issue, shelf: [Spine]) -> Bool {
     number.fills(issue.number)
       and (is_misdated or spine.printed.date.days_until(issue.date).abs() <= same_issue_days)
   })
+}
+
+// Whether the spine would keep a ghost with any of the issue's numbers off the wanted list.
+pub fn fills_any_of(spine: Spine, issue: Issue) -> Bool {
+  counted = spine.counted_number()
+  if not counted.meets(issue.number) { return false }
+  shared = Number.single(issue.number.volume, max(counted.first, issue.number.first))
+  is_shelved(Issue { ..issue, number: shared }, [spine])
 }
 
 fn ghosts_for(

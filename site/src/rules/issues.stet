@@ -51,6 +51,13 @@ pub fn Issue.is_near(self, other: Issue) -> Bool {
   @date.overlaps(other.date) or @months_from(other) <= double_months
 }
 
+// Whether either is a duplicate of the other, in whole or in part.
+pub fn Issue.shares_number_with(self, other: Issue) -> Bool {
+  claim if is_duplicate(self, other) or is_duplicate(other, self) { result }
+
+  @number.meets(other.number) and (@date.overlaps(other.date) or @covers(other))
+}
+
 fn Issue.has_double_of(self, other: Issue) -> Bool {
   @number.first == other.number.first < other.number.last == @number.last
 }

@@ -30,6 +30,15 @@ pub fn Number.fills(self, other: Number) -> Bool {
   shares_volume and @first <= other.first and other.last <= @last
 }
 
+// Whether the two have any number in common.
+pub fn Number.meets(self, other: Number) -> Bool {
+  @first <= other.last and @fills(Number.single(other.volume, max(@first, other.first)))
+}
+
+pub fn Number.meets_in_one_volume(self, other: Number) -> Bool {
+  @volume is not none and @volume == other.volume and @meets(other)
+}
+
 pub fn Number.is_followed_by(self, next: Number) -> Bool {
   claim result == (@volume == next.volume and next.first - @last == 1)
 

@@ -14,7 +14,7 @@ import ./volumes { habit_near, volume_ends }
 
 // `gaps` has only those with something to report. Without `has_rhythm`, the spines' is a guess.
 // `repeats` has, for each spine, those of its numbers that are counted with another.
-// Only `survey` makes one, so its claims hold of every run.
+// Only `survey` and `Run.with_known` make one.
 pub type Run {
   pub readonly spines: List<Spine>,
   pub readonly repeats: List<List<Int>>,
@@ -174,6 +174,55 @@ fn gaps_among(spines: [Spine]) -> List<Gap> {
   }
 
   gaps
+}
+
+// From one place on a shelf to a later one.
+pub data Stretch { from: Int, to: Int }
+
+// The run with some known issues among its spines, none of which is a duplicate of one of those.
+pub fn Run.with_known(self, known: [Issue]) -> Run {
+  held = @spines.map(spine => spine.printed)
+  issues = in_order(held + distinct(known))
+  rhythms = infer_rhythms(issues)
+  spines = line_up(issues, rhythms else List.filled(issues.size, Rhythm.quarterly))
+
+  // They can change how the numbers are read, which mustn't open a gap that our copies have closed.
+  (places, unbroken) = (places_of(spines), @unbroken_stretches(spines))
+  gaps = gaps_among(spines)
+    .map(gap => {
+      (from, to) = (places[gap.before.printed], places[gap.after.printed])
+      is_closed = not gap.ghosts.is_empty() and unbroken.any(it => from < it.to and it.from < to)
+      if is_closed { gap.closed() } else { gap }
+    })
+    .filter(gap => gap.is_finding())
+  Run { gaps, repeats: find_repeats(spines, held + known), spines, has_rhythm: rhythms is not none }
+}
+
+pub fn places_of(spines: [Spine]) -> Map<Issue, Int> {
+  Map.of(List.filled_by(spines.size, at => at), at => (spines[at].printed, at))
+}
+
+// Finds each two neighbors of this run whose numbers follow each other, with nothing wanted between
+// them. Returns where they stand on a `shelf` that has other issues too.
+pub fn Run.unbroken_stretches(self, shelf: [Spine]) -> List<Stretch> {
+  (places, neighbors) = (places_of(shelf), @spines.filter(spine => spine.is_in_place()))
+  after_losses = Set.of(@gaps.filter(it => not it.ghosts.is_empty()).map(it => it.after.printed))
+  var stretches = List<Stretch>()
+  for at in 1..neighbors.size {
+    (before, after) = (neighbors[at - 1], neighbors[at])
+    follows = after.printed.number.first == before.printed.number.last + 1
+      or after.counted_number().first == before.counted_number().last + 1
+    if follows and not after_losses.has(after.printed) {
+      stretches.push(Stretch { from: places[before.printed], to: places[after.printed] })
+    }
+  }
+
+  stretches
+}
+
+// How many issues the spines count as.
+pub fn Run.held(self) -> Int {
+  List.filled_by(@spines.size, at => @spines[at].printed.number.width() - @repeats[at].size).sum()
 }
 
 pub fn Run.ghosts(self) -> List<Ghost> { @gaps.flat_map(gap => gap.ghosts) }

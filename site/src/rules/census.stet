@@ -1,0 +1,129 @@
+// Weighs the issues that are known to exist together with our copies. They're evidence of what was
+// published, and never of what we hold.
+import ./books { Book, book_of, by_nearby_year }
+import ./entries { Entry, Holding, holdings_of }
+import ./gaps { fills_any_of }
+import ./issues { Issue }
+import ./run { Run, places_of, survey }
+
+// What became of a known issue. Only one that's wanted has any effect.
+pub type Fate =
+  | wanted
+  | owned(by: Entry)
+  | between(before: Entry, after: Entry)
+  | out_of_order
+  | repeated
+  | unreadable
+
+// `own` is the run of our `holdings` alone, and `whole` has the `known` issues that are wanted too.
+// `fates` has one for each known issue that was entered.
+pub type Census {
+  pub readonly holdings: List<Holding>,
+  pub readonly own: Run,
+  pub readonly whole: Run,
+  pub readonly known: List<Book> = [],
+  pub readonly fates: List<Fate> = [],
+}
+
+// The known issue at this position isn't wanted after all.
+type Refusal { position: Size, fate: Fate }
+
+pub fn Census.of_copies(holdings: [Holding]) -> Census {
+  own = survey(holdings.map(it => it.issue))
+  Census { holdings, whole: own, own }
+}
+
+// Each round starts afresh from the known issues that are left, so the others leave no trace.
+pub fn Census.new(copies: [Entry], known: [Entry]) -> Census {
+  alone = Census.of_copies(holdings_of(copies))
+  var fates = known.map(it => if it.problem() is none { Fate.wanted } else { Fate.unreadable })
+  loop {
+    positions = List.filled_by(known.size, at => Size(at)).filter(at => fates[at] == :wanted)
+    if positions.is_empty() { return Census { ..alone, fates } }
+
+    all = holdings_of(copies + positions.map(at => known[at]))
+    ours = all.filter(it => it.position < copies.size)
+    theirs = all
+      .filter(it => it.position >= copies.size)
+      .map(it => Holding { ..it, position: positions[it.position - copies.size] })
+    footing = alone.redated(ours)
+    var refusals = footing.owned_among(theirs, ours)
+    if refusals.is_empty() {
+      trial = footing.with_known(theirs)
+      refusals = trial.refusals()
+      if refusals.is_empty() { return Census { ..trial, fates } }
+    }
+
+    for refusal in refusals { fates[refusal.position] = refusal.fate }
+  }
+}
+
+// Known issues can show which end of its year a cover of ours is from, unless the count would
+// change.
+fn Census.redated(self, holdings: [Holding]) -> Census {
+  if holdings == @holdings { return self }
+  redated = Census.of_copies(holdings)
+  if redated.own.held() == @own.held() { redated } else { self }
+}
+
+// `alike` are our copies with their dates settled as the known issues' were.
+fn Census.owned_among(self, known: [Holding], alike: [Holding]) -> List<Refusal> {
+  printed = if alike == @holdings { alike.list() } else { @holdings + alike }
+  covers = @covers()
+  known.filter_map(record => {
+    owner = printed.first_where(it => it.issue.shares_number_with(record.issue))?.entry
+      else covers[(try @own.spines.first_where(it => fills_any_of(it, record.issue))).printed]
+    some(Refusal { position: record.position, fate: :owned(owner) })
+  })
+}
+
+fn Census.covers(self) -> Map<Issue, Entry> { Map.of(@holdings, it => (it.issue, it.entry)) }
+
+fn Census.with_known(self, known: [Holding]) -> Census {
+  issues = known.map(it => it.issue)
+  (whole, entered, nearby) = (@own.with_known(issues), Set.of(issues), by_nearby_year(known))
+  var books = List<Book>()
+  for at, spine in whole.spines {
+    if entered.has(spine.printed) {
+      books.push(Book { ..book_of(spine, known, nearby), repeats: whole.repeats[at] })
+    }
+  }
+
+  Census { ..self, whole, known: books }
+}
+
+fn Census.refusals(self) -> List<Refusal> {
+  covers = @covers()
+  ours = @whole.spines.filter(spine => covers.has(spine.printed))
+  unbroken = @own.unbroken_stretches(@whole.spines)
+  places = places_of(@whole.spines)
+  intruders = @known.filter_map(book => {
+    place = places[book.spine.printed]
+    around = try unbroken.first_where(it => it.from < place < it.to)
+    (before, after) = (@whole.spines[around.from].printed, @whole.spines[around.to].printed)
+    some((book, Fate.between(covers[before], covers[after])))
+  })
+
+  // An intruder can put its neighbors out of order, so they're only judged once it has gone.
+  verdicts = if intruders.is_empty() { @known.map(it => (it, fate_in_line(it))) } else { intruders }
+  verdicts.flat_map(((book, verdict)) => {
+    // A date that doesn't suit the numbers is no guide to whether we own them.
+    is_doubted = verdict is :between(_, _) or book.spine.standing != :in_sequence
+    owner = ours.first_where(
+      it => fills_any_of(it, book.spine.counted())
+        or (is_doubted and it.counted_number().meets_in_one_volume(book.spine.printed.number))
+    )
+
+    fate = owner.map(it => Fate.owned(covers[it.printed])) else verdict
+    if fate == :wanted {
+      []
+    } else {
+      book.copies.map(it => Refusal { position: it.position, fate })
+    }
+  })
+}
+
+fn fate_in_line(book: Book) -> Fate {
+  if not book.spine.is_in_place() { return :out_of_order }
+  if book.count() == 0 { :repeated } else { :wanted }
+}

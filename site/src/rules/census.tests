@@ -1,0 +1,101 @@
+import ./fixtures { entries_in, monthly }
+
+fn census(copies: [Str], known: [Str]) -> Census { Census(entries_in(copies), entries_in(known)) }
+
+fn fates(copies: [Str], known: [Str]) -> List<Text> {
+  census(copies, known).fates.map(fate => Text(fate.name))
+}
+
+fn ghosts(copies: [Str], known: [Str]) -> List<Text> {
+  census(copies, known).whole.ghosts().map(it => it.issue.number.describe())
+}
+
+const without_march: Text = "{monthly(1950, 1, to: 2)}\n{monthly(1950, 1, from: 4)}"
+
+test "a known issue is owned if a copy fills any of its numbers" {
+  known = each("Apr 1950, 1, 4", "8 April 1950, , 4", "Sep 1950, I, 4", "Mar-Apr 1950, 1, 3-4")
+  expect census([without_march], [known]).fates == [:owned(entries_in(["April 1950, 1, 4"])[0])]
+  expect ghosts([without_march], [known]) == ["Vol. 1, No. 3"]
+}
+
+test "our misprint owns what it counts as and what it says, and not the issue whose number it took" {
+  copies = [monthly(1950, 1, to: 2), "Mar 1950, 1, 6\nApr 1950, 1, 4", monthly(1950, 1, from: 7)]
+  expect fates(copies, ["Mar 1950, 1, 3\nMar 1950, 1, 6\nJun 1950, 1, 6"])
+    == ["owned", "owned", "wanted"]
+}
+
+test "the same number in another year or another series isn't owned" {
+  expect fates(["Jan 1950, 1\nFeb 1950, 2"], ["Jan 1951, 1"]) == ["wanted"]
+  expect fates([monthly(1950, 1)], [monthly(1970, 1, from: 5, to: 6)]) == ["wanted", "wanted"]
+}
+
+test "a known issue with the wrong year is owned if we have it, and is otherwise set aside" {
+  later = [monthly(1951, 2, to: 2), monthly(1951, 2, from: 7)].join("\n")
+  expect fates([without_march, later], [each("Jun 1951, 1, 6", "Sep 1951, 1, 9")]) == ["owned"]
+  expect fates([without_march, later], ["Mar 1951, 1, 3"]) == ["out_of_order"]
+  expect fates([without_march], ["Mar 1955, 1, 3\nMar 1955, 1, 3"])
+    == ["out_of_order", "out_of_order"]
+}
+
+test "a library's list shows up a wrong year that our copies alone would believe" {
+  found = census(["Jun 1949, 1, 6", monthly(1951, 2)], [monthly(1950, 1)])
+  expect found.known.map(it => it.spine.printed.number.first)
+    == [1, 2, 3, 4, 5, 7, 8, 9, 10, 11, 12]
+  expect found.whole.ghosts().is_empty()
+}
+
+test "a known issue that's a lone misprint takes the number that's left free" {
+  expect fates([without_march], ["Mar 1950, 1, 30"]) == ["wanted"]
+  expect ghosts([without_march], ["Mar 1950, 1, 30"]).is_empty()
+}
+
+test "known issues count once, also where a double has another's number" {
+  found =
+    census([monthly(1950, 1, to: 6)], ["Jul 1950, 1, 7-8\nAug 1950, 1, 7-8\nSep 1950, 1, 8-9"])
+  expect found.known.map(it => (it.copies.size, it.count())) == [(2, 2), (1, 1)]
+  expect fates([monthly(1950, 1, to: 6)], ["Jul 1950, 1, 7-8\nAug 1950, 1, 8"])
+    == ["wanted", "repeated"]
+}
+
+test "known issues between numbers that follow each other are set aside, though they're in order" {
+  (before, after) = each(
+    ("Oct 1950, 2, 10", "Nov 1951, 2, 11"),
+    ("Oct 1950, , 10", "Nov 1951, , 11"),
+    ("Oct 1950, 2, 10", "Nov 1951, , 11"),
+    ("Oct 1950, 2, 10", "Nov 1951, 3, 11"),
+  )
+  expect fates([before, after], ["Jan 1951, 3, 1\nFeb 1951, 3, 2"]) == ["between", "between"]
+}
+
+test "known issues elsewhere open no gap between numbers that follow each other" {
+  (after, known) = each(
+    ("Nov 1951, 3, 11", "Jan 1952, 4, 1\nFeb 1952, 4, 2"),
+    ("Nov 1951, , 11", "Dec 1951, 3, 12\nJan 1952, 4, 1"),
+  )
+  found = census(["Sep 1950, 2, 9\nOct 1950, 2, 10", after], [known])
+  expect found.known.size == 2 and found.whole.gaps[0].is_pause()
+  expect found.whole.ghosts().all(it => it.issue.date.month() > 1951 * 12 + 10)
+}
+
+test "a known issue's winter or New Year is settled by our copies, and ours by the known" {
+  (cover, rest) = each(
+    ("Winter 1961, 5, 17", "Spring 1961, 5, 18\nSummer 1961, 5, 19"),
+    ("Dec/Jan 1961, 5, 17", "Feb 1961, 5, 18\nMar 1961, 5, 19"),
+  )
+  for found in [census([cover], [rest]), census([rest], [cover])] {
+    expect found.whole.spines.map(it => it.printed.number.first) == [17, 18, 19]
+    expect found.whole.gaps.is_empty()
+  }
+
+  expect fates([cover], [cover, rest]) == ["owned", "wanted", "wanted"]
+}
+
+test "a cover of ours isn't moved if that would change the count" {
+  copies = "Winter 1961, 5, 17\nWinter 1961-62, 5, 17"
+  found = census([copies], ["Spring 1961, 5, 18\nSummer 1961, 5, 19\nWinter 1961, 5, 17"])
+  expect found.own == census([copies], []).own and found.fates[2] is :owned(_)
+}
+
+test "a saved record that can't be read changes nothing" {
+  expect Census([], [Entry { date: "1984", volume: "", number: "2" }]).fates == [:unreadable]
+}
