@@ -2,10 +2,10 @@
 import json { Json }
 import storage
 import extra/undo
-import ./rules/entries { Entry, holdings_of, latest_order }
+import ./rules/census { Census }
+import ./rules/entries { Entry, latest_order }
 import ./rules/example
 import ./rules/layout { lay_out }
-import ./rules/run { survey }
 
 pub data Catalog { title: Text = "", contact: Text = "", entries: List<Entry> = [] }
 Catalog is Json
@@ -25,9 +25,9 @@ pub live contact = if @is_example { @sample.contact } else { @saved.value.contac
 pub live copies = if @is_example { @sample.entries } else { @saved.value.entries }
 
 pub live date_order = latest_order(@copies)
-pub live holdings = holdings_of(@copies)
-pub live whole_run = survey(@holdings.map(holding => holding.issue))
-pub live shelf = lay_out(@whole_run, @holdings)
+pub live census = Census(@copies, [])
+pub live holdings = @census.holdings
+pub live shelf = lay_out(@census)
 pub live years = @shelf.years()
 
 // Puts the example away, so that real copies are never mixed with it. A name or a contact that was

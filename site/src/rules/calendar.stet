@@ -33,7 +33,7 @@ fn marks_of(items: [Item]) -> Map<Int, Mark> {
     next = items.get(at + 1)?.month else ((item.month / 12 + 1) * 12)
 
     // A monthly's season cover leaves its first month to whatever is already there.
-    has_season = item.thing is :book(book) and book.spine.season() is not none
+    has_season = item.thing is :book(book) | :known(book) and book.spine.season() is not none
     moves_on = has_season and marks.has(item.month) and item.month + 1 < next
     start = if moves_on { item.month + 1 } else { item.month }
     for month in start..max(min(start + months, next), start + 1) {
@@ -43,7 +43,7 @@ fn marks_of(items: [Item]) -> Map<Int, Mark> {
 
   // A monthly's season cover has whichever of its months nothing else has.
   for item in items {
-    :book(book) = item.thing else continue
+    :book(book) | :known(book) = item.thing else continue
     years = Span.of_years(items[0].month / 12, items[items.size - 1].month / 12)
     season = book.spine.season()?.within(years) else continue
     for month in season.from..=season.to { _ = marks.get_or_insert(month, mark_of(item).0) }
@@ -55,9 +55,14 @@ fn marks_of(items: [Item]) -> Map<Int, Mark> {
 // Returns the item's mark, and how many months that lasts if nothing comes sooner.
 fn mark_of(item: Item) -> (Mark, Int) {
   match item.thing {
-    :book(book) => {
+    :book(book) | :known(book) => {
       spine = book.spine
-      mark: Mark = if spine.standing == :in_sequence { :held(spine.rhythm) } else { :mistake }
+      mark: Mark = match (item.thing, spine.standing) {
+        (:known(_), _) => :missing
+        (_, :in_sequence) => :held(spine.rhythm)
+        else => :mistake
+      }
+
       (
         mark,
         max(

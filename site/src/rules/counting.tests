@@ -1,11 +1,10 @@
 // However many copies there are of an issue, it's counted once.
 import ./dates { month_name }
-import ./fixtures { issues_in, monthly }
-import ./run { survey }
+import ./fixtures { census_of, issues_in, monthly }
 import ./span { Span, Tally }
 
 fn held(lines: [Str], span: Span = Span.of_years(1700, 2099)) -> Int {
-  Tally(survey(issues_in(lines)), span).held
+  Tally(census_of(issues_in(lines)), span).held
 }
 
 type Scheme = yearly_volumes | running_numbers | no_volumes

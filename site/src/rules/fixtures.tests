@@ -1,6 +1,7 @@
 // Helpers that let a test write its copies as a volunteer would.
+import ./census { Census }
 import ./dates { month_name }
-import ./entries { Entry, holdings_of }
+import ./entries { Entry, Holding, holdings_of }
 import ./issues { Issue }
 import ./paste { read_lines }
 
@@ -48,4 +49,14 @@ pub const with_long_summer: Text =
 // The covers from February to November, numbered from `first`.
 pub fn february_to_november(first: Int) -> Text {
   List.filled_by(10, at => "{month_name(at + 1).first_bytes(3)} {first + at}").join(", ")
+}
+
+// The census of a shelf with no records, whose entries don't matter.
+pub fn census_of(issues: [Issue]) -> Census {
+  entry = Entry { date: "", volume: "", number: "" }
+  Census.of_copies(List.filled_by(issues.size, at => Holding {
+    position: at,
+    entry,
+    issue: issues[at],
+  }))
 }

@@ -3,6 +3,7 @@
 import random
 import time { Date }
 import ./dates { CoverDate }
+import ./fixtures { census_of }
 import ./issues { Issue }
 import ./numbers { Number }
 import ./rhythm { Rhythm }
@@ -207,9 +208,10 @@ type Shift = Int where -3 <= it <= 3
 type Count { held: Int, printed: Int, doubles: Int, has_flags: Bool, spines: List<Issue> }
 
 fn count_of(covers: [Cover]) -> Count {
-  run = survey(covers.map(cover => cover.issue()))
+  census = census_of(covers.map(cover => cover.issue()))
+  run = census.own
   Count {
-    held: Tally(run, Span.of_years(1950, 1959)).held,
+    held: Tally(census, Span.of_years(1950, 1959)).held,
     printed: run.spines.sum(it => it.printed.number.width()),
     doubles: run.spines.count(it => it.printed.number.width() == 2),
     has_flags: run.spines.any(it => it.standing != :in_sequence),

@@ -1,17 +1,19 @@
 // Lays a run out along one shelf, by decade, year and month. Widths are in pixels. They're worked
 // out here so that the page can scroll to a year without measuring anything.
 import ./books { Book, book_of, by_nearby_year }
+import ./census { Census }
 import ./dates { CoverDate, month_name }
-import ./entries { Entry, Holding }
+import ./entries { Entry }
 import ./gaps { Gap, Ghost }
 import ./issues { Issue }
 import ./rhythm { Rhythm }
-import ./run { Run }
+import ./run { places_of }
 import ./span { Span }
 import ./spines { Spine }
 
 pub type Thing =
   | book(Book)
+  | known(Book)
   | ghost(Ghost, between: (Entry, Entry))
   | pause(Gap, between: (Entry, Entry))
   | mistake(Gap, between: (Entry, Entry))
@@ -40,7 +42,7 @@ table spine_width(rhythm: Rhythm) -> Int {
 
 pub fn Thing.width(self) -> Int {
   match self {
-    :book(book) => spine_width(book.spine.rhythm) * book.spine.printed.number.width()
+    :book(book) | :known(book) => spine_width(book.spine.rhythm) * book.spine.printed.number.width()
     :ghost(ghost, _) => spine_width(ghost.rhythm)
     :pause(_, _) => 84
     :mistake(_, _) => 18
@@ -53,14 +55,15 @@ pub type Bookmark = book(Issue) | ghost(Issue) | pause_before(Issue) | mistake_b
 pub fn Thing.bookmark(self) -> Bookmark {
   match self {
     :book(book) => :book(book.spine.printed)
+    :known(book) => :ghost(book.spine.counted())
     :ghost(ghost, _) => :ghost(ghost.issue)
     :pause(gap, _) => :pause_before(gap.after.printed)
     :mistake(gap, _) => :mistake_before(gap.after.printed)
   }
 }
 
-pub fn lay_out(run: Run, holdings: [Holding]) -> Layout {
-  items = items_of(run, holdings)
+pub fn lay_out(census: Census) -> Layout {
+  items = items_of(census)
   if items.is_empty() { return Layout { items, decades: [] } }
 
   months = months_of(items)
@@ -83,7 +86,9 @@ pub fn lay_out(run: Run, holdings: [Holding]) -> Layout {
 pub fn Layout.years(self) -> List<Year> { @decades.flat_map(decade => decade.years) }
 
 pub fn Layout.place_of(self, entry: Entry) -> Size? {
-  @items.find_where(item => item.thing is :book(book) and book.copies.any(it => it.entry == entry))
+  @items.find_where(item => {
+    item.thing is :book(book) | :known(book) and book.copies.any(it => it.entry == entry)
+  })
 }
 
 // A pause is in any span that it reaches into.
@@ -105,11 +110,17 @@ fn Thing.is_mistake(self) -> Bool {
   self is :mistake(_, _) or (self is :book(book) and book.spine.standing != :in_sequence)
 }
 
-fn items_of(run: Run, holdings: [Holding]) -> List<Item> {
-  nearby = by_nearby_year(holdings)
+fn items_of(census: Census) -> List<Item> {
+  (run, own_places, nearby) =
+    (census.whole, places_of(census.own.spines), by_nearby_year(census.holdings))
+  known = Map.of(census.known, it => (it.spine.printed, it))
   var items = List<Item>(), next_gap = 0
-  for at, spine in run.spines {
-    book = Book { ..book_of(spine, holdings, nearby), repeats: run.repeats[at] }
+  for spine in run.spines {
+    book = known.get(spine.printed) else Book {
+      ..book_of(spine, census.holdings, nearby),
+      repeats: census.own.repeats[own_places[spine.printed]],
+    }
+
     var month = spine.printed.date.month()
 
     // A season cover may stand after an issue or a ghost of a later month.
@@ -119,13 +130,13 @@ fn items_of(run: Run, holdings: [Holding]) -> List<Item> {
 
     if run.gaps.get(next_gap) is some(gap) and gap.after.printed == spine.printed {
       month = max(month, gap.ghosts.last()?.issue.date.month() else month)
-      items.append(
-        items_in_gap(gap, (book_of(gap.before, holdings, nearby).cover, book.cover), month)
-      )
+      before = known.get(gap.before.printed) else book_of(gap.before, census.holdings, nearby)
+      items.append(items_in_gap(gap, (before.cover, book.cover), month))
       next_gap += 1
     }
 
-    items.push(Item { month, thing: :book(book) })
+    thing: Thing = if known.has(spine.printed) { :known(book) } else { :book(book) }
+    items.push(Item { month, thing })
   }
 
   // A stray can stand in the middle of a gap.
@@ -171,7 +182,7 @@ fn months_of(items: [Item]) -> List<Month> {
 
 fn Thing.is_of_season(self) -> Bool {
   match self {
-    :book(book) => book.spine.printed.date.is_season()
+    :book(book) | :known(book) => book.spine.printed.date.is_season()
     :ghost(ghost, _) => ghost.issue.date.is_season()
     :pause(_, _) => false
     :mistake(gap, _) => gap.after.printed.date.is_season()
@@ -181,7 +192,7 @@ fn Thing.is_of_season(self) -> Bool {
 // Names a season, or the last month too if there's more than one and there's room to say so.
 fn label_under(item: Item, width: Int) -> Text {
   date: CoverDate? = match item.thing {
-    :book(book) => book.spine.printed.date
+    :book(book) | :known(book) => book.spine.printed.date
     :ghost(ghost, _) => ghost.issue.date
     :pause(gap, _) => CoverDate.over(item.month, gap.resumed() - 1, :month)
     :mistake(_, _) => none

@@ -6,8 +6,7 @@ import ./run { survey }
 import ./wording
 
 fn layout_of(text: Str) -> Layout {
-  holdings = holdings_of(read_lines(text).map(line => line.entry))
-  lay_out(survey(holdings.map(it => it.issue)), holdings)
+  lay_out(Census(read_lines(text).map(line => line.entry), []))
 }
 
 test "everything stands in order of date, with printed numbers as entered" {
@@ -69,7 +68,7 @@ test "any jumble of covers is laid out with every copy and every ghost" (
 ) {
   holdings = holdings_of(read_lines(jumble(picks)).map(line => line.entry))
   run = survey(holdings.map(it => it.issue))
-  layout = lay_out(run, holdings)
+  layout = lay_out(Census.of_copies(holdings))
   expect holdings.size == picks.size and holdings.all(it => layout.place_of(it.entry) is not none)
   expect layout.items.count(item => item.thing is :ghost(_, _)) == run.ghosts().size
   expect layout.items.all(item => not wording.caption(item.thing).starts_with("Paused for 0"))

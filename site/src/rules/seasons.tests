@@ -3,6 +3,7 @@
 import ./calendar { Mark, stripes_of }
 import ./dates { CoverDate, Season, month_index }
 import ./entries { Entry, Holding }
+import ./fixtures { census_of }
 import ./issues { Issue }
 import ./layout { Layout, lay_out }
 import ./numbers { Number }
@@ -110,11 +111,7 @@ test "a lone season cover never changes a monthly's rhythm" (paper: Paper, losse
   expect run.eras().map(era => era.rhythm) == [:monthly]
 }
 
-fn layout_of(kept: [Published]) -> Layout {
-  entry = Entry { date: "", volume: "", number: "" }
-  holdings = List.filled_by(kept.size, at => Holding { position: at, entry, issue: kept[at].issue })
-  lay_out(survey(kept.map(it => it.issue)), holdings)
-}
+fn layout_of(kept: [Published]) -> Layout { lay_out(census_of(kept.map(it => it.issue))) }
 
 // The months that have this mark in the overview.
 fn months_marked(layout: Layout, mark: Mark) -> List<Int> {

@@ -1,7 +1,10 @@
 // A stretch of the shelf, how complete it is, and what's wanted for it.
+import ./books { Book }
+import ./census { Census }
 import ./counting { is_spare }
 import ./dates { CoverDate, month_index, month_name }
 import ./gaps { Gap, Ghost }
+import ./issues { Issue }
 import ./run { Run }
 
 // From one month's index through another's.
@@ -42,7 +45,7 @@ pub fn Span.describe(self) -> Text {
   if first == last { first } else { "{first}–{last}" }
 }
 
-pub fn wanted(run: Run, span: Span) -> List<Ghost> {
+fn ghosts_in(run: Run, span: Span) -> List<Ghost> {
   // Every ghost in the span is listed, and just once.
   claim every gap in run.gaps {
     every ghost in gap.ghosts { result.has(ghost) == span.has(ghost.issue.date) }
@@ -63,10 +66,37 @@ pub fn wanted(run: Run, span: Span) -> List<Ghost> {
   run.ghosts().filter(ghost => span.has(ghost.issue.date))
 }
 
+// A line of the wanted list.
+pub type Want = ghost(Ghost) | known(Book)
+
+pub fn Want.issue(self) -> Issue {
+  match self {
+    :ghost(ghost) => ghost.issue
+    :known(book) => book.spine.counted()
+  }
+}
+
+// How many issues are missing with it.
+pub fn Want.count(self) -> Int {
+  if self is :known(book) { book.count() } else { 1 }
+}
+
+pub fn wanted(census: Census, span: Span) -> List<Want> {
+  ghosts = ghosts_in(census.whole, span).map(it => Want.ghost(it))
+  known = census.known.filter(it => span.has(it.spine.printed.date)).map(it => Want.known(it))
+  if known.is_empty() { return ghosts }
+  (ghosts + known).sorted_by(want => {
+    issue = want.issue()
+    (issue.date.first, issue.number.volume else 0, issue.number.first)
+  })
+}
+
 // These count issue numbers, so a double issue counts twice.
 pub data Tally { held: Size, missing: Size }
 
-pub fn Tally.new(run: Run, span: Span) -> Tally {
+pub fn Tally.new(census: Census, span: Span) -> Tally {
+  spec run = census.own
+
   // Each spine counts once for each of its numbers that isn't counted with another.
   spec places = range_list(0, run.spines.size)
   claim result.held == places.sum(at => {
@@ -88,14 +118,16 @@ pub fn Tally.new(run: Run, span: Span) -> Tally {
     }
   })
 
-  claim result.missing == wanted(run, span).size
+  claim result.missing == wanted(census, span).sum(want => want.count())
 
   var held = 0
-  for at, spine in run.spines {
-    if span.has(spine.printed.date) { held += spine.printed.number.width() - run.repeats[at].size }
+  for at, spine in census.own.spines {
+    if span.has(spine.printed.date) {
+      held += spine.printed.number.width() - census.own.repeats[at].size
+    }
   }
 
-  Tally { held, missing: wanted(run, span).size }
+  Tally { held, missing: wanted(census, span).sum(want => want.count()) }
 }
 
 pub fn Tally.expected(self) -> Int { Int(@held) + @missing }

@@ -1,5 +1,5 @@
 // "Winter 1961" opens its year in some papers, and closes it in others.
-import ./fixtures { issues_in }
+import ./fixtures { census_of, issues_in }
 import ./run { survey }
 import ./span { Span, Tally }
 
@@ -28,10 +28,10 @@ test "each year of a quarterly counts its own four issues, held or wanted" (
     lines.push("{season} {1960 + quarter / 4}, {count / 4 + 1}, {number}")
   }
 
-  run = survey(issues_in([lines.join("\n")]))
-  expect not run.gaps.any(gap => gap.is_pause() or gap.is_mistake())
+  census = census_of(issues_in([lines.join("\n")]))
+  expect not census.own.gaps.any(gap => gap.is_pause() or gap.is_mistake())
   for year in 1..6 {
-    tally = Tally(run, Span.of_years(1960 + year, 1960 + year))
+    tally = Tally(census, Span.of_years(1960 + year, 1960 + year))
     expect (Int(tally.held), Int(tally.missing)) == (4 - missing[year], missing[year])
   }
 }

@@ -3,10 +3,14 @@ import ./books { Book }
 import ./entries { Entry }
 import ./gaps { Evidence, Gap }
 import ./layout { Thing }
+import ./numbers { Number }
+import ./span { Want }
+
+pub const known_to_exist: Text = "Known to exist"
 
 pub fn title(thing: Thing) -> Text {
   match thing {
-    :book(book) => book.cover.label()
+    :book(book) | :known(book) => book.cover.label()
     :ghost(ghost, _) => ghost.issue.number.describe()
     :pause(gap, _) => "Paused for {pause_length(gap)}"
     :mistake(gap, _) => mistake_title(gap)
@@ -15,7 +19,7 @@ pub fn title(thing: Thing) -> Text {
 
 pub fn date(thing: Thing) -> Text {
   match thing {
-    :book(book) => book.cover.date
+    :book(book) | :known(book) => book.cover.date
     :ghost(ghost, _) => ghost.due()
     :pause(_, (before, after)) => "Between {before.date} and {after.date}"
     :mistake(_, (_, after)) => after.date
@@ -25,16 +29,37 @@ pub fn date(thing: Thing) -> Text {
 // One line that tells this thing from every other.
 pub fn caption(thing: Thing) -> Text {
   line = "{title(thing)} · {date(thing)}"
-  if thing is :ghost(_, _) { "Missing: {line}" } else { line }
+  match thing {
+    :ghost(_, _) => "Missing: {line}"
+    :known(_) => "{known_to_exist}: {line}"
+    else => line
+  }
 }
 
 pub fn explanation(thing: Thing) -> Text {
   match thing {
     :book(book) => explain_book(book)
+    :known(book) => explain_known(book)
     :ghost(ghost, between) => "{passage(between)} {explain_evidence(ghost.evidence)}"
     :pause(_, between) => "{passage(between)} The numbering is unbroken, so nothing is wanted."
     :mistake(gap, between) => "{passage(between)} {explain_mistake(gap)}"
   }
+}
+
+// A known issue's numbers are as they were entered.
+pub fn numbers_of(want: Want) -> Text {
+  match want {
+    :ghost(ghost) => ghost.issue.number.describe()
+    :known(book) => book.cover.label()
+  }
+}
+
+pub fn due(want: Want) -> Text {
+  if want is :ghost(ghost) { ghost.due() } else { want.issue().date.describe() }
+}
+
+pub fn evidence_for(want: Want) -> Text {
+  if want is :ghost(ghost) { ghost.evidence.summary } else { known_to_exist }
 }
 
 // The time in which issues were due and none came.
@@ -85,8 +110,7 @@ fn explain_book(book: Book) -> Text {
   var sentences = List<Text>()
   match book.spine.standing {
     :in_sequence => {}
-    :misprint(meant) =>
-      sentences.push("Its place suggests that {meant.describe()} was meant, so it counts as that.")
+    :misprint(meant) => sentences.push(explain_misprint(meant))
     :stray | :misdated(_) => sentences.push(
       "Its number doesn't fit between its neighbors. Check the cover's date and number."
     )
@@ -102,6 +126,24 @@ fn explain_book(book: Book) -> Text {
 
   if book.copies.size > 1 {
     sentences.push("Its {book.copies.size} copies count as one.")
+  }
+
+  sentences.join(" ")
+}
+
+fn explain_misprint(meant: Number) -> Text {
+  "Its place suggests that {meant.describe()} was meant, so it counts as that."
+}
+
+fn explain_known(book: Book) -> Text {
+  var sentences: List<Text> = ["This issue is on record, and isn't in the boxes."]
+  if book.spine.standing is :misprint(meant) { sentences.push(explain_misprint(meant)) }
+  if book.spine.printed.number.width() > 1 {
+    sentences.push("It counts as {book.count()} missing.")
+  }
+
+  if book.copies.size > 1 {
+    sentences.push("Its {book.copies.size} records count as one.")
   }
 
   sentences.join(" ")

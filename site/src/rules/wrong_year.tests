@@ -1,4 +1,4 @@
-import ./entries { holdings_of }
+import ./census { Census }
 import ./fixtures { issues_in, monthly }
 import ./layout { lay_out }
 import ./paste { read_lines }
@@ -10,13 +10,12 @@ import ./wording
 type Report { held: Int, wanted: List<Text> = [], findings: List<Text> }
 
 fn report(lines: [Str]) -> Report {
-  holdings = holdings_of(read_lines(lines.join("\n")).map(line => line.entry))
-  run = survey(holdings.map(it => it.issue))
+  census = Census(read_lines(lines.join("\n")).map(line => line.entry), [])
   always = Span.of_years(1700, 2099)
   Report {
-    held: Tally(run, always).held,
-    wanted: run.ghosts().map(it => "{it.issue.number.describe()} · {it.due()}"),
-    findings: lay_out(run, holdings).mistakes_in(always).map(wording.caption),
+    held: Tally(census, always).held,
+    wanted: census.own.ghosts().map(it => "{it.issue.number.describe()} · {it.due()}"),
+    findings: lay_out(census).mistakes_in(always).map(wording.caption),
   }
 }
 

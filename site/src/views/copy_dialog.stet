@@ -5,8 +5,9 @@ import widgets/toasts
 import ../browsing
 import ../collection
 import ../rules/entries { Entry }
-import ../rules/gaps { Ghost }
 import ../rules/read_date { depends_on_order }
+import ../rules/span { Want }
+import ../rules/wording
 
 type Errand = correct(Entry) | record_find(Entry)
 
@@ -18,22 +19,26 @@ pub view CorrectButton(entry: Entry) {
   </button>
 }
 
-pub view FoundButton(ghost: Ghost) {
+pub view FoundButton(want: Want) {
   <button
     class="small"
-    aria-label="Found it: {ghost.issue.number.describe()}"
-    on.click={@errand = :record_find(expected_cover(ghost))}
+    aria-label="Found it: {wording.numbers_of(want)}"
+    on.click={@errand = :record_find(expected_cover(want))}
   >
     "Found it"
   </button>
 }
 
 // What's only a guess is left blank, so that it has to be read from the cover.
-fn expected_cover(ghost: Ghost) -> Entry {
-  Entry {
-    date: if ghost.evidence == :date_unsure { "" } else { ghost.issue.date.describe() },
-    volume: ghost.issue.number.volume.map(it => "{it}") else "",
-    number: if ghost.evidence == :number_unsure { "" } else { "{ghost.issue.number.first}" },
+// A record's note says where another copy is, so it isn't ours.
+fn expected_cover(want: Want) -> Entry {
+  match want {
+    :known(book) => Entry { ..book.cover, note: "" }
+    :ghost(ghost) => Entry {
+      date: if ghost.evidence == :date_unsure { "" } else { ghost.issue.date.describe() },
+      volume: ghost.issue.number.volume.map(it => "{it}") else "",
+      number: if ghost.evidence == :number_unsure { "" } else { "{ghost.issue.number.first}" },
+    }
   }
 }
 

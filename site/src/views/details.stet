@@ -45,7 +45,7 @@ view Card(thing: Thing) {
       <span class="muted">{wording.date(thing)}</span>
       if thing is :ghost(ghost, _) {
         <span class="badge danger">"Missing"</span>
-        <FoundButton ghost={ghost}/>
+        <FoundButton want={:ghost(ghost)}/>
       }
       <button class="ghost icon small end" aria-label="Put it back" on.click={browsing.put_back()}>
         <Icon name={icons.x}/>

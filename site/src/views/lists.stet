@@ -16,7 +16,7 @@ table Topic | title: Str {
 
 pub view Lists() {
   var topic = Topic.wanted
-  live ghosts = wanted(collection.whole_run, browsing.selected)
+  live wants = wanted(collection.census, browsing.selected)
   live pauses = collection.shelf.pauses_in(browsing.selected)
   live mistakes = collection.shelf.mistakes_in(browsing.selected)
   live holdings = collection.holdings.filter(it => browsing.selected.has(it.issue.date))
@@ -30,7 +30,7 @@ pub view Lists() {
   >
     view label(tab) {
       count = match tab {
-        :wanted => @ghosts.size
+        :wanted => @wants.size
         :pauses => @pauses.size
         :mistakes => @mistakes.size
         :copies => @holdings.size
@@ -41,7 +41,7 @@ pub view Lists() {
   </tabs.Tabs>
   <tabs.Panel id="lists" class="stack">
     match @topic {
-      :wanted => <WantedList ghosts={@ghosts}/>
+      :wanted => <WantedList wants={@wants}/>
       :pauses => <Findings things={@pauses} empty="No pause shows in this span."/>
       :mistakes => <Findings things={@mistakes} empty="No numbering mistake shows in this span."/>
       :copies => <CopyList holdings={@holdings}/>

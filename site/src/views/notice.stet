@@ -4,7 +4,8 @@ import widgets/dialog
 import widgets/toasts
 import ../browsing
 import ../collection
-import ../rules/gaps { Ghost }
+import ../rules/span { Want }
+import ../rules/wording
 
 const plea = "Is one in your attic? We'd be glad to borrow it."
 
@@ -19,24 +20,24 @@ pub BrowserPrinter is Printer {
   fn print(self) { Window.print() }
 }
 
-fn appeal(count: Size) -> Text {
+fn appeal(wants: [Want]) -> Text {
+  count = wants.sum(want => want.count())
   name = if collection.title.is_blank() { "our newsletter" } else { collection.title }
   "We're missing {count.with_noun("issue", "issues")} of {name} from {browsing.selected.describe()}."
 }
 
-fn number_of(ghost: Ghost) -> Text {
-  number = ghost.issue.number.describe()
-  if ghost.evidence == :number_unsure { "{number} (or thereabouts)" } else { number }
+fn number_of(want: Want) -> Text {
+  number = wording.numbers_of(want)
+  is_guess = want is :ghost(ghost) and ghost.evidence == :number_unsure
+  if is_guess { "{number} (or thereabouts)" } else { number }
 }
 
-pub view Notice(ghosts: List<Ghost>, on.close) {
+pub view Notice(wants: List<Want>, on.close) {
   action copy_text() {
     skip if running
 
-    lines = ghosts.map(ghost => "- {number_of(ghost)}: {ghost.due()}").join("\n")
-    if await Clipboard.write(
-      "{appeal(ghosts.size)} {plea}\n\n{lines}\n\n{collection.contact}".trim()
-    ) {
+    lines = wants.map(want => "- {number_of(want)}: {wording.due(want)}").join("\n")
+    if await Clipboard.write("{appeal(wants)} {plea}\n\n{lines}\n\n{collection.contact}".trim()) {
       toasts.show("Copied.", kind: :success)
     } else {
       toasts.show("This browser wouldn't copy it.", kind: :error)
@@ -61,12 +62,12 @@ pub view Notice(ghosts: List<Ghost>, on.close) {
     </div>
     <article class="poster">
       <h2>"Wanted"</h2>
-      <p>{appeal(ghosts.size)}</p>
+      <p>{appeal(wants)}</p>
       <p><i>{plea}</i></p>
       <p><b>{collection.contact}</b></p>
       <ul>
-        for at, ghost in ghosts key at {
-          <li><b>"{number_of(ghost)} "</b><span>{ghost.due()}</span></li>
+        for at, want in wants key at {
+          <li><b>"{number_of(want)} "</b><span>{wording.due(want)}</span></li>
         }
       </ul>
     </article>

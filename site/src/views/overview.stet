@@ -32,7 +32,7 @@ pub view Overview() {
 
 view Eras() {
   <div class="eras">
-    for at, era in collection.whole_run.eras() key at {
+    for at, era in collection.census.whole.eras() key at {
       <button
         class="small ghost"
         on.click={browsing.select_and_show(Span { from: era.from, to: era.to })}
@@ -41,7 +41,7 @@ view Eras() {
         "{era.rhythm.title} {Span.of_years(era.from / 12, era.to / 12).describe()}"
       </button>
     }
-    if not collection.whole_run.has_rhythm {
+    if not collection.census.whole.has_rhythm {
       <span class="muted">"There are too few copies to tell the rhythm."</span>
     }
   </div>

@@ -124,6 +124,12 @@
 .held.duplicated { box-shadow: 0 -6px 0 -2px color-mix(in srgb, var(--cloth), #fff 30%) }
 .lost { border: 1.5px dashed #ffb9a3; color: #ffd9cc; background: linear-gradient(#ff9c7e30, #ff9c7e08) }
 
+.known {
+  border: 2px solid #ffb9a3;
+  color: #fff1eb;
+  background: repeating-linear-gradient(135deg, #ff9c7e4d 0 3px, #ff9c7e14 3px 7px);
+}
+
 .pause-card {
   display: grid;
   width: 70px;

@@ -95,6 +95,9 @@ view Slot(place: Size, thing: Thing) {
   >
     match thing {
       :book(book) => <Spine book={book}/>
+      :known(book) => <span class="spine known {book.spine.rhythm.name}">
+        <Numbers book={book}/>
+      </span>
       :ghost(ghost, _) => <span class="spine lost {ghost.rhythm.name}">
         <b>"{ghost.issue.number.first}"</b>
       </span>
@@ -106,8 +109,6 @@ view Slot(place: Size, thing: Thing) {
 
 view Spine(book: Book) {
   printed = book.spine.printed
-  number = unlabeled(book.cover.number, issue_words)
-  volume = unlabeled(book.cover.volume, volume_words)
 
   if book.is_flagged() { <span class="flag">"!"</span> }
   <span
@@ -116,10 +117,17 @@ view Spine(book: Book) {
     class.duplicated={book.copies.size > 1}
     style.--wear={printed.number.first * 7 % 5}
   >
-    <b class.long={number.char_count() > 2 * printed.number.width()}>{number}</b>
-    if book.copies.size > 1 { <em>"×{book.copies.size}"</em> }
-    if book.cover.has_volume() {
-      <small class.long={volume.char_count() > 3}>{volume}</small>
-    }
+    <Numbers book={book} copies={book.copies.size}/>
   </span>
+}
+
+view Numbers(book: Book, copies: Int = 0) {
+  number = unlabeled(book.cover.number, issue_words)
+  volume = unlabeled(book.cover.volume, volume_words)
+
+  <b class.long={number.char_count() > 2 * book.spine.printed.number.width()}>{number}</b>
+  if copies > 1 { <em>"×{copies}"</em> }
+  if book.cover.has_volume() {
+    <small class.long={volume.char_count() > 3}>{volume}</small>
+  }
 }

@@ -3,17 +3,18 @@ import fields
 import icons { Icon }
 import extra/data_table
 import ../browsing
-import ../rules/gaps { Ghost }
+import ../rules/span { Want }
+import ../rules/wording
 import ./copy_dialog { FoundButton }
 import ./notice { Notice }
 
-// A row is a position among the ghosts, which are in order of date.
+// A row is a position among the wants, which are in order of date.
 pub data Row { position: Int }
 pub Row is fields.Fields
 
-pub view WantedList(ghosts: List<Ghost>) {
+pub view WantedList(wants: List<Want>) {
   var shows_notice = false
-  live rows = List.filled_by(ghosts.size, position => Row { position })
+  live rows = List.filled_by(wants.size, position => Row { position })
   live columns = [
     data_table.column("issue", "Issue", has_data: false),
     data_table.column("due", "Expected", cell_class: "wrap", has_data: false),
@@ -24,13 +25,13 @@ pub view WantedList(ghosts: List<Ghost>) {
 
   <div class="row">
     <span class="muted">"Issues that seem to have been printed, and aren't in the boxes"</span>
-    <button class="end" disabled={ghosts.is_empty()} on.click={@shows_notice = true}>
+    <button class="end" disabled={wants.is_empty()} on.click={@shows_notice = true}>
       <Icon name={icons.megaphone}/>
       "Ask the neighbors"
     </button>
   </div>
   if @shows_notice {
-    <Notice ghosts={ghosts} on.close={@shows_notice = false}/>
+    <Notice wants={wants} on.close={@shows_notice = false}/>
   }
   <data_table.Table
     class="long-list"
@@ -39,14 +40,14 @@ pub view WantedList(ghosts: List<Ghost>) {
     empty="Nothing is missing from this span."
   >
     view cell(row, field) {
-      ghost = ghosts.get(row.position) else return
+      want = wants.get(row.position) else return
       match field {
-        "issue" => <button class="link" on.click={browsing.go_to(:ghost(ghost.issue))}>
-          {ghost.issue.number.describe()}
+        "issue" => <button class="link" on.click={browsing.go_to(:ghost(want.issue()))}>
+          {wording.numbers_of(want)}
         </button>
-        "due" => "{ghost.due()}"
-        "actions" => <FoundButton ghost={ghost}/>
-        else => <span class="muted">{ghost.evidence.summary}</span>
+        "due" => "{wording.due(want)}"
+        "actions" => <FoundButton want={want}/>
+        else => <span class="muted">{wording.evidence_for(want)}</span>
       }
     }
   </data_table.Table>
