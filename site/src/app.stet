@@ -19,7 +19,7 @@ view Page() {
 
   <main>
     <Masthead on.add={@is_pasting = true}/>
-    if collection.holdings.is_empty() {
+    if collection.shelf.items.is_empty() {
       <section class="empty">
         <Icon name={icons.library}/>
         <h2>"The shelf is empty"</h2>

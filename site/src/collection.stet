@@ -1,16 +1,17 @@
-// The copies that the page is showing, and all that follows from them.
+// The copies and records that the page is showing, and all that follows from them.
 import json { Json }
 import storage
 import extra/undo
 import ./rules/census { Census }
 import ./rules/entries { Entry, latest_order }
 import ./rules/example
+import ./rules/facts { Fact, Facts }
 import ./rules/layout { lay_out }
 
-pub data Catalog { title: Text = "", contact: Text = "", entries: List<Entry> = [] }
+pub data Catalog { title: Text = "", contact: Text = "", entries: List<Entry> = [], known: List<Entry> = [] }
 Catalog is Json
 
-var history = undo.History<List<Entry>>.new(max_steps: 50)
+var history = undo.History<Facts>.new(max_steps: 50)
 
 // Undo would erase another tab's work, so it's forgotten when that tab saves.
 live saved = storage.slot("catalog", Catalog {}, area: :unsent, on.outside_change: @history.clear())
@@ -23,9 +24,14 @@ pub live is_unreadable = @saved.is_unreadable
 pub live title = if @is_example { @sample.title } else { @saved.value.title }
 pub live contact = if @is_example { @sample.contact } else { @saved.value.contact }
 pub live copies = if @is_example { @sample.entries } else { @saved.value.entries }
+pub live known = if @is_example { @sample.known } else { @saved.value.known }
+pub live all = Facts { copies: @copies, known: @known }
 
-pub live date_order = latest_order(@copies)
-pub live census = Census(@copies, [])
+// A library's list may write its dates the other way round, so each kind goes by its own first.
+pub live date_order = latest_order(@known + @copies)
+pub live known_date_order = latest_order(@copies + @known)
+
+pub live census = Census(@copies, @known)
 pub live holdings = @census.holdings
 pub live shelf = lay_out(@census)
 pub live years = @shelf.years()
@@ -47,42 +53,49 @@ pub fn set_contact(line: Str) {
   if @is_example { @sample.contact = line } else { @saved.change(it => it.contact = line) }
 }
 
-pub fn add(added: [Entry]) { change_to(@copies + copy added) }
+pub fn add(added: [Fact]) { change_to(@all.list() + copy added) }
 
-// A copy is found by what it says and not by its position, which another tab may have changed. If
+// A fact is found by what it says and not by its position, which another tab may have changed. If
 // that tab has removed it, the correction puts it back.
-pub fn correct(original: Entry, corrected: Entry) {
-  var changed = copy @copies
+pub fn correct(original: Fact, corrected: Fact) {
+  var changed = @all.list()
   if changed.find(original) is some(at) { changed[at] = corrected } else { changed.push(corrected) }
   change_to(changed)
 }
 
-pub fn remove(entry: Entry) {
-  at = @copies.find(entry) else return
-  change_to(@copies[..at] + @copies[at + 1..])
+pub fn remove(fact: Fact) {
+  listed = @all.list()
+  at = listed.find(fact) else return
+  change_to(listed[..at] + listed[at + 1..])
 }
 
 pub fn clear() { change_to([]) }
 
-fn change_to(changed: List<Entry>) {
-  if changed == @copies { return }
-  @history.record(@copies)
+fn change_to(listed: List<Fact>) {
+  changed = Facts.of(listed)
+  if changed == @all { return }
+  @history.record(@all)
   store(changed)
 }
 
-fn store(changed: List<Entry>) {
-  if @is_example { @sample.entries = changed } else { @saved.change(it => it.entries = changed) }
+fn store(changed: Facts) {
+  if @is_example { @sample.hold(changed) } else { @saved.change(it => it.hold(changed)) }
+}
+
+fn Catalog.hold(edit self, changed: Facts) {
+  @entries = changed.copies
+  @known = changed.known
 }
 
 pub live can_undo = @history.can_undo()
 pub live can_redo = @history.can_redo()
 
 pub fn step_back() {
-  var earlier = copy @copies
+  var earlier = copy @all
   if @history.undo(edit earlier) { store(earlier) }
 }
 
 pub fn step_forward() {
-  var later = copy @copies
+  var later = copy @all
   if @history.redo(edit later) { store(later) }
 }

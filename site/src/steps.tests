@@ -37,3 +37,15 @@ pub fn summary(tab: BrowserTab) -> List<Text> { tab.texts(css(".summary > :is(h2
 pub fn column(tab: BrowserTab, number: Int) -> List<Text> {
   tab.texts(css("tbody td:nth-child({number})"))
 }
+
+pub fn record_known(tab: BrowserTab, lines: Str) {
+  tab.click("Paste copies")
+  tab.click("Issues known to exist")
+  tab.paste("One copy to a line", lines)
+  tab.click(css("dialog .primary"))
+}
+
+// The percentage and the counts, as in "80%: 17 of 21".
+pub fn count(tab: BrowserTab) -> Text {
+  "{tab.texts(css(".percent strong"))[0]}: {tab.texts(css(".tally"))[0].cut_text(" on the").0}"
+}

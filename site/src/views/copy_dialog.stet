@@ -1,20 +1,25 @@
-// The form for one copy, whether it's being corrected or has just turned up.
+// The form for one copy that's being corrected or has just turned up, or for a known issue.
 import unicode
 import widgets/dialog
 import widgets/toasts
 import ../browsing
 import ../collection
 import ../rules/entries { Entry }
+import ../rules/facts { Fact }
 import ../rules/read_date { depends_on_order }
 import ../rules/span { Want }
 import ../rules/wording
 
-type Errand = correct(Entry) | record_find(Entry)
+type Errand = correct(Entry) | correct_known(Entry) | record_find(Entry)
 
 var errand: Errand? = none
 
-pub view CorrectButton(entry: Entry) {
-  <button class="small" aria-label="Edit {entry.label()}" on.click={@errand = :correct(entry)}>
+pub view CorrectButton(entry: Entry, is_known: Bool = false) {
+  <button
+    class="small"
+    aria-label={if is_known { "Edit the record of {entry.label()}" } else { "Edit {entry.label()}" }}
+    on.click={@errand = if is_known { :correct_known(entry) } else { :correct(entry) }}
+  >
     "Edit"
   </button>
 }
@@ -45,37 +50,43 @@ fn expected_cover(want: Want) -> Entry {
 pub view CopyDialog() {
   match @errand {
     some(:correct(entry)) => <Form original={entry} is_new={false}/>
+    some(:correct_known(entry)) => <Form original={entry} is_new={false} is_known={true}/>
     some(:record_find(entry)) => <Form original={entry} is_new={true}/>
     none => {}
   }
 }
 
-view Form(original: Entry, is_new: Bool) {
+view Form(original: Entry, is_new: Bool, is_known: Bool = false) {
   var draft = original
+  live noun = if is_known { "record" } else { "copy" }
+  live usual_order = if is_known { collection.known_date_order } else { collection.date_order }
   live entry = Entry {
     date: unicode.trim(@draft.date),
     volume: unicode.trim(@draft.volume),
     number: unicode.trim(@draft.number),
     note: unicode.trim(@draft.note),
-    order: if depends_on_order(original.date) { original.order } else { collection.date_order },
+    order: if depends_on_order(original.date) { original.order } else { @usual_order },
   }
 
+  fn as_fact(cover: Entry) -> Fact { if is_known { :known(cover) } else { :held(cover) } }
+
   fn save() {
-    if is_new { collection.add([@entry]) } else { collection.correct(original, @entry) }
+    fact = as_fact(@entry)
+    if is_new { collection.add([fact]) } else { collection.correct(as_fact(original), fact) }
     browsing.show_copy(@entry)
     @errand = none
   }
 
   fn remove() {
-    collection.remove(original)
-    toasts.show("Removed one copy of {original.label()}.")
+    collection.remove(as_fact(original))
+    toasts.show("Removed one {@noun} of {original.label()}.")
     @errand = none
   }
 
   <dialog.Dialog aria-labelledby="copy-title" on.close={@errand = none}>
     <form on.submit={save()}>
       <h2 id="copy-title">
-        if is_new { "A lost issue turns up" } else { "Edit this copy" }
+        if is_new { "A lost issue turns up" } else { "Edit this {@noun}" }
       </h2>
       <p class="muted">"Enter what its cover says, even if the printer got it wrong."</p>
       <label>"Date" <input value={edit @draft.date}/></label>
@@ -89,7 +100,7 @@ view Form(original: Entry, is_new: Bool) {
         if original.note.has('\n') {
           <textarea value={edit @draft.note}></textarea>
         } else {
-          <input placeholder="Which box it's in, or who gave it" value={edit @draft.note}/>
+          <input placeholder={if is_known { "Who has it, or how we know" } else { "Which box it's in, or who gave it" }} value={edit @draft.note}/>
         }
       </label>
       if @entry.problem() is some(problem) {
@@ -99,7 +110,7 @@ view Form(original: Entry, is_new: Bool) {
       }
       <footer>
         if not is_new {
-          <button type="button" class="danger ghost" on.click={remove()}>"Remove this copy"</button>
+          <button type="button" class="danger ghost" on.click={remove()}>"Remove this {@noun}"</button>
         }
         <button type="button" on.click={@errand = none}>"Cancel"</button>
         <button class="primary" disabled={@entry.problem() is not none}>

@@ -28,6 +28,10 @@ view Key() {
       <div>"Missing"<small>"The dates and the numbers both skip."</small></div>
     </li>
     <li>
+      <i class="swatch known"></i>
+      <div>{wording.known_to_exist}<small>"On record, but not in the boxes."</small></div>
+    </li>
+    <li>
       <i class="swatch paused"></i>
       <div>"Pause"<small>"Only the dates skip. Nothing is lost."</small></div>
     </li>
@@ -47,22 +51,27 @@ view Card(thing: Thing) {
         <span class="badge danger">"Missing"</span>
         <FoundButton want={:ghost(ghost)}/>
       }
+      if thing is :known(book) {
+        <span class="badge danger">{wording.known_to_exist}</span>
+        <FoundButton want={:known(book)}/>
+      }
       <button class="ghost icon small end" aria-label="Put it back" on.click={browsing.put_back()}>
         <Icon name={icons.x}/>
       </button>
     </header>
     <p>{wording.explanation(thing)}</p>
     if thing is :book(book) { <Copies book={book}/> }
+    if thing is :known(book) { <Copies book={book} are_known={true}/> }
   </article>
 }
 
-view Copies(book: Book) {
+view Copies(book: Book, are_known: Bool = false) {
   <ul class="book-copies">
     for holding in book.copies {
       <li>
         <span>"{holding.entry.label()} · {holding.entry.date}"</span>
         <span class="muted">{holding.entry.note}</span>
-        <CorrectButton entry={holding.entry}/>
+        <CorrectButton entry={holding.entry} is_known={are_known}/>
       </li>
     }
   </ul>

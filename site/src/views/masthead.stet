@@ -4,6 +4,7 @@ import icons { Icon }
 import widgets/dialog
 import widgets/menus
 import ../collection
+import ../rules/facts { Facts }
 import ../rules/spreadsheet { to_csv }
 
 pub view Masthead(on.add) {
@@ -59,8 +60,7 @@ action empty_shelf() {
   skip if running
 
   if collection.is_example { return collection.start_own() }
-  count = collection.copies.size.with_noun("copy", "copies")
-  detail = "This removes {count}. Undo works only until you leave the page."
+  detail = "This removes {collection.all.describe()}. Undo works only until you leave the page."
   if await dialog.confirm(
     "Empty the shelf?",
     detail: detail,
@@ -72,7 +72,7 @@ action empty_shelf() {
 }
 
 view MoreMenu() {
-  <menus.Menu class="ghost icon" aria-label="More" disabled={collection.copies.is_empty()}>
+  <menus.Menu class="ghost icon" aria-label="More" disabled={collection.all == Facts {}}>
     view label() { <Icon name={icons.ellipsis}/> }
     <menus.MenuItem
       on.click={Files.download(File([to_csv(collection.copies)], "newsletter-copies.csv"))}

@@ -1,6 +1,7 @@
 .paste { width: min(44rem, 100vw - 1.5rem); max-width: none }
 form { max-width: none }
 textarea { min-height: 8rem; max-height: 28vh; font-family: ui-monospace, monospace }
+.segmented { justify-self: start }
 .open { margin-inline-end: auto }
 
 .preview {

@@ -1,10 +1,11 @@
-// Takes a list of copies, and shows how each line will be read before it's added.
+// Takes a list of copies or known issues, and shows how each line will be read before it's added.
 import router
 import uploads
 import widgets/dialog
 import widgets/toasts
 import ../browsing
 import ../collection
+import ../rules/facts { Fact, Facts }
 import ../rules/paste { Line, likely_order, read_lines, text_of }
 import ../rules/read_date { DateOrder, depends_on_order }
 
@@ -16,6 +17,7 @@ const most_previewed = 60
 // These outlive the dialog, so that a stray click outside it doesn't lose an evening's typing.
 var draft = ""
 var chosen_order: DateOrder? = none
+var are_known = false
 
 task guard_draft {
   run while not @draft.is_blank()
@@ -37,27 +39,44 @@ action open_file(file: File) {
 }
 
 pub view PasteDialog(on.close) {
-  live order = @chosen_order else likely_order(@draft, usual: collection.date_order)
+  live usual_order = if @are_known { collection.known_date_order } else { collection.date_order }
+  live order = @chosen_order else likely_order(@draft, usual: @usual_order)
   live lines = read_lines(@draft, order: @order)
   live readable = @lines.filter(line => line.entry.problem() is none)
   live unreadable = @lines.filter(line => line.entry.problem() is not none)
-  live count = @readable.size.with_noun("copy", "copies")
+  live found = @readable.map(line => if @are_known { Fact.known(line.entry) } else { Fact.held(line.entry) })
+  live count = if @found.is_empty() and @are_known { "0 records" } else { Facts.of(@found).describe() }
+
+  // Lines that are left in the box keep their kind.
+  fn close() {
+    if @draft.is_blank() { @are_known = false }
+    on.close()
+  }
 
   fn add() {
-    (added, left_over) = (@readable.map(line => line.entry), text_of(@unreadable))
+    (added, left_over) = (copy @found, text_of(@unreadable))
+    entries = @readable.map(line => line.entry)
     toasts.show("Shelved {@count}.", kind: :success)
     collection.start_own()
     collection.add(added)
-    browsing.show_new_copies(added)
+    browsing.show_new_copies(entries)
     @draft = left_over
-    if left_over.is_empty() { on.close() } else { Window.focus("pasted") }
+    if left_over.is_empty() { close() } else { Window.focus("pasted") }
   }
 
-  <dialog.Dialog class="paste" aria-labelledby="paste-title" on.close={on.close()}>
+  <dialog.Dialog class="paste" aria-labelledby="paste-title" on.close={close()}>
     <form on.submit={add()}>
       <h2 id="paste-title">"What's in the box?"</h2>
+      <div class="segmented" role="group" aria-label="What the lines are">
+        <button type="button" aria-pressed={not @are_known} on.click={@are_known = false}>
+          "Copies that we own"
+        </button>
+        <button type="button" aria-pressed={@are_known} on.click={@are_known = true}>
+          "Issues known to exist"
+        </button>
+      </div>
       <label>
-        "One copy to a line: date, volume, issue number, and any note"
+        "One {if @are_known { "issue" } else { "copy" }} to a line: date, volume, issue number, and any note"
         <textarea
           id="pasted"
           aria-label="One copy to a line"
@@ -93,7 +112,7 @@ pub view PasteDialog(on.close) {
         >
           "Open a file"
         </uploads.FileButton>
-        <button type="button" on.click={on.close()}>"Close"</button>
+        <button type="button" on.click={close()}>"Close"</button>
         <button class="primary" disabled={@readable.is_empty()}>"Shelve {@count}"</button>
       </footer>
     </form>

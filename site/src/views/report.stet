@@ -41,7 +41,7 @@ view Summary() {
       "Select the whole run"
     </button>
     <small class="muted">
-      "A double issue counts as two, and a duplicate adds nothing. Nothing is counted before the oldest copy or after the newest."
+      "A double issue counts as two, and a duplicate adds nothing. Nothing is counted before the oldest copy or known issue, or after the newest."
     </small>
   </div>
 }
