@@ -4,7 +4,7 @@ import ./fixtures { census_of, issues_in, monthly }
 import ./span { Span, Tally }
 
 fn held(lines: [Str], span: Span = Span.of_years(1700, 2099)) -> Int {
-  Tally(census_of(issues_in(lines)), span).held
+  Tally(census_of(issues_in(lines)), [], span).held
 }
 
 type Scheme = yearly_volumes | running_numbers | no_volumes

@@ -211,7 +211,7 @@ fn count_of(covers: [Cover]) -> Count {
   census = census_of(covers.map(cover => cover.issue()))
   run = census.own
   Count {
-    held: Tally(census, Span.of_years(1950, 1959)).held,
+    held: Tally(census, [], Span.of_years(1950, 1959)).held,
     printed: run.spines.sum(it => it.printed.number.width()),
     doubles: run.spines.count(it => it.printed.number.width() == 2),
     has_flags: run.spines.any(it => it.standing != :in_sequence),

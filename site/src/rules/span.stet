@@ -1,14 +1,17 @@
 // A stretch of the shelf, how complete it is, and what's wanted for it.
+import json { Json }
 import ./books { Book }
 import ./census { Census }
 import ./counting { is_spare }
 import ./dates { CoverDate, month_index, month_name }
 import ./gaps { Gap, Ghost }
 import ./issues { Issue }
+import ./marks { Mark }
 import ./run { Run }
 
 // From one month's index through another's.
 pub data Span { from: Int, to: Int } where from <= to
+pub Span is Json
 
 // The years may come in either order, as they do in a drag.
 pub fn Span.of_years(one: Int, other: Int) -> Span {
@@ -81,8 +84,10 @@ pub fn Want.count(self) -> Int {
   if self is :known(book) { book.count() } else { 1 }
 }
 
-pub fn wanted(census: Census, span: Span) -> List<Want> {
-  ghosts = ghosts_in(census.whole, span).map(it => Want.ghost(it))
+pub fn wanted(census: Census, marks: [Mark], span: Span) -> List<Want> {
+  ghosts = ghosts_in(census.whole, span)
+    .filter(ghost => not marks.any(mark => mark.covers(ghost)))
+    .map(it => Want.ghost(it))
   known = census.known.filter(it => span.has(it.spine.printed.date)).map(it => Want.known(it))
   if known.is_empty() { return ghosts }
   (ghosts + known).sorted_by(want => {
@@ -94,7 +99,7 @@ pub fn wanted(census: Census, span: Span) -> List<Want> {
 // These count issue numbers, so a double issue counts twice.
 pub data Tally { held: Size, missing: Size }
 
-pub fn Tally.new(census: Census, span: Span) -> Tally {
+pub fn Tally.new(census: Census, marks: [Mark], span: Span) -> Tally {
   spec run = census.own
 
   // Each spine counts once for each of its numbers that isn't counted with another.
@@ -118,7 +123,7 @@ pub fn Tally.new(census: Census, span: Span) -> Tally {
     }
   })
 
-  claim result.missing == wanted(census, span).sum(want => want.count())
+  claim result.missing == wanted(census, marks, span).sum(want => want.count())
 
   var held = 0
   for at, spine in census.own.spines {
@@ -127,7 +132,7 @@ pub fn Tally.new(census: Census, span: Span) -> Tally {
     }
   }
 
-  Tally { held, missing: wanted(census, span).sum(want => want.count()) }
+  Tally { held, missing: wanted(census, marks, span).sum(want => want.count()) }
 }
 
 pub fn Tally.expected(self) -> Int { Int(@held) + @missing }

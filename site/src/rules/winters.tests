@@ -31,7 +31,7 @@ test "each year of a quarterly counts its own four issues, held or wanted" (
   census = census_of(issues_in([lines.join("\n")]))
   expect not census.own.gaps.any(gap => gap.is_pause() or gap.is_mistake())
   for year in 1..6 {
-    tally = Tally(census, Span.of_years(1960 + year, 1960 + year))
+    tally = Tally(census, [], Span.of_years(1960 + year, 1960 + year))
     expect (Int(tally.held), Int(tally.missing)) == (4 - missing[year], missing[year])
   }
 }

@@ -13,7 +13,7 @@ fn report(lines: [Str]) -> Report {
   census = Census(read_lines(lines.join("\n")).map(line => line.entry), [])
   always = Span.of_years(1700, 2099)
   Report {
-    held: Tally(census, always).held,
+    held: Tally(census, [], always).held,
     wanted: census.own.ghosts().map(it => "{it.issue.number.describe()} · {it.due()}"),
     findings: lay_out(census).mistakes_in(always).map(wording.caption),
   }
