@@ -19,6 +19,7 @@
 
   --lost: light-dark(#cf3f27, #ff8266);
   --paused: light-dark(#b3a78f, #6b6151);
+  --unprinted: light-dark(#4b5569, #a9b4c8);
   --mistaken: #f2bb3c;
 }
 

@@ -7,8 +7,16 @@ import ./rules/entries { Entry, latest_order }
 import ./rules/example
 import ./rules/facts { Fact, Facts }
 import ./rules/layout { lay_out }
+import ./rules/marks { Mark }
 
-pub data Catalog { title: Text = "", contact: Text = "", entries: List<Entry> = [], known: List<Entry> = [] }
+pub data Catalog {
+  title: Text = "",
+  contact: Text = "",
+  entries: List<Entry> = [],
+  known: List<Entry> = [],
+  marks: List<Mark> = [],
+}
+
 Catalog is Json
 
 var history = undo.History<Facts>.new(max_steps: 50)
@@ -25,7 +33,8 @@ pub live title = if @is_example { @sample.title } else { @saved.value.title }
 pub live contact = if @is_example { @sample.contact } else { @saved.value.contact }
 pub live copies = if @is_example { @sample.entries } else { @saved.value.entries }
 pub live known = if @is_example { @sample.known } else { @saved.value.known }
-pub live all = Facts { copies: @copies, known: @known }
+pub live marks = if @is_example { @sample.marks } else { @saved.value.marks }
+pub live all = Facts { copies: @copies, known: @known, marks: @marks }
 
 // A library's list may write its dates the other way round, so each kind goes by its own first.
 pub live date_order = latest_order(@known + @copies)
@@ -33,7 +42,7 @@ pub live known_date_order = latest_order(@copies + @known)
 
 pub live census = Census(@copies, @known)
 pub live holdings = @census.holdings
-pub live shelf = lay_out(@census)
+pub live shelf = lay_out(@census, marks: @marks)
 pub live years = @shelf.years()
 
 // Puts the example away, so that real copies are never mixed with it. A name or a contact that was
@@ -85,6 +94,7 @@ fn store(changed: Facts) {
 fn Catalog.hold(edit self, changed: Facts) {
   @entries = changed.copies
   @known = changed.known
+  @marks = changed.marks
 }
 
 pub live can_undo = @history.can_undo()

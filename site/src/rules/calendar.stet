@@ -1,16 +1,24 @@
 // Sums the shelf up as one mark for each month, so that a century fits on a screen.
-import ./layout { Item }
+import ./layout { Item, Unprinted }
 import ./rhythm { Rhythm }
 import ./span { Span }
 
-pub type Mark = paused | held(Rhythm) | mistake | partly_missing | missing
+pub type Mark =
+  | paused
+  | held(Rhythm)
+  | partly_unprinted
+  | unprinted
+  | mistake
+  | partly_missing
+  | missing
 
 // Months of one year that follow each other and have the same mark. `from` is a month's index.
 pub data Stripe { key from: Int, months: Int, mark: Mark }
 
 pub fn stripes_of(items: [Item]) -> List<Stripe> {
+  marks = marks_of(items.flat_map(item => unfolded(item)))
   var stripes = List<Stripe>()
-  for (month, mark) in marks_of(items).map((month, mark) => (month, mark)).sorted_by(it => it.0) {
+  for (month, mark) in marks.map((month, mark) => (month, mark)).sorted_by(it => it.0) {
     if month % 12 != 0
         and stripes.last() is some(last)
         and last.mark == mark
@@ -22,6 +30,15 @@ pub fn stripes_of(items: [Item]) -> List<Stripe> {
   }
 
   stripes
+}
+
+// Each ghost of a card keeps its own months.
+fn unfolded(item: Item) -> List<Item> {
+  :unprinted(row) = item.thing else return [item]
+  row.ghosts.map(ghost => Item {
+    month: ghost.issue.date.month(),
+    thing: :unprinted(Unprinted { mark: row.mark, ghosts: [ghost], contradicted_by: none }),
+  })
 }
 
 fn marks_of(items: [Item]) -> Map<Int, Mark> {
@@ -72,18 +89,24 @@ fn mark_of(item: Item) -> (Mark, Int) {
       )
     }
     :ghost(ghost, _) => (:missing, ghost.rhythm.months)
+    :unprinted(row) => (:unprinted, row.ghosts[0].rhythm.months)
     :pause(gap, _) => (:paused, gap.resumed() - item.month)
     :mistake(gap, _) => (:mistake, gap.after.rhythm.months)
   }
 }
 
-// Where a month has several things in it, a loss matters most, and then a mistake.
+// Where a month has several things in it, a loss matters most, then a mistake, and then an issue
+// that was never printed.
 table combined(earlier: Mark, later: Mark) -> Mark {
-  :paused                     | _        => later
-  _                           | :paused  => earlier
-  :missing                    | :missing => :missing
-  :missing or :partly_missing | _        => :partly_missing
-  _                           | :missing => :partly_missing
-  :mistake                    | _        => :mistake
-  _                           | _        => later
+  :paused                         | _          => later
+  _                               | :paused    => earlier
+  :missing                        | :missing   => :missing
+  :missing or :partly_missing     | _          => :partly_missing
+  _                               | :missing   => :partly_missing
+  :mistake                        | _          => :mistake
+  _                               | :mistake   => :mistake
+  :unprinted                      | :unprinted => :unprinted
+  :unprinted or :partly_unprinted | _          => :partly_unprinted
+  _                               | :unprinted => :partly_unprinted
+  _                               | _          => later
 }

@@ -1,9 +1,10 @@
 // All that the volunteers have told the page: the copies, and the records beside them.
 import ./entries { Entry }
+import ./marks { Mark }
 
-pub type Fact = held(Entry) | known(Entry)
+pub type Fact = held(Entry) | known(Entry) | mark(Mark)
 
-pub data Facts { copies: List<Entry> = [], known: List<Entry> = [] }
+pub data Facts { copies: List<Entry> = [], known: List<Entry> = [], marks: List<Mark> = [] }
 
 pub fn Facts.of(facts: [Fact]) -> Facts {
   var all = Facts {}
@@ -16,14 +17,17 @@ pub fn Facts.add(edit self, fact: Fact) {
   match fact {
     :held(entry) => @copies.push(entry)
     :known(entry) => @known.push(entry)
+    :mark(mark) => @marks.push(mark)
   }
 }
 
 pub fn Facts.list(self) -> List<Fact> {
-  @copies.map(it => Fact.held(it)) + @known.map(it => Fact.known(it))
+  @copies.map(it => Fact.held(it))
+    + @known.map(it => Fact.known(it))
+    + @marks.map(it => Fact.mark(it))
 }
 
-pub fn Facts.record_count(self) -> Int { @known.size }
+pub fn Facts.record_count(self) -> Int { @known.size + @marks.size }
 
 // Such as "17 copies and 4 records".
 pub fn Facts.describe(self) -> Text {

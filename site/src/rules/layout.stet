@@ -6,15 +6,24 @@ import ./dates { CoverDate, month_name }
 import ./entries { Entry }
 import ./gaps { Gap, Ghost }
 import ./issues { Issue }
+import ./marks { Mark, mark_over }
 import ./rhythm { Rhythm }
 import ./run { places_of }
 import ./span { Span }
 import ./spines { Spine }
 
+// A row of ghosts under one mark.
+pub data Unprinted { mark: Mark, ghosts: List<Ghost>, contradicted_by: Entry? }
+
+pub fn Unprinted.months(self) -> Span {
+  Span { from: @ghosts[0].issue.date.month(), to: @ghosts[@ghosts.size - 1].issue.date.month() }
+}
+
 pub type Thing =
   | book(Book)
   | known(Book)
   | ghost(Ghost, between: (Entry, Entry))
+  | unprinted(Unprinted)
   | pause(Gap, between: (Entry, Entry))
   | mistake(Gap, between: (Entry, Entry))
 
@@ -44,6 +53,7 @@ pub fn Thing.width(self) -> Int {
   match self {
     :book(book) | :known(book) => spine_width(book.spine.rhythm) * book.spine.printed.number.width()
     :ghost(ghost, _) => spine_width(ghost.rhythm)
+    :unprinted(_) => 112
     :pause(_, _) => 84
     :mistake(_, _) => 18
   }
@@ -57,13 +67,14 @@ pub fn Thing.bookmark(self) -> Bookmark {
     :book(book) => :book(book.spine.printed)
     :known(book) => :ghost(book.spine.counted())
     :ghost(ghost, _) => :ghost(ghost.issue)
+    :unprinted(row) => :ghost(row.ghosts[0].issue)
     :pause(gap, _) => :pause_before(gap.after.printed)
     :mistake(gap, _) => :mistake_before(gap.after.printed)
   }
 }
 
-pub fn lay_out(census: Census) -> Layout {
-  items = items_of(census)
+pub fn lay_out(census: Census, marks: [Mark] = []) -> Layout {
+  items = under_marks(items_of(census), marks, census)
   if items.is_empty() { return Layout { items, decades: [] } }
 
   months = months_of(items)
@@ -88,6 +99,13 @@ pub fn Layout.years(self) -> List<Year> { @decades.flat_map(decade => decade.yea
 pub fn Layout.place_of(self, entry: Entry) -> Size? {
   @items.find_where(item => {
     item.thing is :book(book) | :known(book) and book.copies.any(it => it.entry == entry)
+  })
+}
+
+// Whether a card that stands in an earlier year reaches into this one.
+pub fn Layout.is_unprinted(self, year: Int) -> Bool {
+  @items.any(item => {
+    item.thing is :unprinted(row) and row.months().first_year() < year <= row.months().last_year()
   })
 }
 
@@ -143,6 +161,27 @@ fn items_of(census: Census) -> List<Item> {
   items.sorted_by(item => item.month)
 }
 
+// Puts one card in place of each row of ghosts that's under one mark.
+fn under_marks(take items: List<Item>, marks: [Mark], census: Census) -> List<Item> {
+  var shown = List<Item>()
+  for item in take items {
+    if item.thing is :ghost(ghost, _) and mark_over(ghost, marks) is some(mark) {
+      if edit shown.last() is some(last)
+          and edit last.thing is :unprinted(row)
+          and row.mark == mark {
+        row.ghosts.push(ghost)
+      } else {
+        row = Unprinted { contradicted_by: mark.contradiction(census), mark, ghosts: [ghost] }
+        shown.push(Item { month: item.month, thing: :unprinted(row) })
+      }
+    } else {
+      shown.push(item)
+    }
+  }
+
+  shown
+}
+
 fn items_in_gap(gap: Gap, between: (Entry, Entry), next_month: Int) -> List<Item> {
   var items =
     gap.ghosts.map(ghost => Item { month: ghost.issue.date.month(), thing: :ghost(ghost, between) })
@@ -184,6 +223,7 @@ fn Thing.is_of_season(self) -> Bool {
   match self {
     :book(book) | :known(book) => book.spine.printed.date.is_season()
     :ghost(ghost, _) => ghost.issue.date.is_season()
+    :unprinted(row) => row.ghosts[0].issue.date.is_season()
     :pause(_, _) => false
     :mistake(gap, _) => gap.after.printed.date.is_season()
   }
@@ -194,6 +234,8 @@ fn label_under(item: Item, width: Int) -> Text {
   date: CoverDate? = match item.thing {
     :book(book) | :known(book) => book.spine.printed.date
     :ghost(ghost, _) => ghost.issue.date
+    :unprinted(row) if row.ghosts is [only] => only.issue.date
+    :unprinted(row) => CoverDate.over(item.month, row.months().to, :month)
     :pause(gap, _) => CoverDate.over(item.month, gap.resumed() - 1, :month)
     :mistake(_, _) => none
   }

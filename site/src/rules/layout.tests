@@ -1,6 +1,8 @@
 import time
 import ./calendar { stripes_of }
 import ./entries { holdings_of }
+import ./dates { month_index }
+import ./fixtures { entries_in }
 import ./paste { read_lines }
 import ./run { survey }
 import ./wording
@@ -164,4 +166,35 @@ test "covers with dates of every kind are all shelved, summed up and explained" 
   for item in layout.items {
     expect item.thing is :book(_) or not wording.explanation(item.thing).is_empty()
   }
+}
+
+fn mark_from(year: Int, from: Int, to: Int, reason: Str = "") -> Mark {
+  span = Span { from: month_index(year, from), to: month_index(year, to) }
+  Mark { subject: :months(span), reason }
+}
+
+test "a row of ghosts under one mark is one card, and anything else ends the row" {
+  census = Census(entries_in(["Jan 1950, 1, 1\nMay 1950, 1, 5\nDec 1950, 1, 12"]), [])
+  layout =
+    lay_out(census, marks: [mark_from(1950, 3, 7), mark_from(1950, 8, 8), mark_from(1950, 10, 11)])
+  expect layout.items.map(item => wording.caption(item.thing)) == [
+    "Vol. 1, No. 1 · Jan 1950",
+    "Missing: Vol. 1, No. 2 · February 1950",
+    "Never printed: Vol. 1, No. 3 to Vol. 1, No. 4 · March 1950 to April 1950",
+    "Vol. 1, No. 5 · May 1950",
+    "Never printed: Vol. 1, No. 6 to Vol. 1, No. 7 · June 1950 to July 1950",
+    "Never printed: Vol. 1, No. 8 · August 1950",
+    "Missing: Vol. 1, No. 9 · September 1950",
+    "Never printed: Vol. 1, No. 10 to Vol. 1, No. 11 · October 1950 to November 1950",
+    "Vol. 1, No. 12 · Dec 1950",
+  ]
+  expect layout.years()[0].months.map(month => month.label)
+    == ["Jan", "Feb", "Mar–Apr", "May", "Jun–Jul", "Aug", "Sep", "Oct–Nov", "Dec"]
+}
+
+test "the overview has all of a card's months, and a weekly's month can be partly never printed" {
+  census = Census(entries_in(["1950-01-14 1 2\n1950-01-21 1 3\n1950-04-08 1 14"]), [])
+  stripes = stripes_of(lay_out(census, marks: [mark_from(1950, 1, 3)]).items)
+  expect stripes.map(it => (it.from % 12, it.months, it.mark))
+    == [(0, 1, :partly_unprinted), (1, 2, :unprinted), (3, 1, :partly_missing)]
 }

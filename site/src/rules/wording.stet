@@ -2,16 +2,19 @@
 import ./books { Book }
 import ./entries { Entry }
 import ./gaps { Evidence, Gap }
-import ./layout { Thing }
+import ./issues { Issue }
+import ./layout { Thing, Unprinted }
 import ./numbers { Number }
 import ./span { Want }
 
 pub const known_to_exist: Text = "Known to exist"
+pub const never_printed: Text = "Never printed"
 
 pub fn title(thing: Thing) -> Text {
   match thing {
     :book(book) | :known(book) => book.cover.label()
     :ghost(ghost, _) => ghost.issue.number.describe()
+    :unprinted(row) => ends_of(row).map(it => it.number.describe()).join(" to ")
     :pause(gap, _) => "Paused for {pause_length(gap)}"
     :mistake(gap, _) => mistake_title(gap)
   }
@@ -21,9 +24,17 @@ pub fn date(thing: Thing) -> Text {
   match thing {
     :book(book) | :known(book) => book.cover.date
     :ghost(ghost, _) => ghost.due()
+    :unprinted(row) if row.ghosts is [only] => only.due()
+    :unprinted(row) => ends_of(row).map(it => it.date.describe()).join(" to ")
     :pause(_, (before, after)) => "Between {before.date} and {after.date}"
     :mistake(_, (_, after)) => after.date
   }
+}
+
+// The first issue of a row, and its last if that's another.
+fn ends_of(row: Unprinted) -> List<Issue> {
+  (first, last) = (row.ghosts[0].issue, row.ghosts[row.ghosts.size - 1].issue)
+  if row.ghosts.size == 1 { [first] } else { [first, last] }
 }
 
 // One line that tells this thing from every other.
@@ -32,6 +43,7 @@ pub fn caption(thing: Thing) -> Text {
   match thing {
     :ghost(_, _) => "Missing: {line}"
     :known(_) => "{known_to_exist}: {line}"
+    :unprinted(_) => "{never_printed}: {line}"
     else => line
   }
 }
@@ -41,6 +53,7 @@ pub fn explanation(thing: Thing) -> Text {
     :book(book) => explain_book(book)
     :known(book) => explain_known(book)
     :ghost(ghost, between) => "{passage(between)} {explain_evidence(ghost.evidence)}"
+    :unprinted(row) => explain_unprinted(row)
     :pause(_, between) => "{passage(between)} The numbering is unbroken, so nothing is wanted."
     :mistake(gap, between) => "{passage(between)} {explain_mistake(gap)}"
   }
@@ -147,6 +160,16 @@ fn explain_known(book: Book) -> Text {
   }
 
   sentences.join(" ")
+}
+
+fn explain_unprinted(row: Unprinted) -> Text {
+  count = row.ghosts.size.with_noun("issue", "issues")
+  effect = "A mark keeps {count} here off the wanted list."
+  if row.contradicted_by is some(entry) { "{effect} {contradiction(entry)}" } else { effect }
+}
+
+pub fn contradiction(entry: Entry) -> Text {
+  "{entry.label()} ({entry.date}) has turned up under the mark."
 }
 
 fn explain_repeats(repeats: [Int], width: Int) -> Text {

@@ -17,7 +17,9 @@ var errand: Errand? = none
 pub view CorrectButton(entry: Entry, is_known: Bool = false) {
   <button
     class="small"
-    aria-label={if is_known { "Edit the record of {entry.label()}" } else { "Edit {entry.label()}" }}
+    aria-label={
+      if is_known { "Edit the record of {entry.label()}" } else { "Edit {entry.label()}" }
+    }
     on.click={@errand = if is_known { :correct_known(entry) } else { :correct(entry) }}
   >
     "Edit"
@@ -68,7 +70,9 @@ view Form(original: Entry, is_new: Bool, is_known: Bool = false) {
     order: if depends_on_order(original.date) { original.order } else { @usual_order },
   }
 
-  fn as_fact(cover: Entry) -> Fact { if is_known { :known(cover) } else { :held(cover) } }
+  fn as_fact(cover: Entry) -> Fact {
+    if is_known { :known(cover) } else { :held(cover) }
+  }
 
   fn save() {
     fact = as_fact(@entry)
@@ -100,7 +104,16 @@ view Form(original: Entry, is_new: Bool, is_known: Bool = false) {
         if original.note.has('\n') {
           <textarea value={edit @draft.note}></textarea>
         } else {
-          <input placeholder={if is_known { "Who has it, or how we know" } else { "Which box it's in, or who gave it" }} value={edit @draft.note}/>
+          <input
+            placeholder={
+              if is_known {
+                "Who has it, or how we know"
+              } else {
+                "Which box it's in, or who gave it"
+              }
+            }
+            value={edit @draft.note}
+          />
         }
       </label>
       if @entry.problem() is some(problem) {
@@ -110,7 +123,9 @@ view Form(original: Entry, is_new: Bool, is_known: Bool = false) {
       }
       <footer>
         if not is_new {
-          <button type="button" class="danger ghost" on.click={remove()}>"Remove this {@noun}"</button>
+          <button type="button" class="danger ghost" on.click={remove()}>
+            "Remove this {@noun}"
+          </button>
         }
         <button type="button" on.click={@errand = none}>"Cancel"</button>
         <button class="primary" disabled={@entry.problem() is not none}>

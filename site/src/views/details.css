@@ -18,6 +18,7 @@ ul { margin: 0; padding: 0; list-style: none }
 .swatch.held { background: var(--monthly) }
 .swatch.lost { border: 1.5px dashed var(--lost); background: color-mix(in srgb, var(--lost) 35%, #0000) }
 .swatch.known { border: 2px solid var(--lost); background: repeating-linear-gradient(135deg, var(--lost) 0 2px, #0000 2px 6px) }
+.swatch.unprinted { background: var(--unprinted) }
 .swatch.paused { background: var(--paused); opacity: 0.5 }
 .swatch.mistaken { color: #33230a; background: var(--mistaken); font-style: normal; text-align: center }
 

@@ -32,6 +32,10 @@ view Key() {
       <div>{wording.known_to_exist}<small>"On record, but not in the boxes."</small></div>
     </li>
     <li>
+      <i class="swatch unprinted"></i>
+      <div>{wording.never_printed}<small>"Marked by us, so it isn't wanted."</small></div>
+    </li>
+    <li>
       <i class="swatch paused"></i>
       <div>"Pause"<small>"Only the dates skip. Nothing is lost."</small></div>
     </li>

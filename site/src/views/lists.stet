@@ -16,7 +16,7 @@ table Topic | title: Str {
 
 pub view Lists() {
   var topic = Topic.wanted
-  live wants = wanted(collection.census, [], browsing.selected)
+  live wants = wanted(collection.census, collection.marks, browsing.selected)
   live pauses = collection.shelf.pauses_in(browsing.selected)
   live mistakes = collection.shelf.mistakes_in(browsing.selected)
   live holdings = collection.holdings.filter(it => browsing.selected.has(it.issue.date))

@@ -34,6 +34,8 @@ h2 { margin: 0 }
 .mistake { fill: var(--mistaken) }
 .missing { fill: var(--lost) }
 .partly_missing { fill: color-mix(in srgb, var(--lost), var(--paper) 35%) }
+.unprinted { fill: var(--unprinted) }
+.partly_unprinted { fill: color-mix(in srgb, var(--unprinted), var(--paper) 35%) }
 .veil { fill: var(--paper); opacity: 0.68 }
 
 .axis { display: flex }

@@ -79,7 +79,7 @@ view Calendar() {
     viewBox="{@first_year} 0 {@year_count} 12"
     preserveAspectRatio="none"
     role="img"
-    aria-label="Each month of the run, marked as held, missing or paused"
+    aria-label="Each month of the run, marked as held, missing, paused or never printed"
     on.pointerdown={
       if event.button != 0 { return }
       @drag = Drag { anchor: year_at(event), before: browsing.selected }

@@ -44,8 +44,13 @@ pub view PasteDialog(on.close) {
   live lines = read_lines(@draft, order: @order)
   live readable = @lines.filter(line => line.entry.problem() is none)
   live unreadable = @lines.filter(line => line.entry.problem() is not none)
-  live found = @readable.map(line => if @are_known { Fact.known(line.entry) } else { Fact.held(line.entry) })
-  live count = if @found.is_empty() and @are_known { "0 records" } else { Facts.of(@found).describe() }
+  live found =
+    @readable.map(line => if @are_known { Fact.known(line.entry) } else { Fact.held(line.entry) })
+  live count = if @found.is_empty() and @are_known {
+    "0 records"
+  } else {
+    Facts.of(@found).describe()
+  }
 
   // Lines that are left in the box keep their kind.
   fn close() {

@@ -13,7 +13,7 @@ pub view Report() {
 }
 
 view Summary() {
-  live tally = Tally(collection.census, [], browsing.selected)
+  live tally = Tally(collection.census, collection.marks, browsing.selected)
 
   <div class="summary">
     <h2>{browsing.selected.describe()}</h2>

@@ -143,6 +143,24 @@
 
 .pause-card i { font: italic 16px/1.2 var(--font-heading) }
 
+.unprinted-card {
+  display: grid;
+  gap: 3px;
+  width: 102px;
+  padding: 8px 5px;
+  border-radius: 2px 2px 0 0;
+  color: #f1f4f8;
+  background: linear-gradient(#59647a, #3d4657);
+  font-size: 11.5px;
+  line-height: 1.25;
+  text-align: center;
+  white-space: normal;
+}
+
+.unprinted-card i { font: italic 15px/1.2 var(--font-heading) }
+.unprinted-card b { border-radius: 2px; color: #33230a; background: var(--mistaken) }
+.reason { display: -webkit-box; overflow: hidden; overflow-wrap: anywhere; -webkit-box-orient: vertical; -webkit-line-clamp: 6 }
+
 .slip, .flag {
   width: 13px;
   border-radius: 3px 3px 0 0;

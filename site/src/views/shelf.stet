@@ -3,7 +3,7 @@ import widgets/list_keys
 import ../browsing
 import ../collection
 import ../rules/books { Book }
-import ../rules/layout { Month, Thing, Year, bookend_width }
+import ../rules/layout { Month, Thing, Unprinted, Year, bookend_width }
 import ../rules/numbers { issue_words, unlabeled, volume_words }
 import ../rules/span { Span }
 import ../rules/wording
@@ -36,7 +36,12 @@ view Bay(year: Year) {
 
   <div class="bay" style.width="{year.width}px" role="group" aria-label="{year.number}">
     <div class="months">
-      if year.months.is_empty() { <i class="silent">"No issues known"</i> }
+      if year.months.is_empty() {
+        is_unprinted = collection.shelf.is_unprinted(year.number)
+        <i class="silent">
+          {if is_unprinted { "Nothing was printed" } else { "No issues known" }}
+        </i>
+      }
       if @is_drawn {
         for month in year.months key month.places[0] { <Pigeonhole month={month}/> }
       }
@@ -101,10 +106,20 @@ view Slot(place: Size, thing: Thing) {
       :ghost(ghost, _) => <span class="spine lost {ghost.rhythm.name}">
         <b>"{ghost.issue.number.first}"</b>
       </span>
+      :unprinted(row) => <UnprintedCard row={row}/>
       :pause(gap, _) => <span class="pause-card"><i>"Paused"</i>{wording.pause_length(gap)}</span>
       :mistake(_, _) => <span class="slip">"!"</span>
     }
   </button>
+}
+
+view UnprintedCard(row: Unprinted) {
+  <span class="unprinted-card">
+    <i>{wording.never_printed}</i>
+    <span>{row.ghosts.size.with_noun("issue", "issues")}</span>
+    <span class="reason">{row.mark.reason}</span>
+    if row.contradicted_by is not none { <b>"Contradicted"</b> }
+  </span>
 }
 
 view Spine(book: Book) {
