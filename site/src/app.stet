@@ -5,6 +5,7 @@ import widgets/tooltips
 import ./collection
 import ./views/copy_dialog { CopyDialog }
 import ./views/details { Details }
+import ./views/mark_dialog { MarkDialog }
 import ./views/masthead { Masthead }
 import ./views/notice { BrowserPrinter, Printer }
 import ./views/overview { Overview }
@@ -34,6 +35,7 @@ view Page() {
     }
     if @is_pasting { <PasteDialog on.close={@is_pasting = false}/> }
     <CopyDialog/>
+    <MarkDialog/>
     <dialog.ConfirmDialog/>
     <toasts.ToastList/>
     <tooltips.Tooltips/>

@@ -1,5 +1,5 @@
 // What the page tests share.
-import test_tabs { BrowserTab, css, open_tab }
+import test_tabs { BrowserTab, css, open_tab, role }
 
 // A monthly with a duplicate, a loss, a double, a pause, two more losses and a misprint.
 pub const box = """
@@ -48,4 +48,25 @@ pub fn record_known(tab: BrowserTab, lines: Str) {
 // The percentage and the counts, as in "80%: 17 of 21".
 pub fn count(tab: BrowserTab) -> Text {
   "{tab.texts(css(".percent strong"))[0]}: {tab.texts(css(".tally"))[0].cut_text(" on the").0}"
+}
+
+// Selects the months, each written as in "April 1950", and marks them.
+pub fn mark_span(tab: BrowserTab, from: Str, to: Str, reason: Str = "") {
+  for (end, date) in [("From", from), ("To", to)] {
+    (month, year) = date.cut(' ')
+    tab.type("{end} year", year else panic("a date needs a year"))
+    tab.type("{end} month", month)
+  }
+
+  tab.click(role(:button, "Nothing was printed"))
+  tab.type("Reason", reason)
+  tab.click("Mark it")
+  tab.click("Select the whole run")
+}
+
+// Marks an issue that's on the wanted list.
+pub fn mark_issue(tab: BrowserTab, label: Str) {
+  tab.click(css("td .link", text: label))
+  tab.click(role(:button, "Never printed"))
+  tab.click("Mark it")
 }

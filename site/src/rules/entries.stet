@@ -1,6 +1,7 @@
 // What the volunteer entered for each copy, and what the page makes of it.
 import fields
 import json { Json }
+import unicode
 import ./dates { CoverDate, month_index }
 import ./issues { Issue, distinct }
 import ./new_year { settle_new_years }
@@ -27,6 +28,18 @@ pub table Problem | message: Str {
   only_year       | "The date needs a month or a season, as in March 1923 or Spring 1923."
   volume          | "The volume should look like 12 or XII, or be left blank."
   number          | "The issue number should look like 7, or 7-8 for a double issue."
+  one_number      | "A mark is for one issue number, such as 7."
+  months          | "The months should look like October 1939 to December 1945, or April 1950."
+}
+
+pub fn Entry.trimmed(self) -> Entry {
+  Entry {
+    ..self,
+    date: unicode.trim(@date),
+    volume: unicode.trim(@volume),
+    number: unicode.trim(@number),
+    note: unicode.trim(@note),
+  }
 }
 
 pub fn Entry.has_volume(self) -> Bool { @volume is not ("" | "-" | "–") }

@@ -2,11 +2,12 @@
 // it only comes in once the ghosts have been found.
 import json { Json }
 import ./census { Census }
-import ./dates { CoverDate }
-import ./entries { Entry }
+import ./dates { CoverDate, month_name, season_end }
+import ./entries { Entry, Problem }
 import ./gaps { Ghost, fills_any_of }
 import ./issues { Issue }
 import ./numbers { Number }
+import ./read_date { read_date }
 import ./span { Span }
 
 // An issue's `month` is where its ghost was expected when it was marked.
@@ -22,6 +23,40 @@ const drift_months = 3
 pub fn Mark.on(ghost: Ghost) -> Mark {
   number = ghost.issue.number
   Mark { subject: :issue(number.volume, number.first, ghost.issue.date.month()) }
+}
+
+// The mark in words, as a form or a spreadsheet has it.
+pub fn Mark.entry(self) -> Entry {
+  match @subject {
+    :issue(volume, number, month) => Entry {
+      date: in_words(month),
+      volume: volume.map(it => "{it}") else "",
+      number: "{number}",
+      note: @reason,
+    }
+    :months(span) => {
+      date = "{in_words(span.from)} to {in_words(span.to)}"
+      Entry { date, volume: "", number: "", note: @reason }
+    }
+  }
+}
+
+fn in_words(month: Int) -> Text { "{month_name(month)} {month / 12}" }
+
+pub fn Mark.of_issue(entry: Entry) -> Mark fails Problem {
+  issue = entry.issue()
+  if issue.number.width() > 1 { fail Problem.one_number }
+  subject: Subject = :issue(issue.number.volume, issue.number.first, issue.date.month())
+  Mark { subject, reason: entry.note }
+}
+
+pub fn Mark.of_months(entry: Entry) -> Mark fails Problem {
+  (start, end) = entry.date.cut_text(" to ")
+  first = read_date(start, order: entry.order) else fail Problem.months
+  last = read_date(end else start, order: entry.order) else fail Problem.months
+  to = if last.is_season() { season_end(last.last_month()) } else { last.last_month() }
+  if to < first.month() { fail Problem.months }
+  Mark { subject: :months(Span { from: first.month(), to }), reason: entry.note }
 }
 
 pub fn Mark.covers(self, ghost: Ghost) -> Bool {

@@ -67,3 +67,11 @@ test "a ghost under several marks goes with the widest, and then the first" {
   expect mark_over(june, [Mark.on(june), months(6, 6)]) == months(6, 6)
   expect mark_over(june, [months(6, 6), months(6, 8), months(4, 6)]) == months(6, 8)
 }
+
+fn months_in(date: Str) -> Mark { Mark.of_months(Entry { date, volume: "", number: "" }) }
+
+expect months_in("April 1950") == months(4, 4) and months_in("1950-04 to Jul 1950") == months(4, 7)
+expect months_in("Summer 1950") == months(6, 8)
+expect months_in("July 1950 to April 1950") fails Problem.months
+expect months_in("1950") fails Problem.months
+expect Mark.of_issue(entries_in(["Jul 1950, 1, 7-8"])[0]) fails Problem.one_number

@@ -4,6 +4,7 @@ import ./entries { Entry }
 import ./gaps { Evidence, Gap }
 import ./issues { Issue }
 import ./layout { Thing, Unprinted }
+import ./marks { Mark }
 import ./numbers { Number }
 import ./span { Want }
 
@@ -73,6 +74,16 @@ pub fn due(want: Want) -> Text {
 
 pub fn evidence_for(want: Want) -> Text {
   if want is :ghost(ghost) { ghost.evidence.summary } else { known_to_exist }
+}
+
+pub fn kind_of(mark: Mark) -> Text {
+  if mark.subject is :months(_) { "Nothing was printed" } else { never_printed }
+}
+
+pub fn subject_of(mark: Mark) -> Text {
+  if mark.subject is :months(span) { return span.describe() }
+  entry = mark.entry()
+  "{entry.label()} · {entry.date}"
 }
 
 // The time in which issues were due and none came.

@@ -1,5 +1,4 @@
 // The form for one copy that's being corrected or has just turned up, or for a known issue.
-import unicode
 import widgets/dialog
 import widgets/toasts
 import ../browsing
@@ -63,10 +62,7 @@ view Form(original: Entry, is_new: Bool, is_known: Bool = false) {
   live noun = if is_known { "record" } else { "copy" }
   live usual_order = if is_known { collection.known_date_order } else { collection.date_order }
   live entry = Entry {
-    date: unicode.trim(@draft.date),
-    volume: unicode.trim(@draft.volume),
-    number: unicode.trim(@draft.number),
-    note: unicode.trim(@draft.note),
+    ..@draft.trimmed(),
     order: if depends_on_order(original.date) { original.order } else { @usual_order },
   }
 

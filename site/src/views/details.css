@@ -28,4 +28,4 @@ ul { margin: 0; padding: 0; list-style: none }
 .picked p { margin: 0 }
 .picked p:empty { display: none }
 .book-copies li { display: flex; flex-wrap: wrap; align-items: center; gap: 0 0.75rem; margin: 0.15rem 0 }
-.book-copies .muted { white-space: pre-line }
+.book-copies .muted, .picked .reason { white-space: pre-line }

@@ -4,8 +4,10 @@ import ../browsing
 import ../collection
 import ../rules/books { Book }
 import ../rules/layout { Thing }
+import ../rules/marks { Mark }
 import ../rules/wording
 import ./copy_dialog { CorrectButton, FoundButton }
+import ./mark_dialog { EditMarkButton, MarkButton }
 
 pub view Details() {
   <section class="details" aria-label="Details" aria-live="polite" tabindex="-1">
@@ -54,6 +56,12 @@ view Card(thing: Thing) {
       if thing is :ghost(ghost, _) {
         <span class="badge danger">"Missing"</span>
         <FoundButton want={:ghost(ghost)}/>
+        <MarkButton class="small" mark={Mark.on(ghost)}/>
+      }
+      if thing is :unprinted(row) {
+        <span class="badge">{wording.never_printed}</span>
+        if row.contradicted_by is not none { <span class="badge warning">"Contradicted"</span> }
+        <EditMarkButton mark={row.mark}/>
       }
       if thing is :known(book) {
         <span class="badge danger">{wording.known_to_exist}</span>
@@ -63,6 +71,7 @@ view Card(thing: Thing) {
         <Icon name={icons.x}/>
       </button>
     </header>
+    if thing is :unprinted(row) { <p class="reason">{row.mark.reason}</p> }
     <p>{wording.explanation(thing)}</p>
     if thing is :book(book) { <Copies book={book}/> }
     if thing is :known(book) { <Copies book={book} are_known={true}/> }

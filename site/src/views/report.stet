@@ -2,8 +2,10 @@
 import ../browsing
 import ../collection
 import ../rules/dates { month_index, month_names }
+import ../rules/marks { Mark }
 import ../rules/span { Tally }
 import ./lists { Lists }
+import ./mark_dialog { MarkButton }
 
 pub view Report() {
   <section class="report" aria-label="The selected span">
@@ -40,6 +42,7 @@ view Summary() {
     <button disabled={browsing.selected == browsing.whole} on.click={browsing.select_all()}>
       "Select the whole run"
     </button>
+    <MarkButton mark={Mark { subject: :months(browsing.selected) }}/>
     <small class="muted">
       "A double issue counts as two, and a duplicate adds nothing. Nothing is counted before the oldest copy or known issue, or after the newest."
     </small>

@@ -159,7 +159,7 @@
 
 .unprinted-card i { font: italic 15px/1.2 var(--font-heading) }
 .unprinted-card b { border-radius: 2px; color: #33230a; background: var(--mistaken) }
-.reason { display: -webkit-box; overflow: hidden; overflow-wrap: anywhere; -webkit-box-orient: vertical; -webkit-line-clamp: 6 }
+.unprinted-card .reason { display: -webkit-box; overflow: hidden; overflow-wrap: anywhere; -webkit-box-orient: vertical; -webkit-line-clamp: 6 }
 
 .slip, .flag {
   width: 13px;
