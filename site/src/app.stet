@@ -10,6 +10,7 @@ import ./views/masthead { Masthead }
 import ./views/notice { BrowserPrinter, Printer }
 import ./views/overview { Overview }
 import ./views/paste_dialog { PasteDialog }
+import ./views/record_list { RecordList }
 import ./views/report { Report }
 import ./views/shelf { Shelf }
 
@@ -27,6 +28,9 @@ view Page() {
         <p>"Open a box, and enter each copy's date, volume and issue number."</p>
         <button on.click={@is_pasting = true}>"Paste the first copies"</button>
       </section>
+      if collection.all.record_count() > 0 {
+        <section class="stack"><h2>"Records"</h2><RecordList/></section>
+      }
     } else {
       <Shelf/>
       <Details/>

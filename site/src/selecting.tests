@@ -42,7 +42,7 @@ test "a span whose copies have gone gives way to the whole run" {
 
 test "pauses and numbering mistakes are listed with their reasons" {
   tab = open_with(box)
-  expect tab.texts(role(:tab)) == ["Wanted 3", "Pauses 1", "Numbering 1", "Copies 10"]
+  expect tab.texts(role(:tab)) == ["Wanted 3", "Pauses 1", "Numbering 1", "Copies 10", "Records 0"]
   tab.click("Pauses 1")
   expect tab.texts(css(".findings div > *")) == [
     "Paused for 7 months · Between February 1950 and October 1950",
@@ -59,13 +59,13 @@ test "pauses and numbering mistakes are listed with their reasons" {
 test "every list follows the span, and the copies are as entered" {
   tab = open_with(box)
   tab.click("Select 1949")
-  expect tab.texts(role(:tab)) == ["Wanted 1", "Pauses 0", "Numbering 0", "Copies 4"]
+  expect tab.texts(role(:tab)) == ["Wanted 1", "Pauses 0", "Numbering 0", "Copies 4", "Records 0"]
   tab.click("Copies 4")
   expect column(tab, 2) == ["IV", "4", "IV", "IV"] and column(tab, 3) == ["01", "1", "3", "4/5"]
 
   tab.click("Select 1950")
   tab.type("From month", "September")
-  expect tab.texts(role(:tab)) == ["Wanted 1", "Pauses 1", "Numbering 0", "Copies 2"]
+  expect tab.texts(role(:tab)) == ["Wanted 1", "Pauses 1", "Numbering 0", "Copies 2", "Records 0"]
 }
 
 test "the notice asks for just the span's missing issues" {
@@ -106,7 +106,7 @@ test "a second copy of a double issue, dated by its other month, fills nothing e
     Dec 1950, 1, 12
     """)
   expect summary(tab) == ["1950", "77% complete", "7 of 9 on the shelf, 2 missing"]
-  expect tab.texts(role(:tab)) == ["Wanted 2", "Pauses 0", "Numbering 0", "Copies 7"]
+  expect tab.texts(role(:tab)) == ["Wanted 2", "Pauses 0", "Numbering 0", "Copies 7", "Records 0"]
   expect column(tab, 1) == ["Vol. 1, No. 9", "Vol. 1, No. 10"]
   tab.click("Vol. 1, No. 7-8 · Jul 1950")
   expect tab.texts(css(".book-copies span:first-child"))
@@ -123,7 +123,7 @@ test "a No. 1 that carries the old year is flagged, and isn't wanted" {
     Mar 1951, 3, 3
     """)
   expect summary(tab) == ["1950–1951", "100% complete", "6 of 6 on the shelf, 0 missing"]
-  expect tab.texts(role(:tab)) == ["Wanted 0", "Pauses 0", "Numbering 1", "Copies 6"]
+  expect tab.texts(role(:tab)) == ["Wanted 0", "Pauses 0", "Numbering 1", "Copies 6", "Records 0"]
   tab.click("Numbering 1")
   expect tab.texts(css(".findings button")) == ["Vol. 3, No. 1 · Jan 1950"]
 }

@@ -6,7 +6,7 @@ with test_tabs
 
 // Each copy's date, volume, issue number and note.
 fn copies(tab: BrowserTab) -> List<Text> {
-  tab.click(css("[role=tab]:last-child"))
+  tab.click(css("[role=tab]:nth-child(4)"))
   tab.texts(css("tbody td:nth-child(-n + 4)")).chunks(4).map(row => row.join("|"))
 }
 

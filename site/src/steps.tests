@@ -70,3 +70,9 @@ pub fn mark_issue(tab: BrowserTab, label: Str) {
   tab.click(role(:button, "Never printed"))
   tab.click("Mark it")
 }
+
+// Each record's subject and kind, its note, and its status.
+pub fn records(tab: BrowserTab) -> List<Text> {
+  tab.click(css("[role=tab]:last-child"))
+  tab.texts(css("tbody td:nth-child(-n + 3)")).chunks(3).map(row => row.join("|"))
+}

@@ -1,5 +1,6 @@
 // Says in plain words what each thing on the shelf is, and why the page thinks so.
 import ./books { Book }
+import ./census { Fate }
 import ./entries { Entry }
 import ./gaps { Evidence, Gap }
 import ./issues { Issue }
@@ -10,6 +11,7 @@ import ./span { Want }
 
 pub const known_to_exist: Text = "Known to exist"
 pub const never_printed: Text = "Never printed"
+const set_aside: Text = "Set aside"
 
 pub fn title(thing: Thing) -> Text {
   match thing {
@@ -97,7 +99,7 @@ pub fn pause_length(gap: Gap) -> Text {
 
 fn passage(between: (Entry, Entry)) -> Text {
   (before, after) = between
-  "The shelf goes from {before.label()} ({before.date}) to {after.label()} ({after.date})."
+  "The shelf goes from {cited(before)} to {cited(after)}."
 }
 
 table explain_evidence(evidence: Evidence) -> Str {
@@ -179,9 +181,24 @@ fn explain_unprinted(row: Unprinted) -> Text {
   if row.contradicted_by is some(entry) { "{effect} {contradiction(entry)}" } else { effect }
 }
 
-pub fn contradiction(entry: Entry) -> Text {
-  "{entry.label()} ({entry.date}) has turned up under the mark."
+// What became of a known issue, and why.
+pub fn fate_of(fate: Fate) -> (Text, Text) {
+  match fate {
+    :wanted => ("Wanted", "")
+    :owned(by) => ("Owned", "We have {cited(by)}.")
+    :between(before, after) => (
+      set_aside,
+      "It falls between our {cited(before)} and {cited(after)}, whose numbers follow each other.",
+    )
+    :out_of_order => (set_aside, "Its number is out of order for its date.")
+    :repeated => (set_aside, "Its number is counted with a double that's known to exist.")
+    :unreadable => (set_aside, "Its date or its numbers can't be read.")
+  }
 }
+
+fn cited(entry: Entry) -> Text { "{entry.label()} ({entry.date})" }
+
+pub fn contradiction(entry: Entry) -> Text { "{cited(entry)} has turned up under the mark." }
 
 fn explain_repeats(repeats: [Int], width: Int) -> Text {
   numbers = repeats.map(number => "No. {number}").join(" and ")

@@ -1,10 +1,11 @@
-// The tabs that list what's in the selected span.
+// The tabs that list what's in the selected span, and the records.
 import widgets/tabs
 import ../browsing
 import ../collection
 import ../rules/span { wanted }
 import ./copy_list { CopyList }
 import ./findings { Findings }
+import ./record_list { RecordList }
 import ./wanted_list { WantedList }
 
 table Topic | title: Str {
@@ -12,6 +13,7 @@ table Topic | title: Str {
   pauses    | "Pauses"
   mistakes  | "Numbering"
   copies    | "Copies"
+  records   | "Records"
 }
 
 pub view Lists() {
@@ -34,6 +36,7 @@ pub view Lists() {
         :pauses => @pauses.size
         :mistakes => @mistakes.size
         :copies => @holdings.size
+        :records => collection.all.record_count()
       }
       "{tab.title} "
       <span class="muted">{count.with_commas()}</span>
@@ -45,6 +48,7 @@ pub view Lists() {
       :pauses => <Findings things={@pauses} empty="No pause shows in this span."/>
       :mistakes => <Findings things={@mistakes} empty="No numbering mistake shows in this span."/>
       :copies => <CopyList holdings={@holdings}/>
+      :records => <RecordList/>
     }
   </tabs.Panel>
 }

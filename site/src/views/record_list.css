@@ -1,0 +1,1 @@
+small { display: block }
