@@ -29,7 +29,7 @@ fn check_journey(forms: [Form]) {
   tab.reload()
   check_shown(tab, forms)
   tab.click("More")
-  tab.click("Download all copies")
+  tab.click("Download copies and records")
 
   other = open_tab("/", browser: "another volunteer's")
   other.add_file("copies.csv", "text/csv", tab.downloads()[0].body)

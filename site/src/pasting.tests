@@ -152,7 +152,7 @@ test "two tabs add to one shelf, and neither can undo the other's work" {
 test "a download brings back a shelf that was emptied" {
   tab = open_with(box)
   tab.click("More")
-  tab.click("Download all copies")
+  tab.click("Download copies and records")
   tab.click("More")
   tab.click("Empty the shelf")
   tab.click("Empty it")

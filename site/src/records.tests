@@ -78,3 +78,36 @@ test "two tabs add records to one shelf, and neither can undo the other's" {
   expect count(first) == "50%: 3 of 6" and count(second) == "50%: 3 of 6"
   expect second.is_disabled("Undo")
 }
+
+test "a download brings back each copy and record as what it was" {
+  set_time_limit(120s)
+
+  tab = open_with("{monthly(1950, 3, from: 5)}\n{monthly(1951, 4, to: 9)}")
+  record_known(tab, "Jan 1950, III, 01, County library\nNov-Dec 1951, 4, 11-12")
+  mark_issue(tab, "Vol. 3, No. 2")
+  mark_span(tab, "April 1950", "April 1950", reason: `Strike, says the "Minute Book"`)
+  expect count(tab) == "77%: 17 of 22"
+  tab.click("More")
+  tab.click("Download copies and records")
+  tab.add_file("copies.csv", "text/csv", tab.downloads()[0].body)
+
+  for choice in ["Copies that we own", "Issues known to exist"] {
+    tab.click("More")
+    tab.click("Empty the shelf")
+    expect tab.has_text(css("dialog"), "This removes 17 copies and 4 records.")
+    tab.click("Empty it")
+    expect tab.is_visible("The shelf is empty") and tab.count(css("table")) == 0
+
+    tab.click("Paste the first copies")
+    tab.click(choice)
+    tab.type(css("input[type=file]"), "copies.csv")
+    tab.click("Shelve 17 copies and 4 records")
+    expect count(tab) == "77%: 17 of 22" and tab.is_visible("Copies 17")
+    expect records(tab) == [
+      "Vol. 3, No. 2 · February 1950 Never printed||Stands",
+      `April 1950 Nothing was printed|Strike, says the "Minute Book"|Stands`,
+      "Vol. III, No. 01 · Jan 1950 Known to exist|County library|Wanted",
+      "Vol. 4, No. 11-12 · Nov-Dec 1951 Known to exist||Wanted",
+    ]
+  }
+}

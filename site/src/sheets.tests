@@ -50,7 +50,7 @@ test "a note with a line break is one cell, also after a download" {
   tab = open_with("Jan 1950,7,1,\"{reprint}\"\nFeb 1950,7,2,")
   expect tab.is_visible("Copies 2") and tab.is_visible("Wanted 0") and tab.count(css("dialog")) == 0
   tab.click("More")
-  tab.click("Download all copies")
+  tab.click("Download copies and records")
   download = tab.downloads()[0].body
   expect download.contains(",\"{reprint}\"")
 

@@ -1,7 +1,10 @@
 // Quotation marks make one cell of several lines, unless they're stray.
 import csv
 import ./entries { Entry }
+import ./facts { Fact, Kind }
+import ./marks
 import ./paste { read_lines, text_of }
+import ./span { Span }
 import ./spreadsheet { to_csv }
 
 fn entries_in(text: Str) -> List<Entry> { read_lines(text).map(line => line.entry) }
@@ -52,7 +55,43 @@ test "a quoted cell is one cell, with all of its text, in any column" (
 
 test "any note reads back from a download" (notes: Notes) {
   copies = copies_with(notes.map(note => Text(note_of(note).trim())))
-  expect entries_in(to_csv(copies)) == copies
+  expect entries_in(to_csv(copies.map(it => Fact.held(it)))) == copies
+}
+
+type Month = Int where 1700 * 12 <= it < 2100 * 12
+
+fn fact_of(kind: Kind, note: Text, one: Month, other: Month, volume: Piece?) -> Fact {
+  dates = ["Jan 1950", "1950-05", "March 14, 1923", "Winter 1961-62"]
+  entry = Entry {
+    date: dates[one % 4],
+    volume: volume.map(it => "{it}") else "",
+    number: "1",
+    note,
+  }
+
+  months = Span { from: min(one, other), to: max(one, other) }
+  match kind {
+    :held => :held(entry)
+    :known => :known(entry)
+    :issue =>
+      :mark(marks.Mark { subject: :issue(volume.map(it => Int(it)), other, one), reason: note })
+    :months => :mark(marks.Mark { subject: :months(months), reason: note })
+  }
+}
+
+test "each row of a download reads back as what it was, whichever choice the paste box has" (
+  rows: List<(Kind, Note, Month, Month, Piece?)>,
+) {
+  written = rows.map(it => fact_of(it.0, note_of(it.1).trim(), it.2, it.3, it.4))
+  for usual in [Kind.held, :known] {
+    expect read_lines(to_csv(written)).map(line => line.fact(usual)) == written
+  }
+}
+
+test "a reason that lists the names of columns isn't a heading" {
+  reason = each("See;Date;Issue;too", "See\tDate\tIssue\ttoo", "See,Date,Issue,too", "a\t\"\nb")
+  written = [fact_of(:months, reason, 23400, 23450, none), fact_of(:known, "", 23400, 23400, 1)]
+  expect read_lines(to_csv(written)).map(line => line.fact(:held)) == written
 }
 
 table Mark     | text: Str {

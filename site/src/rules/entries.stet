@@ -30,6 +30,7 @@ pub table Problem | message: Str {
   number          | "The issue number should look like 7, or 7-8 for a double issue."
   one_number      | "A mark is for one issue number, such as 7."
   months          | "The months should look like October 1939 to December 1945, or April 1950."
+  kind            | "The kind should be Copy, Known to exist, Never printed or Nothing was printed."
 }
 
 pub fn Entry.trimmed(self) -> Entry {

@@ -116,7 +116,7 @@ pub fn Form.line(self, date: Str) -> Text {
 fn check_form(form: Form) {
   entry = form.entry("May 1950")
   expect read_lines(form.line("May 1950")).map(line => line.entry) == [entry]
-  expect read_lines(to_csv([entry])).map(line => line.entry) == [entry]
+  expect read_lines(to_csv([:held(entry)])).map(line => line.entry) == [entry]
   expect entry.issue().number == Number {
     volume: form.volume.map(it => Int(it)),
     first: form.number,

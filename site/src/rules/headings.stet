@@ -1,9 +1,10 @@
 // Finds which of a sheet's columns is which, by the names in its heading.
 import unicode
+import ./facts { kind_column }
 import ./numbers { issue_words, volume_words }
 
 // The places of the named columns, out of `count`. Every other column is part of the note.
-pub data Columns { date: Size, volume: Size?, number: Size, count: Size }
+pub data Columns { date: Size, volume: Size?, number: Size, kind: Size?, count: Size }
 
 // If a sheet has two such columns, the name that's earlier in its list is the one that's meant.
 const date_names: List<Text> = [
@@ -20,7 +21,8 @@ pub fn columns_named(cells: [Text]) -> Columns? {
   date = try best_place(names, name => date_names.find(name.join(" ")))
   number = try best_place(names, name => rank_among(number_names, name))
   volume = best_place(names, name => rank_among(volume_words, name))
-  Columns { date, volume, number, count: cells.size }
+  kind = names.find(words_of_name(kind_column))
+  Columns { date, volume, number, kind, count: cells.size }
 }
 
 // Whether the cells begin with the names of a date and of some number, as "Date, Volume" does.

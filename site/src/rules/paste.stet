@@ -3,13 +3,30 @@
 import csv
 import unicode
 import ./cells { first_row, split_cells }
-import ./entries { Entry }
+import ./entries { Entry, Problem }
+import ./facts { Fact, Kind }
 import ./headings { Columns, begins_like_heading, columns_named, names_between_spaces }
 import ./numbers { issue_words, read_issue_numbers, read_volume, unlabeled, volume_words }
 import ./read_date { DateOrder, read_date, stops_at_year }
 
-// `heading` is the text of the one that it stands under.
-pub data Line { key number: Int, text: Text, heading: Text?, entry: Entry }
+// `heading` is the text of the one that it stands under. `kind` is its cell in a download's column
+// for that, and is otherwise blank.
+pub data Line { key number: Int, text: Text, heading: Text?, entry: Entry, kind: Text = "" }
+
+// A line that doesn't give its kind is of the `usual` one.
+pub fn Line.fact(self, usual: Kind) -> Fact fails Problem {
+  kind = if @kind.is_empty() { usual } else { kind_named(@kind) else fail Problem.kind }
+  Fact.read(kind, @entry)
+}
+
+pub fn Line.problem(self) -> Problem? {
+  _ = @fact(:held) catch problem { return problem }
+  none
+}
+
+fn kind_named(cell: Str) -> Kind? {
+  Kind.all.first_where(kind => kind.title.equals_no_case_ascii(cell))
+}
 
 // One with no `separator` has only spaces, and one with no `columns` doesn't name an issue number.
 type Heading { text: Text, separator: csv.Separator?, columns: Columns? }
@@ -29,8 +46,11 @@ pub fn read_lines(pasted: Str, order: DateOrder = :day_first) -> List<Line> {
     text = texts[start..next].join("\n")
     if row.cells.all(cell => cell.is_empty()) { continue }
 
-    // A copy that was taken for a heading would be lost.
-    if heading_of(text) is some(found) and not row.cells.any(cell => is_value(cell)) {
+    // A copy or a mark that was taken for a heading would be lost.
+    kind = heading?.columns.map(columns => kind_in(row.cells, columns)) else ""
+    if heading_of(text) is some(found)
+        and not row.cells.any(cell => is_value(cell))
+        and kind_named(kind) is none {
       heading = found
       continue
     }
@@ -41,10 +61,15 @@ pub fn read_lines(pasted: Str, order: DateOrder = :day_first) -> List<Line> {
       entry_of(cells_of(text), order)
     }
 
-    lines.push(Line { number: start + 1, text, heading: heading?.text, entry })
+    lines.push(Line { number: start + 1, text, heading: heading?.text, entry, kind })
   }
 
   lines
+}
+
+fn kind_in(cells: [Text], columns: Columns) -> Text {
+  at = columns.kind else return ""
+  with_whole_date(cells, columns.date).get(at) else ""
 }
 
 // The text of these lines, with their headings, so that they're read in the same way again.
@@ -105,7 +130,10 @@ fn looks_like_copy(line: Str, separator: csv.Separator) -> Bool {
 fn separator_under(heading: Heading?, line: Str) -> csv.Separator {
   (some(separator), some(columns)) =
     (heading?.separator, heading?.columns) else return separator_in(line)
-  if columns.date > 0 or split_cells(line, separator).size >= columns.count { return separator }
+
+  // A download's kind comes after the note, whose line breaks can put it on a later line.
+  count = if columns.kind == columns.count - 1 { columns.count - 1 } else { columns.count }
+  if columns.date > 0 or split_cells(line, separator).size >= count { return separator }
   separator_in(line, usual: separator)
 }
 
@@ -122,6 +150,7 @@ fn entry_under(
   notes = List
     .filled_by(cells.size, at => Size(at))
     .filter(at => at != columns.date and at != columns.number and at != columns.volume)
+    .filter(at => at != columns.kind)
     .map(at => Text(cells[at]))
     .filter(cell => not cell.is_empty())
 

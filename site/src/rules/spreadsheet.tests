@@ -1,8 +1,9 @@
+import ./entries { Entry }
 import ./example
 import ./paste { read_lines }
 
 fn read_back(entries: [Entry]) -> List<Entry> {
-  read_lines(to_csv(entries)).map(line => line.entry)
+  read_lines(to_csv(entries.map(it => Fact.held(it)))).map(line => line.entry)
 }
 
 test "a download reads back as it was entered" {
@@ -22,4 +23,17 @@ test "a date in figures keeps its meaning" {
 test "a date with a comma after its year reads back" {
   entry = Entry { date: "1984, 5", volume: "", number: "2" }
   expect read_back([entry]) == [entry]
+}
+
+test "a row's kind may be in any case or left to the paste box, and an unknown one is refused" {
+  rows = "May 1950,1,5,,known TO exist\nMay 1950,1,5,,\nMay 1950,1,5,,Known to exsit"
+  [given, blank, mistyped] = read_lines("{to_csv([])}{rows}")[..] else panic("there are three")
+  expect given.fact(:held).kind() == :known and blank.fact(:known).kind() == :known
+  expect mistyped.problem() == :kind
+}
+
+test "a download from before there were records goes by the paste box" {
+  line = read_lines("\u{feff}Date,Volume,Issue,Note\r\nMay 1950,1,'7-8,Known to exist\r\n")[0]
+  entry = Entry { date: "May 1950", volume: "1", number: "7-8", note: "Known to exist" }
+  expect line.fact(:held) == :held(entry) and line.fact(:known) == :known(entry)
 }

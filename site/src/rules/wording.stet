@@ -2,6 +2,7 @@
 import ./books { Book }
 import ./census { Fate }
 import ./entries { Entry }
+import ./facts { Fact, Kind }
 import ./gaps { Evidence, Gap }
 import ./issues { Issue }
 import ./layout { Thing, Unprinted }
@@ -9,8 +10,8 @@ import ./marks { Mark }
 import ./numbers { Number }
 import ./span { Want }
 
-pub const known_to_exist: Text = "Known to exist"
-pub const never_printed: Text = "Never printed"
+pub const known_to_exist: Text = Kind.known.title
+pub const never_printed: Text = Kind.issue.title
 const set_aside: Text = "Set aside"
 
 pub fn title(thing: Thing) -> Text {
@@ -78,9 +79,7 @@ pub fn evidence_for(want: Want) -> Text {
   if want is :ghost(ghost) { ghost.evidence.summary } else { known_to_exist }
 }
 
-pub fn kind_of(mark: Mark) -> Text {
-  if mark.subject is :months(_) { "Nothing was printed" } else { never_printed }
-}
+pub fn kind_of(mark: Mark) -> Text { Fact.mark(mark).kind().title }
 
 pub fn subject_of(mark: Mark) -> Text {
   if mark.subject is :months(span) { return span.describe() }

@@ -75,9 +75,9 @@ view MoreMenu() {
   <menus.Menu class="ghost icon" aria-label="More" disabled={collection.all == Facts {}}>
     view label() { <Icon name={icons.ellipsis}/> }
     <menus.MenuItem
-      on.click={Files.download(File([to_csv(collection.copies)], "newsletter-copies.csv"))}
+      on.click={Files.download(File([to_csv(collection.all.list())], "newsletter-copies.csv"))}
     >
-      "Download all copies"
+      "Download copies and records"
     </menus.MenuItem>
     <menus.MenuItem on.click={empty_shelf()}>"Empty the shelf"</menus.MenuItem>
   </menus.Menu>

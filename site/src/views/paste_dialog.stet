@@ -5,7 +5,7 @@ import widgets/dialog
 import widgets/toasts
 import ../browsing
 import ../collection
-import ../rules/facts { Fact, Facts }
+import ../rules/facts { Facts, Kind }
 import ../rules/paste { Line, likely_order, read_lines, text_of }
 import ../rules/read_date { DateOrder, depends_on_order }
 
@@ -17,7 +17,7 @@ const most_previewed = 60
 // These outlive the dialog, so that a stray click outside it doesn't lose an evening's typing.
 var draft = ""
 var chosen_order: DateOrder? = none
-var are_known = false
+var kind = Kind.held
 
 task guard_draft {
   run while not @draft.is_blank()
@@ -39,14 +39,18 @@ action open_file(file: File) {
 }
 
 pub view PasteDialog(on.close) {
-  live usual_order = if @are_known { collection.known_date_order } else { collection.date_order }
+  live usual_order = if @kind == :known {
+    collection.known_date_order
+  } else {
+    collection.date_order
+  }
+
   live order = @chosen_order else likely_order(@draft, usual: @usual_order)
   live lines = read_lines(@draft, order: @order)
-  live readable = @lines.filter(line => line.entry.problem() is none)
-  live unreadable = @lines.filter(line => line.entry.problem() is not none)
-  live found =
-    @readable.map(line => if @are_known { Fact.known(line.entry) } else { Fact.held(line.entry) })
-  live count = if @found.is_empty() and @are_known {
+  live readable = @lines.filter(line => line.problem() is none)
+  live unreadable = @lines.filter(line => line.problem() is not none)
+  live found = @readable.map(line => line.fact(@kind) catch _ { panic("it's readable") })
+  live count = if @found.is_empty() and @kind == :known {
     "0 records"
   } else {
     Facts.of(@found).describe()
@@ -54,7 +58,7 @@ pub view PasteDialog(on.close) {
 
   // Lines that are left in the box keep their kind.
   fn close() {
-    if @draft.is_blank() { @are_known = false }
+    if @draft.is_blank() { @kind = :held }
     on.close()
   }
 
@@ -73,15 +77,15 @@ pub view PasteDialog(on.close) {
     <form on.submit={add()}>
       <h2 id="paste-title">"What's in the box?"</h2>
       <div class="segmented" role="group" aria-label="What the lines are">
-        <button type="button" aria-pressed={not @are_known} on.click={@are_known = false}>
+        <button type="button" aria-pressed={@kind == :held} on.click={@kind = :held}>
           "Copies that we own"
         </button>
-        <button type="button" aria-pressed={@are_known} on.click={@are_known = true}>
+        <button type="button" aria-pressed={@kind == :known} on.click={@kind = :known}>
           "Issues known to exist"
         </button>
       </div>
       <label>
-        "One {if @are_known { "issue" } else { "copy" }} to a line: date, volume, issue number, and any note"
+        "One {if @kind == :known { "issue" } else { "copy" }} to a line: date, volume, issue number, and any note"
         <textarea
           id="pasted"
           aria-label="One copy to a line"
@@ -129,12 +133,15 @@ view Preview(lines: List<Line>) {
     for line in lines[..min(lines.size, most_previewed)] {
       <li>
         <span class="muted">"Line {line.number} "</span>
-        if line.entry.problem() is some(problem) {
+        if line.problem() is some(problem) {
           <span>"{line.text} "</span>
           <span class="danger">{problem.message}</span>
         } else {
           <span>"{line.entry.date_in_words()} "</span>
-          <span>{line.entry.label()}</span>
+          <span>
+            if not line.entry.number.is_empty() { {line.entry.label()} }
+            if not line.kind.is_empty() { <span class="muted">" {line.kind}"</span> }
+          </span>
         }
       </li>
     }
