@@ -26,6 +26,7 @@
 h2, dialog h2 { font: bold 1.3rem/1.3 var(--font-heading) }
 main { padding-bottom: 4rem }
 main > :is(section, header, aside) { padding-inline: var(--gutter) }
+[role="tablist"] { flex-wrap: wrap }
 [role="tabpanel"] { --gap: 0.5rem; padding-top: 0.75rem }
 .long-list { max-height: var(--list-height) }
 
