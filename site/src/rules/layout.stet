@@ -132,7 +132,7 @@ fn items_of(census: Census) -> List<Item> {
   (run, own_places, nearby) =
     (census.whole, places_of(census.own.spines), by_nearby_year(census.holdings))
   known = Map.of(census.known, it => (it.spine.printed, it))
-  var items = List<Item>(), next_gap = 0
+  var items = List<Item>(), next_gap = 0, opened = 0
   for spine in run.spines {
     book = known.get(spine.printed) else Book {
       ..book_of(spine, census.holdings, nearby),
@@ -149,12 +149,13 @@ fn items_of(census: Census) -> List<Item> {
     if run.gaps.get(next_gap) is some(gap) and gap.after.printed == spine.printed {
       month = max(month, gap.ghosts.last()?.issue.date.month() else month)
       before = known.get(gap.before.printed) else book_of(gap.before, census.holdings, nearby)
-      items.append(items_in_gap(gap, (before.cover, book.cover), month))
+      items.append(items_in_gap(gap, (before.cover, book.cover), opened, month))
       next_gap += 1
     }
 
     thing: Thing = if known.has(spine.printed) { :known(book) } else { :book(book) }
     items.push(Item { month, thing })
+    if spine.is_in_place() { opened = month }
   }
 
   // A stray can stand in the middle of a gap.
@@ -182,9 +183,13 @@ fn under_marks(take items: List<Item>, marks: [Mark], census: Census) -> List<It
   shown
 }
 
-fn items_in_gap(gap: Gap, between: (Entry, Entry), next_month: Int) -> List<Item> {
-  var items =
-    gap.ghosts.map(ghost => Item { month: ghost.issue.date.month(), thing: :ghost(ghost, between) })
+// A ghost stays in its gap, though the season cover that `opened` it may stand in a later month.
+fn items_in_gap(gap: Gap, between: (Entry, Entry), opened: Int, next_month: Int) -> List<Item> {
+  var items = gap.ghosts.map(ghost => Item {
+    month: max(ghost.issue.date.month(), opened),
+    thing: :ghost(ghost, between),
+  })
+
   if gap.is_pause() {
     items.push(Item {
       month: min(month_next_due(gap.before), gap.resumed()),
@@ -211,12 +216,22 @@ fn month_next_due(spine: Spine) -> Int {
 fn months_of(items: [Item]) -> List<Month> {
   List
     .filled_by(items.size, place => Size(place))
-    .chunks_by(place => (items[place].month, items[place].thing.is_of_season()))
+    .chunks_by(
+      place => (items[place].month, items[place].month_due(), items[place].thing.is_of_season())
+    )
     .map(own => {
       width = max(own.sum(place => items[place].thing.width()), least_month_width)
       last = items[own[own.size - 1]]
       Month { index: last.month, label: label_under(last, width), places: own, width }
     })
+}
+
+fn Item.month_due(self) -> Int {
+  match @thing {
+    :ghost(ghost, _) => ghost.issue.date.month()
+    :unprinted(row) => row.months().from
+    else => @month
+  }
 }
 
 fn Thing.is_of_season(self) -> Bool {
@@ -231,19 +246,20 @@ fn Thing.is_of_season(self) -> Bool {
 
 // Names a season, or the last month too if there's more than one and there's room to say so.
 fn label_under(item: Item, width: Int) -> Text {
+  month = item.month_due()
   date: CoverDate? = match item.thing {
     :book(book) | :known(book) => book.spine.printed.date
     :ghost(ghost, _) => ghost.issue.date
     :unprinted(row) if row.ghosts is [only] => only.issue.date
-    :unprinted(row) => CoverDate.over(item.month, row.months().to, :month)
-    :pause(gap, _) => CoverDate.over(item.month, gap.resumed() - 1, :month)
+    :unprinted(row) => CoverDate.over(month, row.months().to, :month)
+    :pause(gap, _) => CoverDate.over(month, gap.resumed() - 1, :month)
     :mistake(_, _) => none
   }
 
-  first = month_name(item.month).first_bytes(3)
+  first = month_name(month).first_bytes(3)
   covered = date else return first
   if covered.precision == :season { return covered.describe().first_bytes(3) }
-  if covered.last_month() == item.month or width < 2 * least_month_width { return first }
-  if covered.last_month() - item.month >= 12 { return "From {first}" }
+  if covered.last_month() == month or width < 2 * least_month_width { return first }
+  if covered.last_month() - month >= 12 { return "From {first}" }
   "{first}–{month_name(covered.last_month()).first_bytes(3)}"
 }

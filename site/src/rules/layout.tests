@@ -198,3 +198,16 @@ test "the overview has all of a card's months, and a weekly's month can be partl
   expect stripes.map(it => (it.from % 12, it.months, it.mark))
     == [(0, 1, :partly_unprinted), (1, 2, :unprinted), (3, 1, :partly_missing)]
 }
+
+test "a ghost is drawn in its own gap, after a season cover that stands in a later month" {
+  lines =
+    "Winter 1950 1 1\nFeb/Mar 1950 2 2\nApr 1950 1 2\nSpring 1950 1 3\nApr 1950 2 3\nApr 1950 4"
+  layout = layout_of("{lines}\nMay 1950 1 4")
+  expect layout.items[3..7].map(item => wording.caption(item.thing)) == [
+    "Vol. 1, No. 2 · Apr 1950",
+    "Vol. 1, No. 3 · Spring 1950",
+    "Missing: Vol. 2, No. 1 · March 1950",
+    "Vol. 2, No. 3 · Apr 1950",
+  ]
+  expect layout.years()[0].months[2..6].map(month => month.label) == ["Apr", "Spr", "Mar", "Apr"]
+}
