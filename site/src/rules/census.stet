@@ -1,10 +1,13 @@
 // Weighs the issues that are known to exist together with our copies. They're evidence of what was
 // published, and never of what we hold.
 import ./books { Book, book_of, by_nearby_year }
+import ./dates { CoverDate }
 import ./entries { Entry, Holding, holdings_of }
 import ./gaps { fills_any_of }
 import ./issues { Issue }
-import ./run { Run, places_of, survey }
+import ./numbers { Number }
+import ./run { Run, Stretch, places_of, survey }
+import ./spines { Spine }
 
 // What became of a known issue. Only one that's wanted has any effect.
 pub type Fate =
@@ -58,12 +61,20 @@ pub fn Census.new(copies: [Entry], known: [Entry]) -> Census {
   }
 }
 
-// Known issues can show which end of its year a cover of ours is from, unless the count would
-// change.
+// Known issues can show which end of its year a cover of ours is from. It isn't moved if that would
+// change the count, or part two copies whose numbers follow each other.
 fn Census.redated(self, holdings: [Holding]) -> Census {
   if holdings == @holdings { return self }
   redated = Census.of_copies(holdings)
-  if redated.own.held() == @own.held() { redated } else { self }
+  still_unbroken = Set.of(unbroken_covers(redated.own))
+  parts_none = unbroken_covers(@own).all(pair => still_unbroken.has(pair))
+  if parts_none and redated.own.held() == @own.held() { redated } else { self }
+}
+
+// An issue's opening month may have changed too, which is no matter.
+fn unbroken_covers(run: Run) -> List<(CoverDate, Number, CoverDate, Number)> {
+  run.unbroken_pairs()
+    .map(((before, after)) => (before.date, before.number, after.date, after.number))
 }
 
 // `alike` are our copies with their dates settled as the known issues' were.
@@ -93,37 +104,53 @@ fn Census.with_known(self, known: [Holding]) -> Census {
 }
 
 fn Census.refusals(self) -> List<Refusal> {
-  covers = @covers()
+  (covers, places) = (@covers(), places_of(@whole.spines))
   ours = @whole.spines.filter(spine => covers.has(spine.printed))
-  unbroken = @own.unbroken_stretches(@whole.spines)
-  places = places_of(@whole.spines)
-  intruders = @known.filter_map(book => {
+
+  // Known issues can clear a copy of its flag, and so give it a neighbor.
+  unbroken = @own.unbroken_stretches(places) + stretches_in_sequence(ours, places)
+  intruders = @known.flat_map(book => {
     place = places[book.spine.printed]
-    around = try unbroken.first_where(it => it.from < place < it.to)
+    around = unbroken.first_where(it => it.from < place < it.to) else return []
     (before, after) = (@whole.spines[around.from].printed, @whole.spines[around.to].printed)
-    some((book, Fate.between(covers[before], covers[after])))
+    refuse(book, @owned_in_any_year(book, covers) else :between(covers[before], covers[after]))
   })
 
   // An intruder can put its neighbors out of order, so they're only judged once it has gone.
-  verdicts = if intruders.is_empty() { @known.map(it => (it, fate_in_line(it))) } else { intruders }
-  verdicts.flat_map(((book, verdict)) => {
-    // A date that doesn't suit the numbers is no guide to whether we own them.
-    is_doubted = verdict is :between(_, _) or book.spine.standing != :in_sequence
-    owner = ours.first_where(
-      it => fills_any_of(it, book.spine.counted())
-        or (is_doubted and it.counted_number().meets_in_one_volume(book.spine.printed.number))
-    )
-
-    fate = owner.map(it => Fate.owned(covers[it.printed])) else verdict
-    if fate == :wanted {
-      []
-    } else {
-      book.copies.map(it => Refusal { position: it.position, fate })
+  if not intruders.is_empty() { return intruders }
+  @known.flat_map(book => {
+    if ours.first_where(it => fills_any_of(it, book.spine.counted())) is some(owner) {
+      return refuse(book, :owned(covers[owner.printed]))
     }
+
+    if book.spine.standing != :in_sequence and @owned_in_any_year(book, covers) is some(owned) {
+      return refuse(book, owned)
+    }
+
+    if not book.spine.is_in_place() { return refuse(book, :out_of_order) }
+    if book.count() == 0 { refuse(book, :repeated) } else { [] }
   })
 }
 
-fn fate_in_line(book: Book) -> Fate {
-  if not book.spine.is_in_place() { return :out_of_order }
-  if book.count() == 0 { :repeated } else { :wanted }
+fn stretches_in_sequence(spines: [Spine], places: Map<Issue, Int>) -> List<Stretch> {
+  neighbors = spines.filter(spine => spine.is_in_place()).map(spine => spine.printed)
+  var stretches = List<Stretch>()
+  for at in 1..neighbors.size {
+    if neighbors[at - 1].number.is_followed_by(neighbors[at].number) {
+      stretches.push(Stretch { from: places[neighbors[at - 1]], to: places[neighbors[at]] })
+    }
+  }
+
+  stretches
+}
+
+// A date that doesn't suit a known issue's numbers is no guide to whether we own them.
+fn Census.owned_in_any_year(self, book: Book, covers: Map<Issue, Entry>) -> Fate? {
+  number = book.spine.printed.number
+  owner = try @own.spines.first_where(it => it.counted_number().meets_in_one_volume(number))
+  some(Fate.owned(covers[owner.printed]))
+}
+
+fn refuse(book: Book, fate: Fate) -> List<Refusal> {
+  book.copies.map(it => Refusal { position: it.position, fate })
 }

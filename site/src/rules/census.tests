@@ -96,6 +96,24 @@ test "a cover of ours isn't moved if that would change the count" {
   expect found.own == census([copies], []).own and found.fates[2] is :owned(_)
 }
 
+test "a cover of ours isn't moved between two whose numbers follow each other" {
+  copies = "Jan 1950, 1, 1\nMar 1950, 1, 2\nSpring 1950, , 3\nMay 1950, , 4\nSep 1950, , 9-10"
+  expect fates([copies, "Winter 1950, 1, 2-3\nDec 1950, 1, 12"], ["Feb/Mar 1950, 1, 5"])
+    == ["between"]
+}
+
+test "a known issue is set aside between two copies that it would make neighbors" {
+  copies = "Autumn 1952, 0, 10-11\nOct 1952, , 10\nJan 1953, , 11"
+  expect fates([copies], ["Oct 1952, , 34"]) == ["between"]
+}
+
+test "no known issue puts a copy out of order whose number is followed by its neighbor's" {
+  copies = "Mar 1950, 1, 3\nMay/Jun 1950, 2, 4\nSep 1950, 1, 9\nFeb 1951, , 4-5\nApr 1951, 2, 5"
+  found = census([copies, "Aug 1951, 1, 10"], ["Autumn 1950, , 10"])
+  expect found.whole.spines.all(it => it.is_in_place() or it.printed.number.first != 9)
+  expect found.whole.ghosts().all(it => it.issue.date.month() <= 1950 * 12 + 8)
+}
+
 test "a saved record that can't be read changes nothing" {
   expect Census([], [Entry { date: "1984", volume: "", number: "2" }]).fates == [:unreadable]
 }

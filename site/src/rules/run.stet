@@ -184,10 +184,12 @@ pub fn Run.with_known(self, known: [Issue]) -> Run {
   held = @spines.map(spine => spine.printed)
   issues = in_order(held + distinct(known))
   rhythms = infer_rhythms(issues)
-  spines = line_up(issues, rhythms else List.filled(issues.size, Rhythm.quarterly))
+  lined_up = line_up(issues, rhythms else List.filled(issues.size, Rhythm.quarterly))
+  spines = @keeping_pairs_in_place(lined_up)
 
   // They can change how the numbers are read, which mustn't open a gap that our copies have closed.
-  (places, unbroken) = (places_of(spines), @unbroken_stretches(spines))
+  places = places_of(spines)
+  unbroken = @unbroken_stretches(places)
   gaps = gaps_among(spines)
     .map(gap => {
       (from, to) = (places[gap.before.printed], places[gap.after.printed])
@@ -198,26 +200,40 @@ pub fn Run.with_known(self, known: [Issue]) -> Run {
   Run { gaps, repeats: find_repeats(spines, held + known), spines, has_rhythm: rhythms is not none }
 }
 
+// Two copies whose numbers follow each other bear each other out, whatever stands near them.
+fn Run.keeping_pairs_in_place(self, shelf: [Spine]) -> List<Spine> {
+  paired = Set.of(@unbroken_pairs().flat_map(((before, after)) => [before, after]))
+  standings = Map.of(@spines, spine => (spine.printed, spine.standing))
+  shelf.map(spine => {
+    if spine.is_in_place() or not paired.has(spine.printed) { return spine }
+    Spine { ..spine, standing: standings[spine.printed] }
+  })
+}
+
 pub fn places_of(spines: [Spine]) -> Map<Issue, Int> {
   Map.of(List.filled_by(spines.size, at => at), at => (spines[at].printed, at))
 }
 
-// Finds each two neighbors of this run whose numbers follow each other, with nothing wanted between
-// them. Returns where they stand on a `shelf` that has other issues too.
-pub fn Run.unbroken_stretches(self, shelf: [Spine]) -> List<Stretch> {
-  (places, neighbors) = (places_of(shelf), @spines.filter(spine => spine.is_in_place()))
+// Each two neighbors whose numbers follow each other, with nothing wanted between them.
+pub fn Run.unbroken_pairs(self) -> List<(Issue, Issue)> {
+  neighbors = @spines.filter(spine => spine.is_in_place())
   after_losses = Set.of(@gaps.filter(it => not it.ghosts.is_empty()).map(it => it.after.printed))
-  var stretches = List<Stretch>()
+  var pairs = List<(Issue, Issue)>()
   for at in 1..neighbors.size {
     (before, after) = (neighbors[at - 1], neighbors[at])
     follows = after.printed.number.first == before.printed.number.last + 1
       or after.counted_number().first == before.counted_number().last + 1
     if follows and not after_losses.has(after.printed) {
-      stretches.push(Stretch { from: places[before.printed], to: places[after.printed] })
+      pairs.push((before.printed, after.printed))
     }
   }
 
-  stretches
+  pairs
+}
+
+// Where those pairs stand on a shelf that has other issues too.
+pub fn Run.unbroken_stretches(self, places: Map<Issue, Int>) -> List<Stretch> {
+  @unbroken_pairs().map(((before, after)) => Stretch { from: places[before], to: places[after] })
 }
 
 // How many issues the spines count as.
