@@ -175,13 +175,9 @@ test "a record that's owned, set aside or repeated changes nothing" (ours: Cover
 type Whereabouts = ours | known | both | lost
 type Scheme = yearly_volumes | running_numbers | no_volumes
 
-test "an orderly monthly's known issues are wanted, with just the ghosts that copies would leave" (
-  scheme: Scheme,
-  issues: List<Whereabouts>,
-) {
-  var copies = List<Entry>(), known = List<Entry>(), lacking = List<Text>()
-
-  // The first thirteen show whether the numbers begin again.
+// A monthly from January 1950, whose first thirteen issues show whether its numbers begin again.
+fn orderly(scheme: Scheme, issues: [Whereabouts]) -> Facts {
+  var facts = Facts {}
   for at, whereabouts in List.filled(13, Whereabouts.ours) + issues {
     entry = Entry {
       date: "{month_name(at)} {1950 + at / 12}",
@@ -189,13 +185,31 @@ test "an orderly monthly's known issues are wanted, with just the ghosts that co
       number: "{1 + if scheme == :yearly_volumes { at % 12 } else { at }}",
     }
 
-    if whereabouts is :ours | :both { copies.push(entry) }
-    if whereabouts is :known | :both { known.push(entry) }
-    if whereabouts == :known { lacking.push(entry.date) }
+    if whereabouts is :ours | :both { facts.add(:held(entry)) }
+    if whereabouts is :known | :both { facts.add(:known(entry)) }
   }
 
+  facts
+}
+
+test "an orderly monthly's known issues are wanted, with just the ghosts that copies would leave" (
+  scheme: Scheme,
+  issues: List<Whereabouts>,
+) {
+  Facts { copies, known, .. } = orderly(scheme, issues)
   wants = wanted(Census(copies, known), [], always)
-  expect wants.filter(it => it is :known(_)).map(wording.due) == lacking
+  expect wants.filter(it => it is :known(_)).map(wording.due)
+    == known.filter(it => not copies.has(it)).map(it => it.date)
   expect wants.filter_map(it => if it is :ghost(ghost) { some(ghost) } else { none })
     == survey(holdings_of(copies + known).map(it => it.issue)).ghosts()
+}
+
+test "a wrong line in an orderly list, if it isn't wanted, takes no other line with it" (
+  scheme: Scheme,
+  issues: List<Whereabouts>,
+  wrong: Cover,
+) {
+  Facts { copies, known, .. } = orderly(scheme, issues)
+  census = Census(copies, known + [wrong.entry()])
+  expect census.fates[known.size] == :wanted or census.whole == Census(copies, known).whole
 }
