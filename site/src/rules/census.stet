@@ -79,10 +79,10 @@ fn unbroken_covers(run: Run) -> List<(CoverDate, Number, CoverDate, Number)> {
 
 // `alike` are our copies with their dates settled as the known issues' were.
 fn Census.owned_among(self, known: [Holding], alike: [Holding]) -> List<Refusal> {
-  printed = if alike == @holdings { alike.list() } else { @holdings + alike }
-  covers = @covers()
+  (nearby, covers) = (by_nearby_year(@holdings + alike), @covers())
   known.filter_map(record => {
-    owner = printed.first_where(it => it.issue.shares_number_with(record.issue))?.entry
+    near: read List<Holding>? = nearby.get(record.issue.date.first.year)
+    owner = near?.first_where(it => it.issue.shares_number_with(record.issue))?.entry
       else covers[(try @own.spines.first_where(it => fills_any_of(it, record.issue))).printed]
     some(Refusal { position: record.position, fate: :owned(owner) })
   })
