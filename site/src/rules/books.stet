@@ -24,6 +24,8 @@ pub fn by_nearby_year(holdings: [Holding]) -> Map<Int, List<Holding>> {
 }
 
 pub fn book_of(spine: Spine, holdings: [Holding], nearby: Map<Int, List<Holding>>) -> Book {
+  claim not result.copies.is_empty()
+
   near = nearby.get(spine.printed.date.first.year) else panic("a spine comes from a copy")
 
   // A double's copies can chain through any number of years.

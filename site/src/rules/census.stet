@@ -38,17 +38,32 @@ pub fn Census.of_copies(holdings: [Holding]) -> Census {
 
 // Each round starts afresh from the known issues that are left, so the others leave no trace.
 pub fn Census.new(copies: [Entry], known: [Entry]) -> Census {
+  // No record changes how many issues are held, or hides a copy.
+  claim result.own.held() == survey(holdings_of(copies).map(it => it.issue)).held()
+  claim every position, entry in copies {
+    if entry.problem() returns problem {
+      problem is not none or result.holdings.any(it => it.position == position)
+    }
+  }
+
+  claim result.own == survey(result.holdings.map(it => it.issue))
+  claim every own in result.own.spines {
+    any spine in result.whole.spines { spine.printed == own.printed }
+  }
+
+  // Nothing is wanted between two copies whose numbers follow each other.
+  claim result.whole == result.own or result.own.stays_unbroken_in(result.whole)
+  claim every book in result.known {
+    not result.own.closes_around(book.spine.printed, book.spine.printed, result.whole.spines)
+  }
+
   alone = Census.of_copies(holdings_of(copies))
   var fates = known.map(it => if it.problem() is none { Fate.wanted } else { Fate.unreadable })
   loop {
     positions = List.filled_by(known.size, at => Size(at)).filter(at => fates[at] == :wanted)
     if positions.is_empty() { return Census { ..alone, fates } }
 
-    all = holdings_of(copies + positions.map(at => known[at]))
-    ours = all.filter(it => it.position < copies.size)
-    theirs = all
-      .filter(it => it.position >= copies.size)
-      .map(it => Holding { ..it, position: positions[it.position - copies.size] })
+    (ours, theirs) = read_together(copies, known, positions)
     footing = alone.redated(ours)
     var refusals = footing.owned_among(theirs, ours)
     if refusals.is_empty() {
@@ -59,6 +74,29 @@ pub fn Census.new(copies: [Entry], known: [Entry]) -> Census {
 
     for refusal in refusals { fates[refusal.position] = refusal.fate }
   }
+}
+
+// Settles the dates of our copies and of the known issues at these positions by each other.
+fn read_together(
+  copies: [Entry],
+  known: [Entry],
+  positions: [Size],
+) -> (List<Holding>, List<Holding>) {
+  claim every position, entry in copies {
+    entry.problem() is not none or result.0.any(it => it.position == position)
+  }
+
+  entries = copies + positions.map(at => known[at])
+  all = holdings_of(entries)
+  prove every position, entry in copies {
+    entries[position] == entry
+      and (entry.problem() is not none or all.any(it => it.position == position))
+  }
+
+  theirs = all
+    .filter(it => it.position >= copies.size)
+    .map(it => Holding { ..it, position: positions[it.position - copies.size] })
+  (all.filter(it => it.position < copies.size), theirs)
 }
 
 // Known issues can show which end of its year a cover of ours is from. It isn't moved if that would
@@ -91,6 +129,14 @@ fn Census.owned_among(self, known: [Holding], alike: [Holding]) -> List<Refusal>
 fn Census.covers(self) -> Map<Issue, Entry> { Map.of(@holdings, it => (it.issue, it.entry)) }
 
 fn Census.with_known(self, known: [Holding]) -> Census {
+  claim result.holdings == @holdings and result.own == @own
+  claim @own.stays_unbroken_in(result.whole)
+  claim every own in @own.spines {
+    any spine in result.whole.spines { spine.printed == own.printed }
+  }
+
+  claim every book in result.known { not book.copies.is_empty() }
+
   issues = known.map(it => it.issue)
   (whole, entered, nearby) = (@own.with_known(issues), Set.of(issues), by_nearby_year(known))
   var books = List<Book>()
@@ -103,20 +149,35 @@ fn Census.with_known(self, known: [Holding]) -> Census {
   Census { ..self, whole, known: books }
 }
 
-fn Census.refusals(self) -> List<Refusal> {
-  (covers, places) = (@covers(), places_of(@whole.spines))
-  ours = @whole.spines.filter(spine => covers.has(spine.printed))
+// The known issues that stand between two copies whose numbers follow each other.
+fn Census.intruders(self, ours: [Spine], covers: Map<Issue, Entry>) -> List<Refusal> {
+  claim every book in @known {
+    if result.is_empty() and not book.copies.is_empty() {
+      not @own.closes_around(book.spine.printed, book.spine.printed, @whole.spines)
+    }
+  }
 
   // Known issues can clear a copy of its flag, and so give it a neighbor.
+  places = places_of(@whole.spines)
   unbroken = @own.unbroken_stretches(places) + stretches_in_sequence(ours, places)
-  intruders = @known.flat_map(book => {
+  var refusals = List<Refusal>()
+  for book in @known {
     place = places[book.spine.printed]
-    around = unbroken.first_where(it => it.from < place < it.to) else return []
+    around = unbroken.first_where(it => it.from < place < it.to) else continue
     (before, after) = (@whole.spines[around.from].printed, @whole.spines[around.to].printed)
-    refuse(book, @owned_in_any_year(book, covers) else :between(covers[before], covers[after]))
-  })
+    fate = @owned_in_any_year(book, covers) else Fate.between(covers[before], covers[after])
+    refusals.append(refuse(book, fate))
+  }
+
+  refusals
+}
+
+fn Census.refusals(self) -> List<Refusal> {
+  covers = @covers()
+  ours = @whole.spines.filter(spine => covers.has(spine.printed))
 
   // An intruder can put its neighbors out of order, so they're only judged once it has gone.
+  intruders = @intruders(ours, covers)
   if not intruders.is_empty() { return intruders }
   @known.flat_map(book => {
     if ours.first_where(it => fills_any_of(it, book.spine.counted())) is some(owner) {

@@ -177,6 +177,8 @@ pub fn Gap.between(before: Spine, after: Spine, strays: Size, habit: Habit, shel
 
 // The same gap, where something else has shown that nothing is missing from it.
 pub fn Gap.closed(self) -> Gap {
+  claim result.ghosts.is_empty()
+
   if @ghosts.is_empty() { return self }
   follows = @after.printed.number.first == @before.printed.number.last + 1
   numbering = if follows { Numbering { step: :unbroken } } else { @numbering }

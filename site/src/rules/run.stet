@@ -179,8 +179,38 @@ fn gaps_among(spines: [Spine]) -> List<Gap> {
 // From one place on a shelf to a later one.
 pub data Stretch { from: Int, to: Int }
 
+// Whether, on the shelf, the first of some unbroken pair stands before `to` and its second after
+// `from`.
+pub spec fn Run.closes_around(self, from: Issue, to: Issue, shelf: [Spine]) -> Bool {
+  any pair in @unbroken_pairs() {
+    stands_before(pair.0, to, shelf) and stands_before(from, pair.1, shelf)
+  }
+}
+
+spec fn stands_before(one: Issue, other: Issue, shelf: [Spine]) -> Bool {
+  places = places_of(shelf)
+  places.get(one) is some(earlier) and places.get(other) is some(later) and earlier < later
+}
+
+// Whether no gap of the other run has a ghost, if it reaches in between an unbroken pair of this
+// one.
+pub spec fn Run.stays_unbroken_in(self, other: Run) -> Bool {
+  every gap in other.gaps {
+    gap.ghosts.is_empty() or not @closes_around(gap.before.printed, gap.after.printed, other.spines)
+  }
+}
+
 // The run with some known issues among its spines, none of which is a duplicate of one of those.
 pub fn Run.with_known(self, known: [Issue]) -> Run {
+  claim every own in @spines {
+    any spine in result.spines { spine.printed == own.printed }
+  }
+
+  claim @stays_unbroken_in(result)
+  claim every gap in result.gaps {
+    every ghost in gap.ghosts { not is_shelved(ghost.issue, result.spines) }
+  }
+
   held = @spines.map(spine => spine.printed)
   issues = in_order(held + distinct(known))
   rhythms = infer_rhythms(issues)
@@ -190,13 +220,17 @@ pub fn Run.with_known(self, known: [Issue]) -> Run {
   // They can change how the numbers are read, which mustn't open a gap that our copies have closed.
   places = places_of(spines)
   unbroken = @unbroken_stretches(places)
-  gaps = gaps_among(spines)
-    .map(gap => {
-      (from, to) = (places[gap.before.printed], places[gap.after.printed])
-      is_closed = not gap.ghosts.is_empty() and unbroken.any(it => from < it.to and it.from < to)
-      if is_closed { gap.closed() } else { gap }
-    })
-    .filter(gap => gap.is_finding())
+  all_gaps = gaps_among(spines).map(gap => {
+    (from, to) = (places[gap.before.printed], places[gap.after.printed])
+    is_closed = not gap.ghosts.is_empty() and unbroken.any(it => from < it.to and it.from < to)
+    if is_closed { gap.closed() } else { gap }
+  })
+
+  prove every gap in all_gaps {
+    every ghost in gap.ghosts { not is_shelved(ghost.issue, spines) }
+  }
+
+  gaps = all_gaps.filter(gap => gap.is_finding())
   Run { gaps, repeats: find_repeats(spines, held + known), spines, has_rhythm: rhythms is not none }
 }
 
@@ -211,11 +245,24 @@ fn Run.keeping_pairs_in_place(self, shelf: [Spine]) -> List<Spine> {
 }
 
 pub fn places_of(spines: [Spine]) -> Map<Issue, Int> {
+  claim every spine in spines {
+    result.get(spine.printed) is some(at) and spines.get(at)?.printed == spine.printed
+  }
+
   Map.of(List.filled_by(spines.size, at => at), at => (spines[at].printed, at))
 }
 
 // Each two neighbors whose numbers follow each other, with nothing wanted between them.
 pub fn Run.unbroken_pairs(self) -> List<(Issue, Issue)> {
+  spec placed = @spines.filter(spine => spine.is_in_place())
+  claim every at in 1..placed.size {
+    (before, after) = (placed[at - 1].printed, placed[at].printed)
+    has_losses = any gap in @gaps { gap.after.printed == after and not gap.ghosts.is_empty() }
+    if after.number.first == before.number.last + 1 and not has_losses {
+      result.has((before, after))
+    }
+  }
+
   neighbors = @spines.filter(spine => spine.is_in_place())
   after_losses = Set.of(@gaps.filter(it => not it.ghosts.is_empty()).map(it => it.after.printed))
   var pairs = List<(Issue, Issue)>()
@@ -238,6 +285,9 @@ pub fn Run.unbroken_stretches(self, places: Map<Issue, Int>) -> List<Stretch> {
 
 // How many issues the spines count as.
 pub fn Run.held(self) -> Int {
+  claim result
+    == range_list(0, @spines.size).sum(at => @spines[at].printed.number.width() - @repeats[at].size)
+
   List.filled_by(@spines.size, at => @spines[at].printed.number.width() - @repeats[at].size).sum()
 }
 

@@ -85,6 +85,23 @@ pub fn Want.count(self) -> Int {
 }
 
 pub fn wanted(census: Census, marks: [Mark], span: Span) -> List<Want> {
+  // A mark takes just the ghosts that it covers off the list, and never a known issue.
+  claim every gap in census.whole.gaps {
+    every ghost in gap.ghosts {
+      result.has(:ghost(ghost))
+        == (span.has(ghost.issue.date) and not marks.any(mark => mark.covers(ghost)))
+    }
+  }
+
+  claim every book in census.known {
+    result.has(:known(book)) == span.has(book.spine.printed.date)
+  }
+
+  // Each is listed just once, and nothing else is.
+  claim result.size
+    == ghosts_in(census.whole, span).count(ghost => not marks.any(mark => mark.covers(ghost)))
+      + census.known.count(book => span.has(book.spine.printed.date))
+
   ghosts = ghosts_in(census.whole, span)
     .filter(ghost => not marks.any(mark => mark.covers(ghost)))
     .map(it => Want.ghost(it))
@@ -122,6 +139,9 @@ pub fn Tally.new(census: Census, marks: [Mark], span: Span) -> Tally {
       0
     }
   })
+
+  // Neither a mark nor a known issue has any part in what the whole run holds.
+  claim if run.spines.all(spine => span.has(spine.printed.date)) { result.held == run.held() }
 
   claim result.missing == wanted(census, marks, span).sum(want => want.count())
 
