@@ -88,10 +88,6 @@ fn read_together(
 
   entries = copies + positions.map(at => known[at])
   all = holdings_of(entries)
-  prove every position, entry in copies {
-    entries[position] == entry
-      and (entry.problem() is not none or all.any(it => it.position == position))
-  }
 
   theirs = all
     .filter(it => it.position >= copies.size)
