@@ -67,6 +67,11 @@ test "known issues between numbers that follow each other are set aside, though 
   expect fates([before, after], ["Jan 1951, 3, 1\nFeb 1951, 3, 2"]) == ["between", "between"]
 }
 
+test "numbers with a whole volume between them don't follow each other" {
+  expect fates(["Jul 1950, 1, 7\nAug 1952, 3, 8"], ["Jan 1951, 2, 1\nFeb 1951, 2, 2"])
+    == ["wanted", "wanted"]
+}
+
 test "known issues elsewhere open no gap between numbers that follow each other" {
   (after, known) = each(
     ("Nov 1951, 3, 11", "Jan 1952, 4, 1\nFeb 1952, 4, 2"),

@@ -45,6 +45,17 @@ pub fn Number.is_followed_by(self, next: Number) -> Bool {
   @volume == next.volume and next.first == @last + 1
 }
 
+// Whether the other has the next issue number, in this volume or the next.
+pub fn Number.runs_on_to(self, next: Number) -> Bool {
+  claim result
+    == (next.first - @last == 1
+      and if @volume is some(from) and next.volume is some(to) { to == from or to == from + 1 })
+
+  if next.first != @last + 1 { return false }
+  (some(from), some(to)) = (@volume, next.volume) else return true
+  from <= to <= from + 1
+}
+
 // Whether it takes more than a whole volume to get from this number to the later one.
 pub fn Number.is_a_volume_behind(self, later: Number) -> Bool {
   (some(from), some(to)) = (@volume, later.volume) else return false

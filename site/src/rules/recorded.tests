@@ -9,6 +9,7 @@ import ./marks { Mark }
 import ./paste { read_lines }
 import ./run { survey }
 import ./span { Span, Tally, wanted }
+import ./spines { Spine }
 import ./spreadsheet { to_csv }
 import ./wording
 
@@ -212,4 +213,33 @@ test "a wrong line in an orderly list, if it isn't wanted, takes no other line w
   Facts { copies, known, .. } = orderly(scheme, issues)
   census = Census(copies, known + [wrong.entry()])
   expect census.fates[known.size] == :wanted or census.whole == Census(copies, known).whole
+}
+
+type Slip = Int where -3 <= it <= 3
+
+test "a library's whole list wants just what we lack, though a copy of ours has the wrong year" (
+  has_running_numbers: Bool,
+  lost: List<Month>,
+  misdated: Month,
+  slip: Slip,
+) {
+  scheme: Scheme = if has_running_numbers { :running_numbers } else { :yearly_volumes }
+  library = orderly(scheme, List.filled(23, Whereabouts.ours)).copies
+  places = List.filled_by(36, at => at)
+  copies = places.filter(at => at == misdated or not lost.has(at)).map(at => {
+    year = 1950 + at / 12 + (if at == misdated { slip } else { 0 })
+    Entry { ..library[at], date: "{month_name(at)} {year}" }
+  })
+
+  // README.md has the limits: our copies alone may believe a wrong year or take it for a misprint,
+  // or may show the numbers running on across a year's losses.
+  alone = Census(copies, []).own
+  flagged = alone.spines.filter(it => it.standing != :in_sequence)
+  if slip != 0 and flagged is not [Spine { standing: :stray | :misdated(_), .. }] { return }
+  if alone.unbroken_pairs().any(((before, after)) => before.months_from(after) > 1) { return }
+
+  wants = wanted(Census(copies, library), [], always)
+  expect wants.map(wording.due)
+    == places.filter(at => at != misdated and lost.has(at)).map(at => library[at].date)
+  expect wants.all(it => it is :known(_))
 }

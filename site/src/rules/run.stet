@@ -258,9 +258,7 @@ pub fn Run.unbroken_pairs(self) -> List<(Issue, Issue)> {
   claim every at in 1..placed.size {
     (before, after) = (placed[at - 1].printed, placed[at].printed)
     has_losses = any gap in @gaps { gap.after.printed == after and not gap.ghosts.is_empty() }
-    if after.number.first == before.number.last + 1 and not has_losses {
-      result.has((before, after))
-    }
+    if before.number.runs_on_to(after.number) and not has_losses { result.has((before, after)) }
   }
 
   neighbors = @spines.filter(spine => spine.is_in_place())
@@ -268,8 +266,8 @@ pub fn Run.unbroken_pairs(self) -> List<(Issue, Issue)> {
   var pairs = List<(Issue, Issue)>()
   for at in 1..neighbors.size {
     (before, after) = (neighbors[at - 1], neighbors[at])
-    follows = after.printed.number.first == before.printed.number.last + 1
-      or after.counted_number().first == before.counted_number().last + 1
+    follows = before.printed.number.runs_on_to(after.printed.number)
+      or before.counted_number().runs_on_to(after.counted_number())
     if follows and not after_losses.has(after.printed) {
       pairs.push((before.printed, after.printed))
     }
