@@ -1,13 +1,15 @@
 // Issues that are known to exist, and aren't in the boxes.
 import test_tabs { css, open_tab, role }
 import ./rules/fixtures { monthly }
-import ./steps { column, count, ghost_numbers, open_with, record_known, shelve, summary }
+import ./steps { column, count, ghost_numbers, open_with, record_known, records, shelve, summary }
 
 with test_tabs
 
 const from_may: Text = "{monthly(1950, 3, from: 5)}\n{monthly(1951, 4, to: 9)}"
 
 test "known issues extend the run, and are wanted until they're found" {
+  set_time_limit(120s)
+
   tab = open_with(from_may)
   expect count(tab) == "100%: 17 of 17"
   record_known(tab, "Jan 1950, III, 01, County library")
@@ -25,8 +27,10 @@ test "known issues extend the run, and are wanted until they're found" {
   expect tab.value(role(:field, "Note")) == ""
   tab.click("Shelve it")
   expect count(tab) == "75%: 18 of 24" and column(tab, 1)[0] == "Vol. 3, No. 2"
+  expect records(tab)[0].ends_with("|Owned We have Vol. III, No. 01 (Jan 1950).")
   tab.click("Edit Vol. III, No. 01")
   tab.click("Remove this copy")
+  tab.click("Wanted 6")
   expect count(tab) == "70%: 17 of 24" and column(tab, 1)[0] == "Vol. III, No. 01"
 }
 

@@ -2,7 +2,7 @@
 import test_tabs { BrowserTab, css, open_tab, role }
 import ./rules/fixtures { monthly }
 import ./steps {
-  column, count, ghost_numbers, mark_issue, mark_span, open_with, record_known, shelve,
+  column, count, ghost_numbers, mark_issue, mark_span, open_with, record_known, records, shelve,
 }
 
 with test_tabs
@@ -70,6 +70,7 @@ test "one of a weekly's issues is marked, and then turns up" {
   expect column(tab, 1) == ["Vol. 1, No. 6"] and column(tab, 2) == ["11 February 1950"]
   shelve(tab, "4 Feb 1950, 1, 5")
   expect count(tab) == "91%: 11 of 12" and cards(tab).is_empty()
+  expect records(tab)[0].contains("|Contradicted Vol. 1, No. 5 (4 Feb 1950)")
 }
 
 test "a card's mark can be changed or removed" {
