@@ -35,7 +35,7 @@ test "ghosts outside a mark's months are still wanted, and Undo takes the mark a
   expect count(tab) == "95%: 57 of 60"
   expect column(tab, 1) == ["Vol. 3, No. 10", "Vol. 3, No. 11", "Vol. 3, No. 12"]
   tab.click("Ask the neighbors")
-  expect tab.count(css(".poster li")) == 3
+  expect tab.texts(css(".poster li")) == ["Vol. 3, Nos. 10 to 12 October 1939 to December 1939"]
   tab.click("Close")
   tab.click("Undo")
   expect count(tab) == "43%: 57 of 132"

@@ -66,7 +66,7 @@ test "a long notice runs on past its first sheet, with no line cut off or covere
   expect tab.bounding_box(css("html")).height <= notice.height
 
   lines = tab.bounding_boxes(css(".poster li"))
-  expect lines.size == 89
+  expect lines.size == 75
   for at, line in lines {
     expect notice.x <= line.x and line.x + line.width <= notice.x + notice.width
     expect notice.y <= line.y and bottom_of(line) <= bottom_of(notice)

@@ -21,9 +21,10 @@
 
 .poster p { margin: 0.2rem 0; font-size: 1.2rem; text-align: center }
 .poster ul { margin: 1rem 0 0; padding: 1rem 0 0; border-top: 1px solid; columns: 16rem; column-gap: 2.5rem }
-.poster li { display: flex; justify-content: space-between; gap: 1rem; margin: 0; border-bottom: 1px dotted #0004; break-inside: avoid }
-.poster li b { flex: none; max-width: 60% }
-.poster li span { text-align: end }
+
+/* A date that doesn't fit beside its numbers goes under them, where it has the whole width. */
+.poster li { display: flex; flex-wrap: wrap; column-gap: 1rem; margin: 0; border-bottom: 1px dotted #0004; break-inside: avoid }
+.poster li span { flex: auto; text-align: end; text-wrap: balance }
 
 @media print {
   .notice { width: 100% }

@@ -4,8 +4,8 @@ import widgets/dialog
 import widgets/toasts
 import ../browsing
 import ../collection
+import ../rules/notice_lines { lines_for }
 import ../rules/span { Want }
-import ../rules/wording
 
 const plea = "Is one in your attic? We'd be glad to borrow it."
 
@@ -26,18 +26,14 @@ fn appeal(wants: [Want]) -> Text {
   "We're missing {count.with_noun("issue", "issues")} of {name} from {browsing.selected.describe()}."
 }
 
-fn number_of(want: Want) -> Text {
-  number = wording.numbers_of(want)
-  is_guess = want is :ghost(ghost) and ghost.evidence == :number_unsure
-  if is_guess { "{number} (or thereabouts)" } else { number }
-}
-
 pub view Notice(wants: List<Want>, on.close) {
+  live lines = lines_for(wants, collection.shelf.items)
+
   action copy_text() {
     skip if running
 
-    lines = wants.map(want => "- {number_of(want)}: {wording.due(want)}").join("\n")
-    if await Clipboard.write("{appeal(wants)} {plea}\n\n{lines}\n\n{collection.contact}".trim()) {
+    list = @lines.map(line => "- {line.numbers()}: {line.date()}").join("\n")
+    if await Clipboard.write("{appeal(wants)} {plea}\n\n{list}\n\n{collection.contact}".trim()) {
       toasts.show("Copied.", kind: :success)
     } else {
       toasts.show("This browser wouldn't copy it.", kind: :error)
@@ -66,8 +62,8 @@ pub view Notice(wants: List<Want>, on.close) {
       <p><i>{plea}</i></p>
       <p><b>{collection.contact}</b></p>
       <ul>
-        for at, want in wants key at {
-          <li><b>"{number_of(want)} "</b><span>{wording.due(want)}</span></li>
+        for at, line in @lines key at {
+          <li><b>"{line.numbers()} "</b><span>{line.date()}</span></li>
         }
       </ul>
     </article>
