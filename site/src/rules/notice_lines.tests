@@ -1,8 +1,10 @@
 import ./census { Census }
 import ./dates { month_index, month_name }
+import ./entries { Entry }
 import ./fixtures { entries_in, monthly }
 import ./layout { lay_out }
 import ./marks { Mark }
+import ./recorded { Covers, Markings, Month, entries_of, marks_on }
 import ./span { Span, wanted }
 
 const always = Span.of_years(1700, 2099)
@@ -75,6 +77,8 @@ test "neither a pause nor a record that's set aside ends a row" {
   known = ["Apr 1950, 1, 4\nOct 1950, 1, 5\nNov 1950, 1, 6"]
   expect notice([monthly(1950, 1, to: 3)], known: known)
     == ["Vol. 1, Nos. 4 to 6: April 1950 to November 1950"]
+  expect notice([yearly(1949)], known: ["Jan 1950, , 1\nFeb 1950, , 2\nMar 1951, , 3"])
+    == ["Nos. 1 to 3: January 1950 to March 1951"]
   expect notice([monthly(1950, 1, to: 3), monthly(1950, 1, from: 9)], known: ["Jun 1950, 7, 40"])
     == ["Vol. 1, Nos. 4 to 8: April 1950 to August 1950"]
 }
@@ -121,4 +125,73 @@ test "a known issue that writes the volume in another way begins a new row" {
     "Vol. III, Nos. 1 to 4: January 1950 to April 1950",
     "Vol. 3, Nos. 5 to 7: May 1950 to July 1950",
   ]
+}
+
+// The volume and each number that a neighbor would take a line to ask for.
+fn asked_by(line: Str) -> List<(Text, Int)> {
+  (volume, some(issues)) = line.cut_text("No") else panic("a line has a number")
+  figures = issues.replace("-", " ").words().list().filter_map(word => word.to_int())
+  (first, last) = (figures[0], figures[figures.size - 1])
+  List.filled_by(last - first + 1, at => (Text(volume), first + at))
+}
+
+test "read back, the lines ask for just what the wanted list does, in its order" (
+  ours: Covers,
+  theirs: Covers,
+  markings: Markings,
+  from: Month,
+) {
+  census = Census(entries_of(ours), entries_of(theirs))
+  marks = marks_on(census, markings)
+  for span in [always, always.starting(month_index(1950, 1) + from)] {
+    wants = wanted(census, marks, span)
+    lines = lines_for(wants, lay_out(census, marks: marks).items)
+    expect lines.flat_map(line => asked_by(line.numbers()))
+      == wants.flat_map(want => asked_by(wording.numbers_of(want)))
+  }
+}
+
+type Whereabouts = ours | known | lost | unprinted
+type Spell { whereabouts: Whereabouts, months: Int where 1 <= it <= 13 }
+type Spells = List<Spell> where it.size <= 8
+
+fn share_a_row(one: Want, next: Want, unwanted_months: [Int]) -> Bool {
+  (before, after) = (asked_by(wording.numbers_of(one))[0], asked_by(wording.numbers_of(next))[0])
+  after == (before.0, before.1 + 1)
+    and not [one, next].any(it => wording.evidence_for(it).ends_with("unsure"))
+    and not unwanted_months.any(it => one.issue().date.month() < it < next.issue().date.month())
+}
+
+// The model goes by the ticket's words and by the dates, and knows nothing of the shelf.
+test "an orderly monthly's rows end just where a slow model's do" (
+  has_volumes: Bool,
+  spells: Spells,
+) {
+  opening = List.filled(36, Whereabouts.ours)
+  history = opening + spells.flat_map(it => List.filled(it.months, it.whereabouts)) + opening
+  var copies = List<Entry>(), known = List<Entry>(), marks = List<Mark>()
+  for at, whereabouts in history {
+    volume = if has_volumes { "{at / 12 + 1}" } else { "" }
+    entry = Entry { date: "{month_name(at)} {1950 + at / 12}", volume, number: "{at % 12 + 1}" }
+    month = month_index(1950, 1) + at
+    match whereabouts {
+      :ours => copies.push(entry)
+      :known => known.push(entry)
+      :unprinted => marks.push(Mark { subject: :months(Span { from: month, to: month }) })
+      :lost => {}
+    }
+  }
+
+  census = Census(copies, known)
+  wants = wanted(census, marks, always)
+  unwanted = census.holdings.map(it => it.issue.date.month())
+    + census.whole.ghosts().filter(it => not wants.has(:ghost(it))).map(it => it.issue.date.month())
+  var rows = List<List<Want>>()
+  for at, want in wants {
+    if at == 0 or not share_a_row(wants[at - 1], want, unwanted) { rows.push([]) }
+    rows[rows.size - 1].push(want)
+  }
+
+  expect lines_for(wants, lay_out(census, marks: marks).items).map(line => line.wants)
+    == rows.flat_map(row => if row.size < 3 { row.map(it => List.filled(1, it)) } else { [row] })
 }

@@ -15,15 +15,15 @@ import ./wording
 
 const always = Span.of_years(1700, 2099)
 
-type Month = Int where 0 <= it < 36
+pub type Month = Int where 0 <= it < 36
 type Small = Int where 0 <= it < 6
 type Dating = day | month | two_months | season
 type Volume = blank | of_its_year | other(Small)
 type Numbering = of_its_month | running | other(Small)
 
 // With few months and numbers, covers often have to do with each other.
-type Cover { at: Month, dating: Dating, volume: Volume, numbering: Numbering, is_double: Bool }
-type Covers = List<Cover> where it.size <= 14
+pub type Cover { at: Month, dating: Dating, volume: Volume, numbering: Numbering, is_double: Bool }
+pub type Covers = List<Cover> where it.size <= 14
 
 fn Cover.entry(self) -> Entry {
   (month, year) = (month_name(@at), 1950 + @at / 12)
@@ -49,16 +49,16 @@ fn Cover.entry(self) -> Entry {
   Entry { date, volume, number: if @is_double { "{first}-{first + 1}" } else { "{first}" } }
 }
 
-fn entries_of(covers: [Cover]) -> List<Entry> { covers.map(cover => cover.entry()) }
+pub fn entries_of(covers: [Cover]) -> List<Entry> { covers.map(cover => cover.entry()) }
 
 fn books_of(layout: Layout) -> List<Book> {
   layout.items.filter_map(it => if it.thing is :book(book) { some(book) } else { none })
 }
 
-type Marking = months(Month, Month) | ghost(u8)
-type Markings = List<Marking> where it.size <= 4
+pub type Marking = months(Month, Month) | ghost(u8)
+pub type Markings = List<Marking> where it.size <= 4
 
-fn marks_on(census: Census, markings: [Marking]) -> List<Mark> {
+pub fn marks_on(census: Census, markings: [Marking]) -> List<Mark> {
   ghosts = census.whole.ghosts()
   markings.filter_map(marking => match marking {
     :months(one, other) => some(Mark {
