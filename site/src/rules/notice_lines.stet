@@ -1,6 +1,6 @@
 // Shortens the wanted list for the notice, by putting each row of issues on one line.
 import ./issues { Issue }
-import ./layout { Item, Thing }
+import ./layout { Item }
 import ./numbers { Number, issue_words, unlabeled, volume_words }
 import ./span { Want }
 import ./wording
@@ -12,20 +12,63 @@ pub data Line { wants: List<Want> } where wants.size > 0
 
 // `shelf` has every one of the wants, among whatever else stands there.
 pub fn lines_for(wants: [Want], shelf: [Item]) -> List<Line> {
-  rows_of(wants, unwanted_before(shelf)).flat_map(row => {
+  // Every wanted issue is on just one line, in order, and nothing else is.
+  claim result.flat_map(line => line.wants) == wants
+
+  claim every line in result { line.wants.size != 2 and is_row(line.wants) }
+
+  // Nobody is asked for a number between a line's ends unless it's wanted.
+  claim every line in result { fills_its_range(line.wants) }
+
+  // No line reaches across a copy of ours, or an issue that was never printed.
+  claim every line in result {
+    every at in 1..line.wants.size { stand_together(line.wants[at - 1], line.wants[at], shelf) }
+  }
+
+  rows = rows_of(wants, unwanted_before(shelf))
+  prove every row in rows {
+    every at in 1..row.size { stand_together(row[at - 1], row[at], shelf) }
+  }
+
+  var lines = List<Line>()
+  for at, row in rows {
+    invariant lines.flat_map(line => line.wants) == rows[..at].flat_map(it => it)
+
     if row.size >= shortest_row {
-      [Line { wants: row }]
+      proof row_fills_its_range(row)
+      lines.push(Line { wants: row })
     } else {
-      row.map(it => Line { wants: [it] })
+      for done, want in row {
+        invariant lines.flat_map(line => line.wants) == rows[..at].flat_map(it => it) + row[..done]
+
+        lines.push(Line { wants: [want] })
+      }
     }
-  })
+  }
+
+  lines
 }
 
 fn rows_of(wants: [Want], passed: Map<Issue, Int>) -> List<List<Want>> {
+  claim result.flat_map(it => it) == wants
+  claim every row in result { row.size > 0 and is_row(row) }
+  claim every row in result {
+    every at in 1..row.size {
+      passed.get(row[at].issue()) is some(count) and passed.get(row[at - 1].issue()) == count
+    }
+  }
+
   var rows = List<List<Want>>()
-  for want in wants {
+  for done, want in wants {
+    invariant rows.flat_map(it => it) == wants[..done]
+
+    spec before = rows
     if edit rows.last() is some(row) and carries_on(row, want, passed) {
       row.push(want)
+      spec (earlier, last) = (before[..before.size - 1], before[before.size - 1])
+      proof flat_map_join(earlier, [last], it => it)
+      proof flat_map_join(earlier, [last + [want]], it => it)
+      prove identical(before, earlier + [last]) and identical(rows, earlier + [last + [want]])
     } else {
       rows.push([want])
     }
@@ -47,6 +90,12 @@ fn carries_on(row: [Want], next: Want, passed: Map<Issue, Int>) -> Bool {
 
 // For each wanted issue, how many things stand before it that are owned or were never printed.
 fn unwanted_before(shelf: [Item]) -> Map<Issue, Int> {
+  claim every issue, count in result {
+    any at in 0..shelf.size {
+      shows(shelf[at], issue) and count == shelf[..at].count(is_unwanted)
+    }
+  }
+
   var passed = Map<Issue, Int>(), count = 0
   for item in shelf {
     match item.thing {
@@ -105,3 +154,59 @@ pub fn Line.date(self) -> Text {
   first = wording.due(@wants[0])
   if @wants.size == 1 { first } else { "{first} to {wording.due(@wants[@wants.size - 1])}" }
 }
+
+spec fn on_cover(want: Want) -> Number {
+  match want {
+    :ghost(ghost) => ghost.issue.number
+    :known(book) => book.spine.printed.number
+  }
+}
+
+// The issues have one volume, or none, and numbers that follow each other. One whose number or
+// date is unsure is alone.
+spec fn is_row(wants: [Want]) -> Bool {
+  (every at in 1..wants.size {
+    (before, after) = (on_cover(wants[at - 1]), on_cover(wants[at]))
+    after.volume == before.volume and after.first == before.last + 1
+  })
+    and every want in wants {
+      if want is :ghost(ghost) and wants.size > 1 { ghost.evidence is :clear | :volume_end }
+    }
+}
+
+spec fn fills_its_range(wants: [Want]) -> Bool {
+  (from, to) = (on_cover(wants[0]), on_cover(wants[wants.size - 1]))
+  every number in from.first..=to.last {
+    any want in wants {
+      on_cover(want).volume == from.volume and on_cover(want).first <= number <= on_cover(want).last
+    }
+  }
+}
+
+proof fn row_fills_its_range(wants: [Want]) {
+  require wants.size > 0 and is_row(wants)
+  claim fills_its_range(wants)
+
+  if wants.size > 1 { row_fills_its_range(wants[..wants.size - 1]) }
+}
+
+// Both are on the shelf, with the same number of unwanted things before them.
+spec fn stand_together(one: Want, other: Want, shelf: [Item]) -> Bool {
+  any here in 0..shelf.size {
+    any there in 0..shelf.size {
+      shows(shelf[here], one.issue())
+        and shows(shelf[there], other.issue())
+        and shelf[..here].count(is_unwanted) == shelf[..there].count(is_unwanted)
+    }
+  }
+}
+
+spec fn shows(item: Item, issue: Issue) -> Bool {
+  match item.thing {
+    :ghost(ghost, _) => ghost.issue == issue
+    :known(book) => book.spine.counted() == issue
+    else => false
+  }
+}
+
+spec fn is_unwanted(item: Item) -> Bool { item.thing is :book(_) | :unprinted(_) }
