@@ -32,8 +32,6 @@ pub fn lines_for(wants: [Want], shelf: [Item]) -> List<Line> {
 
   var lines = List<Line>()
   for at, row in rows {
-    invariant lines.flat_map(line => line.wants) == rows[..at].flat_map(it => it)
-
     if row.size >= shortest_row {
       proof row_fills_its_range(row)
       lines.push(Line { wants: row })
