@@ -1,9 +1,13 @@
 // Helpers that let a test write its copies as a volunteer would.
 import ./census { Census }
-import ./dates { month_name }
+import ./dates { Season, month_name }
 import ./entries { Entry, Holding, holdings_of }
 import ./issues { Issue }
+import ./layout { lay_out }
+import ./marks { Mark }
 import ./paste { read_lines }
+import ./span { Span, Tally, wanted }
+import ./wording
 
 pub fn entries_in(lines: [Str]) -> List<Entry> {
   entries = read_lines(lines.join("\n")).map(line => line.entry)
@@ -59,4 +63,42 @@ pub fn census_of(issues: [Issue]) -> Census {
     entry,
     issue: issues[at],
   }))
+}
+
+// Dates in a row, from the first of `year`. A winter gives the year that it closes.
+pub fn seasons_from(year: Int, count: Int) -> List<Text> {
+  List.filled_by(count, at => "{Season.all[at % 4].title} {year + at / 4}")
+}
+
+pub fn months_from(year: Int, count: Int) -> List<Text> {
+  List.filled_by(count, at => "{month_name(at)} {year + at / 12}")
+}
+
+// A line for each date, with `length` numbers to a volume.
+pub fn in_volumes(dates: [Text], length: Int) -> List<Text> {
+  List.filled_by(dates.size, at => "{dates[at]}, {at / length + 1}, {at % length + 1}")
+}
+
+// What the page says of the whole run. `copies` is the count on that tab.
+pub data Report {
+  count: Text,
+  copies: Int,
+  wanted: List<Text> = [],
+  pauses: Int = 0,
+  mistakes: Int = 0,
+}
+
+pub fn report_on(lines: [Text], known: [Text] = [], marks: [Mark] = []) -> Report {
+  census = Census(entries_in([lines.join("\n")]), entries_in([known.join("\n")]))
+  shelf = lay_out(census, marks: marks)
+  years = shelf.years()
+  whole = Span.of_years(years[0].number, years[years.size - 1].number)
+  tally = Tally(census, marks, whole)
+  Report {
+    count: "{tally.held} of {tally.expected()}",
+    copies: census.holdings.count(it => whole.has(it.issue.date)),
+    wanted: wanted(census, marks, whole).map(it => "{wording.numbers_of(it)}: {wording.due(it)}"),
+    pauses: shelf.pauses_in(whole).size,
+    mistakes: shelf.mistakes_in(whole).size,
+  }
 }
