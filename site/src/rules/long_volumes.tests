@@ -1,6 +1,12 @@
 // Papers whose volumes last more than a year.
+import time { Date }
 import ./census { Census }
+import ./dates { CoverDate }
 import ./fixtures { Report, entries_in, in_volumes, months_from, report_on, seasons_from }
+import ./issues { Issue }
+import ./numbers { Number }
+import ./rhythm { Rhythm }
+import ./run { survey }
 import ./span { Span, wanted }
 import ./wording
 
@@ -52,4 +58,62 @@ test "a pause between two-year volumes wants nothing, whether or not the numbers
   for lines in [in_volumes(dates, 8), running] {
     expect report_on(lines) == Report { count: "40 of 40", copies: 40, pauses: 1 }
   }
+}
+
+type Years = Int where 1 <= it <= 3
+type Pause = Int where 0 <= it <= 7
+
+// A loss begins at any issue, and takes up to two volumes' worth.
+type Loss { from: u16, issues: u16 }
+type Losses = List<Loss> where it.size <= 3
+
+// Six volumes, of which the first and the last two are whole. The last comes after `paused_years`.
+type Paper { rhythm: Rhythm, years_to_a_volume: Years, runs_on: Bool, paused_years: Pause }
+
+fn Paper.length(self) -> Int { @years_to_a_volume * @rhythm.per_year }
+
+fn Paper.issue(self, at: Int) -> Issue {
+  start = Date.of(1920, 1, 10) else panic("that's a date")
+  periods = at + (if at >= 5 * @length() { @paused_years * @rhythm.per_year } else { 0 })
+  day = if @rhythm.months == 0 {
+    start.plus_days(periods * @rhythm.days)
+  } else {
+    start.plus_months(periods * @rhythm.months)
+  }
+
+  number = Number.single(at / @length() + 1, 1 + if @runs_on { at } else { at % @length() })
+  Issue { date: CoverDate.on(day else panic("it's in range")), number }
+}
+
+fn Paper.is_lost(self, at: Int, losses: [Loss]) -> Bool {
+  at < 4 * @length() and losses.any(loss => {
+    from = @length() + Int(loss.from) % (3 * @length())
+    from <= at <= from + Int(loss.issues) % (2 * @length())
+  })
+}
+
+fn check_losses(paper: Paper, losses: [Loss]) {
+  places = List.filled_by(6 * paper.length(), at => at)
+  lost = places.filter(at => paper.is_lost(at, losses))
+  run = survey(places.filter(at => not lost.has(at)).map(at => paper.issue(at)))
+  expect run.spines.all(it => it.standing == :in_sequence)
+  expect not run.gaps.any(gap => gap.is_mistake())
+
+  // Three volumes in a row that stop short could pass for a yearly pause.
+  if not paper.runs_on and [2, 3, 4].all(volume => lost.has(volume * paper.length() - 1)) { return }
+
+  expect run.ghosts().map(it => (it.issue.date.month(), it.issue.number.first))
+    == lost.map(at => (paper.issue(at).date.month(), paper.issue(at).number.first))
+  expect run.gaps.count(gap => gap.is_pause()) == min(paper.paused_years, 1)
+}
+
+test "just the lost issues are wanted, however long a volume lasts" (paper: Paper, losses: Losses) {
+  check_losses(paper, losses)
+}
+
+test "so they are where a whole volume's worth is lost, and the numbers seem to follow each other" {
+  rhythm = Rhythm.all[each(0..5)]
+  paper = Paper { rhythm, years_to_a_volume: each(2, 3), runs_on: false, paused_years: 0 }
+  from = each(1, rhythm.per_year, rhythm.per_year + 2, paper.length() - 1)
+  check_losses(paper, [Loss { from: u16(from), issues: u16(paper.length() - 1) }])
 }
