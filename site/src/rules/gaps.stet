@@ -142,6 +142,7 @@ pub fn Gap.between(before: Spine, after: Spine, strays: Size, habit: Habit, shel
     after.counted_number(),
     result.room,
     habit.restarts,
+    after.counted_number().first <= habit.longest,
   ) {
     result.ghosts.is_empty()
   }

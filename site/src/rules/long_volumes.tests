@@ -60,6 +60,16 @@ test "a pause between two-year volumes wants nothing, whether or not the numbers
   }
 }
 
+test "two volumes are enough to show a lost first year, or a lost end" {
+  lines = quarterly()
+  for earlier in [lines[..8], lines[4..8]] {
+    expect numbers_wanted(report_on(earlier + lines[12..16])) == numbers(2, 1, 4)
+  }
+
+  expect numbers_wanted(report_on(lines[..6] + lines[8..16])) == numbers(1, 7, 8)
+  expect numbers_wanted(report_on(lines[..8] + lines[16..19])) == numbers(2, 1, 8)
+}
+
 type Years = Int where 1 <= it <= 3
 type Pause = Int where 0 <= it <= 7
 
@@ -116,4 +126,9 @@ test "so they are where a whole volume's worth is lost, and the numbers seem to 
   paper = Paper { rhythm, years_to_a_volume: each(2, 3), runs_on: false, paused_years: 0 }
   from = each(1, rhythm.per_year, rhythm.per_year + 2, paper.length() - 1)
   check_losses(paper, [Loss { from: u16(from), issues: u16(paper.length() - 1) }])
+}
+
+test "two long volumes with one copy each don't change the rhythm" {
+  paper = Paper { rhythm: :bimonthly, years_to_a_volume: 3, runs_on: false, paused_years: 0 }
+  check_losses(paper, [Loss { from: 19, issues: 33 }])
 }

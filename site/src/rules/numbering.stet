@@ -11,11 +11,20 @@ pub type Step = unbroken | skips | skips_volume | repeats | goes_back
 pub data Numbering { step: Step, skipped: List<Number> = [] }
 
 // Vol. 3, No. 6 and Vol. 4, No. 7 may have a volume's worth of losses between them, but only if the
-// paper's numbers ever begin again, a year can reach No. 7, and there's room for Nos. 1 to 6.
-pub spec fn runs_into_next_volume(from: Number, to: Number, room: Room, restarts: Bool) -> Bool {
+// paper's numbers ever begin again, a volume can reach No. 7, and there's room for Nos. 1 to 6. A
+// number over 53 is out of reach, unless a volume of more than a year `has_reached` it.
+pub spec fn runs_into_next_volume(
+  from: Number,
+  to: Number,
+  room: Room,
+  restarts: Bool,
+  has_reached: Bool,
+) -> Bool {
   is_next = if from.volume is some(earlier) and to.volume is some(later) { later == earlier + 1 }
   to.first == from.last + 1
-    and (not restarts or to.first > 53 or (is_next and room.most < to.first - 1))
+    and (not restarts
+      or (to.first > 53 and not has_reached)
+      or (is_next and room.most < to.first - 1))
 }
 
 pub fn numbering_between(before: Spine, after: Spine, room: Room, habit: Habit) -> Numbering {
@@ -29,7 +38,13 @@ pub fn numbering_between(before: Spine, after: Spine, room: Room, habit: Habit) 
       }
   }
 
-  claim if runs_into_next_volume(earlier, later, room, habit.restarts) {
+  claim if runs_into_next_volume(
+    earlier,
+    later,
+    room,
+    habit.restarts,
+    later.first <= habit.longest,
+  ) {
     result.skipped.is_empty() or room.most == 0
   }
 
@@ -98,11 +113,21 @@ fn Turn.runs_on(self, later_rhythm: Rhythm) -> Bool {
   are_within_a_year = @from.last <= @rhythm.per_year + @rhythm.slack
     and @to.first <= later_rhythm.per_year + later_rhythm.slack
   if @habit.restarts and are_within_a_year { return false }
-  if @to.first > @rhythm.per_year + @rhythm.slack { return true }
+  if @to.first > @rhythm.per_year + @rhythm.slack { return not @opens_long_volume() }
   if @to.first <= @from.last or @habit.restarts { return false }
   fills_year =
     @length_to_fill(@room.out_of_season()) <= @rhythm.per_year <= @length_to_fill(@room.most)
   @to.first == @from.last + 1 or not fills_year
+}
+
+// Whether the new volume has counted up from No. 1 for more than a year. The dates need room for
+// that, and either a volume nearby got as far, or the numbers go back and the room is just enough.
+fn Turn.opens_long_volume(self) -> Bool {
+  @habit.restarts
+    and @from.volume is not none
+    and @to.volume is not none
+    and @opening() <= @room.most
+    and (@to.first <= @habit.longest or (@to.first <= @from.last and @room.least <= @opening()))
 }
 
 // Lists the end of the old volume, any whole volumes, and the start of the new one.
@@ -157,7 +182,7 @@ fn Turn.old_length(self) -> Int {
 // one, since then it was only the volume's number that was skipped.
 fn Turn.whole_length(self, closing: Int) -> Int {
   if @volumes_between == 0 { return 0 }
-  usual = if @habit.is_settled { @habit.length } else { @rhythm.per_year }
+  usual = if @habit.is_settled { @habit.length } else { max(@habit.longest, @rhythm.per_year) }
   length = min(usual, (@room.most - @opening() - closing) / @volumes_between)
   if length * 2 > usual { length } else { 0 }
 }

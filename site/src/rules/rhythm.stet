@@ -73,10 +73,14 @@ fn recurs_as(model: Issue, cover: Issue) -> Bool {
 fn rhythms_by_pace(issues: [Issue], joined: [Int]) -> List<Rhythm>? {
   if issues.is_empty() { return none }
   places = List.filled_by(issues.size, at => at).filter(at => not is_passed_over(issues, at))
+  has_long_volumes = most_volumes_outlast_a_year(issues)
   pairs = List.filled_by(places.size - 1, at => {
     pair = Pair(issues, places[at], places[at + 1])
     if joined.has(places[at]) or joined.has(places[at + 1]) {
       Pair { ..pair, paces: [:monthly] }
+    } else if has_long_volumes and pair.turns_volume {
+      // The pace between volumes is measured as if each were a year.
+      Pair { ..pair, paces: [] }
     } else {
       pair
     }
@@ -99,6 +103,15 @@ fn rhythms_by_pace(issues: [Issue], joined: [Int]) -> List<Rhythm>? {
   }
 
   rhythms
+}
+
+// One such volume may only have had a pause in it.
+fn most_volumes_outlast_a_year(issues: [Issue]) -> Bool {
+  volumes = issues
+    .chunks_by(it => it.number.volume)
+    .filter(own => own.size > 1 and own[0].number.volume is not none)
+  long = volumes.count(own => own[0].date.days_until(own[own.size - 1].date) > 366)
+  long > 1 and 2 * long > volumes.size
 }
 
 fn places_beside(issues: [Issue], at: Int) -> List<Int> {

@@ -10,7 +10,7 @@ import ./issues {
 import ./numbering { runs_into_next_volume }
 import ./rhythm { Rhythm, infer_rhythms }
 import ./spines { Spine, line_up }
-import ./volumes { habit_near, volume_ends }
+import ./volumes { counts_up_to, habit_near, volume_ends }
 
 // `gaps` has only those with something to report. Without `has_rhythm`, the spines' is a guess.
 // `repeats` has, for each spine, those of its numbers that are counted with another.
@@ -107,10 +107,12 @@ pub fn survey(copies: [Issue]) -> Run {
 spec fn has_unbroken_numbers(gap: Gap, shelf: [Spine]) -> Bool {
   (before, after) = (gap.before.printed, gap.after.printed)
   is_believed = gap.before.standing == :in_sequence and gap.after.standing == :in_sequence
+  has_reached = counts_up_to(after.number.first, shelf)
   is_unbroken_in_print(before, after, shelf)
     or (after.number.first == before.number.last + 1
       and only_rise(shelf.map(spine => spine.printed)))
-    or (is_believed and runs_into_next_volume(before.number, after.number, gap.room, true))
+    or (is_believed
+      and runs_into_next_volume(before.number, after.number, gap.room, true, has_reached))
 }
 
 // What's skipped between two issues of a volume is wanted, on the shelf, or reported as a mistake.
@@ -153,6 +155,7 @@ fn gaps_among(spines: [Spine]) -> List<Gap> {
       gap.after.counted_number(),
       gap.room,
       restarts,
+      counts_up_to(gap.after.counted_number().first, spines),
     ) {
       gap.ghosts.is_empty()
     }
