@@ -102,3 +102,12 @@ pub fn report_on(lines: [Text], known: [Text] = [], marks: [Mark] = []) -> Repor
     mistakes: shelf.mistakes_in(whole).size,
   }
 }
+
+// Vols. 1 to 5 of a monthly, from September 1950. Each runs from September to June.
+pub fn school_years() -> List<Text> {
+  months = months_from(1950, 66)
+  in_volumes(List.filled_by(50, at => months[8 + at / 10 * 12 + at % 10]), 10)
+}
+
+// The lines but for those from one place up to another.
+pub fn without(lines: [Text], from: Int, to: Int) -> List<Text> { lines[..from] + lines[to..] }

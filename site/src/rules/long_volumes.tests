@@ -2,7 +2,7 @@
 import time { Date }
 import ./census { Census }
 import ./dates { CoverDate }
-import ./fixtures { Report, entries_in, in_volumes, months_from, report_on, seasons_from }
+import ./fixtures { Report, entries_in, in_volumes, months_from, report_on, seasons_from, without }
 import ./issues { Issue }
 import ./numbers { Number }
 import ./rhythm { Rhythm }
@@ -12,8 +12,6 @@ import ./wording
 
 // Vols. 1 to 5, in 1950 to 1959.
 fn quarterly() -> List<Text> { in_volumes(seasons_from(1950, 40), 8) }
-
-fn without(lines: [Text], from: Int, to: Int) -> List<Text> { lines[..from] + lines[to..] }
 
 fn numbers_wanted(report: Report) -> List<Text> { report.wanted.map(it => Text(it.cut(':').0)) }
 
