@@ -1,7 +1,13 @@
 // The dates of issues that are lost beside a pause.
-import ./dates { month_index }
+import time { Date }
+import ./dates { CoverDate, month_index }
 import ./fixtures { Report, monthly, report_on, school_years, without }
+import ./gaps { Ghost }
+import ./issues { Issue }
 import ./marks { Mark }
+import ./numbers { Number }
+import ./rhythm { Rhythm }
+import ./run { survey }
 import ./span { Span }
 
 fn summer_off(year: Int) -> Mark {
@@ -31,4 +37,70 @@ test "a whole volume that's lost among empty years is given as between two dates
 test "so is a whole school year" {
   expect report_on(without(school_years(), 20, 30)).wanted
     == List.filled_by(10, at => "Vol. 3, No. {at + 1}: Between June 1952 and September 1953")
+}
+
+type Years = Int where 0 <= it <= 7
+
+// Eight volumes, one to a year. The paper takes up to a quarter of each year off, after the last
+// number or else halfway. It also stops for some `empty_years` before Vol. 6.
+type Paper { rhythm: Rhythm, time_off: u8, breaks_halfway: Bool, empty_years: Years }
+
+fn Paper.length(self) -> Int {
+  @rhythm.per_year - Int(@time_off) % (@rhythm.per_year / 4 + 1)
+}
+
+fn Paper.issue(self, at: Int) -> Issue {
+  (volume, place) = (at / @length(), at % @length())
+  year = volume + (if volume >= 5 { @empty_years } else { 0 })
+  is_after_break = @breaks_halfway and place >= @length() / 2
+  periods = year * @rhythm.per_year
+    + place
+    + (if is_after_break { @rhythm.per_year - @length() } else { 0 })
+  start = Date.of(1920, 9, 10) else panic("that's a date")
+  day = if @rhythm.months == 0 {
+    start.plus_days(periods * @rhythm.days)
+  } else {
+    start.plus_months(periods * @rhythm.months)
+  }
+
+  date = CoverDate.on(day else panic("it's in range"))
+  Issue { date, number: Number.single(volume + 1, place + 1) }
+}
+
+// Loses one row of issues from Vols. 4 to 6. Returns each ghost, with the issue that it stands for.
+fn Paper.ghosts(self, from: u8, more: u8) -> List<(Ghost, Issue)> {
+  all = List.filled_by(8 * @length(), at => @issue(at))
+  start = 3 * @length() + Int(from) % (3 * @length())
+  end = start + 1 + Int(more) % (6 * @length() - start)
+  survey(all[..start] + all[end..]).ghosts().map(ghost => {
+    lost = all[start..end].first_where(it => it.number == ghost.issue.number)
+    (ghost, lost else panic("{ghost.issue.number.describe()} wasn't lost"))
+  })
+}
+
+test "a lost issue is given its own date, or else two dates that it came out between" (
+  paper: Paper,
+  from: u8,
+  more: u8,
+) {
+  for (ghost, lost) in paper.ghosts(from, more) {
+    if ghost.evidence == :date_unsure {
+      expect ghost.window.0.last < lost.date.first < ghost.window.1.first
+    } else {
+      expect ghost.issue.date.first <= lost.date.first <= ghost.issue.date.last
+    }
+  }
+}
+
+// A mark goes by where a ghost is drawn, so none that's true can then cover one.
+test "no lost issue is drawn in a yearly break between volumes" (
+  rhythm: Rhythm,
+  time_off: u8,
+  from: u8,
+  more: u8,
+) {
+  paper = Paper { rhythm, time_off, breaks_halfway: false, empty_years: 0 }
+  for (ghost, lost) in paper.ghosts(from, more) {
+    expect ghost.issue.date.month() == lost.date.month()
+  }
 }
