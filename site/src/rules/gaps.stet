@@ -4,8 +4,9 @@ import ./dates { CoverDate }
 import ./issues { Issue }
 import ./numbering { Numbering, Step, numbering_between, runs_into_next_volume }
 import ./numbers { Number, are_of_two_volumes }
+import ./passage { Passage }
 import ./rhythm { Rhythm }
-import ./room { Room, date_in_step, expected_date, undated_numbers }
+import ./room { Room, expected_date, undated_numbers }
 import ./spines { Spine }
 import ./volumes { Habit }
 
@@ -282,16 +283,18 @@ fn ghosts_for(
   resumed = usual_resumption(skipped, before, after, shelf) else after.widest().date.month()
   from = before.nearest(resumed - places - 1).date
   to = after.nearest(from.last_month() + doubled + places + 1).date
-  changing = if skipped.size > count { none } else { across_change(skipped, before, after) }
+  passage = Passage.between(before, after, skipped, room)
+  counted = passage?.counted_dates(shelf)
   List.filled_by(count, place => {
     number = skipped[place]
-    (due, rhythm) = changing?.get(place)
+    (due, rhythm) = counted?.get(place)
       else (expected_date(from, to, before.rhythm, place, places, has_paused), before.rhythm)
     date = if due.is_winter() { like_nearest_winter(due, shelf) } else { due }
     next = after.counted_number()
     is_before_next =
       number.last < next.first and (number.volume == next.volume or number.volume is none)
-    evidence = evidence_of(skipped.size > room.most, has_paused, is_before_next)
+    is_date_open = passage?.leaves_date_open(place, counted is not none) else has_paused
+    evidence = evidence_of(skipped.size > room.most, is_date_open, is_before_next)
     window = (before.printed.date, after.printed.date)
     Ghost { issue: Issue { date, number }, rhythm, evidence, window }
   })
@@ -316,30 +319,6 @@ fn usual_resumption(skipped: [Number], before: Spine, after: Spine, shelf: [Spin
   if season.has_month(month) { month } else { none }
 }
 
-// Where the rhythm changes with a new volume, the old one's lost issues are counted on in its
-// rhythm, and the new one's are counted back in its own. It's none if those dates don't fit.
-fn across_change(skipped: [Number], before: Spine, after: Spine) -> List<(CoverDate, Rhythm)>? {
-  closing = skipped.size - (after.counted_number().first - 1)
-  if before.rhythm == after.rhythm or closing < 0 { return none }
-
-  (from, to) = (before.widest(), after.widest())
-  var due = List<(CoverDate, Rhythm)>(), latest = from.date.first
-  for place in 0..skipped.size {
-    (cover, rhythm, steps) = if place < closing {
-      (from.date, before.rhythm, place + 1 + undated_numbers(from, before.rhythm))
-    } else {
-      (to.date, after.rhythm, place - skipped.size)
-    }
-
-    date = try date_in_step(cover, rhythm, steps)
-    if not (latest < date.first < to.date.first) { return none }
-    latest = date.first
-    due.push((date, rhythm))
-  }
-
-  due
-}
-
 // A lost winter opens the next year if the nearest one on the shelf opens its own.
 fn like_nearest_winter(due: CoverDate, shelf: [Spine]) -> CoverDate {
   nearest = shelf
@@ -350,9 +329,9 @@ fn like_nearest_winter(due: CoverDate, shelf: [Spine]) -> CoverDate {
   CoverDate.over(due.month() + 1, due.month() + 1, :season) else panic("it lies between two dates")
 }
 
-table evidence_of(has_too_many_numbers: Bool, has_paused: Bool, is_before_next: Bool) -> Evidence {
+table evidence_of(has_too_many_numbers: Bool, is_date_open: Bool, is_before_next: Bool) -> Evidence {
   true | _    | _     => :number_unsure
-  _    | _    | false => :volume_end
   _    | true | _     => :date_unsure
+  _    | _    | false => :volume_end
   _    | _    | _     => :clear
 }

@@ -1,8 +1,8 @@
 // The dates of issues that are lost beside a pause.
 import time { Date }
 import ./dates { CoverDate, month_index }
-import ./fixtures { Report, monthly, report_on, school_years, without }
-import ./gaps { Ghost }
+import ./fixtures { Report, five_years, monthly, report_on, school_years, without }
+import ./gaps { Evidence, Ghost }
 import ./issues { Issue }
 import ./marks { Mark }
 import ./numbers { Number }
@@ -37,6 +37,38 @@ test "a whole volume that's lost among empty years is given as between two dates
 test "so is a whole school year" {
   expect report_on(without(school_years(), 20, 30)).wanted
     == List.filled_by(10, at => "Vol. 3, No. {at + 1}: Between June 1952 and September 1953")
+}
+
+test "a volume's last number follows straight on from a double, whichever month that gives" {
+  lines = school_years()
+  double: Text = "{each("April", "May", "Apr-May")} 1953, 3, 8-9"
+  expect report_on(lines[..27] + [double] + lines[30..]).wanted == ["Vol. 3, No. 10: June 1953"]
+}
+
+test "last numbers that other volumes have after their summer break aren't given as the summer's" {
+  covers = "Jan 1, Feb 2, Mar 3, Apr 4, May 5, June 6, Sep 7, Oct 8, Nov 9, Dec 10"
+  lines = five_years(covers, without: ["Sep 1953", "Oct 1953", "Nov 1953", "Dec 1953"])
+  expect report_on([lines]).wanted
+    == List.filled_by(4, at => "Vol. 4, No. {at + 7}: Between June 1953 and January 1954")
+}
+
+test "a whole volume that's lost at a change of rhythm is only dated if it fills the time" {
+  monthlies = [monthly(1938, 1), monthly(1939, 2)]
+  (year, due) = each((1941, "January 1940"), (1943, "Between December 1939 and January 1943"))
+  quarterlies = ["Jan {year}, 4, 1", "Apr {year}, 4, 2", "Jul {year}, 4, 3", "Oct {year}, 4, 4"]
+  expect report_on(monthlies[..] + quarterlies).wanted[0] == "Vol. 3, No. 1: {due}"
+}
+
+test "a year's odd week is no pause, so a weekly's lost volumes keep their dates" {
+  start = Date.of(1938, 1, 1) else panic("that's a date")
+  days = List.filled_by(522, week => start.plus_days(7 * week) else panic("it's in range"))
+  lines = days.filter(day => day.year is not 1940..=1945).map(day => {
+    "{day}, {day.year - 1937}, {days.count(it => it.year == day.year and it <= day)}"
+  })
+
+  wanted = report_on(lines).wanted
+  expect wanted[0] == "Vol. 3, No. 1: 6 January 1940"
+    and not wanted.any(it => it.contains("Between"))
 }
 
 type Years = Int where 0 <= it <= 7
@@ -103,4 +135,9 @@ test "no lost issue is drawn in a yearly break between volumes" (
   for (ghost, lost) in paper.ghosts(from, more) {
     expect ghost.issue.date.month() == lost.date.month()
   }
+}
+
+test "a fortnight off each year is no odd week" {
+  paper = Paper { rhythm: :fortnightly, time_off: 1, breaks_halfway: true, empty_years: 0 }
+  expect paper.ghosts(0, 24).map(it => it.0.evidence) == List.filled(25, Evidence.date_unsure)
 }
