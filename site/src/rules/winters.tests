@@ -1,5 +1,5 @@
 // "Winter 1961" opens its year in some papers, and closes it in others.
-import ./fixtures { census_of, issues_in }
+import ./fixtures { Report, census_of, issues_in, report_on, without }
 import ./run { survey }
 import ./span { Span, Tally }
 
@@ -34,4 +34,24 @@ test "each year of a quarterly counts its own four issues, held or wanted" (
     tally = Tally(census, [], Span.of_years(1960 + year, 1960 + year))
     expect (Int(tally.held), Int(tally.missing)) == (4 - missing[year], missing[year])
   }
+}
+
+// Three years of a paper with no volumes, from 1950. "Spring+1" gives the year after its No. 1's.
+fn three_years(covers: [Str]) -> List<Text> {
+  List.filled_by(3 * covers.size, at => {
+    (season, later) = covers[at % covers.size].cut('+')
+    "{season} {1950 + at / covers.size + (later?.to_int() else 0)}, {at % covers.size + 1}"
+  })
+}
+
+const school_year = ["Autumn", "Winter", "Spring+1", "Summer+1"]
+
+test "a whole quarterly with no volumes wants nothing, though its numbers run across New Year" {
+  covers = each(school_year, ["Spring", "Summer", "Autumn", "Winter+1"])
+  expect report_on(three_years(covers)) == Report { count: "12 of 12", copies: 12 }
+}
+
+test "such a quarterly wants just the issue that it has lost" {
+  expect report_on(without(three_years(school_year), 6, 7))
+    == Report { count: "11 of 12", copies: 11, wanted: ["No. 3: Spring 1952"] }
 }
