@@ -1,4 +1,5 @@
 // "Winter 1961" opens its year in some papers, and closes it in others.
+import ./dates { month_index }
 import ./fixtures { Report, census_of, issues_in, report_on, without }
 import ./run { survey }
 import ./span { Span, Tally }
@@ -54,4 +55,44 @@ test "a whole quarterly with no volumes wants nothing, though its numbers run ac
 test "such a quarterly wants just the issue that it has lost" {
   expect report_on(without(three_years(school_year), 6, 7))
     == Report { count: "11 of 12", copies: 11, wanted: ["No. 3: Spring 1952"] }
+}
+
+// Five years of numbers, from No. 1 in `first_quarter`. Copies at the `with_volume` places give
+// one. The losses are from the middle three years.
+type Places = List<Place> where it.size <= 8
+type Place = Int where 0 <= it < 20
+
+type Quarterly {
+  opens_with_winter: Bool,
+  first_quarter: Quarter,
+  runs_on: Bool,
+  with_volume: Places,
+  losses: Places,
+}
+
+// The month that the issue should stand under.
+fn Quarterly.month(self, at: Int) -> Int {
+  (year, quarter) = (1960 + (at + @first_quarter) / 4, (at + @first_quarter) % 4)
+  month_index(year, if @opens_with_winter { max(3 * quarter, 1) } else { 3 * quarter + 3 })
+}
+
+fn Quarterly.line(self, at: Int) -> Text {
+  season = ["Winter", "Spring", "Summer", "Autumn"][(@month(at) + 1) / 3 % 4]
+  volume = if @with_volume.has(at) { "{at / 4 + 1}" } else { "" }
+  "{season} {@month(at) / 12}, {volume}, {1 + if @runs_on { at } else { at % 4 }}"
+}
+
+test "each winter stands at its own end of the year, whichever copies leave out their volume" (
+  paper: Quarterly,
+) {
+  places = List.filled_by(20, at => at)
+  lost = places.filter(at => 4 <= at < 16 and paper.losses.has(at))
+  kept = places.filter(at => not lost.has(at))
+  run = survey(issues_in([kept.map(at => paper.line(at)).join("\n")]))
+  expect run.spines.map(it => it.printed.date.month()) == kept.map(at => paper.month(at))
+
+  // Without volumes, a whole year's loss skips no number, which makes it a pause.
+  if lost.any(at => [1, 2, 3].all(more => lost.has(at + more))) { return }
+  expect run.ghosts().map(it => it.issue.date.month()) == lost.map(at => paper.month(at))
+  expect not run.gaps.any(gap => gap.is_pause() or gap.is_mistake())
 }
