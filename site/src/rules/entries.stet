@@ -2,11 +2,12 @@
 import fields
 import json { Json }
 import unicode
-import ./dates { CoverDate, month_index }
-import ./issues { Issue, distinct }
+import ./dates { month_index }
+import ./issues { Issue }
 import ./new_year { settle_new_years }
 import ./numbers { Number }
 import ./read_date { DateOrder, depends_on_order, is_only_year, leaves_year_open, read_date }
+import ./winters { settle_winters }
 
 // One copy. Its texts are kept exactly as entered, and are read afresh whenever they're needed.
 pub data Entry {
@@ -114,12 +115,10 @@ pub fn holdings_of(entries: [Entry]) -> List<Holding> {
     if holding.has_open_year() { holding.issue.date = new_years[holding.issue] }
   }
 
-  issues = holdings.map(it => it.issue)
-  winters = issues.filter(it => it.date.precision == :either_winter)
-  known = winters.filter_map(winter => some((winter, try opens_its_year(winter, issues))))
+  winters = settle_winters(holdings.map(it => it.issue))
   for edit holding in holdings {
     if holding.issue.date.precision == :either_winter {
-      holding.issue.date = settle_winter(holding.issue, known)
+      holding.issue.date = winters[holding.issue]
     }
   }
 
@@ -155,26 +154,4 @@ fn opening_month_near(year: Int, firsts: Set<Int>) -> Int {
   }
 
   opening
-}
-
-// "Winter 1961" opens its year if it's numbered before most of that year's other issues, one of
-// which may have the wrong year. It's none if they don't decide it.
-fn opens_its_year(winter: Issue, issues: [Issue]) -> Bool? {
-  others = distinct(
-    issues.filter(
-      it => it.date.first.year == winter.date.first.year
-        and 2 <= it.date.first.month <= 11
-        and winter.volumes_until(it).abs() <= 1
-    )
-  )
-  lead = others.sum(other => if winter.is_numbered_before(other) { 1 } else { -1 })
-  if lead == 0 { none } else { lead > 0 }
-}
-
-// A winter that isn't among the `known` goes by the nearest that is. With none, No. 1 opens a year.
-fn settle_winter(winter: Issue, known: [(Issue, Bool)]) -> CoverDate {
-  nearest = known.min_by(((it, opens)) => (it != winter, it.months_from(winter), opens))
-  opens_year = nearest.map(it => it.1) else (winter.number.first == 1)
-  month = month_index(winter.date.first.year, if opens_year { 1 } else { 12 })
-  CoverDate.over(month, month, :season) else panic("the year came from a date")
 }

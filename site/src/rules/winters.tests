@@ -1,6 +1,5 @@
 // "Winter 1961" opens its year in some papers, and closes it in others.
-import ./dates { month_index }
-import ./fixtures { Report, census_of, issues_in, report_on, without }
+import ./fixtures { Report, census_of, issues_in, months_from, report_on, without }
 import ./run { survey }
 import ./span { Span, Tally }
 
@@ -93,6 +92,29 @@ test "each winter stands at its own end of the year, whichever copies leave out 
 
   // Without volumes, a whole year's loss skips no number, which makes it a pause.
   if lost.any(at => [1, 2, 3].all(more => lost.has(at + more))) { return }
+
+  // Three years in a row that stop at one number are a yearly pause.
+  if not paper.runs_on and [7, 11, 15].all(at => lost.has(at)) { return }
   expect run.ghosts().map(it => it.issue.date.month()) == lost.map(at => paper.month(at))
   expect not run.gaps.any(gap => gap.is_pause() or gap.is_mistake())
+}
+
+test "no two losses move the winters of a paper that's numbered by the calendar year" {
+  covers = each(["Spring", "Summer", "Autumn", "Winter"], ["Winter", "Spring", "Summer", "Autumn"])
+  lines = three_years(covers)
+  truth = issues_in([lines.join("\n")]).map(it => it.date)
+  for later in 0..12 {
+    for earlier in 0..later {
+      kept = List.filled_by(12, at => at).filter(at => at != earlier and at != later)
+      expect issues_in([kept.map(at => lines[at]).join("\n")]).map(it => it.date)
+        == kept.map(at => truth[at])
+    }
+  }
+}
+
+test "a winter isn't put among the issues of the monthly that the paper was before" {
+  earlier = List.filled_by(20, at => Text("{months_from(1949, 20)[at]}, {at % 12 + 1}"))
+  dates = issues_in([(earlier + three_years(school_year)).join("\n")]).map(it => it.date)
+  expect dates.filter(it => it.is_winter()).map(it => it.describe())
+    == ["Winter 1950–51", "Winter 1951–52", "Winter 1952–53"]
 }
