@@ -3,7 +3,7 @@ import random
 import test_tabs { BrowserTab, css, open_tab }
 import ./rules/dates { month_name }
 import ./rules/forms { Digits, Ending, Form, IssueWord, Separator, VolumeWord }
-import ./steps { column, held_numbers, open_with }
+import ./steps { column, count, held_numbers, open_with }
 
 with test_tabs
 
@@ -24,10 +24,8 @@ fn check_shown(tab: BrowserTab, forms: [Form]) {
   expect column(tab, 3) == forms.map(form => form.entry("").number)
 }
 
-fn check_journey(forms: [Form]) {
-  tab = open_with(List.filled_by(forms.size, at => forms[at].line(date_at(at))).join("\n"))
-  tab.reload()
-  check_shown(tab, forms)
+// Downloads the shelf, and opens that in another browser.
+fn reopened(tab: BrowserTab) -> BrowserTab {
   tab.click("More")
   tab.click("Download copies and records")
 
@@ -36,7 +34,14 @@ fn check_journey(forms: [Form]) {
   other.click("Paste copies")
   other.type(css("input[type=file]"), "copies.csv")
   other.click(css("dialog .primary"))
-  check_shown(other, forms)
+  other
+}
+
+fn check_journey(forms: [Form]) {
+  tab = open_with(List.filled_by(forms.size, at => forms[at].line(date_at(at))).join("\n"))
+  tab.reload()
+  check_shown(tab, forms)
+  check_shown(reopened(tab), forms)
 }
 
 fn drawn_forms(seed: u8) -> List<Form> {
@@ -80,4 +85,15 @@ test "so is every word, every kind of figure and every way to write a double" {
     separator: Separator.all[(at + 2) % Separator.all.size],
     has_note: at % 2 == 0,
   }))
+}
+
+test "numbers with a thousands comma show their losses, and are kept as entered" {
+  set_time_limit(120s)
+
+  dates = ["7 January", "14 January", "", "28 January", "4 February"]
+  tab = open_with([0, 1, 3, 4].map(at => "{dates[at]} 1950 Vol. 20 No. 1,02{at + 1}").join("\n"))
+  for shown in [tab, reopened(tab)] {
+    expect count(shown) == "80%: 4 of 5" and column(shown, 2) == ["21 January 1950"]
+    expect held_numbers(shown) == ["1,021", "1,022", "1,024", "1,025"]
+  }
 }

@@ -188,3 +188,14 @@ test "a typed line keeps its volume and its number, with or without dashes betwe
 test "rows with no heading may begin with a blank column" {
   expect read_lines(",Jan 1950,7,1")[0].entry.label() == "Vol. 7, No. 1"
 }
+
+test "an issue number with a thousands comma is one number" {
+  expect split("7 January 1950 Vol. 20 No. 1,021") == ["7 January 1950|Vol. 20|No. 1,021|"]
+  expect split("7 Jan 1950, 20, 1,001") == ["7 Jan 1950|20|1,001|"]
+  expect split("14 March 1950, 1,024") == ["14 March 1950||1,024|"]
+  expect read_lines("14 March 1950, 1,024")[0].entry.issue().number.first == 1024
+}
+
+test "a comma parts two cells if the others have no space after them either" {
+  expect split("Mar 1950,1,103\n1950-03-14,123") == ["Mar 1950|1|103|", "1950-03-14||123|"]
+}
