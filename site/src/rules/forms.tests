@@ -131,3 +131,52 @@ fn check_form(form: Form) {
 test "numbers in any form are understood, and kept as entered" (forms: List<Form>) {
   for form in forms { check_form(form) }
 }
+
+type Thousands = Int where 999 <= it <= 99_997
+
+// A line may be under a heading that has a column for each of its cells.
+type Large {
+  volume: Count?,
+  number: Thousands,
+  issue_word: IssueWord,
+  ending: Ending,
+  separator: Separator,
+  has_note: Bool,
+  has_heading: Bool,
+}
+
+fn Large.entry(self, date: Str) -> Entry {
+  last = if @ending.more > 0 { (@number + @ending.more).with_commas() } else { "" }
+  Entry {
+    date,
+    volume: @volume.map(it => "{it}") else "",
+    number: "{@issue_word.text}{Int(@number).with_commas()}{@ending.text}{last}",
+    note: if @has_note and (@separator != :space or @volume is not none) { "Box 4" } else { "" },
+  }
+}
+
+fn Large.text(self, date: Str) -> Text {
+  entry = @entry(date)
+  count = if entry.note.is_empty() { 3 } else { 4 }
+  line = [entry.date, entry.volume, entry.number, entry.note][..count].join(@separator.text)
+  if not @has_heading or (@separator == :space and @volume is none) { return line }
+  "{["Date", "Volume", "Issue", "Note"][..count].join(@separator.text)}\n{line}"
+}
+
+test "a number with a thousands comma is shelved whole, or refused among cells parted by bare commas" (
+  form: Large,
+) {
+  for date in ["May 1950", "14 May 1950", "May 14, 1950", "1950-05-14"] {
+    entry = form.entry(date)
+    expect read_lines(to_csv([:held(entry)])).map(line => line.entry) == [entry]
+    [line] = read_lines(form.text(date))[..] else panic("there's one line")
+    if form.separator == :tight_comma and line.problem() is not none { continue }
+
+    expect line.entry == entry and line.problem() is none
+    expect entry.issue().number == Number {
+      volume: form.volume.map(it => Int(it)),
+      first: form.number,
+      last: form.number + form.ending.more,
+    }
+  }
+}
