@@ -6,7 +6,10 @@ import ./cells { first_row, split_cells }
 import ./entries { Entry, Problem }
 import ./facts { Fact, Kind }
 import ./headings { Columns, begins_like_heading, columns_named, names_between_spaces }
-import ./numbers { issue_words, read_issue_numbers, read_volume, unlabeled, volume_words }
+import ./numbers {
+  is_thousands_comma, issue_words, read_issue_numbers, read_volume, split_at_commas, unlabeled,
+  volume_words, without_thousands_commas,
+}
 import ./read_date { DateOrder, read_date, stops_at_year }
 
 // `heading` is the text of the one that it stands under. `kind` is its cell in a download's column
@@ -58,7 +61,7 @@ pub fn read_lines(pasted: Str, order: DateOrder = :day_first) -> List<Line> {
     entry = if heading is some(above) and above.columns is some(columns) {
       entry_under(above, columns, text, row.cells, order)
     } else {
-      entry_of(cells_of(text), order)
+      entry_of(text, order)
     }
 
     lines.push(Line { number: start + 1, text, heading: heading?.text, entry, kind })
@@ -163,6 +166,13 @@ fn entry_under(
     return Entry { date, volume, number: "{number}, {rest}", order }
   }
 
+  // A spreadsheet would have quoted a thousands comma, and given each column its cell.
+  if cells.size != columns.count
+      and cells.get(columns.number + 1) is some(next)
+      and may_be_cut(number, next, line) {
+    return Entry { date, volume, number: "{number}, {next}", order }
+  }
+
   Entry { date, volume, number, note: notes.join(if split.size == 1 { " " } else { ", " }), order }
 }
 
@@ -187,11 +197,12 @@ fn with_whole_date(cells: [Text], at: Size) -> List<Text> {
 }
 
 // A date and just one number is a copy of a paper that has no volumes.
-fn entry_of(cells: [Text], order: DateOrder) -> Entry {
-  match cells {
+fn entry_of(line: Str, order: DateOrder) -> Entry {
+  cells = cells_of(line)
+  match cells[..] {
     [date, volume, number, ..] => {
       note = cells[3..].filter(cell => not cell.is_empty()).join(", ")
-      if goes_on_into(number, note) {
+      if goes_on_into(number, note) or may_be_cut(number, cells.get(3) else "", line) {
         return Entry { date, volume, number: "{number}, {note}", order }
       }
 
@@ -210,12 +221,18 @@ fn goes_on_into(number: Str, note: Str) -> Bool {
   }
 
   (_, last) = read_issue_numbers(number) else return false
-  var spaced = note.lower_ascii()
+  var spaced = without_thousands_commas(note).lower_ascii()
   for mark in [",", ";", "-", "–", "—", "~", "/", "&", "+", "and", "to", "thru", "through"] {
     spaced = spaced.replace(mark, " ")
   }
 
   words_in(spaced).first() == "{last + 1}"
+}
+
+// Whether the comma that parts the two cells could as well be a thousands comma, as the last could
+// in "May 1950,20,1,021". That's refused too.
+fn may_be_cut(number: Str, next: Str, line: Str) -> Bool {
+  is_thousands_comma(number, next) and line.contains("{number},{next}")
 }
 
 fn cells_of(line: Str) -> List<Text> {
@@ -316,7 +333,7 @@ fn split_after_date(words: [Text]) -> List<Text> {
 }
 
 fn split_numbers(text: Str) -> List<Text> {
-  words = text.replace(",", " ").words().list().map(word => Text(word))
+  words = split_at_commas(text).join(" ").words().list().map(word => Text(word))
   var cells = List<Text>(), is_open = false
   for at, word in words {
     is_joiner = (word is "-" | "–" | "/" | "&" | "and" and not cells.is_empty())

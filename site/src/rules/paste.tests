@@ -199,3 +199,16 @@ test "an issue number with a thousands comma is one number" {
 test "a comma parts two cells if the others have no space after them either" {
   expect split("Mar 1950,1,103\n1950-03-14,123") == ["Mar 1950|1|103|", "1950-03-14||123|"]
 }
+
+test "a comma that could be either is refused, unless a heading or quotation marks settle it" {
+  refused = each(
+    "7 Jan 1950,20,1,021",
+    "Date,Issue\n7 Jan 1950,1,021",
+    "Mar 1950, 1,103, 4",
+    "7 Jan 1950, 20, Nos. 1,021, 1,022",
+  )
+  expect read_lines(refused)[0].problem() is not none
+  expect split("7 Jan 1950,20,\"1,021\"\nMay 1950, 1, 5, 120\nMay 1950,1,5,\"120\"")
+    == ["7 Jan 1950|20|1,021|", "May 1950|1|5|120", "May 1950|1|5|120"]
+  expect split("Date,Volume,Issue,Pages\nMay 1950,1,5,120") == ["May 1950|1|5|120"]
+}
