@@ -90,6 +90,37 @@ test "no record changes the issues held or hides a copy, even after a download i
   expect layout.items.all(item => not wording.caption(item.thing).is_empty())
 }
 
+const around_new_year: List<Text> = [
+  "Nov 1950", "Dec 1950", "Winter 1950", "Winter 1950-51", "Dec/Jan 1950-51", "Winter 1951",
+  "Jan 1951", "14 Feb 1951", "Mar 1951",
+]
+
+// Any three covers from around one New Year, of which the first is ours.
+test "the whole run takes in every copy and every wanted issue, and each is drawn in its years" {
+  covers = around_new_year.flat_map(date => {
+    ["1", "2", "2-3"].map(number => Entry { date, volume: "1", number })
+  })
+
+  for ours in covers {
+    for at, second in covers {
+      for third in covers[at..] {
+        check_whole_run([ours, second, third], [])
+        check_whole_run([ours], [second, third])
+      }
+    }
+  }
+}
+
+fn check_whole_run(copies: [Entry], known: [Entry]) {
+  census = Census(copies, known)
+  layout = lay_out(census)
+  years = layout.years()
+  whole = Span.of_years(years[0].number, years[years.size - 1].number)
+  expect Tally(census, [], whole) == Tally(census, [], always)
+  expect census.holdings.count(it => whole.has(it.issue.date)) == copies.size
+  expect years.sum(year => year.months.sum(month => month.places.size)) == layout.items.size
+}
+
 fn place_of(book: Book, layout: Layout) -> Size {
   (date, number) = (book.spine.printed.date, book.spine.printed.number)
   layout.items.find_where(item => {
