@@ -1,7 +1,7 @@
 // Where on the shelf the volunteer is looking.
 import ./collection
 import ./rules/layout { Bookmark, Year, bookend_width }
-import ./rules/span { Span }
+import ./rules/span { Span, whole_run }
 import ./rules/entries { Entry }
 
 var bookmark: Bookmark? = none
@@ -31,8 +31,7 @@ pub fn show_copy(entry: Entry) {
 
 var chosen: Span? = none
 
-pub live whole =
-  Span.of_years(collection.years.first()?.number else 0, collection.years.last()?.number else 0)
+pub live whole = whole_run(collection.census) else Span.of_years(0, 0)
 
 // The shelf may have shrunk since the span was chosen.
 pub live selected = @chosen?.within(@whole) else @whole

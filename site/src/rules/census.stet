@@ -27,6 +27,7 @@ pub type Census {
   pub readonly known: List<Book> = [],
   pub readonly fates: List<Fate> = [],
 }
+  claim every spine in @own.spines { @holdings.any(it => it.issue == spine.printed) }
 
 // The known issue at this position isn't wanted after all.
 type Refusal { position: Size, fate: Fate }

@@ -6,7 +6,7 @@ import ./issues { Issue }
 import ./layout { lay_out }
 import ./marks { Mark }
 import ./paste { read_lines }
-import ./span { Span, Tally, wanted }
+import ./span { Tally, wanted, whole_run }
 import ./wording
 
 pub fn entries_in(lines: [Str]) -> List<Entry> {
@@ -91,8 +91,7 @@ pub data Report {
 pub fn report_on(lines: [Text], known: [Text] = [], marks: [Mark] = []) -> Report {
   census = Census(entries_in([lines.join("\n")]), entries_in([known.join("\n")]))
   shelf = lay_out(census, marks: marks)
-  years = shelf.years()
-  whole = Span.of_years(years[0].number, years[years.size - 1].number)
+  whole = whole_run(census) else panic("a test's shelf shouldn't be empty")
   tally = Tally(census, marks, whole)
   Report {
     count: "{tally.held} of {tally.expected()}",

@@ -9,7 +9,7 @@ import ./issues { Issue }
 import ./marks { Mark, mark_over }
 import ./rhythm { Rhythm }
 import ./run { places_of }
-import ./span { Span }
+import ./span { Span, whole_run }
 import ./spines { Spine }
 
 // A row of ghosts under one mark.
@@ -74,12 +74,11 @@ pub fn Thing.bookmark(self) -> Bookmark {
 }
 
 pub fn lay_out(census: Census, marks: [Mark] = []) -> Layout {
+  run = whole_run(census) else return Layout { items: [], decades: [] }
   items = under_marks(items_of(census), marks, census)
-  if items.is_empty() { return Layout { items, decades: [] } }
-
   months = months_of(items)
   var decades = List<Decade>(), left = 0
-  for number in items[0].month / 12..=items[items.size - 1].month / 12 {
+  for number in run.first_year()..=run.last_year() {
     if decades.is_empty() or number % 10 == 0 {
       decades.push(Decade { start: number / 10 * 10, years: [] })
       left += bookend_width

@@ -162,6 +162,7 @@ test "covers with dates of every kind are all shelved, summed up and explained" 
   })
 
   expect Set.of(shown).size == covers.size
+  expect layout.years().flat_map(it => it.months).sum(it => it.places.size) == layout.items.size
   expect stripes_of(layout.items).is_empty() == covers.is_empty()
   for item in layout.items {
     expect item.thing is :book(_) or not wording.explanation(item.thing).is_empty()

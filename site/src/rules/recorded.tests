@@ -8,7 +8,7 @@ import ./layout { Layout, lay_out }
 import ./marks { Mark }
 import ./paste { read_lines }
 import ./run { survey }
-import ./span { Span, Tally, wanted }
+import ./span { Span, Tally, wanted, whole_run }
 import ./spines { Spine }
 import ./spreadsheet { to_csv }
 import ./wording
@@ -116,7 +116,7 @@ fn check_whole_run(copies: [Entry], known: [Entry]) {
   layout = lay_out(census)
   years = layout.years()
   whole = Span.of_years(years[0].number, years[years.size - 1].number)
-  expect Tally(census, [], whole) == Tally(census, [], always)
+  expect whole == whole_run(census) and Tally(census, [], whole) == Tally(census, [], always)
   expect census.holdings.count(it => whole.has(it.issue.date)) == copies.size
   expect years.sum(year => year.months.sum(month => month.places.size)) == layout.items.size
 }

@@ -48,6 +48,24 @@ pub fn Span.describe(self) -> Text {
   if first == last { first } else { "{first}–{last}" }
 }
 
+// The years of the whole run, or none if the shelf is empty. They go by the dates, and not by where
+// things are drawn, since a winter may stand in the next year and a duplicate with another copy.
+pub fn whole_run(census: Census) -> Span? {
+  // It takes in every copy and every issue that could be wanted.
+  claim every holding in census.holdings { result is some(run) and run.has(holding.issue.date) }
+  claim every spine in census.own.spines { result is some(run) and run.has(spine.printed.date) }
+  claim every book in census.known { result is some(run) and run.has(book.spine.printed.date) }
+  claim every gap in census.whole.gaps {
+    every ghost in gap.ghosts { result is some(run) and run.has(ghost.issue.date) }
+  }
+
+  issues = census.holdings.map(it => it.issue)
+    + census.known.map(it => it.spine.printed)
+    + census.whole.ghosts().map(it => it.issue)
+  years = issues.map(it => Int(it.date.first.year))
+  Span.of_years(try years.min(), try years.max())
+}
+
 fn ghosts_in(run: Run, span: Span) -> List<Ghost> {
   // Every ghost in the span is listed, and just once.
   claim every gap in run.gaps {
