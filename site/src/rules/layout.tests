@@ -212,3 +212,9 @@ test "a ghost is drawn in its own gap, after a season cover that stands in a lat
   ]
   expect layout.years()[0].months[2..6].map(month => month.label) == ["Apr", "Spr", "Mar", "Apr"]
 }
+
+test "two season covers that are pushed along to one month each keep their own label" {
+  lines = "March 1956, , 2\nWinter 1950, , 99999\nDec/Jan 1955, , 0\nWinter/Spring 1957, 1, 99999"
+  layout = layout_of("{lines}\nSpring 1957, 2, 0\nWinter 1957, 2, 0")
+  expect layout.years()[7].months[4..].map(month => month.label) == ["Win", "Spr", "Win"]
+}
