@@ -2,7 +2,7 @@
 // out here so that the page can scroll to a year without measuring anything.
 import ./books { Book, book_of, by_nearby_year }
 import ./census { Census }
-import ./dates { CoverDate, month_name }
+import ./dates { CoverDate, month_name, season_start }
 import ./entries { Entry }
 import ./gaps { Gap, Ghost }
 import ./issues { Issue }
@@ -215,9 +215,7 @@ fn month_next_due(spine: Spine) -> Int {
 fn months_of(items: [Item]) -> List<Month> {
   List
     .filled_by(items.size, place => Size(place))
-    .chunks_by(
-      place => (items[place].month, items[place].month_due(), items[place].thing.is_of_season())
-    )
+    .chunks_by(place => (items[place].month, items[place].month_due(), items[place].thing.season()))
     .map(own => {
       width = max(own.sum(place => items[place].thing.width()), least_month_width)
       last = items[own[own.size - 1]]
@@ -233,14 +231,17 @@ fn Item.month_due(self) -> Int {
   }
 }
 
-fn Thing.is_of_season(self) -> Bool {
-  match self {
-    :book(book) | :known(book) => book.spine.printed.date.is_season()
-    :ghost(ghost, _) => ghost.issue.date.is_season()
-    :unprinted(row) => row.ghosts[0].issue.date.is_season()
-    :pause(_, _) => false
-    :mistake(gap, _) => gap.after.printed.date.is_season()
+// The first month of its season, if it has one.
+fn Thing.season(self) -> Int? {
+  date = match self {
+    :book(book) | :known(book) => book.spine.printed.date
+    :ghost(ghost, _) => ghost.issue.date
+    :unprinted(row) => row.ghosts[0].issue.date
+    :pause(_, _) => return none
+    :mistake(gap, _) => gap.after.printed.date
   }
+
+  if date.is_season() { season_start(date.month()) } else { none }
 }
 
 // Names a season, or the last month too if there's more than one and there's room to say so.
