@@ -108,7 +108,7 @@ test "a cover of ours isn't moved between two whose numbers follow each other" {
 }
 
 test "a known issue is set aside between two copies that it would make neighbors" {
-  copies = "Autumn 1952, 0, 10-11\nOct 1952, , 10\nJan 1953, , 11"
+  copies = "Sep 1952, 0, 10-11\nOct 1952, , 10\nJan 1953, , 11"
   expect fates([copies], ["Oct 1952, , 34"]) == ["between"]
 }
 

@@ -37,11 +37,16 @@ pub fn Issue.covers(self, other: Issue) -> Bool {
 pub spec fn is_duplicate(held: Issue, issue: Issue) -> Bool {
   (own, whole) = (held.number, issue.number)
   share_a_day = not (held.date.last < issue.date.first or issue.date.last < held.date.first)
+  share_a_season = (held.date.is_season() or issue.date.is_season())
+    and (held.date.month() + 1) / 3 <= (issue.date.last_month() + 1) / 3
+    and (issue.date.month() + 1) / 3 <= (held.date.last_month() + 1) / 3
   is_same_double = own.first == whole.first and own.last == whole.last and own.first < own.last
   not are_of_two_volumes(own, whole)
     and whole.first <= own.first
     and own.last <= whole.last
-    and (share_a_day or (is_same_double and -3 <= held.date.month() - issue.date.month() <= 3))
+    and (share_a_day
+      or share_a_season
+      or (is_same_double and -3 <= held.date.month() - issue.date.month() <= 3))
 }
 
 pub fn Issue.months_from(self, other: Issue) -> Int { (@date.month() - other.date.month()).abs() }
@@ -213,7 +218,8 @@ pub fn distinct(copies: [Issue]) -> List<Issue> {
 }
 
 // Of several copies, the one with the most numbers and a volume stands for the rest. A double goes
-// by its earliest date, and among dates that overlap, the most exact is taken.
+// by its earliest date, and among dates that overlap, the most exact is taken. But a season cover
+// keeps its place among others, and a winter its end of the year, so that no gap opens beside it.
 fn by_precedence(copies: [Issue]) -> List<Issue> {
   claim is_permutation(result, copies)
   claim every later in 0..result.size {
@@ -223,22 +229,33 @@ fn by_precedence(copies: [Issue]) -> List<Issue> {
   }
 
   copies
-    .map(it => (it, earlier_doubles(it, copies)))
+    .map(it => (it, earlier_doubles(it, copies), seasons_like(it, copies)))
     .sorted_by(
-      ((it, earlier)) => (
+      ((it, earlier, alike)) => (
         -it.number.width(),
         it.number.volume is none,
         earlier,
+        -alike,
         Int(it.date.precision),
         it.date.first,
       )
     )
-    .map(((it, _)) => it)
+    .map(((it, _, _)) => it)
 }
 
 fn earlier_doubles(issue: Issue, copies: [Issue]) -> Int {
   if issue.number.width() == 1 { return 0 }
   copies.count(it => issue.has_double_of(it) and it.date.last < issue.date.first)
+}
+
+// How many season covers stand in the same month of some year. It's 0 unless this is one, and such
+// covers are usual within a year of it.
+fn seasons_like(issue: Issue, copies: [Issue]) -> Int {
+  if not issue.date.is_season() { return 0 }
+  nearby = Set.of(copies.filter(it => it.months_from(issue) <= 12).map(it => it.date))
+  if 2 * nearby.count(date => date.is_season()) < nearby.size { return 0 }
+  alike = copies.filter(it => it.date.is_season() and it.date.first.month == issue.date.first.month)
+  Set.of(alike.map(it => it.date)).size
 }
 
 // Puts issues in order of date, and those of one date in order of number. A cover that names only a

@@ -1,10 +1,26 @@
 // A second copy of a season cover, whose date a volunteer has put in other words.
-import ./dates { month_name }
-import ./fixtures { Report, in_volumes, report_on, seasons_from }
+import ./dates { month_name, season_start }
+import ./fixtures { Report, in_volumes, issues_in, monthly, report_on, seasons_from }
+import ./run { survey }
 
 test "a second copy of a winter that gives its other year is the same issue" {
   lines = in_volumes(seasons_from(1980, 8), 4)
   expect report_on(lines + ["Winter 1981, 1, 4"]) == Report { count: "8 of 8", copies: 9 }
+}
+
+test "a library's winter that gives its other year is one that we own" {
+  lines = in_volumes(seasons_from(1980, 8), 4)
+  expect report_on(lines, known: ["Winter 1981, 1, 4", "Winter 1982, 2, 4"])
+    == Report { count: "8 of 8", copies: 8 }
+}
+
+test "a second copy moves no spine from where the paper's other issues stand" {
+  (lines, second) = each(
+    ("Winter 1950 1 1\nSummer 1950 1 3\nWinter 1951 2 1\nSpring 1951 2 2", "Winter 1950-51 2 1"),
+    (monthly(1950, 1), "Spring 1950 1 5"),
+    ("1950-04-01 1 13\n1950-04-08 1 14\n1950-04-15 1 15", "Spring 1950 1 14"),
+  )
+  expect survey(issues_in([lines, second])) == survey(issues_in([lines]))
 }
 
 type Quarter = Int where 0 <= it < 4
@@ -45,6 +61,11 @@ test "a second copy changes nothing but the count of copies, however it names it
 ) {
   kept = List.filled_by(16, at => at).filter(at => at == twice or not paper.losses.has(at))
   lines = kept.map(at => paper.cover(at))
+
+  // Where losses have left nothing to place a winter by, a second copy may rightly move it.
+  dates = issues_in([lines.join("\n")]).map(it => season_start(it.date.month()))
+  if dates != kept.map(at => paper.month(at)) { return }
+
   once = numbers_wanted(report_on(lines))
   for date in other_words_for(paper.month(twice)) {
     expect numbers_wanted(report_on(lines + [paper.line(twice, date)]))

@@ -12,15 +12,35 @@ pub fn settle_winters(issues: [Issue]) -> Map<Issue, CoverDate> {
     .sorted_by(it => (it.number.first, it.date.first))
     .chunks_by(it => it.number.first)
     .flat_map(alike => known_ends(alike, issues))
-  Map.of(winters, winter => (winter, settled_date(winter, known)))
+  by_copies = Map.of(winters, winter => (winter, opens_by_other_copy(winter, issues)))
+  Map.of(winters, winter => (winter, settled_date(winter, known, by_copies)))
 }
 
-// A winter that isn't among the `known` goes by the nearest that is. With none, No. 1 opens a year.
-fn settled_date(winter: Issue, known: [(Issue, Bool)]) -> CoverDate {
-  nearest = known.min_by(((it, opens)) => (it != winter, it.months_from(winter), opens))
-  opens_year = nearest.map(it => it.1) else (winter.number.first == 1)
+// A winter that isn't among the `known` goes by another copy of it, or else by the nearest that's
+// known. With none, No. 1 opens a year.
+fn settled_date(winter: Issue, known: [(Issue, Bool)], by_copies: Map<Issue, Bool?>) -> CoverDate {
+  // One of two copies may not give the year that's on the cover, so those come last.
+  nearest =
+    known.min_by(((it, opens)) => (by_copies[it] is not none, it.months_from(winter), opens))
+  opens_year = known.first_where(it => it.0 == winter).map(it => it.1)
+    else by_copies[winter]
+    else nearest.map(it => it.1)
+    else (winter.number.first == 1)
   month = month_index(year_of(winter), if opens_year { 1 } else { 12 })
   CoverDate.over(month, month, :season) else panic("the year came from a date")
+}
+
+// Whether it opens its year, if a copy with its volume and numbers can only be at one end of that.
+fn opens_by_other_copy(winter: Issue, issues: [Issue]) -> Bool? {
+  if not has_volume(winter) { return none }
+  december = winter.date.month()
+  ends = issues.filter(it => it.number == winter.number).flat_map(it => {
+    own = season_start(it.date.month())
+    if it.date.precision == :either_winter { [own - 12, own].list() } else { [own].list() }
+  })
+
+  lead = ends.count(it => it == december - 12) - ends.count(it => it == december)
+  if lead == 0 { none } else { lead > 0 }
 }
 
 fn has_volume(issue: Issue) -> Bool { issue.number.volume is not none }
@@ -47,12 +67,14 @@ fn by_own_year(winters: [Issue], issues: [Issue]) -> List<(Issue, Bool)> {
   })
 }
 
-// 1 for each other issue of its year that it's numbered before, and -1 for each of the rest.
+// 1 for each other issue of its year that it's numbered before, and -1 for each of the rest. A
+// February with its number is a copy of it.
 fn votes_on(winter: Issue, issues: [Issue]) -> List<Int> {
   others = issues.filter(
     it => year_of(it) == year_of(winter)
       and 2 <= it.date.first.month <= 11
       and winter.volumes_until(it).abs() <= 1
+      and not (it.date.first.month == 2 and it.number.meets(winter.number))
   )
   distinct(others).map(other => if winter.is_numbered_before(other) { 1 } else { -1 })
 }
