@@ -68,6 +68,10 @@ test "two volumes are enough to show a lost first year, or a lost end" {
   expect numbers_wanted(report_on(lines[..8] + lines[16..19])) == numbers(2, 1, 8)
 }
 
+test "two lone Augusts with a volume between them aren't taken for a quarterly's long volumes" {
+  expect report_on(["August 1950, 1, 8", "August 1952, 3, 8"]).wanted.is_empty()
+}
+
 type Years = Int where 1 <= it <= 3
 type Pause = Int where 0 <= it <= 7
 

@@ -123,11 +123,12 @@ fn Turn.runs_on(self, later_rhythm: Rhythm) -> Bool {
 // Whether the new volume has counted up from No. 1 for more than a year. The dates need room for
 // that, and either a volume nearby got as far, or the numbers go back and the room is just enough.
 fn Turn.opens_long_volume(self) -> Bool {
+  just_fits = @volumes_between == 0 and @to.first <= @from.last and @room.least <= @opening()
   @habit.restarts
     and @from.volume is not none
     and @to.volume is not none
     and @opening() <= @room.most
-    and (@to.first <= @habit.longest or (@to.first <= @from.last and @room.least <= @opening()))
+    and (@to.first <= @habit.longest or just_fits)
 }
 
 // Lists the end of the old volume, any whole volumes, and the start of the new one.
