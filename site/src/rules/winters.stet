@@ -98,15 +98,25 @@ fn fit_both_ends(winters: [Issue], issues: [Issue]) -> Bool {
 // and the better is the one that's nearer to another issue.
 fn lead_together(winters: [Issue], issues: [Issue]) -> Int {
   others = issues.filter(it => not it.date.is_winter())
-  opening = seasons_from_nearest(month_index(year_of(winters[0]) - 1, 12), others)
-  closing = seasons_from_nearest(month_index(year_of(winters[winters.size - 1]), 12), others)
+  (opening, closing) = (winters[0].date.month() - 12, winters[winters.size - 1].date.month())
+  by_distance = seasons_from_nearest(closing, others) - seasons_from_nearest(opening, others)
+
+  // A winter that gives both of its years may be a second copy, so it only breaks a tie.
+  taken = issues.filter(it => it.date.precision == :season).map(it => season_start(it.date.month()))
+  by_dates = if by_distance != 0 or taken.has(opening) == taken.has(closing) {
+    by_distance
+  } else if taken.has(closing) {
+    1
+  } else {
+    -1
+  }
 
   // Numbers that are in order within the year are believed over anything less than a year's
   // difference, since an ordinary paper's losses could account for that. Others only break a tie.
   votes = winters.flat_map(winter => votes_on(winter, issues))
   by_numbers = votes.sum()
   least_seasons = if 2 * by_numbers.abs() > votes.size { 4 } else { 1 }
-  if (closing - opening).abs() >= least_seasons { closing - opening } else { by_numbers }
+  if by_dates.abs() >= least_seasons { by_dates } else { by_numbers }
 }
 
 // How far the winter that begins in this month is from the nearest of the other issues. If they

@@ -118,3 +118,9 @@ test "a winter isn't put among the issues of the monthly that the paper was befo
   expect dates.filter(it => it.is_winter()).map(it => it.describe())
     == ["Winter 1950–51", "Winter 1951–52", "Winter 1952–53"]
 }
+
+test "a winter that gives both years isn't taken for a second copy of the next" {
+  var lines = three_years(school_year)
+  lines[1] = "Winter 1950-51, 2"
+  expect report_on(lines) == Report { count: "12 of 12", copies: 12 }
+}
