@@ -95,5 +95,6 @@ test "numbers with a thousands comma show their losses, and are kept as entered"
   for shown in [tab, reopened(tab)] {
     expect count(shown) == "80%: 4 of 5" and column(shown, 2) == ["21 January 1950"]
     expect held_numbers(shown) == ["1,021", "1,022", "1,024", "1,025"]
+    expect shown.texts(css(".spine.lost b.long")) == ["1023"]
   }
 }

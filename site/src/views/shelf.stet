@@ -104,7 +104,7 @@ view Slot(place: Size, thing: Thing) {
         <Numbers book={book}/>
       </span>
       :ghost(ghost, _) => <span class="spine lost {ghost.rhythm.name}">
-        <b>"{ghost.issue.number.first}"</b>
+        <b class.long={ghost.issue.number.first > 99}>"{ghost.issue.number.first}"</b>
       </span>
       :unprinted(row) => <UnprintedCard row={row}/>
       :pause(gap, _) => <span class="pause-card"><i>"Paused"</i>{wording.pause_length(gap)}</span>
