@@ -70,7 +70,10 @@ pub fn CoverDate.on_schedule(self) -> CoverDate {
 
 // A season has all three of its months, whichever it's shelved under.
 pub fn CoverDate.overlaps(self, other: CoverDate) -> Bool {
-  if not (@is_season() or other.is_season()) { return @first <= other.last and other.first <= @last }
+  if not (@is_season() or other.is_season()) {
+    return @first <= other.last and other.first <= @last
+  }
+
   season_start(@month()) <= other.last_month() and season_start(other.month()) <= @last_month()
 }
 

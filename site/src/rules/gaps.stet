@@ -329,7 +329,11 @@ fn like_nearest_winter(due: CoverDate, shelf: [Spine]) -> CoverDate {
   CoverDate.over(due.month() + 1, due.month() + 1, :season) else panic("it lies between two dates")
 }
 
-table evidence_of(has_too_many_numbers: Bool, is_date_open: Bool, is_before_next: Bool) -> Evidence {
+table evidence_of(
+  has_too_many_numbers: Bool,
+  is_date_open: Bool,
+  is_before_next: Bool,
+) -> Evidence {
   true | _    | _     => :number_unsure
   _    | true | _     => :date_unsure
   _    | _    | false => :volume_end

@@ -73,7 +73,10 @@ fn Passage.is_break_between_volumes(self, shelf: [Spine]) -> Bool {
   if @pause == 0 or @turns() <= 0 { return false }
 
   // A volume's last numbers are only wanted if the next began on time.
-  if @closing > 0 { return not usually_pauses_between(@before, @skipped[@closing - 1], shelf) }
+  if @closing > 0 {
+    return not usually_pauses_between(@before, @skipped[@closing - 1], shelf)
+  }
+
   rhythm = @before.rhythm
   @before.counted_number().last + @pause / @turns() <= rhythm.per_year + rhythm.slack
 }

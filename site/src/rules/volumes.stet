@@ -31,7 +31,10 @@ pub spec fn counts_up_to(number: Int, shelf: [Spine]) -> Bool {
   any early in shelf {
     any late in shelf {
       (from, to) = (early.counted_number(), late.counted_number())
-      from.volume is not none and from.volume == to.volume and from.first <= 53 and to.last >= number
+      from.volume is not none
+        and from.volume == to.volume
+        and from.first <= 53
+        and to.last >= number
     }
   }
 }
@@ -115,7 +118,9 @@ fn usual_length(nearby: [VolumeEnd], rhythm: Rhythm) -> (Int, Bool) {
   // Losses make a volume look short, so the longest is believed, unless it's likely a misprint.
   highest = nearby.map(end => end.number)
   believable = nearby.filter(
-    end => end.number <= rhythm.per_year or end.is_long or highest.count(it => it == end.number) >= 2
+    end => end.number <= rhythm.per_year
+      or end.is_long
+      or highest.count(it => it == end.number) >= 2
   )
   length = believable.map(end => end.number).max() else 0
   is_settled = highest.count(it => it == length) >= 2 and highest.max() == length
