@@ -1,5 +1,5 @@
 import test_tabs { becomes_true, css, open_tab, role }
-import ./steps { box, open_with }
+import ./steps { box, column, first_box, open_with, summary }
 
 with test_tabs
 
@@ -18,6 +18,19 @@ test "the example fills a century, and a ghost spine explains itself" {
   expect tab.is_focused(role(:button, "Vol. 93, No. 4 · Winter 2020"))
   tab.click("Put it back")
   expect tab.count(css(".picked")) == 0
+}
+
+test "README.md's example shows what it says" {
+  tab = open_tab("/")
+  tab.click("Paste copies")
+  tab.paste("One copy to a line", first_box)
+  tab.click("Shelve 5 copies")
+  expect summary(tab) == ["1950", "85% complete", "6 of 7 on the shelf, 1 missing"]
+  expect tab.texts(role(:tab)) == ["Wanted 1", "Pauses 1", "Numbering 0", "Copies 5", "Records 0"]
+  expect column(tab, 1) + column(tab, 2) == ["Vol. 1, No. 3", "March 1950"]
+  tab.click("Pauses 1")
+  expect tab.texts(css(".findings button"))
+    == ["Paused for 3 months · Between May-June 1950 and October 1950"]
 }
 
 test "the page fits a phone" {

@@ -1,5 +1,5 @@
 import test_tabs { css, open_tab, role }
-import ./steps { box, column, ghost_numbers, held_numbers, open_with, summary }
+import ./steps { box, column, count, ghost_numbers, held_numbers, open_with, summary }
 
 with test_tabs
 
@@ -63,4 +63,28 @@ test "a date that's only a guess has to be read from the cover" {
   expect column(tab, 3) == ["Date unsure"]
   tab.press_in("Found it: Vol. 1, No. 3", "enter")
   expect tab.value(role(:field, "Date")) == "" and tab.is_disabled("Shelve it")
+}
+
+test "so has a number that's only a guess" {
+  tab = open_with("""
+    Jan 1950, 1, 1
+    Feb 1950, 1, 2
+    Mar 1950, 1, 3
+    May 1950, 1, 9
+    Jun 1950, 1, 10
+    Jul 1950, 1, 11
+    """)
+  expect count(tab) == "85%: 6 of 7" and tab.is_visible("Numbering 1")
+  expect column(tab, 1) + column(tab, 2) + column(tab, 3)
+    == ["Vol. 1, No. 4", "April 1950", "Number unsure"]
+  tab.click(css(".slot-mistake"))
+  expect tab.texts(css(".picked h2")) == ["The numbering jumps"]
+  expect tab.has_text(css(".picked p"), "The dates account for only 1 lost issue.")
+
+  tab.click("Found it: Vol. 1, No. 4")
+  expect ["Date", "Volume", "Issue number"].map(name => tab.value(role(:field, name)))
+    == ["April 1950", "1", ""]
+  expect tab.is_disabled("Shelve it")
+  tab.type("Issue number", "4")
+  expect not tab.is_disabled("Shelve it")
 }

@@ -55,6 +55,26 @@ test "a library's whole list can be pasted, twice over" {
   expect column(tab, 1) == ["Vol. 1, No. 3"] and column(tab, 3) == ["Known to exist"]
 }
 
+const without_may_and_june: Text = "{monthly(1950, 1, to: 4)}\n{monthly(1950, 1, from: 7, to: 8)}"
+
+test "a double that's recorded twice is listed once, and counts as two missing" {
+  tab = open_with(without_may_and_june)
+  record_known(tab, "May-June 1950, 1, 5-6\nMay-June 1950, 1, 5-6")
+  expect count(tab) == "75%: 6 of 8" and column(tab, 1) == ["Vol. 1, No. 5-6"]
+  tab.click("Vol. 1, No. 5-6")
+  expect tab.has_text(css(".picked p"), "It counts as 2 missing. Its 2 records count as one.")
+}
+
+test "a record of one of a known double's numbers is set aside" {
+  tab = open_with(without_may_and_june)
+  record_known(tab, "May 1950, 1, 5-6\nJune 1950, 1, 6")
+  expect count(tab) == "75%: 6 of 8"
+  expect records(tab) == [
+    "Vol. 1, No. 5-6 · May 1950 Known to exist||Wanted",
+    "Vol. 1, No. 6 · June 1950 Known to exist||Set aside Its number is counted with a double that's known to exist.",
+  ]
+}
+
 test "a known issue shows how long the volumes ran" {
   tab = open_with(List.filled_by(4, at => monthly(1950 + at, 1 + at, to: 11)).join("\n"))
   expect count(tab) == "100%: 44 of 44" and tab.is_visible("Pauses 3")

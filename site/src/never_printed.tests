@@ -2,7 +2,8 @@
 import test_tabs { BrowserTab, css, open_tab, role }
 import ./rules/fixtures { monthly }
 import ./steps {
-  column, count, ghost_numbers, mark_issue, mark_span, open_with, record_known, records, shelve,
+  column, count, first_box, ghost_numbers, mark_issue, mark_span, open_with, record_known, records,
+  shelve,
 }
 
 with test_tabs
@@ -88,6 +89,24 @@ test "a card's mark can be changed or removed" {
   tab.click("Edit the mark on February 1950–March 1950")
   tab.click("Remove this mark")
   expect ghost_numbers(tab) == ["2", "3", "4", "5"]
+}
+
+test "months that run backward can't be marked" {
+  tab = open_with(first_box)
+  tab.click(role(:button, "Nothing was printed"))
+  tab.type("Months", "July 1950 to April 1950")
+  expect tab.texts(css("dialog [role=status]"))
+    == ["The months should look like October 1939 to December 1945, or April 1950."]
+  expect tab.is_disabled("Mark it")
+}
+
+test "two issue numbers can't be marked as one" {
+  tab = open_with(first_box)
+  tab.click("Missing: Vol. 1, No. 3 · March 1950")
+  tab.click(role(:button, "Never printed"))
+  tab.type("Issue number", "3-4")
+  expect tab.texts(css("dialog [role=status]")) == ["A mark is for one issue number, such as 7."]
+  expect tab.is_disabled("Mark it")
 }
 
 test "a mark on the example isn't carried over to the society's own shelf" {

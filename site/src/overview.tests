@@ -71,6 +71,30 @@ test "an era or a decade can be selected, and the shelf scrolls to it" {
   expect becomes_true(1s, () => tab.is_visible("Vol. 83, No. 1 · Spring 2010"))
 }
 
+test "one copy is too few to tell the rhythm" {
+  tab = open_with("March 1950, 1, 3")
+  expect summary(tab) == ["1950", "100% complete", "1 of 1 on the shelf, 0 missing"]
+  expect tab.texts(css(".eras")) == ["There are too few copies to tell the rhythm."]
+}
+
+test "a two-monthly and a fortnightly are named, and their losses dated" {
+  (lines, era, due) = each(
+    (
+      "Jan 1950, 1, 1\nMar 1950, 1, 2\nMay 1950, 1, 3\nSep 1950, 1, 5\nNov 1950, 1, 6",
+      "Every two months 1950",
+      "July 1950",
+    ),
+    (
+      "7 Jan 1950, 1, 1\n21 Jan 1950, 1, 2\n4 Feb 1950, 1, 3\n4 Mar 1950, 1, 5",
+      "Fortnightly 1950",
+      "18 February 1950",
+    ),
+  )
+  tab = open_with(lines)
+  expect tab.texts(css(".eras button")) == [era]
+  expect column(tab, 1) + column(tab, 2) == ["Vol. 1, No. 4", due]
+}
+
 test "a paper that's dated by seasons is a quarterly, however few copies there are" {
   seasons = ["Spring", "Summer", "Autumn", "Winter"]
   whole = List.filled_by(8, at => "{seasons[at % 4]} {1953 + at / 4}, {5 + at / 4}, {at % 4 + 1}")

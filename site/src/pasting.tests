@@ -1,5 +1,6 @@
 import test_tabs { css, open_tab, role }
-import ./steps { box, ghost_numbers, held_numbers, open_with, shelve }
+import ./rules/fixtures { monthly }
+import ./steps { box, column, ghost_numbers, held_numbers, open_with, shelve }
 
 with test_tabs
 
@@ -174,4 +175,36 @@ test "a line that's dated only by a year stays behind, and asks for a month or a
     == List.filled(5, Text("The date needs a month or a season, as in March 1923 or Spring 1923."))
   expect held_numbers(tab) == ["9", "10", "11", "12"]
   expect tab.texts(css(".spine.held small")) == ["1", "1", "1", "1"]
+}
+
+test "a long paste's preview has 60 lines, and begins with any that can't be read" {
+  tab = open_tab("/")
+  tab.click("Paste copies")
+  good = List.filled_by(6, at => monthly(1951 + at, 2 + at))
+  tab.paste("One copy to a line", (good + ["1957, 8, 1"]).join("\n"))
+  shown = tab.texts(css(".preview li:not(.more)"))
+  expect shown.size == 60
+  expect shown[0]
+    == "Line 73 1957, 8, 1 The date needs a month or a season, as in March 1923 or Spring 1923."
+  expect tab.texts(css(".preview li:last-child")) == ["and 13 more"]
+  expect not tab.is_disabled("Shelve 72 copies")
+}
+
+test "years beyond 1700 to 2099, two seasons with two years, and \"12/1\" are refused" {
+  tab = open_with("""
+    Dec 1699, 1, 1
+    Jan 1700, 1, 2
+    Dec 2099, 1, 3
+    Jan 2100, 1, 4
+    Autumn/Winter 1961-62, 1, 3-4
+    Dec 1950, 1, 12/1
+    """)
+  expect tab.value("One copy to a line").lines()
+    == ["Dec 1699, 1, 1", "Jan 2100, 1, 4", "Autumn/Winter 1961-62, 1, 3-4", "Dec 1950, 1, 12/1"]
+  expect tab.texts(css(".preview .danger"))
+    == List.filled(3, Text("The date should look like 14 March 1923, March 1923 or Spring 1923."))
+      + ["The issue number should look like 7, or 7-8 for a double issue."]
+  tab.click("Close")
+  tab.click("Copies 2")
+  expect column(tab, 1) == ["Jan 1700", "Dec 2099"]
 }

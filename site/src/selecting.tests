@@ -95,6 +95,13 @@ test "an old span doesn't hide copies that have just been pasted" {
   expect tab.attribute(css(".bar div"), "style") == "width: 78%;"
 }
 
+test "a combined issue fills all of its numbers, and its card says so" {
+  tab = open_with("May 1950, 1, 5\nJun-Aug 1950, 1, 6-8\nSep 1950, 1, 9")
+  expect summary(tab) == ["1950", "100% complete", "5 of 5 on the shelf, 0 missing"]
+  tab.click("Vol. 1, No. 6-8 · Jun-Aug 1950")
+  expect tab.texts(css(".picked p")) == ["This combined issue fills all 3 of its numbers."]
+}
+
 test "a second copy of a double issue, dated by its other month, fills nothing extra" {
   tab = open_with("""
     Apr 1950, 1, 4

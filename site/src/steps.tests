@@ -15,6 +15,15 @@ pub const box = """
   April 1951, IV, 13
   """
 
+// The example in README.md, with a loss, a double and a pause.
+pub const first_box = """
+  January 1950, 1, 1
+  February 1950, 1, 2
+  April 1950, 1, 4
+  May-June 1950, 1, 5-6
+  October 1950, 1, 7
+  """
+
 pub fn shelve(tab: BrowserTab, lines: Str) {
   tab.click("Paste copies")
   tab.paste("One copy to a line", lines)
