@@ -1,12 +1,12 @@
 // Weighs the dates against the numbers. It takes both to make a loss: dates alone make a pause, and
 // numbers alone a mistake.
 import ./dates { CoverDate }
+import ./ghost_dates { date_losses }
 import ./issues { Issue }
 import ./numbering { Numbering, Step, numbering_between, runs_into_next_volume }
 import ./numbers { Number, are_of_two_volumes }
-import ./passage { Passage }
 import ./rhythm { Rhythm }
-import ./room { Room, expected_date, undated_numbers }
+import ./room { Room }
 import ./spines { Spine }
 import ./volumes { Habit }
 
@@ -270,63 +270,19 @@ fn ghosts_for(
   claim result.size == min(skipped.size, room.most)
   claim every at in 0..result.size { result[at].issue.number == skipped[at] }
 
-  count = min(skipped.size, room.most)
-  has_paused = room.least > skipped.size
-
-  // If there's room to spare, a double issue after the gap is dated by its second month, and has
-  // taken up the one before as well.
-  doubled = undated_numbers(before.widest(), before.rhythm)
-  spare = max(room.out_of_season() - count - doubled, 0)
-  places = count + min(undated_numbers(after.widest(), before.rhythm), spare)
-
-  // A season cover gives up no more of its months than the ghosts need.
-  resumed = usual_resumption(skipped, before, after, shelf) else after.widest().date.month()
-  from = before.nearest(resumed - places - 1).date
-  to = after.nearest(from.last_month() + doubled + places + 1).date
-  passage = Passage.between(before, after, skipped, room)
-  counted = passage?.counted_dates(shelf)
-  List.filled_by(count, place => {
-    number = skipped[place]
-    (due, rhythm) = counted?.get(place)
-      else (expected_date(from, to, before.rhythm, place, places, has_paused), before.rhythm)
-    date = if due.is_winter() { like_nearest_winter(due, shelf) } else { due }
-    next = after.counted_number()
+  dues = date_losses(skipped, before, after, room, shelf)
+  next = after.counted_number()
+  List.filled_by(dues.size, at => {
+    (due, number) = (dues[at], skipped[at])
     is_before_next =
       number.last < next.first and (number.volume == next.volume or number.volume is none)
-    is_date_open = passage?.leaves_date_open(place, counted is not none) else has_paused
-    evidence = evidence_of(skipped.size > room.most, is_date_open, is_before_next)
-    window = (before.printed.date, after.printed.date)
-    Ghost { issue: Issue { date, number }, rhythm, evidence, window }
+    Ghost {
+      issue: Issue { date: due.date, number },
+      rhythm: due.rhythm,
+      evidence: evidence_of(skipped.size > room.most, due.is_open, is_before_next),
+      window: (before.printed.date, after.printed.date),
+    }
   })
-}
-
-// Between two season covers, either could give up its months. So the last ghost keeps the month
-// that its number has in the nearest volume, and this is the month after that.
-fn usual_resumption(skipped: [Number], before: Spine, after: Spine, shelf: [Spine]) -> Int? {
-  if before.season() is none { return none }
-  season = try after.season()
-  last = try skipped.last()
-  model = try shelf
-    .filter(
-      it => it.standing == :in_sequence
-        and it.rhythm == :monthly
-        and not it.printed.date.is_season()
-    )
-    .map(it => it.printed)
-    .filter(it => it.number.last == last.last)
-    .min_by(it => it.months_from(after.printed))
-  month = season.from + (model.date.last_month() + 1 - season.from).floor_mod(12)
-  if season.has_month(month) { month } else { none }
-}
-
-// A lost winter opens the next year if the nearest one on the shelf opens its own.
-fn like_nearest_winter(due: CoverDate, shelf: [Spine]) -> CoverDate {
-  nearest = shelf
-    .map(spine => spine.printed.date)
-    .filter(date => date.is_winter())
-    .min_by(date => (date.month() - due.month()).abs())
-  if nearest?.first.month != 1 { return due }
-  CoverDate.over(due.month() + 1, due.month() + 1, :season) else panic("it lies between two dates")
 }
 
 table evidence_of(

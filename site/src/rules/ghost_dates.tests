@@ -1,14 +1,38 @@
-// The dates of issues that are lost beside a pause.
+// The dates of lost issues, above all those that are lost beside a pause.
 import time { Date }
-import ./dates { CoverDate, month_index }
-import ./fixtures { Report, five_years, monthly, report_on, school_years, without }
+import ./dates { month_index }
+import ./fixtures { Report, five_years, issues_in, monthly, report_on, school_years, without }
 import ./gaps { Evidence, Ghost }
-import ./issues { Issue }
 import ./marks { Mark }
-import ./numbers { Number }
-import ./rhythm { Rhythm }
 import ./run { survey }
 import ./span { Span }
+
+fn expected(
+  before: Str,
+  after: Str,
+  rhythm: Rhythm,
+  count: Int,
+  is_spread: Bool = false,
+) -> List<Text> {
+  issues = issues_in([before, after])
+  List.filled_by(
+    count,
+    place => date_between(issues[0].date, issues[1].date, rhythm, place, count, is_spread)
+      .describe(),
+  )
+}
+
+test "a lost issue is dated as its neighbors are" {
+  expect expected("1950-02-18 1 7", "1950-03-11 1 10", :weekly, 2)
+    == ["25 February 1950", "4 March 1950"]
+  expect expected("Jul-Aug 1950 1 7-8", "Nov 1950 1 11", :monthly, 2)
+    == ["September 1950", "October 1950"]
+  expect expected("Summer 1950 1 2", "Spring 1951 2 1", :quarterly, 2)
+    == ["Autumn 1950", "Winter 1950–51"]
+  expect expected("Spring-Summer 1950 1 1", "Summer 1951 1 4", :quarterly, 2, is_spread: true)
+    == ["Autumn 1950", "Winter 1950–51"]
+  expect expected("Jan 1950 1 1", "Jan 1951 1 3", :monthly, 1, is_spread: true) == ["July 1950"]
+}
 
 fn summer_off(year: Int) -> Mark {
   Mark { subject: :months(Span { from: month_index(year, 7), to: month_index(year, 8) }) }

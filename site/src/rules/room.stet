@@ -1,6 +1,6 @@
 // What the dates alone say about the space between two issues.
 import time
-import ./dates { CoverDate, season_start }
+import ./dates { CoverDate }
 import ./issues { Issue }
 import ./rhythm { Rhythm }
 
@@ -47,7 +47,7 @@ fn by_months(from: CoverDate, to: CoverDate, rhythm: Rhythm) -> (Int, Int) {
   (by_calendar, rounded(from.days_until(to) * rhythm.per_year, 365) - 1)
 }
 
-fn periods_covered(date: CoverDate, rhythm: Rhythm) -> Int {
+pub fn periods_covered(date: CoverDate, rhythm: Rhythm) -> Int {
   if rhythm.months == 0 {
     1
   } else {
@@ -61,64 +61,3 @@ pub fn undated_numbers(issue: Issue, rhythm: Rhythm) -> Int {
 }
 
 pub fn rounded(amount: Int, unit: Int) -> Int { (2 * amount + unit).floor_div(2 * unit) }
-
-// The likely date of one of `count` issues lost between two dates, where `place` counts from 0.
-// They're counted back from the later date. If the paper also paused, nothing says when, so they're
-// spread evenly.
-pub fn expected_date(
-  before: CoverDate,
-  after: CoverDate,
-  rhythm: Rhythm,
-  place: Int,
-  count: Int,
-  is_spread: Bool,
-) -> CoverDate {
-  (from, to) = (before.on_schedule(), after.on_schedule())
-  if rhythm.months == 0 and from.precision == :day and to.precision == :day {
-    return days_after(to, -steps_back(from.days_until(to), rhythm.days, place, count, is_spread))
-  }
-
-  // If only one of the two gives its day, the weeks are counted from that.
-  fits = from.first.plus_days(rhythm.days * count) is some(last)
-    and CoverDate.on(last).month() <= to.month()
-  if rhythm.months == 0 and not is_spread and fits {
-    if from.precision == :day { return days_after(from, rhythm.days * (place + 1)) }
-    if to.precision == :day { return days_after(to, -rhythm.days * (count - place)) }
-  }
-
-  is_even = is_spread or rhythm.months == 0
-  is_seasonal = from.is_season() and to.is_season()
-  start = if is_seasonal { from.last_month() } else { from.month() }
-  month = to.month() - steps_back(to.month() - start, rhythm.months, place, count, is_even)
-  date = if is_seasonal {
-    season = season_start(month)
-    CoverDate.over(season, season, :season)
-  } else {
-    CoverDate.over(month, month, :month)
-  }
-
-  date else panic("it lies between two dates")
-}
-
-// The date of the issue that's this many after the cover's last, or before its first if negative.
-pub fn date_in_step(cover: CoverDate, rhythm: Rhythm, steps: Int) -> CoverDate? {
-  date = cover.on_schedule()
-  if rhythm.months == 0 {
-    if date.precision != :day { return none }
-    return CoverDate.on(try date.first.plus_days(steps * rhythm.days))
-  }
-
-  covered = if steps > 0 { periods_covered(date, rhythm) - 1 } else { 0 }
-  month = date.month() + (covered + steps) * rhythm.months
-  if not date.is_season() { return CoverDate.over(month, month, :month) }
-  CoverDate.over(season_start(month), season_start(month), :season)
-}
-
-fn days_after(date: CoverDate, days: Int) -> CoverDate {
-  CoverDate.on(date.first.plus_days(days) else panic("it lies between two dates"))
-}
-
-fn steps_back(distance: Int, period: Int, place: Int, count: Int, is_spread: Bool) -> Int {
-  evenly = rounded(distance * (count - place), count + 1)
-  if is_spread { evenly } else { min(evenly, period * (count - place)) }
-}
