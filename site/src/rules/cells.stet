@@ -3,6 +3,9 @@
 import csv
 import unicode
 import ./numbers { cut_at_comma }
+import ./read_date { is_date, stops_at_year }
+
+pub const separators: List<csv.Separator> = ['\t', ';', ',']
 
 // A row takes more than one line if a quoted cell has a line break.
 pub data Row { cells: List<Text>, lines: Int }
@@ -33,6 +36,39 @@ pub fn first_row(lines: [Str], separator: csv.Separator, is_copy: fn(Str) -> Boo
 // The cells of a text that's known to be one row.
 pub fn split_cells(row: Str, separator: csv.Separator) -> List<Text> {
   first_row(row.split_text("\n"), separator, _ => false).cells
+}
+
+// A note may hold any of the separators, so the real one is whichever ends the date.
+pub fn separator_in(row: Str, usual: csv.Separator = ',') -> csv.Separator {
+  line = row.cut('\n').0
+  unquoted = line.replace("\"", "")
+  for separator in separators {
+    (before, some(after)) = unquoted.cut(separator) else continue
+    if stops_at_year(before, after) { return separator }
+  }
+
+  for separator in separators {
+    (before, some(_)) = unquoted.cut(separator) else continue
+    if is_date(before) { return separator }
+  }
+
+  ['\t', usual, ';'].first_where(separator => line.contains("{Char(separator)}\""))
+    else (if line.has('\t') { '\t' } else { usual })
+}
+
+// The comma in "March 14, 1923" doesn't end a cell.
+pub fn with_whole_date(cells: [Text], at: Size) -> List<Text> {
+  (some(first), some(second)) = (cells.get(at), cells.get(at + 1)) else return cells
+  is_cut = not (is_date(first) or stops_at_year(first, second)) and is_date("{first}, {second}")
+  if is_cut {
+    cells[..at].list() + [Text("{first}, {second}")] + cells[at + 2..].list()
+  } else {
+    cells
+  }
+}
+
+pub fn words_in(text: Str) -> List<Text> {
+  unicode.trim(text).words().list().map(word => Text(word))
 }
 
 // It's none if the cell doesn't begin with a quotation mark, or that's a stray one.

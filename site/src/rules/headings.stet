@@ -1,7 +1,12 @@
-// Finds which of a sheet's columns is which, by the names in its heading.
+// Finds a sheet's heading, and which of its columns is which.
+import csv
 import unicode
+import ./cells { separators, split_cells }
 import ./facts { kind_column }
 import ./numbers { issue_words, volume_words }
+
+// One with no `separator` has only spaces, and one with no `columns` doesn't name an issue number.
+pub data Heading { text: Text, separator: csv.Separator?, columns: Columns? }
 
 // The places of the named columns, out of `count`. Every other column is part of the note.
 pub data Columns { date: Size, volume: Size?, number: Size, kind: Size?, count: Size }
@@ -15,8 +20,29 @@ const number_names: List<Text> = [
   "issue", "iss", "number", "no", "nr", "№", "nos", "numbers", "issues", "#",
 ]
 
+// This asks for the names of two columns. A heading that isn't recognized shows as a line that
+// can't be read.
+pub fn heading_of(text: Str) -> Heading? {
+  if not text.lower_ascii().contains("date") { return none }
+  for separator in separators {
+    cells = split_cells(text, separator)
+    columns = columns_named(cells)
+    if columns is not none or begins_like_heading(cells) {
+      return Heading { text, separator, columns }
+    }
+  }
+
+  // Words alone could be a remark, such as "No date".
+  names = names_between_spaces(text)
+  if not begins_like_heading(names) or separators.any(separator => text.has(separator)) {
+    return none
+  }
+
+  Heading { text, separator: none, columns: columns_named(names) }
+}
+
 // It's none unless there's a column for the date and one for the issue number.
-pub fn columns_named(cells: [Text]) -> Columns? {
+fn columns_named(cells: [Text]) -> Columns? {
   names = cells.map(cell => words_of_name(cell))
   date = try best_place(names, name => date_names.find(name.join(" ")))
   number = try best_place(names, name => rank_among(number_names, name))
@@ -26,7 +52,7 @@ pub fn columns_named(cells: [Text]) -> Columns? {
 }
 
 // Whether the cells begin with the names of a date and of some number, as "Date, Volume" does.
-pub fn begins_like_heading(cells: [Text]) -> Bool {
+fn begins_like_heading(cells: [Text]) -> Bool {
   [date, numbers, ..] = cells else return false
   words = words_of_name(numbers)
   date_names.has(words_of_name(date).join(" "))
@@ -36,7 +62,7 @@ pub fn begins_like_heading(cells: [Text]) -> Bool {
 
 // Splits a heading that has only spaces between its names. "No." is a column of its own only if
 // none is called "Issue".
-pub fn names_between_spaces(line: Str) -> List<Text> {
+fn names_between_spaces(line: Str) -> List<Text> {
   words = words_of_name(line)
   if not words.has("issue") { return words }
   words.filter(word => word == "issue" or not issue_words.has(word))

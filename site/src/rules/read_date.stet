@@ -38,6 +38,11 @@ pub fn read_date(text: Str, order: DateOrder = :day_first) -> CoverDate? {
   }
 }
 
+// Whether it can be read one way round or the other.
+pub fn is_date(text: Str) -> Bool {
+  DateOrder.all.any(order => read_date(text, order: order) is not none)
+}
+
 // Whether the choice between day first and month first makes any difference to this date.
 pub fn depends_on_order(text: Str) -> Bool {
   read_date(text, :day_first) != read_date(text, :month_first)
