@@ -2,7 +2,7 @@
 // marks, or leave them open, and it would run on from those into the lines below.
 import csv
 import unicode
-import ./numbers { cut_at_comma }
+import ./commas { cell_up_to_comma }
 import ./read_date { is_date, stops_at_year }
 
 pub const separators: List<csv.Separator> = ['\t', ';', ',']
@@ -20,9 +20,12 @@ pub fn first_row(lines: [Str], separator: csv.Separator, is_copy: fn(Str) -> Boo
   loop {
     rest = from_byte(lines[at], start)
     cell = quoted_cell(lines[at..], start, separator, is_copy) else {
-      // After a comma and a space, a bare comma may be within a number, as in "20, 1,021".
-      is_spaced = separator == ',' and start > 0 and rest.starts_with(" ")
-      plain = if is_spaced { cut_at_comma(rest).0 } else { rest.cut(separator).0 }
+      plain = if separator == ',' {
+        cell_up_to_comma(rest, start > 0)
+      } else {
+        rest.cut(separator).0
+      }
+
       Cell { text: plain, more_lines: 0, end: start + plain.size }
     }
 

@@ -1,4 +1,5 @@
 // Volume and issue numbers, as printed on a cover.
+import ./commas { without_thousands_commas }
 
 pub type Figure = Int where 0 <= it <= 99_999
 
@@ -77,10 +78,8 @@ pub const issue_words: List<Text> = [
 // A wider range is more likely a bound volume or a slip than one issue.
 const widest_issue = 12
 
-// Reads "12", "XII" or "Vol. 12".
+// Reads "12", "XII" or "Vol. 12". No paper has a thousand volumes, so it takes no comma.
 pub fn read_volume(text: Str) -> Figure? {
-  // No paper has a thousand volumes, so "1,103" has an issue number in it.
-  if text.has(',') { return none }
   lower = text.lower_ascii()
   read_figure(lower) else read_figure(try without_word(lower, volume_words))
 }
@@ -88,7 +87,7 @@ pub fn read_volume(text: Str) -> Figure? {
 // Reads "7", "No. 07", "7a", "1,021", or a double issue's "7-8", "7/8" or "7 & 8", as its first and
 // last.
 pub fn read_issue_numbers(text: Str) -> (Figure, Figure)? {
-  lower = text.lower_ascii()
+  lower = without_thousands_commas(text).lower_ascii()
   bare = without_word(lower, issue_words) else lower
   for (mark, widest) in [
     ("-", widest_issue),
@@ -136,47 +135,13 @@ fn without_word(text: Str, words: [Text]) -> Text? {
 
 fn read_figure(text: Str) -> Figure? {
   bare = text.trim().strip_suffix(".") else text.trim()
-  Figure.of(try (without_thousands_commas(bare).parse_digits(10) else read_roman(bare)))
+  Figure.of(try (bare.parse_digits(10) else read_roman(bare)))
 }
 
 // Editors who had used a number twice often added a letter to it.
 fn read_lettered(text: Str) -> Figure? {
   digits = try (text.strip_suffix("a") else text.strip_suffix("b"))
-  Figure.of(try without_thousands_commas(digits).parse_digits(10))
-}
-
-const figures = ascii_set("0123456789")
-
-// Whether a comma between the two would have up to three figures before it, and just three after.
-pub fn is_thousands_comma(before: Str, after: Str) -> Bool {
-  1 <= before.size - before.trim_end_chars(figures).size <= 3
-    and after.size - after.trim_start_chars(figures).size == 3
-}
-
-// Cuts the text at its first comma that isn't a thousands comma.
-pub fn cut_at_comma(text: Str) -> (Str, Str?) {
-  for at, byte in text.bytes {
-    if byte != ',' { continue }
-    (before, after) = (text.first_bytes(at), text.last_bytes(text.size - at - 1))
-    if not is_thousands_comma(before, after) { return (before, after) }
-  }
-
-  (text, none)
-}
-
-pub fn split_at_commas(text: Str) -> List<Str> {
-  var parts = List<Str>(), rest: Str? = text
-  while rest is some(uncut) {
-    (part, after) = cut_at_comma(uncut)
-    parts.push(part)
-    rest = after
-  }
-
-  parts
-}
-
-pub fn without_thousands_commas(text: Str) -> Text {
-  split_at_commas(text).map(part => part.replace(",", "")).join(",")
+  Figure.of(try digits.parse_digits(10))
 }
 
 const roman_parts: List<(Text, Int)> = [

@@ -1,11 +1,12 @@
 // Reads a row by the columns that its heading names.
 import csv
 import ./cells { separator_in, split_cells, with_whole_date }
+import ./commas { may_be_one_number }
 import ./entries { Entry }
 import ./headings { Columns, Heading }
 import ./numbers { read_issue_numbers }
 import ./read_date { DateOrder, is_date }
-import ./typed_lines { goes_on_into, may_be_cut, typed_cells }
+import ./typed_lines { goes_on_into, typed_cells }
 
 // A line that begins with its date may have been typed under the heading, in a style of its own.
 pub fn separator_under(heading: Heading?, line: Str) -> csv.Separator {
@@ -47,7 +48,7 @@ pub fn read_row(
   // A spreadsheet would have quoted a thousands comma, and given each column its cell.
   if cells.size != columns.count
       and cells.get(columns.number + 1) is some(next)
-      and may_be_cut(number, next, line) {
+      and may_be_one_number(number, next, line) {
     return Entry { date, volume, number: "{number}, {next}", order }
   }
 

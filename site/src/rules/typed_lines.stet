@@ -1,11 +1,9 @@
 // Reads a line that no heading gives the columns of. It has a date, a volume, an issue number and
 // any note, with a separator or just spaces between them.
 import ./cells { separator_in, split_cells, with_whole_date, words_in }
+import ./commas { may_be_one_number, split_at_commas, without_thousands_commas }
 import ./entries { Entry }
-import ./numbers {
-  is_thousands_comma, issue_words, read_issue_numbers, read_volume, split_at_commas, unlabeled,
-  volume_words, without_thousands_commas,
-}
+import ./numbers { issue_words, read_issue_numbers, read_volume, unlabeled, volume_words }
 import ./read_date { DateOrder, is_date, read_date, stops_at_year }
 
 // A date and just one number is a copy of a paper that has no volumes.
@@ -14,7 +12,7 @@ pub fn read_typed(line: Str, order: DateOrder) -> Entry {
   match cells[..] {
     [date, volume, number, ..] => {
       note = cells[3..].filter(cell => not cell.is_empty()).join(", ")
-      if goes_on_into(number, note) or may_be_cut(number, cells.get(3) else "", line) {
+      if goes_on_into(number, note) or may_be_one_number(number, cells.get(3) else "", line) {
         return Entry { date, volume, number: "{number}, {note}", order }
       }
 
@@ -39,12 +37,6 @@ pub fn goes_on_into(number: Str, note: Str) -> Bool {
   }
 
   words_in(spaced).first() == "{last + 1}"
-}
-
-// Whether the comma that parts the two cells could as well be a thousands comma, as the last could
-// in "May 1950,20,1,021". That's refused too.
-pub fn may_be_cut(number: Str, next: Str, line: Str) -> Bool {
-  is_thousands_comma(number, next) and line.contains("{number},{next}")
 }
 
 pub fn typed_cells(line: Str) -> List<Text> {
