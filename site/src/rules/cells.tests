@@ -2,14 +2,13 @@
 import csv
 import ./entries { Entry }
 import ./facts { Fact, Kind }
+import ./fixtures { entries_pasted }
 import ./marks
 import ./paste { read_lines, text_of }
 import ./span { Span }
 import ./spreadsheet { to_csv }
 
-fn entries_in(text: Str) -> List<Entry> { read_lines(text).map(line => line.entry) }
-
-fn notes_in(text: Str) -> List<Text> { entries_in(text).map(entry => entry.note) }
+fn notes_in(text: Str) -> List<Text> { entries_pasted(text).map(entry => entry.note) }
 
 type Piece = Int where 0 <= it < 14
 type Note = List<Piece> where it.size <= 8
@@ -50,12 +49,12 @@ test "a quoted cell is one cell, with all of its text, in any column" (
     writer.write_row(cells)
   }
 
-  expect entries_in(writer.take_text()) == copies
+  expect entries_pasted(writer.take_text()) == copies
 }
 
 test "any note reads back from a download" (notes: Notes) {
   copies = copies_with(notes.map(note => Text(note_of(note).trim())))
-  expect entries_in(to_csv(copies.map(it => Fact.held(it)))) == copies
+  expect entries_pasted(to_csv(copies.map(it => Fact.held(it)))) == copies
 }
 
 type Month = Int where 1700 * 12 <= it < 2100 * 12
@@ -116,7 +115,7 @@ test "ditto marks and quotes that are never closed join no lines" (
   }
 
   read = read_lines(lines.join("\n").replace("|", [",", ";", "\t"][separator]))
-  expect read.map(line => line.entry.problem() is none) == rows.map(row => row.1)
+  expect read.map(line => line.problem() is none) == rows.map(row => row.1)
 }
 
 test "a note may begin or end with a line break, or follow a space" {
@@ -132,7 +131,7 @@ test "a title that's typed in quotation marks keeps them" {
 
 test "a ditto mark isn't closed by an inch mark, or by the one beside it" {
   expect notes_in("Feb 1950,7,2,\"\nMar 1950,7,3,torn 2\"") == [`"`, `torn 2"`]
-  expect entries_in("Date,Box,Shelf,Issue,Volume,Pages\nFeb 1950,\",\",2,7,8")[0].label()
+  expect entries_pasted("Date,Box,Shelf,Issue,Volume,Pages\nFeb 1950,\",\",2,7,8")[0].label()
     == "Vol. 7, No. 2"
 }
 
@@ -143,7 +142,7 @@ test "a row that can't be read stays in the box with all of its lines" {
 }
 
 test "a heading's name may be wrapped" {
-  expect entries_in("\"Issue\nnumber\",\"Cover\ndate\"\n101,Jan 1950")[0].label() == "No. 101"
+  expect entries_pasted("\"Issue\nnumber\",\"Cover\ndate\"\n101,Jan 1950")[0].label() == "No. 101"
 }
 
 test "a note that lists the names of columns isn't a heading" {

@@ -9,8 +9,20 @@ import ./paste { read_lines }
 import ./span { Tally, wanted, whole_run }
 import ./wording
 
+// The entry of each line, even of one that can't be read. None may be just part of a number.
+pub fn entries_pasted(text: Str) -> List<Entry> {
+  lines = read_lines(text)
+  expect lines.all(line => line.spill is none)
+  lines.map(line => line.entry)
+}
+
+// The same, with bars between the date, the volume, the issue number and the note.
+pub fn split(text: Str) -> List<Text> {
+  entries_pasted(text).map(it => [it.date, it.volume, it.number, it.note].join("|"))
+}
+
 pub fn entries_in(lines: [Str]) -> List<Entry> {
-  entries = read_lines(lines.join("\n")).map(line => line.entry)
+  entries = entries_pasted(lines.join("\n"))
   if entries.any(entry => entry.problem() is not none) { panic("a test's lines should all read") }
   entries
 }

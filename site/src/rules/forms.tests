@@ -1,5 +1,6 @@
 // The many ways in which a volunteer may write one copy's numbers.
 import ./entries { Entry }
+import ./fixtures { entries_pasted }
 import ./numbers { Number, issue_words, unlabeled, volume_words }
 import ./paste { read_lines }
 import ./spreadsheet { to_csv }
@@ -115,8 +116,8 @@ pub fn Form.line(self, date: Str) -> Text {
 
 fn check_form(form: Form) {
   entry = form.entry("May 1950")
-  expect read_lines(form.line("May 1950")).map(line => line.entry) == [entry]
-  expect read_lines(to_csv([:held(entry)])).map(line => line.entry) == [entry]
+  expect entries_pasted(form.line("May 1950")) == [entry]
+  expect entries_pasted(to_csv([:held(entry)])) == [entry]
   expect entry.issue().number == Number {
     volume: form.volume.map(it => Int(it)),
     first: form.number,
@@ -168,7 +169,7 @@ test "a number with a thousands comma is shelved whole, or refused among cells p
 ) {
   for date in ["May 1950", "14 May 1950", "May 14, 1950", "1950-05-14"] {
     entry = form.entry(date)
-    expect read_lines(to_csv([:held(entry)])).map(line => line.entry) == [entry]
+    expect entries_pasted(to_csv([:held(entry)])) == [entry]
     [line] = read_lines(form.text(date))[..] else panic("there's one line")
     if form.separator == :tight_comma and line.problem() is not none { continue }
 

@@ -2,13 +2,9 @@
 import csv
 import random
 import ./entries { Entry }
+import ./fixtures { entries_pasted, split }
 import ./forms { Form }
 import ./paste { read_lines, text_of }
-
-fn split(text: Str) -> List<Text> {
-  read_lines(text)
-    .map(line => [line.entry.date, line.entry.volume, line.entry.number, line.entry.note].join("|"))
-}
 
 type Choice = Int where 0 <= it < 60
 
@@ -78,8 +74,7 @@ test "the order of a sheet's named columns never changes a copy's date, volume o
   sheets: Sheets,
 ) {
   written = sheets.map(sheet => sheet.written())
-  expect read_lines(written.map(it => it.0).join("")).map(line => line.entry)
-    == written.flat_map(it => it.1)
+  expect entries_pasted(written.map(it => it.0).join("")) == written.flat_map(it => it.1)
 }
 
 test "a heading holds up to the next, and lines before the first are read as usual" {
@@ -116,7 +111,7 @@ test "a line that doesn't suit its heading is refused, and isn't read some other
     "Note,Date,Volume,Issue\n8,Jan 1950,3,Nos. 7",
     "Issue,Volume,Date\nJan 1950,7,1",
   )
-  expect read_lines(sheet).map(line => line.entry.problem() is none) == [false]
+  expect read_lines(sheet).map(line => line.problem() is none) == [false]
 }
 
 test "a volume may be the number after the issue's" {
@@ -130,7 +125,8 @@ test "any lines that are left in the box are read as they were" (
 ) {
   lines = read_lines("Apl 1950, 7, 4\n{sheets.map(sheet => sheet.written().0).join("")}")
   left = lines.filter(line => are_left.get(line.number % 16) == true)
-  expect read_lines(text_of(left)).map(line => line.entry) == left.map(line => line.entry)
+  expect read_lines(text_of(left)).map(it => (it.entry, it.spill))
+    == left.map(it => (it.entry, it.spill))
 }
 
 test "a copy whose notes say \"date\" and \"no\" isn't taken for a heading" {

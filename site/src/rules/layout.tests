@@ -2,14 +2,11 @@ import time
 import ./calendar { stripes_of }
 import ./entries { holdings_of }
 import ./dates { month_index }
-import ./fixtures { entries_in }
-import ./paste { read_lines }
+import ./fixtures { entries_in, entries_pasted }
 import ./run { survey }
 import ./wording
 
-fn layout_of(text: Str) -> Layout {
-  lay_out(Census(read_lines(text).map(line => line.entry), []))
-}
+fn layout_of(text: Str) -> Layout { lay_out(Census(entries_pasted(text), [])) }
 
 test "everything stands in order of date, with printed numbers as entered" {
   layout = layout_of("Oct 1950 I 9\nJan 1950 I 01\nMar 1950 i 3/4\nSep 1950 I 5\nJan 1950 1 1")
@@ -68,7 +65,7 @@ test "every spine is labeled with its own month or season" (
 test "any jumble of covers is laid out with every copy and every ghost" (
   picks: List<(Choice, Choice, Choice, Choice)>,
 ) {
-  holdings = holdings_of(read_lines(jumble(picks)).map(line => line.entry))
+  holdings = holdings_of(entries_pasted(jumble(picks)))
   run = survey(holdings.map(it => it.issue))
   layout = lay_out(Census.of_copies(holdings))
   expect holdings.size == picks.size and holdings.all(it => layout.place_of(it.entry) is not none)

@@ -7,17 +7,33 @@ import ./facts { Fact, Kind }
 import ./headings { Heading, heading_of }
 import ./numbers { read_issue_numbers }
 import ./read_date { DateOrder, is_date, read_date }
+import ./readings { Reading }
 import ./sheet_rows { kind_in, read_row, separator_under }
 import ./typed_lines { read_typed, typed_cells }
 
-// `heading` is the text of the one that it stands under. `kind` is its cell in a download's column
-// for that, and is otherwise blank.
-pub data Line { key number: Int, text: Text, heading: Text?, entry: Entry, kind: Text = "" }
+// `heading` is the text of the one that it stands under. `entry` and `spill` are its `Reading`'s.
+// `kind` is its cell in a download's column for that, and is otherwise blank.
+pub data Line {
+  key number: Int,
+  text: Text,
+  heading: Text?,
+  entry: Entry,
+  spill: Text?,
+  kind: Text,
+}
 
 // A line that doesn't give its kind is of the `usual` one.
 pub fn Line.fact(self, usual: Kind) -> Fact fails Problem {
   kind = if @kind.is_empty() { usual } else { kind_named(@kind) else fail Problem.kind }
+
+  // Part of a number would pass for another issue's. A mark on months doesn't use the number.
+  if @spill is not none and kind != :months { fail @entry.problem() else Problem.number }
   Fact.read(kind, @entry)
+}
+
+// Its numbers as they were typed.
+pub fn Line.label(self) -> Text {
+  if @spill is some(spill) { "{@entry.label()}, {spill}" } else { @entry.label() }
 }
 
 pub fn Line.problem(self) -> Problem? {
@@ -51,13 +67,13 @@ pub fn read_lines(pasted: Str, order: DateOrder = :day_first) -> List<Line> {
       continue
     }
 
-    entry = if heading is some(above) and above.columns is some(columns) {
+    Reading { entry, spill } = if heading is some(above) and above.columns is some(columns) {
       read_row(above, columns, text, row.cells, order)
     } else {
       read_typed(text, order)
     }
 
-    lines.push(Line { number: start + 1, text, heading: heading?.text, entry, kind })
+    lines.push(Line { number: start + 1, text, heading: heading?.text, entry, spill, kind })
   }
 
   lines

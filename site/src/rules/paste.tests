@@ -1,7 +1,4 @@
-fn split(text: Str) -> List<Text> {
-  read_lines(text)
-    .map(line => [line.entry.date, line.entry.volume, line.entry.number, line.entry.note].join("|"))
-}
+import ./fixtures { entries_pasted, split }
 
 test "cells are separated by tabs, semicolons or commas" {
   expect split("March 1923\tI\t03\tBox 2, damp") == ["March 1923|I|03|Box 2, damp"]
@@ -30,7 +27,12 @@ test "a double's second number isn't taken for a note, however it's spaced" {
 test "a double that's typed with a comma, a long dash or \"to\" isn't shelved as its first number" {
   expect split("May 1950 3 7 — 8\nMay 1950 Vol. 3 Nos. 7 to 9")
     == ["May 1950|3|7 — 8|", "May 1950|Vol. 3|Nos. 7 to 9|"]
-  expect read_lines("May 1950, Vol. 3, Nos. 7, 8")[0].entry.problem() == :number
+  expect read_lines("May 1950, Vol. 3, Nos. 7, 8")[0].problem() == :number
+}
+
+test "a line whose number may go on is refused for its date or its volume first" {
+  lines = read_lines("Mya 1950, 3, Nos. 7, 8\nMay 1950,three,1,021\nMay 1950,3,1,021")
+  expect lines.map(line => line.problem()?.name else "") == ["date", "volume", "number"]
 }
 
 test "whatever joins the numbers after \"Nos.\", they're all shelved or the line is refused" {
@@ -39,7 +41,7 @@ test "whatever joins the numbers after \"Nos.\", they're all shelved or the line
       for separator in [", ", "; ", "\t", " "] {
         for (rest, last) in [("8", 8), ("8{separator}Box 4", 8), ("8 and 9", 9)] {
           line = ["May 1950", "Vol. 3", "Nos. 7{joint}{rest}"].join(separator)
-          issue = read_lines(line)[0].entry.issue() catch _ { continue }
+          issue = (read_lines(line)[0].fact(:held) catch _ { continue }).entry().issue()
           expect (issue.number.first, issue.number.last) == (7, last)
         }
       }
@@ -69,7 +71,7 @@ test "headings and blank lines are skipped, and no other line is" {
   lines =
     read_lines("\u{feff}Date,Volume,Issue\r\n\r\n,,\r\nMay 1950,1,5\r\nundated, 1, 6\r\nnonsense")
   expect lines.map(line => line.number) == [4, 5, 6]
-  expect lines.map(line => line.entry.problem() is none) == [true, false, false]
+  expect lines.map(line => line.problem() is none) == [true, false, false]
 }
 
 test "a file from an old Mac has a line for each copy, though its lines end with a bare return" {
@@ -103,20 +105,18 @@ test "a line is left out just if its date and its numbers are both the names of 
 
 test "a year stays alone, whatever else is on its line" {
   lines = read_lines("1984\n1984, 5\n1984,,2\n1984 - 5 - 2\n1984, 5, 2; 3\n1984\t5\t2, 3\n1984 V 2")
-  expect lines.map(line => line.entry.problem()) == List.filled(7, some(entries.Problem.only_year))
+  expect lines.map(line => line.problem()) == List.filled(7, some(entries.Problem.only_year))
 }
 
 test "what's left over in the date's column isn't taken for the numbers" {
-  expect read_lines("Spring 1984 - 85\t5\t2")[0].entry.problem() == :date
+  expect read_lines("Spring 1984 - 85\t5\t2")[0].problem() == :date
 }
 
 type Piece = Int where 0 <= it < 14
 
 test "no jumble of separators and words makes the reader panic" (picks: List<Piece>) {
   pieces = ["May ", "1950", " ", ",", ";", "\t", "\"", "-", " & ", "Vol.", " No. ", "7", "\n", "é"]
-  for line in read_lines(picks.map(pick => Text(pieces[pick])).join("")) {
-    _ = line.entry.problem()
-  }
+  for line in read_lines(picks.map(pick => Text(pieces[pick])).join("")) { _ = line.problem() }
 }
 
 type Small = Int where 1 <= it <= 32
@@ -141,19 +141,17 @@ test "the date takes nothing from the other columns, and is refused if it's only
   for separator in [", ", ",", "\t", "; ", " "] {
     note = chosen(["", "{separator}4", "{separator}Box 4", "{separator}May be torn"], forms.2)
     rest = "{separator}{entered.0}{separator}{entered.1}{note}"
-    for year in years {
-      expect read_lines("{year}{rest}")[0].entry.problem() == :only_year
-    }
+    for year in years { expect read_lines("{year}{rest}")[0].problem() == :only_year }
 
     for date in dates {
-      entry = read_lines("{date}{rest}")[0].entry
+      entry = entries_pasted("{date}{rest}")[0]
       expect (entry.date, (entry.volume, entry.number)) == (Text(date), entered)
 
       // Words alone don't put the volume in a column of its own.
       if separator == " " { continue }
       for tail in [" - 85", " II", " 40", " (reprint)"] {
-        spoiled = read_lines("{date}{tail}{rest}")[0].entry
-        expect spoiled.volume == entered.0 or spoiled.problem() is not none
+        spoiled = read_lines("{date}{tail}{rest}")[0]
+        expect spoiled.entry.volume == entered.0 or spoiled.problem() is not none
       }
     }
   }
@@ -177,7 +175,7 @@ test "a typed line keeps its volume and its number, with or without dashes betwe
       for (volume_word, issue_word) in [("", ""), ("Vol. ", "No. ")] {
         for ending in ["", "-{number + 1}", " - {number + 1}"] {
           numbers = ("{volume_word}{volume}", "{issue_word}{number}{ending}")
-          entry = read_lines("{date}{first_gap}{numbers.0}{second_gap}{numbers.1}")[0].entry
+          entry = entries_pasted("{date}{first_gap}{numbers.0}{second_gap}{numbers.1}")[0]
           expect (entry.date, (entry.volume, entry.number)) == (Text(date), numbers)
         }
       }
@@ -186,14 +184,14 @@ test "a typed line keeps its volume and its number, with or without dashes betwe
 }
 
 test "rows with no heading may begin with a blank column" {
-  expect read_lines(",Jan 1950,7,1")[0].entry.label() == "Vol. 7, No. 1"
+  expect entries_pasted(",Jan 1950,7,1")[0].label() == "Vol. 7, No. 1"
 }
 
 test "an issue number with a thousands comma is one number" {
   expect split("7 January 1950 Vol. 20 No. 1,021") == ["7 January 1950|Vol. 20|No. 1,021|"]
   expect split("7 Jan 1950, 20, 1,001") == ["7 Jan 1950|20|1,001|"]
   expect split("14 March 1950, 1,024") == ["14 March 1950||1,024|"]
-  expect read_lines("14 March 1950, 1,024")[0].entry.issue().number.first == 1024
+  expect entries_pasted("14 March 1950, 1,024")[0].issue().number.first == 1024
 }
 
 test "a comma parts two cells if the others have no space after them either" {

@@ -6,7 +6,8 @@ import ./entries { Entry }
 import ./headings { Columns, Heading }
 import ./numbers { read_issue_numbers }
 import ./read_date { DateOrder, is_date }
-import ./typed_lines { goes_on_into, typed_cells }
+import ./readings { Reading, goes_on_into }
+import ./typed_lines { typed_cells }
 
 // A line that begins with its date may have been typed under the heading, in a style of its own.
 pub fn separator_under(heading: Heading?, line: Str) -> csv.Separator {
@@ -25,7 +26,7 @@ pub fn read_row(
   line: Str,
   split: [Text],
   order: DateOrder,
-) -> Entry {
+) -> Reading {
   cells = cells_under(heading, columns, line, split)
   (date, number) = (cells.get(columns.date) else "", cells.get(columns.number) else "")
   volume = columns.volume.map(at => Text(cells.get(at) else "")) else ""
@@ -36,23 +37,25 @@ pub fn read_row(
     .map(at => Text(cells[at]))
     .filter(cell => not cell.is_empty())
 
+  entry = Entry { date, volume, number, order }
+  if spill_in(cells, columns, notes, line) is some(spill) { return Reading { entry, spill } }
+  Reading { entry: Entry { ..entry, note: notes.join(if split.size == 1 { " " } else { ", " }) } }
+}
+
+// The cell that may be the rest of the issue number.
+fn spill_in(cells: [Text], columns: Columns, notes: [Text], line: Str) -> Text? {
+  number = try cells.get(columns.number)
+
   // A comma among the numbers gives the line a cell too many, unless a note's column takes it up.
   // "Nos. 7" then lacks something, while "Nos. 7-8" is whole.
   is_single = read_issue_numbers(number) is some((first, last)) and first == last
-  spilled = (if cells.size > columns.count { cells[columns.number + 1..].list() } else { [] })
-    + (if is_single { copy notes } else { [] })
-  if spilled.first_where(cell => goes_on_into(number, cell)) is some(rest) {
-    return Entry { date, volume, number: "{number}, {rest}", order }
-  }
+  suspects = (if cells.size > columns.count { cells[columns.number + 1..].list() } else { [] })
+    + (if is_single { notes.list() } else { [] })
+  if suspects.first_where(cell => goes_on_into(number, cell)) is some(rest) { return rest }
 
   // A spreadsheet would have quoted a thousands comma, and given each column its cell.
-  if cells.size != columns.count
-      and cells.get(columns.number + 1) is some(next)
-      and may_be_one_number(number, next, line) {
-    return Entry { date, volume, number: "{number}, {next}", order }
-  }
-
-  Entry { date, volume, number, note: notes.join(if split.size == 1 { " " } else { ", " }), order }
+  next = try cells.get(columns.number + 1)
+  if cells.size != columns.count and may_be_one_number(number, next, line) { next } else { none }
 }
 
 // A line with too few cells for its numbers may have them between spaces.

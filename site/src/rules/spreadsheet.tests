@@ -1,9 +1,11 @@
 import ./entries { Entry }
 import ./example
+import ./facts { Kind }
+import ./fixtures { entries_pasted }
 import ./paste { read_lines }
 
 fn read_back(entries: [Entry]) -> List<Entry> {
-  read_lines(to_csv(entries.map(it => Fact.held(it)))).map(line => line.entry)
+  entries_pasted(to_csv(entries.map(it => Fact.held(it))))
 }
 
 test "a download reads back as it was entered" {
@@ -36,4 +38,11 @@ test "a download from before there were records goes by the paste box" {
   line = read_lines("\u{feff}Date,Volume,Issue,Note\r\nMay 1950,1,'7-8,Known to exist\r\n")[0]
   entry = Entry { date: "May 1950", volume: "1", number: "7-8", note: "Known to exist" }
   expect line.fact(:held) == :held(entry) and line.fact(:known) == :known(entry)
+}
+
+test "a number that goes on into the note refuses every kind of row that uses the number" {
+  rows = Kind.all.map(kind => "May 1950,1,Nos. 7,8,{kind.title}")
+  lines = read_lines("{to_csv([])}{rows.join("\n")}")
+  expect lines.map(line => line.problem() == :number) == [true, true, true, false]
+  expect lines[3].label() == "Vol. 1, Nos. 7, 8" and lines[3].fact(:held).entry().note == ""
 }

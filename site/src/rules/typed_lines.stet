@@ -1,42 +1,27 @@
 // Reads a line that no heading gives the columns of. It has a date, a volume, an issue number and
 // any note, with a separator or just spaces between them.
 import ./cells { separator_in, split_cells, with_whole_date, words_in }
-import ./commas { may_be_one_number, split_at_commas, without_thousands_commas }
+import ./commas { may_be_one_number, split_at_commas }
 import ./entries { Entry }
 import ./numbers { issue_words, read_issue_numbers, read_volume, unlabeled, volume_words }
 import ./read_date { DateOrder, is_date, read_date, stops_at_year }
+import ./readings { Reading, goes_on_into }
 
 // A date and just one number is a copy of a paper that has no volumes.
-pub fn read_typed(line: Str, order: DateOrder) -> Entry {
+pub fn read_typed(line: Str, order: DateOrder) -> Reading {
   cells = typed_cells(line)
   match cells[..] {
     [date, volume, number, ..] => {
       note = cells[3..].filter(cell => not cell.is_empty()).join(", ")
       if goes_on_into(number, note) or may_be_one_number(number, cells.get(3) else "", line) {
-        return Entry { date, volume, number: "{number}, {note}", order }
+        return Reading { entry: Entry { date, volume, number, order }, spill: note }
       }
 
-      Entry { date, volume, number, note, order }
+      Reading { entry: Entry { date, volume, number, note, order } }
     }
-    [date, number] => Entry { date, volume: "", number, order }
-    else => Entry { date: cells.join(""), volume: "", number: "", order }
+    [date, number] => Reading { entry: Entry { date, volume: "", number, order } }
+    else => Reading { entry: Entry { date: cells.join(""), volume: "", number: "", order } }
   }
-}
-
-// Whether the note has the rest of the numbers, as in "Nos. 7, 8". They're then left together, to
-// be refused and not shelved as No. 7.
-pub fn goes_on_into(number: Str, note: Str) -> Bool {
-  if not ["nos", "numbers", "issues"].any(word => number.lower_ascii().starts_with(word)) {
-    return false
-  }
-
-  (_, last) = read_issue_numbers(number) else return false
-  var spaced = without_thousands_commas(note).lower_ascii()
-  for mark in [",", ";", "-", "–", "—", "~", "/", "&", "+", "and", "to", "thru", "through"] {
-    spaced = spaced.replace(mark, " ")
-  }
-
-  words_in(spaced).first() == "{last + 1}"
 }
 
 pub fn typed_cells(line: Str) -> List<Text> {

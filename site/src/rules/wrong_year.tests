@@ -1,5 +1,5 @@
 import ./census { Census }
-import ./fixtures { issues_in, monthly }
+import ./fixtures { entries_pasted, issues_in, monthly }
 import ./layout { lay_out }
 import ./paste { read_lines }
 import ./run { survey }
@@ -10,7 +10,7 @@ import ./wording
 type Report { held: Int, wanted: List<Text> = [], findings: List<Text> }
 
 fn report(lines: [Str]) -> Report {
-  census = Census(read_lines(lines.join("\n")).map(line => line.entry), [])
+  census = Census(entries_pasted(lines.join("\n")), [])
   always = Span.of_years(1700, 2099)
   Report {
     held: Tally(census, [], always).held,

@@ -139,7 +139,7 @@ view Preview(lines: List<Line>) {
         } else {
           <span>"{line.entry.date_in_words()} "</span>
           <span>
-            if not line.entry.number.is_empty() { {line.entry.label()} }
+            if not line.entry.number.is_empty() { {line.label()} }
             if not line.kind.is_empty() { <span class="muted">" {line.kind}"</span> }
           </span>
         }
