@@ -5,9 +5,11 @@ import ./dates { CoverDate }
 import ./entries { Entry, Holding, holdings_of }
 import ./gaps { fills_any_of }
 import ./issues { Issue }
+import ./known_run { survey_with_known }
 import ./numbers { Number }
-import ./run { Run, Stretch, places_of, survey }
-import ./spines { Spine }
+import ./pairs { closes_around, pairs_in_sequence, stays_unbroken_in, stretches_of, unbroken_pairs }
+import ./run { Run, survey }
+import ./spines { Spine, places_of }
 
 // What became of a known issue. Only one that's wanted has any effect.
 pub type Fate =
@@ -53,9 +55,9 @@ pub fn Census.new(copies: [Entry], known: [Entry]) -> Census {
   }
 
   // Nothing is wanted between two copies whose numbers follow each other.
-  claim result.whole == result.own or result.own.stays_unbroken_in(result.whole)
+  claim result.whole == result.own or stays_unbroken_in(result.own, result.whole)
   claim every book in result.known {
-    not result.own.closes_around(book.spine.printed, book.spine.printed, result.whole.spines)
+    not closes_around(result.own, book.spine.printed, book.spine.printed, result.whole.spines)
   }
 
   alone = Census.of_copies(holdings_of(copies))
@@ -108,7 +110,7 @@ fn Census.redated(self, holdings: [Holding]) -> Census {
 
 // An issue's opening month may have changed too, which is no matter.
 fn unbroken_covers(run: Run) -> List<(CoverDate, Number, CoverDate, Number)> {
-  run.unbroken_pairs()
+  unbroken_pairs(run)
     .map(((before, after)) => (before.date, before.number, after.date, after.number))
 }
 
@@ -127,7 +129,7 @@ fn Census.covers(self) -> Map<Issue, Entry> { Map.of(@holdings, it => (it.issue,
 
 fn Census.with_known(self, known: [Holding]) -> Census {
   claim result.holdings == @holdings and result.own == @own
-  claim @own.stays_unbroken_in(result.whole)
+  claim stays_unbroken_in(@own, result.whole)
   claim every own in @own.spines {
     any spine in result.whole.spines { spine.printed == own.printed }
   }
@@ -135,7 +137,8 @@ fn Census.with_known(self, known: [Holding]) -> Census {
   claim every book in result.known { not book.copies.is_empty() }
 
   issues = known.map(it => it.issue)
-  (whole, entered, nearby) = (@own.with_known(issues), Set.of(issues), by_nearby_year(known))
+  (whole, entered, nearby) =
+    (survey_with_known(@own, issues), Set.of(issues), by_nearby_year(known))
   var books = List<Book>()
   for at, spine in whole.spines {
     if entered.has(spine.printed) {
@@ -150,13 +153,13 @@ fn Census.with_known(self, known: [Holding]) -> Census {
 fn Census.intruders(self, ours: [Spine], covers: Map<Issue, Entry>) -> List<Refusal> {
   claim every book in @known {
     if result.is_empty() and not book.copies.is_empty() {
-      not @own.closes_around(book.spine.printed, book.spine.printed, @whole.spines)
+      not closes_around(@own, book.spine.printed, book.spine.printed, @whole.spines)
     }
   }
 
   // Known issues can clear a copy of its flag, and so give it a neighbor.
   places = places_of(@whole.spines)
-  unbroken = @own.unbroken_stretches(places) + stretches_in_sequence(ours, places)
+  unbroken = stretches_of(unbroken_pairs(@own) + pairs_in_sequence(ours), places)
   var refusals = List<Refusal>()
   for book in @known {
     place = places[book.spine.printed]
@@ -188,18 +191,6 @@ fn Census.refusals(self) -> List<Refusal> {
     if not book.spine.is_in_place() { return refuse(book, :out_of_order) }
     if book.count() == 0 { refuse(book, :repeated) } else { [] }
   })
-}
-
-fn stretches_in_sequence(spines: [Spine], places: Map<Issue, Int>) -> List<Stretch> {
-  neighbors = spines.filter(spine => spine.is_in_place()).map(spine => spine.printed)
-  var stretches = List<Stretch>()
-  for at in 1..neighbors.size {
-    if neighbors[at - 1].number.is_followed_by(neighbors[at].number) {
-      stretches.push(Stretch { from: places[neighbors[at - 1]], to: places[neighbors[at]] })
-    }
-  }
-
-  stretches
 }
 
 // A date that doesn't suit a known issue's numbers is no guide to whether we own them.

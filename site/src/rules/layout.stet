@@ -8,9 +8,8 @@ import ./gaps { Gap, Ghost }
 import ./issues { Issue }
 import ./marks { Mark, mark_over }
 import ./rhythm { Rhythm }
-import ./run { places_of }
 import ./span { Span, whole_run }
-import ./spines { Spine }
+import ./spines { Spine, places_of }
 
 // A row of ghosts under one mark.
 pub data Unprinted { mark: Mark, ghosts: List<Ghost>, contradicted_by: Entry? }

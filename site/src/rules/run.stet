@@ -14,7 +14,6 @@ import ./volumes { counts_up_to, habit_near, volume_ends }
 
 // `gaps` has only those with something to report. Without `has_rhythm`, the spines' is a guess.
 // `repeats` has, for each spine, those of its numbers that are counted with another.
-// Only `survey` and `Run.with_known` make one.
 pub type Run {
   pub readonly spines: List<Spine>,
   pub readonly repeats: List<List<Int>>,
@@ -27,6 +26,14 @@ pub type Run {
     number = spine.printed.number
     if is_spare(spine, @spines) { @repeats[at].size == number.last - number.first + 1 }
   }
+
+// `gaps` are all those among the spines, and `copies` are what the spines stand for.
+pub fn Run.new(spines: [Spine], gaps: [Gap], copies: [Issue], has_rhythm: Bool) -> Run {
+  proved require every spine in spines { copies.has(spine.printed) }
+
+  findings = gaps.filter(gap => gap.is_finding())
+  Run { spines, repeats: find_repeats(spines, copies), gaps: findings, has_rhythm }
+}
 
 // A stretch with one rhythm, from one month's index through another's.
 pub data Era { rhythm: Rhythm, from: Int, to: Int }
@@ -83,14 +90,13 @@ pub fn survey(copies: [Issue]) -> Run {
     if has_unbroken_numbers(gap, result.spines) { gap.ghosts.is_empty() }
   }
 
-  issues = in_order(distinct(copies))
-  rhythms = infer_rhythms(issues)
-
-  // The slowest rhythm is the safest guess, since it leaves the least room for ghosts.
-  spines = line_up(issues, rhythms else List.filled(issues.size, Rhythm.quarterly))
+  (spines, has_rhythm) = shelve(distinct(copies))
   all_gaps = gaps_among(spines)
-  gaps = all_gaps.filter(gap => gap.is_finding())
-  prove if only_rise(issues) { only_rise(spines.map(spine => spine.counted())) }
+  spec gaps = all_gaps.filter(gap => gap.is_finding())
+  prove if only_rise(spines.map(spine => spine.printed)) {
+    only_rise(spines.map(spine => spine.counted()))
+  }
+
   prove every gap in all_gaps {
     if has_unbroken_numbers(gap, spines) { gap.ghosts.is_empty() }
   }
@@ -100,7 +106,17 @@ pub fn survey(copies: [Issue]) -> Run {
     findings_answer(all_gaps, at - 1, placed[at - 1], placed[at], spines)
   }
 
-  Run { gaps, repeats: find_repeats(spines, copies), spines, has_rhythm: rhythms is not none }
+  Run(spines, all_gaps, copies, has_rhythm)
+}
+
+// Returns a spine for each of the issues, in order, and whether their covers show a rhythm.
+pub fn shelve(issues: [Issue]) -> (List<Spine>, Bool) {
+  ordered = in_order(issues)
+  rhythms = infer_rhythms(ordered)
+
+  // The slowest rhythm is the safest guess, since it leaves the least room for ghosts.
+  spines = line_up(ordered, rhythms else List.filled(ordered.size, Rhythm.quarterly))
+  (spines, rhythms is not none)
 }
 
 // This goes by the covers, and not by what the gap calls unbroken.
@@ -133,7 +149,7 @@ proof fn findings_answer(gaps: [Gap], at: Int, before: Spine, after: Spine, shel
 }
 
 // Returns the gap between each two neighbors, in order, whether or not it has anything to report.
-fn gaps_among(spines: [Spine]) -> List<Gap> {
+pub fn gaps_among(spines: [Spine]) -> List<Gap> {
   spec neighbors = spines.filter(spine => spine.is_in_place())
   claim result.size == max(neighbors.size - 1, 0)
   claim every at, gap in result { gap.joins(neighbors[at], neighbors[at + 1]) }
@@ -177,111 +193,6 @@ fn gaps_among(spines: [Spine]) -> List<Gap> {
   }
 
   gaps
-}
-
-// From one place on a shelf to a later one.
-pub data Stretch { from: Int, to: Int }
-
-// Whether, on the shelf, the first of some unbroken pair stands before `to` and its second after
-// `from`.
-pub spec fn Run.closes_around(self, from: Issue, to: Issue, shelf: [Spine]) -> Bool {
-  any pair in @unbroken_pairs() {
-    stands_before(pair.0, to, shelf) and stands_before(from, pair.1, shelf)
-  }
-}
-
-spec fn stands_before(one: Issue, other: Issue, shelf: [Spine]) -> Bool {
-  places = places_of(shelf)
-  places.get(one) is some(earlier) and places.get(other) is some(later) and earlier < later
-}
-
-// Whether no gap of the other run has a ghost, if it reaches in between an unbroken pair of this
-// one.
-pub spec fn Run.stays_unbroken_in(self, other: Run) -> Bool {
-  every gap in other.gaps {
-    gap.ghosts.is_empty() or not @closes_around(gap.before.printed, gap.after.printed, other.spines)
-  }
-}
-
-// The run with some known issues among its spines, none of which is a duplicate of one of those.
-pub fn Run.with_known(self, known: [Issue]) -> Run {
-  claim every own in @spines {
-    any spine in result.spines { spine.printed == own.printed }
-  }
-
-  claim @stays_unbroken_in(result)
-  claim every gap in result.gaps {
-    every ghost in gap.ghosts { not is_shelved(ghost.issue, result.spines) }
-  }
-
-  held = @spines.map(spine => spine.printed)
-  issues = in_order(held + distinct(known))
-  rhythms = infer_rhythms(issues)
-  lined_up = line_up(issues, rhythms else List.filled(issues.size, Rhythm.quarterly))
-  spines = @keeping_pairs_in_place(lined_up)
-
-  // They can change how the numbers are read, which mustn't open a gap that our copies have closed.
-  places = places_of(spines)
-  unbroken = @unbroken_stretches(places)
-  all_gaps = gaps_among(spines).map(gap => {
-    (from, to) = (places[gap.before.printed], places[gap.after.printed])
-    is_closed = not gap.ghosts.is_empty() and unbroken.any(it => from < it.to and it.from < to)
-    if is_closed { gap.closed() } else { gap }
-  })
-
-  prove every gap in all_gaps {
-    every ghost in gap.ghosts { not is_shelved(ghost.issue, spines) }
-  }
-
-  gaps = all_gaps.filter(gap => gap.is_finding())
-  Run { gaps, repeats: find_repeats(spines, held + known), spines, has_rhythm: rhythms is not none }
-}
-
-// Two copies whose numbers follow each other bear each other out, whatever stands near them.
-fn Run.keeping_pairs_in_place(self, shelf: [Spine]) -> List<Spine> {
-  paired = Set.of(@unbroken_pairs().flat_map(((before, after)) => [before, after]))
-  standings = Map.of(@spines, spine => (spine.printed, spine.standing))
-  shelf.map(spine => {
-    if spine.is_in_place() or not paired.has(spine.printed) { return spine }
-    Spine { ..spine, standing: standings[spine.printed] }
-  })
-}
-
-pub fn places_of(spines: [Spine]) -> Map<Issue, Int> {
-  claim every spine in spines {
-    result.get(spine.printed) is some(at) and spines.get(at)?.printed == spine.printed
-  }
-
-  Map.of(List.filled_by(spines.size, at => at), at => (spines[at].printed, at))
-}
-
-// Each two neighbors whose numbers follow each other, with nothing wanted between them.
-pub fn Run.unbroken_pairs(self) -> List<(Issue, Issue)> {
-  spec placed = @spines.filter(spine => spine.is_in_place())
-  claim every at in 1..placed.size {
-    (before, after) = (placed[at - 1].printed, placed[at].printed)
-    has_losses = any gap in @gaps { gap.after.printed == after and not gap.ghosts.is_empty() }
-    if before.number.runs_on_to(after.number) and not has_losses { result.has((before, after)) }
-  }
-
-  neighbors = @spines.filter(spine => spine.is_in_place())
-  after_losses = Set.of(@gaps.filter(it => not it.ghosts.is_empty()).map(it => it.after.printed))
-  var pairs = List<(Issue, Issue)>()
-  for at in 1..neighbors.size {
-    (before, after) = (neighbors[at - 1], neighbors[at])
-    follows = before.printed.number.runs_on_to(after.printed.number)
-      or before.counted_number().runs_on_to(after.counted_number())
-    if follows and not after_losses.has(after.printed) {
-      pairs.push((before.printed, after.printed))
-    }
-  }
-
-  pairs
-}
-
-// Where those pairs stand on a shelf that has other issues too.
-pub fn Run.unbroken_stretches(self, places: Map<Issue, Int>) -> List<Stretch> {
-  @unbroken_pairs().map(((before, after)) => Stretch { from: places[before], to: places[after] })
 }
 
 // How many issues the spines count as.

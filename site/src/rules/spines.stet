@@ -87,6 +87,14 @@ pub fn Spine.rhythm_until(self, later: Spine) -> Rhythm {
   if @printed.date.is_season() and is_of_later_kind { later.rhythm } else { @rhythm }
 }
 
+pub fn places_of(spines: [Spine]) -> Map<Issue, Int> {
+  claim every spine in spines {
+    result.get(spine.printed) is some(at) and spines.get(at)?.printed == spine.printed
+  }
+
+  Map.of(List.filled_by(spines.size, at => at), at => (spines[at].printed, at))
+}
+
 pub fn line_up(issues: [Issue], rhythms: [Rhythm]) -> List<Spine> {
   claim result.map(spine => spine.printed) == issues
   claim if only_rise(issues) {
