@@ -7,7 +7,10 @@ import ./gaps { fills_any_of }
 import ./issues { Issue }
 import ./known_run { survey_with_known }
 import ./numbers { Number }
-import ./pairs { closes_around, pairs_in_sequence, stays_unbroken_in, stretches_of, unbroken_pairs }
+import ./pairs {
+  closes_around, consecutive_pairs_in_one_volume, stays_unbroken_in, stretches_of,
+  consecutive_pairs_without_ghosts,
+}
 import ./run { Run, survey }
 import ./spines { Spine, places_of }
 
@@ -110,7 +113,7 @@ fn Census.redated(self, holdings: [Holding]) -> Census {
 
 // An issue's opening month may have changed too, which is no matter.
 fn unbroken_covers(run: Run) -> List<(CoverDate, Number, CoverDate, Number)> {
-  unbroken_pairs(run)
+  consecutive_pairs_without_ghosts(run)
     .map(((before, after)) => (before.date, before.number, after.date, after.number))
 }
 
@@ -159,7 +162,10 @@ fn Census.intruders(self, ours: [Spine], covers: Map<Issue, Entry>) -> List<Refu
 
   // Known issues can clear a copy of its flag, and so give it a neighbor.
   places = places_of(@whole.spines)
-  unbroken = stretches_of(unbroken_pairs(@own) + pairs_in_sequence(ours), places)
+  unbroken = stretches_of(
+    consecutive_pairs_without_ghosts(@own) + consecutive_pairs_in_one_volume(ours),
+    places,
+  )
   var refusals = List<Refusal>()
   for book in @known {
     place = places[book.spine.printed]

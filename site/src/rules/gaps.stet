@@ -156,7 +156,7 @@ pub fn Gap.between(before: Spine, after: Spine, strays: Size, habit: Habit, shel
 
   by_dates = before.room_until(after)
   room = Room { ..by_dates, least: max(by_dates.least - strays, 0) }
-  numbering = if follows_in_one_volume(before.printed, after.printed, shelf) {
+  numbering = if follows_allowing_blank_volume(before.printed, after.printed, shelf) {
     Numbering { step: :unbroken }
   } else {
     numbering_between(before, after, room, habit)
@@ -187,8 +187,9 @@ pub fn Gap.closed(self) -> Gap {
   Gap { ..self, numbering, ghosts: [] }
 }
 
-// A blank volume matches any, unless the issue on its other side shows that a volume has gone by.
-fn follows_in_one_volume(before: Issue, after: Issue, shelf: [Spine]) -> Bool {
+// Whether the later has the next number of the same volume. A blank volume matches any, unless the
+// issue on its other side shows that a volume has gone by.
+fn follows_allowing_blank_volume(before: Issue, after: Issue, shelf: [Spine]) -> Bool {
   (from, to) = (before.number, after.number)
   if to.first != from.last + 1 { return false }
   match (from.volume, to.volume) {

@@ -1,7 +1,7 @@
 // The run that our copies make together with the issues that are known to exist.
 import ./gaps { is_shelved }
 import ./issues { Issue, distinct }
-import ./pairs { stays_unbroken_in, stretches_of, unbroken_pairs }
+import ./pairs { stays_unbroken_in, stretches_of, consecutive_pairs_without_ghosts }
 import ./run { Run, gaps_among, shelve }
 import ./spines { Spine, places_of }
 
@@ -17,7 +17,7 @@ pub fn survey_with_known(own: Run, known: [Issue]) -> Run {
   }
 
   held = own.spines.map(spine => spine.printed)
-  pairs = unbroken_pairs(own)
+  pairs = consecutive_pairs_without_ghosts(own)
   (lined_up, has_rhythm) = shelve(held + distinct(known))
   spines = keeping_in_place(pairs, own, lined_up)
 

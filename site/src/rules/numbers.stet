@@ -40,14 +40,15 @@ pub fn Number.meets_in_one_volume(self, other: Number) -> Bool {
   @volume is not none and @volume == other.volume and @meets(other)
 }
 
+// Whether the other has the next issue number, and just the same volume, or none if this has none.
 pub fn Number.is_followed_by(self, next: Number) -> Bool {
   claim result == (@volume == next.volume and next.first - @last == 1)
 
   @volume == next.volume and next.first == @last + 1
 }
 
-// Whether the other has the next issue number, in this volume or the next.
-pub fn Number.runs_on_to(self, next: Number) -> Bool {
+// Whether the other has the next issue number, in this volume or the next. A blank matches any.
+pub fn Number.is_followed_in_this_or_next_volume(self, next: Number) -> Bool {
   claim result
     == (next.first - @last == 1
       and if @volume is some(from) and next.volume is some(to) { to == from or to == from + 1 })

@@ -6,12 +6,14 @@ import ./spines { Spine, places_of }
 
 // Each two neighbors of which the later has the next number, in the same volume or the next, and
 // that have no ghost between them. The numbers may be those in print, or those that they count as.
-pub fn unbroken_pairs(run: Run) -> List<(Issue, Issue)> {
+pub fn consecutive_pairs_without_ghosts(run: Run) -> List<(Issue, Issue)> {
   spec placed = run.spines.filter(spine => spine.is_in_place())
   claim every at in 1..placed.size {
     (before, after) = (placed[at - 1].printed, placed[at].printed)
     has_losses = any gap in run.gaps { gap.after.printed == after and not gap.ghosts.is_empty() }
-    if before.number.runs_on_to(after.number) and not has_losses { result.has((before, after)) }
+    if before.number.is_followed_in_this_or_next_volume(after.number) and not has_losses {
+      result.has((before, after))
+    }
   }
 
   neighbors = run.spines.filter(spine => spine.is_in_place())
@@ -19,8 +21,8 @@ pub fn unbroken_pairs(run: Run) -> List<(Issue, Issue)> {
   var pairs = List<(Issue, Issue)>()
   for at in 1..neighbors.size {
     (before, after) = (neighbors[at - 1], neighbors[at])
-    follows = before.printed.number.runs_on_to(after.printed.number)
-      or before.counted_number().runs_on_to(after.counted_number())
+    follows = before.printed.number.is_followed_in_this_or_next_volume(after.printed.number)
+      or before.counted_number().is_followed_in_this_or_next_volume(after.counted_number())
     if follows and not after_losses.has(after.printed) {
       pairs.push((before.printed, after.printed))
     }
@@ -30,7 +32,7 @@ pub fn unbroken_pairs(run: Run) -> List<(Issue, Issue)> {
 }
 
 // Each two neighbors of which the later has the next number in print, and just the same volume.
-pub fn pairs_in_sequence(spines: [Spine]) -> List<(Issue, Issue)> {
+pub fn consecutive_pairs_in_one_volume(spines: [Spine]) -> List<(Issue, Issue)> {
   neighbors = spines.filter(spine => spine.is_in_place()).map(spine => spine.printed)
   var pairs = List<(Issue, Issue)>()
   for at in 1..neighbors.size {
@@ -52,7 +54,7 @@ pub fn stretches_of(pairs: [(Issue, Issue)], places: Map<Issue, Int>) -> List<St
 // Whether, on the shelf, the first of one of our run's pairs stands before `to` and its second
 // after `from`.
 pub spec fn closes_around(own: Run, from: Issue, to: Issue, shelf: [Spine]) -> Bool {
-  any pair in unbroken_pairs(own) {
+  any pair in consecutive_pairs_without_ghosts(own) {
     stands_before(pair.0, to, shelf) and stands_before(from, pair.1, shelf)
   }
 }

@@ -6,7 +6,7 @@ import ./entries { Entry, holdings_of }
 import ./facts { Facts }
 import ./layout { Layout, lay_out }
 import ./marks { Mark }
-import ./pairs { unbroken_pairs }
+import ./pairs { consecutive_pairs_without_ghosts }
 import ./paste { read_lines }
 import ./run { survey }
 import ./span { Span, Tally, wanted, whole_run }
@@ -268,7 +268,10 @@ test "a library's whole list wants just what we lack, though a copy of ours has 
   alone = Census(copies, []).own
   flagged = alone.spines.filter(it => it.standing != :in_sequence)
   if slip != 0 and flagged is not [Spine { standing: :stray | :misdated(_), .. }] { return }
-  if unbroken_pairs(alone).any(((before, after)) => before.months_from(after) > 1) { return }
+  if consecutive_pairs_without_ghosts(alone)
+      .any(((before, after)) => before.months_from(after) > 1) {
+    return
+  }
 
   wants = wanted(Census(copies, library), [], always)
   expect wants.map(wording.due)
