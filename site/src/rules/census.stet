@@ -2,7 +2,7 @@
 // published, and never of what we hold.
 import ./books { Book, book_of, by_nearby_year }
 import ./dates { CoverDate }
-import ./entries { Entry, Holding, holdings_of }
+import ./entries { Entry, Listing, listings_of }
 import ./gaps { fills_any_of }
 import ./issues { Issue }
 import ./known_run { survey_with_known }
@@ -23,10 +23,10 @@ pub type Fate =
   | repeated
   | unreadable
 
-// `own` is the run of our `holdings` alone, and `whole` has the `known` issues that are wanted too.
-// `fates` has one for each known issue that was entered.
+// `holdings` are our copies, and `own` is their run alone. `whole` has the `known` issues that are
+// wanted too. `fates` has one for each known issue that was entered.
 pub type Census {
-  pub readonly holdings: List<Holding>,
+  pub readonly holdings: List<Listing>,
   pub readonly own: Run,
   pub readonly whole: Run,
   pub readonly known: List<Book> = [],
@@ -37,7 +37,7 @@ pub type Census {
 // The known issue at this position isn't wanted after all.
 type Refusal { position: Size, fate: Fate }
 
-pub fn Census.of_copies(holdings: [Holding]) -> Census {
+pub fn Census.of_copies(holdings: [Listing]) -> Census {
   own = survey(holdings.map(it => it.issue))
   Census { holdings, whole: own, own }
 }
@@ -45,7 +45,7 @@ pub fn Census.of_copies(holdings: [Holding]) -> Census {
 // Each round starts afresh from the known issues that are left, so the others leave no trace.
 pub fn Census.new(copies: [Entry], known: [Entry]) -> Census {
   // No record changes how many issues are held, or hides a copy.
-  claim result.own.held() == survey(holdings_of(copies).map(it => it.issue)).held()
+  claim result.own.held() == survey(listings_of(copies).map(it => it.issue)).held()
   claim every position, entry in copies {
     if entry.problem() returns problem {
       problem is not none or result.holdings.any(it => it.position == position)
@@ -63,7 +63,7 @@ pub fn Census.new(copies: [Entry], known: [Entry]) -> Census {
     not closes_around(result.own, book.spine.printed, book.spine.printed, result.whole.spines)
   }
 
-  alone = Census.of_copies(holdings_of(copies))
+  alone = Census.of_copies(listings_of(copies))
   var fates = known.map(it => if it.problem() is none { Fate.wanted } else { Fate.unreadable })
   loop {
     positions = List.filled_by(known.size, at => Size(at)).filter(at => fates[at] == :wanted)
@@ -87,23 +87,23 @@ fn read_together(
   copies: [Entry],
   known: [Entry],
   positions: [Size],
-) -> (List<Holding>, List<Holding>) {
+) -> (List<Listing>, List<Listing>) {
   claim every position, entry in copies {
     entry.problem() is not none or result.0.any(it => it.position == position)
   }
 
   entries = copies + positions.map(at => known[at])
-  all = holdings_of(entries)
+  all = listings_of(entries)
 
   theirs = all
     .filter(it => it.position >= copies.size)
-    .map(it => Holding { ..it, position: positions[it.position - copies.size] })
+    .map(it => Listing { ..it, position: positions[it.position - copies.size] })
   (all.filter(it => it.position < copies.size), theirs)
 }
 
 // Known issues can show which end of its year a cover of ours is from. It isn't moved if that would
 // change the count, or part two copies whose numbers follow each other.
-fn Census.redated(self, holdings: [Holding]) -> Census {
+fn Census.redated(self, holdings: [Listing]) -> Census {
   if holdings == @holdings { return self }
   redated = Census.of_copies(holdings)
   still_unbroken = Set.of(unbroken_covers(redated.own))
@@ -118,10 +118,10 @@ fn unbroken_covers(run: Run) -> List<(CoverDate, Number, CoverDate, Number)> {
 }
 
 // `alike` are our copies with their dates settled as the known issues' were.
-fn Census.owned_among(self, known: [Holding], alike: [Holding]) -> List<Refusal> {
+fn Census.owned_among(self, known: [Listing], alike: [Listing]) -> List<Refusal> {
   (nearby, covers) = (by_nearby_year(@holdings + alike), @covers())
   known.filter_map(record => {
-    near: read List<Holding>? = nearby.get(record.issue.date.first.year)
+    near: read List<Listing>? = nearby.get(record.issue.date.first.year)
     owner = near?.first_where(it => it.issue.shares_number_with(record.issue))?.entry
       else covers[(try @own.spines.first_where(it => fills_any_of(it, record.issue))).printed]
     some(Refusal { position: record.position, fate: :owned(owner) })
@@ -130,14 +130,14 @@ fn Census.owned_among(self, known: [Holding], alike: [Holding]) -> List<Refusal>
 
 fn Census.covers(self) -> Map<Issue, Entry> { Map.of(@holdings, it => (it.issue, it.entry)) }
 
-fn Census.with_known(self, known: [Holding]) -> Census {
+fn Census.with_known(self, known: [Listing]) -> Census {
   claim result.holdings == @holdings and result.own == @own
   claim stays_unbroken_in(@own, result.whole)
   claim every own in @own.spines {
     any spine in result.whole.spines { spine.printed == own.printed }
   }
 
-  claim every book in result.known { not book.copies.is_empty() }
+  claim every book in result.known { not book.listings.is_empty() }
 
   issues = known.map(it => it.issue)
   (whole, entered, nearby) =
@@ -155,7 +155,7 @@ fn Census.with_known(self, known: [Holding]) -> Census {
 // The known issues that stand between two copies whose numbers follow each other.
 fn Census.intruders(self, ours: [Spine], covers: Map<Issue, Entry>) -> List<Refusal> {
   claim every book in @known {
-    if result.is_empty() and not book.copies.is_empty() {
+    if result.is_empty() and not book.listings.is_empty() {
       not closes_around(@own, book.spine.printed, book.spine.printed, @whole.spines)
     }
   }
@@ -207,5 +207,5 @@ fn Census.owned_in_any_year(self, book: Book, covers: Map<Issue, Entry>) -> Fate
 }
 
 fn refuse(book: Book, fate: Fate) -> List<Refusal> {
-  book.copies.map(it => Refusal { position: it.position, fate })
+  book.listings.map(it => Refusal { position: it.position, fate })
 }

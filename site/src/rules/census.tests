@@ -52,7 +52,7 @@ test "a known issue that's a lone misprint takes the number that's left free" {
 test "known issues count once, also where a double has another's number" {
   found =
     census([monthly(1950, 1, to: 6)], ["Jul 1950, 1, 7-8\nAug 1950, 1, 7-8\nSep 1950, 1, 8-9"])
-  expect found.known.map(it => (it.copies.size, it.count())) == [(2, 2), (1, 1)]
+  expect found.known.map(it => (it.listings.size, it.count())) == [(2, 2), (1, 1)]
   expect fates([monthly(1950, 1, to: 6)], ["Jul 1950, 1, 7-8\nAug 1950, 1, 8"])
     == ["wanted", "repeated"]
 }

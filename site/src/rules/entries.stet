@@ -1,4 +1,4 @@
-// What the volunteer entered for each copy, and what the page makes of it.
+// What the volunteer entered for each copy or known issue, and what the page makes of it.
 import fields
 import json { Json }
 import unicode
@@ -9,7 +9,8 @@ import ./numbers { Number }
 import ./read_date { DateOrder, depends_on_order, is_only_year, leaves_year_open, read_date }
 import ./winters { settle_winters }
 
-// One copy. Its texts are kept exactly as entered, and are read afresh whenever they're needed.
+// One copy or known issue. Its texts are kept exactly as entered, and are read afresh whenever
+// they're needed.
 pub data Entry {
   date: Text,
   volume: Text,
@@ -21,8 +22,9 @@ pub data Entry {
 Entry is Json
 pub Entry is fields.Fields
 
-// A copy that could be read. `position` is its place in the list of entries.
-pub data Holding { key position: Size, entry: Entry, issue: Issue }
+// An entry that could be read, whether of a copy or of a known issue. `position` is its place in
+// the list of entries.
+pub data Listing { key position: Size, entry: Entry, issue: Issue }
 
 pub table Problem | message: Str {
   date            | "The date should look like 14 March 1923, March 1923 or Spring 1923."
@@ -91,50 +93,50 @@ pub fn latest_order(entries: [Entry]) -> DateOrder {
   entries.last_where(entry => depends_on_order(entry.date))?.order else :day_first
 }
 
-pub fn holdings_of(entries: [Entry]) -> List<Holding> {
-  claim every holding in result { entries.get(holding.position) == holding.entry }
+pub fn listings_of(entries: [Entry]) -> List<Listing> {
+  claim every listing in result { entries.get(listing.position) == listing.entry }
 
-  // No copy that can be read is left off the shelf.
+  // No entry that can be read is left off the shelf.
   claim every position, entry in entries {
-    entry.problem() is not none or result.any(holding => holding.position == position)
+    entry.problem() is not none or result.any(listing => listing.position == position)
   }
 
-  var holdings = List<Holding>()
+  var listings = List<Listing>()
   for position, entry in entries {
     issue = entry.issue() catch _ { continue }
-    holdings.push(Holding { position, entry, issue })
+    listings.push(Listing { position, entry, issue })
   }
 
   new_years = settle_new_years(
-    holdings.filter(it => it.has_open_year()).map(it => it.issue),
-    holdings
+    listings.filter(it => it.has_open_year()).map(it => it.issue),
+    listings
       .filter(it => not it.has_open_year() and it.issue.date.precision != :either_winter)
       .map(it => it.issue),
   )
-  for edit holding in holdings {
-    if holding.has_open_year() { holding.issue.date = new_years[holding.issue] }
+  for edit listing in listings {
+    if listing.has_open_year() { listing.issue.date = new_years[listing.issue] }
   }
 
-  winters = settle_winters(holdings.map(it => it.issue))
-  for edit holding in holdings {
-    if holding.issue.date.precision == :either_winter {
-      holding.issue.date = winters[holding.issue]
+  winters = settle_winters(listings.map(it => it.issue))
+  for edit listing in listings {
+    if listing.issue.date.precision == :either_winter {
+      listing.issue.date = winters[listing.issue]
     }
   }
 
   firsts =
-    Set.of(holdings.filter(it => it.issue.number.first == 1).map(it => it.issue.date.month()))
+    Set.of(listings.filter(it => it.issue.number.first == 1).map(it => it.issue.date.month()))
   var openings = Map<Int, Int>()
-  for edit holding in holdings {
-    year = Int(holding.issue.date.first.year)
+  for edit listing in listings {
+    year = Int(listing.issue.date.first.year)
     if not openings.has(year) { openings[year] = opening_month_near(year, firsts) }
-    holding.issue.opening_month = openings[year]
+    listing.issue.opening_month = openings[year]
   }
 
-  holdings
+  listings
 }
 
-fn Holding.has_open_year(self) -> Bool {
+fn Listing.has_open_year(self) -> Bool {
   @issue.date.first.year != @issue.date.last.year and leaves_year_open(@entry.date)
 }
 

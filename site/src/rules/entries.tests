@@ -3,11 +3,11 @@ import ./issues { distinct }
 fn entry(date: Str, volume: Str, number: Str) -> Entry { Entry { date, volume, number } }
 
 fn dates_of(entries: [Entry]) -> List<Text> {
-  holdings_of(entries).map(it => "{it.issue.date.first}")
+  listings_of(entries).map(it => "{it.issue.date.first}")
 }
 
 fn issues_of(entries: [Entry]) -> List<Text> {
-  distinct(holdings_of(entries).map(it => it.issue))
+  distinct(listings_of(entries).map(it => it.issue))
     .map(it => "{it.number.describe()} of {it.date.describe()}")
 }
 
@@ -53,7 +53,7 @@ test "the same number on another date is another issue" {
 }
 
 fn doubles_dated(dates: [Str]) -> List<Text> {
-  distinct(holdings_of(dates.map(date => entry(date, "1", "7-8"))).map(it => it.issue))
+  distinct(listings_of(dates.map(date => entry(date, "1", "7-8"))).map(it => it.issue))
     .map(it => it.date.describe())
 }
 

@@ -1,10 +1,10 @@
-import ./entries { holdings_of }
+import ./entries { listings_of }
 import ./rhythm { Rhythm }
 import ./run { survey }
 
 test "the survey recovers the example's whole history" {
   kept = surviving_copies()
-  run = survey(holdings_of(kept).map(it => it.issue))
+  run = survey(listings_of(kept).map(it => it.issue))
   expect run.eras().map(era => (era.rhythm, era.from / 12, era.to / 12)) == [
     (Rhythm.monthly, 1921, 1925),
     (:weekly, 1926, 1931),
@@ -26,5 +26,5 @@ test "the survey recovers the example's whole history" {
     .flat_map(published_in)
     .filter(it => not kept_dates.has(it.date))
   expect run.ghosts().map(ghost => ghost.issue.number.describe())
-    == holdings_of(lost).map(it => it.issue.number.describe())
+    == listings_of(lost).map(it => it.issue.number.describe())
 }

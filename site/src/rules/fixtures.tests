@@ -1,7 +1,7 @@
 // Helpers that let a test write its copies as a volunteer would.
 import ./census { Census }
 import ./dates { Season, month_name }
-import ./entries { Entry, Holding, holdings_of }
+import ./entries { Entry, Listing, listings_of }
 import ./issues { Issue }
 import ./layout { lay_out }
 import ./marks { Mark }
@@ -27,9 +27,7 @@ pub fn entries_in(lines: [Str]) -> List<Entry> {
   entries
 }
 
-pub fn issues_in(lines: [Str]) -> List<Issue> {
-  holdings_of(entries_in(lines)).map(holding => holding.issue)
-}
+pub fn issues_in(lines: [Str]) -> List<Issue> { listings_of(entries_in(lines)).map(it => it.issue) }
 
 // Lines for a monthly whose issue numbers are those of its months.
 pub fn monthly(year: Int, volume: Int, from: Int = 1, to: Int = 12) -> Text {
@@ -70,7 +68,7 @@ pub fn february_to_november(first: Int) -> Text {
 // The census of a shelf with no records, whose entries don't matter.
 pub fn census_of(issues: [Issue]) -> Census {
   entry = Entry { date: "", volume: "", number: "" }
-  Census.of_copies(List.filled_by(issues.size, at => Holding {
+  Census.of_copies(List.filled_by(issues.size, at => Listing {
     position: at,
     entry,
     issue: issues[at],

@@ -96,7 +96,7 @@ pub fn Layout.years(self) -> List<Year> { @decades.flat_map(decade => decade.yea
 
 pub fn Layout.place_of(self, entry: Entry) -> Size? {
   @items.find_where(item => {
-    item.thing is :book(book) | :known(book) and book.copies.any(it => it.entry == entry)
+    item.thing is :book(book) | :known(book) and book.listings.any(it => it.entry == entry)
   })
 }
 

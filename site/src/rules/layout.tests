@@ -1,6 +1,6 @@
 import time
 import ./calendar { stripes_of }
-import ./entries { holdings_of }
+import ./entries { listings_of }
 import ./dates { month_index }
 import ./fixtures { entries_in, entries_pasted }
 import ./run { survey }
@@ -65,7 +65,7 @@ test "every spine is labeled with its own month or season" (
 test "any jumble of covers is laid out with every copy and every ghost" (
   picks: List<(Choice, Choice, Choice, Choice)>,
 ) {
-  holdings = holdings_of(entries_pasted(jumble(picks)))
+  holdings = listings_of(entries_pasted(jumble(picks)))
   run = survey(holdings.map(it => it.issue))
   layout = lay_out(Census.of_copies(holdings))
   expect holdings.size == picks.size and holdings.all(it => layout.place_of(it.entry) is not none)
@@ -98,7 +98,7 @@ test "a double's card has all of its copies, though they chain through several y
     panic("they're one issue")
   }
 
-  expect book.copies.size == 9
+  expect book.listings.size == 9
 }
 
 type Wait = Int where 0 <= it <= 4
@@ -113,7 +113,7 @@ test "each copy of a double is on just one card, however its copies are spaced" 
   }
 
   shown = layout_of(lines.join("\n")).items.flat_map(item => match item.thing {
-    :book(book) => book.copies.map(it => Int(it.position))
+    :book(book) => book.listings.map(it => Int(it.position))
     else => []
   })
 
@@ -154,7 +154,7 @@ test "covers with dates of every kind are all shelved, summed up and explained" 
 ) {
   layout = layout_of(covers.map(cover => cover.line()).join("\n"))
   shown = layout.items.flat_map(item => match item.thing {
-    :book(book) => book.copies.map(it => Int(it.position))
+    :book(book) => book.listings.map(it => Int(it.position))
     else => []
   })
 

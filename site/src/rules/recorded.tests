@@ -2,7 +2,7 @@
 import ./books { Book }
 import ./census { Census }
 import ./dates { month_name }
-import ./entries { Entry, holdings_of }
+import ./entries { Entry, listings_of }
 import ./facts { Facts }
 import ./layout { Layout, lay_out }
 import ./marks { Mark }
@@ -86,7 +86,7 @@ test "no record changes the issues held or hides a copy, even after a download i
   census = Census(opened.copies, opened.known)
   expect Tally(census, opened.marks, always).held == Tally(Census(copies, []), [], always).held
   layout = lay_out(census, marks: opened.marks)
-  expect Set.of(books_of(layout).flat_map(book => book.copies.map(it => it.position))).size
+  expect Set.of(books_of(layout).flat_map(book => book.listings.map(it => it.position))).size
     == copies.size
   expect layout.items.all(item => not wording.caption(item.thing).is_empty())
 }
@@ -197,7 +197,7 @@ test "a record that's owned, set aside or repeated changes nothing" (ours: Cover
   census = Census(copies, known)
   kept = List.filled_by(known.size, at => at).filter(at => census.fates[at] == :wanted)
   expect Census(copies, kept.map(at => known[at])).whole == census.whole
-  expect Set.of(census.known.flat_map(book => book.copies.map(it => Int(it.position)))).size
+  expect Set.of(census.known.flat_map(book => book.listings.map(it => Int(it.position)))).size
     == kept.size
 
   more = Census(copies, known + known + copies)
@@ -234,7 +234,7 @@ test "an orderly monthly's known issues are wanted, with just the ghosts that co
   expect wants.filter(it => it is :known(_)).map(wording.due)
     == known.filter(it => not copies.has(it)).map(it => it.date)
   expect wants.filter_map(it => if it is :ghost(ghost) { some(ghost) } else { none })
-    == survey(holdings_of(copies + known).map(it => it.issue)).ghosts()
+    == survey(listings_of(copies + known).map(it => it.issue)).ghosts()
 }
 
 test "a wrong line in an orderly list, if it isn't wanted, takes no other line with it" (

@@ -2,7 +2,7 @@
 // known, and checks what the survey makes of it.
 import ./calendar { Mark, stripes_of }
 import ./dates { CoverDate, Season, month_index }
-import ./entries { Entry, Holding }
+import ./entries { Entry, Listing }
 import ./fixtures { census_of }
 import ./issues { Issue }
 import ./layout { Layout, lay_out }

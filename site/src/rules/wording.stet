@@ -149,8 +149,8 @@ fn explain_book(book: Book) -> Text {
     sentences.push("This combined issue fills all {width} of its numbers.")
   }
 
-  if book.copies.size > 1 {
-    sentences.push("Its {book.copies.size} copies count as one.")
+  if book.listings.size > 1 {
+    sentences.push("Its {book.listings.size} copies count as one.")
   }
 
   sentences.join(" ")
@@ -167,8 +167,8 @@ fn explain_known(book: Book) -> Text {
     sentences.push("It counts as {book.count()} missing.")
   }
 
-  if book.copies.size > 1 {
-    sentences.push("Its {book.copies.size} records count as one.")
+  if book.listings.size > 1 {
+    sentences.push("Its {book.listings.size} records count as one.")
   }
 
   sentences.join(" ")

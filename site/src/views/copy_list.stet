@@ -1,13 +1,13 @@
 // Every copy in the selected span, as it was entered.
 import fields
 import extra/data_table
-import ../rules/entries { Entry, Holding }
+import ../rules/entries { Entry, Listing }
 import ./copy_dialog { CorrectButton }
 
 pub data Row { position: Size, entry: Entry }
 pub Row is fields.Fields
 
-pub view CopyList(holdings: List<Holding>) {
+pub view CopyList(holdings: List<Listing>) {
   live rows = holdings
     .sorted_by(it => (it.issue.date.first, it.issue.number.first))
     .map(it => Row { position: it.position, entry: it.entry })

@@ -73,18 +73,18 @@ view Card(thing: Thing) {
     </header>
     if thing is :unprinted(row) { <p class="reason">{row.mark.reason}</p> }
     <p>{wording.explanation(thing)}</p>
-    if thing is :book(book) { <Copies book={book}/> }
-    if thing is :known(book) { <Copies book={book} are_known={true}/> }
+    if thing is :book(book) { <Listings book={book}/> }
+    if thing is :known(book) { <Listings book={book} are_known={true}/> }
   </article>
 }
 
-view Copies(book: Book, are_known: Bool = false) {
+view Listings(book: Book, are_known: Bool = false) {
   <ul class="book-copies">
-    for holding in book.copies {
+    for listing in book.listings {
       <li>
-        <span>"{holding.entry.label()} · {holding.entry.date}"</span>
-        <span class="muted">{holding.entry.note}</span>
-        <CorrectButton entry={holding.entry} is_known={are_known}/>
+        <span>"{listing.entry.label()} · {listing.entry.date}"</span>
+        <span class="muted">{listing.entry.note}</span>
+        <CorrectButton entry={listing.entry} is_known={are_known}/>
       </li>
     }
   </ul>

@@ -129,10 +129,10 @@ view Spine(book: Book) {
   <span
     class="spine held {book.spine.rhythm.name}"
     class.odd={(printed.number.volume else printed.date.first.year) % 2 == 1}
-    class.duplicated={book.copies.size > 1}
+    class.duplicated={book.listings.size > 1}
     style.--wear={printed.number.first * 7 % 5}
   >
-    <Numbers book={book} copies={book.copies.size}/>
+    <Numbers book={book} copies={book.listings.size}/>
   </span>
 }
 
