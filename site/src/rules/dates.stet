@@ -20,6 +20,9 @@ pub type Precision = day | month | season | either_winter
 // `first` and `last` are the first and last days that the cover could mean.
 pub data CoverDate { first: Date, last: Date, precision: Precision } where first <= last
 
+// Habits change with editors, so a cover is only judged by this many years on each side of it.
+pub const nearby_years = 6
+
 // Months are counted from January of the year 0, so that they can be compared and subtracted.
 pub fn month_index(year: Int, month: Int) -> Int { year * 12 + month - 1 }
 

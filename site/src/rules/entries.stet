@@ -2,7 +2,7 @@
 import fields
 import json { Json }
 import unicode
-import ./dates { month_index }
+import ./dates { month_index, nearby_years }
 import ./issues { Issue }
 import ./new_year { settle_new_years }
 import ./numbers { Number }
@@ -139,9 +139,6 @@ pub fn listings_of(entries: [Entry]) -> List<Listing> {
 fn Listing.has_open_year(self) -> Bool {
   @issue.date.first.year != @issue.date.last.year and leaves_year_open(@entry.date)
 }
-
-// Habits change with editors, so only this many years on each side count.
-const nearby_years = 6
 
 // The month of the year that has the most No. 1s. It takes two to show that it isn't January.
 fn opening_month_near(year: Int, firsts: Set<Int>) -> Int {

@@ -107,7 +107,7 @@ fn Loss.is_break_between_volumes(self, shelf: [Spine]) -> Bool {
   }
 
   rhythm = @before.rhythm
-  @before.counted_number().last + @pause() / @turns() <= rhythm.per_year + rhythm.slack
+  @before.counted_number().last + @pause() / @turns() <= rhythm.most_per_year()
 }
 
 // Whether the nearest volume that has both this issue's number and the later one paused between

@@ -79,7 +79,7 @@ fn months_of_gap(ghost: Ghost) -> Span {
 fn numbers_run_on(spines: [Spine]) -> Bool {
   are_high = spines.map(it => {
     number = it.printed.number
-    number.volume is none and number.first > it.rhythm.per_year + it.rhythm.slack
+    number.volume is none and number.first > it.rhythm.most_per_year()
   })
 
   for at in 1..spines.size {
@@ -148,7 +148,7 @@ fn ghost_of(issue: Issue, openings: [(Spine, Spine)]) -> Ghost? {
 fn ghost_between(before: Spine, number: Number, after: Spine) -> Ghost? {
   if not is_between(before.printed.number, number, after.printed.number) { return none }
   first = Number.single(number.volume, number.first)
-  length = before.rhythm.per_year + before.rhythm.slack
+  length = before.rhythm.most_per_year()
   last_months = List.filled_by(12, month => month)
   [true, false]
     .map(restarts => Habit { length, is_settled: false, restarts, last_months })

@@ -1,16 +1,10 @@
 // Settles which New Year a cover such as "Dec/Jan 1951" is for. As read, it closes the year that it
 // gives, but its numbers may show that it opens that year instead.
-import ./dates { CoverDate }
+import ./dates { CoverDate, nearby_years }
 import ./issues { Issue }
 import ./rhythm { Rhythm }
 import ./room { rounded }
 import ./run { survey }
-
-// Issues that are further off say too little about a cover.
-const nearby_months = 6 * 12
-
-// Numbers that get past this never begin again.
-const most_in_a_year = Rhythm.weekly.per_year + Rhythm.weekly.slack
 
 // An issue that a cover can be placed by, with the number that it counts as.
 type Witness { issue: Issue, rhythm: Rhythm }
@@ -20,7 +14,7 @@ type Doubt { cover: Issue, witnesses: List<Witness>, restarts: Bool }
 
 // Returns the date of each of the `unsure` covers. The other copies' years are `sure`.
 pub fn settle_new_years(unsure: [Issue], sure: [Issue]) -> Map<Issue, CoverDate> {
-  run = survey(sure.filter(it => unsure.any(cover => cover.months_from(it) <= nearby_months)))
+  run = survey(sure.filter(it => unsure.any(cover => is_nearby(it, cover))))
   witnesses = run.spines.filter(it => it.is_in_place()).map(it => Witness {
     issue: it.counted(),
     rhythm: if run.has_rhythm { it.rhythm } else { :monthly },
@@ -30,15 +24,20 @@ pub fn settle_new_years(unsure: [Issue], sure: [Issue]) -> Map<Issue, CoverDate>
 }
 
 fn Doubt.new(cover: Issue, witnesses: [Witness], unsure: [Issue]) -> Doubt {
-  nearby = witnesses.filter(it => cover.months_from(it.issue) <= nearby_months)
-  others = nearby.map(it => it.issue) + unsure.filter(it => cover.months_from(it) <= nearby_months)
-  restarts = cover.number.first <= most_in_a_year and others.any(it => restart_between(it, cover))
+  nearby = witnesses.filter(it => is_nearby(it.issue, cover))
+  others = nearby.map(it => it.issue) + unsure.filter(it => is_nearby(it, cover))
+
+  // Numbers that get past a weekly's year never begin again.
+  restarts = cover.number.first <= Rhythm.weekly.most_per_year()
+    and others.any(it => restart_between(it, cover))
 
   // Without a volume, a number that comes round each year fits both ends.
   has_volume = cover.number.volume is not none
   known = nearby.filter(it => not restarts or (has_volume and it.issue.number.volume is not none))
   Doubt { cover, witnesses: known, restarts }
 }
+
+fn is_nearby(issue: Issue, cover: Issue) -> Bool { cover.months_from(issue) <= 12 * nearby_years }
 
 fn restart_between(one: Issue, other: Issue) -> Bool {
   turns = one.volumes_until(other)

@@ -110,10 +110,10 @@ type Turn {
 
 // Whether the numbers carry on across volumes, as from Vol. 3, No. 36 to Vol. 4, No. 37.
 fn Turn.runs_on(self, later_rhythm: Rhythm) -> Bool {
-  are_within_a_year = @from.last <= @rhythm.per_year + @rhythm.slack
-    and @to.first <= later_rhythm.per_year + later_rhythm.slack
+  are_within_a_year =
+    @from.last <= @rhythm.most_per_year() and @to.first <= later_rhythm.most_per_year()
   if @habit.restarts and are_within_a_year { return false }
-  if @to.first > @rhythm.per_year + @rhythm.slack { return not @opens_long_volume() }
+  if @to.first > @rhythm.most_per_year() { return not @opens_long_volume() }
   if @to.first <= @from.last or @habit.restarts { return false }
   fills_year =
     @length_to_fill(@room.out_of_season()) <= @rhythm.per_year <= @length_to_fill(@room.most)
@@ -169,7 +169,7 @@ fn Turn.length_by_dates(self) -> Int {
 // has to have begun on time, or else the old one was cut short by a pause. And the volumes nearby
 // have to run longer, unless they say little and the numbering is broken here anyway.
 fn Turn.old_length(self) -> Int {
-  longest = max(@habit.length, @rhythm.per_year + @rhythm.slack)
+  longest = max(@habit.length, @rhythm.most_per_year())
   at_least = @length_to_fill(@room.least)
   if at_least > longest { return @from.last }
   by_dates = @length_by_dates()

@@ -1,5 +1,5 @@
 // Works out how often the paper was coming out at each point in its life.
-import ./dates { CoverDate, season_start }
+import ./dates { CoverDate, nearby_years, season_start }
 import ./issues { Issue }
 
 // `months` is 0 for a rhythm that's counted in days. Some years have room for one more weekly or
@@ -11,6 +11,9 @@ pub table Rhythm | title: Str         | days: Int | months: Int | per_year: Int 
   bimonthly      | "Every two months" | 61        | 2           | 6             | 0
   quarterly      | "Quarterly"        | 91        | 3           | 4             | 0
 }
+
+// The most issues that a year can have.
+pub fn Rhythm.most_per_year(self) -> Int { @per_year + @slack }
 
 table rhythm_at(days_per_number: Int) -> Rhythm? {
   0..=10   => :weekly
@@ -29,9 +32,6 @@ const change_cost = 7
 // Season covers that stand side by side have their rhythm settled for them, so any other costs more
 // than changing to that one and back.
 const out_of_season_cost = 2 * change_cost + 1
-
-// Habits change with editors, so only this many years on each side count.
-const nearby_years = 6
 
 // Returns each issue's rhythm, or none if the covers don't show one. The issues are in order.
 pub fn infer_rhythms(issues: [Issue]) -> List<Rhythm>? {

@@ -173,7 +173,7 @@ fn overlaps_by_double(before: Spine, spine: Spine, meant: Number) -> Bool {
   max(earlier.number.width(), later.number.width()) > 1
     and earlier.number.fills(Number.single(later.number.volume, later.number.first))
     and earlier.is_near(later)
-    and (undated > before.room_until(spine).most or meant.last > rhythm.per_year + rhythm.slack)
+    and (undated > before.room_until(spine).most or meant.last > rhythm.most_per_year())
 }
 
 // A series begins with Vol. 1, No. 1, unless that's the very issue that the oldest one follows.

@@ -86,7 +86,7 @@ fn outlasts_a_year(first: Spine, last: Spine) -> Bool {
   from.volume is not none
     and from.volume == to.volume
     and first.rhythm == last.rhythm
-    and from.first <= last.rhythm.per_year + last.rhythm.slack < to.first
+    and from.first <= last.rhythm.most_per_year() < to.first
     and could_lead_to(first, last)
 }
 

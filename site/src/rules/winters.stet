@@ -1,9 +1,6 @@
 // Settles which end of its year a cover such as "Winter 1961" is at.
-import ./dates { CoverDate, month_index, season_start }
+import ./dates { CoverDate, month_index, nearby_years, season_start }
 import ./issues { Issue, distinct }
-
-// Habits change with editors, so only this many years on each side count.
-const nearby_years = 6
 
 // Returns the date of each of the issues that may be either winter.
 pub fn settle_winters(issues: [Issue]) -> Map<Issue, CoverDate> {
