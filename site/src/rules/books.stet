@@ -1,6 +1,7 @@
 // Gathers the entries that each spine stands for.
-import ./entries { Entry, Listing }
+import ./entries { Entry }
 import ./issues { Pile }
+import ./listings { Listing }
 import ./spines { Spine }
 
 // An issue with its `listings`, which are all copies of ours or else all records that it exists.

@@ -2,10 +2,11 @@
 // published, and never of what we hold.
 import ./books { Book, book_of, by_nearby_year }
 import ./dates { CoverDate }
-import ./entries { Entry, Listing, listings_of }
+import ./entries { Entry }
 import ./gaps { fills_any_of }
 import ./issues { Issue }
 import ./known_run { survey_with_known }
+import ./listings { Listing, listings_of }
 import ./numbers { Number }
 import ./pairs {
   closes_around, consecutive_pairs_in_one_volume, stays_unbroken_in, stretches_of,

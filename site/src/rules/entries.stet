@@ -2,12 +2,9 @@
 import fields
 import json { Json }
 import unicode
-import ./dates { month_index, nearby_years }
 import ./issues { Issue }
-import ./new_year { settle_new_years }
 import ./numbers { Number }
 import ./read_date { DateOrder, depends_on_order, is_only_year, leaves_year_open, read_date }
-import ./winters { settle_winters }
 
 // One copy or known issue. Its texts are kept exactly as entered, and are read afresh whenever
 // they're needed.
@@ -21,10 +18,6 @@ pub data Entry {
 
 Entry is Json
 pub Entry is fields.Fields
-
-// An entry that could be read, whether of a copy or of a known issue. `position` is its place in
-// the list of entries.
-pub data Listing { key position: Size, entry: Entry, issue: Issue }
 
 pub table Problem | message: Str {
   date            | "The date should look like 14 March 1923, March 1923 or Spring 1923."
@@ -91,66 +84,4 @@ pub fn Entry.problem(self) -> Problem? {
 // The way round that a date in figures was last entered.
 pub fn latest_order(entries: [Entry]) -> DateOrder {
   entries.last_where(entry => depends_on_order(entry.date))?.order else :day_first
-}
-
-pub fn listings_of(entries: [Entry]) -> List<Listing> {
-  claim every listing in result { entries.get(listing.position) == listing.entry }
-
-  // No entry that can be read is left off the shelf.
-  claim every position, entry in entries {
-    entry.problem() is not none or result.any(listing => listing.position == position)
-  }
-
-  var listings = List<Listing>()
-  for position, entry in entries {
-    issue = entry.issue() catch _ { continue }
-    listings.push(Listing { position, entry, issue })
-  }
-
-  new_years = settle_new_years(
-    listings.filter(it => it.has_open_year()).map(it => it.issue),
-    listings
-      .filter(it => not it.has_open_year() and it.issue.date.precision != :either_winter)
-      .map(it => it.issue),
-  )
-  for edit listing in listings {
-    if listing.has_open_year() { listing.issue.date = new_years[listing.issue] }
-  }
-
-  winters = settle_winters(listings.map(it => it.issue))
-  for edit listing in listings {
-    if listing.issue.date.precision == :either_winter {
-      listing.issue.date = winters[listing.issue]
-    }
-  }
-
-  firsts =
-    Set.of(listings.filter(it => it.issue.number.first == 1).map(it => it.issue.date.month()))
-  var openings = Map<Int, Int>()
-  for edit listing in listings {
-    year = Int(listing.issue.date.first.year)
-    if not openings.has(year) { openings[year] = opening_month_near(year, firsts) }
-    listing.issue.opening_month = openings[year]
-  }
-
-  listings
-}
-
-fn Listing.has_open_year(self) -> Bool {
-  @issue.date.first.year != @issue.date.last.year and leaves_year_open(@entry.date)
-}
-
-// The month of the year that has the most No. 1s. It takes two to show that it isn't January.
-fn opening_month_near(year: Int, firsts: Set<Int>) -> Int {
-  var opening = 1, most = 1
-  for month in 1..=12 {
-    var count = 0
-    for near in year - nearby_years..=year + nearby_years {
-      if firsts.has(month_index(near, month)) { count += 1 }
-    }
-
-    if count > most { (opening, most) = (month, count) }
-  }
-
-  opening
 }

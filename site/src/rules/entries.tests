@@ -1,4 +1,5 @@
 import ./issues { distinct }
+import ./listings { listings_of }
 
 fn entry(date: Str, volume: Str, number: Str) -> Entry { Entry { date, volume, number } }
 

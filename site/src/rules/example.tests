@@ -1,4 +1,4 @@
-import ./entries { listings_of }
+import ./listings { listings_of }
 import ./rhythm { Rhythm }
 import ./run { survey }
 

@@ -1,9 +1,10 @@
 // Helpers that let a test write its copies as a volunteer would.
 import ./census { Census }
 import ./dates { Season, month_name }
-import ./entries { Entry, Listing, listings_of }
+import ./entries { Entry }
 import ./issues { Issue }
 import ./layout { lay_out }
+import ./listings { Listing, listings_of }
 import ./marks { Mark }
 import ./paste { read_lines }
 import ./span { Tally, wanted, whole_run }

@@ -1,8 +1,8 @@
 import time
 import ./calendar { stripes_of }
-import ./entries { listings_of }
 import ./dates { month_index }
 import ./fixtures { entries_in, entries_pasted }
+import ./listings { listings_of }
 import ./run { survey }
 import ./wording
 

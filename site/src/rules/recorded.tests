@@ -2,9 +2,10 @@
 import ./books { Book }
 import ./census { Census }
 import ./dates { month_name }
-import ./entries { Entry, listings_of }
+import ./entries { Entry }
 import ./facts { Facts }
 import ./layout { Layout, lay_out }
+import ./listings { listings_of }
 import ./marks { Mark }
 import ./pairs { consecutive_pairs_without_ghosts }
 import ./paste { read_lines }

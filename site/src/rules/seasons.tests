@@ -2,10 +2,11 @@
 // known, and checks what the survey makes of it.
 import ./calendar { Mark, stripes_of }
 import ./dates { CoverDate, Season, month_index }
-import ./entries { Entry, Listing }
+import ./entries { Entry }
 import ./fixtures { census_of }
 import ./issues { Issue }
 import ./layout { Layout, lay_out }
+import ./listings { Listing }
 import ./numbers { Number }
 import ./rhythm { Rhythm }
 import ./run { survey }

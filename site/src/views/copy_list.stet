@@ -1,7 +1,8 @@
 // Every copy in the selected span, as it was entered.
 import fields
 import extra/data_table
-import ../rules/entries { Entry, Listing }
+import ../rules/entries { Entry }
+import ../rules/listings { Listing }
 import ./copy_dialog { CorrectButton }
 
 pub data Row { position: Size, entry: Entry }
