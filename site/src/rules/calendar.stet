@@ -1,9 +1,9 @@
-// Sums the shelf up as one mark for each month, so that a century fits on a screen.
+// Sums the shelf up as one shade for each month, so that a century fits on a screen.
 import ./layout { Item, Unprinted }
 import ./rhythm { Rhythm }
 import ./span { Span }
 
-pub type Mark =
+pub type Shade =
   | paused
   | held(Rhythm)
   | partly_unprinted
@@ -12,20 +12,20 @@ pub type Mark =
   | partly_missing
   | missing
 
-// Months of one year that follow each other and have the same mark. `from` is a month's index.
-pub data Stripe { key from: Int, months: Int, mark: Mark }
+// Months of one year that follow each other and have the same shade. `from` is a month's index.
+pub data Stripe { key from: Int, months: Int, shade: Shade }
 
 pub fn stripes_of(items: [Item]) -> List<Stripe> {
-  marks = marks_of(items.flat_map(item => unfolded(item)))
+  shades = shades_of(items.flat_map(item => unfolded(item)))
   var stripes = List<Stripe>()
-  for (month, mark) in marks.map((month, mark) => (month, mark)).sorted_by(it => it.0) {
+  for (month, shade) in shades.map((month, shade) => (month, shade)).sorted_by(it => it.0) {
     if month % 12 != 0
         and stripes.last() is some(last)
-        and last.mark == mark
+        and last.shade == shade
         and last.from + last.months == month {
       stripes[stripes.size - 1].months += 1
     } else {
-      stripes.push(Stripe { from: month, months: 1, mark })
+      stripes.push(Stripe { from: month, months: 1, shade })
     }
   }
 
@@ -41,20 +41,20 @@ fn unfolded(item: Item) -> List<Item> {
   })
 }
 
-fn marks_of(items: [Item]) -> Map<Int, Mark> {
-  var marks = Map<Int, Mark>()
+fn shades_of(items: [Item]) -> Map<Int, Shade> {
+  var shades = Map<Int, Shade>()
   for at, item in items {
-    (mark, months) = mark_of(item)
+    (shade, months) = shade_of(item)
 
-    // The last mark stops at the end of its year, as the shelf does.
+    // The last shade stops at the end of its year, as the shelf does.
     next = items.get(at + 1)?.month else ((item.month / 12 + 1) * 12)
 
     // A monthly's season cover leaves its first month to whatever is already there.
     has_season = item.thing is :book(book) | :known(book) and book.spine.season() is not none
-    moves_on = has_season and marks.has(item.month) and item.month + 1 < next
+    moves_on = has_season and shades.has(item.month) and item.month + 1 < next
     start = if moves_on { item.month + 1 } else { item.month }
     for month in start..max(min(start + months, next), start + 1) {
-      marks[month] = combined(marks.get(month) else mark, mark)
+      shades[month] = combined(shades.get(month) else shade, shade)
     }
   }
 
@@ -63,25 +63,25 @@ fn marks_of(items: [Item]) -> Map<Int, Mark> {
     :book(book) | :known(book) = item.thing else continue
     years = Span.of_years(items[0].month / 12, items[items.size - 1].month / 12)
     season = book.spine.season()?.within(years) else continue
-    for month in season.from..=season.to { _ = marks.get_or_insert(month, mark_of(item).0) }
+    for month in season.from..=season.to { _ = shades.get_or_insert(month, shade_of(item).0) }
   }
 
-  marks
+  shades
 }
 
-// Returns the item's mark, and how many months that lasts if nothing comes sooner.
-fn mark_of(item: Item) -> (Mark, Int) {
+// Returns the item's shade, and how many months that lasts if nothing comes sooner.
+fn shade_of(item: Item) -> (Shade, Int) {
   match item.thing {
     :book(book) | :known(book) => {
       spine = book.spine
-      mark: Mark = match (item.thing, spine.standing) {
+      shade: Shade = match (item.thing, spine.standing) {
         (:known(_), _) => :missing
         (_, :in_sequence) => :held(spine.rhythm)
         else => :mistake
       }
 
       (
-        mark,
+        shade,
         max(
           spine.rhythm.months * spine.printed.number.width(),
           spine.printed.date.last_month() - item.month + 1,
@@ -97,7 +97,7 @@ fn mark_of(item: Item) -> (Mark, Int) {
 
 // Where a month has several things in it, a loss matters most, then a mistake, and then an issue
 // that was never printed.
-table combined(earlier: Mark, later: Mark) -> Mark {
+table combined(earlier: Shade, later: Shade) -> Shade {
   :paused                         | _          => later
   _                               | :paused    => earlier
   :missing                        | :missing   => :missing

@@ -3,7 +3,7 @@ import csv
 import ./entries { Entry }
 import ./facts { Fact, Kind }
 import ./fixtures { entries_pasted }
-import ./marks
+import ./marks { Mark }
 import ./paste { read_lines, text_of }
 import ./span { Span }
 import ./spreadsheet { to_csv }
@@ -72,9 +72,8 @@ fn fact_of(kind: Kind, note: Text, one: Month, other: Month, volume: Piece?) -> 
   match kind {
     :held => :held(entry)
     :known => :known(entry)
-    :issue =>
-      :mark(marks.Mark { subject: :issue(volume.map(it => Int(it)), other, one), reason: note })
-    :months => :mark(marks.Mark { subject: :months(months), reason: note })
+    :issue => :mark(Mark { subject: :issue(volume.map(it => Int(it)), other, one), reason: note })
+    :months => :mark(Mark { subject: :months(months), reason: note })
   }
 }
 
@@ -93,7 +92,7 @@ test "a reason that lists the names of columns isn't a heading" {
   expect read_lines(to_csv(written)).map(line => line.fact(:held)) == written
 }
 
-table Mark     | text: Str {
+table Quoting  | text: Str {
   plain        | "Box 4"
   ditto        | "\""
   spaced_ditto | " \" "
@@ -103,15 +102,15 @@ table Mark     | text: Str {
 }
 
 test "ditto marks and quotes that are never closed join no lines" (
-  rows: List<(Mark, Bool)>,
+  rows: List<(Quoting, Bool)>,
   separator: Separator,
   is_note_first: Bool,
 ) {
   var lines = List<Text>()
   if is_note_first { lines.push("Notes|Date|Volume|Issue") }
-  for at, (mark, is_readable) in rows {
+  for at, (note, is_readable) in rows {
     cover = "{if is_readable { "Jan" } else { "Jnu" }} 1950|7|{at + 1}"
-    lines.push(if is_note_first { "{mark.text}|{cover}" } else { "{cover}|{mark.text}" })
+    lines.push(if is_note_first { "{note.text}|{cover}" } else { "{cover}|{note.text}" })
   }
 
   read = read_lines(lines.join("\n").replace("|", [",", ";", "\t"][separator]))

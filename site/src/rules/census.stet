@@ -120,16 +120,18 @@ fn unbroken_covers(run: Run) -> List<(CoverDate, Number, CoverDate, Number)> {
 
 // `alike` are our copies with their dates settled as the known issues' were.
 fn Census.owned_among(self, known: [Listing], alike: [Listing]) -> List<Refusal> {
-  (nearby, covers) = (by_nearby_year(@holdings + alike), @covers())
+  (nearby, our_entries) = (by_nearby_year(@holdings + alike), @entries_by_issue())
   known.filter_map(record => {
     near: read List<Listing>? = nearby.get(record.issue.date.first.year)
     owner = near?.first_where(it => it.issue.shares_number_with(record.issue))?.entry
-      else covers[(try @own.spines.first_where(it => fills_any_of(it, record.issue))).printed]
+      else our_entries[(try @own.spines.first_where(it => fills_any_of(it, record.issue))).printed]
     some(Refusal { position: record.position, fate: :owned(owner) })
   })
 }
 
-fn Census.covers(self) -> Map<Issue, Entry> { Map.of(@holdings, it => (it.issue, it.entry)) }
+fn Census.entries_by_issue(self) -> Map<Issue, Entry> {
+  Map.of(@holdings, it => (it.issue, it.entry))
+}
 
 fn Census.with_known(self, known: [Listing]) -> Census {
   claim result.holdings == @holdings and result.own == @own
@@ -154,7 +156,7 @@ fn Census.with_known(self, known: [Listing]) -> Census {
 }
 
 // The known issues that stand between two copies whose numbers follow each other.
-fn Census.intruders(self, ours: [Spine], covers: Map<Issue, Entry>) -> List<Refusal> {
+fn Census.intruders(self, ours: [Spine], our_entries: Map<Issue, Entry>) -> List<Refusal> {
   claim every book in @known {
     if result.is_empty() and not book.listings.is_empty() {
       not closes_around(@own, book.spine.printed, book.spine.printed, @whole.spines)
@@ -172,7 +174,8 @@ fn Census.intruders(self, ours: [Spine], covers: Map<Issue, Entry>) -> List<Refu
     place = places[book.spine.printed]
     around = unbroken.first_where(it => it.from < place < it.to) else continue
     (before, after) = (@whole.spines[around.from].printed, @whole.spines[around.to].printed)
-    fate = @owned_in_any_year(book, covers) else Fate.between(covers[before], covers[after])
+    fate = @owned_in_any_year(book, our_entries)
+      else Fate.between(our_entries[before], our_entries[after])
     refusals.append(refuse(book, fate))
   }
 
@@ -180,18 +183,19 @@ fn Census.intruders(self, ours: [Spine], covers: Map<Issue, Entry>) -> List<Refu
 }
 
 fn Census.refusals(self) -> List<Refusal> {
-  covers = @covers()
-  ours = @whole.spines.filter(spine => covers.has(spine.printed))
+  our_entries = @entries_by_issue()
+  ours = @whole.spines.filter(spine => our_entries.has(spine.printed))
 
   // An intruder can put its neighbors out of order, so they're only judged once it has gone.
-  intruders = @intruders(ours, covers)
+  intruders = @intruders(ours, our_entries)
   if not intruders.is_empty() { return intruders }
   @known.flat_map(book => {
     if ours.first_where(it => fills_any_of(it, book.spine.counted())) is some(owner) {
-      return refuse(book, :owned(covers[owner.printed]))
+      return refuse(book, :owned(our_entries[owner.printed]))
     }
 
-    if book.spine.standing != :in_sequence and @owned_in_any_year(book, covers) is some(owned) {
+    if book.spine.standing != :in_sequence
+        and @owned_in_any_year(book, our_entries) is some(owned) {
       return refuse(book, owned)
     }
 
@@ -201,10 +205,10 @@ fn Census.refusals(self) -> List<Refusal> {
 }
 
 // A date that doesn't suit a known issue's numbers is no guide to whether we own them.
-fn Census.owned_in_any_year(self, book: Book, covers: Map<Issue, Entry>) -> Fate? {
+fn Census.owned_in_any_year(self, book: Book, our_entries: Map<Issue, Entry>) -> Fate? {
   number = book.spine.printed.number
   owner = try @own.spines.first_where(it => it.counted_number().meets_in_one_volume(number))
-  some(Fate.owned(covers[owner.printed]))
+  some(Fate.owned(our_entries[owner.printed]))
 }
 
 fn refuse(book: Book, fate: Fate) -> List<Refusal> {

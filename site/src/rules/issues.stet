@@ -10,7 +10,7 @@ const double_months = 3
 // Whether `other` adds nothing to a shelf that has this issue. Dates only have to overlap, since
 // one volunteer writes "March 1923" where another writes "14 March 1923". Those of a double only
 // have to be near, since each may write a different one of its months.
-pub fn Issue.covers(self, other: Issue) -> Bool {
+pub fn Issue.is_duplicated_by(self, other: Issue) -> Bool {
   claim result == is_duplicate(other, self)
   claim if self == other { result }
   claim if result {
@@ -60,7 +60,7 @@ pub fn Issue.is_near(self, other: Issue) -> Bool {
 pub fn Issue.shares_number_with(self, other: Issue) -> Bool {
   claim if is_duplicate(self, other) or is_duplicate(other, self) { result }
 
-  @number.meets(other.number) and (@date.overlaps(other.date) or @covers(other))
+  @number.meets(other.number) and (@date.overlaps(other.date) or @is_duplicated_by(other))
 }
 
 fn Issue.has_double_of(self, other: Issue) -> Bool {
@@ -87,7 +87,7 @@ pub fn Pile.new(issue: Issue, copies: [Issue]) -> Pile {
   alike = copies.filter(it => issue.has_double_of(it))
 
   // A copy that names many months may begin far off, and still be the link to a nearer one.
-  for twin in alike.sorted_by(it => (not issue.covers(it), issue.months_from(it))) {
+  for twin in alike.sorted_by(it => (not issue.is_duplicated_by(it), issue.months_from(it))) {
     if pile.has(twin) { pile.twins.push(twin) }
   }
 
@@ -95,16 +95,16 @@ pub fn Pile.new(issue: Issue, copies: [Issue]) -> Pile {
 }
 
 pub fn Pile.has(self, other: Issue) -> Bool {
-  claim if @issue.covers(other) { result }
+  claim if @issue.is_duplicated_by(other) { result }
   claim result
     == (not are_of_two_volumes(@issue.number, other.number)
       and (is_duplicate(other, @issue) or any twin in @twins { is_duplicate(other, twin) }))
-  claim if result and not @issue.covers(other) {
+  claim if result and not @issue.is_duplicated_by(other) {
     @issue.number.first < @issue.number.last and @issue.number.fills(other.number)
   }
 
   @issue.number.fills(other.number)
-    and (@issue.covers(other) or @twins.any(twin => twin.covers(other)))
+    and (@issue.is_duplicated_by(other) or @twins.any(twin => twin.is_duplicated_by(other)))
 }
 
 pub spec fn Pile.is_among(self, copies: [Issue]) -> Bool {
@@ -167,7 +167,8 @@ pub spec fn are_numbered_in_order(issues: [Issue]) -> Bool {
 spec fn are_distinct(issues: [Issue]) -> Bool {
   every later in 0..issues.size {
     every earlier in 0..later {
-      not issues[earlier].covers(issues[later]) and not issues[later].covers(issues[earlier])
+      not issues[earlier].is_duplicated_by(issues[later])
+        and not issues[later].is_duplicated_by(issues[earlier])
     }
   }
 }
@@ -202,7 +203,7 @@ pub fn distinct(copies: [Issue]) -> List<Issue> {
       candidates[..at].has(pile.issue) and pile == Pile(pile.issue, copies)
     }
 
-    // The widest come first, so a newcomer never covers an issue that's already been kept.
+    // The widest come first, so an issue that's been kept is never a duplicate of a newcomer.
     invariant are_distinct(piles.map(pile => pile.issue))
 
     if not piles.any(pile => pile.has(candidate)) { piles.push(Pile(candidate, copies)) }

@@ -193,7 +193,7 @@ test "a row of ghosts under one mark is one card, and anything else ends the row
 test "the overview has all of a card's months, and a weekly's month can be partly never printed" {
   census = Census(entries_in(["1950-01-14 1 2\n1950-01-21 1 3\n1950-04-08 1 14"]), [])
   stripes = stripes_of(lay_out(census, marks: [mark_from(1950, 1, 3)]).items)
-  expect stripes.map(it => (it.from % 12, it.months, it.mark))
+  expect stripes.map(it => (it.from % 12, it.months, it.shade))
     == [(0, 1, :partly_unprinted), (1, 2, :unprinted), (3, 1, :partly_missing)]
 }
 

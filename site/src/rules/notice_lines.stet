@@ -8,10 +8,10 @@ import ./wording
 const shortest_row = 3
 
 // One wanted issue, or a row of them.
-pub data Line { wants: List<Want> } where wants.size > 0
+pub data NoticeLine { wants: List<Want> } where wants.size > 0
 
 // `shelf` has every one of the wants, among whatever else stands there.
-pub fn lines_for(wants: [Want], shelf: [Item]) -> List<Line> {
+pub fn lines_for(wants: [Want], shelf: [Item]) -> List<NoticeLine> {
   // Every wanted issue is on just one line, in order, and nothing else is.
   claim result.flat_map(line => line.wants) == wants
 
@@ -30,16 +30,16 @@ pub fn lines_for(wants: [Want], shelf: [Item]) -> List<Line> {
     every at in 1..row.size { stand_together(row[at - 1], row[at], shelf) }
   }
 
-  var lines = List<Line>()
+  var lines = List<NoticeLine>()
   for at, row in rows {
     if row.size >= shortest_row {
       proof row_fills_its_range(row)
-      lines.push(Line { wants: row })
+      lines.push(NoticeLine { wants: row })
     } else {
       for done, want in row {
         invariant lines.flat_map(line => line.wants) == rows[..at].flat_map(it => it) + row[..done]
 
-        lines.push(Line { wants: [want] })
+        lines.push(NoticeLine { wants: [want] })
       }
     }
   }
@@ -128,7 +128,7 @@ fn entered_volume(want: Want) -> Text? {
   if book.cover.has_volume() { unlabeled(book.cover.volume, volume_words) } else { none }
 }
 
-pub fn Line.numbers(self) -> Text {
+pub fn NoticeLine.numbers(self) -> Text {
   (first, last) = (@wants[0], @wants[@wants.size - 1])
   if @wants.size == 1 {
     number = wording.numbers_of(first)
@@ -148,7 +148,7 @@ fn bare_number(want: Want) -> Text {
   }
 }
 
-pub fn Line.date(self) -> Text {
+pub fn NoticeLine.date(self) -> Text {
   first = wording.due(@wants[0])
   if @wants.size == 1 { first } else { "{first} to {wording.due(@wants[@wants.size - 1])}" }
 }

@@ -13,7 +13,7 @@ import ./typed_lines { read_typed, typed_cells }
 
 // `heading` is the text of the one that it stands under. `entry` and `spill` are its `Reading`'s.
 // `kind` is its cell in a download's column for that, and is otherwise blank.
-pub data Line {
+pub data PastedLine {
   key number: Int,
   text: Text,
   heading: Text?,
@@ -23,7 +23,7 @@ pub data Line {
 }
 
 // A line that doesn't give its kind is of the `usual` one.
-pub fn Line.fact(self, usual: Kind) -> Fact fails Problem {
+pub fn PastedLine.fact(self, usual: Kind) -> Fact fails Problem {
   kind = if @kind.is_empty() { usual } else { kind_named(@kind) else fail Problem.kind }
 
   // Part of a number would pass for another issue's. A mark on months doesn't use the number.
@@ -32,11 +32,11 @@ pub fn Line.fact(self, usual: Kind) -> Fact fails Problem {
 }
 
 // Its numbers as they were typed.
-pub fn Line.label(self) -> Text {
+pub fn PastedLine.label(self) -> Text {
   if @spill is some(spill) { "{@entry.label()}, {spill}" } else { @entry.label() }
 }
 
-pub fn Line.problem(self) -> Problem? {
+pub fn PastedLine.problem(self) -> Problem? {
   _ = @fact(:held) catch problem { return problem }
   none
 }
@@ -46,10 +46,10 @@ fn kind_named(cell: Str) -> Kind? {
 }
 
 // Blank lines and column headings are left out. Any other line is returned, readable or not.
-pub fn read_lines(pasted: Str, order: DateOrder = :day_first) -> List<Line> {
+pub fn read_lines(pasted: Str, order: DateOrder = :day_first) -> List<PastedLine> {
   plain = pasted.replace("\r\n", "\n").replace("\r", "\n").replace("\u{feff}", "")
   texts = plain.lines()
-  var lines = List<Line>(), heading: Heading? = none, next = 0
+  var lines = List<PastedLine>(), heading: Heading? = none, next = 0
   while next < texts.size {
     start = next
     separator = separator_under(heading, texts[start])
@@ -73,14 +73,14 @@ pub fn read_lines(pasted: Str, order: DateOrder = :day_first) -> List<Line> {
       read_typed(text, order)
     }
 
-    lines.push(Line { number: start + 1, text, heading: heading?.text, entry, spill, kind })
+    lines.push(PastedLine { number: start + 1, text, heading: heading?.text, entry, spill, kind })
   }
 
   lines
 }
 
 // The text of these lines, with their headings, so that they're read in the same way again.
-pub fn text_of(lines: [Line]) -> Text {
+pub fn text_of(lines: [PastedLine]) -> Text {
   var texts = List<Text>(), heading: Text? = none
   for line in lines {
     if line.heading != heading and line.heading is some(text) { texts.push(text) }

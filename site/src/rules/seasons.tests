@@ -1,6 +1,6 @@
 // Plays out the life of a monthly that names a season on some of its covers, so that the truth is
 // known, and checks what the survey makes of it.
-import ./calendar { Mark, stripes_of }
+import ./calendar { Shade, stripes_of }
 import ./dates { CoverDate, Season, month_index }
 import ./entries { Entry }
 import ./fixtures { census_of }
@@ -114,10 +114,10 @@ test "a lone season cover never changes a monthly's rhythm" (paper: Paper, losse
 
 fn layout_of(kept: [Published]) -> Layout { lay_out(census_of(kept.map(it => it.issue))) }
 
-// The months that have this mark in the overview.
-fn months_marked(layout: Layout, mark: Mark) -> List<Int> {
+// The months that have this shade in the overview.
+fn months_shaded(layout: Layout, shade: Shade) -> List<Int> {
   stripes_of(layout.items)
-    .filter(stripe => stripe.mark == mark)
+    .filter(stripe => stripe.shade == shade)
     .flat_map(stripe => List.filled_by(stripe.months, at => stripe.from + at))
 }
 
@@ -143,7 +143,7 @@ test "a month is paused just if no cover beside it names it or its season" (
     not all[max(next - 1, 0)..next + 1].any(it => it.names(month))
   })
 
-  expect months_marked(layout, :paused) == silent
+  expect months_shaded(layout, :paused) == silent
   expect months.filter(it => not layout.pauses_in(Span { from: it, to: it }).is_empty()) == silent
 
   // Nor does the overview leave any month blank.

@@ -105,10 +105,10 @@ view Calendar() {
 view MonthStripe(stripe: Stripe) {
   (year, month) = (stripe.from / 12, stripe.from % 12)
 
-  if stripe.mark is :held(rhythm) {
+  if stripe.shade is :held(rhythm) {
     <rect class="held {rhythm.name}" x={year} y={month} width="1" height={stripe.months}/>
   } else {
-    <rect class="{stripe.mark.name}" x={year} y={month} width="1" height={stripe.months}/>
+    <rect class="{stripe.shade.name}" x={year} y={month} width="1" height={stripe.months}/>
   }
 }
 

@@ -6,7 +6,7 @@ import widgets/toasts
 import ../browsing
 import ../collection
 import ../rules/facts { Facts, Kind }
-import ../rules/paste { Line, likely_order, read_lines, text_of }
+import ../rules/paste { PastedLine, likely_order, read_lines, text_of }
 import ../rules/read_date { DateOrder, depends_on_order }
 
 const sample_lines =
@@ -128,7 +128,7 @@ pub view PasteDialog(on.close) {
   </dialog.Dialog>
 }
 
-view Preview(lines: List<Line>) {
+view Preview(lines: List<PastedLine>) {
   <ul class="preview" aria-label="How the lines are read" tabindex="0">
     for line in lines[..min(lines.size, most_previewed)] {
       <li>
