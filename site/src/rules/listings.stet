@@ -27,6 +27,11 @@ pub fn listings_of(entries: [Entry]) -> List<Listing> {
 }
 
 fn read_each(entries: [Entry]) -> List<Listing> {
+  claim every listing in result { entries.get(listing.position) == listing.entry }
+  claim every position, entry in entries {
+    entry.problem() is not none or result.any(listing => listing.position == position)
+  }
+
   var listings = List<Listing>()
   for position, entry in entries {
     issue = entry.issue() catch _ { continue }
