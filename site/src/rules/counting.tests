@@ -1,21 +1,20 @@
 // However many copies there are of an issue, it's counted once.
 import ./dates { month_name }
 import ./fixtures { census_of, issues_in, monthly }
+import ./papers { Scheme }
 import ./span { Span, Tally }
 
 fn held(lines: [Str], span: Span = Span.of_years(1700, 2099)) -> Int {
   Tally(census_of(issues_in(lines)), [], span).held
 }
 
-type Scheme = yearly_volumes | running_numbers | no_volumes
 type Place = Int where 0 <= it < 36
 type Places = List<Place> where it.size <= 8
 type Slip = Int where -6 <= it <= 6
 
 // A monthly's issue, by its months from January 1950, with its year out by `slip`.
 fn line_for(at: Int, scheme: Scheme, width: Int = 1, slip: Int = 0) -> Text {
-  volume = if scheme == :no_volumes { "" } else { "{at / 12 + 1}" }
-  first = 1 + if scheme == :yearly_volumes { at % 12 } else { at }
+  (volume, first) = (scheme.volume_in_print(at, 12), scheme.number(at, 12))
   number = if width == 1 { "{first}" } else { "{first}-{first + width - 1}" }
   "{month_name(at)} {1950 + at / 12 + slip}, {volume}, {number}"
 }

@@ -6,11 +6,11 @@ import ./dates { CoverDate }
 import ./gaps { Gap }
 import ./issues { Issue }
 import ./numbers { Number }
+import ./papers { Scheme, day_after, day_of }
 import ./rhythm { Rhythm }
 import ./run { survey }
 import ./spines { Spine }
 
-type Scheme = yearly_volumes | running_numbers | no_volumes
 type Years = Int where 3 <= it <= 4
 type Reign { rhythm: Rhythm, years: Years }
 type Reigns = List<Reign> where 1 <= it.size <= 3
@@ -48,17 +48,17 @@ fn Published.is_sound(self) -> Bool { @is_kept and @printed == @issue }
 fn Life.print_all(self) -> List<Published> {
   total = @reigns.sum(reign => reign.years * reign.rhythm.per_year)
   var all = List<Published>(), volume = 0
-  var day = Date.of(1920, 1, 10) else panic("that's a date")
+  var day = day_of(1920, 1, 10)
   for reign in @reigns {
     // An issue that's dated by its month has that month to itself.
     if reign.rhythm.months > 0 and all.last() is some(last) and last.rhythm.months == 0 {
-      day = later(last.issue.date.first.with_day(10), 1, :monthly)
+      day = day_after(last.issue.date.first.with_day(10), 1, :monthly)
     }
 
     for count in 0..reign.years * reign.rhythm.per_year {
       if count % reign.rhythm.per_year == 0 { volume += 1 }
       silence = @pauses.filter(it => Int(it.at) % total == all.size).sum(it => it.issues)
-      day = later(day, silence, reign.rhythm)
+      day = day_after(day, silence, reign.rhythm)
       number = Number.single(
         if @scheme == :no_volumes { none } else { volume },
         1 + if @scheme == :yearly_volumes { count % reign.rhythm.per_year } else { all.size },
@@ -73,21 +73,11 @@ fn Life.print_all(self) -> List<Published> {
         follows_pause: silence > 0,
       })
 
-      day = later(day, 1, reign.rhythm)
+      day = day_after(day, 1, reign.rhythm)
     }
   }
 
   all
-}
-
-fn later(day: Date, issues: Int, rhythm: Rhythm) -> Date {
-  moved = if rhythm.months == 0 {
-    day.plus_days(issues * rhythm.days)
-  } else {
-    day.plus_months(issues * rhythm.months)
-  }
-
-  moved else panic("it's in range")
 }
 
 fn Life.cover_date(self, day: Date, rhythm: Rhythm) -> CoverDate {

@@ -1,9 +1,9 @@
 // The dates of lost issues, above all those that are lost beside a pause.
-import time { Date }
 import ./dates { month_index }
 import ./fixtures { Report, five_years, issues_in, monthly, report_on, school_years, without }
 import ./gaps { Evidence, Ghost }
 import ./marks { Mark }
+import ./papers { day_after, day_of }
 import ./run { survey }
 import ./span { Span }
 
@@ -84,8 +84,7 @@ test "a whole volume that's lost at a change of rhythm is only dated if it fills
 }
 
 test "a year's odd week is no pause, so a weekly's lost volumes keep their dates" {
-  start = Date.of(1938, 1, 1) else panic("that's a date")
-  days = List.filled_by(522, week => start.plus_days(7 * week) else panic("it's in range"))
+  days = List.filled_by(522, week => day_after(day_of(1938, 1, 1), week, :weekly))
   lines = days.filter(day => day.year is not 1940..=1945).map(day => {
     "{day}, {day.year - 1937}, {days.count(it => it.year == day.year and it <= day)}"
   })
@@ -112,14 +111,7 @@ fn Paper.issue(self, at: Int) -> Issue {
   periods = year * @rhythm.per_year
     + place
     + (if is_after_break { @rhythm.per_year - @length() } else { 0 })
-  start = Date.of(1920, 9, 10) else panic("that's a date")
-  day = if @rhythm.months == 0 {
-    start.plus_days(periods * @rhythm.days)
-  } else {
-    start.plus_months(periods * @rhythm.months)
-  }
-
-  date = CoverDate.on(day else panic("it's in range"))
+  date = CoverDate.on(day_after(day_of(1920, 9, 10), periods, @rhythm))
   Issue { date, number: Number.single(volume + 1, place + 1) }
 }
 

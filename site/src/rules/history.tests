@@ -6,12 +6,12 @@ import ./dates { CoverDate }
 import ./fixtures { census_of }
 import ./issues { Issue }
 import ./numbers { Number }
+import ./papers { Scheme, day_after, day_of }
 import ./rhythm { Rhythm }
 import ./run { survey }
 import ./span { Span, Tally }
 
 type Fate = kept | lost | doubled | duplicated | paused
-type Scheme = yearly_volumes | running_numbers | no_volumes
 
 type Paper {
   rhythm: Rhythm,
@@ -24,21 +24,12 @@ type Paper {
 }
 
 fn Paper.publish(edit self, width: Int = 1) -> Issue {
-  start = Date.of(1920, 1, 10) else panic("that's a date")
-  day = if @rhythm.months == 0 {
-    start.plus_days(@periods * @rhythm.days)
-  } else {
-    start.plus_months(@periods * @rhythm.months)
-  }
-
-  volume = if @scheme == :no_volumes { none } else { some(@published / @rhythm.per_year + 1) }
-  first = 1 + if @scheme == :yearly_volumes { @published % @rhythm.per_year } else { @published }
+  day = day_after(day_of(1920, 1, 10), @periods, @rhythm)
+  volume = @scheme.volume(@published, @rhythm.per_year)
+  first = @scheme.number(@published, @rhythm.per_year)
   @periods += width
   @published += width
-  Issue {
-    date: CoverDate.on(day else panic("it's in range")),
-    number: Number { volume, first, last: first + width - 1 },
-  }
+  Issue { date: CoverDate.on(day), number: Number { volume, first, last: first + width - 1 } }
 }
 
 fn Paper.keep(edit self, count: Int, width: Int = 1) {

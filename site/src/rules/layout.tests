@@ -1,8 +1,8 @@
-import time
 import ./calendar { stripes_of }
 import ./dates { month_index }
 import ./fixtures { entries_in, entries_pasted }
 import ./listings { listings_of }
+import ./papers { day_after, day_of }
 import ./run { survey }
 import ./wording
 
@@ -76,10 +76,9 @@ test "any jumble of covers is laid out with every copy and every ghost" (
 test "a century of weeklies is laid out with just its lost issues as ghosts" {
   set_time_limit(120s)
 
-  start = time.Date.of(1921, 1, 1) else panic("that's a date")
+  start = day_of(1921, 1, 1)
   weeks = List.filled_by(5218, week => week).filter(week => week % 10 != 5)
-  layout =
-    layout_of(weeks.map(week => "{start.plus_days(7 * week) else start}, {week + 1}").join("\n"))
+  layout = layout_of(weeks.map(week => "{day_after(start, week, :weekly)}, {week + 1}").join("\n"))
   ghosts = layout.items.filter_map(item => if item.thing is :ghost(ghost, _) {
     some(ghost.issue.number.first)
   } else {

@@ -5,6 +5,7 @@ import ./dates { CoverDate }
 import ./fixtures { Report, entries_in, in_volumes, months_from, report_on, seasons_from, without }
 import ./issues { Issue }
 import ./numbers { Number }
+import ./papers { day_after, day_of }
 import ./rhythm { Rhythm }
 import ./run { survey }
 import ./span { Span, wanted }
@@ -85,16 +86,10 @@ type Paper { rhythm: Rhythm, years_to_a_volume: Years, runs_on: Bool, paused_yea
 fn Paper.length(self) -> Int { @years_to_a_volume * @rhythm.per_year }
 
 fn Paper.issue(self, at: Int) -> Issue {
-  start = Date.of(1920, 1, 10) else panic("that's a date")
   periods = at + (if at >= 5 * @length() { @paused_years * @rhythm.per_year } else { 0 })
-  day = if @rhythm.months == 0 {
-    start.plus_days(periods * @rhythm.days)
-  } else {
-    start.plus_months(periods * @rhythm.months)
-  }
-
+  day = day_after(day_of(1920, 1, 10), periods, @rhythm)
   number = Number.single(at / @length() + 1, 1 + if @runs_on { at } else { at % @length() })
-  Issue { date: CoverDate.on(day else panic("it's in range")), number }
+  Issue { date: CoverDate.on(day), number }
 }
 
 fn Paper.is_lost(self, at: Int, losses: [Loss]) -> Bool {

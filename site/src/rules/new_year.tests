@@ -1,8 +1,8 @@
 // A cover whose months cross New Year may give either of its years.
 import ./dates { month_index, month_name }
 import ./fixtures { february_to_november, five_years, issues_in, monthly }
+import ./papers { Scheme }
 
-type Scheme = yearly_volumes | running_numbers | no_volumes
 type Pace = Int where 1 <= it <= 3
 type Share = Int where 1 <= it <= 3
 type Place = Int where 0 <= it < 12
@@ -30,8 +30,7 @@ fn Paper.months(self) -> List<(Int, Int)> {
 fn Paper.numbers(self, at: Int) -> Text {
   length = @months().size / 6
   count = at + @place % length
-  volume = if @scheme == :no_volumes { "" } else { "{count / length + 1}" }
-  "{volume}, {1 + if @scheme == :yearly_volumes { count % length } else { count }}"
+  "{@scheme.volume_in_print(count, length)}, {@scheme.number(count, length)}"
 }
 
 // The third year is never lost, nor the issue on each side of it.

@@ -8,6 +8,7 @@ import ./layout { Layout, lay_out }
 import ./listings { listings_of }
 import ./marks { Mark }
 import ./pairs { consecutive_pairs_without_ghosts }
+import ./papers { Scheme }
 import ./paste { read_lines }
 import ./run { survey }
 import ./span { Span, Tally, wanted, whole_run }
@@ -207,7 +208,6 @@ test "a record that's owned, set aside or repeated changes nothing" (ours: Cover
 }
 
 type Whereabouts = ours | known | both | lost
-type Scheme = yearly_volumes | running_numbers | no_volumes
 
 // A monthly from January 1950, whose first thirteen issues show whether its numbers begin again.
 fn orderly(scheme: Scheme, issues: [Whereabouts]) -> Facts {
@@ -215,8 +215,8 @@ fn orderly(scheme: Scheme, issues: [Whereabouts]) -> Facts {
   for at, whereabouts in List.filled(13, Whereabouts.ours) + issues {
     entry = Entry {
       date: "{month_name(at)} {1950 + at / 12}",
-      volume: if scheme == :no_volumes { "" } else { "{at / 12 + 1}" },
-      number: "{1 + if scheme == :yearly_volumes { at % 12 } else { at }}",
+      volume: scheme.volume_in_print(at, 12),
+      number: "{scheme.number(at, 12)}",
     }
 
     if whereabouts is :ours | :both { facts.add(:held(entry)) }

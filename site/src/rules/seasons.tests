@@ -8,11 +8,11 @@ import ./issues { Issue }
 import ./layout { Layout, lay_out }
 import ./listings { Listing }
 import ./numbers { Number }
+import ./papers { Scheme }
 import ./rhythm { Rhythm }
 import ./run { survey }
 import ./span { Span }
 
-type Scheme = yearly_volumes | running_numbers | no_volumes
 type MonthOfYear = Int where 0 <= it < 12
 
 // Which of its season's three months a cover stands for.

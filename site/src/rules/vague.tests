@@ -3,6 +3,7 @@
 import time { Date }
 import ./dates { month_name }
 import ./fixtures { issues_in }
+import ./papers { day_after, day_of }
 import ./rhythm { Rhythm }
 import ./run { survey }
 
@@ -14,25 +15,15 @@ fn with_sound_ends(fates: [Fate], rhythm: Rhythm) -> List<Fate> {
   List.filled(rhythm.per_year + 1, Fate.kept) + fates + List.filled(3, Fate.kept)
 }
 
-fn day_of(at: Int, rhythm: Rhythm, start: Date) -> Date {
-  day = if rhythm.months == 0 {
-    start.plus_days(at * rhythm.days)
-  } else {
-    start.plus_months(at * rhythm.months)
-  }
-
-  day else panic("it's in range")
-}
-
 test "copies that leave out their day stand in order, and just the lost issues are wanted" (
   rhythm: Rhythm,
   runs_on: Bool,
   fates: Fates,
 ) {
-  start = Date.of(1920, 1, 10) else panic("that's a date")
+  start = day_of(1920, 1, 10)
   var lines = List<Text>(), lost = List<(Int, Date)>()
   for at, fate in with_sound_ends(fates[..min(fates.size, 2 * rhythm.per_year)], rhythm) {
-    (day, volume) = (day_of(at, rhythm, start), at / rhythm.per_year + 1)
+    (day, volume) = (day_after(start, at, rhythm), at / rhythm.per_year + 1)
     number = 1 + if runs_on { at } else { at % rhythm.per_year }
     match fate {
       :kept => lines.push("{day}, {volume}, {number}")
@@ -84,8 +75,7 @@ test "copies that leave out their volume change no finding, whenever the paper's
   var lines = List<Text>(), lost = List<Int>()
   for at, fate in fates_in_turn {
     (year, place) = (at / rhythm.per_year, at % rhythm.per_year)
-    start = Date.of(1920 + year, opening_month, 2) else panic("that's a date")
-    day = day_of(place, rhythm, start)
+    day = day_after(day_of(1920 + year, opening_month, 2), place, rhythm)
     volume = if has_volumes and fate != :vague { "{year + 1}" } else { "" }
     if fate == :lost { lost.push(place + 1) } else { lines.push("{day}, {volume}, {place + 1}") }
   }
