@@ -2,7 +2,7 @@
 import csv
 import ./entries { Entry }
 import ./facts { Fact, Kind }
-import ./fixtures { entries_pasted }
+import ./fixtures { always, entries_pasted }
 import ./marks { Mark }
 import ./paste { read_lines, text_of }
 import ./span { Span }
@@ -57,7 +57,7 @@ test "any note reads back from a download" (notes: Notes) {
   expect entries_pasted(to_csv(copies.map(it => Fact.held(it)))) == copies
 }
 
-type Month = Int where 1700 * 12 <= it < 2100 * 12
+type Month = Int where always.from <= it <= always.to
 
 fn fact_of(kind: Kind, note: Text, one: Month, other: Month, volume: Piece?) -> Fact {
   dates = ["Jan 1950", "1950-05", "March 14, 1923", "Winter 1961-62"]

@@ -1,20 +1,19 @@
-import ./fixtures { entries_in, monthly }
-
-fn census(copies: [Str], known: [Str]) -> Census { Census(entries_in(copies), entries_in(known)) }
+import ./fixtures { census_with, entries_in, monthly }
 
 fn fates(copies: [Str], known: [Str]) -> List<Text> {
-  census(copies, known).fates.map(fate => Text(fate.name))
+  census_with(copies, known).fates.map(fate => Text(fate.name))
 }
 
 fn ghosts(copies: [Str], known: [Str]) -> List<Text> {
-  census(copies, known).whole.ghosts().map(it => it.issue.number.describe())
+  census_with(copies, known).whole.ghosts().map(it => it.issue.number.describe())
 }
 
 const without_march: Text = "{monthly(1950, 1, to: 2)}\n{monthly(1950, 1, from: 4)}"
 
 test "a known issue is owned if a copy fills any of its numbers" {
   known = each("Apr 1950, 1, 4", "8 April 1950, , 4", "Sep 1950, I, 4", "Mar-Apr 1950, 1, 3-4")
-  expect census([without_march], [known]).fates == [:owned(entries_in(["April 1950, 1, 4"])[0])]
+  expect census_with([without_march], [known]).fates
+    == [:owned(entries_in(["April 1950, 1, 4"])[0])]
   expect ghosts([without_march], [known]) == ["Vol. 1, No. 3"]
 }
 
@@ -38,7 +37,7 @@ test "a known issue with the wrong year is owned if we have it, and is otherwise
 }
 
 test "a library's list shows up a wrong year that our copies alone would believe" {
-  found = census(["Jun 1949, 1, 6", monthly(1951, 2)], [monthly(1950, 1)])
+  found = census_with(["Jun 1949, 1, 6", monthly(1951, 2)], [monthly(1950, 1)])
   expect found.known.map(it => it.spine.printed.number.first)
     == [1, 2, 3, 4, 5, 7, 8, 9, 10, 11, 12]
   expect found.whole.ghosts().is_empty()
@@ -51,7 +50,7 @@ test "a known issue that's a lone misprint takes the number that's left free" {
 
 test "known issues count once, also where a double has another's number" {
   found =
-    census([monthly(1950, 1, to: 6)], ["Jul 1950, 1, 7-8\nAug 1950, 1, 7-8\nSep 1950, 1, 8-9"])
+    census_with([monthly(1950, 1, to: 6)], ["Jul 1950, 1, 7-8\nAug 1950, 1, 7-8\nSep 1950, 1, 8-9"])
   expect found.known.map(it => (it.listings.size, it.count())) == [(2, 2), (1, 1)]
   expect fates([monthly(1950, 1, to: 6)], ["Jul 1950, 1, 7-8\nAug 1950, 1, 8"])
     == ["wanted", "repeated"]
@@ -77,7 +76,7 @@ test "known issues elsewhere open no gap between numbers that follow each other"
     ("Nov 1951, 3, 11", "Jan 1952, 4, 1\nFeb 1952, 4, 2"),
     ("Nov 1951, , 11", "Dec 1951, 3, 12\nJan 1952, 4, 1"),
   )
-  found = census(["Sep 1950, 2, 9\nOct 1950, 2, 10", after], [known])
+  found = census_with(["Sep 1950, 2, 9\nOct 1950, 2, 10", after], [known])
   expect found.known.size == 2 and found.whole.gaps[0].is_pause()
   expect found.whole.ghosts().all(it => it.issue.date.month() > 1951 * 12 + 10)
 }
@@ -87,7 +86,7 @@ test "a known issue's winter or New Year is settled by our copies, and ours by t
     ("Winter 1961, 5, 17", "Spring 1961, 5, 18\nSummer 1961, 5, 19"),
     ("Dec/Jan 1961, 5, 17", "Feb 1961, 5, 18\nMar 1961, 5, 19"),
   )
-  for found in [census([cover], [rest]), census([rest], [cover])] {
+  for found in [census_with([cover], [rest]), census_with([rest], [cover])] {
     expect found.whole.spines.map(it => it.printed.number.first) == [17, 18, 19]
     expect found.whole.gaps.is_empty()
   }
@@ -97,8 +96,8 @@ test "a known issue's winter or New Year is settled by our copies, and ours by t
 
 test "a cover of ours isn't moved if that would change the count" {
   copies = "Winter 1961, 5, 17\nWinter 1961-62, 5, 17"
-  found = census([copies], ["Spring 1961, 5, 18\nSummer 1961, 5, 19\nWinter 1961, 5, 17"])
-  expect found.own == census([copies], []).own and found.fates[2] is :owned(_)
+  found = census_with([copies], ["Spring 1961, 5, 18\nSummer 1961, 5, 19\nWinter 1961, 5, 17"])
+  expect found.own == census_with([copies], []).own and found.fates[2] is :owned(_)
 }
 
 test "a cover of ours isn't moved between two whose numbers follow each other" {
@@ -114,7 +113,7 @@ test "a known issue is set aside between two copies that it would make neighbors
 
 test "no known issue puts a copy out of order whose number is followed by its neighbor's" {
   copies = "Mar 1950, 1, 3\nMay/Jun 1950, 2, 4\nSep 1950, 1, 9\nFeb 1951, , 4-5\nApr 1951, 2, 5"
-  found = census([copies, "Aug 1951, 1, 10"], ["Autumn 1950, , 10"])
+  found = census_with([copies, "Aug 1951, 1, 10"], ["Autumn 1950, , 10"])
   expect found.whole.spines.all(it => it.is_in_place() or it.printed.number.first != 9)
   expect found.whole.ghosts().all(it => it.issue.date.month() <= 1950 * 12 + 8)
 }

@@ -1,10 +1,10 @@
 // However many copies there are of an issue, it's counted once.
 import ./dates { month_name }
-import ./fixtures { census_of, issues_in, monthly }
+import ./fixtures { always, census_of, issues_in, monthly }
 import ./papers { Scheme }
 import ./span { Span, Tally }
 
-fn held(lines: [Str], span: Span = Span.of_years(1700, 2099)) -> Int {
+fn held(lines: [Str], span: Span = always) -> Int {
   Tally(census_of(issues_in(lines)), [], span).held
 }
 

@@ -7,8 +7,11 @@ import ./layout { lay_out }
 import ./listings { Listing, listings_of }
 import ./marks { Mark }
 import ./paste { read_lines }
-import ./span { Tally, wanted, whole_run }
+import ./span { Span, Tally, wanted, whole_run }
 import ./wording
+
+// Every year that a cover may give.
+pub const always = Span.of_years(1700, 2099)
 
 // The entry of each line, even of one that can't be read. None may be just part of a number.
 pub fn entries_pasted(text: Str) -> List<Entry> {
@@ -66,6 +69,10 @@ pub fn february_to_november(first: Int) -> Text {
   List.filled_by(10, at => "{month_name(at + 1).first_bytes(3)} {first + at}").join(", ")
 }
 
+pub fn census_with(copies: [Str], known: [Str] = []) -> Census {
+  Census(entries_in(copies), entries_in(known))
+}
+
 // The census of a shelf with no records, whose entries don't matter.
 pub fn census_of(issues: [Issue]) -> Census {
   entry = Entry { date: "", volume: "", number: "" }
@@ -96,7 +103,7 @@ pub data Report {
   copies: Int,
   wanted: List<Text> = [],
   pauses: Int = 0,
-  mistakes: Int = 0,
+  mistakes: List<Text> = [],
 }
 
 pub fn report_on(lines: [Text], known: [Text] = [], marks: [Mark] = []) -> Report {
@@ -109,8 +116,16 @@ pub fn report_on(lines: [Text], known: [Text] = [], marks: [Mark] = []) -> Repor
     copies: census.holdings.count(it => whole.has(it.issue.date)),
     wanted: wanted(census, marks, whole).map(it => "{wording.numbers_of(it)}: {wording.due(it)}"),
     pauses: shelf.pauses_in(whole).size,
-    mistakes: shelf.mistakes_in(whole).size,
+    mistakes: shelf.mistakes_in(whole).map(wording.caption),
   }
+}
+
+// The wanted list without its dates.
+pub fn Report.numbers_wanted(self) -> List<Text> { @wanted.map(it => Text(it.cut(':').0)) }
+
+// Those numbers of a volume, as the wanted list gives them.
+pub fn of_volume(volume: Int, numbers: [Int]) -> List<Text> {
+  numbers.map(number => "Vol. {volume}, No. {number}")
 }
 
 // Vols. 1 to 5 of a monthly, from September 1950. Each runs from September to June.
@@ -121,3 +136,8 @@ pub fn school_years() -> List<Text> {
 
 // The lines but for those from one place up to another.
 pub fn without(lines: [Text], from: Int, to: Int) -> List<Text> { lines[..from] + lines[to..] }
+
+// A generated pick among some ways to write a thing.
+pub type Choice = Int where 0 <= it < 60
+
+pub fn chosen(choices: [Str], choice: Choice) -> Text { choices[choice % choices.size] }

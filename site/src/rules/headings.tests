@@ -2,13 +2,9 @@
 import csv
 import random
 import ./entries { Entry }
-import ./fixtures { entries_pasted, split }
+import ./fixtures { Choice, chosen, entries_pasted, split }
 import ./forms { Form }
 import ./paste { read_lines, text_of }
-
-type Choice = Int where 0 <= it < 60
-
-fn chosen(choices: [Str], choice: Choice) -> Text { choices[choice % choices.size] }
 
 type Row { date: Choice, form: Form, box: Choice, remark: Choice }
 type Rows = List<Row> where it.size <= 4

@@ -2,7 +2,9 @@
 import time { Date }
 import ./census { Census }
 import ./dates { CoverDate }
-import ./fixtures { Report, entries_in, in_volumes, months_from, report_on, seasons_from, without }
+import ./fixtures {
+  Report, entries_in, in_volumes, months_from, of_volume, report_on, seasons_from, without,
+}
 import ./issues { Issue }
 import ./numbers { Number }
 import ./papers { day_after, day_of }
@@ -14,10 +16,8 @@ import ./wording
 // Vols. 1 to 5, in 1950 to 1959.
 fn quarterly() -> List<Text> { in_volumes(seasons_from(1950, 40), 8) }
 
-fn numbers_wanted(report: Report) -> List<Text> { report.wanted.map(it => Text(it.cut(':').0)) }
-
 fn numbers(volume: Int, from: Int, to: Int) -> List<Text> {
-  List.filled_by(to - from + 1, at => "Vol. {volume}, No. {from + at}")
+  of_volume(volume, List.filled_by(to - from + 1, at => from + at))
 }
 
 test "the lost first year of a two-year volume is wanted" {
@@ -33,15 +33,15 @@ test "the lost first year of a two-year volume is wanted" {
   }
 
   monthly = report_on(without(in_volumes(months_from(1950, 120), 24), 48, 60))
-  expect (monthly.count, monthly.pauses, monthly.mistakes) == ("108 of 120", 0, 0)
-  expect numbers_wanted(monthly) == numbers(3, 1, 12)
+  expect (monthly.count, monthly.pauses, monthly.mistakes.size) == ("108 of 120", 0, 0)
+  expect monthly.numbers_wanted() == numbers(3, 1, 12)
 }
 
 test "a loss from the middle of one two-year volume to the middle of the next is no pause" {
   (from, count) = each((5, "32 of 40"), (3, "30 of 40"))
   report = report_on(without(quarterly(), 7 + from, 20))
-  expect (report.count, report.pauses, report.mistakes) == (Text(count), 0, 0)
-  expect numbers_wanted(report) == numbers(2, from, 8) + numbers(3, 1, 4)
+  expect (report.count, report.pauses, report.mistakes.size) == (Text(count), 0, 0)
+  expect report.numbers_wanted() == numbers(2, from, 8) + numbers(3, 1, 4)
 }
 
 test "a library's list of such a loss is known to exist" {
@@ -62,11 +62,11 @@ test "a pause between two-year volumes wants nothing, whether or not the numbers
 test "two volumes are enough to show a lost first year, or a lost end" {
   lines = quarterly()
   for earlier in [lines[..8], lines[4..8]] {
-    expect numbers_wanted(report_on(earlier + lines[12..16])) == numbers(2, 1, 4)
+    expect report_on(earlier + lines[12..16]).numbers_wanted() == numbers(2, 1, 4)
   }
 
-  expect numbers_wanted(report_on(lines[..6] + lines[8..16])) == numbers(1, 7, 8)
-  expect numbers_wanted(report_on(lines[..8] + lines[16..19])) == numbers(2, 1, 8)
+  expect report_on(lines[..6] + lines[8..16]).numbers_wanted() == numbers(1, 7, 8)
+  expect report_on(lines[..8] + lines[16..19]).numbers_wanted() == numbers(2, 1, 8)
 }
 
 test "two lone Augusts with a volume between them aren't taken for a quarterly's long volumes" {

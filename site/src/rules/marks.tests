@@ -1,12 +1,6 @@
 import ./dates { month_index }
-import ./fixtures { entries_in, monthly }
+import ./fixtures { always, census_with, entries_in, monthly, of_volume, report_on }
 import ./span { Tally, wanted }
-
-const always = Span.of_years(1700, 2099)
-
-fn census_with(copies: [Str], known: [Str] = []) -> Census {
-  Census(entries_in(copies), entries_in(known))
-}
 
 // Months of 1950.
 fn months(from: Int, to: Int) -> Mark {
@@ -17,30 +11,27 @@ fn issue(volume: Int?, number: Int, month: Int) -> Mark {
   Mark { subject: :issue(volume, number, month_index(1950, month)) }
 }
 
-fn numbers_wanted(census: Census, marks: [Mark]) -> List<Int> {
-  wanted(census, marks, always).map(want => want.issue().number.first)
-}
-
 const ends: Text = "{monthly(1950, 1, to: 3)}\n{monthly(1950, 1, from: 9)}"
 
 test "a span's mark covers the ghosts of its first month through its last" {
-  expect numbers_wanted(census_with([ends]), [months(5, 7)]) == [4, 8]
+  expect report_on([ends], marks: [months(5, 7)]).numbers_wanted() == of_volume(1, [4, 8])
   expect Tally(census_with([ends]), [months(5, 7)], always) == Tally { held: 7, missing: 2 }
 }
 
 test "an issue's mark covers its volume and number within three months" {
   for mark in [issue(1, 6, 3), issue(1, 6, 9), issue(none, 6, 6)] {
-    expect numbers_wanted(census_with([ends]), [mark]) == [4, 5, 7, 8]
+    expect report_on([ends], marks: [mark]).numbers_wanted() == of_volume(1, [4, 5, 7, 8])
   }
 
   for mark in [issue(1, 6, 2), issue(1, 6, 10), issue(2, 6, 6)] {
-    expect numbers_wanted(census_with([ends]), [mark]) == [4, 5, 6, 7, 8]
+    expect report_on([ends], marks: [mark]).numbers_wanted() == of_volume(1, [4, 5, 6, 7, 8])
   }
 }
 
 test "a mark never covers a known issue, and is contradicted by it or by a copy" {
-  june = "Jun 1950, I, 06"
-  expect numbers_wanted(census_with([ends], known: [june]), [months(4, 8), issue(1, 6, 6)]) == [6]
+  june: Text = "Jun 1950, I, 06"
+  expect report_on([ends], known: [june], marks: [months(4, 8), issue(1, 6, 6)]).numbers_wanted()
+    == ["Vol. I, No. 06"]
   for census in [census_with([ends], known: [june]), census_with([ends, june])] {
     for mark in [months(4, 8), months(6, 6), issue(1, 6, 6), issue(1, 6, 3)] {
       expect mark.contradiction(census) == entries_in([june])[0]

@@ -1,16 +1,14 @@
 import ./census { Census }
 import ./dates { month_index, month_name }
 import ./entries { Entry }
-import ./fixtures { entries_in, monthly }
+import ./fixtures { always, census_with, entries_in, monthly }
 import ./layout { lay_out }
 import ./marks { Mark }
 import ./recorded { Covers, Markings, Month, entries_of, marks_on }
 import ./span { Span, wanted }
 
-const always = Span.of_years(1700, 2099)
-
 fn notice(copies: [Str], known: [Str] = [], marks: [Mark] = []) -> List<Text> {
-  census = Census(entries_in(copies), entries_in(known))
+  census = census_with(copies, known)
   lines_for(wanted(census, marks, always), lay_out(census, marks: marks).items)
     .map(line => "{line.numbers()}: {line.date()}")
 }

@@ -1,4 +1,4 @@
-import ./fixtures { entries_pasted, split }
+import ./fixtures { Choice, chosen, entries_pasted, split }
 
 test "cells are separated by tabs, semicolons or commas" {
   expect split("March 1923\tI\t03\tBox 2, damp") == ["March 1923|I|03|Box 2, damp"]
@@ -120,9 +120,6 @@ test "no jumble of separators and words makes the reader panic" (picks: List<Pie
 }
 
 type Small = Int where 1 <= it <= 32
-type Choice = Int where 0 <= it < 60
-
-fn chosen(choices: [Str], choice: Choice) -> Text { choices[choice % choices.size] }
 
 test "the date takes nothing from the other columns, and is refused if it's only a year" (
   volume: Small,

@@ -4,6 +4,7 @@ import ./census { Census }
 import ./dates { month_name }
 import ./entries { Entry }
 import ./facts { Facts }
+import ./fixtures { always }
 import ./layout { Layout, lay_out }
 import ./listings { listings_of }
 import ./marks { Mark }
@@ -15,8 +16,6 @@ import ./span { Span, Tally, wanted, whole_run }
 import ./spines { Spine }
 import ./spreadsheet { to_csv }
 import ./wording
-
-const always = Span.of_years(1700, 2099)
 
 pub type Month = Int where 0 <= it < 36
 type Small = Int where 0 <= it < 6

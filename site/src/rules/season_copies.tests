@@ -51,8 +51,10 @@ fn other_words_for(month: Int) -> List<Text> {
   months + months.map(it => Text("14 {it}")) + (if month % 12 == 11 { winters } else { [] })
 }
 
-fn numbers_wanted(report: Report) -> Report {
-  Report { ..report, wanted: report.wanted.map(it => Text(it.cut(':').0)) }
+// The second copy's date may be the one that's shown, and that the ghosts are dated by.
+fn without_dates(report: Report) -> Report {
+  mistakes = report.mistakes.map(it => Text(it.cut_text(" · ").0))
+  Report { ..report, wanted: report.numbers_wanted(), mistakes }
 }
 
 test "a second copy changes nothing but the count of copies, however it names its season" (
@@ -66,9 +68,9 @@ test "a second copy changes nothing but the count of copies, however it names it
   dates = issues_in([lines.join("\n")]).map(it => season_start(it.date.month()))
   if dates != kept.map(at => paper.month(at)) { return }
 
-  once = numbers_wanted(report_on(lines))
+  once = without_dates(report_on(lines))
   for date in other_words_for(paper.month(twice)) {
-    expect numbers_wanted(report_on(lines + [paper.line(twice, date)]))
+    expect without_dates(report_on(lines + [paper.line(twice, date)]))
       == Report { ..once, copies: once.copies + 1 }
   }
 }
