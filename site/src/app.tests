@@ -23,7 +23,7 @@ test "the example fills a century, and a ghost spine explains itself" {
 test "README.md's example shows what it says" {
   tab = open_tab("/")
   tab.click("Paste copies")
-  tab.paste("One copy to a line", first_box)
+  tab.paste("One copy to a line", first_box.join("\n"))
   tab.click("Shelve 5 copies")
   expect summary(tab) == ["1950", "85% complete", "6 of 7 on the shelf, 1 missing"]
   expect tab.texts(role(:tab)) == ["Wanted 1", "Pauses 1", "Numbering 0", "Copies 5", "Records 0"]

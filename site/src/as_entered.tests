@@ -38,7 +38,7 @@ fn reopened(tab: BrowserTab) -> BrowserTab {
 }
 
 fn check_journey(forms: [Form]) {
-  tab = open_with(List.filled_by(forms.size, at => forms[at].line(date_at(at))).join("\n"))
+  tab = open_with(List.filled_by(forms.size, at => forms[at].line(date_at(at))))
   tab.reload()
   check_shown(tab, forms)
   check_shown(reopened(tab), forms)
@@ -91,7 +91,7 @@ test "numbers with a thousands comma show their losses, and are kept as entered"
   set_time_limit(120s)
 
   dates = ["7 January", "14 January", "", "28 January", "4 February"]
-  tab = open_with([0, 1, 3, 4].map(at => "{dates[at]} 1950 Vol. 20 No. 1,02{at + 1}").join("\n"))
+  tab = open_with([0, 1, 3, 4].map(at => "{dates[at]} 1950 Vol. 20 No. 1,02{at + 1}"))
   for shown in [tab, reopened(tab)] {
     expect count(shown) == "80%: 4 of 5" and column(shown, 2) == ["21 January 1950"]
     expect held_numbers(shown) == ["1,021", "1,022", "1,024", "1,025"]

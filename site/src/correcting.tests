@@ -37,7 +37,7 @@ test "correcting a copy to a double fills both of its numbers" {
 }
 
 test "removing one of two identical copies leaves the issue on the shelf" {
-  tab = open_with("Apr 1950 1 4\nMay 1950 1 5\nMay 1950 1 5\nJun 1950 1 6")
+  tab = open_with(["Apr 1950 1 4", "May 1950 1 5", "May 1950 1 5", "Jun 1950 1 6"])
   tab.click("Vol. 1, No. 5 · May 1950")
   for left in ["4 5 6", "4 6"] {
     tab.click(css(".book-copies li:first-child button"))
@@ -58,7 +58,7 @@ test "changes to the example aren't saved" {
 }
 
 test "a date that's only a guess has to be read from the cover" {
-  tab = open_with("Jan 1950 1 1\nFeb 1950 1 2\nFeb 1953 1 4")
+  tab = open_with(["Jan 1950 1 1", "Feb 1950 1 2", "Feb 1953 1 4"])
   expect column(tab, 2) == ["Between February 1950 and February 1953"]
   expect column(tab, 3) == ["Date unsure"]
   tab.press_in("Found it: Vol. 1, No. 3", "enter")
@@ -66,14 +66,10 @@ test "a date that's only a guess has to be read from the cover" {
 }
 
 test "so has a number that's only a guess" {
-  tab = open_with("""
-    Jan 1950, 1, 1
-    Feb 1950, 1, 2
-    Mar 1950, 1, 3
-    May 1950, 1, 9
-    Jun 1950, 1, 10
-    Jul 1950, 1, 11
-    """)
+  tab = open_with([
+    "Jan 1950, 1, 1", "Feb 1950, 1, 2", "Mar 1950, 1, 3", "May 1950, 1, 9", "Jun 1950, 1, 10",
+    "Jul 1950, 1, 11",
+  ])
   expect count(tab) == "85%: 6 of 7" and tab.is_visible("Numbering 1")
   expect column(tab, 1) + column(tab, 2) + column(tab, 3)
     == ["Vol. 1, No. 4", "April 1950", "Number unsure"]

@@ -9,8 +9,8 @@ import ./steps {
 with test_tabs
 
 fn open_wartime() -> BrowserTab {
-  before = [monthly(1937, 1), monthly(1938, 2), monthly(1939, 3, to: 9)]
-  open_with([before.join("\n"), monthly(1946, 10), monthly(1947, 11)].join("\n"))
+  before = monthly(1937, 1) + monthly(1938, 2) + monthly(1939, 3, to: 9)
+  open_with(before + monthly(1946, 10) + monthly(1947, 11))
 }
 
 fn cards(tab: BrowserTab) -> List<Text> { tab.texts(css(".unprinted-card > :not(i, :empty)")) }
@@ -46,10 +46,10 @@ test "an issue that turns up under a mark contradicts it, and stands between two
   tab = open_wartime()
   mark_span(tab, "October 1939", "December 1945", reason: "War")
   if each(true, false) {
-    shelve(tab, "Jun 1942, 6, 6")
+    shelve(tab, ["Jun 1942, 6, 6"])
     expect count(tab) == "100%: 58 of 58"
   } else {
-    record_known(tab, "Jun 1942, 6, 6")
+    record_known(tab, ["Jun 1942, 6, 6"])
     expect count(tab) == "98%: 57 of 58" and column(tab, 1) == ["Vol. 6, No. 6"]
   }
 
@@ -64,18 +64,18 @@ test "one of a weekly's issues is marked, and then turns up" {
   ]
   lines =
     List.filled_by(12, at => if days[at].is_empty() { "" } else { "1950-{days[at]}, 1, {at + 1}" })
-  tab = open_with(lines.join("\n"))
+  tab = open_with(lines)
   expect count(tab) == "83%: 10 of 12"
   mark_issue(tab, "Vol. 1, No. 5")
   expect count(tab) == "90%: 10 of 11" and tab.texts(css(".picked .badge")) == ["Never printed"]
   expect column(tab, 1) == ["Vol. 1, No. 6"] and column(tab, 2) == ["11 February 1950"]
-  shelve(tab, "4 Feb 1950, 1, 5")
+  shelve(tab, ["4 Feb 1950, 1, 5"])
   expect count(tab) == "91%: 11 of 12" and cards(tab).is_empty()
   expect records(tab)[0].contains("|Contradicted Vol. 1, No. 5 (4 Feb 1950)")
 }
 
 test "a card's mark can be changed or removed" {
-  tab = open_with("Jan 1950, 1, 1\nJun 1950, 1, 6")
+  tab = open_with(["Jan 1950, 1, 1", "Jun 1950, 1, 6"])
   mark_span(tab, "February 1950", "May 1950")
   tab.click(css(".slot-unprinted"))
   tab.click("Edit the mark on February 1950–May 1950")
@@ -113,6 +113,6 @@ test "a mark on the example isn't carried over to the society's own shelf" {
   tab = open_tab("/")
   mark_issue(tab, "Vol. 1, No. 5")
   expect cards(tab) == ["1 issue"] and tab.is_visible("Example")
-  shelve(tab, "Apr 1921, 1, 4\nJun 1921, 1, 6")
+  shelve(tab, ["Apr 1921, 1, 4", "Jun 1921, 1, 6"])
   expect ghost_numbers(tab) == ["5"]
 }

@@ -6,14 +6,14 @@ import ./steps { column, open_with, summary }
 with test_tabs
 
 // Each volume ends with a Dec/Jan, which gives December's year plus `ahead`.
-fn closing_with_it(ahead: Int, lost_volume: Int = 0) -> Text {
+fn closing_with_it(ahead: Int, lost_volume: Int = 0) -> List<Text> {
   lasts = [1, 2, 3, 4, 5]
     .filter(volume => volume != lost_volume)
     .map(volume => "Dec/Jan {1949 + volume + ahead}, {volume}, 11")
-  "{five_years(february_to_november(1))}\n{lasts.join("\n")}"
+  five_years(february_to_november(1)) + lasts
 }
 
-fn opening_with_it(without: [Str]) -> Text {
+fn opening_with_it(without: [Str]) -> List<Text> {
   five_years("Dec/Jan 1, {february_to_november(2)}", without: without)
 }
 
@@ -47,7 +47,7 @@ test "a lost Dec/Jan that opened its volume is the only one wanted" {
 }
 
 test "alone on the shelf, a Dec/Jan begins in the year that it gives" {
-  tab = open_with("Dec/Jan 1951, 1, 11")
+  tab = open_with(["Dec/Jan 1951, 1, 11"])
   expect tab.texts(css(".plate")) + tab.texts(css(".month-name")) == ["1951", "Dec"]
 }
 

@@ -22,12 +22,12 @@ fn ask(tab: BrowserTab, issues: Int) -> List<Text> {
 }
 
 fn open_vol_1(numbers: [Int]) -> BrowserTab {
-  open_with(numbers.map(number => monthly(1950, 1, from: number, to: number)).join("\n"))
+  open_with(numbers.flat_map(number => monthly(1950, 1, from: number, to: number)))
 }
 
 test "a lost box of six years takes seven lines" {
-  before = [monthly(1937, 1), monthly(1938, 2), monthly(1939, 3, to: 9)]
-  tab = open_with([before.join("\n"), monthly(1946, 10), monthly(1947, 11)].join("\n"))
+  before = monthly(1937, 1) + monthly(1938, 2) + monthly(1939, 3, to: 9)
+  tab = open_with(before + monthly(1946, 10) + monthly(1947, 11))
   expect ask(tab, 75) == [
     "Vol. 3, Nos. 10 to 12: October 1939 to December 1939",
     "Vol. 4, Nos. 1 to 12: January 1940 to December 1940",
@@ -72,16 +72,16 @@ test "a row ends at an issue that was never printed, and at the end of the span"
 }
 
 test "a weekly's two dates have the line's whole width, on a phone and on paper" {
-  tab = open_with("""
-    7 January 1950, 1, 1
-    14 January 1950, 1, 2
-    21 January 1950, 1, 3
-    28 January 1950, 1, 4
-    4 March 1950, 1, 9
-    11 March 1950, 1, 10
-    18 March 1950, 1, 11
-    25 March 1950, 1, 12
-    """)
+  tab = open_with([
+    "7 January 1950, 1, 1",
+    "14 January 1950, 1, 2",
+    "21 January 1950, 1, 3",
+    "28 January 1950, 1, 4",
+    "4 March 1950, 1, 9",
+    "11 March 1950, 1, 10",
+    "18 March 1950, 1, 11",
+    "25 March 1950, 1, 12",
+  ])
   expect ask(tab, 4) == ["Vol. 1, Nos. 5 to 8: 4 February 1950 to 25 February 1950"]
   (width, is_printing) = each((390, false), (720, true))
   tab.resize(width, 800)
@@ -98,19 +98,19 @@ test "a weekly's two dates have the line's whole width, on a phone and on paper"
 
 test "a row with no volume runs on into the next year" {
   held = List.filled_by(24, at => at).filter(at => not (111 <= 101 + at <= 115))
-  tab = open_with(held.map(at => "{month_name(at)} {1950 + at / 12}, , {101 + at}").join("\n"))
+  tab = open_with(held.map(at => "{month_name(at)} {1950 + at / 12}, , {101 + at}"))
   expect ask(tab, 5) == ["Nos. 111 to 115: November 1950 to March 1951"]
 }
 
 test "known, ordinary and likely issues share a line" {
   tab = open_with(monthly(1951, 2))
-  record_known(tab, "Jan 1950, 1, 1\nJun 1950, 1, 6")
+  record_known(tab, ["Jan 1950, 1, 1", "Jun 1950, 1, 6"])
   expect Set.of(column(tab, 3)).size == 3
   expect ask(tab, 12) == ["Vol. 1, Nos. 1 to 12: January 1950 to December 1950"]
 }
 
 test "issues that are given as between two dates keep a line each" {
-  tab = open_with("{monthly(1950, 1, to: 3)}\nOct 1950, 1, 7\nNov 1950, 1, 8\nDec 1950, 1, 9")
+  tab = open_with(monthly(1950, 1, to: 3) + ["Oct 1950, 1, 7", "Nov 1950, 1, 8", "Dec 1950, 1, 9"])
   expect ask(tab, 3) == [
     "Vol. 1, No. 4: Between March 1950 and October 1950",
     "Vol. 1, No. 5: Between March 1950 and October 1950",
@@ -128,7 +128,7 @@ test "the made-up century's 89 issues take 75 lines" {
 test "an open notice follows a copy that's shelved in another tab" {
   tab = open_vol_1([1, 2, 11, 12])
   expect ask(tab, 8) == ["Vol. 1, Nos. 3 to 10: March 1950 to October 1950"]
-  shelve(open_tab("/"), "Jun 1950, 1, 6")
+  shelve(open_tab("/"), ["Jun 1950, 1, 6"])
   expect lines(tab) == [
     "Vol. 1, Nos. 3 to 5: March 1950 to May 1950",
     "Vol. 1, Nos. 7 to 10: July 1950 to October 1950",

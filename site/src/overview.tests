@@ -22,12 +22,12 @@ test "the calendar marks each month for what it was" {
 }
 
 test "a weekly's month can be partly missing" {
-  tab = open_with("1950-01-21 1 3\n1950-01-28 1 4\n1950-03-11 1 10")
+  tab = open_with(["1950-01-21 1 3", "1950-01-28 1 4", "1950-03-11 1 10"])
   expect stripes(tab, "missing") == ["1950 1 1"] and stripes(tab, "partly_missing") == ["1950 2 1"]
 }
 
 test "a month that's lost from a season is missing, and the cover has the rest" {
-  tab = open_with("{monthly(1950, 1, to: 5)}\nSummer 1950, 1, 7-8\n{monthly(1950, 1, from: 9)}")
+  tab = open_with(monthly(1950, 1, to: 5) + ["Summer 1950, 1, 7-8"] + monthly(1950, 1, from: 9))
   expect stripes(tab, "missing") == ["1950 5 1"]
   expect stripes(tab, "monthly") == ["1950 0 5", "1950 6 6"]
 }
@@ -72,7 +72,7 @@ test "an era or a decade can be selected, and the shelf scrolls to it" {
 }
 
 test "one copy is too few to tell the rhythm" {
-  tab = open_with("March 1950, 1, 3")
+  tab = open_with(["March 1950, 1, 3"])
   expect summary(tab) == ["1950", "100% complete", "1 of 1 on the shelf, 0 missing"]
   expect tab.texts(css(".eras")) == ["There are too few copies to tell the rhythm."]
 }
@@ -90,7 +90,7 @@ test "a two-monthly and a fortnightly are named, and their losses dated" {
       "18 February 1950",
     ),
   )
-  tab = open_with(lines)
+  tab = open_with([lines])
   expect tab.texts(css(".eras button")) == [era]
   expect column(tab, 1) + column(tab, 2) == ["Vol. 1, No. 4", due]
 }
@@ -99,7 +99,7 @@ test "a paper that's dated by seasons is a quarterly, however few copies there a
   seasons = ["Spring", "Summer", "Autumn", "Winter"]
   whole = List.filled_by(8, at => "{seasons[at % 4]} {1953 + at / 4}, {5 + at / 4}, {at % 4 + 1}")
   springs = "Spring 1951, 3, 1\nSpring 1952, 4, 1"
-  tab = open_with([monthly(1949, 1), monthly(1950, 2), springs, whole.join("\n")].join("\n"))
+  tab = open_with(monthly(1949, 1) + monthly(1950, 2) + [springs] + whole)
   expect summary(tab) == ["1949–1954", "85% complete", "34 of 40 on the shelf, 6 missing"]
   expect tab.texts(css(".eras button")) == ["Monthly 1949–1950", "Quarterly 1951–1954"]
   expect column(tab, 1) == List.filled_by(6, at => "Vol. {3 + at / 3}, No. {2 + at % 3}")

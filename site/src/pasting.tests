@@ -1,5 +1,5 @@
 import test_tabs { css, open_tab, role }
-import ./rules/fixtures { monthly }
+import ./rules/fixtures { in_volumes, months_from }
 import ./steps { box, column, ghost_numbers, held_numbers, open_with, shelve }
 
 with test_tabs
@@ -21,7 +21,7 @@ test "pasted copies replace the example, keep their printed numbers, and outlast
 }
 
 test "a line that can't be read is explained, and stays behind to be corrected" {
-  tab = open_with("May 1950, 1, 5\nJoon 1950, 1, 6")
+  tab = open_with(["May 1950, 1, 5", "Joon 1950, 1, 6"])
   expect tab.value("One copy to a line") == "Joon 1950, 1, 6"
   expect tab.has_text(css(".preview"), "The date should look like")
     and tab.is_disabled("Shelve 0 copies")
@@ -41,7 +41,7 @@ test "closing the dialog by accident loses nothing" {
 }
 
 test "the browser asks before it throws away lines that aren't shelved yet" {
-  tab = open_with("May 1950, 1, 5\nJoon 1950, 1, 6")
+  tab = open_with(["May 1950, 1, 5", "Joon 1950, 1, 6"])
   tab.reload()
   expect tab.browser_messages() == ["Leave site?"]
 }
@@ -49,7 +49,7 @@ test "the browser asks before it throws away lines that aren't shelved yet" {
 test "a name that's typed over the example's is kept by the first paste" {
   tab = open_tab("/")
   tab.type("The newsletter's name", "Parish Pump")
-  shelve(tab, "May 1950, 1, 5")
+  shelve(tab, ["May 1950, 1, 5"])
   expect tab.value("The newsletter's name") == "Parish Pump"
 }
 
@@ -60,7 +60,7 @@ test "the browser asks before a reload just if the box has something in it, open
     ("May 1950, 1, 5", "Shelve 1 copy", 0),
     (" \n", "Close", 0),
   )
-  tab = open_with("April 1950, 1, 4")
+  tab = open_with(["April 1950, 1, 4"])
   tab.click("Paste copies")
   tab.type("One copy to a line", lines)
   tab.click(last_step)
@@ -96,7 +96,7 @@ test "the volunteer says which way round a date in figures is" {
 }
 
 test "a line that's corrected is read the same way round as the rest of its paste" {
-  tab = open_with("3/21/1923, 1, 11\n3/28/1923, 1, 12\n4/4/1923, 1, 13\n4/11/1923, 1, l4")
+  tab = open_with(["3/21/1923, 1, 11", "3/28/1923, 1, 12", "4/4/1923, 1, 13", "4/11/1923, 1, l4"])
   tab.type("One copy to a line", "4/11/1923, 1, 14")
   expect tab.texts(css(".preview span:nth-child(2)")) == ["11 April 1923"]
 }
@@ -106,7 +106,7 @@ test "wherever a date is entered, it's read the same way round as those on the s
     ("3/14/1923, 1, 10\n3/28/1923, 1, 12\n4 April 1923, 1, 13", "11 May 1923"),
     ("14/3/1923, 1, 10\n28/3/1923, 1, 12\n4 April 1923, 1, 13", "5 November 1923"),
   )
-  tab = open_with(lines)
+  tab = open_with([lines])
   tab.reload()
   tab.click("Vol. 1, No. 13 · 4 April 1923")
   for opener in ["Edit Vol. 1, No. 13", "Found it: Vol. 1, No. 11"] {
@@ -141,10 +141,10 @@ test "a box that's pasted twice fills nothing extra, and can be undone" {
 }
 
 test "two tabs add to one shelf, and neither can undo the other's work" {
-  first = open_with("May 1950, 1, 5")
+  first = open_with(["May 1950, 1, 5"])
   first.click("Paste copies")
   first.type("One copy to a line", "July 1950, 1, 7")
-  second = open_with("June 1950, 1, 6")
+  second = open_with(["June 1950, 1, 6"])
   first.click("Shelve 1 copy")
   expect held_numbers(first) == ["5", "6", "7"] and held_numbers(second) == ["5", "6", "7"]
   expect second.is_disabled("Undo")
@@ -169,7 +169,7 @@ test "a download brings back a shelf that was emptied" {
 test "a line that's dated only by a year stays behind, and asks for a month or a season" {
   refused = "1984, 5, 2\n1984\t5\t2\n1984, 5, 2, Box 4\n1984\t5\t2\tBox 4\n1992, 13, 1"
   dated = "March 14, 1923, 1, 9\n1923-04, 1, 10\n5/1923, 1, 11\nJune, 1923, 1, 12"
-  tab = open_with("{refused}\n{dated}")
+  tab = open_with([refused, dated])
   expect tab.value("One copy to a line") == refused
   expect tab.texts(css(".preview .danger"))
     == List.filled(5, Text("The date needs a month or a season, as in March 1923 or Spring 1923."))
@@ -180,7 +180,7 @@ test "a line that's dated only by a year stays behind, and asks for a month or a
 test "a long paste's preview has 60 lines, and begins with any that can't be read" {
   tab = open_tab("/")
   tab.click("Paste copies")
-  good = List.filled_by(6, at => monthly(1951 + at, 2 + at))
+  good = in_volumes(months_from(1951, 72), 12)
   tab.paste("One copy to a line", (good + ["1957, 8, 1"]).join("\n"))
   shown = tab.texts(css(".preview li:not(.more)"))
   expect shown.size == 60
@@ -191,14 +191,14 @@ test "a long paste's preview has 60 lines, and begins with any that can't be rea
 }
 
 test "years beyond 1700 to 2099, two seasons with two years, and \"12/1\" are refused" {
-  tab = open_with("""
-    Dec 1699, 1, 1
-    Jan 1700, 1, 2
-    Dec 2099, 1, 3
-    Jan 2100, 1, 4
-    Autumn/Winter 1961-62, 1, 3-4
-    Dec 1950, 1, 12/1
-    """)
+  tab = open_with([
+    "Dec 1699, 1, 1",
+    "Jan 1700, 1, 2",
+    "Dec 2099, 1, 3",
+    "Jan 2100, 1, 4",
+    "Autumn/Winter 1961-62, 1, 3-4",
+    "Dec 1950, 1, 12/1",
+  ])
   expect tab.value("One copy to a line").lines()
     == ["Dec 1699, 1, 1", "Jan 2100, 1, 4", "Autumn/Winter 1961-62, 1, 3-4", "Dec 1950, 1, 12/1"]
   expect tab.texts(css(".preview .danger"))

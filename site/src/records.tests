@@ -9,9 +9,9 @@ with test_tabs
 
 test "a known issue in a pause is set aside, and changes nothing" {
   tab = open_with(
-    "{monthly(1950, 1, to: 5)}\nSep 1950 1 6\nOct 1950 1 7\nNov 1950 1 8\nDec 1950 1 9"
+    monthly(1950, 1, to: 5) + ["Sep 1950 1 6", "Oct 1950 1 7", "Nov 1950 1 8", "Dec 1950 1 9"]
   )
-  record_known(tab, "Jul 1950, 1, 20")
+  record_known(tab, ["Jul 1950, 1, 20"])
   expect count(tab) == "100%: 9 of 9" and tab.count(css(".flag, .slip, .spine.known")) == 0
   expect tab.texts(role(:tab)) == ["Wanted 0", "Pauses 1", "Numbering 0", "Copies 9", "Records 1"]
   expect records(tab) == [
@@ -20,13 +20,13 @@ test "a known issue in a pause is set aside, and changes nothing" {
 }
 
 test "every record is listed with what became of it, whatever the span" {
-  tab = open_with("Jan 1950, 1, 1\nAug 1950, 1, 8\nJan 1951, 2, 1")
+  tab = open_with(["Jan 1950, 1, 1", "Aug 1950, 1, 8", "Jan 1951, 2, 1"])
   mark_issue(tab, "Vol. 1, No. 5")
   mark_span(tab, "October 1950", "November 1950", reason: "Flood")
-  record_known(tab, "Feb 1950, I, 2, Library\nMar 1950, 1, 3\nJul 1950, 9, 70")
+  record_known(tab, ["Feb 1950, I, 2, Library", "Mar 1950, 1, 3", "Jul 1950, 9, 70"])
   tab.click("Found it: Vol. 1, No. 3")
   tab.click("Shelve it")
-  shelve(tab, "5 May 1950, 1, 5")
+  shelve(tab, ["5 May 1950, 1, 5"])
   tab.click("Select 1951")
   expect records(tab) == [
     "Vol. 1, No. 5 · May 1950 Never printed||Contradicted Vol. 1, No. 5 (5 May 1950) has turned up under the mark.",
@@ -38,9 +38,9 @@ test "every record is listed with what became of it, whatever the span" {
 }
 
 test "a record is edited or removed from the list, and the copy that says the same is left alone" {
-  tab = open_with("Jan 1950, 1, 1\nMay 1950, 1, 5")
+  tab = open_with(["Jan 1950, 1, 1", "May 1950, 1, 5"])
   mark_issue(tab, "Vol. 1, No. 2")
-  record_known(tab, "May 1950, 1, 5")
+  record_known(tab, ["May 1950, 1, 5"])
   tab.click("Records 2")
   tab.click("Edit the record of Vol. 1, No. 5")
   tab.type(role(:field, "Date"), "June 1950")
@@ -57,7 +57,7 @@ test "a record is edited or removed from the list, and the copy that says the sa
 }
 
 test "a mark is still listed once the last copy has gone" {
-  tab = open_with("Jan 1950, 1, 1")
+  tab = open_with(["Jan 1950, 1, 1"])
   mark_span(tab, "March 1950", "March 1950")
   tab.click("Vol. 1, No. 1 · Jan 1950")
   tab.click("Edit Vol. 1, No. 1")
@@ -69,11 +69,11 @@ test "a mark is still listed once the last copy has gone" {
 }
 
 test "two tabs add records to one shelf, and neither can undo the other's" {
-  first = open_with("Jan 1950, 1, 1\nMay 1950, 1, 5")
+  first = open_with(["Jan 1950, 1, 1", "May 1950, 1, 5"])
   first.click(css("td .link", text: "Vol. 1, No. 2"))
   first.click(role(:button, "Never printed"))
-  second = open_with("Jun 1950, 1, 6")
-  record_known(second, "Jul 1950, 1, 7")
+  second = open_with(["Jun 1950, 1, 6"])
+  record_known(second, ["Jul 1950, 1, 7"])
   first.click("Mark it")
   expect count(first) == "50%: 3 of 6" and count(second) == "50%: 3 of 6"
   expect second.is_disabled("Undo")
@@ -82,8 +82,8 @@ test "two tabs add records to one shelf, and neither can undo the other's" {
 test "a download brings back each copy and record as what it was" {
   set_time_limit(120s)
 
-  tab = open_with("{monthly(1950, 3, from: 5)}\n{monthly(1951, 4, to: 9)}")
-  record_known(tab, "Jan 1950, III, 01, County library\nNov-Dec 1951, 4, 11-12")
+  tab = open_with(monthly(1950, 3, from: 5) + monthly(1951, 4, to: 9))
+  record_known(tab, ["Jan 1950, III, 01, County library", "Nov-Dec 1951, 4, 11-12"])
   mark_issue(tab, "Vol. 3, No. 2")
   mark_span(tab, "April 1950", "April 1950", reason: `Strike, says the "Minute Book"`)
   expect count(tab) == "77%: 17 of 22"

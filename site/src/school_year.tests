@@ -6,7 +6,7 @@ import ./steps { column, count, mark_span, open_with }
 test "a lost June is asked for as June, and stays wanted once the summer is marked" with test_tabs {
   set_time_limit(120s)
 
-  tab = open_with(without(school_years(), 29, 30).join("\n"))
+  tab = open_with(without(school_years(), 29, 30))
   expect count(tab) == "98%: 49 of 50" and column(tab, 2) == ["June 1953"]
   tab.click("Ask the neighbors")
   expect tab.texts(css(".poster li")) == ["Vol. 3, No. 10 June 1953"]

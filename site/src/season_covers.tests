@@ -23,7 +23,7 @@ test "a whole run with season covers has no pause and no finding" {
 
 test "a pause after a Summer issue begins in September" {
   rest = five_years(with_summer, without: ["Sep 1952", "Oct 1952", "Nov 1952", "Dec 1952"])
-  tab = open_with("{rest}\nNov 1952, 3, 9\nDec 1952, 3, 10")
+  tab = open_with(rest + ["Nov 1952, 3, 9", "Dec 1952, 3, 10"])
   expect summary(tab) == ["1950–1954", "100% complete", "58 of 58 on the shelf, 0 missing"]
   tab.click("Pauses 1")
   expect tab.texts(css(".findings button"))
@@ -64,7 +64,7 @@ test "a monthly that turns to seasons for good becomes a quarterly" {
   later = List
     .filled_by(12, at => "{seasons[at % 4]} {1951 + at / 4}, {3 + at / 4}, {at % 4 + 1}")
     .filter(line => not line.starts_with("Summer 1952"))
-  tab = open_with([monthly(1949, 1), monthly(1950, 2), later.join("\n")].join("\n"))
+  tab = open_with(monthly(1949, 1) + monthly(1950, 2) + later)
   expect summary(tab) == ["1949–1953", "97% complete", "35 of 36 on the shelf, 1 missing"]
   expect tab.texts(css(".eras button")) == ["Monthly 1949–1950", "Quarterly 1951–1953"]
   expect column(tab, 1) + column(tab, 2) == ["Vol. 4, No. 2", "Summer 1952"]
@@ -95,14 +95,12 @@ test "the issues that are lost between two of a monthly's season covers are want
 }
 
 test "a quarterly spell between a monthly's season covers stays quarterly" {
-  monthlies = five_years(with_summer_and_winter)
-    .lines()
-    .filter(it => it.contains(" 1950") or it.contains(" 1951"))
+  monthlies =
+    five_years(with_summer_and_winter).filter(it => it.contains(" 1950") or it.contains(" 1951"))
   later = monthlies.map(it => it.replace("1950, 1,", "1954, 5,").replace("1951, 2,", "1955, 6,"))
   quarterlies = five_years("Spring 1, Summer 2, Autumn 3, Winter 4", without: ["Autumn 1952"])
-    .lines()
     .filter(it => it.contains(" 1952") or it.contains(" 1953"))
-  tab = open_with([monthlies.join("\n"), quarterlies.join("\n"), later.join("\n")].join("\n"))
+  tab = open_with(monthlies + quarterlies + later)
   expect summary(tab) == ["1950–1955", "97% complete", "47 of 48 on the shelf, 1 missing"]
   expect column(tab, 1) + column(tab, 2) == ["Vol. 3, No. 3", "Autumn 1952"]
   expect tab.count(css(`.shelf :is([aria-label="1952"], [aria-label="1953"]) .held.quarterly`)) == 7

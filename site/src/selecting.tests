@@ -34,7 +34,7 @@ test "a span with only a pause in it is complete, and wants nothing" {
 
 test "a span whose copies have gone gives way to the whole run" {
   tab = open_with(box)
-  shelve(tab, "May 1960, 4, 14")
+  shelve(tab, ["May 1960, 4, 14"])
   tab.click("Select 1960")
   tab.click("Undo")
   expect summary(tab)[0] == "1949–1951" and tab.value("To year") == "1951"
@@ -90,28 +90,23 @@ test "the notice asks for just the span's missing issues" {
 test "an old span doesn't hide copies that have just been pasted" {
   tab = open_with(box)
   tab.click("Select 1949")
-  shelve(tab, "May 1951, 4, 14")
+  shelve(tab, ["May 1951, 4, 14"])
   expect summary(tab) == ["1949–1951", "78% complete", "11 of 14 on the shelf, 3 missing"]
   expect tab.attribute(css(".bar div"), "style") == "width: 78%;"
 }
 
 test "a combined issue fills all of its numbers, and its card says so" {
-  tab = open_with("May 1950, 1, 5\nJun-Aug 1950, 1, 6-8\nSep 1950, 1, 9")
+  tab = open_with(["May 1950, 1, 5", "Jun-Aug 1950, 1, 6-8", "Sep 1950, 1, 9"])
   expect summary(tab) == ["1950", "100% complete", "5 of 5 on the shelf, 0 missing"]
   tab.click("Vol. 1, No. 6-8 · Jun-Aug 1950")
   expect tab.texts(css(".picked p")) == ["This combined issue fills all 3 of its numbers."]
 }
 
 test "a second copy of a double issue, dated by its other month, fills nothing extra" {
-  tab = open_with("""
-    Apr 1950, 1, 4
-    May 1950, 1, 5
-    Jun 1950, 1, 6
-    Aug 1950, 1, 7-8
-    Jul 1950, 1, 7-8
-    Nov 1950, 1, 11
-    Dec 1950, 1, 12
-    """)
+  tab = open_with([
+    "Apr 1950, 1, 4", "May 1950, 1, 5", "Jun 1950, 1, 6", "Aug 1950, 1, 7-8", "Jul 1950, 1, 7-8",
+    "Nov 1950, 1, 11", "Dec 1950, 1, 12",
+  ])
   expect summary(tab) == ["1950", "77% complete", "7 of 9 on the shelf, 2 missing"]
   expect tab.texts(role(:tab)) == ["Wanted 2", "Pauses 0", "Numbering 0", "Copies 7", "Records 0"]
   expect column(tab, 1) == ["Vol. 1, No. 9", "Vol. 1, No. 10"]
@@ -121,14 +116,10 @@ test "a second copy of a double issue, dated by its other month, fills nothing e
 }
 
 test "a No. 1 that carries the old year is flagged, and isn't wanted" {
-  tab = open_with("""
-    Oct 1950, 2, 10
-    Nov 1950, 2, 11
-    Dec 1950, 2, 12
-    Jan 1950, 3, 1
-    Feb 1951, 3, 2
-    Mar 1951, 3, 3
-    """)
+  tab = open_with([
+    "Oct 1950, 2, 10", "Nov 1950, 2, 11", "Dec 1950, 2, 12", "Jan 1950, 3, 1", "Feb 1951, 3, 2",
+    "Mar 1951, 3, 3",
+  ])
   expect summary(tab) == ["1950–1951", "100% complete", "6 of 6 on the shelf, 0 missing"]
   expect tab.texts(role(:tab)) == ["Wanted 0", "Pauses 0", "Numbering 1", "Copies 6", "Records 0"]
   tab.click("Numbering 1")

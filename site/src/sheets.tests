@@ -21,18 +21,20 @@ test "a heading sets the order of the columns" {
       ["Jan 1950|7|1|Box 4", "Feb 1950|7|2|Box 4"],
     ),
   )
-  expect copies(open_with(sheet)) == expected.map(row => Text(row))
+  expect copies(open_with([sheet])) == expected.map(row => Text(row))
 }
 
 test "a sheet with no volume column has blank volumes" {
-  tab = open_with("Date,Issue,Notes\nJan 1950,101,Box 4\nFeb 1950,102,Box 4")
+  tab = open_with(["Date,Issue,Notes", "Jan 1950,101,Box 4", "Feb 1950,102,Box 4"])
   tab.click("No. 102 · Feb 1950")
   expect tab.texts(css(".book-copies span")) == ["No. 102 · Feb 1950", "Box 4"]
   expect tab.is_visible("Copies 2")
 }
 
 test "a line that stays in the box is still read by its heading" {
-  tab = open_with("Date,Issue,Volume,Notes\nJan 1950,1,7,Box 4\nFeb 1950,2,7,Box 4\nApl 1950,4,7,")
+  tab = open_with([
+    "Date,Issue,Volume,Notes", "Jan 1950,1,7,Box 4", "Feb 1950,2,7,Box 4", "Apl 1950,4,7,",
+  ])
   left = tab.value("One copy to a line")
   expect left == "Date,Issue,Volume,Notes\nApl 1950,4,7,"
   tab.type("One copy to a line", left.replace("Apl", "Apr"))
@@ -47,7 +49,7 @@ test "a line that stays in the box is still read by its heading" {
 const reprint = "Reprints the front page of\nMay 1920, 1, 5, in full"
 
 test "a note with a line break is one cell, also after a download" {
-  tab = open_with("Jan 1950,7,1,\"{reprint}\"\nFeb 1950,7,2,")
+  tab = open_with(["Jan 1950,7,1,\"{reprint}\"", "Feb 1950,7,2,"])
   expect tab.is_visible("Copies 2") and tab.is_visible("Wanted 0") and tab.count(css("dialog")) == 0
   tab.click("More")
   tab.click("Download copies and records")
@@ -65,6 +67,6 @@ test "a note with a line break is one cell, also after a download" {
 }
 
 test "a ditto mark joins no lines" {
-  tab = open_with("Jan 1950,7,1,Box 4\nFeb 1950,7,2,\"\nMar 1950,7,3,\"")
+  tab = open_with(["Jan 1950,7,1,Box 4", "Feb 1950,7,2,\"", "Mar 1950,7,3,\""])
   expect copies(tab) == ["Jan 1950|7|1|Box 4", "Feb 1950|7|2|\"", "Mar 1950|7|3|\""]
 }

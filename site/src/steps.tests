@@ -2,35 +2,35 @@
 import test_tabs { BrowserTab, css, open_tab, role }
 
 // A monthly with a duplicate, a loss, a double, a pause, two more losses and a misprint.
-pub const box = """
-  September 1949, IV, 01
-  September 1949, 4, 1, Attic
-  November 1949, IV, 3
-  Dec 1949-Jan 1950, IV, 4/5
-  February 1950, IV, 6
-  October 1950, IV, 7
-  November 1950, IV, 8
-  February 1951, IV, 11
-  March 1951, IV, 2
-  April 1951, IV, 13
-  """
+pub const box: List<Text> = [
+  "September 1949, IV, 01",
+  "September 1949, 4, 1, Attic",
+  "November 1949, IV, 3",
+  "Dec 1949-Jan 1950, IV, 4/5",
+  "February 1950, IV, 6",
+  "October 1950, IV, 7",
+  "November 1950, IV, 8",
+  "February 1951, IV, 11",
+  "March 1951, IV, 2",
+  "April 1951, IV, 13",
+]
 
 // The example in README.md, with a loss, a double and a pause.
-pub const first_box = """
-  January 1950, 1, 1
-  February 1950, 1, 2
-  April 1950, 1, 4
-  May-June 1950, 1, 5-6
-  October 1950, 1, 7
-  """
+pub const first_box: List<Text> = [
+  "January 1950, 1, 1",
+  "February 1950, 1, 2",
+  "April 1950, 1, 4",
+  "May-June 1950, 1, 5-6",
+  "October 1950, 1, 7",
+]
 
-pub fn shelve(tab: BrowserTab, lines: Str) {
+pub fn shelve(tab: BrowserTab, lines: [Text]) {
   tab.click("Paste copies")
-  tab.paste("One copy to a line", lines)
+  tab.paste("One copy to a line", lines.join("\n"))
   tab.click(css("dialog .primary"))
 }
 
-pub fn open_with(lines: Str) -> BrowserTab {
+pub fn open_with(lines: [Text]) -> BrowserTab {
   tab = open_tab("/")
   shelve(tab, lines)
   tab
@@ -47,10 +47,10 @@ pub fn column(tab: BrowserTab, number: Int) -> List<Text> {
   tab.texts(css("tbody td:nth-child({number})"))
 }
 
-pub fn record_known(tab: BrowserTab, lines: Str) {
+pub fn record_known(tab: BrowserTab, lines: [Text]) {
   tab.click("Paste copies")
   tab.click("Issues known to exist")
-  tab.paste("One copy to a line", lines)
+  tab.paste("One copy to a line", lines.join("\n"))
   tab.click(css("dialog .primary"))
 }
 

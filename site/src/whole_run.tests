@@ -9,17 +9,17 @@ const winter = "Winter 1950-51, 1, 2"
 const spring = "March 1951, 1, 3\nApril 1951, 1, 4\nMay 1951, 1, 5"
 
 test "the oldest copy stays in the whole run when a January issue stands before it" {
-  tab = open_with("{winter}\n{spring}")
+  tab = open_with([winter, spring])
   expect count(tab) == "100%: 4 of 4"
-  record_known(tab, january)
+  record_known(tab, [january])
   expect count(tab) == "80%: 4 of 5" and tab.is_visible("Copies 4")
-  shelve(tab, january)
+  shelve(tab, [january])
   expect count(tab) == "100%: 5 of 5"
 }
 
 test "a known winter that stands after our January is wanted" {
-  tab = open_with("{january}\n{spring}")
-  record_known(tab, winter)
+  tab = open_with([january, spring])
+  record_known(tab, [winter])
   expect count(tab) == "80%: 4 of 5" and column(tab, 1) == ["Vol. 1, No. 2"]
   tab.click("Ask the neighbors")
   expect tab.texts(css(".poster li")) == ["Vol. 1, No. 2 Winter 1950–51"]

@@ -1,58 +1,58 @@
 import ./fixtures { census_with, entries_in, monthly }
 
-fn fates(copies: [Str], known: [Str]) -> List<Text> {
+fn fates(copies: [Text], known: [Text]) -> List<Text> {
   census_with(copies, known).fates.map(fate => Text(fate.name))
 }
 
-fn ghosts(copies: [Str], known: [Str]) -> List<Text> {
+fn ghosts(copies: [Text], known: [Text]) -> List<Text> {
   census_with(copies, known).whole.ghosts().map(it => it.issue.number.describe())
 }
 
-const without_march: Text = "{monthly(1950, 1, to: 2)}\n{monthly(1950, 1, from: 4)}"
+const without_march: List<Text> = monthly(1950, 1, to: 2) + monthly(1950, 1, from: 4)
 
 test "a known issue is owned if a copy fills any of its numbers" {
   known = each("Apr 1950, 1, 4", "8 April 1950, , 4", "Sep 1950, I, 4", "Mar-Apr 1950, 1, 3-4")
-  expect census_with([without_march], [known]).fates
-    == [:owned(entries_in(["April 1950, 1, 4"])[0])]
-  expect ghosts([without_march], [known]) == ["Vol. 1, No. 3"]
+  expect census_with(without_march, [known]).fates == [:owned(entries_in(["April 1950, 1, 4"])[0])]
+  expect ghosts(without_march, [known]) == ["Vol. 1, No. 3"]
 }
 
 test "our misprint owns what it counts as and what it says, and not the issue whose number it took" {
-  copies = [monthly(1950, 1, to: 2), "Mar 1950, 1, 6\nApr 1950, 1, 4", monthly(1950, 1, from: 7)]
+  copies =
+    monthly(1950, 1, to: 2) + ["Mar 1950, 1, 6", "Apr 1950, 1, 4"] + monthly(1950, 1, from: 7)
   expect fates(copies, ["Mar 1950, 1, 3\nMar 1950, 1, 6\nJun 1950, 1, 6"])
     == ["owned", "owned", "wanted"]
 }
 
 test "the same number in another year or another series isn't owned" {
   expect fates(["Jan 1950, 1\nFeb 1950, 2"], ["Jan 1951, 1"]) == ["wanted"]
-  expect fates([monthly(1950, 1)], [monthly(1970, 1, from: 5, to: 6)]) == ["wanted", "wanted"]
+  expect fates(monthly(1950, 1), monthly(1970, 1, from: 5, to: 6)) == ["wanted", "wanted"]
 }
 
 test "a known issue with the wrong year is owned if we have it, and is otherwise set aside" {
-  later = [monthly(1951, 2, to: 2), monthly(1951, 2, from: 7)].join("\n")
-  expect fates([without_march, later], [each("Jun 1951, 1, 6", "Sep 1951, 1, 9")]) == ["owned"]
-  expect fates([without_march, later], ["Mar 1951, 1, 3"]) == ["out_of_order"]
-  expect fates([without_march], ["Mar 1955, 1, 3\nMar 1955, 1, 3"])
+  later = monthly(1951, 2, to: 2) + monthly(1951, 2, from: 7)
+  expect fates(without_march + later, [each("Jun 1951, 1, 6", "Sep 1951, 1, 9")]) == ["owned"]
+  expect fates(without_march + later, ["Mar 1951, 1, 3"]) == ["out_of_order"]
+  expect fates(without_march, ["Mar 1955, 1, 3\nMar 1955, 1, 3"])
     == ["out_of_order", "out_of_order"]
 }
 
 test "a library's list shows up a wrong year that our copies alone would believe" {
-  found = census_with(["Jun 1949, 1, 6", monthly(1951, 2)], [monthly(1950, 1)])
+  found = census_with(["Jun 1949, 1, 6"] + monthly(1951, 2), monthly(1950, 1))
   expect found.known.map(it => it.spine.printed.number.first)
     == [1, 2, 3, 4, 5, 7, 8, 9, 10, 11, 12]
   expect found.whole.ghosts().is_empty()
 }
 
 test "a known issue that's a lone misprint takes the number that's left free" {
-  expect fates([without_march], ["Mar 1950, 1, 30"]) == ["wanted"]
-  expect ghosts([without_march], ["Mar 1950, 1, 30"]).is_empty()
+  expect fates(without_march, ["Mar 1950, 1, 30"]) == ["wanted"]
+  expect ghosts(without_march, ["Mar 1950, 1, 30"]).is_empty()
 }
 
 test "known issues count once, also where a double has another's number" {
   found =
-    census_with([monthly(1950, 1, to: 6)], ["Jul 1950, 1, 7-8\nAug 1950, 1, 7-8\nSep 1950, 1, 8-9"])
+    census_with(monthly(1950, 1, to: 6), ["Jul 1950, 1, 7-8\nAug 1950, 1, 7-8\nSep 1950, 1, 8-9"])
   expect found.known.map(it => (it.listings.size, it.count())) == [(2, 2), (1, 1)]
-  expect fates([monthly(1950, 1, to: 6)], ["Jul 1950, 1, 7-8\nAug 1950, 1, 8"])
+  expect fates(monthly(1950, 1, to: 6), ["Jul 1950, 1, 7-8\nAug 1950, 1, 8"])
     == ["wanted", "repeated"]
 }
 

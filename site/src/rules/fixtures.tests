@@ -1,4 +1,5 @@
-// Helpers that let a test write its copies as a volunteer would.
+// Helpers that let a test write its copies as a volunteer would. They give and take lines as a
+// list, so `+` puts them together. A test may also write several lines in one item.
 import ./census { Census }
 import ./dates { Season, month_name }
 import ./entries { Entry }
@@ -25,24 +26,24 @@ pub fn split(text: Str) -> List<Text> {
   entries_pasted(text).map(it => [it.date, it.volume, it.number, it.note].join("|"))
 }
 
-pub fn entries_in(lines: [Str]) -> List<Entry> {
+pub fn entries_in(lines: [Text]) -> List<Entry> {
   entries = entries_pasted(lines.join("\n"))
   if entries.any(entry => entry.problem() is not none) { panic("a test's lines should all read") }
   entries
 }
 
-pub fn issues_in(lines: [Str]) -> List<Issue> { listings_of(entries_in(lines)).map(it => it.issue) }
+pub fn issues_in(lines: [Text]) -> List<Issue> {
+  listings_of(entries_in(lines)).map(it => it.issue)
+}
 
 // Lines for a monthly whose issue numbers are those of its months.
-pub fn monthly(year: Int, volume: Int, from: Int = 1, to: Int = 12) -> Text {
-  List
-    .filled_by(to - from + 1, at => "{month_name(from + at - 1)} {year}, {volume}, {from + at}")
-    .join("\n")
+pub fn monthly(year: Int, volume: Int, from: Int = 1, to: Int = 12) -> List<Text> {
+  List.filled_by(to - from + 1, at => "{month_name(from + at - 1)} {year}, {volume}, {from + at}")
 }
 
 // Lines for Vols. 1 to 5, in 1950 to 1954. Every year has the same covers, written as in
 // "June 6, Summer 7-8". The dates in `without` are left out.
-pub fn five_years(covers: Str, without: [Str] = []) -> Text {
+pub fn five_years(covers: Str, without: [Str] = []) -> List<Text> {
   var lines = List<Text>()
   for volume in 1..=5 {
     for cover in covers.split_text(", ") {
@@ -52,7 +53,7 @@ pub fn five_years(covers: Str, without: [Str] = []) -> Text {
     }
   }
 
-  lines.join("\n")
+  lines
 }
 
 pub const with_summer: Text =
@@ -69,7 +70,7 @@ pub fn february_to_november(first: Int) -> Text {
   List.filled_by(10, at => "{month_name(at + 1).first_bytes(3)} {first + at}").join(", ")
 }
 
-pub fn census_with(copies: [Str], known: [Str] = []) -> Census {
+pub fn census_with(copies: [Text], known: [Text] = []) -> Census {
   Census(entries_in(copies), entries_in(known))
 }
 
@@ -107,7 +108,7 @@ pub data Report {
 }
 
 pub fn report_on(lines: [Text], known: [Text] = [], marks: [Mark] = []) -> Report {
-  census = Census(entries_in([lines.join("\n")]), entries_in([known.join("\n")]))
+  census = census_with(lines, known)
   shelf = lay_out(census, marks: marks)
   whole = whole_run(census) else panic("a test's shelf shouldn't be empty")
   tally = Tally(census, marks, whole)

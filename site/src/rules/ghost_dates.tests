@@ -47,8 +47,8 @@ test "a volume's lost last numbers follow straight on, and a mark on the summer 
 }
 
 test "a whole volume that's lost among empty years is given as between two dates" {
-  before = [monthly(1937, 1), monthly(1938, 2), monthly(1939, 3)]
-  expect report_on(before[..] + [monthly(1947, 5), monthly(1948, 6)]) == Report {
+  before = monthly(1937, 1) + monthly(1938, 2) + monthly(1939, 3)
+  expect report_on(before + monthly(1947, 5) + monthly(1948, 6)) == Report {
     count: "60 of 72",
     copies: 60,
     wanted: List.filled_by(
@@ -72,15 +72,15 @@ test "a volume's last number follows straight on from a double, whichever month 
 test "last numbers that other volumes have after their summer break aren't given as the summer's" {
   covers = "Jan 1, Feb 2, Mar 3, Apr 4, May 5, June 6, Sep 7, Oct 8, Nov 9, Dec 10"
   lines = five_years(covers, without: ["Sep 1953", "Oct 1953", "Nov 1953", "Dec 1953"])
-  expect report_on([lines]).wanted
+  expect report_on(lines).wanted
     == List.filled_by(4, at => "Vol. 4, No. {at + 7}: Between June 1953 and January 1954")
 }
 
 test "a whole volume that's lost at a change of rhythm is only dated if it fills the time" {
-  monthlies = [monthly(1938, 1), monthly(1939, 2)]
+  monthlies = monthly(1938, 1) + monthly(1939, 2)
   (year, due) = each((1941, "January 1940"), (1943, "Between December 1939 and January 1943"))
   quarterlies = ["Jan {year}, 4, 1", "Apr {year}, 4, 2", "Jul {year}, 4, 3", "Oct {year}, 4, 4"]
-  expect report_on(monthlies[..] + quarterlies).wanted[0] == "Vol. 3, No. 1: {due}"
+  expect report_on(monthlies + quarterlies).wanted[0] == "Vol. 3, No. 1: {due}"
 }
 
 test "a year's odd week is no pause, so a weekly's lost volumes keep their dates" {

@@ -1,15 +1,16 @@
 import ./calendar { stripes_of }
 import ./dates { month_index }
-import ./fixtures { entries_in, entries_pasted }
+import ./fixtures { census_with, entries_in }
 import ./listings { listings_of }
 import ./papers { day_after, day_of }
 import ./run { survey }
 import ./wording
 
-fn layout_of(text: Str) -> Layout { lay_out(Census(entries_pasted(text), [])) }
+fn layout_of(lines: [Text]) -> Layout { lay_out(census_with(lines)) }
 
 test "everything stands in order of date, with printed numbers as entered" {
-  layout = layout_of("Oct 1950 I 9\nJan 1950 I 01\nMar 1950 i 3/4\nSep 1950 I 5\nJan 1950 1 1")
+  layout =
+    layout_of(["Oct 1950 I 9", "Jan 1950 I 01", "Mar 1950 i 3/4", "Sep 1950 I 5", "Jan 1950 1 1"])
   expect layout.items.map(item => wording.caption(item.thing)) == [
     "Vol. I, No. 01 · Jan 1950",
     "Missing: Vol. 1, No. 2 · February 1950",
@@ -22,26 +23,26 @@ test "everything stands in order of date, with printed numbers as entered" {
 }
 
 test "a silent year keeps its place, and each decade has a bookend" {
-  layout = layout_of("Oct 1938 1 1\nNov 1938 1 2\nJan 1941 1 3")
+  layout = layout_of(["Oct 1938 1 1", "Nov 1938 1 2", "Jan 1941 1 3"])
   expect layout.decades.map(decade => decade.start) == [1930, 1940]
   expect layout.years().map(year => (year.number, year.left))
     == [(1938, 44), (1939, 198), (1940, 302), (1941, 362)]
 }
 
 test "a pause stands where the next issue was due" {
-  weekly = layout_of("1950-12-09 1 1\n1950-12-16 1 2\n1951-01-06 1 3")
+  weekly = layout_of(["1950-12-09 1 1", "1950-12-16 1 2", "1951-01-06 1 3"])
   expect weekly.pauses_in(Span.of_years(1950, 1950)).map(wording.title) == ["Paused for 2 weeks"]
-  quarterly = layout_of("Spring 1950 1 1\nSummer 1950 1 2\nSpring 1951 1 3")
+  quarterly = layout_of(["Spring 1950 1 1", "Summer 1950 1 2", "Spring 1951 1 3"])
   expect quarterly.years()[0].months.map(month => month.label) == ["Spr", "Sum", "Sep–Feb"]
 }
 
 type Choice = Int where 0 <= it < 8
 
-fn jumble(picks: [(Choice, Choice, Choice, Choice)]) -> Text {
+fn jumble(picks: [(Choice, Choice, Choice, Choice)]) -> List<Text> {
   dates = ["Winter", "Spring", "Winter/Spring", "Dec/Jan", "March", "7 March", "28 March", "31 Dec"]
   volumes = ["", "1", "I", "2", "3", "4", "0", "99999"]
   numbers = ["0", "1", "2", "2-3", "4", "12", "53", "99999"]
-  picks.map(it => "{dates[it.0]} {1950 + it.1}, {volumes[it.2]}, {numbers[it.3]}").join("\n")
+  picks.map(it => "{dates[it.0]} {1950 + it.1}, {volumes[it.2]}, {numbers[it.3]}")
 }
 
 test "every spine is labeled with its own month or season" (
@@ -65,7 +66,7 @@ test "every spine is labeled with its own month or season" (
 test "any jumble of covers is laid out with every copy and every ghost" (
   picks: List<(Choice, Choice, Choice, Choice)>,
 ) {
-  holdings = listings_of(entries_pasted(jumble(picks)))
+  holdings = listings_of(entries_in(jumble(picks)))
   run = survey(holdings.map(it => it.issue))
   layout = lay_out(Census.of_copies(holdings))
   expect holdings.size == picks.size and holdings.all(it => layout.place_of(it.entry) is not none)
@@ -78,7 +79,7 @@ test "a century of weeklies is laid out with just its lost issues as ghosts" {
 
   start = day_of(1921, 1, 1)
   weeks = List.filled_by(5218, week => week).filter(week => week % 10 != 5)
-  layout = layout_of(weeks.map(week => "{day_after(start, week, :weekly)}, {week + 1}").join("\n"))
+  layout = layout_of(weeks.map(week => "{day_after(start, week, :weekly)}, {week + 1}"))
   ghosts = layout.items.filter_map(item => if item.thing is :ghost(ghost, _) {
     some(ghost.issue.number.first)
   } else {
@@ -89,11 +90,11 @@ test "a century of weeklies is laid out with just its lost issues as ghosts" {
   expect layout.years().size == 100
 }
 
-expect layout_of("").decades.is_empty()
+expect layout_of([]).decades.is_empty()
 
 test "a double's card has all of its copies, though they chain through several years" {
   months = List.filled_by(9, at => "{month_name(3 * at + 11)} {1950 + (3 * at + 11) / 12}, 1, 7-8")
-  [Item { thing: :book(book), .. }] = layout_of(months.join("\n")).items[..] else {
+  [Item { thing: :book(book), .. }] = layout_of(months).items[..] else {
     panic("they're one issue")
   }
 
@@ -111,7 +112,7 @@ test "each copy of a double is on just one card, however its copies are spaced" 
     lines.push("{month_name(month)} {month / 12}, 1, 7-8")
   }
 
-  shown = layout_of(lines.join("\n")).items.flat_map(item => match item.thing {
+  shown = layout_of(lines).items.flat_map(item => match item.thing {
     :book(book) => book.listings.map(it => Int(it.position))
     else => []
   })
@@ -151,7 +152,7 @@ fn Cover.line(self) -> Text {
 test "covers with dates of every kind are all shelved, summed up and explained" (
   covers: List<Cover>,
 ) {
-  layout = layout_of(covers.map(cover => cover.line()).join("\n"))
+  layout = layout_of(covers.map(cover => cover.line()))
   shown = layout.items.flat_map(item => match item.thing {
     :book(book) => book.listings.map(it => Int(it.position))
     else => []
@@ -171,7 +172,7 @@ fn mark_from(year: Int, from: Int, to: Int, reason: Str = "") -> Mark {
 }
 
 test "a row of ghosts under one mark is one card, and anything else ends the row" {
-  census = Census(entries_in(["Jan 1950, 1, 1\nMay 1950, 1, 5\nDec 1950, 1, 12"]), [])
+  census = census_with(["Jan 1950, 1, 1", "May 1950, 1, 5", "Dec 1950, 1, 12"])
   layout =
     lay_out(census, marks: [mark_from(1950, 3, 7), mark_from(1950, 8, 8), mark_from(1950, 10, 11)])
   expect layout.items.map(item => wording.caption(item.thing)) == [
@@ -190,16 +191,17 @@ test "a row of ghosts under one mark is one card, and anything else ends the row
 }
 
 test "the overview has all of a card's months, and a weekly's month can be partly never printed" {
-  census = Census(entries_in(["1950-01-14 1 2\n1950-01-21 1 3\n1950-04-08 1 14"]), [])
+  census = census_with(["1950-01-14 1 2", "1950-01-21 1 3", "1950-04-08 1 14"])
   stripes = stripes_of(lay_out(census, marks: [mark_from(1950, 1, 3)]).items)
   expect stripes.map(it => (it.from % 12, it.months, it.shade))
     == [(0, 1, :partly_unprinted), (1, 2, :unprinted), (3, 1, :partly_missing)]
 }
 
 test "a ghost is drawn in its own gap, after a season cover that stands in a later month" {
-  lines =
-    "Winter 1950 1 1\nFeb/Mar 1950 2 2\nApr 1950 1 2\nSpring 1950 1 3\nApr 1950 2 3\nApr 1950 4"
-  layout = layout_of("{lines}\nMay 1950 1 4")
+  layout = layout_of([
+    "Winter 1950 1 1", "Feb/Mar 1950 2 2", "Apr 1950 1 2", "Spring 1950 1 3", "Apr 1950 2 3",
+    "Apr 1950 4", "May 1950 1 4",
+  ])
   expect layout.items[3..7].map(item => wording.caption(item.thing)) == [
     "Vol. 1, No. 2 · Apr 1950",
     "Vol. 1, No. 3 · Spring 1950",
@@ -210,7 +212,13 @@ test "a ghost is drawn in its own gap, after a season cover that stands in a lat
 }
 
 test "two season covers that are pushed along to one month each keep their own label" {
-  lines = "March 1956, , 2\nWinter 1950, , 99999\nDec/Jan 1955, , 0\nWinter/Spring 1957, 1, 99999"
-  layout = layout_of("{lines}\nSpring 1957, 2, 0\nWinter 1957, 2, 0")
+  layout = layout_of([
+    "March 1956, , 2",
+    "Winter 1950, , 99999",
+    "Dec/Jan 1955, , 0",
+    "Winter/Spring 1957, 1, 99999",
+    "Spring 1957, 2, 0",
+    "Winter 1957, 2, 0",
+  ])
   expect layout.years()[7].months[4..].map(month => month.label) == ["Win", "Spr", "Win"]
 }

@@ -3,7 +3,7 @@ import time { Date }
 import ./census { Census }
 import ./dates { CoverDate }
 import ./fixtures {
-  Report, entries_in, in_volumes, months_from, of_volume, report_on, seasons_from, without,
+  Report, census_with, in_volumes, months_from, of_volume, report_on, seasons_from, without,
 }
 import ./issues { Issue }
 import ./numbers { Number }
@@ -45,8 +45,8 @@ test "a loss from the middle of one two-year volume to the middle of the next is
 }
 
 test "a library's list of such a loss is known to exist" {
-  (ours, theirs) = (without(quarterly(), 12, 20).join("\n"), quarterly()[12..20].join("\n"))
-  wants = wanted(Census(entries_in([ours]), entries_in([theirs])), [], Span.of_years(1950, 1959))
+  (ours, theirs) = (without(quarterly(), 12, 20), quarterly()[12..20])
+  wants = wanted(census_with(ours, known: theirs), [], Span.of_years(1950, 1959))
   expect wants.map(wording.numbers_of) == numbers(2, 5, 8) + numbers(3, 1, 4)
   expect wants.all(it => wording.evidence_for(it) == "Known to exist")
 }

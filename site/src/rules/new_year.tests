@@ -53,11 +53,11 @@ test "a cover that gives one of its two years is read as if it gave both" (
     as_printed.push("{first}/{last} {year}, {numbers}")
   }
 
-  expect issues_in([as_printed.join("\n")]) == issues_in([in_full.join("\n")])
+  expect issues_in(as_printed) == issues_in(in_full)
 }
 
 // The year in which the first line's cover begins.
-fn year_of(lines: [Str]) -> Int { issues_in(lines)[0].date.first.year }
+fn year_of(lines: [Text]) -> Int { issues_in(lines)[0].date.first.year }
 
 test "one neighbor is enough, whichever year the cover gives" {
   (numbers, neighbor) = each(
@@ -86,14 +86,15 @@ test "a cover that gives both of its years stays where it says" {
 
 test "beside a pause or a new series, the cover stays with its own volume" {
   later = each(monthly(1952, 2, from: 2), monthly(1956, 2, from: 2), monthly(1951, 1, from: 2))
-  volume = if later.contains(", 1, 2") { 9 } else { 1 }
-  expect year_of(["Dec/Jan {each(1950, 1951)}, {volume}, 12", monthly(1950, volume, to: 11), later])
-    == 1950
+  volume = if later[0].ends_with(", 1, 2") { 9 } else { 1 }
+  expect year_of(
+    ["Dec/Jan {each(1950, 1951)}, {volume}, 12"] + monthly(1950, volume, to: 11) + later
+  ) == 1950
 }
 
 test "a neighbor with the wrong year doesn't carry the cover off" {
   rest = five_years(february_to_november(1), without: ["Nov 1950"])
-  expect year_of(["Dec/Jan {each(1950, 1951)}, 1, 11", "Nov 1951, 1, 10", rest]) == 1950
+  expect year_of(["Dec/Jan {each(1950, 1951)}, 1, 11", "Nov 1951, 1, 10"] + rest) == 1950
 }
 
 test "where the numbers fit both ends of the year or neither, the cover begins in it" {

@@ -7,46 +7,42 @@ import ./marks { Mark }
 import ./recorded { Covers, Markings, Month, entries_of, marks_on }
 import ./span { Span, wanted }
 
-fn notice(copies: [Str], known: [Str] = [], marks: [Mark] = []) -> List<Text> {
+fn notice(copies: [Text], known: [Text] = [], marks: [Mark] = []) -> List<Text> {
   census = census_with(copies, known)
   lines_for(wanted(census, marks, always), lay_out(census, marks: marks).items)
     .map(line => "{line.numbers()}: {line.date()}")
 }
 
 // Lines for a monthly with no volumes, whose numbers begin again each January.
-fn yearly(year: Int, without: [Int] = []) -> Text {
+fn yearly(year: Int, without: [Int] = []) -> List<Text> {
   List
     .filled_by(12, at => at + 1)
     .filter(number => not without.has(number))
     .map(number => "{month_name(number - 1)} {year}, , {number}")
-    .join("\n")
 }
 
 test "three in a row share a line, and two don't" {
-  expect notice([
-    monthly(1950, 1, to: 2),
-    monthly(1950, 1, from: 5, to: 6),
-    monthly(1950, 1, from: 10),
-  ])
+  expect notice(
+    monthly(1950, 1, to: 2) + monthly(1950, 1, from: 5, to: 6) + monthly(1950, 1, from: 10)
+  )
     == [
       "Vol. 1, No. 3: March 1950",
       "Vol. 1, No. 4: April 1950",
       "Vol. 1, Nos. 7 to 9: July 1950 to September 1950",
     ]
-  expect notice([monthly(1950, 1)]).is_empty()
+  expect notice(monthly(1950, 1)).is_empty()
 }
 
 test "numbers that follow each other across a year of our copies aren't a row" {
-  expect notice([
-    yearly(1950, without: [3]),
-    yearly(1951, without: [4]),
-    yearly(1952, without: [5]),
-  ]) == ["No. 3: March 1950", "No. 4: April 1951", "No. 5: May 1952"]
+  expect notice(
+    yearly(1950, without: [3]) + yearly(1951, without: [4]) + yearly(1952, without: [5])
+  ) == ["No. 3: March 1950", "No. 4: April 1951", "No. 5: May 1952"]
 }
 
 test "nor are they across a year that was never printed" {
   mark = Mark { subject: :months(Span { from: month_index(1951, 5), to: month_index(1952, 4) }) }
-  copies = [yearly(1949), yearly(1950), "Jan 1951, , 1\nFeb 1951, , 2\nAug 1952, , 8", yearly(1953)]
+  copies =
+    yearly(1949) + yearly(1950) + ["Jan 1951, , 1", "Feb 1951, , 2", "Aug 1952, , 8"] + yearly(1953)
   expect notice(copies, marks: [mark]) == [
     "No. 3: March 1951",
     "No. 4: April 1951",
@@ -56,13 +52,11 @@ test "nor are they across a year that was never printed" {
 }
 
 test "a misdated copy ends a row where it stands, and where it belongs" {
-  copies = [
-    monthly(1950, 1, to: 2),
-    "Jun 1951, 1, 6",
-    monthly(1950, 1, from: 10),
-    monthly(1951, 2, to: 2),
-    monthly(1951, 2, from: 11),
-  ]
+  copies = monthly(1950, 1, to: 2)
+    + ["Jun 1951, 1, 6"]
+    + monthly(1950, 1, from: 10)
+    + monthly(1951, 2, to: 2)
+    + monthly(1951, 2, from: 11)
   expect notice(copies) == [
     "Vol. 1, Nos. 3 to 5: March 1950 to May 1950",
     "Vol. 1, Nos. 7 to 9: July 1950 to September 1950",
@@ -72,35 +66,36 @@ test "a misdated copy ends a row where it stands, and where it belongs" {
 }
 
 test "neither a pause nor a record that's set aside ends a row" {
-  known = ["Apr 1950, 1, 4\nOct 1950, 1, 5\nNov 1950, 1, 6"]
-  expect notice([monthly(1950, 1, to: 3)], known: known)
+  known: List<Text> = ["Apr 1950, 1, 4", "Oct 1950, 1, 5", "Nov 1950, 1, 6"]
+  expect notice(monthly(1950, 1, to: 3), known: known)
     == ["Vol. 1, Nos. 4 to 6: April 1950 to November 1950"]
-  expect notice([yearly(1949)], known: ["Jan 1950, , 1\nFeb 1950, , 2\nMar 1951, , 3"])
+  expect notice(yearly(1949), known: ["Jan 1950, , 1\nFeb 1950, , 2\nMar 1951, , 3"])
     == ["Nos. 1 to 3: January 1950 to March 1951"]
-  expect notice([monthly(1950, 1, to: 3), monthly(1950, 1, from: 9)], known: ["Jun 1950, 7, 40"])
+  expect notice(monthly(1950, 1, to: 3) + monthly(1950, 1, from: 9), known: ["Jun 1950, 7, 40"])
     == ["Vol. 1, Nos. 4 to 8: April 1950 to August 1950"]
 }
 
 test "numbers that are a guess keep a line each" {
-  expect notice([monthly(1950, 1, to: 3), "Jul 1950, 1, 10\nAug 1950, 1, 11\nSep 1950, 1, 12"]) == [
-    "Vol. 1, No. 4 (or thereabouts): April 1950",
-    "Vol. 1, No. 5 (or thereabouts): May 1950",
-    "Vol. 1, No. 6 (or thereabouts): June 1950",
-  ]
+  expect notice(monthly(1950, 1, to: 3) + ["Jul 1950, 1, 10", "Aug 1950, 1, 11", "Sep 1950, 1, 12"])
+    == [
+      "Vol. 1, No. 4 (or thereabouts): April 1950",
+      "Vol. 1, No. 5 (or thereabouts): May 1950",
+      "Vol. 1, No. 6 (or thereabouts): June 1950",
+    ]
 }
 
 test "a known double is one of the three, and fills both of its numbers" {
-  expect notice([monthly(1950, 1, to: 9)], known: ["Nov-Dec 1950, 1, 11-12"])
+  expect notice(monthly(1950, 1, to: 9), known: ["Nov-Dec 1950, 1, 11-12"])
     == ["Vol. 1, No. 10: October 1950", "Vol. 1, No. 11-12: November–December 1950"]
-  expect notice([monthly(1950, 1, to: 8)], known: ["Nov-Dec 1950, 1, 11-12"])
+  expect notice(monthly(1950, 1, to: 8), known: ["Nov-Dec 1950, 1, 11-12"])
     == ["Vol. 1, Nos. 9 to 11-12: September 1950 to November–December 1950"]
-  expect notice([monthly(1950, 1, to: 5), monthly(1950, 1, from: 10)], known: [
+  expect notice(monthly(1950, 1, to: 5) + monthly(1950, 1, from: 10), known: [
     "Jul-Aug 1950, 1, 7-8",
   ]) == ["Vol. 1, Nos. 6 to 9: June 1950 to September 1950"]
 }
 
 test "a known misprint is asked for by its printed number" {
-  expect notice([monthly(1950, 1, to: 2), monthly(1950, 1, from: 10)], known: ["Jun 1950, 1, 60"])
+  expect notice(monthly(1950, 1, to: 2) + monthly(1950, 1, from: 10), known: ["Jun 1950, 1, 60"])
     == [
       "Vol. 1, Nos. 3 to 5: March 1950 to May 1950",
       "Vol. 1, No. 60: June 1950",
@@ -109,17 +104,17 @@ test "a known misprint is asked for by its printed number" {
 }
 
 test "a row shows its known issues' volume, and the numbers at its ends, as entered" {
-  copies = [monthly(1950, 3, from: 8)]
+  copies = monthly(1950, 3, from: 8)
   expect notice(copies, known: ["Jan 1950, III, 01"])
     == ["Vol. III, Nos. 01 to 7: January 1950 to July 1950"]
   expect notice(copies, known: ["Jan 1950, Vol. III, No. 1\nJul 1950, III, 7a"])
     == ["Vol. III, Nos. 1 to 7a: January 1950 to July 1950"]
-  expect notice([monthly(1950, 3, to: 2), monthly(1950, 3, from: 8)], known: ["May 1950, iii, 5"])
+  expect notice(monthly(1950, 3, to: 2) + monthly(1950, 3, from: 8), known: ["May 1950, iii, 5"])
     == ["Vol. iii, Nos. 3 to 7: March 1950 to July 1950"]
 }
 
 test "a known issue that writes the volume in another way begins a new row" {
-  expect notice([monthly(1950, 3, from: 8)], known: ["Jan 1950, III, 1\nMay 1950, 3, 5"]) == [
+  expect notice(monthly(1950, 3, from: 8), known: ["Jan 1950, III, 1\nMay 1950, 3, 5"]) == [
     "Vol. III, Nos. 1 to 4: January 1950 to April 1950",
     "Vol. 3, Nos. 5 to 7: May 1950 to July 1950",
   ]

@@ -4,7 +4,7 @@ import ./volumes { habit_near, volume_ends }
 
 // The numbering between the last two issues of a monthly, with each skipped number as
 // volume.number.
-fn last_step(lines: [Str]) -> (Step, Text) {
+fn last_step(lines: [Text]) -> (Step, Text) {
   issues = issues_in(lines)
   spines = line_up(issues, List.filled(issues.size, Rhythm.monthly))
   (before, after) = (spines[spines.size - 2], spines[spines.size - 1])
@@ -21,27 +21,28 @@ test "within a volume, numbers follow, skip, repeat or go back" {
 }
 
 test "a volume's end is only missed if other volumes run longer" {
-  expect last_step([monthly(1950, 2, to: 10), "Jan 1951 3 1"]) == (:unbroken, "")
-  expect last_step([monthly(1949, 1), monthly(1950, 2, to: 10), "Jan 1951 3 1"])
+  expect last_step(monthly(1950, 2, to: 10) + ["Jan 1951 3 1"]) == (:unbroken, "")
+  expect last_step(monthly(1949, 1) + monthly(1950, 2, to: 10) + ["Jan 1951 3 1"])
     == (:skips, "2.11 2.12")
-  expect last_step([monthly(1949, 1, to: 10), monthly(1950, 2, to: 10), "Jan 1951 3 1"])
+  expect last_step(monthly(1949, 1, to: 10) + monthly(1950, 2, to: 10) + ["Jan 1951 3 1"])
     == (:unbroken, "")
-  expect last_step([monthly(1949, 1, to: 10), monthly(1950, 2, to: 10), "Feb 1951 3 2"])
+  expect last_step(monthly(1949, 1, to: 10) + monthly(1950, 2, to: 10) + ["Feb 1951 3 2"])
     == (:skips, "3.1")
 }
 
 test "volumes that have lost their ends don't outvote a whole one" {
-  earlier = [monthly(1948, 1, to: 11), monthly(1949, 2, to: 10), "Nov 1949 2 11-12"].join("\n")
-  expect last_step([earlier, monthly(1950, 3, to: 11), "Jan 1951 4 1"]) == (:skips, "3.12")
+  earlier = monthly(1948, 1, to: 11) + monthly(1949, 2, to: 10) + ["Nov 1949 2 11-12"]
+  expect last_step(earlier + monthly(1950, 3, to: 11) + ["Jan 1951 4 1"]) == (:skips, "3.12")
 }
 
 test "the volume before counts as nearby, however long ago it was" {
-  expect last_step([monthly(1930, 1), monthly(1950, 2, to: 11), "Jan 1951 3 1"]) == (:skips, "2.12")
+  expect last_step(monthly(1930, 1) + monthly(1950, 2, to: 11) + ["Jan 1951 3 1"])
+    == (:skips, "2.12")
 }
 
 test "a volume that was cut short by a pause is unbroken" {
-  expect last_step([monthly(1938, 1), monthly(1939, 2, to: 9), "Mar 1940 3 1"]) == (:unbroken, "")
-  expect last_step([monthly(1938, 1), monthly(1939, 2, to: 9), "Jan 1946 3 1"]) == (:unbroken, "")
+  expect last_step(monthly(1938, 1) + monthly(1939, 2, to: 9) + ["Mar 1940 3 1"]) == (:unbroken, "")
+  expect last_step(monthly(1938, 1) + monthly(1939, 2, to: 9) + ["Jan 1946 3 1"]) == (:unbroken, "")
 }
 
 test "a gap can straddle the turn of a volume, or take in a whole one" {

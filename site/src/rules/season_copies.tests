@@ -16,11 +16,14 @@ test "a library's winter that gives its other year is one that we own" {
 
 test "a second copy moves no spine from where the paper's other issues stand" {
   (lines, second) = each(
-    ("Winter 1950 1 1\nSummer 1950 1 3\nWinter 1951 2 1\nSpring 1951 2 2", "Winter 1950-51 2 1"),
+    (
+      ["Winter 1950 1 1", "Summer 1950 1 3", "Winter 1951 2 1", "Spring 1951 2 2"],
+      "Winter 1950-51 2 1",
+    ),
     (monthly(1950, 1), "Spring 1950 1 5"),
-    ("1950-04-01 1 13\n1950-04-08 1 14\n1950-04-15 1 15", "Spring 1950 1 14"),
+    (["1950-04-01 1 13", "1950-04-08 1 14", "1950-04-15 1 15"], "Spring 1950 1 14"),
   )
-  expect survey(issues_in([lines, second])) == survey(issues_in([lines]))
+  expect survey(issues_in(lines + [second])) == survey(issues_in(lines))
 }
 
 type Quarter = Int where 0 <= it < 4
@@ -65,7 +68,7 @@ test "a second copy changes nothing but the count of copies, however it names it
   lines = kept.map(at => paper.cover(at))
 
   // Where losses have left nothing to place a winter by, a second copy may rightly move it.
-  dates = issues_in([lines.join("\n")]).map(it => season_start(it.date.month()))
+  dates = issues_in(lines).map(it => season_start(it.date.month()))
   if dates != kept.map(at => paper.month(at)) { return }
 
   once = without_dates(report_on(lines))

@@ -8,7 +8,7 @@ test "a double counts twice, a duplicate once, and a pause not at all" {
 }
 
 test "a span takes in both of its ends, and can cut through a gap" {
-  census = census_of(issues_in([monthly(1950, 1, to: 3), monthly(1950, 1, from: 8)]))
+  census = census_of(issues_in(monthly(1950, 1, to: 3) + monthly(1950, 1, from: 8)))
   span = Span { from: month_index(1950, 3), to: month_index(1950, 5) }
   expect Tally(census, [], span) == Tally { held: 1, missing: 2 }
   expect wanted(census, [], span).map(want => want.issue().number.first) == [4, 5]
@@ -22,7 +22,7 @@ expect Span.of_years(1950, 1950).starting(month_index(1952, 6)).describe() == "J
 
 test "a single number that's repeated the next month is a misprint, and counts" {
   census =
-    census_of(issues_in([monthly(1950, 1, to: 3), "Apr 1950, 1, 3", monthly(1950, 1, from: 5)]))
+    census_of(issues_in(monthly(1950, 1, to: 3) + ["Apr 1950, 1, 3"] + monthly(1950, 1, from: 5)))
   run = census.own
   expect (run.spines[3].printed.number.first, run.spines[3].counted_number().first) == (3, 4)
   expect Tally(census, [], Span.of_years(1950, 1950)) == Tally { held: 12, missing: 0 }

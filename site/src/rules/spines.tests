@@ -2,7 +2,7 @@ import ./fixtures { issues_in, monthly }
 import ./issues { in_order }
 
 // Each monthly issue that's in doubt, and what's made of it.
-fn doubts(lines: [Str]) -> List<Text> {
+fn doubts(lines: [Text]) -> List<Text> {
   issues = in_order(issues_in(lines))
   line_up(issues, List.filled(issues.size, Rhythm.monthly))
     .filter_map(spine => match spine.standing {
@@ -54,13 +54,13 @@ test "of two issues with one number, the one that suits its date keeps it" {
 }
 
 test "a copy with a mistyped year is a stray" {
-  expect doubts([monthly(1932, 10), "15 May 1932 1 5"]) == ["15 May 1932: stray"]
-  expect doubts([monthly(1923, 1, from: 6), "May 2023 1 5"]) == ["May 2023: stray"]
-  expect doubts([monthly(1923, 1, to: 4), "May 1823 1 5"]) == ["May 1823: stray"]
+  expect doubts(monthly(1932, 10) + ["15 May 1932 1 5"]) == ["15 May 1932: stray"]
+  expect doubts(monthly(1923, 1, from: 6) + ["May 2023 1 5"]) == ["May 2023: stray"]
+  expect doubts(monthly(1923, 1, to: 4) + ["May 1823 1 5"]) == ["May 1823: stray"]
 }
 
 test "numbering that carries on from its mistake, or starts again, is left alone" {
   expect doubts(["May 1950 1 5", "Jun 1950 1 5", "Jul 1950 1 6"]).is_empty()
   expect doubts(["May 1950 1 5", "Jun 1950 1 7", "Jul 1950 1 8"]).is_empty()
-  expect doubts([monthly(1950, 9), "Jan 1960 1 1"]).is_empty()
+  expect doubts(monthly(1950, 9) + ["Jan 1960 1 1"]).is_empty()
 }

@@ -32,7 +32,7 @@ test "copies that leave out their day stand in order, and just the lost issues a
     }
   }
 
-  copies = issues_in([lines.join("\n")])
+  copies = issues_in(lines)
   run = survey(copies.reversed())
   expect run.spines.map(it => it.printed) == copies
 
@@ -80,7 +80,7 @@ test "copies that leave out their volume change no finding, whenever the paper's
     if fate == :lost { lost.push(place + 1) } else { lines.push("{day}, {volume}, {place + 1}") }
   }
 
-  run = survey(issues_in([lines.join("\n")]))
+  run = survey(issues_in(lines))
   expect run.spines.all(it => it.standing == :in_sequence and it.rhythm == rhythm)
   expect not run.gaps.any(gap => gap.is_mistake() or gap.is_pause())
   expect run.ghosts().map(it => it.issue.number.first) == lost

@@ -28,7 +28,7 @@ test "each year of a quarterly counts its own four issues, held or wanted" (
     lines.push("{season} {1960 + quarter / 4}, {count / 4 + 1}, {number}")
   }
 
-  census = census_of(issues_in([lines.join("\n")]))
+  census = census_of(issues_in(lines))
   expect not census.own.gaps.any(gap => gap.is_pause() or gap.is_mistake())
   for year in 1..6 {
     tally = Tally(census, [], Span.of_years(1960 + year, 1960 + year))
@@ -87,7 +87,7 @@ test "each winter stands at its own end of the year, whichever copies leave out 
   places = List.filled_by(20, at => at)
   lost = places.filter(at => 4 <= at < 16 and paper.losses.has(at))
   kept = places.filter(at => not lost.has(at))
-  run = survey(issues_in([kept.map(at => paper.line(at)).join("\n")]))
+  run = survey(issues_in(kept.map(at => paper.line(at))))
   expect run.spines.map(it => it.printed.date.month()) == kept.map(at => paper.month(at))
 
   // Without volumes, a whole year's loss skips no number, which makes it a pause.
@@ -102,19 +102,18 @@ test "each winter stands at its own end of the year, whichever copies leave out 
 test "no two losses move the winters of a paper that's numbered by the calendar year" {
   covers = each(["Spring", "Summer", "Autumn", "Winter"], ["Winter", "Spring", "Summer", "Autumn"])
   lines = three_years(covers)
-  truth = issues_in([lines.join("\n")]).map(it => it.date)
+  truth = issues_in(lines).map(it => it.date)
   for later in 0..12 {
     for earlier in 0..later {
       kept = List.filled_by(12, at => at).filter(at => at != earlier and at != later)
-      expect issues_in([kept.map(at => lines[at]).join("\n")]).map(it => it.date)
-        == kept.map(at => truth[at])
+      expect issues_in(kept.map(at => lines[at])).map(it => it.date) == kept.map(at => truth[at])
     }
   }
 }
 
 test "a winter isn't put among the issues of the monthly that the paper was before" {
   earlier = List.filled_by(20, at => Text("{months_from(1949, 20)[at]}, {at % 12 + 1}"))
-  dates = issues_in([(earlier + three_years(school_year)).join("\n")]).map(it => it.date)
+  dates = issues_in(earlier + three_years(school_year)).map(it => it.date)
   expect dates.filter(it => it.is_winter()).map(it => it.describe())
     == ["Winter 1950–51", "Winter 1951–52", "Winter 1952–53"]
 }
