@@ -98,8 +98,8 @@ test "a two-monthly and a fortnightly are named, and their losses dated" {
 test "a paper that's dated by seasons is a quarterly, however few copies there are" {
   seasons = ["Spring", "Summer", "Autumn", "Winter"]
   whole = List.filled_by(8, at => "{seasons[at % 4]} {1953 + at / 4}, {5 + at / 4}, {at % 4 + 1}")
-  springs = "Spring 1951, 3, 1\nSpring 1952, 4, 1"
-  tab = open_with(monthly(1949, 1) + monthly(1950, 2) + [springs] + whole)
+  springs: List<Text> = ["Spring 1951, 3, 1", "Spring 1952, 4, 1"]
+  tab = open_with(monthly(1949, 1) + monthly(1950, 2) + springs + whole)
   expect summary(tab) == ["1949–1954", "85% complete", "34 of 40 on the shelf, 6 missing"]
   expect tab.texts(css(".eras button")) == ["Monthly 1949–1950", "Quarterly 1951–1954"]
   expect column(tab, 1) == List.filled_by(6, at => "Vol. {3 + at / 3}, No. {2 + at % 3}")

@@ -66,12 +66,12 @@ test "a double only takes a number of its own volume, within three months" {
   expect held(spring + ["Aug 1950, 1, 6", "Sep 1950, 1, 7"]) == 7
   expect held(spring + ["Aug 1950, , 6", "Sep 1950, 1, 7"]) == 7
   expect held(spring + ["Sep 1950, 1, 6", "Oct 1950, 1, 7"]) == 8
-  expect held(["Nov 1950, 1, 1-2\nJan 1951, 2, 1\nFeb 1951, 2, 2"]) == 4
+  expect held(["Nov 1950, 1, 1-2", "Jan 1951, 2, 1", "Feb 1951, 2, 2"]) == 4
 }
 
 test "another copy of a double doesn't take it out of reach of its number" {
-  lines = "Jun 1950, 1, 5-6\nSep 1950, 1, 6"
-  expect held([lines]) == 2 and held([lines, "May 1950, 1, 5-6"]) == 2
+  lines: List<Text> = ["Jun 1950, 1, 5-6", "Sep 1950, 1, 6"]
+  expect held(lines) == 2 and held(lines + ["May 1950, 1, 5-6"]) == 2
 }
 
 test "a lone misprint counts, though another copy has its printed numbers" {

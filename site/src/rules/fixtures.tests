@@ -1,5 +1,5 @@
 // Helpers that let a test write its copies as a volunteer would. They give and take lines as a
-// list, so `+` puts them together. A test may also write several lines in one item.
+// list, so `+` puts them together. One choice of an `each` may have several lines in one item.
 import ./census { Census }
 import ./dates { Season, month_name }
 import ./entries { Entry }

@@ -49,7 +49,7 @@ test "an issue's mark is contradicted by whatever fills its number" {
 }
 
 test "a record that's owned or set aside contradicts nothing" {
-  census = census_with(ends, known: ["Apr 1950, 1, 3-4\nJun 1950, 7, 70"])
+  census = census_with(ends, known: ["Apr 1950, 1, 3-4", "Jun 1950, 7, 70"])
   expect census.known.is_empty() and months(4, 8).contradiction(census) is none
 }
 

@@ -69,7 +69,7 @@ test "neither a pause nor a record that's set aside ends a row" {
   known: List<Text> = ["Apr 1950, 1, 4", "Oct 1950, 1, 5", "Nov 1950, 1, 6"]
   expect notice(monthly(1950, 1, to: 3), known: known)
     == ["Vol. 1, Nos. 4 to 6: April 1950 to November 1950"]
-  expect notice(yearly(1949), known: ["Jan 1950, , 1\nFeb 1950, , 2\nMar 1951, , 3"])
+  expect notice(yearly(1949), known: ["Jan 1950, , 1", "Feb 1950, , 2", "Mar 1951, , 3"])
     == ["Nos. 1 to 3: January 1950 to March 1951"]
   expect notice(monthly(1950, 1, to: 3) + monthly(1950, 1, from: 9), known: ["Jun 1950, 7, 40"])
     == ["Vol. 1, Nos. 4 to 8: April 1950 to August 1950"]
@@ -107,14 +107,14 @@ test "a row shows its known issues' volume, and the numbers at its ends, as ente
   copies = monthly(1950, 3, from: 8)
   expect notice(copies, known: ["Jan 1950, III, 01"])
     == ["Vol. III, Nos. 01 to 7: January 1950 to July 1950"]
-  expect notice(copies, known: ["Jan 1950, Vol. III, No. 1\nJul 1950, III, 7a"])
+  expect notice(copies, known: ["Jan 1950, Vol. III, No. 1", "Jul 1950, III, 7a"])
     == ["Vol. III, Nos. 1 to 7a: January 1950 to July 1950"]
   expect notice(monthly(1950, 3, to: 2) + monthly(1950, 3, from: 8), known: ["May 1950, iii, 5"])
     == ["Vol. iii, Nos. 3 to 7: March 1950 to July 1950"]
 }
 
 test "a known issue that writes the volume in another way begins a new row" {
-  expect notice(monthly(1950, 3, from: 8), known: ["Jan 1950, III, 1\nMay 1950, 3, 5"]) == [
+  expect notice(monthly(1950, 3, from: 8), known: ["Jan 1950, III, 1", "May 1950, 3, 5"]) == [
     "Vol. III, Nos. 1 to 4: January 1950 to April 1950",
     "Vol. 3, Nos. 5 to 7: May 1950 to July 1950",
   ]

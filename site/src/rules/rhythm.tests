@@ -8,9 +8,9 @@ fn letters(lines: [Text]) -> Text {
 }
 
 test "a paper goes from weekly to monthly to quarterly" {
-  weekly = "1930-12-13, 1, 50\n1930-12-20, 1, 51\n1930-12-27, 1, 52"
-  quarterly = "Spring 1932, 3, 1\nSummer 1932, 3, 2\nAutumn 1932, 3, 3"
-  expect letters([weekly] + monthly(1931, 2) + [quarterly]) == "wwwmmmmmmmmmmmmqqq"
+  weekly: List<Text> = ["1930-12-13, 1, 50", "1930-12-20, 1, 51", "1930-12-27, 1, 52"]
+  quarterly: List<Text> = ["Spring 1932, 3, 1", "Summer 1932, 3, 2", "Autumn 1932, 3, 3"]
+  expect letters(weekly + monthly(1931, 2) + quarterly) == "wwwmmmmmmmmmmmmqqq"
 }
 
 test "a monthly with two issues in three lost is still a monthly" {
@@ -74,7 +74,8 @@ test "the oldest or newest season cover goes by its one neighbor" {
   expect letters(["May 1950 1 5", "Summer 1950 1 7-8"]) == "mm"
   expect letters(monthly(1950, 2, from: 10) + ["Spring 1951 3 1"]) == "mmmm"
   expect letters(["March 1950 1 1", "Summer 1950 1 2"]) == "qq"
-  expect letters(["Spring 1950 1 1\nSummer 1950 1 2\nNov 1950 1 3\nWinter 1950 1 4"]) == "qqqq"
+  expect letters(["Spring 1950 1 1", "Summer 1950 1 2", "Nov 1950 1 3", "Winter 1950 1 4"])
+    == "qqqq"
 }
 
 test "any other season cover is a quarterly's" {
@@ -87,9 +88,8 @@ test "any other season cover is a quarterly's" {
   expect letters(["March 1950 1 1", "Summer 1950 1 2", "Sep 1950 1 3"]) == "qqq"
   expect letters(["March 1950 1 1", "Summer 1950 1 2", "March 1951 2 1"]) == "qqq"
   expect letters([
-    "1950-05-13 1 1\n1950-05-20 1 2\n1950-05-27 1 3",
-    "Summer 1950 1 4",
-    "1950-09-02 1 5\n1950-09-09 1 6\n1950-09-16 1 7",
+    "1950-05-13 1 1", "1950-05-20 1 2", "1950-05-27 1 3", "Summer 1950 1 4", "1950-09-02 1 5",
+    "1950-09-09 1 6", "1950-09-16 1 7",
   ]) == "wwwqwww"
 }
 

@@ -67,8 +67,8 @@ test "a ghost isn't dated in a month that a double issue covers" {
 }
 
 test "a weekly's double issue doesn't call for a No. 53" {
-  lines = "1950-12-02 1 48\n1950-12-09 1 49\n1950-12-16 1 50-51\n1951-01-13 2 2"
-  expect survey(issues_in([lines])).ghosts().map(it => it.issue.number.first) == [52, 1]
+  lines: List<Text> = ["1950-12-02 1 48", "1950-12-09 1 49", "1950-12-16 1 50-51", "1951-01-13 2 2"]
+  expect survey(issues_in(lines)).ghosts().map(it => it.issue.number.first) == [52, 1]
 }
 
 test "a duplicate doesn't stand in for the issue after it" {
@@ -115,14 +115,19 @@ test "losses on both sides of a change of rhythm are wanted" {
   expect survey(issues_in(slower)).ghosts().map(it => it.issue.number.describe())
     == ["Vol. 2, No. 12", "Vol. 3, No. 1"]
 
-  quarterly = "Jul 1949 1 3\nOct 1949 1 4\nJan 1950 2 1\nApr 1950 2 2\nJul 1950 2 3"
-  expect findings([quarterly, "Oct 1950 2 4"] + monthly(1951, 3, from: 5)) == (4, 0, 0)
-  expect findings([quarterly] + monthly(1951, 3, from: 5)) == (5, 0, 0)
+  quarterly: List<Text> = [
+    "Jul 1949 1 3", "Oct 1949 1 4", "Jan 1950 2 1", "Apr 1950 2 2", "Jul 1950 2 3",
+  ]
+  expect findings(quarterly + ["Oct 1950 2 4"] + monthly(1951, 3, from: 5)) == (4, 0, 0)
+  expect findings(quarterly + monthly(1951, 3, from: 5)) == (5, 0, 0)
 }
 
 test "numbers that have run on for years don't begin again with a faster rhythm" {
-  quarterly = "Oct 1948 1 4\nJan 1949 2 1\nApr 1949 2 2\nJul 1949 2 3\nOct 1949 2 4\nJan 1950 3 5\nApr 1950 3 6"
-  expect findings([quarterly, "1950-07-01 4 7\n1950-07-08 4 8\n1950-07-15 4 9"]) == (0, 0, 0)
+  quarterly: List<Text> = [
+    "Oct 1948 1 4", "Jan 1949 2 1", "Apr 1949 2 2", "Jul 1949 2 3", "Oct 1949 2 4", "Jan 1950 3 5",
+    "Apr 1950 3 6",
+  ]
+  expect findings(quarterly + ["1950-07-01 4 7", "1950-07-08 4 8", "1950-07-15 4 9"]) == (0, 0, 0)
 }
 
 test "a misprint neither makes a loss nor hides one" {
@@ -152,9 +157,11 @@ test "an empty box, or a single copy, has nothing to report" {
 }
 
 test "season covers after a weekly volume aren't a weekly's" {
-  lines = "1950-12-16 1 50\n1950-12-23 1 51\n1950-12-30 1 52\nSpring 1951 2 1\nSpring 1952 3 1"
-  expect findings([lines]) == (0, 1, 0)
-  expect wanted([lines, "Summer 1952 3 2\nAutumn 1952 3 3\nWinter 1952 3 4"]) == [
+  lines: List<Text> = [
+    "1950-12-16 1 50", "1950-12-23 1 51", "1950-12-30 1 52", "Spring 1951 2 1", "Spring 1952 3 1",
+  ]
+  expect findings(lines) == (0, 1, 0)
+  expect wanted(lines + ["Summer 1952 3 2", "Autumn 1952 3 3", "Winter 1952 3 4"]) == [
     "Vol. 2, No. 2, Summer 1951, volume_end",
     "Vol. 2, No. 3, Autumn 1951, volume_end",
     "Vol. 2, No. 4, Winter 1951–52, volume_end",
@@ -200,10 +207,12 @@ test "a copy with the wrong year fills its hole within a season" {
 
 test "a volume that ends or begins with a winter issue isn't lengthened into its season" {
   longer = monthly(1949, 1, from: 7, to: 10) + ["Winter 1949 1 11", "Feb 1950 2 1"]
-  shorter = "Sep 1950 2 7\nOct 1950 2 8\nNov 1950 2 9\nWinter 1950 2 10"
-  spring = "Mar 1950 2 2\nApr 1950 2 3\nMay 1950 2 4\nJune 1950 2 5\nSummer 1950 2 6"
-  expect wanted(longer + [spring, shorter, "Feb 1951 3 1"]).is_empty()
-  expect wanted([shorter, "Mar 1951 3 2"]) == ["Vol. 3, No. 1, February 1951, clear"]
+  shorter: List<Text> = ["Sep 1950 2 7", "Oct 1950 2 8", "Nov 1950 2 9", "Winter 1950 2 10"]
+  spring: List<Text> = [
+    "Mar 1950 2 2", "Apr 1950 2 3", "May 1950 2 4", "June 1950 2 5", "Summer 1950 2 6",
+  ]
+  expect wanted(longer + spring + shorter + ["Feb 1951 3 1"]).is_empty()
+  expect wanted(shorter + ["Mar 1951 3 2"]) == ["Vol. 3, No. 1, February 1951, clear"]
   expect wanted(
     monthly(1949, 1) + monthly(1950, 2, to: 6) + [
       "Summer 1950 2 7", "Sep 1950 2 8", "Oct 1950 2 9", "Nov 1950 2 10", "Dec 1950 2 11",
@@ -243,20 +252,22 @@ test "a misprint doesn't move a season cover" {
 }
 
 test "a weekly's copy that's dated only by its month stands at its number" {
-  february = "21 Feb 1923 1 8\n28 Feb 1923 1 9"
-  rest = "14 Mar 1923 1 11\nMarch 1923 1 12\n28 Mar 1923 1 13\n4 Apr 1923 1 14"
-  expect findings([february, "7 Mar 1923 1 10", rest]) == (0, 0, 0)
-  expect wanted([february, rest]) == ["Vol. 1, No. 10, 7 March 1923, clear"]
+  february: List<Text> = ["21 Feb 1923 1 8", "28 Feb 1923 1 9"]
+  rest: List<Text> = ["14 Mar 1923 1 11", "March 1923 1 12", "28 Mar 1923 1 13", "4 Apr 1923 1 14"]
+  expect findings(february + ["7 Mar 1923 1 10"] + rest) == (0, 0, 0)
+  expect wanted(february + rest) == ["Vol. 1, No. 10, 7 March 1923, clear"]
 }
 
 test "a lost winter is wanted for the year that the paper's other winters open" {
-  lines = "Winter 1960 1 1\nSpring 1960 1 2\nAutumn 1960 1 4\nSpring 1961 2 2"
-  expect wanted([lines])[1] == "Vol. 2, No. 1, Winter 1961, clear"
+  lines: List<Text> = ["Winter 1960 1 1", "Spring 1960 1 2", "Autumn 1960 1 4", "Spring 1961 2 2"]
+  expect wanted(lines)[1] == "Vol. 2, No. 1, Winter 1961, clear"
 }
 
 test "a winter that's alone in its year is at the same end of it as the paper's others" {
-  earlier = "Autumn 1959 1 1\nWinter 1960 1 2\nSpring 1960 1 3\nSummer 1960 1 4\nAutumn 1960 2 1"
-  expect findings([earlier, "Winter 1961 2 2\nWinter 1962 3 2\nSpring 1962 3 3"]) == (3, 0, 0)
+  earlier: List<Text> = [
+    "Autumn 1959 1 1", "Winter 1960 1 2", "Spring 1960 1 3", "Summer 1960 1 4", "Autumn 1960 2 1",
+  ]
+  expect findings(earlier + ["Winter 1961 2 2", "Winter 1962 3 2", "Spring 1962 3 3"]) == (3, 0, 0)
 }
 
 test "losses on both sides of a change of rhythm are each dated by their own volume's" {
@@ -267,8 +278,8 @@ test "losses on both sides of a change of rhythm are each dated by their own vol
 }
 
 test "a paper with no volumes may begin its numbers again each autumn" {
-  first = "Sep 1950, 1\nDec 1950, 2\nMar 1951, 3\nJun 1951, 4"
-  second = "Sep 1951, 1\nDec 1951, 2\nMar 1952, 3\nJun 1952, 4"
-  expect findings([first, second]) == (0, 0, 0)
-  expect wanted([first, second, "Dec 1952, 2\nMar 1953, 3"]) == ["No. 1, September 1952, clear"]
+  first: List<Text> = ["Sep 1950, 1", "Dec 1950, 2", "Mar 1951, 3", "Jun 1951, 4"]
+  second: List<Text> = ["Sep 1951, 1", "Dec 1951, 2", "Mar 1952, 3", "Jun 1952, 4"]
+  expect findings(first + second) == (0, 0, 0)
+  expect wanted(first + second + ["Dec 1952, 2", "Mar 1953, 3"]) == ["No. 1, September 1952, clear"]
 }

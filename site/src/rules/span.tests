@@ -1,8 +1,10 @@
 import ./fixtures { census_of, entries_in, issues_in, monthly }
 
 test "a double counts twice, a duplicate once, and a pause not at all" {
-  lines = "Jan 1950 1 1\nJan 1950 1 1\nFeb-Mar 1950 1 2-3\nMay 1950 1 5\nDec 1950 1 6"
-  tally = Tally(census_of(issues_in([lines])), [], Span.of_years(1950, 1950))
+  lines: List<Text> = [
+    "Jan 1950 1 1", "Jan 1950 1 1", "Feb-Mar 1950 1 2-3", "May 1950 1 5", "Dec 1950 1 6",
+  ]
+  tally = Tally(census_of(issues_in(lines)), [], Span.of_years(1950, 1950))
   expect tally == Tally { held: 5, missing: 1 }
   expect tally.percent() == 83
 }
@@ -30,7 +32,7 @@ test "a single number that's repeated the next month is a misprint, and counts" 
 
 test "a known double is listed once among the ghosts, and counts as two missing in its first month" {
   census = Census(
-    entries_in(["Oct 1950, 1, 10\nMar 1951, 1, 15"]),
+    entries_in(["Oct 1950, 1, 10", "Mar 1951, 1, 15"]),
     entries_in(["Dec/Jan 1950-51, 1, 12-13"]),
   )
   span = Span.of_years(1950, 1951)

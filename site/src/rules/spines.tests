@@ -49,8 +49,8 @@ test "a volume that's changed too soon doesn't get the next issue blamed" {
 }
 
 test "of two issues with one number, the one that suits its date keeps it" {
-  lines = "Apr 1950 1 4\nJun 1950 1 6\nJul 1950 1 6\nAug 1950 1 8"
-  expect doubts([lines]) == ["July 1950: Vol. 1, No. 7"]
+  lines: List<Text> = ["Apr 1950 1 4", "Jun 1950 1 6", "Jul 1950 1 6", "Aug 1950 1 8"]
+  expect doubts(lines) == ["July 1950: Vol. 1, No. 7"]
 }
 
 test "a copy with a mistyped year is a stray" {

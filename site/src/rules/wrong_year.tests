@@ -71,21 +71,23 @@ test "a misdated copy fills a hole that has a pause in it too" {
 }
 
 test "a spring with the old year doesn't move that year's winter" {
-  year = "Spring 1951 3 1\nSummer 1951 3 2\nAutumn 1951 3 3\nWinter 1951 3 4"
-  expect report_on(["Spring 1951 4 1", year, "Summer 1952 4 2"])
+  year: List<Text> = ["Spring 1951 3 1", "Summer 1951 3 2", "Autumn 1951 3 3", "Winter 1951 3 4"]
+  expect report_on(["Spring 1951 4 1"] + year + ["Summer 1952 4 2"])
     == Report { count: "6 of 6", copies: 6, mistakes: ["Vol. 4, No. 1 · Spring 1951"] }
 }
 
 test "the year is believed if there are no volumes and the numbers begin again each year" {
-  expect report_on(["Mar 1940, 3\nJan 1950, 1\nFeb 1950, 2\nApr 1950, 4"]).wanted
+  expect report_on(["Mar 1940, 3", "Jan 1950, 1", "Feb 1950, 2", "Apr 1950, 4"]).wanted
     == ["No. 3: March 1950"]
 }
 
 test "a copy may belong before a season cover that stands after one of its own months" {
   run = survey(issues_in([
     "1 Aug 1950, 3, 1-2",
-    "1 Feb 1952, 1, 0-1\n1 Feb 1952, 1, 1-2",
-    "1 Oct 1952, 2, 0-1\nAutumn/Spring 1952, 3, 3-4",
+    "1 Feb 1952, 1, 0-1",
+    "1 Feb 1952, 1, 1-2",
+    "1 Oct 1952, 2, 0-1",
+    "Autumn/Spring 1952, 3, 3-4",
   ]))
   expect run.spines.size == 5
 }
